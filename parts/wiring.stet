@@ -1,0 +1,78 @@
+// Describes how a sign's panels are wired, and finds each lamp's place on the wire.
+//
+// The panels form one long shift register. It holds a bit for each lamp of one row group, which is
+// the set of rows that are lit together. Inside a panel, the wire zigzags among those rows. This is
+// a panel of 8 by 4 lamps, with 2 row groups and runs of 4. The numbers count from the input:
+//
+//   group 0    0  1  2  3    8  9 10 11
+//   group 1    0  1  2  3    8  9 10 11
+//   group 0    4  5  6  7   12 13 14 15
+//   group 1    4  5  6  7   12 13 14 15
+
+pub type Count = Int where 1 <= it <= 0xffff
+
+// The row of a group on which each zigzag begins.
+pub type FirstRow = top | bottom
+
+// With `same_way`, every run leads away from the input. With `back_and_forth`, the second, fourth…
+// runs of each zigzag lead back toward it.
+pub type Runs = same_way | back_and_forth
+
+// The side of the top row of panels at which the data goes in, as seen from the front.
+pub type Side = left | right
+
+// With `row_by_row`, each row of panels begins at the input's side. With `serpentine`, the second,
+// fourth… rows are mounted upside down, so that the cable turns back at the end of each row.
+pub type Chain = row_by_row | serpentine
+
+pub data Wiring {
+  panel_width: Count,
+  panel_height: Count,
+
+  // This is 4 for a "1/4 scan" panel, whose group 1 has the rows 1, 5, 9 and so on.
+  row_groups: Count,
+
+  // How many lamps the wire passes in one row before it jumps to the group's next row.
+  run: Count,
+  first_row: FirstRow = :top,
+  runs: Runs = :same_way,
+  panels_across: Count = 1,
+  panels_down: Count = 1,
+  input: Side = :left,
+  chain: Chain = :row_by_row,
+}
+  where panel_height % row_groups == 0, "row_groups has to divide panel_height",
+    panel_width % run == 0, "run has to divide panel_width"
+
+// A lamp's row group, and how many of that group's lamps lie between it and the input.
+pub data Place { group: Size, position: Size }
+
+// The sign's width in lamps.
+pub fn Wiring.width(self) -> Size { @panel_width * @panels_across }
+
+// The sign's height in lamps.
+pub fn Wiring.height(self) -> Size { @panel_height * @panels_down }
+
+// Where the lamp in column x and row y is on the wire. Both count from the top left of the sign.
+pub fn Wiring.place_of(self, x: Size, y: Size) -> Place {
+  require x < @width(), y < @height()
+
+  panel_row = y / @panel_height
+  is_upside_down = @chain is :serpentine and panel_row % 2 == 1
+  along = flipped_if((@input is :right) != is_upside_down, x, @width())
+  row = flipped_if(is_upside_down, y % @panel_height, @panel_height)
+
+  // A zigzag has one run in each of the group's rows, and never spans two panels.
+  runs_per_zigzag = @panel_height / @row_groups
+  zigzag = panel_row * (@width() / @run) + along / @run
+  turn = flipped_if(@first_row is :bottom, row / @row_groups, runs_per_zigzag)
+  in_run = flipped_if(@runs is :back_and_forth and turn % 2 == 1, along % @run, @run)
+  Place { group: row % @row_groups, position: (zigzag * runs_per_zigzag + turn) * @run + in_run }
+}
+
+// Counts from the other end if the condition holds.
+fn flipped_if(condition: Bool, index: Size, size: Size) -> Size {
+  require index < size
+
+  if condition { size - 1 - index } else { index }
+}
