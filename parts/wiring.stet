@@ -53,9 +53,19 @@ pub fn Wiring.width(self) -> Size { @panel_width * @panels_across }
 // The sign's height in lamps.
 pub fn Wiring.height(self) -> Size { @panel_height * @panels_down }
 
+// How many lamps each row group has, which is the length of the shift register.
+pub fn Wiring.group_size(self) -> Size {
+  @panels_down * (@width() / @run) * (@panel_height / @row_groups) * @run
+}
+
 // Where the lamp in column x and row y is on the wire. Both count from the top left of the sign.
 pub fn Wiring.place_of(self, x: Size, y: Size) -> Place {
   require x < @width(), y < @height()
+
+  claim result.group < @row_groups and result.position < @group_size()
+
+  // The place tells which lamp it is, so no two lamps share a bit.
+  claim @lamp_at(result) == (x, y)
 
   panel_row = y / @panel_height
   is_upside_down = @chain is :serpentine and panel_row % 2 == 1
@@ -63,11 +73,44 @@ pub fn Wiring.place_of(self, x: Size, y: Size) -> Place {
   row = flipped_if(is_upside_down, y % @panel_height, @panel_height)
 
   // A zigzag has one run in each of the group's rows, and never spans two panels.
+  zigzags_across = @width() / @run
   runs_per_zigzag = @panel_height / @row_groups
-  zigzag = panel_row * (@width() / @run) + along / @run
   turn = flipped_if(@first_row is :bottom, row / @row_groups, runs_per_zigzag)
   in_run = flipped_if(@runs is :back_and_forth and turn % 2 == 1, along % @run, @run)
-  Place { group: row % @row_groups, position: (zigzag * runs_per_zigzag + turn) * @run + in_run }
+
+  prove @width() == zigzags_across * @run
+  zigzags_before = nested_index(panel_row, along / @run, zigzags_across)
+  runs_before = nested_index(zigzags_before, turn, runs_per_zigzag)
+  prove zigzags_before < @panels_down * zigzags_across
+  prove runs_before < @panels_down * zigzags_across * runs_per_zigzag
+  Place { group: row % @row_groups, position: nested_index(runs_before, in_run, @run) }
+}
+
+// Follows the wire to a place, and returns the column and row of the lamp that's there.
+spec fn Wiring.lamp_at(self, place: Place) -> (Int, Int) {
+  zigzags_across = @width() / @run
+  runs_per_zigzag = @panel_height / @row_groups
+  (runs_before, in_run) = (place.position / @run, place.position % @run)
+  (zigzags_before, turn) = (runs_before / runs_per_zigzag, runs_before % runs_per_zigzag)
+  (panel_row, zigzag) = (zigzags_before / zigzags_across, zigzags_before % zigzags_across)
+
+  is_run_backward = @runs is :back_and_forth and turn % 2 == 1
+  along = zigzag * @run + if is_run_backward { @run - 1 - in_run } else { in_run }
+  band = if @first_row is :bottom { runs_per_zigzag - 1 - turn } else { turn }
+  row = band * @row_groups + place.group
+
+  is_upside_down = @chain is :serpentine and panel_row % 2 == 1
+  x = if (@input is :right) != is_upside_down { @width() - 1 - along } else { along }
+  (x, panel_row * @panel_height + if is_upside_down { @panel_height - 1 - row } else { row })
+}
+
+// The index of an item that's `inner` items into block number `outer`.
+fn nested_index(outer: Size, inner: Size, block_size: Size) -> Size {
+  require inner < block_size
+
+  claim result / block_size == outer and result % block_size == inner
+
+  outer * block_size + inner
 }
 
 // Counts from the other end if the condition holds.
