@@ -1,0 +1,47 @@
+// Splits brightness levels into bit planes, one for each binary digit.
+//
+// The planes lie one after another, lowest digit first. Bit k of a plane's byte n is that digit of
+// level number 8n + k.
+
+import masks
+
+// The number of bit planes. A depth of 8 gives the levels 0 to 255.
+pub type Depth = Int where 1 <= it <= 8
+
+// A block's levels fill one vector of AVX-512, or two of AVX2.
+const block_size = 64
+
+pub simd fn transpose(levels: [u8], depth: Depth, edit planes: [u8]) {
+  require levels.size % 8 == 0, planes.size == levels.size / 8 * depth
+
+  plane_size = levels.size / 8
+  for block in 0..levels.size / block_size {
+    start = block * block_size
+    transpose_block(levels[start..start + block_size], depth, (plane, digits) => {
+      planes.store_le64(plane * plane_size + start / 8, digits)
+    })
+  }
+
+  // A last block that's short is padded, and only the bytes that it really has are stored.
+  rest = levels.last_items(levels.size % block_size)
+  if rest.is_empty() { return }
+  var padded = [u8(0); block_size]
+  padded[..rest.size].copy_from(rest)
+  transpose_block(padded, depth, (plane, digits) => {
+    end = (plane + 1) * plane_size
+    planes[end - rest.size / 8..end].copy_from(digits.le_bytes()[..rest.size / 8])
+  })
+}
+
+// Calls `store` with each plane's number and its digit of all 64 levels. One instruction collects
+// the top bit of every lane, and doubling the lanes brings the next digit to the top.
+inline fn transpose_block(levels: [u8], depth: Depth, store: fn(Int, u64)) {
+  require levels.size == block_size
+
+  var lanes = [u8(0); block_size]
+  for k in 0..block_size { lanes[k] = levels[k] }
+  for plane in reverse 0..8 {
+    if plane < depth { store(plane, masks.bitmask_x64(k => lanes[k] >= 0x80)) }
+    for k in 0..block_size { lanes[k] = lanes[k] +% lanes[k] }
+  }
+}
