@@ -2,6 +2,7 @@
 
 pub module
 
+import ./parts/bitmap
 import ./parts/wiring
 
 pub type Wiring = wiring.Wiring
@@ -11,3 +12,6 @@ pub type Runs = wiring.Runs
 pub type Side = wiring.Side
 pub type Chain = wiring.Chain
 pub type Place = wiring.Place
+
+pub type Bitmap = bitmap.Bitmap
+pub type BadBitmap = bitmap.BadBitmap

@@ -1,0 +1,76 @@
+// A picture of some text, as a grid of shades from 0 (dark) to 255 (fully lit).
+
+pub type BadBitmap = wrong_size | ragged_row(Size) | not_a_shade(Size, Size)
+
+BadBitmap is Shown {
+  fn text(self) -> Text {
+    match self {
+      :wrong_size => "the bitmap's bytes don't match its width and height"
+      :ragged_row(y) => "row {y} of the bitmap isn't as wide as the first"
+      :not_a_shade(x, y) => "the bitmap has no shade at column {x} of row {y}"
+    }
+  }
+}
+
+pub type Bitmap { pub readonly width: Size, pub readonly height: Size, shades: List<u8> }
+  claim @shades.size == @width * @height
+
+// Takes a byte for each dot, row by row from the top left.
+pub fn Bitmap.from_shades(width: Size, height: Size, shades: [u8]) -> Bitmap fails BadBitmap {
+  claim fails == (shades.size != width * height)
+
+  if width.checked_mul(height) != shades.size { fail :wrong_size }
+  Bitmap { width, height, shades }
+}
+
+// Takes a bit for each dot, as bitmap fonts store them. Each row is padded to whole bytes, and the
+// highest bit of a byte is its leftmost dot.
+pub fn Bitmap.from_bits(width: Size, height: Size, bits: [u8]) -> Bitmap fails BadBitmap {
+  row_size = width.ceil_div(8)
+  if row_size.checked_mul(height) != bits.size { fail :wrong_size }
+  drawn(width, height, (x, y) => if bits[y * row_size + x / 8] & (u8(0x80) >> (x % 8)) != 0 {
+    255
+  } else {
+    0
+  })
+}
+
+// Takes a string for each row, with `.` for dark, `#` for fully lit, or a hex digit for a shade.
+pub fn Bitmap.from_art(rows: [Str]) -> Bitmap fails BadBitmap {
+  width = if rows.is_empty() { 0 } else { rows[0].size }
+  if rows.find_where(row => row.size != width) is some(y) { fail :ragged_row(y) }
+  drawn(width, rows.size, (x, y) => match rows[y][x] {
+    '.' => 0
+    '#' => 255
+    else => 17 * u8(rows[y][x].to_digit(16) else fail BadBitmap.not_a_shade(x, y))
+  })
+}
+
+// Sets glyphs in a line, with `spacing` dark columns between them and their bottom rows level.
+pub fn Bitmap.join(glyphs: [Bitmap], spacing: Size) -> Bitmap {
+  width = glyphs.sum(glyph => glyph.width) + spacing * max(glyphs.size - 1, 0)
+  height = glyphs.map(glyph => glyph.height).max() else 0
+  var shades = List.filled(width * height, u8(0)), left = 0
+  for glyph in glyphs {
+    for y in 0..glyph.height {
+      start = (height - glyph.height + y) * width + left
+      shades[start..start + glyph.width].copy_from(glyph.row(y))
+    }
+
+    left += glyph.width + spacing
+  }
+
+  Bitmap { width, height, shades }
+}
+
+pub fn Bitmap.row(self, y: Size) -> [u8] {
+  require y < @height
+
+  @shades[y * @width..(y + 1) * @width]
+}
+
+fn drawn<E>(width: Size, height: Size, shade_at: fn(Size, Size) -> u8 fails E) -> Bitmap fails E {
+  var shades = List.filled(width * height, u8(0))
+  for dot in 0..shades.size { shades[dot] = shade_at(dot % width, dot / width) }
+  Bitmap { width, height, shades }
+}
