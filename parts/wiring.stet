@@ -58,6 +58,10 @@ pub fn Wiring.group_size(self) -> Size {
   @panels_down * (@width() / @run) * (@panel_height / @row_groups) * @run
 }
 
+// How many bytes it takes to fill the shift register. Spare bits are sent first, so that they fall
+// off its far end.
+pub fn Wiring.flash_size(self) -> Size { @group_size().ceil_div(8) }
+
 // Where the lamp in column x and row y is on the wire. Both count from the top left of the sign.
 pub fn Wiring.place_of(self, x: Size, y: Size) -> Place {
   require x < @width(), y < @height()

@@ -1,0 +1,5 @@
+// A rectangle of lamps. Its place counts from the top left of the sign.
+pub data Rect { left: Size, top: Size, width: Size, height: Size }
+
+pub fn Rect.right(self) -> Int { @left + @width }
+pub fn Rect.bottom(self) -> Int { @top + @height }

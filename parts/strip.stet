@@ -1,0 +1,100 @@
+// Draws a strip of brightness levels through a window on the sign, straight into wire order.
+//
+// A frame's levels are kept in the order in which the lamps are sent, with a word of 8 levels for
+// each byte of a flash. Neighbors in a row are mostly neighbors on the wire too, so the window is
+// cut once into pieces of up to 8 such lamps. Drawing is then a load and a masked store for each
+// piece, and scrolling only moves where the loads begin.
+
+import ./rect { Rect }
+import ./wiring { Wiring }
+
+// A piece loads a whole word, which can reach this far beyond either end of the strip.
+const margin = 7
+
+// The word at `from` in the strip goes to the word at `to` in the frame, wherever `mask` is set.
+data Piece { from: Size, to: Size, mask: u64 }
+
+pub type Strip {
+  // Row by row, between two margins.
+  levels: List<u8>,
+  pub readonly last_offset: Size,
+  forward: List<Piece> = [],
+
+  // These run from right to left, so their words are loaded with the bytes reversed.
+  backward: List<Piece> = [],
+}
+
+// How many levels a frame has, counting the spare ones that pad each flash to whole bytes.
+pub fn frame_size(wiring: Wiring) -> Size { wiring.row_groups * wiring.flash_size() * 8 }
+
+// Makes a strip that's as tall as its window, and `last_offset` columns wider.
+pub fn Strip.new(
+  wiring: Wiring,
+  window: Rect,
+  last_offset: Size,
+  level_at: fn(Size, Size) -> u8,
+) -> Strip {
+  require window.right() <= wiring.width(), window.bottom() <= wiring.height()
+
+  width = window.width + last_offset
+  levels = List.filled(margin + width * window.height + margin, u8(0))
+  var strip = Strip { levels, last_offset }
+  for y in 0..window.height {
+    start = margin + y * width
+    for x in 0..width { strip.levels[start + x] = level_at(x, y) }
+    slots = List.filled_by(window.width, x => slot_of(wiring, window.left + x, window.top + y))
+    strip.cut_row(start, slots)
+  }
+
+  // Drawing in this order goes through the frame's memory just once in each direction.
+  strip.forward.sort_by_int(piece => piece.to)
+  strip.backward.sort_by_int(piece => piece.to)
+  strip
+}
+
+// Fills the window with the strip's columns from `offset` on, and leaves every other lamp alone.
+pub fn Strip.draw(self, offset: Size, edit frame: [u8]) {
+  require offset <= @last_offset
+
+  for piece in @forward {
+    piece.store(@levels.load_le64(piece.from + offset), edit frame)
+  }
+
+  for piece in @backward {
+    piece.store(@levels.load_be64(piece.from + offset), edit frame)
+  }
+}
+
+inline fn Piece.store(self, word: u64, edit frame: [u8]) {
+  frame.store_le64(@to, (frame.load_le64(@to) & ~@mask) | (word & @mask))
+}
+
+// Adds the pieces for a row whose levels begin at `start`, and whose lamps have these slots.
+fn Strip.cut_row(edit self, start: Size, slots: [Size]) {
+  var x = 0
+  while x < slots.size {
+    (word, lane) = (slots[x] / 8, slots[x] % 8)
+    step = if lane > 0 and slots.get(x + 1) == slots[x] - 1 { -1 } else { 1 }
+    from = start + x - if step == 1 { lane } else { 7 - lane }
+
+    var mask = u64(0), next_lane = lane
+    while 0 <= next_lane < 8 and slots.get(x) == 8 * word + next_lane {
+      mask |= u64(0xff) << (8 * next_lane)
+      next_lane += step
+      x += 1
+    }
+
+    edit pieces = if step == 1 { @forward } else { @backward }
+    pieces.push(Piece { from, to: 8 * word, mask })
+  }
+}
+
+// Where a lamp's level is kept in a frame. The lamp that's nearest to the input is sent last, so
+// it's the lowest bit of its flash's last byte.
+fn slot_of(wiring: Wiring, x: Size, y: Size) -> Size {
+  require x < wiring.width(), y < wiring.height()
+
+  place = wiring.place_of(x, y)
+  byte = (place.group + 1) * wiring.flash_size() - 1 - place.position / 8
+  8 * byte + place.position % 8
+}
