@@ -2,8 +2,17 @@
 
 pub module
 
+import ./parts/area
 import ./parts/bitmap
+import ./parts/planes
+import ./parts/rect
+import ./parts/scanner
+import ./parts/sign
 import ./parts/wiring
+
+pub type Sign = sign.Sign
+pub type Depth = planes.Depth
+pub type Flash = scanner.Flash
 
 pub type Wiring = wiring.Wiring
 pub type Count = wiring.Count
@@ -15,3 +24,9 @@ pub type Place = wiring.Place
 
 pub type Bitmap = bitmap.Bitmap
 pub type BadBitmap = bitmap.BadBitmap
+
+pub type Area = area.Area
+pub type Rect = rect.Rect
+pub type Align = area.Align
+pub type BadArea = area.BadArea
+pub type AreaProblem = area.AreaProblem

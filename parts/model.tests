@@ -1,5 +1,6 @@
 // A slow and obvious model of the panels, for the tests. It uses only the package's plain data, and
 // calls none of its functions.
+import ./scanner { Flash }
 import ./wiring { Chain, FirstRow, Runs, Side, Wiring }
 
 pub type Few = Int where 1 <= it <= 3
@@ -69,4 +70,36 @@ pub fn wire_of_sign(wiring: Wiring, group: Int) -> List<(Int, Int)> {
   }
 
   wire
+}
+
+// For each row and column, a lamp's brightness level or the ticks for which it was lit.
+pub type Picture = List<List<Int>>
+
+pub fn dark_picture(wiring: Wiring) -> Picture {
+  row = List.filled(wiring.panel_width * wiring.panels_across, 0)
+  List.filled(wiring.panel_height * wiring.panels_down, row)
+}
+
+// The panels' shift register, with a stopwatch on every lamp.
+pub type Panels { wires: List<List<(Int, Int)>>, register: Deque<Bool>, pub lit_ticks: Picture }
+
+// The register powers up with every bit set, so a flash that's too short would show.
+pub fn Panels.new(wiring: Wiring) -> Panels {
+  wires = List.filled_by(wiring.row_groups, group => wire_of_sign(wiring, group))
+  var register = Deque<Bool>()
+  for _ in wires[0] { register.push_back(true) }
+  Panels { wires, register, lit_ticks: dark_picture(wiring) }
+}
+
+pub fn Panels.receive(edit self, flash: Flash) {
+  for byte in flash.bits {
+    for bit in reverse 0..8 {
+      @register.push_front((byte >> bit) & 1 == 1)
+      _ = @register.pop_back()
+    }
+  }
+
+  for position, (x, y) in @wires[flash.group] {
+    if @register[position] { @lit_ticks[y][x] += flash.ticks }
+  }
 }

@@ -8,6 +8,8 @@ import masks
 // The number of bit planes. A depth of 8 gives the levels 0 to 255.
 pub type Depth = Int where 1 <= it <= 8
 
+pub fn top_level(depth: Depth) -> u8 { u8((1 << depth) - 1) }
+
 // A block's levels fill one vector of AVX-512, or two of AVX2.
 const block_size = 64
 
