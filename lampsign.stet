@@ -7,6 +7,7 @@ import ./parts/bitmap
 import ./parts/planes
 import ./parts/rect
 import ./parts/scanner
+import ./parts/scroll
 import ./parts/sign
 import ./parts/wiring
 
@@ -28,5 +29,6 @@ pub type BadBitmap = bitmap.BadBitmap
 pub type Area = area.Area
 pub type Rect = rect.Rect
 pub type Align = area.Align
+pub type Scroll = scroll.Scroll
 pub type BadArea = area.BadArea
 pub type AreaProblem = area.AreaProblem

@@ -1,4 +1,4 @@
-import ./parts/model { Panels, Picture, SmallSign }
+import ./parts/model { Few, Panels, Picture, SmallSign, dark_picture }
 import ./parts/plain { Quarters, noise, plain_picture }
 
 const small_wiring = Wiring { panel_width: 6, panel_height: 4, row_groups: 2, run: 3 }
@@ -43,7 +43,68 @@ test "each lamp is lit for as many ticks as its level" (
   areas = quarters.areas(wiring)
   var sign = Sign(wiring, depth)
   sign.show(areas)
-  expect watch(edit sign) == plain_picture(wiring, depth, areas)
+  expect watch(edit sign) == plain_picture(wiring, depth, areas, 0s)
+
+  for elapsed in [7ms, 100ms, 1234567us] {
+    sign.draw(elapsed)
+    expect watch(edit sign) == plain_picture(wiring, depth, areas, elapsed)
+  }
+}
+
+test "text that just fits stands still, and text that's a column wider scrolls" {
+  var sign = Sign(small_wiring, 4)
+  scroll = Scroll { time_per_column: 1s, pause: 1s, gap: 2 }
+  row = Rect { ..whole_sign, height: 1 }
+  sign.show([
+    Area { rect: row, text: Bitmap.from_art(["123456"]), scroll },
+    Area { rect: Rect { ..row, top: 1 }, text: Bitmap.from_art(["1234567"]), scroll },
+  ])
+
+  views = [
+    "123456", "123456", "234567", "34567.", "4567..", "567..1", "67..12", "7..123", "..1234",
+    ".12345",
+  ]
+  for second in 0..2 * views.size {
+    sign.draw(second * 1s)
+    expect watch_art(edit sign) == ["123456", views[second % views.size], "......", "......"]
+  }
+}
+
+type Step = show(Quarters) | draw(u8) | send(Few)
+
+// Changing the text, drawing and sending take turns in any order.
+test "each refresh is the newest frame that was drawn before it began" (
+  small: SmallSign,
+  depth: Depth,
+  steps: List<Step>,
+) {
+  wiring = small.wiring()
+  var sign = Sign(wiring, depth), panels = Panels(wiring), areas = List<Area>()
+  var newest = dark_picture(wiring), expected = newest, is_between_refreshes = true
+  for step in steps + List.filled(depth * wiring.row_groups, Step.send(1)) {
+    match step {
+      :show(quarters) => {
+        areas = quarters.areas(wiring)
+        sign.show(areas)
+        newest = plain_picture(wiring, depth, areas, 0s)
+      }
+      :draw(ms) => {
+        sign.draw(Duration.from_ms(ms))
+        newest = plain_picture(wiring, depth, areas, Duration.from_ms(ms))
+      }
+      :send(flashes) => for _ in 0..flashes {
+        if is_between_refreshes { expected = newest }
+        sign.send_flash(flash => {
+          panels.receive(flash)
+          is_between_refreshes = flash.ends_refresh
+        })
+
+        if is_between_refreshes {
+          expect replace(edit panels.lit_ticks, dark_picture(wiring)) == expected
+        }
+      }
+    }
+  }
 }
 
 test "an area that can't be shown is refused, and the sign keeps what it had" {
@@ -58,6 +119,7 @@ test "an area that can't be shown is refused, and the sign keeps what it had" {
     (Area { ..dot, rect: whole_sign }, :overlaps(0)),
     (Area { rect: Rect { ..whole_sign, height: 3 }, text: noise(6, 4, 0) }, :too_tall),
     (Area { rect: Rect { ..whole_sign, height: 3 }, text: noise(7, 3, 0) }, :too_wide),
+    (Area { ..dot, rect: Rect { ..dot.rect, width: 0 }, scroll: Scroll {} }, :too_wide),
   ]
   for (bad, problem) in cases {
     expect sign.show([dot, bad]) fails BadArea { index: 1, problem }

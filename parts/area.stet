@@ -3,13 +3,23 @@
 import ./bitmap { Bitmap }
 import ./planes { Depth, top_level }
 import ./rect { Rect }
+import ./scroll { Scroll }
 import ./strip { Strip }
 import ./wiring { Wiring }
 
 pub type Align = left | center | right
 
-// The text is always centered from top to bottom.
-pub data Area { rect: Rect, text: Bitmap, brightness: u8 = 255, align: Align = :center }
+pub data Area {
+  rect: Rect,
+  text: Bitmap,
+  brightness: u8 = 255,
+
+  // Where text that fits goes. From top to bottom, text is always centered.
+  align: Align = :center,
+
+  // How the text moves if it's too wide. With none, the area is fixed, and refuses such text.
+  scroll: Scroll? = none,
+}
 
 pub type AreaProblem = off_sign | overlaps(Size) | too_tall | too_wide
 
@@ -40,13 +50,15 @@ fn Area.problem(self, wiring: Wiring, earlier: [Area]) -> AreaProblem? {
   }
 
   if @text.height > @rect.height { return :too_tall }
-  if @text.width > @rect.width { return :too_wide }
+  if @is_too_wide() and (@scroll is none or @rect.width == 0) { return :too_wide }
   none
 }
 
-// The text as brightness levels, in a window that's just large enough for it.
-internal fn Area.strip(self, wiring: Wiring, depth: Depth) -> Strip {
-  require @text.width <= @rect.width, @text.height <= @rect.height
+pub fn Area.is_too_wide(self) -> Bool { @text.width > @rect.width }
+
+// The levels of text that fits, in a window of just its own size.
+internal fn Area.still_strip(self, wiring: Wiring, depth: Depth) -> Strip {
+  require not @is_too_wide()
 
   spare_columns = @rect.width - @text.width
   indent = match @align {
@@ -55,9 +67,25 @@ internal fn Area.strip(self, wiring: Wiring, depth: Depth) -> Strip {
     :right => spare_columns
   }
 
-  top = @rect.top + (@rect.height - @text.height) / 2
-  window = Rect { left: @rect.left + indent, top, width: @text.width, height: @text.height }
+  window = Rect { ..@text_rows(), left: @rect.left + indent, width: @text.width }
   Strip(wiring, window, 0, (x, y) => level_of(@text.row(y)[x], @brightness, depth))
+}
+
+// The levels of the text, the gap and the text's start again, so that no offset has to wrap around.
+internal fn Area.looping_strip(self, wiring: Wiring, depth: Depth, gap: Size) -> Strip {
+  require @is_too_wide()
+
+  columns = @text.width + gap
+  Strip(wiring, @text_rows(), columns - 1, (x, y) => {
+    column = x % columns
+    if column < @text.width { level_of(@text.row(y)[column], @brightness, depth) } else { 0 }
+  })
+}
+
+fn Area.text_rows(self) -> Rect {
+  require @text.height <= @rect.height
+
+  Rect { ..@rect, top: @rect.top + (@rect.height - @text.height) / 2, height: @text.height }
 }
 
 // Shade and brightness are both fractions of 255. Their product goes to the nearest level.

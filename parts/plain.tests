@@ -2,16 +2,18 @@
 import random
 import ./area { Align, Area }
 import ./bitmap { Bitmap }
-import ./model { Picture, dark_picture }
+import ./model { Few, Picture, dark_picture }
 import ./rect { Rect }
+import ./scroll { Scroll }
 import ./wiring { Wiring }
 
-pub fn plain_picture(wiring: Wiring, depth: Int, areas: [Area]) -> Picture {
+pub fn plain_picture(wiring: Wiring, depth: Int, areas: [Area], elapsed: Duration) -> Picture {
   var picture = dark_picture(wiring)
   for area in areas {
+    columns = plain_columns(area, elapsed)
     for y in 0..area.rect.height {
       for x in 0..area.rect.width {
-        fraction = F64(plain_shade(area, x, y)) / 255.0 * F64(area.brightness) / 255.0
+        fraction = F64(plain_shade(area, columns[x], y)) / 255.0 * F64(area.brightness) / 255.0
         level = (fraction * F64(2.pow(depth) - 1)).round().to_int() else panic("it's finite")
         picture[area.rect.top + y][area.rect.left + x] += level
       }
@@ -21,20 +23,51 @@ pub fn plain_picture(wiring: Wiring, depth: Int, areas: [Area]) -> Picture {
   picture
 }
 
-// The shade at a place that counts from the area's top left.
-fn plain_shade(area: Area, x: Int, y: Int) -> u8 {
-  (rect, text) = (area.rect, area.text)
-  row = y - (rect.height - text.height) / 2
-  column = match area.align {
-    :left => x
-    :center => x - (rect.width - text.width) / 2
-    :right => x - (rect.width - text.width)
+// Which column of the text is in each column of the area. A scroll is played out step by step.
+fn plain_columns(area: Area, elapsed: Duration) -> List<Int> {
+  spare = area.rect.width - area.text.width
+  if spare >= 0 {
+    indent = match area.align {
+      :left => 0
+      :center => spare / 2
+      :right => spare
+    }
+
+    return List.filled_by(area.rect.width, x => x - indent)
   }
 
+  scroll = area.scroll else panic("only a scrolling area takes text that's too wide")
+  var belt = List.filled_by(area.text.width + scroll.gap, column => Int(column)), waited = 0s
+  for _ in 0..elapsed / scroll.time_per_column {
+    if belt[0] == 0 and waited < scroll.pause {
+      waited += scroll.time_per_column
+    } else {
+      first = belt.remove(0)
+      belt.push(first)
+      waited = 0s
+    }
+  }
+
+  belt.truncate(area.rect.width)
+  belt
+}
+
+fn plain_shade(area: Area, column: Int, y: Int) -> u8 {
+  text = area.text
+  row = y - (area.rect.height - text.height) / 2
   if 0 <= row < text.height and 0 <= column < text.width { text.row(row)[column] } else { 0 }
 }
 
-pub data TextSample { width: u8, height: u8, seed: u8, brightness: u8, align: Align }
+pub data ScrollSample { overhang: u8, slowness: Few, pause: u8, gap: u8 }
+
+pub data TextSample {
+  width: u8,
+  height: u8,
+  seed: u8,
+  brightness: u8,
+  align: Align,
+  scroll: ScrollSample?,
+}
 
 // Every value of this cuts a sign into four areas that it can show.
 pub data Quarters { x: u8, y: u8, texts: [TextSample; 4] }
@@ -52,9 +85,17 @@ pub fn Quarters.areas(self, wiring: Wiring) -> List<Area> {
 
 // Small numbers give bright text that nearly fills its area.
 fn TextSample.area(self, rect: Rect) -> Area {
-  width = rect.width - @width % (rect.width + 1)
+  overhang = if @scroll is some(sample) and rect.width > 0 { sample.overhang } else { 0 }
+  width = rect.width - @width % (rect.width + 1) + overhang
   height = rect.height - @height % (rect.height + 1)
-  Area { rect, text: noise(width, height, @seed), brightness: 255 - @brightness, align: @align }
+  scroll = @scroll.map(sample => Scroll {
+    time_per_column: sample.slowness * 1ms,
+    pause: Int(sample.pause) * 100us,
+    gap: sample.gap,
+  })
+
+  text = noise(width, height, @seed)
+  Area { rect, text, brightness: 255 - @brightness, align: @align, scroll }
 }
 
 pub fn noise(width: Size, height: Size, seed: Int) -> Bitmap {

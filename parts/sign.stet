@@ -3,15 +3,21 @@
 import ./area { Area, BadArea, check_areas }
 import ./planes { Depth, transpose }
 import ./scanner { Flash, Scanner }
-import ./strip { frame_size }
+import ./scroll { Scroll }
+import ./strip { Strip, frame_size }
 import ./wiring { Wiring }
+
+// An area whose text is moving.
+data Marquee { strip: Strip, scroll: Scroll }
 
 pub type Sign {
   pub readonly wiring: Wiring,
   pub readonly depth: Depth,
 
-  // The newest frame's brightness levels, in wire order.
+  // The newest frame's brightness levels, in wire order. Text that stands still is drawn here only
+  // once.
   levels: List<u8>,
+  marquees: List<Marquee> = [],
   scanner: Scanner,
 }
 
@@ -25,13 +31,32 @@ pub fn Sign.new(wiring: Wiring, depth: Depth) -> Sign {
   }
 }
 
-// Replaces all that the sign shows, from the next refresh on. If it fails, nothing changes.
+// Replaces all that the sign shows, and draws its first frame. If it fails, nothing changes.
 pub fn Sign.show(edit self, areas: [Area]) fails BadArea {
   claim if fails { identical(self, old self) }
 
   check_areas(@wiring, areas)
   @levels.fill(0)
-  for area in areas { area.strip(@wiring, @depth).draw(0, edit @levels) }
+  @marquees.clear()
+  for area in areas {
+    if area.scroll is some(scroll) and area.is_too_wide() {
+      @marquees.push(Marquee { strip: area.looping_strip(@wiring, @depth, scroll.gap), scroll })
+    } else {
+      area.still_strip(@wiring, @depth).draw(0, edit @levels)
+    }
+  }
+
+  @draw(0s)
+}
+
+// Draws the frame for the moment that's `elapsed` after `show`. The next refresh to begin shows it.
+pub fn Sign.draw(edit self, elapsed: Duration) {
+  claim never allocates
+
+  for Marquee { strip, scroll } in @marquees {
+    strip.draw(scroll.offset(strip.last_offset + 1, elapsed), edit @levels)
+  }
+
   @scanner.draw((edit planes) => transpose(@levels, @depth, edit planes))
 }
 
