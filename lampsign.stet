@@ -5,6 +5,7 @@ pub module
 import ./parts/area
 import ./parts/bitmap
 import ./parts/planes
+import ./parts/power
 import ./parts/rect
 import ./parts/scanner
 import ./parts/scroll
@@ -13,6 +14,7 @@ import ./parts/wiring
 
 pub type Sign = sign.Sign
 pub type Depth = planes.Depth
+pub type Power = power.Power
 pub type Flash = scanner.Flash
 
 pub type Wiring = wiring.Wiring

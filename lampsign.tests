@@ -3,6 +3,7 @@ import ./parts/plain { Quarters, noise, plain_picture }
 
 const small_wiring = Wiring { panel_width: 6, panel_height: 4, row_groups: 2, run: 3 }
 const whole_sign = Rect { left: 0, top: 0, width: 6, height: 4 }
+const ample = Power { lamp_milliwatts: 1, limit_milliwatts: 1_000_000 }
 
 // How long each lamp is lit in the next refresh.
 fn watch(edit sign: Sign) -> Picture {
@@ -17,12 +18,12 @@ fn watch_art(edit sign: Sign) -> List<Text> {
 }
 
 test "a new sign is dark" {
-  var sign = Sign(small_wiring, 4)
+  var sign = Sign(small_wiring, 4, ample)
   expect watch_art(edit sign) == ["......", "......", "......", "......"]
 }
 
 test "text is aligned in its area, and lit by its shade and the area's brightness" {
-  var sign = Sign(small_wiring, 4)
+  var sign = Sign(small_wiring, 4, ample)
   text = Bitmap.from_art(["#82"])
   sign.show([
     Area { rect: Rect { ..whole_sign, height: 1 }, text, align: :right },
@@ -41,7 +42,7 @@ test "each lamp is lit for as many ticks as its level" (
 ) {
   wiring = small.wiring()
   areas = quarters.areas(wiring)
-  var sign = Sign(wiring, depth)
+  var sign = Sign(wiring, depth, ample)
   sign.show(areas)
   expect watch(edit sign) == plain_picture(wiring, depth, areas, 0s)
 
@@ -52,7 +53,7 @@ test "each lamp is lit for as many ticks as its level" (
 }
 
 test "text that just fits stands still, and text that's a column wider scrolls" {
-  var sign = Sign(small_wiring, 4)
+  var sign = Sign(small_wiring, 4, ample)
   scroll = Scroll { time_per_column: 1s, pause: 1s, gap: 2 }
   row = Rect { ..whole_sign, height: 1 }
   sign.show([
@@ -79,7 +80,7 @@ test "each refresh is the newest frame that was drawn before it began" (
   steps: List<Step>,
 ) {
   wiring = small.wiring()
-  var sign = Sign(wiring, depth), panels = Panels(wiring), areas = List<Area>()
+  var sign = Sign(wiring, depth, ample), panels = Panels(wiring), areas = List<Area>()
   var newest = dark_picture(wiring), expected = newest, is_between_refreshes = true
   for step in steps + List.filled(depth * wiring.row_groups, Step.send(1)) {
     match step {
@@ -108,7 +109,7 @@ test "each refresh is the newest frame that was drawn before it began" (
 }
 
 test "an area that can't be shown is refused, and the sign keeps what it had" {
-  var sign = Sign(small_wiring, 4)
+  var sign = Sign(small_wiring, 4, ample)
   dot = Area { rect: Rect { left: 5, top: 3, width: 1, height: 1 }, text: Bitmap.from_art(["#"]) }
   sign.show([dot])
 
@@ -125,4 +126,58 @@ test "an area that can't be shown is refused, and the sign keeps what it had" {
     expect sign.show([dot, bad]) fails BadArea { index: 1, problem }
     expect watch_art(edit sign) == ["......", "......", "......", ".....f"]
   }
+}
+
+test "a frame at the limit is left alone, and a brighter one is dimmed in every area" {
+  // With two row groups, four lamps at full brightness draw a mean of 20 mW.
+  var sign = Sign(small_wiring, 4, Power { lamp_milliwatts: 10, limit_milliwatts: 20 })
+  row = Rect { ..whole_sign, height: 1 }
+  scroll = Scroll { time_per_column: 1s, pause: 0s }
+  sign.show([
+    Area { rect: row, text: Bitmap.from_art(["#a5..."]) },
+    Area { rect: Rect { ..row, top: 1 }, text: Bitmap.from_art(["....######"]), scroll },
+  ])
+  expect watch_art(edit sign)[..2] == ["fa5...", "....ff"] and not sign.is_dimmed
+
+  sign.draw(1s)
+  expect watch_art(edit sign)[..2] == ["b73...", "...bbb"] and sign.is_dimmed
+
+  sign.draw(8s)
+  expect watch_art(edit sign)[..2] == ["fa5...", "ff...."] and not sign.is_dimmed
+}
+
+test "a sign with one plane has no dimmer level than dark" {
+  var sign = Sign(small_wiring, 1, Power { lamp_milliwatts: 2, limit_milliwatts: 1 })
+  sign.show([Area { rect: whole_sign, text: Bitmap.from_art(["##"]) }])
+  expect watch(edit sign) == dark_picture(small_wiring) and sign.is_dimmed
+}
+
+test "the panels keep to the limit, and every lamp gives up the same share" (
+  small: SmallSign,
+  depth: Depth,
+  quarters: Quarters,
+  lamp_milliwatts: u16,
+  percent: u8,
+  ms: u8,
+) {
+  wiring = small.wiring()
+  areas = quarters.areas(wiring)
+  wanted = plain_picture(wiring, depth, areas, Duration.from_ms(ms))
+  wanted_energy = lamp_milliwatts * wanted.sum(row => row.sum())
+
+  // The limit is some percentage of what this frame wants, so that both outcomes are common.
+  limit = wanted_energy * percent / 100 / (wiring.row_groups * (2.pow(depth) - 1))
+  var sign = Sign(wiring, depth, Power { lamp_milliwatts, limit_milliwatts: u32(limit) })
+  sign.show(areas)
+  sign.draw(Duration.from_ms(ms))
+  var panels = Panels(wiring), ticks = 0
+  sign.send_refresh(flash => {
+    panels.receive(flash)
+    ticks += flash.ticks
+  })
+
+  expect lamp_milliwatts * panels.lit_ticks.sum(row => row.sum()) <= limit * ticks
+  expect sign.is_dimmed == (wanted_energy > limit * ticks)
+  share = if sign.is_dimmed { 65536 * limit * ticks / wanted_energy } else { 65536 }
+  expect panels.lit_ticks == wanted.map(row => row.map(level => level * share / 65536))
 }

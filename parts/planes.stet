@@ -1,4 +1,4 @@
-// Splits brightness levels into bit planes, one for each binary digit.
+// Splits brightness levels into bit planes, one for each binary digit, and dims them on the way.
 //
 // The planes lie one after another, lowest digit first. Bit k of a plane's byte n is that digit of
 // level number 8n + k.
@@ -10,16 +10,30 @@ pub type Depth = Int where 1 <= it <= 8
 
 pub fn top_level(depth: Depth) -> u8 { u8((1 << depth) - 1) }
 
+// A fraction that's below 1, in 65,536ths.
+pub type Gain = u16
+
+// This rounds down, so that a frame's dimmed levels never add up to more than their share.
+pub inline fn dimmed(level: u8, gain: Gain) -> u8 { u8((u32(level) * u32(gain)) >> 16) }
+
 // A block's levels fill one vector of AVX-512, or two of AVX2.
 const block_size = 64
 
-pub simd fn transpose(levels: [u8], depth: Depth, edit planes: [u8]) {
+pub simd fn transpose(levels: [u8], gain: Gain?, depth: Depth, edit planes: [u8]) {
   require levels.size % 8 == 0, planes.size == levels.size / 8 * depth
+
+  // Each plane has its own digit of every lamp's final level.
+  tested claim every lamp in 0..levels.size {
+    level = if gain is some(share) { dimmed(levels[lamp], share) } else { levels[lamp] }
+    every plane in 0..depth {
+      (planes[(plane * levels.size + lamp) / 8] >> (lamp % 8)) & 1 == (level >> plane) & 1
+    }
+  }
 
   plane_size = levels.size / 8
   for block in 0..levels.size / block_size {
     start = block * block_size
-    transpose_block(levels[start..start + block_size], depth, (plane, digits) => {
+    transpose_block(levels[start..start + block_size], gain, depth, (plane, digits) => {
       planes.store_le64(plane * plane_size + start / 8, digits)
     })
   }
@@ -29,7 +43,7 @@ pub simd fn transpose(levels: [u8], depth: Depth, edit planes: [u8]) {
   if rest.is_empty() { return }
   var padded = [u8(0); block_size]
   padded[..rest.size].copy_from(rest)
-  transpose_block(padded, depth, (plane, digits) => {
+  transpose_block(padded, gain, depth, (plane, digits) => {
     end = (plane + 1) * plane_size
     planes[end - rest.size / 8..end].copy_from(digits.le_bytes()[..rest.size / 8])
   })
@@ -37,11 +51,15 @@ pub simd fn transpose(levels: [u8], depth: Depth, edit planes: [u8]) {
 
 // Calls `store` with each plane's number and its digit of all 64 levels. One instruction collects
 // the top bit of every lane, and doubling the lanes brings the next digit to the top.
-inline fn transpose_block(levels: [u8], depth: Depth, store: fn(Int, u64)) {
+inline fn transpose_block(levels: [u8], gain: Gain?, depth: Depth, store: fn(Int, u64)) {
   require levels.size == block_size
 
   var lanes = [u8(0); block_size]
   for k in 0..block_size { lanes[k] = levels[k] }
+  if gain is some(share) {
+    for k in 0..block_size { lanes[k] = dimmed(lanes[k], share) }
+  }
+
   for plane in reverse 0..8 {
     if plane < depth { store(plane, masks.bitmask_x64(k => lanes[k] >= 0x80)) }
     for k in 0..block_size { lanes[k] = lanes[k] +% lanes[k] }

@@ -12,9 +12,9 @@ fn plain_planes(levels: [u8], depth: Depth) -> List<u8> {
 }
 
 // The buffer starts out dirty, as it is when it held an earlier frame.
-fn fast_planes(levels: [u8], depth: Depth) -> List<u8> {
+fn fast_planes(levels: [u8], depth: Depth, gain: Gain? = none) -> List<u8> {
   var planes = List.filled(levels.size / 8 * depth, u8(0xa5))
-  transpose(levels, depth, edit planes)
+  transpose(levels, gain, depth, edit planes)
   planes
 }
 
@@ -25,6 +25,12 @@ test "eight levels, worked by hand" {
 test "the planes match a plain version" (words: List<[u8; 8]>, depth: Depth) {
   levels = words.flat_map(word => copy word[..])
   expect fast_planes(levels, depth) == plain_planes(levels, depth)
+}
+
+test "dimmed planes match a plain version" (gain: Gain, depth: Depth) {
+  levels = List.filled_by(256 + 8, i => u8.wrap(i))
+  scaled = levels.map(level => u8(Int(level) * gain / 65536))
+  expect fast_planes(levels, depth, gain) == plain_planes(scaled, depth)
 }
 
 test "every depth, with every size of last block" {

@@ -2,6 +2,7 @@
 
 import ./area { Area, BadArea, check_areas }
 import ./planes { Depth, transpose }
+import ./power { Power }
 import ./scanner { Flash, Scanner }
 import ./scroll { Scroll }
 import ./strip { Strip, frame_size }
@@ -13,19 +14,25 @@ data Marquee { strip: Strip, scroll: Scroll }
 pub type Sign {
   pub readonly wiring: Wiring,
   pub readonly depth: Depth,
+  pub readonly power: Power,
 
-  // The newest frame's brightness levels, in wire order. Text that stands still is drawn here only
-  // once.
+  // Whether the newest frame had to be dimmed.
+  pub readonly is_dimmed: Bool = false,
+
+  // The newest frame's brightness levels, in wire order and not yet dimmed. Text that stands still
+  // is drawn here only once.
   levels: List<u8>,
+  still_load: Int = 0,
   marquees: List<Marquee> = [],
   scanner: Scanner,
 }
 
 // The sign is dark until it's given something to show.
-pub fn Sign.new(wiring: Wiring, depth: Depth) -> Sign {
+pub fn Sign.new(wiring: Wiring, depth: Depth, power: Power) -> Sign {
   Sign {
     wiring,
     depth,
+    power,
     levels: List.filled(frame_size(wiring), u8(0)),
     scanner: Scanner(depth, wiring.row_groups, wiring.flash_size()),
   }
@@ -37,12 +44,15 @@ pub fn Sign.show(edit self, areas: [Area]) fails BadArea {
 
   check_areas(@wiring, areas)
   @levels.fill(0)
+  @still_load = 0
   @marquees.clear()
   for area in areas {
     if area.scroll is some(scroll) and area.is_too_wide() {
       @marquees.push(Marquee { strip: area.looping_strip(@wiring, @depth, scroll.gap), scroll })
     } else {
-      area.still_strip(@wiring, @depth).draw(0, edit @levels)
+      strip = area.still_strip(@wiring, @depth)
+      strip.draw(0, edit @levels)
+      @still_load += strip.load(0)
     }
   }
 
@@ -53,11 +63,16 @@ pub fn Sign.show(edit self, areas: [Area]) fails BadArea {
 pub fn Sign.draw(edit self, elapsed: Duration) {
   claim never allocates
 
+  var load = @still_load
   for Marquee { strip, scroll } in @marquees {
-    strip.draw(scroll.offset(strip.last_offset + 1, elapsed), edit @levels)
+    offset = scroll.offset(strip.last_offset + 1, elapsed)
+    strip.draw(offset, edit @levels)
+    load += strip.load(offset)
   }
 
-  @scanner.draw((edit planes) => transpose(@levels, @depth, edit planes))
+  gain = @power.gain(load, @wiring.row_groups, @depth)
+  @is_dimmed = gain is not none
+  @scanner.draw((edit planes) => transpose(@levels, gain, @depth, edit planes))
 }
 
 // Passes the next flash to `send`. If that fails, the flash is still the next one.

@@ -18,6 +18,9 @@ pub type Strip {
   // Row by row, between two margins.
   levels: List<u8>,
   pub readonly last_offset: Size,
+
+  // For each offset, the sum of the levels that are in the window.
+  loads: List<Int>,
   forward: List<Piece> = [],
 
   // These run from right to left, so their words are loaded with the bytes reversed.
@@ -38,10 +41,11 @@ pub fn Strip.new(
 
   width = window.width + last_offset
   levels = List.filled(margin + width * window.height + margin, u8(0))
-  var strip = Strip { levels, last_offset }
+  var strip = Strip { levels, last_offset, loads: List.filled(last_offset + 1, 0) }
   for y in 0..window.height {
     start = margin + y * width
     for x in 0..width { strip.levels[start + x] = level_at(x, y) }
+    strip.weigh_row(start, window.width)
     slots = List.filled_by(window.width, x => slot_of(wiring, window.left + x, window.top + y))
     strip.cut_row(start, slots)
   }
@@ -65,8 +69,24 @@ pub fn Strip.draw(self, offset: Size, edit frame: [u8]) {
   }
 }
 
+// The sum of the levels that `draw` puts in the window.
+pub fn Strip.load(self, offset: Size) -> Int {
+  require offset <= @last_offset
+
+  @loads[offset]
+}
+
 inline fn Piece.store(self, word: u64, edit frame: [u8]) {
   frame.store_le64(@to, (frame.load_le64(@to) & ~@mask) | (word & @mask))
+}
+
+// Slides the window along a row whose levels begin at `start`, and adds what it sees to the loads.
+fn Strip.weigh_row(edit self, start: Size, window_width: Size) {
+  var load = @levels[start..start + window_width].sum(level => Int(level))
+  for offset in 0..=@last_offset {
+    @loads[offset] += load
+    load += Int(@levels[start + offset + window_width]) - @levels[start + offset]
+  }
 }
 
 // Adds the pieces for a row whose levels begin at `start`, and whose lamps have these slots.

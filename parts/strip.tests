@@ -37,6 +37,10 @@ test "drawing matches a lamp at a time" (sign: SmallSign, cuts: [u8; 4], last_of
     var frame = List.filled(frame_size(wiring), untouched)
     strip.draw(offset, edit frame)
     expect frame == expected
+
+    frame.fill(0)
+    strip.draw(offset, edit frame)
+    expect strip.load(offset) == frame.sum(level => Int(level))
   }
 }
 

@@ -1,0 +1,73 @@
+// Decides how far a frame has to be dimmed to stay within the power limit.
+//
+// A refresh lasts `row_groups * top_level` ticks, and each lamp is lit for as many of them as its
+// level. So a frame's mean power goes by its load, which is the sum of its levels.
+
+import ./planes { Depth, Gain, dimmed, top_level }
+import ./wiring { Count }
+
+pub data Power {
+  // What one lamp draws while it's lit.
+  lamp_milliwatts: u32,
+
+  // What all of the lamps may draw together, as a mean over one refresh.
+  limit_milliwatts: u32,
+}
+
+// The gain that brings a frame within the limit, or none if it's within it already.
+internal fn Power.gain(self, load: Int, row_groups: Count, depth: Depth) -> Gain? {
+  require load >= 0
+
+  claim (result is none) == @allows(load, row_groups, depth)
+
+  // It's the limit's share of what the frame would draw, rounded down.
+  claim if result is some(gain) {
+    gain
+      == 0x10000 * Int(@limit_milliwatts) * row_groups * ((1 << depth) - 1)
+        / (@lamp_milliwatts * load)
+  }
+
+  // Both are in milliwatt ticks.
+  needed = i128(@lamp_milliwatts) * load
+  allowed = i128(@limit_milliwatts) * row_groups * top_level(depth)
+  if needed <= allowed { none } else { Gain(allowed * 0x10000 / needed) }
+}
+
+// Whether lamps that are lit for this many ticks in all, in each refresh, keep to the limit.
+spec fn Power.allows(self, lit_ticks: Int, row_groups: Int, depth: Depth) -> Bool {
+  ticks_per_refresh = row_groups * ((1 << depth) - 1)
+  @lamp_milliwatts * lit_ticks <= @limit_milliwatts * ticks_per_refresh
+}
+
+// Whatever a frame's levels are, they keep to the limit once each of them has been dimmed.
+pub proof fn no_frame_exceeds_the_limit(
+  power: Power,
+  levels: [u8],
+  load: Int,
+  row_groups: Count,
+  depth: Depth,
+) {
+  require load == levels.sum(level => Int(level)), 0 <= load <= Int.max_value()
+
+  claim if power.gain(load, row_groups, depth) is some(gain) {
+    power.allows(levels.sum(level => Int(dimmed(level, gain))), row_groups, depth)
+  } else {
+    power.allows(load, row_groups, depth)
+  }
+
+  if power.gain(load, row_groups, depth) is some(gain) { dimming_keeps_to_its_share(levels, gain) }
+}
+
+proof fn dimming_keeps_to_its_share(levels: [u8], gain: Gain) {
+  claim 0x10000 * levels.sum(level => Int(dimmed(level, gain)))
+    <= gain * levels.sum(level => Int(level))
+
+  sum_scaled(
+    levels,
+    0x10000,
+    level => Int(dimmed(level, gain)),
+    level => 0x10000 * Int(dimmed(level, gain)),
+  )
+  sum_scaled(levels, gain, level => Int(level), level => Int(gain) * level)
+  sum_le(levels, level => 0x10000 * Int(dimmed(level, gain)), level => Int(gain) * level)
+}

@@ -1,0 +1,14 @@
+test "a frame that needs twice the limit is halved" {
+  power = Power { lamp_milliwatts: 50, limit_milliwatts: 1000 }
+  expect power.gain(20 * 4 * 255, 4, 8) is none
+  expect power.gain(40 * 4 * 255, 4, 8) == 0x8000
+}
+
+test "the ends of each range" {
+  most = u32.max_value()
+  expect Power { lamp_milliwatts: 0, limit_milliwatts: 0 }.gain(Int.max_value(), 1, 1) is none
+  expect Power { lamp_milliwatts: 1, limit_milliwatts: 0 }.gain(1, 0xffff, 8) == 0
+  expect Power { lamp_milliwatts: most, limit_milliwatts: most }.gain(Int.max_value(), 1, 1) == 0
+  expect Power { lamp_milliwatts: most, limit_milliwatts: most }.gain(0xffff * 255 + 1, 0xffff, 8)
+    == 0xffff
+}
