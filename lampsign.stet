@@ -4,6 +4,7 @@ pub module
 
 import ./parts/area
 import ./parts/bitmap
+import ./parts/destination
 import ./parts/planes
 import ./parts/power
 import ./parts/rect
@@ -27,6 +28,9 @@ pub type Place = wiring.Place
 
 pub type Bitmap = bitmap.Bitmap
 pub type BadBitmap = bitmap.BadBitmap
+
+pub type Destination = destination.Destination
+pub type BadDestination = destination.BadDestination
 
 pub type Area = area.Area
 pub type Rect = rect.Rect

@@ -181,3 +181,45 @@ test "the panels keep to the limit, and every lamp gives up the same share" (
   share = if sign.is_dimmed { 65536 * limit * ticks / wanted_energy } else { 65536 }
   expect panels.lit_ticks == wanted.map(row => row.map(level => level * share / 65536))
 }
+
+test "a destination's route stays put, and only the line that's too wide scrolls" {
+  wiring = Wiring { ..small_wiring, panels_across: 2 }
+  destination = Destination {
+    route: Bitmap.from_art(["55", "99"]),
+    chinese: Bitmap.from_art(["cccc", "cccc"]),
+    english: Bitmap.from_art(["123456789"]),
+    scroll: Scroll { time_per_column: 1s, pause: 0s },
+  }
+
+  var sign = Sign(wiring, 4, ample)
+  sign.show(destination.areas(wiring))
+  expect watch_art(edit sign) == ["......cccc..", "55....cccc..", "99..........", "....12345678"]
+
+  sign.draw(3s)
+  expect watch_art(edit sign) == ["......cccc..", "55....cccc..", "99..........", "....456789.."]
+
+  sign.show(Destination { ..destination, route: none, brightness: 128 }.areas(wiring))
+  sign.draw(3s)
+  expect watch_art(edit sign) == ["....6666....", "....6666....", "............", ".112233445.."]
+}
+
+test "a destination is refused just when there's no room for it, and otherwise can be shown" {
+  (route_width, route_height) = (each(0, 3, 4, 7), each(0, 4, 5))
+  (chinese_height, english_height, line_width) = (each(0..=5), each(0..=2), each(0, 1, 9))
+  destination = Destination {
+    route: noise(route_width, route_height, 0),
+    chinese: noise(line_width, chinese_height, 1),
+    english: noise(line_width, english_height, 2),
+  }
+
+  if route_width > 3 {
+    expect destination.areas(small_wiring) fails :route_too_wide
+  } else if route_height > 4 {
+    expect destination.areas(small_wiring) fails :route_too_tall
+  } else if chinese_height + english_height > 4 {
+    expect destination.areas(small_wiring) fails :lines_too_tall
+  } else {
+    var sign = Sign(small_wiring, 4, ample)
+    sign.show(destination.areas(small_wiring))
+  }
+}

@@ -1,0 +1,58 @@
+// Lays out a minibus sign: the route number at the left, and the Chinese above the English.
+
+import ./area { Area }
+import ./bitmap { Bitmap }
+import ./rect { Rect }
+import ./scroll { Scroll }
+import ./wiring { Wiring }
+
+// The dark columns that keep moving text from running into the route number.
+const route_gap = 2
+
+pub data Destination {
+  route: Bitmap? = none,
+  chinese: Bitmap,
+  english: Bitmap,
+  brightness: u8 = 255,
+  scroll: Scroll = Scroll {},
+}
+
+pub type BadDestination = route_too_wide | route_too_tall | lines_too_tall
+
+BadDestination is Shown {
+  fn text(self) -> Text {
+    match self {
+      :route_too_wide => "the route number leaves no room for the destination"
+      :route_too_tall => "the route number is taller than the sign"
+      :lines_too_tall => "the Chinese and the English together are taller than the sign"
+    }
+  }
+}
+
+// The areas to pass to `Sign.show`. The route number is fixed, and each line scrolls if it has to.
+pub fn Destination.areas(self, wiring: Wiring) -> List<Area> fails BadDestination {
+  (width, height) = (wiring.width(), wiring.height())
+  var areas = List<Area>(), left = 0
+  if @route is some(text) {
+    left = text.width + route_gap
+    if left >= width { fail :route_too_wide }
+    if text.height > height { fail :route_too_tall }
+    rect = Rect { left: 0, top: 0, width: text.width, height }
+    areas.push(Area { rect, text, brightness: @brightness })
+  }
+
+  // The lines share the spare rows. An odd one goes to the Chinese, which puts it between them.
+  spare_rows = height - @chinese.height - @english.height
+  if spare_rows < 0 { fail :lines_too_tall }
+  upper = Rect {
+    left,
+    top: 0,
+    width: width - left,
+    height: @chinese.height + spare_rows.ceil_div(2),
+  }
+
+  lower = Rect { ..upper, top: upper.height, height: height - upper.height }
+  areas.push(Area { rect: upper, text: @chinese, brightness: @brightness, scroll: @scroll })
+  areas.push(Area { rect: lower, text: @english, brightness: @brightness, scroll: @scroll })
+  areas
+}
