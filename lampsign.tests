@@ -223,3 +223,30 @@ test "a destination is refused just when there's no room for it, and otherwise c
     sign.show(destination.areas(small_wiring))
   }
 }
+
+test "a sign of full size, with a long way to scroll" {
+  wiring = Wiring {
+    panel_width: 64,
+    panel_height: 16,
+    row_groups: 4,
+    run: each(4, 8, 64),
+    runs: :back_and_forth,
+    panels_across: 3,
+    panels_down: 2,
+    chain: :serpentine,
+  }
+
+  destination = Destination {
+    route: noise(35, 30, 0),
+    chinese: noise(400, 20, 1),
+    english: noise(3000, 11, 2),
+  }
+
+  areas = destination.areas(wiring)
+  var sign = Sign(wiring, 8, ample)
+  sign.show(areas)
+  for elapsed in [0s, 13s, 91s] {
+    sign.draw(elapsed)
+    expect watch(edit sign) == plain_picture(wiring, 8, areas, elapsed)
+  }
+}

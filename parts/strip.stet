@@ -2,8 +2,8 @@
 //
 // A frame's levels are kept in the order in which the lamps are sent, with a word of 8 levels for
 // each byte of a flash. Neighbors in a row are mostly neighbors on the wire too, so the window is
-// cut once into pieces of up to 8 such lamps. Drawing is then a load and a masked store for each
-// piece, and scrolling only moves where the loads begin.
+// cut once into pieces of up to 8 such lamps. Drawing is then a load and a store for each piece,
+// and scrolling only moves where the loads begin.
 
 import ./rect { Rect }
 import ./wiring { Wiring }
@@ -11,8 +11,11 @@ import ./wiring { Wiring }
 // A piece loads a whole word, which can reach this far beyond either end of the strip.
 const margin = 7
 
-// The word at `from` in the strip goes to the word at `to` in the frame, wherever `mask` is set.
-data Piece { from: Size, to: Size, mask: u64 }
+// The word at `from` in the strip goes to the word at `to` in the frame.
+data Move { from: Size, to: Size }
+
+// A partial piece shares its word with other lamps, and has a mask of the bytes that are its own.
+data Pieces { whole: List<Move> = [], partial: List<(Move, u64)> = [] }
 
 pub type Strip {
   // Row by row, between two margins.
@@ -21,10 +24,10 @@ pub type Strip {
 
   // For each offset, the sum of the levels that are in the window.
   loads: List<Int>,
-  forward: List<Piece> = [],
+  forward: Pieces = Pieces {},
 
   // These run from right to left, so their words are loaded with the bytes reversed.
-  backward: List<Piece> = [],
+  backward: Pieces = Pieces {},
 }
 
 // How many levels a frame has, counting the spare ones that pad each flash to whole bytes.
@@ -50,9 +53,8 @@ pub fn Strip.new(
     strip.cut_row(start, slots)
   }
 
-  // Drawing in this order goes through the frame's memory just once in each direction.
-  strip.forward.sort_by_int(piece => piece.to)
-  strip.backward.sort_by_int(piece => piece.to)
+  strip.forward.sort()
+  strip.backward.sort()
   strip
 }
 
@@ -60,13 +62,8 @@ pub fn Strip.new(
 pub fn Strip.draw(self, offset: Size, edit frame: [u8]) {
   require offset <= @last_offset
 
-  for piece in @forward {
-    piece.store(@levels.load_le64(piece.from + offset), edit frame)
-  }
-
-  for piece in @backward {
-    piece.store(@levels.load_be64(piece.from + offset), edit frame)
-  }
+  @forward.draw(edit frame, from => @levels.load_le64(from + offset))
+  @backward.draw(edit frame, from => @levels.load_be64(from + offset))
 }
 
 // The sum of the levels that `draw` puts in the window.
@@ -76,8 +73,21 @@ pub fn Strip.load(self, offset: Size) -> Int {
   @loads[offset]
 }
 
-inline fn Piece.store(self, word: u64, edit frame: [u8]) {
-  frame.store_le64(@to, (frame.load_le64(@to) & ~@mask) | (word & @mask))
+inline fn Pieces.draw(self, edit frame: [u8], load: fn(Size) -> u64) {
+  for Move { from, to } in @whole { frame.store_le64(to, load(from)) }
+  for (Move { from, to }, mask) in @partial {
+    frame.store_le64(to, (frame.load_le64(to) & ~mask) | (load(from) & mask))
+  }
+}
+
+fn Pieces.add(edit self, move: Move, mask: u64) {
+  if mask == u64.max_value() { @whole.push(move) } else { @partial.push((move, mask)) }
+}
+
+// Drawing in this order goes through the frame's memory from start to end.
+fn Pieces.sort(edit self) {
+  @whole.sort_by_int(move => move.to)
+  @partial.sort_by_int(((move, _)) => move.to)
 }
 
 // Slides the window along a row whose levels begin at `start`, and adds what it sees to the loads.
@@ -105,7 +115,7 @@ fn Strip.cut_row(edit self, start: Size, slots: [Size]) {
     }
 
     edit pieces = if step == 1 { @forward } else { @backward }
-    pieces.push(Piece { from, to: 8 * word, mask })
+    pieces.add(Move { from, to: 8 * word }, mask)
   }
 }
 

@@ -54,7 +54,7 @@ test "runs of eight are drawn a whole word at a time" {
   }
 
   strip = Strip(wiring, Rect { left: 0, top: 0, width: 32, height: 16 }, 0, pattern)
-  expect (strip.forward.size, strip.backward.size) == (32, 32)
+  expect (strip.forward.whole.size, strip.backward.whole.size) == (32, 32)
 }
 
 test "a window with no rows draws nothing, at any offset" {
