@@ -11,3 +11,14 @@
 4. A frame that would draw too much is dimmed as a whole, and any other frame is left as it is.
 5. Text that fits stands still. Text that doesn't fit scrolls, and all of it comes into view.
 6. One refresh never mixes two frames.
+
+## Other rules
+- A lamp's level is its dot's shade times its area's brightness, to the nearest level that the depth has.
+- Dimming multiplies every level by the same fraction and rounds down. So the faintest lamps can go dark, and a sign with one plane goes wholly dark when it's over the limit.
+- Each frame is dimmed by its own load, so a sign that's near its limit can vary in brightness as the text scrolls.
+- The limit is for the lamps alone. The caller subtracts what the rest of the sign draws.
+- A scroll goes left, a whole column at a time, and loops after a gap. It pauses each time that its start is at the left edge, and each area keeps its own time. A time before `show` counts as the start.
+- Areas are refused if they overlap or reach beyond the sign. So is text that's too wide for a fixed area, or for a scrolling one with no columns.
+- Where text can't be centered exactly, the odd column or row is left to its right or below it.
+- A destination's route number is fixed at the left, with two dark columns after it. The Chinese goes above the English, and they share the spare rows.
+- If sending a flash fails, the same flash is offered next.
