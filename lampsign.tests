@@ -146,6 +146,19 @@ test "a frame at the limit is left alone, and a brighter one is dimmed in every 
   expect watch_art(edit sign)[..2] == ["fa5...", "ff...."] and not sign.is_dimmed
 }
 
+test "what a sign showed before doesn't count against the limit" {
+  var sign = Sign(small_wiring, 4, Power { lamp_milliwatts: 10, limit_milliwatts: 20 })
+  row = Rect { ..whole_sign, height: 1 }
+  sign.show([
+    Area { rect: row, text: Bitmap.from_art(["######"]) },
+    Area { rect: Rect { ..row, top: 1 }, text: Bitmap.from_art(["#######"]), scroll: Scroll {} },
+  ])
+  expect sign.is_dimmed
+
+  sign.show([Area { rect: row, text: Bitmap.from_art(["####"]) }])
+  expect watch_art(edit sign) == [".ffff.", "......", "......", "......"] and not sign.is_dimmed
+}
+
 test "a sign with one plane has no dimmer level than dark" {
   var sign = Sign(small_wiring, 1, Power { lamp_milliwatts: 2, limit_milliwatts: 1 })
   sign.show([Area { rect: whole_sign, text: Bitmap.from_art(["##"]) }])
