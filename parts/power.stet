@@ -62,6 +62,7 @@ proof fn dimming_keeps_to_its_share(levels: [u8], gain: Gain) {
   claim 0x10000 * levels.sum(level => Int(dimmed(level, gain)))
     <= gain * levels.sum(level => Int(level))
 
+  // Move each side's factor inside its sum, and then compare the sums a lamp at a time.
   sum_scaled(
     levels,
     0x10000,

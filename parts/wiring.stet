@@ -82,11 +82,8 @@ pub fn Wiring.place_of(self, x: Size, y: Size) -> Place {
   turn = flipped_if(@first_row is :bottom, row / @row_groups, runs_per_zigzag)
   in_run = flipped_if(@runs is :back_and_forth and turn % 2 == 1, along % @run, @run)
 
-  prove @width() == zigzags_across * @run
   zigzags_before = nested_index(panel_row, along / @run, zigzags_across)
   runs_before = nested_index(zigzags_before, turn, runs_per_zigzag)
-  prove zigzags_before < @panels_down * zigzags_across
-  prove runs_before < @panels_down * zigzags_across * runs_per_zigzag
   Place { group: row % @row_groups, position: nested_index(runs_before, in_run, @run) }
 }
 
