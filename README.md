@@ -57,7 +57,7 @@ On a server processor with AVX-512, drawing and handing out a refresh of 192 by 
 - Every lamp has a place of its own on the wire, for any wiring.
 - Once a refresh has begun, nothing changes its frame. Its flashes go out once each and in order, and each plane's are twice as long as the last's.
 - Given the sum of a frame's levels, the frame is dimmed only if it would exceed the power limit, and the dimmed levels are within the limit. Finding that sum is only tested.
-- A scroll stays at its start for the pause, and then brings each column to the left edge in turn. That it then repeats is only tested.
+- A scroll's position stays at the start for the pause, and then comes to each column in turn. Drawing from that position, and going round again, are only tested.
 - A `show` that's refused changes nothing, and `draw` never allocates.
 
 ## What's only tested
