@@ -71,6 +71,26 @@ test "text that just fits stands still, and text that's a column wider scrolls" 
   }
 }
 
+// A frame is kept for as long as nothing moves, so a clock that creeps or jumps back has to find it
+// stale at just the right moment.
+test "a frame depends on its own moment, and not on those that were drawn before" (
+  small: SmallSign,
+  quarters: Quarters,
+  strides: [i8; 8],
+) {
+  wiring = small.wiring()
+  areas = quarters.areas(wiring)
+  var sign = Sign(wiring, 4, ample), step = 0
+  sign.show(areas)
+  for stride in strides {
+    step += stride
+    for elapsed in [step * 1ms - 1us, step * 1ms, step * 1ms + 999us, step * 1ms - 1us] {
+      sign.draw(elapsed)
+      expect watch(edit sign) == plain_picture(wiring, 4, areas, elapsed)
+    }
+  }
+}
+
 type Step = show(Quarters) | draw(u8) | send(Few)
 
 // Changing the text, drawing and sending take turns in any order.

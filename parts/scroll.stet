@@ -34,4 +34,22 @@ internal fn Scroll.offset(self, columns: Size, elapsed: Duration) -> Size {
   Size(max(steps % (@pause_steps() + columns) - @pause_steps(), 0))
 }
 
+// The moments from `start` up to `end`, in microseconds since `show`.
+internal data Span { start: Int, end: Int }
+
+internal const all_time = Span { start: Int.min_value(), end: Int.max_value() }
+
+internal fn Span.has(self, elapsed: Duration) -> Bool { @start <= elapsed.micros() < @end }
+
+internal fn Span.overlap(self, other: Span) -> Span {
+  Span { start: max(@start, other.start), end: min(@end, other.end) }
+}
+
+// The moments around `elapsed` in which the text doesn't move.
+internal fn Scroll.step_around(self, elapsed: Duration) -> Span {
+  if elapsed < 0s { return Span { ..all_time, end: 0 } }
+  start = elapsed.micros() / @time_per_column.micros() * @time_per_column.micros()
+  Span { start, end: start + @time_per_column.micros() }
+}
+
 fn Scroll.pause_steps(self) -> Int { @pause.micros().ceil_div(@time_per_column.micros()) }

@@ -1,10 +1,11 @@
 // A whole sign: it takes areas of text, and hands out the flashes that show them.
 
+import hint
 import ./area { Area, BadArea, check_areas }
 import ./planes { Depth, transpose }
 import ./power { Power }
 import ./scanner { Flash, Scanner }
-import ./scroll { Scroll }
+import ./scroll { Scroll, Span, all_time }
 import ./strip { Strip, frame_size }
 import ./wiring { Wiring }
 
@@ -24,6 +25,9 @@ pub type Sign {
   levels: List<u8>,
   still_load: Int = 0,
   marquees: List<Marquee> = [],
+
+  // The newest frame is the right one for all of these moments, since no text moves in them.
+  steady: Span = all_time,
   scanner: Scanner,
 }
 
@@ -56,18 +60,25 @@ pub fn Sign.show(edit self, areas: [Area]) fails BadArea {
     }
   }
 
-  @draw(0s)
+  @redraw(0s)
 }
 
 // Draws the frame for the moment that's `elapsed` after `show`. The next refresh to begin shows it.
-pub fn Sign.draw(edit self, elapsed: Duration) {
+pub inline fn Sign.draw(edit self, elapsed: Duration) {
   claim never allocates
 
+  if not @steady.has(elapsed) { @redraw(elapsed) }
+}
+
+fn Sign.redraw(edit self, elapsed: Duration) {
+  hint.no_inline()
   var load = @still_load
+  @steady = all_time
   for Marquee { strip, scroll } in @marquees {
     offset = scroll.offset(strip.last_offset + 1, elapsed)
     strip.draw(offset, edit @levels)
     load += strip.load(offset)
+    @steady = @steady.overlap(scroll.step_around(elapsed))
   }
 
   gain = @power.gain(load, @wiring.row_groups, @depth)
