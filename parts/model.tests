@@ -35,6 +35,23 @@ pub fn SmallSign.wiring(self) -> Wiring {
   }
 }
 
+// Every value of this describes a small sign whose runs and rows are as regular as real ones.
+pub data RegularSign { small: SmallSign, doublings: u8, rows: u8 }
+
+pub fn RegularSign.wiring(self) -> Wiring {
+  wiring = @small.wiring()
+  run = 1 << (@doublings % 7)
+  var rows = 1 + Int(@rows % 8)
+  if run > 1 { rows = rows.round_up(8.ceil_div(run)) }
+  if run > 1 and rows > 1 and wiring.runs is :back_and_forth { rows = rows.round_up(2) }
+  Wiring {
+    ..wiring,
+    run,
+    panel_width: wiring.panel_width.round_up(if run == 1 { 8 / rows.gcd(8) } else { run }),
+    panel_height: wiring.row_groups * rows,
+  }
+}
+
 // The column and row of each of a group's lamps in one upright panel, in order from its left side.
 fn wire_of_panel(wiring: Wiring, group: Int) -> List<(Int, Int)> {
   var rows = List<Int>(), wire = List<(Int, Int)>()

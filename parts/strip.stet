@@ -49,7 +49,7 @@ pub fn Strip.new(
     start = margin + y * width
     for x in 0..width { strip.levels[start + x] = level_at(x, y) }
     strip.weigh_row(start, window.width)
-    slots = List.filled_by(window.width, x => slot_of(wiring, window.left + x, window.top + y))
+    slots = List.filled_by(window.width, x => wiring.slot_of(window.left + x, window.top + y))
     strip.cut_row(start, slots)
   }
 
@@ -117,14 +117,4 @@ fn Strip.cut_row(edit self, start: Size, slots: [Size]) {
     edit pieces = if step == 1 { @forward } else { @backward }
     pieces.add(Move { from, to: 8 * word }, mask)
   }
-}
-
-// Where a lamp's level is kept in a frame. The lamp that's nearest to the input is sent last, so
-// it's the lowest bit of its flash's last byte.
-fn slot_of(wiring: Wiring, x: Size, y: Size) -> Size {
-  require x < wiring.width(), y < wiring.height()
-
-  place = wiring.place_of(x, y)
-  byte = (place.group + 1) * wiring.flash_size() - 1 - place.position / 8
-  8 * byte + place.position % 8
 }

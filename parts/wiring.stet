@@ -71,20 +71,58 @@ pub fn Wiring.place_of(self, x: Size, y: Size) -> Place {
   // The place tells which lamp it is, so no two lamps share a bit.
   claim @lamp_at(result) == (x, y)
 
-  panel_row = y / @panel_height
-  is_upside_down = @chain is :serpentine and panel_row % 2 == 1
-  along = flipped_if((@input is :right) != is_upside_down, x, @width())
-  row = flipped_if(is_upside_down, y % @panel_height, @panel_height)
+  course = @course_of(y)
+  along = flipped_if(course.is_mirrored, x, @width())
+  in_run = flipped_if(course.is_backward, along % @run, @run)
 
   // A zigzag has one run in each of the group's rows, and never spans two panels.
-  zigzags_across = @width() / @run
-  runs_per_zigzag = @panel_height / @row_groups
-  turn = flipped_if(@first_row is :bottom, row / @row_groups, runs_per_zigzag)
-  in_run = flipped_if(@runs is :back_and_forth and turn % 2 == 1, along % @run, @run)
+  zigzags_before = nested_index(course.panel_row, along / @run, @width() / @run)
+  runs_before = nested_index(zigzags_before, course.turn, @rows_per_group())
+  Place { group: course.group, position: nested_index(runs_before, in_run, @run) }
+}
 
-  zigzags_before = nested_index(panel_row, along / @run, zigzags_across)
-  runs_before = nested_index(zigzags_before, turn, runs_per_zigzag)
-  Place { group: row % @row_groups, position: nested_index(runs_before, in_run, @run) }
+// Which bit of a plane a lamp has, counting from the lowest of its first byte. The lamp that's
+// nearest to the input is sent last, so it's the lowest bit of its flash's last byte.
+internal fn Wiring.slot_of(self, x: Size, y: Size) -> Size {
+  require x < @width(), y < @height()
+
+  place = @place_of(x, y)
+  byte = (place.group + 1) * @flash_size() - 1 - place.position / 8
+  8 * byte + place.position % 8
+}
+
+// How many of a panel's rows are lit together, which is how many runs a zigzag has.
+internal fn Wiring.rows_per_group(self) -> Size { @panel_height / @row_groups }
+
+// How the wire goes through one row of lamps.
+internal data Course {
+  group: Size,
+  panel_row: Size,
+
+  // Which run of each zigzag is in this row.
+  turn: Size,
+
+  // Whether the zigzags follow each other from right to left.
+  is_mirrored: Bool,
+
+  // Whether this row's runs lead the other way from the zigzags.
+  is_backward: Bool,
+}
+
+internal fn Wiring.course_of(self, y: Size) -> Course {
+  require y < @height()
+
+  panel_row = y / @panel_height
+  is_upside_down = @chain is :serpentine and panel_row % 2 == 1
+  row = flipped_if(is_upside_down, y % @panel_height, @panel_height)
+  turn = flipped_if(@first_row is :bottom, row / @row_groups, @rows_per_group())
+  Course {
+    group: row % @row_groups,
+    panel_row,
+    turn,
+    is_mirrored: (@input is :right) != is_upside_down,
+    is_backward: @runs is :back_and_forth and turn % 2 == 1,
+  }
 }
 
 // Follows the wire to a place, and returns the column and row of the lamp that's there.
