@@ -1,7 +1,9 @@
 // Hands a frame to the panels one flash at a time, and changes frames only between refreshes.
 //
 // A refresh flashes every row group with the lowest plane, then every group with the next plane,
-// and so on. A frame's bytes are in just that order, so each flash is the next slice of them.
+// and so on. A frame's bytes are in just that order, so each flash is the next slice of them. Where
+// all of the lit lamps have one level, each plane is either dark or the same as the others, and
+// only one is stored.
 
 import ./planes { Depth }
 import ./wiring { Count }
@@ -18,40 +20,80 @@ pub data Flash {
   ends_refresh: Bool,
 }
 
+// What a frame's bytes hold: a plane for each digit, or one plane of the lamps that have this
+// level.
+pub type Planes = separate | shared(u8)
+
+data Frame {
+  // A dark flash, and then the planes.
+  bytes: List<u8>,
+
+  // A bit for each plane, which is 0 if it sends the dark flash.
+  digits: u8 = 0,
+
+  // How far apart the planes are, which is 0 if they're shared.
+  plane_stride: Size = 0,
+}
+
 pub type Scanner {
   depth: Depth,
   row_groups: Count,
   flash_size: Size,
-  shown: List<u8>,
+  shown: Frame,
 
-  // Drawing goes on here, so that it never touches the frame that's being shown.
-  waiting: List<u8>,
+  // Drawing goes on here during a refresh, so that it never touches the frame that's being shown.
+  waiting: Frame,
   has_waiting: Bool = false,
 
   // How many flashes of this refresh have been handed out.
   sent: Size = 0,
 }
   claim @sent < @depth * @row_groups
-  claim @shown.size == @depth * @row_groups * @flash_size and @waiting.size == @shown.size
+  claim @shown.bytes.size >= @flash_size and @waiting.bytes.size == @shown.bytes.size
 
   // Once a refresh has begun, nothing changes its frame.
   claim every method {
-    if old @sent > 0 { @shown == old @shown }
+    if old @sent > 0 { @shown.extends(old @shown) }
   }
+
+// Whether this is the same frame, with at most some spare room after it.
+spec fn Frame.extends(self, other: Frame) -> Bool {
+  @digits == other.digits
+    and @plane_stride == other.plane_stride
+    and @bytes.size >= other.bytes.size
+    and @bytes[..other.bytes.size] == other.bytes
+}
 
 // The first frame is dark.
 pub fn Scanner.new(depth: Depth, row_groups: Count, flash_size: Size) -> Scanner {
-  dark = List.filled(depth * row_groups * flash_size, u8(0))
+  dark = Frame { bytes: List.filled(flash_size, u8(0)) }
   Scanner { depth, row_groups, flash_size, shown: dark, waiting: dark }
 }
 
-// Has `paint` write the whole of the frame that the next refresh will show. It replaces a frame
-// that was still waiting.
-pub fn Scanner.draw(edit self, paint: fn(edit [u8])) {
-  claim identical(self, Scanner { ..old self, waiting: @waiting, has_waiting: true })
+// Makes room for at least `size` bytes of planes in each frame.
+pub fn Scanner.reserve(edit self, size: Size) {
+  @shown.grow_to(@flash_size + size)
+  @waiting.grow_to(@flash_size + size)
+}
 
-  paint(edit @waiting)
-  @has_waiting = true
+fn Frame.grow_to(edit self, size: Size) {
+  if size <= @bytes.size { return }
+  @bytes.reserve_exact(size - @bytes.size)
+  @bytes.grow_to(size, 0)
+}
+
+// Has `paint` change the newest frame's planes into those that the next refresh will show.
+pub inline fn Scanner.draw(edit self, paint: fn(edit [u8]) -> Planes) {
+  if @sent > 0 and not @has_waiting {
+    @waiting.bytes.copy_from(@shown.bytes)
+    @has_waiting = true
+  }
+
+  edit frame = if @has_waiting { @waiting } else { @shown }
+  (frame.digits, frame.plane_stride) = match paint(edit frame.bytes[@flash_size..]) {
+    :separate => (0xff, @row_groups * @flash_size)
+    :shared(level) => (level, 0)
+  }
 }
 
 // Passes the next flash to `send`. If that fails, the flash is still the next one.
@@ -87,13 +129,24 @@ fn Scanner.next_flash(self) -> Flash {
     }
   }
 
-  claim result.bits == @shown[@sent * @flash_size..][..@flash_size]
+  claim result.bits
+    == if (@shown.digits >> (@sent / @row_groups)) & 1 == 1 {
+      @shown.bytes[
+        @sent / @row_groups * @shown.plane_stride + (result.group + 1) * @flash_size..
+      ][..@flash_size]
+    } else {
+      @shown.bytes[..@flash_size]
+    }
+
   claim result.ends_refresh == (@sent == @depth * @row_groups - 1)
 
+  (plane, group) = (@sent / @row_groups, @sent % @row_groups)
+  digit = Int((@shown.digits >> plane) & 1)
+  start = digit * (plane * @shown.plane_stride + (group + 1) * @flash_size)
   Flash {
-    bits: @shown[@sent * @flash_size..(@sent + 1) * @flash_size],
-    group: @sent % @row_groups,
-    ticks: 1 << (@sent / @row_groups),
+    bits: @shown.bytes[start..start + @flash_size],
+    group,
+    ticks: 1 << plane,
     ends_refresh: @sent + 1 == @depth * @row_groups,
   }
 }

@@ -5,9 +5,17 @@ fn Scanner.next_bytes(edit self, count: Size) -> List<u8> {
   bytes
 }
 
+fn Scanner.draw_bytes(edit self, bytes: [u8], planes: Planes = :separate) {
+  @reserve(bytes.size)
+  @draw((edit frame) => {
+    frame[..bytes.size].copy_from(bytes)
+    planes
+  })
+}
+
 test "a refresh sends every group of each plane, and each plane for twice as long as the last" {
   var scanner = Scanner(3, 2, 1), seen = List<(u8, Int, Int, Bool)>()
-  scanner.draw((edit frame) => frame.copy_from([10, 11, 20, 21, 30, 31]))
+  scanner.draw_bytes([10, 11, 20, 21, 30, 31])
   for _ in 0..7 {
     scanner.send_flash(
       flash => seen.push((flash.bits[0], flash.group, flash.ticks, flash.ends_refresh))
@@ -28,17 +36,34 @@ test "a refresh sends every group of each plane, and each plane for twice as lon
 test "frames that are drawn during a refresh wait for it to end, and the newest wins" {
   var scanner = Scanner(2, 2, 1)
   expect scanner.next_bytes(1) == [0]
-  scanner.draw((edit frame) => frame.fill(1))
+  scanner.draw_bytes([1, 1, 1, 1])
   expect scanner.next_bytes(1) == [0]
-  scanner.draw((edit frame) => frame.fill(2))
+  scanner.draw_bytes([2, 2, 2, 2])
   expect scanner.next_bytes(10) == [0, 0, 2, 2, 2, 2, 2, 2, 2, 2]
+}
+
+test "a shared plane is sent for each digit that its level has, and darkness for the others" {
+  var scanner = Scanner(4, 2, 1)
+  scanner.draw_bytes([7, 9], :shared(0b1101))
+  expect scanner.next_bytes(8) == [7, 9, 0, 0, 7, 9, 7, 9]
+}
+
+test "a drawing changes the newest frame, whether that's being shown or is waiting" {
+  var scanner = Scanner(1, 3, 1)
+  scanner.draw_bytes([1, 2, 3])
+  expect scanner.next_bytes(1) == [1]
+  scanner.draw_bytes([4, 5])
+  scanner.draw_bytes([6])
+  expect scanner.next_bytes(2) == [2, 3]
+  scanner.draw_bytes([7])
+  expect scanner.next_bytes(3) == [7, 5, 3]
 }
 
 data CableFault {}
 
 test "a flash that couldn't be sent is offered again" {
   var scanner = Scanner(2, 1, 1)
-  scanner.draw((edit frame) => frame.copy_from([1, 2]))
+  scanner.draw_bytes([1, 2])
   expect scanner.next_bytes(1) == [1]
   expect scanner.send_flash(_ => { fail CableFault {} }) fails CableFault {}
   expect scanner.next_bytes(2) == [2, 1]

@@ -47,6 +47,7 @@ pub fn Sign.show(edit self, areas: [Area]) fails BadArea {
   claim if fails { identical(self, old self) }
 
   check_areas(@wiring, areas)
+  @scanner.reserve(@levels.size / 8 * @depth)
   @levels.fill(0)
   @still_load = 0
   @marquees.clear()
@@ -83,7 +84,10 @@ fn Sign.redraw(edit self, elapsed: Duration) {
 
   gain = @power.gain(load, @wiring.row_groups, @depth)
   @is_dimmed = gain is not none
-  @scanner.draw((edit planes) => transpose(@levels, gain, @depth, edit planes))
+  @scanner.draw((edit planes) => {
+    transpose(@levels, gain, @depth, edit planes)
+    :separate
+  })
 }
 
 // Passes the next flash to `send`. If that fails, the flash is still the next one.
