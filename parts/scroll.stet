@@ -45,11 +45,51 @@ internal fn Span.overlap(self, other: Span) -> Span {
   Span { start: max(@start, other.start), end: min(@end, other.end) }
 }
 
-// The moments around `elapsed` in which the text doesn't move.
-internal fn Scroll.step_around(self, elapsed: Duration) -> Span {
-  if elapsed < 0s { return Span { ..all_time, end: 0 } }
-  start = elapsed.micros() / @time_per_column.micros() * @time_per_column.micros()
-  Span { start, end: start + @time_per_column.micros() }
+fn Scroll.pause_steps(self) -> Int { @pause.micros().ceil_div(@time_per_column.micros()) }
+
+// Follows a scroll through time, and knows for how long its offset will stay the same.
+internal type Playhead {
+  scroll: Scroll,
+  columns: Size,
+  pub readonly offset: Size = 0,
+
+  // Moments that all have that offset. There are none until the first `seek`.
+  pub readonly steady: Span = Span { start: 0, end: 0 },
+} where columns > 0
+
+internal fn Playhead.new(scroll: Scroll, columns: Size) -> Playhead {
+  require columns > 0
+
+  Playhead { scroll, columns }
 }
 
-fn Scroll.pause_steps(self) -> Int { @pause.micros().ceil_div(@time_per_column.micros()) }
+internal inline fn Playhead.seek(edit self, elapsed: Duration) {
+  // Most often the time has just come for the next column, and that takes no division.
+  next = Span { start: @steady.end, end: @steady.end + @scroll.time_per_column.micros() }
+  if @steady.end > 0 and next.has(elapsed) and @offset + 1 < @columns {
+    @offset += 1
+    @steady = next
+  } else {
+    @offset = @scroll.offset(@columns, elapsed)
+    @steady = @scroll.stay_around(@columns, elapsed)
+  }
+}
+
+// The moments from when the text last moved until it moves again.
+fn Scroll.stay_around(self, columns: Size, elapsed: Duration) -> Span {
+  require columns > 0
+
+  step_time = @time_per_column.micros()
+  steps = max(elapsed.micros(), 0) / step_time
+  into_lap = steps % (@pause_steps() + columns)
+  (first, count) = if into_lap <= @pause_steps() {
+    (steps - into_lap, @pause_steps() + 1)
+  } else {
+    (steps, 1)
+  }
+
+  Span {
+    start: if first == 0 { all_time.start } else { first * step_time },
+    end: (first + count) * step_time,
+  }
+}

@@ -13,3 +13,39 @@ test "times that are negative or far off" {
   expect Scroll { time_per_column: 1us, pause: forever }.offset(1 << 56, forever) == 0
   expect Scroll { time_per_column: 1us, pause: 0s }.offset(1000, forever) == 976
 }
+
+test "a playhead keeps the start in view from before `show` until the pause is over" {
+  var playhead = Playhead(brisk, 4)
+  playhead.seek(each(-1s, 0s, 29ms))
+  expect playhead.offset == 0 and playhead.steady == Span { ..all_time, end: 30_000 }
+}
+
+test "a playhead has the scroll's offset, wherever it has been before" (
+  step_time: u8,
+  pause: u8,
+  columns: u8,
+  strides: List<i8>,
+) {
+  scroll = Scroll { time_per_column: (1 + Int(step_time % 16)) * 1us, pause: pause * 1us }
+  count = 1 + Int(columns)
+  var playhead = Playhead(scroll, count), elapsed = 0s
+  for stride in strides {
+    elapsed += stride * 1us
+    playhead.seek(elapsed)
+    expect playhead.offset == scroll.offset(count, elapsed) and playhead.steady.has(elapsed)
+    for moment in max(playhead.steady.start, -2)..playhead.steady.end {
+      expect scroll.offset(count, moment * 1us) == playhead.offset
+    }
+  }
+}
+
+test "a playhead takes the longest and shortest times" {
+  forever = Duration.from_seconds(Int.max_value())
+  scroll = Scroll { time_per_column: each(1us, forever - 1us, forever), pause: each(0s, forever) }
+  var playhead = Playhead(scroll, each(1, 2, 1 << 56))
+  for elapsed in [0s, forever - 1us, forever, forever, -forever] {
+    playhead.seek(elapsed)
+    expect playhead.offset == scroll.offset(playhead.columns, elapsed)
+    expect playhead.steady.has(elapsed)
+  }
+}

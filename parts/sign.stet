@@ -5,12 +5,12 @@ import ./area { Area, BadArea, check_areas }
 import ./planes { Depth, transpose }
 import ./power { Power }
 import ./scanner { Flash, Scanner }
-import ./scroll { Scroll, Span, all_time }
+import ./scroll { Playhead, Span, all_time }
 import ./strip { Strip, frame_size }
 import ./wiring { Wiring }
 
 // An area whose text is moving.
-data Marquee { strip: Strip, scroll: Scroll }
+data Marquee { strip: Strip, playhead: Playhead }
 
 pub type Sign {
   pub readonly wiring: Wiring,
@@ -53,7 +53,8 @@ pub fn Sign.show(edit self, areas: [Area]) fails BadArea {
   @marquees.clear()
   for area in areas {
     if area.scroll is some(scroll) and area.is_too_wide() {
-      @marquees.push(Marquee { strip: area.looping_strip(@wiring, @depth, scroll.gap), scroll })
+      strip = area.looping_strip(@wiring, @depth, scroll.gap)
+      @marquees.push(Marquee { strip, playhead: Playhead(scroll, strip.last_offset + 1) })
     } else {
       strip = area.still_strip(@wiring, @depth)
       strip.draw(0, edit @levels)
@@ -75,11 +76,14 @@ fn Sign.redraw(edit self, elapsed: Duration) {
   hint.no_inline()
   var load = @still_load
   @steady = all_time
-  for Marquee { strip, scroll } in @marquees {
-    offset = scroll.offset(strip.last_offset + 1, elapsed)
-    strip.draw(offset, edit @levels)
-    load += strip.load(offset)
-    @steady = @steady.overlap(scroll.step_around(elapsed))
+  for edit marquee in @marquees {
+    if not marquee.playhead.steady.has(elapsed) {
+      marquee.playhead.seek(elapsed)
+      marquee.strip.draw(marquee.playhead.offset, edit @levels)
+    }
+
+    load += marquee.strip.load(marquee.playhead.offset)
+    @steady = @steady.overlap(marquee.playhead.steady)
   }
 
   gain = @power.gain(load, @wiring.row_groups, @depth)
