@@ -1,5 +1,5 @@
-import ./parts/model { Few, Panels, Picture, SmallSign, dark_picture }
-import ./parts/plain { Quarters, noise, plain_picture }
+import ./parts/model { AnySign, Few, Panels, Picture, dark_picture }
+import ./parts/plain { Quarters, font_noise, noise, plain_picture }
 
 const small_wiring = Wiring { panel_width: 6, panel_height: 4, row_groups: 2, run: 3 }
 const whole_sign = Rect { left: 0, top: 0, width: 6, height: 4 }
@@ -36,7 +36,7 @@ test "text is aligned in its area, and lit by its shade and the area's brightnes
 }
 
 test "each lamp is lit for as many ticks as its level" (
-  small: SmallSign,
+  small: AnySign,
   depth: Depth,
   quarters: Quarters,
 ) {
@@ -74,7 +74,7 @@ test "text that just fits stands still, and text that's a column wider scrolls" 
 // A frame is kept for as long as nothing moves, so a clock that creeps or jumps back has to find it
 // stale at just the right moment.
 test "a frame depends on its own moment, and not on those that were drawn before" (
-  small: SmallSign,
+  small: AnySign,
   quarters: Quarters,
   strides: [i8; 8],
 ) {
@@ -95,7 +95,7 @@ type Step = show(Quarters) | draw(u8) | send(Few)
 
 // Changing the text, drawing and sending take turns in any order.
 test "each refresh is the newest frame that was drawn before it began" (
-  small: SmallSign,
+  small: AnySign,
   depth: Depth,
   steps: List<Step>,
 ) {
@@ -126,6 +126,25 @@ test "each refresh is the newest frame that was drawn before it began" (
       }
     }
   }
+}
+
+test "flat and shaded text can follow each other in the middle of a refresh" {
+  wiring = Wiring { panel_width: 8, panel_height: 2, row_groups: 2, run: 8 }
+  rect = Rect { left: 0, top: 0, width: 8, height: 2 }
+  scroll = Scroll { time_per_column: 1s, pause: 0s }
+  var sign = Sign(wiring, 4, ample), expected = dark_picture(wiring)
+  for art in [["#..##...#", ".#.....##"], ["123456789", "fedcba987"], ["5.5.5.5.5", "55..55..5"]] {
+    var panels = Panels(wiring)
+    areas = [Area { rect, text: Bitmap.from_art(art), scroll }]
+    sign.send_flash(flash => panels.receive(flash))
+    sign.show(areas)
+    sign.draw(1s)
+    sign.send_refresh(flash => panels.receive(flash))
+    expect panels.lit_ticks == expected
+    expected = plain_picture(wiring, 4, areas, 1s)
+  }
+
+  expect watch(edit sign) == expected
 }
 
 test "an area that can't be shown is refused, and the sign keeps what it had" {
@@ -186,7 +205,7 @@ test "a sign with one plane has no dimmer level than dark" {
 }
 
 test "the panels keep to the limit, and every lamp gives up the same share" (
-  small: SmallSign,
+  small: AnySign,
   depth: Depth,
   quarters: Quarters,
   lamp_milliwatts: u16,
@@ -282,4 +301,38 @@ test "a sign of full size, with a long way to scroll" {
     sign.draw(elapsed)
     expect watch(edit sign) == plain_picture(wiring, 8, areas, elapsed)
   }
+}
+
+test "a sign in service, with a font's bits and a limit that dims some of its frames" {
+  is_serpentine = each(false, true)
+  wiring = Wiring {
+    panel_width: 64,
+    panel_height: 16,
+    row_groups: 4,
+    run: each(1, 4, 8, 64),
+    runs: if is_serpentine { :back_and_forth } else { :same_way },
+    panels_across: 3,
+    panels_down: 2,
+    chain: if is_serpentine { :serpentine } else { :row_by_row },
+  }
+
+  destination = Destination {
+    route: font_noise(36, 28, 0),
+    chinese: font_noise(400, 20, 1),
+    english: font_noise(900, 10, 2),
+  }
+
+  (areas, depth) = (destination.areas(wiring), each(4, 8))
+  var sign = Sign(wiring, depth, Power { lamp_milliwatts: 4, limit_milliwatts: 2700 })
+  var dimmed_frames = 0
+  sign.show(areas)
+  for elapsed in [0s, 1530ms, 1560ms, 12s, 29s] {
+    sign.draw(elapsed)
+    wanted = plain_picture(wiring, depth, areas, elapsed)
+    share = min(65536 * 2700 * (2.pow(depth) - 1) / wanted.sum(row => row.sum()), 65536)
+    expect watch(edit sign) == wanted.map(row => row.map(level => level * share / 65536))
+    dimmed_frames += Int(sign.is_dimmed)
+  }
+
+  expect 0 < dimmed_frames < 5
 }

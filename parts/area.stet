@@ -4,7 +4,9 @@ import ./bitmap { Bitmap }
 import ./planes { Depth, top_level }
 import ./rect { Rect }
 import ./scroll { Scroll }
+import ./stencil { Stencil }
 import ./strip { Strip }
+import ./weave { Weave }
 import ./wiring { Wiring }
 
 pub type Align = left | center | right
@@ -56,36 +58,66 @@ fn Area.problem(self, wiring: Wiring, earlier: [Area]) -> AreaProblem? {
 
 pub fn Area.is_too_wide(self) -> Bool { @text.width > @rect.width }
 
-// The levels of text that fits, in a window of just its own size.
-internal fn Area.still_strip(self, wiring: Wiring, depth: Depth) -> Strip {
-  require not @is_too_wide()
-
-  spare_columns = @rect.width - @text.width
-  indent = match @align {
-    :left => 0
-    :center => spare_columns / 2
-    :right => spare_columns
-  }
-
-  window = Rect { ..@text_rows(), left: @rect.left + indent, width: @text.width }
-  Strip(wiring, window, 0, (x, y) => level_of(@text.row(y)[x], @brightness, depth))
+// The columns of the text, and of the gap after it if it moves.
+internal fn Area.lap(self) -> Size {
+  if @scroll is some(scroll) and @is_too_wide() { @text.width + scroll.gap } else { @text.width }
 }
 
-// The levels of the text, the gap and the text's start again, so that no offset has to wrap around.
-internal fn Area.looping_strip(self, wiring: Wiring, depth: Depth, gap: Size) -> Strip {
-  require @is_too_wide()
+fn Area.last_offset(self) -> Size {
+  if @is_too_wide() { @lap() - 1 } else { 0 }
+}
 
-  columns = @text.width + gap
-  Strip(wiring, @text_rows(), columns - 1, (x, y) => {
-    column = x % columns
+// The lamps that the text can light. Text that fits has a window of just its own size.
+fn Area.window(self) -> Rect {
+  require @text.height <= @rect.height
+
+  width = min(@text.width, @rect.width)
+  indent = match @align {
+    :left => 0
+    :center => (@rect.width - width) / 2
+    :right => @rect.width - width
+  }
+
+  top = @rect.top + (@rect.height - @text.height) / 2
+  Rect { left: @rect.left + indent, top, width, height: @text.height }
+}
+
+// The text's levels. Moving text is followed by the gap and by its own start again, so that no
+// offset has to wrap around.
+internal fn Area.strip(self, wiring: Wiring, depth: Depth) -> Strip {
+  lap = @lap()
+  Strip(wiring, @window(), @last_offset(), (x, y) => {
+    column = if x < lap { x } else { x - lap }
     if column < @text.width { level_of(@text.row(y)[column], @brightness, depth) } else { 0 }
   })
 }
 
-fn Area.text_rows(self) -> Rect {
-  require @text.height <= @rect.height
+// The same, but only whether each dot is lit.
+internal fn Area.stencil(self, wiring: Wiring, weave: Weave) -> Stencil {
+  lap = @lap()
+  Stencil(wiring, weave, @window(), @last_offset(), (y, edit dots) => {
+    row = @text.row(y)
+    dots[..row.size].copy_from(row)
+    dots[row.size..lap].fill(0)
+    dots[lap..].copy_from(row[..dots.size - lap])
+  })
+}
 
-  Rect { ..@rect, top: @rect.top + (@rect.height - @text.height) / 2, height: @text.height }
+// The level of every dot that isn't dark, if they all have the same, as they do with a font's bits.
+internal fn common_level(areas: [Area], depth: Depth) -> u8? {
+  var common: u8? = none
+  for area in areas {
+    (faintest, brightest) = area.text.lit_shades() else continue
+    level = common else level_of(faintest, area.brightness, depth)
+    if level_of(faintest, area.brightness, depth) != level
+        or level_of(brightest, area.brightness, depth) != level {
+      return none
+    }
+
+    common = level
+  }
+
+  common else 0
 }
 
 // Shade and brightness are both fractions of 255. Their product goes to the nearest level.

@@ -69,6 +69,18 @@ pub fn Bitmap.row(self, y: Size) -> [u8] {
   @shades[y * @width..(y + 1) * @width]
 }
 
+// The faintest and the brightest of the shades that aren't dark, or none if they all are.
+internal simd fn Bitmap.lit_shades(self) -> (u8, u8)? {
+  // Taking 1 from each shade wraps the dark ones round to the top, out of the minimum's way.
+  var below_faintest = u8.max_value(), brightest = u8(0)
+  for shade in @shades {
+    below_faintest = min(below_faintest, shade -% 1)
+    brightest = max(brightest, shade)
+  }
+
+  if brightest == 0 { none } else { (below_faintest + 1, brightest) }
+}
+
 fn drawn<E>(width: Size, height: Size, shade_at: fn(Size, Size) -> u8 fails E) -> Bitmap fails E {
   var shades = List.filled(width * height, u8(0))
   for dot in 0..shades.size { shades[dot] = shade_at(dot % width, dot / width) }

@@ -52,6 +52,15 @@ pub fn RegularSign.wiring(self) -> Wiring {
   }
 }
 
+pub type AnySign = regular(RegularSign) | arbitrary(SmallSign)
+
+pub fn AnySign.wiring(self) -> Wiring {
+  match self {
+    :regular(sign) => sign.wiring()
+    :arbitrary(sign) => sign.wiring()
+  }
+}
+
 // The column and row of each of a group's lamps in one upright panel, in order from its left side.
 fn wire_of_panel(wiring: Wiring, group: Int) -> List<(Int, Int)> {
   var rows = List<Int>(), wire = List<(Int, Int)>()

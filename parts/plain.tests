@@ -69,18 +69,32 @@ pub data TextSample {
   scroll: ScrollSample?,
 }
 
+// With `one_level`, the dots are lit or dark, and all areas have the same brightness. With
+// `own_levels`, each area has its own.
+pub type Ink = one_level | own_levels | shades
+
 // Every value of this cuts a sign into four areas that it can show.
-pub data Quarters { x: u8, y: u8, texts: [TextSample; 4] }
+pub data Quarters { x: u8, y: u8, texts: [TextSample; 4], ink: Ink }
 
 pub fn Quarters.areas(self, wiring: Wiring) -> List<Area> {
   (width, height) = (wiring.width(), wiring.height())
   (x, y) = (@x % (width + 1), @y % (height + 1))
   [
-    @texts[0].area(Rect { left: x, top: y, width: width - x, height: height - y }),
-    @texts[1].area(Rect { left: 0, top: 0, width: x, height: y }),
-    @texts[2].area(Rect { left: x, top: 0, width: width - x, height: y }),
-    @texts[3].area(Rect { left: 0, top: y, width: x, height: height - y }),
+    @area(0, Rect { left: x, top: y, width: width - x, height: height - y }),
+    @area(1, Rect { left: 0, top: 0, width: x, height: y }),
+    @area(2, Rect { left: x, top: 0, width: width - x, height: y }),
+    @area(3, Rect { left: 0, top: y, width: x, height: height - y }),
   ]
+}
+
+fn Quarters.area(self, number: Size, rect: Rect) -> Area {
+  area = @texts[number].area(rect)
+  text = font_noise(area.text.width, area.text.height, @texts[number].seed)
+  match @ink {
+    :one_level => Area { ..area, text, brightness: 255 - @texts[0].brightness }
+    :own_levels => Area { ..area, text }
+    :shades => area
+  }
 }
 
 // Small numbers give bright text that nearly fills its area.
@@ -102,4 +116,10 @@ pub fn noise(width: Size, height: Size, seed: Int) -> Bitmap {
   var rng = random.new(seed)
   shades = List.filled_by(width * height, _ => u8(rng.below(256)))
   Bitmap.from_shades(width, height, shades) catch _ { panic("there's a shade for each dot") }
+}
+
+pub fn font_noise(width: Size, height: Size, seed: Int) -> Bitmap {
+  var rng = random.new(seed)
+  bits = List.filled_by(width.ceil_div(8) * height, _ => u8(rng.below(256)))
+  Bitmap.from_bits(width, height, bits) catch _ { panic("there's a bit for each dot") }
 }

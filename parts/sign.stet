@@ -1,16 +1,26 @@
 // A whole sign: it takes areas of text, and hands out the flashes that show them.
 
 import hint
-import ./area { Area, BadArea, check_areas }
-import ./planes { Depth, transpose }
+import hint
+import ./area { Area, BadArea, check_areas, common_level }
+import ./planes { Depth, dimmed, transpose }
 import ./power { Power }
 import ./scanner { Flash, Scanner }
-import ./scroll { Playhead, Span, all_time }
+import ./scene { Scene }
+import ./scroll { Span, all_time }
+import ./stencil { Stencil, padded_plane_size }
 import ./strip { Strip, frame_size }
+import ./weave { Weave }
 import ./wiring { Wiring }
 
-// An area whose text is moving.
-data Marquee { strip: Strip, playhead: Playhead }
+// Every lit lamp has the same level, so the areas are drawn straight into one plane that all of the
+// digits share, and dimming changes only that level. Loads count the lamps that are lit.
+data Flat { level: u8, scene: Scene<Stencil> }
+
+// The areas are drawn as levels in wire order, which are then dimmed and transposed into planes.
+data Shaded { levels: List<u8>, scene: Scene<Strip> }
+
+type Content = dark | flat(Flat) | shaded(Shaded)
 
 pub type Sign {
   pub readonly wiring: Wiring,
@@ -20,11 +30,9 @@ pub type Sign {
   // Whether the newest frame had to be dimmed.
   pub readonly is_dimmed: Bool = false,
 
-  // The newest frame's brightness levels, in wire order and not yet dimmed. Text that stands still
-  // is drawn here only once.
-  levels: List<u8>,
-  still_load: Int = 0,
-  marquees: List<Marquee> = [],
+  // Content can't be flat without this.
+  weave: Weave?,
+  content: Content = :dark,
 
   // The newest frame is the right one for all of these moments, since no text moves in them.
   steady: Span = all_time,
@@ -33,13 +41,8 @@ pub type Sign {
 
 // The sign is dark until it's given something to show.
 pub fn Sign.new(wiring: Wiring, depth: Depth, power: Power) -> Sign {
-  Sign {
-    wiring,
-    depth,
-    power,
-    levels: List.filled(frame_size(wiring), u8(0)),
-    scanner: Scanner(depth, wiring.row_groups, wiring.flash_size()),
-  }
+  scanner = Scanner(depth, wiring.row_groups, wiring.flash_size())
+  Sign { wiring, depth, power, weave: Weave.of(wiring), scanner }
 }
 
 // Replaces all that the sign shows, and draws its first frame. If it fails, nothing changes.
@@ -47,19 +50,30 @@ pub fn Sign.show(edit self, areas: [Area]) fails BadArea {
   claim if fails { identical(self, old self) }
 
   check_areas(@wiring, areas)
-  @scanner.reserve(@levels.size / 8 * @depth)
-  @levels.fill(0)
-  @still_load = 0
-  @marquees.clear()
-  for area in areas {
-    if area.scroll is some(scroll) and area.is_too_wide() {
-      strip = area.looping_strip(@wiring, @depth, scroll.gap)
-      @marquees.push(Marquee { strip, playhead: Playhead(scroll, strip.last_offset + 1) })
-    } else {
-      strip = area.still_strip(@wiring, @depth)
-      strip.draw(0, edit @levels)
-      @still_load += strip.load(0)
-    }
+
+  // The old content is freed first, so that the new can have its memory.
+  @content = :dark
+  if @weave is some(weave) and common_level(areas, @depth) is some(level) {
+    @scanner.reserve(padded_plane_size(@wiring))
+    @scanner.draw((edit plane) => {
+      plane.fill(0)
+      scene = Scene<Stencil>.new(
+        areas,
+        area => area.stencil(@wiring, weave),
+        (stencil, offset) => stencil.draw(offset, edit plane),
+      )
+      @content = :flat(Flat { level, scene })
+      :shared(level)
+    })
+  } else {
+    var levels = List.filled(frame_size(@wiring), u8(0))
+    @scanner.reserve(levels.size / 8 * @depth)
+    scene = Scene<Strip>.new(
+      areas,
+      area => area.strip(@wiring, @depth),
+      (strip, offset) => strip.draw(offset, edit levels),
+    )
+    @content = :shaded(Shaded { levels, scene })
   }
 
   @redraw(0s)
@@ -74,24 +88,24 @@ pub inline fn Sign.draw(edit self, elapsed: Duration) {
 
 fn Sign.redraw(edit self, elapsed: Duration) {
   hint.no_inline()
-  var load = @still_load
-  @steady = all_time
-  for edit marquee in @marquees {
-    if not marquee.playhead.steady.has(elapsed) {
-      marquee.playhead.seek(elapsed)
-      marquee.strip.draw(marquee.playhead.offset, edit @levels)
-    }
-
-    load += marquee.strip.load(marquee.playhead.offset)
-    @steady = @steady.overlap(marquee.playhead.steady)
+  match edit @content {
+    :dark => {}
+    :flat(flat) => @scanner.draw((edit plane) => {
+      (lit, steady) =
+        flat.scene.advance(elapsed, (stencil, offset) => stencil.draw(offset, edit plane))
+      gain = @power.gain(lit * flat.level, @wiring.row_groups, @depth)
+      (@steady, @is_dimmed) = (steady, gain is not none)
+      :shared(if gain is some(share) { dimmed(flat.level, share) } else { flat.level })
+    })
+    :shaded(shaded) => @scanner.draw((edit planes) => {
+      (load, steady) =
+        shaded.scene.advance(elapsed, (strip, offset) => strip.draw(offset, edit shaded.levels))
+      gain = @power.gain(load, @wiring.row_groups, @depth)
+      (@steady, @is_dimmed) = (steady, gain is not none)
+      transpose(shaded.levels, gain, @depth, edit planes[..shaded.levels.size / 8 * @depth])
+      :separate
+    })
   }
-
-  gain = @power.gain(load, @wiring.row_groups, @depth)
-  @is_dimmed = gain is not none
-  @scanner.draw((edit planes) => {
-    transpose(@levels, gain, @depth, edit planes)
-    :separate
-  })
 }
 
 // Passes the next flash to `send`. If that fails, the flash is still the next one.

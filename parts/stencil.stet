@@ -5,7 +5,8 @@
 
 import ./band { Band, Tiles, bands_of, tile_width }
 import ./rect { Rect }
-import ./weave { Block, Weave, block_size, block_words }
+import ./slider { Block, Slider, block_size, block_words }
+import ./weave { Weave }
 import ./wiring { Wiring }
 
 // At offset 0, the block at `from` in the stencil goes to the block at `to` in the plane.
@@ -17,7 +18,8 @@ data Blocks { moves: List<Move> = [], masks: List<Block> = [] }
 pub type Stencil {
   // Band by band, between two margins.
   bits: List<u8>,
-  pub readonly last_offset: Size,
+  last_offset: Size,
+  slider: Slider,
 
   // The blocks whose columns are sent from left to right, and those that are sent the other way.
   rightward: Blocks = Blocks {},
@@ -44,9 +46,14 @@ pub fn Stencil.new(
   bands = bands_of(wiring, window)
 
   // A block can begin before its first lamp or end after its last, and loads a stride beyond that.
-  margin = block_size + weave.stride
+  margin = block_size + weave.slider.stride
   size = bands.sum(band => band.tiles(wiring, window.left, width).size)
-  var stencil = Stencil { bits: List.filled(margin + size + margin, u8(0)), last_offset }
+  var stencil = Stencil {
+    bits: List.filled(margin + size + margin, u8(0)),
+    last_offset,
+    slider: weave.slider,
+  }
+
   var dots = List.filled(tile_width + width + tile_width, u8(0)), start = margin
   for band in bands {
     tiles = band.tiles(wiring, window.left, width)
@@ -99,12 +106,12 @@ fn Blocks.add_band(edit self, wiring: Wiring, weave: Weave, window: Rect, band: 
 
 // Fills the window with the stencil's columns from `offset` on, and leaves every other lamp alone.
 // Returns how many of the window's lamps are lit.
-pub simd fn Stencil.draw(self, weave: Weave, offset: Size, edit plane: [u8]) -> Int {
+pub simd fn Stencil.draw(self, offset: Size, edit plane: [u8]) -> Int {
   require offset <= @last_offset
 
   var counts = [u64(0); block_words]
-  @rightward.draw(weave, @bits, offset, edit plane, edit counts)
-  @leftward.draw(weave, @bits, -offset, edit plane, edit counts)
+  @rightward.draw(@slider, @bits, offset, edit plane, edit counts)
+  @leftward.draw(@slider, @bits, -offset, edit plane, edit counts)
   var lit = u64(0)
   for k in 0..block_words { lit +%= counts[k] }
   Int(lit)
@@ -112,7 +119,7 @@ pub simd fn Stencil.draw(self, weave: Weave, offset: Size, edit plane: [u8]) -> 
 
 inline fn Blocks.draw(
   self,
-  weave: Weave,
+  slider: Slider,
   bits: [u8],
   columns: Int,
   edit plane: [u8],
@@ -121,10 +128,10 @@ inline fn Blocks.draw(
   require @moves.size == @masks.size
 
   if @moves.is_empty() { return }
-  slide = weave.slide(columns)
+  slide = slider.slide(columns)
   for i, Move { from, to } in @moves {
     at = from + slide.skip
-    block = weave.shifted(slide, bits[at..at + weave.stride + block_size])
+    block = slider.shifted(slide, bits[at..at + slider.stride + block_size])
     edit bytes = plane[to..to + block_size]
     var words = [u64(0); block_words]
     for k in 0..block_words { words[k] = bytes.load_le64(8 * k) }

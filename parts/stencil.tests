@@ -33,7 +33,7 @@ fn check_drawing(wiring: Wiring, window: Rect, last_offset: Size, offsets: [Int]
   var canvas = List.filled_by(padded_plane_size(wiring), _ => u8(rng.below(256)))
   for offset in offsets {
     expected = plain_plane(wiring, canvas, window, (x, y) => rows[y][x + offset] != 0)
-    lit = stencil.draw(weave, offset, edit canvas)
+    lit = stencil.draw(offset, edit canvas)
     expect canvas == expected
     expect lit == rows.sum(row => row[offset..][..window.width].count(dot => dot != 0))
   }

@@ -20,7 +20,7 @@ data Pieces { whole: List<Move> = [], partial: List<(Move, u64)> = [] }
 pub type Strip {
   // Row by row, between two margins.
   levels: List<u8>,
-  pub readonly last_offset: Size,
+  last_offset: Size,
 
   // For each offset, the sum of the levels that are in the window.
   loads: List<Int>,
@@ -59,17 +59,12 @@ pub fn Strip.new(
 }
 
 // Fills the window with the strip's columns from `offset` on, and leaves every other lamp alone.
-pub fn Strip.draw(self, offset: Size, edit frame: [u8]) {
+// Returns the sum of the levels that are now in the window.
+pub fn Strip.draw(self, offset: Size, edit frame: [u8]) -> Int {
   require offset <= @last_offset
 
   @forward.draw(edit frame, from => @levels.load_le64(from + offset))
   @backward.draw(edit frame, from => @levels.load_be64(from + offset))
-}
-
-// The sum of the levels that `draw` puts in the window.
-pub fn Strip.load(self, offset: Size) -> Int {
-  require offset <= @last_offset
-
   @loads[offset]
 }
 

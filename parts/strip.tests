@@ -9,7 +9,7 @@ test "a window that the wire crosses in both directions, worked by hand" {
   wiring = Wiring { panel_width: 6, panel_height: 2, row_groups: 1, run: 6, runs: :back_and_forth }
   window = Rect { left: 1, top: 0, width: 4, height: 2 }
   var frame = List.filled(frame_size(wiring), u8(0))
-  Strip(wiring, window, 2, (x, y) => u8(10 * (y + 1) + x)).draw(2, edit frame)
+  _ = Strip(wiring, window, 2, (x, y) => u8(10 * (y + 1) + x)).draw(2, edit frame)
 
   // The far end of the wire comes first: positions 8 to 11, four spare bits, and then 0 to 7.
   expect frame == [24, 23, 22, 0, 0, 0, 0, 0, 0, 12, 13, 14, 15, 0, 0, 25]
@@ -35,12 +35,12 @@ test "drawing matches a lamp at a time" (sign: SmallSign, cuts: [u8; 4], last_of
     }
 
     var frame = List.filled(frame_size(wiring), untouched)
-    strip.draw(offset, edit frame)
+    _ = strip.draw(offset, edit frame)
     expect frame == expected
 
     frame.fill(0)
-    strip.draw(offset, edit frame)
-    expect strip.load(offset) == frame.sum(level => Int(level))
+    load = strip.draw(offset, edit frame)
+    expect load == frame.sum(level => Int(level))
   }
 }
 
@@ -60,6 +60,6 @@ test "runs of eight are drawn a whole word at a time" {
 test "a window with no rows draws nothing, at any offset" {
   wiring = Wiring { panel_width: 1, panel_height: 1, row_groups: 1, run: 1 }
   var frame = List.filled(frame_size(wiring), untouched)
-  Strip(wiring, Rect { left: 0, top: 0, width: 1, height: 0 }, 15, pattern).draw(15, edit frame)
+  _ = Strip(wiring, Rect { left: 0, top: 0, width: 1, height: 0 }, 15, pattern).draw(15, edit frame)
   expect frame.all(level => level == untouched)
 }
