@@ -5,6 +5,8 @@
 // all of the lit lamps have one level, each plane is either dark or the same as the others, and
 // only one is stored.
 
+import hint
+import cpu/simd512
 import ./planes { Depth }
 import ./wiring { Count }
 
@@ -23,6 +25,8 @@ pub data Flash {
 // What a frame's bytes hold: a plane for each digit, or one plane of the lamps that have this
 // level.
 pub type Planes = separate | shared(u8)
+
+type Plane = Int where 0 <= it < 8
 
 data Frame {
   // A dark flash, and then the planes.
@@ -45,15 +49,16 @@ pub type Scanner {
   waiting: Frame,
   has_waiting: Bool = false,
 
-  // How many flashes of this refresh have been handed out.
-  sent: Size = 0,
+  // Which flash is next.
+  plane: Plane = 0,
+  group: Size = 0,
 }
-  claim @sent < @depth * @row_groups
+  claim @plane < @depth and @group < @row_groups
   claim @shown.bytes.size >= @flash_size and @waiting.bytes.size == @shown.bytes.size
 
   // Once a refresh has begun, nothing changes its frame.
   claim every method {
-    if old @sent > 0 { @shown.extends(old @shown) }
+    if (old self).sent() > 0 { @shown.extends(old @shown) }
   }
 
 // Whether this is the same frame, with at most some spare room after it.
@@ -84,7 +89,7 @@ fn Frame.grow_to(edit self, size: Size) {
 
 // Has `paint` change the newest frame's planes into those that the next refresh will show.
 pub inline fn Scanner.draw(edit self, paint: fn(edit [u8]) -> Planes) {
-  if @sent > 0 and not @has_waiting {
+  if @is_mid_refresh() and not @has_waiting {
     @waiting.bytes.copy_from(@shown.bytes)
     @has_waiting = true
   }
@@ -99,54 +104,111 @@ pub inline fn Scanner.draw(edit self, paint: fn(edit [u8]) -> Planes) {
 // Passes the next flash to `send`. If that fails, the flash is still the next one.
 pub fn Scanner.send_flash<E>(edit self, send: fn(Flash) fails E) fails E {
   // A refresh begins with the newest frame.
-  claim if old @sent == 0 and old @has_waiting {
+  claim if (old self).sent() == 0 and old @has_waiting {
     @shown == old @waiting and not @has_waiting
   } else {
     @shown == old @shown and @waiting == old @waiting and @has_waiting == old @has_waiting
   }
 
   // No flash is skipped or repeated.
-  claim @sent == if fails { old @sent } else { (old @sent + 1) % (@depth * @row_groups) }
+  claim @sent()
+    == if fails { (old self).sent() } else { ((old self).sent() + 1) % (@depth * @row_groups) }
 
-  if @sent == 0 and @has_waiting {
+  if not @is_mid_refresh() { @take_waiting() }
+  send(@flash_at(@plane, @group))
+  @group += 1
+  if @group == @row_groups {
+    (@plane, @group) = (if @plane + 1 == @depth { 0 } else { @plane + 1 }, 0)
+  }
+}
+
+// Passes flashes to `send` up to the end of a refresh. If that fails, the flash is still the next.
+//
+// Most of a sign's time goes on reading the flashes, and `send` is compiled as a part of this
+// function. So it gets the widest vectors that the processor has, and where a flash fills only a
+// few of them, it also gets a copy in which that number is known, and its loop unrolls.
+pub simd fn Scanner.send_refresh<E>(edit self, send: fn(Flash) fails E) fails E {
+  simd512.enable()
+  if @is_mid_refresh() { return @finish_refresh(send) }
+  @take_waiting()
+  match @flash_size {
+    64 => @send_whole_refresh(64, send)
+    128 => @send_whole_refresh(128, send)
+    192 => @send_whole_refresh(192, send)
+    256 => @send_whole_refresh(256, send)
+    else => @send_whole_refresh(@flash_size, send)
+  }
+}
+
+fn Scanner.finish_refresh<E>(edit self, send: fn(Flash) fails E) fails E {
+  hint.no_inline()
+  while @is_mid_refresh() { @send_flash(send) }
+}
+
+// Which planes are dark changes with the dimming, so it's done by masks and not by a branch.
+inline fn Scanner.send_whole_refresh<E>(edit self, size: Size, send: fn(Flash) fails E) fails E {
+  require size == @flash_size, not @is_mid_refresh()
+
+  var digits = @shown.digits, plane_start = 0
+  for plane in 0..@depth {
+    lit_mask = -Int(digits & 1)
+    step = size & lit_mask
+    var start = plane_start & lit_mask
+    for group in 0..@row_groups {
+      start += step
+      ends_refresh = plane + 1 == @depth and group + 1 == @row_groups
+      flash = Flash {
+        bits: @shown.bytes[start..start + size],
+        group,
+        ticks: 1 << plane,
+        ends_refresh,
+      }
+
+      send(flash) catch e {
+        (@plane, @group) = (plane, group)
+        fail e
+      }
+    }
+
+    digits >>= 1
+    plane_start += @shown.plane_stride
+  }
+}
+
+spec fn Scanner.sent(self) -> Int { @plane * @row_groups + @group }
+
+inline fn Scanner.is_mid_refresh(self) -> Bool { @plane > 0 or @group > 0 }
+
+inline fn Scanner.take_waiting(edit self) {
+  if @has_waiting {
     swap(edit @shown, edit @waiting)
     @has_waiting = false
   }
-
-  flash = @next_flash()
-  send(flash)
-  @sent = if flash.ends_refresh { 0 } else { @sent + 1 }
 }
 
-fn Scanner.next_flash(self) -> Flash {
+inline fn Scanner.flash_at(self, plane: Plane, group: Size) -> Flash {
+  require plane < @depth, group < @row_groups
+
   // It's one group of one plane of the frame that's shown, lit for what that plane's digit is
   // worth.
-  claim every plane in 0..@depth {
-    every group in 0..@row_groups {
-      if @sent == plane * @row_groups + group {
-        result.group == group and result.ticks == 1 << plane
-      }
-    }
-  }
-
+  claim result.group == group and result.ticks == 1 << plane
   claim result.bits
-    == if (@shown.digits >> (@sent / @row_groups)) & 1 == 1 {
-      @shown.bytes[
-        @sent / @row_groups * @shown.plane_stride + (result.group + 1) * @flash_size..
+    == if (@shown.digits >> plane) & 1 == 1 {
+      @shown.bytes[@flash_size..][
+        plane * @shown.plane_stride + group * @flash_size..
       ][..@flash_size]
     } else {
       @shown.bytes[..@flash_size]
     }
 
-  claim result.ends_refresh == (@sent == @depth * @row_groups - 1)
+  claim result.ends_refresh == (plane * @row_groups + group == @depth * @row_groups - 1)
 
-  (plane, group) = (@sent / @row_groups, @sent % @row_groups)
   digit = Int((@shown.digits >> plane) & 1)
   start = digit * (plane * @shown.plane_stride + (group + 1) * @flash_size)
   Flash {
     bits: @shown.bytes[start..start + @flash_size],
     group,
     ticks: 1 << plane,
-    ends_refresh: @sent + 1 == @depth * @row_groups,
+    ends_refresh: plane + 1 == @depth and group + 1 == @row_groups,
   }
 }

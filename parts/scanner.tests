@@ -68,3 +68,34 @@ test "a flash that couldn't be sent is offered again" {
   expect scanner.send_flash(_ => { fail CableFault {} }) fails CableFault {}
   expect scanner.next_bytes(2) == [2, 1]
 }
+
+type Seen = (List<u8>, Int, Int, Bool)
+
+fn seen_of(flash: Flash) -> Seen {
+  (copy flash.bits, flash.group, flash.ticks, flash.ends_refresh)
+}
+
+test "a refresh in one call is the same as a flash at a time, wherever it begins or fails" {
+  (depth, row_groups, flash_size) = (3, 2, each(1, 64, 65, 128, 192, 256))
+  var scanner = Scanner(depth, row_groups, flash_size)
+  bytes = List.filled_by(depth * row_groups * flash_size, i => u8(1 + i % 251))
+  scanner.draw_bytes(bytes, each(:separate, :shared(0b101)))
+  _ = scanner.next_bytes(each(0, 1, 2, 5))
+  scanner.draw_bytes([0])
+
+  // A refresh has 6 flashes, so a call that would fail at 7 gets to the end.
+  var plain = copy scanner
+  for failing_at in [7, 7, 0, 3, 1, 7] {
+    var expected = List<Seen>(), seen = List<Seen>()
+    while expected.size < failing_at and not expected.any(flash => flash.3) {
+      plain.send_flash(flash => expected.push(seen_of(flash)))
+    }
+
+    scanner.send_refresh(flash => {
+      if seen.size == failing_at { fail CableFault {} }
+      seen.push(seen_of(flash))
+    }) catch _ {}
+
+    expect seen == expected and scanner == plain
+  }
+}

@@ -113,11 +113,5 @@ pub fn Sign.send_flash<E>(edit self, send: fn(Flash) fails E) fails E { @scanner
 
 // Passes flashes to `send` up to the end of a refresh.
 pub fn Sign.send_refresh<E>(edit self, send: fn(Flash) fails E) fails E {
-  var has_ended = false
-  while not has_ended {
-    @send_flash(flash => {
-      send(flash)
-      has_ended = flash.ends_refresh
-    })
-  }
+  @scanner.send_refresh(send)
 }
