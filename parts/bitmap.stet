@@ -28,11 +28,25 @@ pub fn Bitmap.from_shades(width: Size, height: Size, shades: [u8]) -> Bitmap fai
 pub fn Bitmap.from_bits(width: Size, height: Size, bits: [u8]) -> Bitmap fails BadBitmap {
   row_size = width.ceil_div(8)
   if row_size.checked_mul(height) != bits.size { fail :wrong_size }
-  drawn(width, height, (x, y) => if bits[y * row_size + x / 8] & (u8(0x80) >> (x % 8)) != 0 {
-    255
-  } else {
-    0
-  })
+
+  // Each byte is stored as a word of 8 shades. What a row's padding spills is covered by the next.
+  size = width * height
+  var shades = List.filled(size + 7, u8(0))
+  if width > 0 {
+    for y in 0..height {
+      for i, byte in bits.chunk(y, row_size) {
+        shades.store_le64(y * width + 8 * i, shades_of(byte))
+      }
+    }
+  }
+
+  shades.truncate(size)
+  Bitmap { width, height, shades }
+}
+
+// A byte of 0 or 255 for each bit, with the highest bit in the lowest byte.
+inline fn shades_of(byte: u8) -> u64 {
+  (((u64(byte) *% 0x8040_2010_0804_0201) >> 7) & 0x0101_0101_0101_0101) *% 255
 }
 
 // Takes a string for each row, with `.` for dark, `#` for fully lit, or a hex digit for a shade.

@@ -7,6 +7,22 @@ test "a font's rows are read from the highest bit, and their padding is ignored"
     == Bitmap.from_art(["##.....#.#", "........#."])
 }
 
+test "a font's bits match a dot at a time" {
+  (width, height) = (each(0..=17), each(0, 1, 256))
+  row_size = width.ceil_div(8)
+  bits = List.filled_by(row_size * height, i => u8.wrap(i / row_size + 85 * (i % row_size)))
+  shades = List.filled_by(width * height, dot => {
+    (x, y) = (dot % width, dot / width)
+    255 * ((bits[y * row_size + x / 8] >> (7 - x % 8)) & 1)
+  })
+
+  expect Bitmap.from_bits(width, height, bits) == Bitmap.from_shades(width, height, shades)
+}
+
+test "a bitmap with no columns can have any number of rows" {
+  expect Bitmap.from_bits(0, 1 << 56, []).height == 1 << 56
+}
+
 test "bytes that don't match the size are refused" {
   expect Bitmap.from_shades(2, 2, [1, 2, 3]) fails :wrong_size
   expect Bitmap.from_shades(1 << 32, 1 << 32, []) fails :wrong_size
