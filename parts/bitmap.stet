@@ -63,7 +63,7 @@ pub fn Bitmap.from_art(rows: [Str]) -> Bitmap fails BadBitmap {
 // Sets glyphs in a line, with `spacing` dark columns between them and their bottom rows level.
 pub fn Bitmap.join(glyphs: [Bitmap], spacing: Size) -> Bitmap {
   width = glyphs.sum(glyph => glyph.width) + spacing * max(glyphs.size - 1, 0)
-  height = glyphs.map(glyph => glyph.height).max() else 0
+  height = glyphs.max_by(glyph => glyph.height)?.height else 0
   var shades = List.filled(width * height, u8(0)), left = 0
   for glyph in glyphs {
     for y in 0..glyph.height {

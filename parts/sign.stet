@@ -49,6 +49,8 @@ pub fn Sign.new(wiring: Wiring, depth: Depth, power: Power) -> Sign {
 pub fn Sign.show(edit self, areas: [Area]) fails BadArea {
   claim if fails { identical(self, old self) }
 
+  // This is seldom called, so one copy is enough, and the caller's own loop stays small.
+  hint.no_inline()
   check_areas(@wiring, areas)
 
   // The old content is freed first, so that the new can have its memory.

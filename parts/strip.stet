@@ -53,8 +53,6 @@ pub fn Strip.new(
     strip.cut_row(start, slots)
   }
 
-  strip.forward.sort()
-  strip.backward.sort()
   strip
 }
 
@@ -77,12 +75,6 @@ inline fn Pieces.draw(self, edit frame: [u8], load: fn(Size) -> u64) {
 
 fn Pieces.add(edit self, move: Move, mask: u64) {
   if mask == u64.max_value() { @whole.push(move) } else { @partial.push((move, mask)) }
-}
-
-// Drawing in this order goes through the frame's memory from start to end.
-fn Pieces.sort(edit self) {
-  @whole.sort_by_int(move => move.to)
-  @partial.sort_by_int(((move, _)) => move.to)
 }
 
 // Slides the window along a row whose levels begin at `start`, and adds what it sees to the loads.
