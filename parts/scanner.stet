@@ -89,6 +89,13 @@ fn Frame.grow_to(edit self, size: Size) {
 
 // Has `paint` change the newest frame's planes into those that the next refresh will show.
 pub inline fn Scanner.draw(edit self, paint: fn(edit [u8]) -> Planes) {
+  // It changes only the frame that the next refresh will begin with.
+  claim if (old self).sent() == 0 and not old @has_waiting {
+    identical(self, Scanner { ..old self, shown: @shown })
+  } else {
+    identical(self, Scanner { ..old self, waiting: @waiting, has_waiting: true })
+  }
+
   if @is_mid_refresh() and not @has_waiting {
     @waiting.bytes.copy_from(@shown.bytes)
     @has_waiting = true
@@ -115,7 +122,8 @@ pub fn Scanner.send_flash<E>(edit self, send: fn(Flash) fails E) fails E {
     == if fails { (old self).sent() } else { ((old self).sent() + 1) % (@depth * @row_groups) }
 
   if not @is_mid_refresh() { @take_waiting() }
-  send(@flash_at(@plane, @group))
+  start = @shown.digit(@plane) * (@plane * @shown.plane_stride + (@group + 1) * @flash_size)
+  send(@flash_at(@plane, @group, start, @flash_size))
   @group += 1
   if @group == @row_groups {
     (@plane, @group) = (if @plane + 1 == @depth { 0 } else { @plane + 1 }, 0)
@@ -128,6 +136,11 @@ pub fn Scanner.send_flash<E>(edit self, send: fn(Flash) fails E) fails E {
 // function. So it gets the widest vectors that the processor has, and where a flash fills only a
 // few of them, it also gets a copy in which that number is known, and its loop unrolls.
 pub simd fn Scanner.send_refresh<E>(edit self, send: fn(Flash) fails E) fails E {
+  // A refresh begins with the newest frame, and goes on to its end.
+  claim @shown
+    == if (old self).sent() == 0 and old @has_waiting { old @waiting } else { old @shown }
+  claim if succeeds { @sent() == 0 }
+
   simd512.enable()
   if @is_mid_refresh() { return @finish_refresh(send) }
   @take_waiting()
@@ -149,45 +162,55 @@ fn Scanner.finish_refresh<E>(edit self, send: fn(Flash) fails E) fails E {
 inline fn Scanner.send_whole_refresh<E>(edit self, size: Size, send: fn(Flash) fails E) fails E {
   require size == @flash_size, not @is_mid_refresh()
 
-  var digits = @shown.digits, plane_start = 0
-  for plane in 0..@depth {
-    lit_mask = -Int(digits & 1)
-    step = size & lit_mask
-    var start = plane_start & lit_mask
-    for group in 0..@row_groups {
-      start += step
-      ends_refresh = plane + 1 == @depth and group + 1 == @row_groups
-      flash = Flash {
-        bits: @shown.bytes[start..start + size],
-        group,
-        ticks: 1 << plane,
-        ends_refresh,
-      }
+  // No flash is skipped or repeated.
+  claim before Scanner.flash_at(_, plane, group) {
+    plane * old @row_groups + group == Scanner.flash_at.calls.size
+  }
 
-      send(flash) catch e {
+  claim if succeeds {
+    Scanner.flash_at.calls.size == @depth * @row_groups
+  } else {
+    @sent() == Scanner.flash_at.calls.size - 1
+  }
+
+  for plane in 0..@depth {
+    invariant Scanner.flash_at.calls.size == plane * @row_groups
+
+    lit_mask = -@shown.digit(plane)
+    step = size & lit_mask
+    var start = (plane * @shown.plane_stride) & lit_mask
+    for group in 0..@row_groups {
+      invariant Scanner.flash_at.calls.size == plane * @row_groups + group
+      invariant start == @shown.digit(plane) * (plane * @shown.plane_stride + group * size)
+
+      start += step
+      send(@flash_at(plane, group, start, size)) catch e {
         (@plane, @group) = (plane, group)
         fail e
       }
     }
-
-    digits >>= 1
-    plane_start += @shown.plane_stride
   }
 }
+
+inline fn Frame.digit(self, plane: Plane) -> Int { Int((@digits >> plane) & 1) }
 
 spec fn Scanner.sent(self) -> Int { @plane * @row_groups + @group }
 
 inline fn Scanner.is_mid_refresh(self) -> Bool { @plane > 0 or @group > 0 }
 
 inline fn Scanner.take_waiting(edit self) {
+  require not @is_mid_refresh()
+
   if @has_waiting {
     swap(edit @shown, edit @waiting)
     @has_waiting = false
   }
 }
 
-inline fn Scanner.flash_at(self, plane: Plane, group: Size) -> Flash {
-  require plane < @depth, group < @row_groups
+// The caller finds where the flash's bytes are, since it can often do that with one addition.
+inline fn Scanner.flash_at(self, plane: Plane, group: Size, start: Int, size: Size) -> Flash {
+  proved require plane < @depth, group < @row_groups, size == @flash_size
+  proved require start == @shown.digit(plane) * (plane * @shown.plane_stride + (group + 1) * size)
 
   // It's one group of one plane of the frame that's shown, lit for what that plane's digit is
   // worth.
@@ -203,10 +226,8 @@ inline fn Scanner.flash_at(self, plane: Plane, group: Size) -> Flash {
 
   claim result.ends_refresh == (plane * @row_groups + group == @depth * @row_groups - 1)
 
-  digit = Int((@shown.digits >> plane) & 1)
-  start = digit * (plane * @shown.plane_stride + (group + 1) * @flash_size)
   Flash {
-    bits: @shown.bytes[start..start + @flash_size],
+    bits: @shown.bytes[start..start + size],
     group,
     ticks: 1 << plane,
     ends_refresh: plane + 1 == @depth and group + 1 == @row_groups,

@@ -64,6 +64,8 @@ internal fn Playhead.new(scroll: Scroll, columns: Size) -> Playhead {
 }
 
 internal inline fn Playhead.seek(edit self, elapsed: Duration) {
+  claim @steady.has(elapsed)
+
   // Most often the time has just come for the next column, and that takes no division.
   next = Span { start: @steady.end, end: @steady.end + @scroll.time_per_column.micros() }
   if @steady.end > 0 and next.has(elapsed) and @offset + 1 < @columns {
