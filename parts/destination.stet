@@ -30,11 +30,10 @@ BadDestination is Shown {
 }
 
 // The areas to pass to `Sign.show`. The route number is fixed, and each line scrolls if it has to.
-// The bitmaps move into the areas, and are only copied if the destination is used again.
-pub fn Destination.areas(take self, wiring: Wiring) -> List<Area> fails BadDestination {
+pub fn Destination.areas(self, wiring: Wiring) -> List<Area> fails BadDestination {
   (width, height) = (wiring.width(), wiring.height())
   var areas = List<Area>(), left = 0
-  if take @route is some(text) {
+  if @route is some(text) {
     left = text.width + route_gap
     if left >= width { fail :route_too_wide }
     if text.height > height { fail :route_too_tall }
