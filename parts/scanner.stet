@@ -5,7 +5,6 @@
 // all of the lit lamps have one level, each plane is either dark or the same as the others, and
 // only one is stored.
 
-import hint
 import cpu/simd512
 import ./planes { Depth }
 import ./wiring { Count }
@@ -154,7 +153,6 @@ pub simd fn Scanner.send_refresh<E>(edit self, send: fn(Flash) fails E) fails E 
 }
 
 fn Scanner.finish_refresh<E>(edit self, send: fn(Flash) fails E) fails E {
-  hint.no_inline()
   while @is_mid_refresh() { @send_flash(send) }
 }
 

@@ -11,13 +11,15 @@ data Marquee<Pattern: Owned> { pattern: Pattern, playhead: Playhead, load: Int =
 
 pub type Scene<Pattern: Owned> { still_load: Int = 0, marquees: List<Marquee<Pattern>> = [] }
 
+pub fn Scene.empty() -> Scene<Pattern> { Scene {} }
+
 // Text that stands still is drawn now, and never again.
 pub fn Scene.new(
   areas: [Area],
   pattern_of: fn(Area) -> Pattern,
   draw: fn(Pattern, Size) -> Int,
 ) -> Scene<Pattern> {
-  var scene = Scene<Pattern> {}
+  var scene = Scene<Pattern>.empty()
   scene.marquees.reserve_exact(areas.count(area => area.is_too_wide()))
   for area in areas {
     pattern = pattern_of(area)

@@ -1,7 +1,5 @@
 // A whole sign: it takes areas of text, and hands out the flashes that show them.
 
-import hint
-import hint
 import ./area { Area, BadArea, check_areas, common_level }
 import ./planes { Depth, dimmed, transpose }
 import ./power { Power }
@@ -49,36 +47,45 @@ pub fn Sign.new(wiring: Wiring, depth: Depth, power: Power) -> Sign {
 pub fn Sign.show(edit self, areas: [Area]) fails BadArea {
   claim if fails { identical(self, old self) }
 
-  // This is seldom called, so one copy is enough, and the caller's own loop stays small.
-  hint.no_inline()
   check_areas(@wiring, areas)
 
   // The old content is freed first, so that the new can have its memory.
   @content = :dark
   if @weave is some(weave) and common_level(areas, @depth) is some(level) {
-    @scanner.reserve(padded_plane_size(@wiring))
-    @scanner.draw((edit plane) => {
-      plane.fill(0)
-      scene = Scene<Stencil>.new(
-        areas,
-        area => area.stencil(@wiring, weave),
-        (stencil, offset) => stencil.draw(offset, edit plane),
-      )
-      @content = :flat(Flat { level, scene })
-      :shared(level)
-    })
+    @content = :flat(Flat(@wiring, weave, level, areas, edit @scanner))
   } else {
-    var levels = List.filled(frame_size(@wiring), u8(0))
-    @scanner.reserve(levels.size / 8 * @depth)
-    scene = Scene<Strip>.new(
-      areas,
-      area => area.strip(@wiring, @depth),
-      (strip, offset) => strip.draw(offset, edit levels),
-    )
-    @content = :shaded(Shaded { levels, scene })
+    @content = :shaded(Shaded(@wiring, @depth, areas, edit @scanner))
   }
 
   @redraw(0s)
+}
+
+// The text that stands still goes straight into the scanner's newest frame, and stays there.
+fn Flat.new(wiring: Wiring, weave: Weave, level: u8, areas: [Area], edit scanner: Scanner) -> Flat {
+  var scene = Scene<Stencil>.empty()
+  scanner.reserve(padded_plane_size(wiring))
+  scanner.draw((edit plane) => {
+    plane.fill(0)
+    scene = Scene<Stencil>.new(
+      areas,
+      area => area.stencil(wiring, weave),
+      (stencil, offset) => stencil.draw(offset, edit plane),
+    )
+    :shared(level)
+  })
+
+  Flat { level, scene }
+}
+
+fn Shaded.new(wiring: Wiring, depth: Depth, areas: [Area], edit scanner: Scanner) -> Shaded {
+  var levels = List.filled(frame_size(wiring), u8(0))
+  scanner.reserve(levels.size / 8 * depth)
+  scene = Scene<Strip>.new(
+    areas,
+    area => area.strip(wiring, depth),
+    (strip, offset) => strip.draw(offset, edit levels),
+  )
+  Shaded { levels, scene }
 }
 
 // Draws the frame for the moment that's `elapsed` after `show`. The next refresh to begin shows it.
@@ -89,7 +96,6 @@ pub inline fn Sign.draw(edit self, elapsed: Duration) {
 }
 
 fn Sign.redraw(edit self, elapsed: Duration) {
-  hint.no_inline()
   match edit @content {
     :dark => {}
     :flat(flat) => @scanner.draw((edit plane) => {
