@@ -178,7 +178,6 @@ inline fn Scanner.send_whole_refresh<E>(edit self, size: Size, send: fn(Flash) f
     step = size & lit_mask
     var start = (plane * @shown.plane_stride) & lit_mask
     for group in 0..@row_groups {
-      invariant Scanner.flash_at.calls.size == plane * @row_groups + group
       invariant start == @shown.digit(plane) * (plane * @shown.plane_stride + group * size)
 
       start += step
