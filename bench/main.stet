@@ -1,5 +1,5 @@
-// Times the work of one refresh: drawing a frame in which both lines scroll, and handing out its
-// flashes.
+// Times the work of one refresh: drawing a frame in which two lines of shaded text scroll, and
+// handing out its flashes.
 
 import lampsign { Bitmap, Destination, Power, Sign, Wiring }
 import extra/timing
