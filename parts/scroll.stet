@@ -15,11 +15,39 @@ pub data Scroll {
   where time_per_column > 0s, "time_per_column has to be above zero",
     pause >= 0s, "pause can't be negative"
 
-// Which column is at the left edge. `columns` counts those of both the text and the gap.
-internal fn Scroll.offset(self, columns: Size, elapsed: Duration) -> Size {
+// Which column is at the left edge, some microseconds after `show`. `columns` counts those of both
+// the text and the gap.
+internal spec fn Scroll.offset_at(self, columns: Int, moment: Int) -> Int {
   require columns > 0
 
-  claim result < columns
+  claim 0 <= result < columns
+
+  max(@step_in_lap(columns, moment) - @pause_steps(), 0)
+}
+
+spec fn Scroll.step_in_lap(self, columns: Int, moment: Int) -> Int {
+  require columns > 0
+
+  max(moment, 0) / @time_per_column.micros() % (@pause_steps() + columns)
+}
+
+// Each lap is the same as the one before, so every column keeps coming back into view.
+pub proof fn a_scroll_goes_round_again(scroll: Scroll, columns: Size, moment: Int) {
+  require columns > 0, moment >= 0
+
+  spec lap_time = (scroll.pause_steps() + columns) * scroll.time_per_column.micros()
+
+  claim scroll.offset_at(columns, moment + lap_time) == scroll.offset_at(columns, moment)
+
+  (step_time, lap_steps) = (scroll.time_per_column.micros(), scroll.pause_steps() + columns)
+  prove (moment + lap_time) / step_time == moment / step_time + lap_steps
+  prove (moment / step_time + lap_steps) % lap_steps == moment / step_time % lap_steps
+}
+
+fn Scroll.offset(self, columns: Size, elapsed: Duration) -> Size {
+  require columns > 0
+
+  claim result < columns and result == @offset_at(columns, elapsed.micros())
 
   // The start of the text stays in view for the whole pause.
   claim if elapsed <= @pause { result == 0 }
@@ -45,17 +73,39 @@ internal fn Span.overlap(self, other: Span) -> Span {
   Span { start: max(@start, other.start), end: min(@end, other.end) }
 }
 
-fn Scroll.pause_steps(self) -> Int { @pause.micros().ceil_div(@time_per_column.micros()) }
+fn Scroll.pause_steps(self) -> Int {
+  // The pause is rounded up by less than one step.
+  claim result >= 0
+  claim 0 <= result * @time_per_column.micros() - @pause.micros() < @time_per_column.micros()
+
+  @pause.micros().ceil_div(@time_per_column.micros())
+}
 
 // Follows a scroll through time, and knows for how long its offset will stay the same.
 internal type Playhead {
-  scroll: Scroll,
-  columns: Size,
+  pub readonly scroll: Scroll,
+  pub readonly columns: Size,
   pub readonly offset: Size = 0,
 
   // Moments that all have that offset. There are none until the first `seek`.
   pub readonly steady: Span = Span { start: 0, end: 0 },
 } where columns > 0
+  // The offset is right for as long as it's kept.
+  claim every moment in @steady.start..@steady.end {
+    @scroll.offset_at(@columns, moment) == @offset
+  }
+
+  // It's kept up to the very end of its last step.
+  claim @steady.end == 0 or @scroll.leaves(@columns, @offset, @steady.end)
+
+// Whether a column's turn at the left edge ends at just this moment.
+spec fn Scroll.leaves(self, columns: Int, column: Int, moment: Int) -> Bool {
+  require columns > 0
+
+  moment > 0
+    and moment % @time_per_column.micros() == 0
+    and @step_in_lap(columns, moment - 1) == @pause_steps() + column
+}
 
 internal fn Playhead.new(scroll: Scroll, columns: Size) -> Playhead {
   require columns > 0
@@ -64,7 +114,8 @@ internal fn Playhead.new(scroll: Scroll, columns: Size) -> Playhead {
 }
 
 internal inline fn Playhead.seek(edit self, elapsed: Duration) {
-  claim @steady.has(elapsed)
+  claim @steady.has(elapsed) and @offset == @scroll.offset_at(@columns, elapsed.micros())
+  claim @scroll == old @scroll and @columns == old @columns
 
   // Most often the time has just come for the next column, and that takes no division.
   next = Span { start: @steady.end, end: @steady.end + @scroll.time_per_column.micros() }
@@ -80,6 +131,11 @@ internal inline fn Playhead.seek(edit self, elapsed: Duration) {
 // The moments from when the text last moved until it moves again.
 fn Scroll.stay_around(self, columns: Size, elapsed: Duration) -> Span {
   require columns > 0
+
+  spec offset = @offset_at(columns, elapsed.micros())
+
+  claim result.has(elapsed) and @leaves(columns, offset, result.end)
+  claim every moment in result.start..result.end { @offset_at(columns, moment) == offset }
 
   step_time = @time_per_column.micros()
   steps = max(elapsed.micros(), 0) / step_time
