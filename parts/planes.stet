@@ -4,6 +4,9 @@
 // level number 8n + k.
 
 import masks
+import ./bits { has_digit, is_set, is_stored, stored_bit, word_has }
+
+part proofs/planes
 
 // The number of bit planes. A depth of 8 gives the levels 0 to 255.
 pub type Depth = Int where 1 <= it <= 8
@@ -16,6 +19,10 @@ pub type Gain = u16
 // This rounds down, so that a frame's dimmed levels never add up to more than their share.
 pub inline fn dimmed(level: u8, gain: Gain) -> u8 { u8((u32(level) * u32(gain)) >> 16) }
 
+pub spec fn final_level(level: u8, gain: Gain?) -> u8 {
+  if gain is some(share) { u8(level * share / 0x10000) } else { level }
+}
+
 // A block's levels fill one vector of AVX-512, or two of AVX2.
 const block_size = 64
 
@@ -23,30 +30,50 @@ pub simd fn transpose(levels: [u8], gain: Gain?, depth: Depth, edit planes: [u8]
   require levels.size % 8 == 0, planes.size == levels.size / 8 * depth
 
   // Each plane has its own digit of every lamp's final level.
-  tested claim every lamp in 0..levels.size {
-    level = if gain is some(share) { dimmed(levels[lamp], share) } else { levels[lamp] }
-    every plane in 0..depth {
-      (planes[(plane * levels.size + lamp) / 8] >> (lamp % 8)) & 1 == (level >> plane) & 1
-    }
-  }
+  claim every plane in 0..depth { has_digits(planes, plane, levels, gain, levels.size) }
 
   plane_size = levels.size / 8
   for block in 0..levels.size / block_size {
+    invariant every plane in 0..depth {
+      has_digits(planes, plane, levels, gain, block * block_size)
+    }
+
     start = block * block_size
-    transpose_block(levels[start..start + block_size], gain, depth, (plane, digits) => {
+    end = start + block_size
+    transpose_block(levels[start..end], gain, depth, (plane, digits) => {
+      invariant every other in 0..depth {
+        has_digits(planes, other, levels, gain, if other > plane { end } else { start })
+      }
+
+      spec before = planes
       planes.store_le64(plane * plane_size + start / 8, digits)
+      proof one_plane_grows(before, planes, levels, gain, plane, start, block_size, digits)
     })
   }
 
   // A last block that's short is padded, and only the bytes that it really has are stored.
   rest = levels.last_items(levels.size % block_size)
   if rest.is_empty() { return }
+  spec done = levels.size - rest.size
   var padded = [u8(0); block_size]
   padded[..rest.size].copy_from(rest)
   transpose_block(padded, gain, depth, (plane, digits) => {
+    invariant every other in 0..depth {
+      has_digits(planes, other, levels, gain, if other > plane { levels.size } else { done })
+    }
+
+    spec before = planes
     end = (plane + 1) * plane_size
     planes[end - rest.size / 8..end].copy_from(digits.le_bytes()[..rest.size / 8])
+    proof one_plane_grows(before, planes, levels, gain, plane, done, rest.size, digits)
   })
+}
+
+// Whether a plane has its digit of the first `count` lamps' final levels.
+pub spec fn has_digits(planes: [u8], plane: Int, levels: [u8], gain: Gain?, count: Int) -> Bool {
+  every lamp in 0..min(count, levels.size) {
+    is_set(planes, plane * levels.size + lamp) == has_digit(final_level(levels[lamp], gain), plane)
+  }
 }
 
 // Calls `store` with each plane's number and its digit of all 64 levels. One instruction collects
@@ -61,6 +88,10 @@ inline fn transpose_block(levels: [u8], gain: Gain?, depth: Depth, store: fn(Int
   }
 
   for plane in reverse 0..8 {
+    invariant every k in 0..block_size {
+      lanes[k] == u8.wrap(u32(final_level(levels[k], gain)) << (8 - plane))
+    }
+
     if plane < depth { store(plane, masks.bitmask_x64(k => lanes[k] >= 0x80)) }
     for k in 0..block_size { lanes[k] = lanes[k] +% lanes[k] }
   }

@@ -1,0 +1,69 @@
+// Words and facts about single bits, which only claims and proofs use.
+
+pub spec fn has_digit(level: u8, digit: Int) -> Bool {
+  opaque
+
+  0 <= digit < 8 and (level >> digit) & 1 == 1
+}
+
+pub spec fn word_has(word: u64, bit: Int) -> Bool {
+  opaque
+
+  0 <= bit < 64 and (word >> bit) & 1 == 1
+}
+
+// Bits count from the lowest of the first byte. Those beyond either end are 0.
+pub spec fn is_set(bytes: [u8], bit: Int) -> Bool {
+  opaque
+
+  0 <= bit < 8 * bytes.size and has_digit(bytes[bit / 8], bit % 8)
+}
+
+pub spec fn byte_of(word: u64, index: Int) -> u8 {
+  if 0 <= index < 8 { u8.wrap(word >> (8 * index)) } else { 0 }
+}
+
+pub proof fn byte_has_its_bits(word: u64, index: Int, digit: Int) {
+  require 0 <= index < 8, 0 <= digit < 8
+
+  claim has_digit(byte_of(word, index), digit) == word_has(word, 8 * index + digit)
+}
+
+// Whether the only change is that a word's lowest `count` bytes have been stored at `at`.
+pub spec fn is_stored(before: [u8], after: [u8], at: Int, word: u64, count: Int) -> Bool {
+  after.size == before.size
+    and 0 <= at
+    and 0 <= count <= 8
+    and at + count <= after.size
+    and every i in 0..after.size {
+      after[i] == if at <= i < at + count { byte_of(word, i - at) } else { before[i] }
+    }
+}
+
+pub proof fn stored_bits(before: [u8], after: [u8], at: Int, word: u64, count: Int) {
+  require is_stored(before, after, at, word, count)
+
+  claim every bit in 0..8 * after.size {
+    is_set(after, bit)
+      == if 0 <= bit - 8 * at < 8 * count {
+        word_has(word, bit - 8 * at)
+      } else {
+        is_set(before, bit)
+      }
+  } by {
+    stored_bit(before, after, at, word, count, bit)
+  }
+}
+
+pub proof fn stored_bit(before: [u8], after: [u8], at: Int, word: u64, count: Int, bit: Int) {
+  require is_stored(before, after, at, word, count)
+
+  claim is_set(after, bit)
+    == if 0 <= bit - 8 * at < 8 * count {
+      word_has(word, bit - 8 * at)
+    } else {
+      is_set(before, bit)
+    }
+
+  if 0 <= bit - 8 * at < 8 * count { byte_has_its_bits(word, bit / 8 - at, bit % 8) }
+}
