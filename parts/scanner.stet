@@ -6,6 +6,7 @@
 // only one is stored.
 
 import cpu/simd512
+import ./bits { has_digit }
 import ./planes { Depth }
 import ./wiring { Count }
 
@@ -27,7 +28,7 @@ pub type Planes = separate | shared(u8)
 
 type Plane = Int where 0 <= it < 8
 
-data Frame {
+pub data Frame {
   // A dark flash, and then the planes.
   bytes: List<u8>,
 
@@ -39,9 +40,9 @@ data Frame {
 }
 
 pub type Scanner {
-  depth: Depth,
-  row_groups: Count,
-  flash_size: Size,
+  pub readonly depth: Depth,
+  pub readonly row_groups: Count,
+  pub readonly flash_size: Size,
   shown: Frame,
 
   // Drawing goes on here during a refresh, so that it never touches the frame that's being shown.
@@ -120,9 +121,13 @@ pub fn Scanner.send_flash<E>(edit self, send: fn(Flash) fails E) fails E {
   claim @sent()
     == if fails { (old self).sent() } else { ((old self).sent() + 1) % (@depth * @row_groups) }
 
+  // `send` is given the flash whose turn it is.
+  claim before hand_over(flash, _) { (old self).is_due(flash, 0) }
+  claim hand_over.calls.size == 1
+
   if not @is_mid_refresh() { @take_waiting() }
   start = @shown.digit(@plane) * (@plane * @shown.plane_stride + (@group + 1) * @flash_size)
-  send(@flash_at(@plane, @group, start, @flash_size))
+  hand_over(@flash_at(@plane, @group, start, @flash_size), send)
   @group += 1
   if @group == @row_groups {
     (@plane, @group) = (if @plane + 1 == @depth { 0 } else { @plane + 1 }, 0)
@@ -140,6 +145,11 @@ pub simd fn Scanner.send_refresh<E>(edit self, send: fn(Flash) fails E) fails E 
     == if (old self).sent() == 0 and old @has_waiting { old @waiting } else { old @shown }
   claim if succeeds { @sent() == 0 }
 
+  // `send` is given each of the refresh's remaining flashes, once and in order.
+  claim before hand_over(flash, _) { (old self).is_due(flash, hand_over.calls.size) }
+  claim (old self).sent() + hand_over.calls.size
+    == if succeeds { @depth * @row_groups } else { @sent() + 1 }
+
   simd512.enable()
   if @is_mid_refresh() { return @finish_refresh(send) }
   @take_waiting()
@@ -153,26 +163,33 @@ pub simd fn Scanner.send_refresh<E>(edit self, send: fn(Flash) fails E) fails E 
 }
 
 fn Scanner.finish_refresh<E>(edit self, send: fn(Flash) fails E) fails E {
-  while @is_mid_refresh() { @send_flash(send) }
+  proved require @is_mid_refresh()
+
+  claim before hand_over(flash, _) { (old self).is_due(flash, hand_over.calls.size) }
+  claim (old self).sent() + hand_over.calls.size
+    == if succeeds { @depth * @row_groups } else { @sent() + 1 }
+  claim identical(self, Scanner { ..old self, plane: @plane, group: @group })
+  claim if succeeds { @sent() == 0 }
+
+  while @is_mid_refresh() {
+    invariant identical(self, Scanner { ..old self, plane: @plane, group: @group })
+    invariant (old self).sent() + hand_over.calls.size
+      == if @is_mid_refresh() { @sent() } else { @depth * @row_groups }
+
+    @send_flash(send)
+  }
 }
 
 // Which planes are dark changes with the dimming, so it's done by masks and not by a branch.
 inline fn Scanner.send_whole_refresh<E>(edit self, size: Size, send: fn(Flash) fails E) fails E {
   require size == @flash_size, not @is_mid_refresh()
+  proved require not @has_waiting
 
-  // No flash is skipped or repeated.
-  claim before Scanner.flash_at(_, plane, group) {
-    plane * old @row_groups + group == Scanner.flash_at.calls.size
-  }
-
-  claim if succeeds {
-    Scanner.flash_at.calls.size == @depth * @row_groups
-  } else {
-    @sent() == Scanner.flash_at.calls.size - 1
-  }
+  claim before hand_over(flash, _) { (old self).is_due(flash, hand_over.calls.size) }
+  claim hand_over.calls.size == if succeeds { @depth * @row_groups } else { @sent() + 1 }
 
   for plane in 0..@depth {
-    invariant Scanner.flash_at.calls.size == plane * @row_groups
+    invariant hand_over.calls.size == plane * @row_groups
 
     lit_mask = -@shown.digit(plane)
     step = size & lit_mask
@@ -181,7 +198,7 @@ inline fn Scanner.send_whole_refresh<E>(edit self, size: Size, send: fn(Flash) f
       invariant start == @shown.digit(plane) * (plane * @shown.plane_stride + group * size)
 
       start += step
-      send(@flash_at(plane, group, start, size)) catch e {
+      hand_over(@flash_at(plane, group, start, size), send) catch e {
         (@plane, @group) = (plane, group)
         fail e
       }
@@ -191,7 +208,40 @@ inline fn Scanner.send_whole_refresh<E>(edit self, size: Size, send: fn(Flash) f
 
 inline fn Frame.digit(self, plane: Plane) -> Int { Int((@digits >> plane) & 1) }
 
-spec fn Scanner.sent(self) -> Int { @plane * @row_groups + @group }
+// How many of this refresh's flashes have been sent.
+pub spec fn Scanner.sent(self) -> Int { @plane * @row_groups + @group }
+
+// The frame that was drawn last.
+pub spec fn Scanner.newest(self) -> Frame {
+  if @has_waiting { @waiting } else { @shown }
+}
+
+// The frame that the next flash comes from.
+pub spec fn Scanner.current(self) -> Frame {
+  if @sent() == 0 { @newest() } else { @shown }
+}
+
+// Whether this is the flash that comes after `later` more of this refresh.
+pub spec fn Scanner.is_due(self, flash: Flash, later: Int) -> Bool {
+  number = @sent() + later
+  (plane, group) = (number / @row_groups, number % @row_groups)
+  frame = @current()
+  start = if has_digit(frame.digits, plane) {
+    plane * frame.plane_stride + (group + 1) * @flash_size
+  } else {
+    0
+  }
+
+  0 <= plane < @depth
+    and flash.group == group
+    and flash.ticks == 1 << plane
+    and flash.ends_refresh == (number + 1 == @depth * @row_groups)
+    and flash.bits.size == @flash_size
+    and appears_at(frame.bytes, flash.bits, start)
+}
+
+// Every flash goes out through here, since a claim can't name the calls of `send` itself.
+pub inline fn hand_over<E>(flash: Flash, send: fn(Flash) fails E) fails E { send(flash) }
 
 inline fn Scanner.is_mid_refresh(self) -> Bool { @plane > 0 or @group > 0 }
 
