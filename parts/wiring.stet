@@ -9,6 +9,10 @@
 //   group 0    4  5  6  7   12 13 14 15
 //   group 1    4  5  6  7   12 13 14 15
 
+import ./zigzag { Zigzag, divides_into, position_tells_the_lamp, whole_zigzags }
+
+part slots, proofs/wiring
+
 pub type Count = Int where 1 <= it <= 0xffff
 
 // The row of a group on which each zigzag begins.
@@ -55,21 +59,28 @@ pub fn Wiring.height(self) -> Size { @panel_height * @panels_down }
 
 // How many lamps each row group has, which is the length of the shift register.
 pub fn Wiring.group_size(self) -> Size {
+  claim result == @panels_down * @band_lamps()
+
   @panels_down * (@width() / @run) * (@panel_height / @row_groups) * @run
 }
 
 // How many bytes it takes to fill the shift register. Spare bits are sent first, so that they fall
 // off its far end.
-pub fn Wiring.flash_size(self) -> Size { @group_size().ceil_div(8) }
+pub fn Wiring.flash_size(self) -> Size {
+  claim result == @flash_bytes()
+
+  @group_size().ceil_div(8)
+}
 
 // Where the lamp in column x and row y is on the wire. Both count from the top left of the sign.
 pub fn Wiring.place_of(self, x: Size, y: Size) -> Place {
   require x < @width(), y < @height()
 
-  claim result.group < @row_groups and result.position < @group_size()
+  claim result.group < @row_groups and result.position < @panels_down * @band_lamps()
 
   // The place tells which lamp it is, so no two lamps share a bit.
   claim @lamp_at(result) == (x, y)
+  claim result.group == @course_of(y).group and result.position == @position(x, y)
 
   course = @course_of(y)
   along = flipped_if(course.is_mirrored, x, @width())
@@ -78,6 +89,7 @@ pub fn Wiring.place_of(self, x: Size, y: Size) -> Place {
   // A zigzag has one run in each of the group's rows, and never spans two panels.
   zigzags_before = nested_index(course.panel_row, along / @run, @width() / @run)
   runs_before = nested_index(zigzags_before, course.turn, @rows_per_group())
+  proof position_is_nested(self, x, y, along, in_run)
   Place { group: course.group, position: nested_index(runs_before, in_run, @run) }
 }
 
@@ -86,13 +98,19 @@ pub fn Wiring.place_of(self, x: Size, y: Size) -> Place {
 internal fn Wiring.slot_of(self, x: Size, y: Size) -> Size {
   require x < @width(), y < @height()
 
+  claim result == @slot(x, y)
+
   place = @place_of(x, y)
   byte = (place.group + 1) * @flash_size() - 1 - place.position / 8
   8 * byte + place.position % 8
 }
 
 // How many of a panel's rows are lit together, which is how many runs a zigzag has.
-internal fn Wiring.rows_per_group(self) -> Size { @panel_height / @row_groups }
+internal fn Wiring.rows_per_group(self) -> Size {
+  claim result > 0 and result * @row_groups == @panel_height
+
+  @panel_height / @row_groups
+}
 
 // How the wire goes through one row of lamps.
 internal data Course {
@@ -111,6 +129,10 @@ internal data Course {
 
 internal fn Wiring.course_of(self, y: Size) -> Course {
   require y < @height()
+
+  claim result.group < @row_groups and result.panel_row < @panels_down
+  claim result.turn < @rows_per_group()
+  claim @row_with(result.panel_row, result.group, result.turn) == y
 
   panel_row = y / @panel_height
   is_upside_down = @chain is :serpentine and panel_row % 2 == 1

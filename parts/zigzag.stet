@@ -1,0 +1,72 @@
+// Describes, for claims and proofs, how the wire goes through one row group of one row of panels.
+//
+// The wire is taken to go on for ever in both directions, as it does in a stencil. `along` counts
+// columns from the input, `turn` counts the runs of a zigzag, and a position counts lamps.
+
+pub spec data Zigzag { run: Int, rows: Int, turns_back: Bool } where run > 0, rows > 0
+
+pub spec fn Zigzag.position(self, turn: Int, along: Int) -> Int {
+  opaque
+
+  (along.floor_div(@run) * @rows + turn) * @run + @in_run(turn, along.floor_mod(@run))
+}
+
+pub spec fn Zigzag.turn_at(self, position: Int) -> Int {
+  opaque
+
+  claim 0 <= result < @rows
+
+  position.floor_div(@run).floor_mod(@rows)
+}
+
+pub spec fn Zigzag.along_at(self, position: Int) -> Int {
+  opaque
+
+  zigzags = position.floor_div(@run).floor_div(@rows)
+  zigzags * @run + @in_run(@turn_at(position), position.floor_mod(@run))
+}
+
+pub spec fn Zigzag.in_run(self, turn: Int, index: Int) -> Int {
+  if @turns_back and turn % 2 == 1 { @run - 1 - index } else { index }
+}
+
+pub proof fn divides_into(number: Int, divisor: Int, quotient: Int, rest: Int) {
+  require 0 <= rest < divisor, number == quotient * divisor + rest
+
+  claim number.floor_div(divisor) == quotient and number.floor_mod(divisor) == rest
+}
+
+pub proof fn position_tells_the_lamp(zigzag: Zigzag, turn: Int, along: Int) {
+  require 0 <= turn < zigzag.rows
+
+  spec position = zigzag.position(turn, along)
+
+  claim zigzag.turn_at(position) == turn and zigzag.along_at(position) == along
+
+  zigzags = along.floor_div(zigzag.run)
+  runs = zigzags * zigzag.rows + turn
+  divides_into(position, zigzag.run, runs, zigzag.in_run(turn, along.floor_mod(zigzag.run)))
+  divides_into(runs, zigzag.rows, zigzags, turn)
+}
+
+pub proof fn every_position_has_a_lamp(zigzag: Zigzag, position: Int) {
+  claim zigzag.position(zigzag.turn_at(position), zigzag.along_at(position)) == position
+
+  zigzags = position.floor_div(zigzag.run).floor_div(zigzag.rows)
+  in_run = zigzag.in_run(zigzag.turn_at(position), position.floor_mod(zigzag.run))
+  divides_into(zigzag.along_at(position), zigzag.run, zigzags, in_run)
+}
+
+// Whole zigzags have all of their columns' lamps and no others, and the wire repeats after them.
+pub proof fn whole_zigzags(zigzag: Zigzag, turn: Int, along: Int, columns: Int) {
+  require 0 <= turn < zigzag.rows, columns.floor_mod(zigzag.run) == 0
+
+  spec position = zigzag.position(turn, along)
+
+  claim (along < 0) == (position < 0)
+  claim (along < columns) == (position < columns * zigzag.rows)
+  claim zigzag.position(turn, along + columns) == position + columns * zigzag.rows
+
+  (zigzags, more) = (along.floor_div(zigzag.run), columns.floor_div(zigzag.run))
+  divides_into(along + columns, zigzag.run, zigzags + more, along.floor_mod(zigzag.run))
+}
