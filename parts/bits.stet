@@ -67,3 +67,16 @@ pub proof fn stored_bit(before: [u8], after: [u8], at: Int, word: u64, count: In
 
   if 0 <= bit - 8 * at < 8 * count { byte_has_its_bits(word, bit / 8 - at, bit % 8) }
 }
+
+pub spec fn from_digits(has: fn(Int) -> Bool) -> u8 {
+  u8(
+    Int(has(0))
+      + 2 * Int(has(1))
+      + 4 * Int(has(2))
+      + 8 * Int(has(3))
+      + 16 * Int(has(4))
+      + 32 * Int(has(5))
+      + 64 * Int(has(6))
+      + 128 * Int(has(7))
+  )
+}

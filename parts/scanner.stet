@@ -6,9 +6,11 @@
 // only one is stored.
 
 import cpu/simd512
-import ./bits { has_digit }
+import ./bits { from_digits, has_digit, is_set }
 import ./planes { Depth }
-import ./wiring { Count }
+import ./wiring { Count, Wiring, from_the_end }
+
+part proofs/scanner
 
 // One step of a refresh: shift `bits` into the panels, latch them, and light `group` for `ticks`.
 pub data Flash {
@@ -20,6 +22,13 @@ pub data Flash {
   // length.
   ticks: Size,
   ends_refresh: Bool,
+}
+
+// Whether it lights the lamp in column x and row y. The last bit that's sent stays at the input.
+pub spec fn Flash.lights(self, wiring: Wiring, x: Size, y: Size) -> Bool {
+  y < wiring.height()
+    and @group == wiring.course_of(y).group
+    and is_set(@bits, from_the_end(@bits.size, wiring.position(x, y)))
 }
 
 // What a frame's bytes hold: a plane for each digit, or one plane of the lamps that have this
@@ -55,6 +64,7 @@ pub type Scanner {
 }
   claim @plane < @depth and @group < @row_groups
   claim @shown.bytes.size >= @flash_size and @waiting.bytes.size == @shown.bytes.size
+  claim every i in 0..@flash_size { @shown.bytes.get(i) == 0 and @waiting.bytes.get(i) == 0 }
 
   // Once a refresh has begun, nothing changes its frame.
   claim every method {
@@ -62,21 +72,29 @@ pub type Scanner {
   }
 
 // Whether this is the same frame, with at most some spare room after it.
-spec fn Frame.extends(self, other: Frame) -> Bool {
+pub spec fn Frame.extends(self, other: Frame) -> Bool {
   @digits == other.digits
     and @plane_stride == other.plane_stride
     and @bytes.size >= other.bytes.size
     and @bytes[..other.bytes.size] == other.bytes
+    and every i in other.bytes.size..@bytes.size { @bytes[i] == 0 }
 }
 
 // The first frame is dark.
 pub fn Scanner.new(depth: Depth, row_groups: Count, flash_size: Size) -> Scanner {
+  claim result.depth == depth
+    and result.row_groups == row_groups
+    and result.flash_size == flash_size
+  claim result.sent() == 0 and result.newest().digits == 0
+
   dark = Frame { bytes: List.filled(flash_size, u8(0)) }
   Scanner { depth, row_groups, flash_size, shown: dark, waiting: dark }
 }
 
 // Makes room for at least `size` bytes of planes in each frame.
 pub fn Scanner.reserve(edit self, size: Size) {
+  claim @newest().extends((old self).newest())
+
   @shown.grow_to(@flash_size + size)
   @waiting.grow_to(@flash_size + size)
 }
@@ -238,6 +256,26 @@ pub spec fn Scanner.is_due(self, flash: Flash, later: Int) -> Bool {
     and flash.ends_refresh == (number + 1 == @depth * @row_groups)
     and flash.bits.size == @flash_size
     and appears_at(frame.bytes, flash.bits, start)
+}
+
+// Whether a frame's flashes of this plane light the lamp in a slot.
+pub spec fn Frame.lights(self, flash_size: Int, plane: Int, slot: Int) -> Bool {
+  has_digit(@digits, plane) and is_set(@bytes, 8 * (flash_size + plane * @plane_stride) + slot)
+}
+
+// The ticks of all the flashes that light it.
+pub spec fn Frame.level(self, flash_size: Int, depth: Int, slot: Int) -> u8 {
+  opaque
+
+  claim every digits in 0..=8 {
+    if digits >= depth { result < 1 << digits }
+  }
+
+  claim every plane in 0..8 {
+    has_digit(result, plane) == (plane < depth and @lights(flash_size, plane, slot))
+  }
+
+  from_digits(plane => plane < depth and @lights(flash_size, plane, slot))
 }
 
 // Every flash goes out through here, since a claim can't name the calls of `send` itself.

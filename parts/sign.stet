@@ -1,15 +1,19 @@
 // A whole sign: it takes areas of text, and hands out the flashes that show them.
 
 import ./area { Area, BadArea, check_areas, common_level }
+import ./bits { from_digits, has_digit }
 import ./planes { Depth, dimmed, transpose }
 import ./power { Power }
-import ./scanner { Flash, Scanner }
+import ./scanner { Flash, Scanner, a_flash_has_its_digits, hand_over }
 import ./scene { Scene }
 import ./scroll { Span, all_time }
 import ./stencil { Stencil, padded_plane_size }
 import ./strip { Strip, frame_size }
 import ./weave { Weave }
-import ./wiring { Wiring }
+import ./wiring { Wiring, a_lamp_has_its_own_slot, from_the_end }
+import ./zigzag { divides_into }
+
+part proofs/sign
 
 // Every lit lamp has the same level, so the areas are drawn straight into one plane that all of the
 // digits share, and dimming changes only that level. Loads count the lamps that are lit.
@@ -36,6 +40,39 @@ pub type Sign {
   steady: Span = all_time,
   scanner: Scanner,
 }
+  claim @scanner.depth == @depth and @scanner.row_groups == @wiring.row_groups
+  claim @scanner.flash_size == @wiring.flash_bytes()
+
+  // One refresh never mixes two frames: no call changes a lamp's level while a refresh is under
+  // way.
+  claim every pub method {
+    if (old self).sent() > 0 and @sent() > 0 {
+      every x in 0..@wiring.width() {
+        every y in 0..@wiring.height() { @level_shown(x, y) == (old self).level_shown(x, y) }
+      }
+    }
+  }
+
+  // Only sending a flash moves a refresh on, or ends it.
+  claim every pub method except [send_flash, send_refresh] { @sent() == (old self).sent() }
+
+// How many of this refresh's flashes have been sent.
+pub spec fn Sign.sent(self) -> Int { @scanner.sent() }
+
+// A lamp's level in the frame that the next flash comes from.
+pub spec fn Sign.level_shown(self, x: Int, y: Int) -> u8 {
+  @scanner.current().level(@scanner.flash_size, @depth, @wiring.slot(x, y))
+}
+
+// A lamp's level in the frame that was drawn last.
+pub spec fn Sign.level_drawn(self, x: Int, y: Int) -> u8 {
+  claim if @sent() == 0 { result == @level_shown(x, y) }
+
+  @scanner.newest().level(@scanner.flash_size, @depth, @wiring.slot(x, y))
+}
+
+// Whether this is the flash that comes after `later` more of this refresh.
+pub spec fn Sign.is_due(self, flash: Flash, later: Int) -> Bool { @scanner.is_due(flash, later) }
 
 // The sign is dark until it's given something to show.
 pub fn Sign.new(wiring: Wiring, depth: Depth, power: Power) -> Sign {
@@ -117,9 +154,25 @@ fn Sign.redraw(edit self, elapsed: Duration) {
 }
 
 // Passes the next flash to `send`. If that fails, the flash is still the next one.
-pub fn Sign.send_flash<E>(edit self, send: fn(Flash) fails E) fails E { @scanner.send_flash(send) }
+pub fn Sign.send_flash<E>(edit self, send: fn(Flash) fails E) fails E {
+  claim before hand_over(flash, _) { (old self).is_due(flash, 0) }
+  claim hand_over.calls.size == 1
+  claim @sent()
+    == if fails {
+      (old self).sent()
+    } else {
+      ((old self).sent() + 1) % (@depth * @wiring.row_groups)
+    }
+
+  @scanner.send_flash(send)
+}
 
 // Passes flashes to `send` up to the end of a refresh.
 pub fn Sign.send_refresh<E>(edit self, send: fn(Flash) fails E) fails E {
+  claim before hand_over(flash, _) { (old self).is_due(flash, hand_over.calls.size) }
+  claim (old self).sent() + hand_over.calls.size
+    == if succeeds { @depth * @wiring.row_groups } else { @sent() + 1 }
+  claim if succeeds { @sent() == 0 }
+
   @scanner.send_refresh(send)
 }
