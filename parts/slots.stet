@@ -70,3 +70,18 @@ internal spec fn Wiring.row_with(self, panel_row: Int, group: Int, turn: Int) ->
   is_upside_down = @chain is :serpentine and panel_row % 2 == 1
   panel_row * @panel_height + if is_upside_down { @panel_height - 1 - row } else { row }
 }
+
+// All of the sign's lamps.
+pub spec fn Wiring.face(self) -> Rect {
+  Rect { left: 0, top: 0, width: @width(), height: @height() }
+}
+
+internal spec fn Wiring.holds(self, window: Rect) -> Bool {
+  window.right() <= @width() and window.bottom() <= @height()
+}
+
+// Whether one of a window's lamps has this slot.
+internal spec fn Wiring.is_in(self, window: Rect, slot: Int) -> Bool {
+  (x, y) = @lamp_in(slot)
+  window.has(x, y) and @slot(x, y) == slot
+}

@@ -9,6 +9,7 @@
 //   group 0    4  5  6  7   12 13 14 15
 //   group 1    4  5  6  7   12 13 14 15
 
+import ./rect { Rect }
 import ./zigzag { Zigzag, divides_into, position_tells_the_lamp, whole_zigzags }
 
 part slots, proofs/wiring

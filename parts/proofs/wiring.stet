@@ -54,3 +54,13 @@ proof fn position_is_nested(wiring: Wiring, x: Size, y: Size, along: Int, in_run
   prove wiring.position(x, y)
     == course.panel_row * wiring.band_lamps() + wiring.zigzag().position(course.turn, along)
 }
+
+pub proof fn a_slot_tells_its_lamp(wiring: Wiring, x: Int, y: Int) {
+  about wiring.slot(x, y)
+
+  claim if wiring.face().has(x, y) {
+    wiring.lamp_in(wiring.slot(x, y)) == (x, y) and 0 <= wiring.slot(x, y) < wiring.slots()
+  } by {
+    a_lamp_has_its_own_slot(wiring, x, y)
+  }
+}
