@@ -80,3 +80,7 @@ pub spec fn from_digits(has: fn(Int) -> Bool) -> u8 {
       + 128 * Int(has(7))
   )
 }
+
+// Turns a bit's number into its place in the order of sending, which has each byte's highest bit
+// first, or back again.
+pub spec fn in_order(bit: Int) -> Int { 8 * bit.floor_div(8) + 7 - bit.floor_mod(8) }

@@ -5,7 +5,7 @@
 
 import masks
 import ./band { tile_width }
-import ./slider { Rows, Slider, block_words }
+import ./slider { Rows, Slider }
 import ./wiring { Wiring }
 
 pub type Weave {
@@ -51,14 +51,7 @@ pub fn Weave.of(wiring: Wiring) -> Weave? {
     }
   }
 
-  var backward = [u64(0); block_words]
-  if turns_back {
-    for turn in 1..rows by 2 {
-      for k in 0..block_words { backward[k] |= row_bits[turn * rows + k % rows].swap_bytes() }
-    }
-  }
-
-  Weave { rows, columns, row_bits, slider: Slider(run, rows, backward) }
+  Weave { rows, columns, row_bits, slider: Slider(run, rows, wiring.runs is :back_and_forth) }
 }
 
 // Transposes a row of dots into a band's tiles, by setting a bit for each dot that isn't 0.

@@ -30,6 +30,17 @@ pub spec fn Zigzag.in_run(self, turn: Int, index: Int) -> Int {
   if @turns_back and turn % 2 == 1 { @run - 1 - index } else { index }
 }
 
+// Whether any run leads back toward the input.
+pub spec fn Zigzag.alternates(self) -> Bool { @turns_back and @run > 1 and @rows > 1 }
+
+// Whether a stencil can follow it.
+pub spec fn Zigzag.is_regular(self) -> Bool {
+  @run is 1 | 2 | 4 | 8 | 16 | 32 | 64
+    and @rows <= 8
+    and (@run == 1 or @run * @rows % 8 == 0)
+    and (not @alternates() or @rows % 2 == 0)
+}
+
 pub proof fn divides_into(number: Int, divisor: Int, quotient: Int, rest: Int) {
   require 0 <= rest < divisor, number == quotient * divisor + rest
 
