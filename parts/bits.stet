@@ -84,3 +84,19 @@ pub spec fn from_digits(has: fn(Int) -> Bool) -> u8 {
 // Turns a bit's number into its place in the order of sending, which has each byte's highest bit
 // first, or back again.
 pub spec fn in_order(bit: Int) -> Int { 8 * bit.floor_div(8) + 7 - bit.floor_mod(8) }
+
+pub proof fn loaded_bit(bytes: [u8], at: Int, bit: Int) {
+  require 0 <= at, at + 8 <= bytes.size, 0 <= bit < 64
+
+  claim word_has(bytes.load_le64(at), bit) == is_set(bytes, 8 * at + bit)
+
+  prove byte_of(bytes.load_le64(at), bit / 8) == bytes[at + bit / 8]
+
+  byte_has_its_bits(bytes.load_le64(at), bit / 8, bit % 8)
+}
+
+pub proof fn bits_combine(a: u64, b: u64, bit: Int) {
+  claim word_has(a | b, bit) == (word_has(a, bit) or word_has(b, bit))
+  claim word_has(a & b, bit) == (word_has(a, bit) and word_has(b, bit))
+  claim word_has(a & ~b, bit) == (word_has(a, bit) and not word_has(b, bit))
+}

@@ -5,8 +5,15 @@
 
 import masks
 import ./band { tile_width }
+import ./bits { bits_combine, is_set, is_stored, loaded_bit, stored_bit, word_has }
 import ./slider { Rows, Slider }
-import ./wiring { Wiring }
+import ./wiring { Wiring, from_the_end }
+import ./zigzag {
+  Zigzag, divides_into, every_position_has_a_lamp, position_tells_the_lamp, the_wire_repeats,
+  whole_zigzags,
+}
+
+part proofs/weave
 
 pub type Weave {
   // How many rows a band has, and so how many words a tile has.
@@ -20,9 +27,16 @@ pub type Weave {
 
   pub readonly slider: Slider,
 }
+  claim @rows == @slider.zigzag.rows and is_tabled(@slider.zigzag, @columns, @row_bits, @rows, 0)
+
+pub spec fn Weave.suits(self, wiring: Wiring) -> Bool {
+  @slider.zigzag == wiring.zigzag() and wiring.band_lamps() % 8 == 0
+}
 
 // Returns none unless the wiring is as regular as real panels are.
 pub fn Weave.of(wiring: Wiring) -> Weave? {
+  claim if result is some(weave) { weave.suits(wiring) }
+
   run = wiring.run
   rows = try Rows.of(wiring.rows_per_group())
   if tile_width % run != 0 { return none }
@@ -44,8 +58,14 @@ pub fn Weave.of(wiring: Wiring) -> Weave? {
 
   var columns = List.filled(rows * 64, u8(0)), row_bits = List.filled(rows * rows, u64(0))
   for turn in 0..rows {
+    invariant is_tabled(wiring.zigzag(), columns, row_bits, turn, 0)
+
     for column in 0..tile_width {
+      invariant is_tabled(wiring.zigzag(), columns, row_bits, turn, column)
+
       slot = tile.slot_of(column, turn)
+      proof a_tiles_slot(tile, turn, column)
+      proof one_more_lamp(wiring.zigzag(), columns, row_bits, turn, column, slot)
       columns[slot] = u8(column)
       row_bits[turn * rows + slot / 64] |= u64(1) << (slot % 64)
     }
@@ -58,22 +78,49 @@ pub fn Weave.of(wiring: Wiring) -> Weave? {
 pub simd fn Weave.add_row(self, turn: Size, is_mirrored: Bool, dots: [u8], edit tiles: [u8]) {
   require turn < @rows, dots.size % tile_width == 0, tiles.size == dots.size / 8 * @rows
 
+  spec thread = Thread { zigzag: @slider.zigzag, turn, is_mirrored, dots }
+
+  claim every bit in 0..8 * tiles.size {
+    is_set(tiles, bit) == (is_set(old tiles, bit) or thread.lights(from_the_end(tiles.size, bit)))
+  }
+
   count = dots.size / tile_width
   flip: u8 = if is_mirrored { tile_width - 1 } else { 0 }
   for word in 0..@rows {
+    invariant thread.is_woven(old tiles, tiles, word, 0)
+
     own_bits = @row_bits[turn * @rows + word]
+    proof if own_bits == 0 { a_word_is_skipped(self, thread, old tiles, tiles, word) }
     if own_bits == 0 { continue }
     columns = @columns[64 * word..64 * word + 64]
     var sources = [u8(0); 64]
     for k in 0..64 { sources[k] = columns[k] ^ flip }
 
     for tile in 0..count {
+      invariant thread.is_woven(old tiles, tiles, word, tile)
+
+      spec before = tiles
       var row = [u8(0); tile_width], picked = [u8(0); 64]
       for k in 0..tile_width { row[k] = dots[tile * tile_width + k] }
       for k in 0..64 { picked[k] = row[sources[k] & 63] }
       lit = masks.bitmask_x64(k => picked[k] != 0) & own_bits
       at = 8 * ((if is_mirrored { tile } else { count - 1 - tile }) * @rows + word)
       tiles.store_le64(at, tiles.load_le64(at) | lit)
+      proof one_more_word(self, thread, old tiles, before, tiles, word, tile, lit)
     }
+
+    proof every_tile_is_done(thread, old tiles, tiles, word)
   }
+}
+
+// A row of dots, and how the wire goes through it.
+pub spec data Thread { zigzag: Zigzag, turn: Int, is_mirrored: Bool, dots: List<u8> }
+
+// Whether the lamp at a position on the wire is in this row, and has a dot that's lit.
+pub spec fn Thread.lights(self, position: Int) -> Bool {
+  opaque
+
+  along = @zigzag.along_at(position)
+  @zigzag.turn_at(position) == @turn
+    and (@dots.get(if @is_mirrored { @dots.size - 1 - along } else { along }) else 0) != 0
 }

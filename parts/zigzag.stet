@@ -81,3 +81,19 @@ pub proof fn whole_zigzags(zigzag: Zigzag, turn: Int, along: Int, columns: Int) 
   (zigzags, more) = (along.floor_div(zigzag.run), columns.floor_div(zigzag.run))
   divides_into(along + columns, zigzag.run, zigzags + more, along.floor_mod(zigzag.run))
 }
+
+// The same, starting from a position.
+pub proof fn the_wire_repeats(zigzag: Zigzag, position: Int, columns: Int) {
+  require columns.floor_mod(zigzag.run) == 0
+
+  spec along = zigzag.along_at(position)
+  spec later = position + columns * zigzag.rows
+
+  claim (along < 0) == (position < 0) and (along < columns) == (position < columns * zigzag.rows)
+  claim zigzag.turn_at(later) == zigzag.turn_at(position)
+    and zigzag.along_at(later) == along + columns
+
+  every_position_has_a_lamp(zigzag, position)
+  whole_zigzags(zigzag, zigzag.turn_at(position), along, columns)
+  position_tells_the_lamp(zigzag, zigzag.turn_at(position), along + columns)
+}
