@@ -94,6 +94,8 @@ internal fn Area.strip(self, wiring: Wiring, depth: Depth) -> Strip {
 
 // The same, but only whether each dot is lit.
 internal fn Area.stencil(self, wiring: Wiring, weave: Weave) -> Stencil {
+  proved require weave.suits(wiring)
+
   lap = @lap()
   Stencil(wiring, weave, @window(), @last_offset(), (y, edit dots) => {
     row = @text.row(y)

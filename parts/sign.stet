@@ -42,6 +42,7 @@ pub type Sign {
 }
   claim @scanner.depth == @depth and @scanner.row_groups == @wiring.row_groups
   claim @scanner.flash_size == @wiring.flash_bytes()
+  claim if @weave is some(weave) { weave.suits(@wiring) }
 
   // One refresh never mixes two frames: no call changes a lamp's level while a refresh is under
   // way.
@@ -99,6 +100,8 @@ pub fn Sign.show(edit self, areas: [Area]) fails BadArea {
 
 // The text that stands still goes straight into the scanner's newest frame, and stays there.
 fn Flat.new(wiring: Wiring, weave: Weave, level: u8, areas: [Area], edit scanner: Scanner) -> Flat {
+  proved require weave.suits(wiring)
+
   var scene = Scene<Stencil>.empty()
   scanner.reserve(padded_plane_size(wiring))
   scanner.draw((edit plane) => {

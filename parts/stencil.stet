@@ -41,6 +41,7 @@ pub fn Stencil.new(
   fill_row: fn(Size, edit [u8]),
 ) -> Stencil {
   require window.right() <= wiring.width(), window.bottom() <= wiring.height()
+  proved require weave.suits(wiring)
 
   width = window.width + last_offset
   bands = bands_of(wiring, window)

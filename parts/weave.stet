@@ -10,7 +10,7 @@ import ./slider { Rows, Slider }
 import ./wiring { Wiring, from_the_end }
 import ./zigzag {
   Zigzag, divides_into, every_position_has_a_lamp, position_tells_the_lamp, the_wire_repeats,
-  whole_zigzags,
+  tiles_are_whole_zigzags, whole_zigzags,
 }
 
 part proofs/weave

@@ -97,3 +97,13 @@ pub proof fn the_wire_repeats(zigzag: Zigzag, position: Int, columns: Int) {
   whole_zigzags(zigzag, zigzag.turn_at(position), along, columns)
   position_tells_the_lamp(zigzag, zigzag.turn_at(position), along + columns)
 }
+
+pub proof fn tiles_are_whole_zigzags(zigzag: Zigzag, tiles: Int) {
+  require zigzag.is_regular()
+
+  claim (64 * tiles).floor_mod(zigzag.run) == 0
+
+  prove 64 / zigzag.run * zigzag.run == 64
+
+  divides_into(64 * tiles, zigzag.run, 64 / zigzag.run * tiles, 0)
+}

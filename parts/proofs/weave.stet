@@ -144,16 +144,6 @@ proof fn the_tables_find_the_dot(weave: Weave, thread: Thread, tiles: [u8], bit:
   prove source == if thread.is_mirrored { 63 - column } else { column }
 }
 
-pub proof fn tiles_are_whole_zigzags(zigzag: Zigzag, tiles: Int) {
-  require zigzag.is_regular()
-
-  claim (64 * tiles).floor_mod(zigzag.run) == 0
-
-  prove 64 / zigzag.run * zigzag.run == 64
-
-  divides_into(64 * tiles, zigzag.run, 64 / zigzag.run * tiles, 0)
-}
-
 proof fn a_word_is_skipped(weave: Weave, thread: Thread, first: [u8], tiles: [u8], word: Int) {
   require thread.zigzag == weave.slider.zigzag,
     thread.fills(tiles),
