@@ -96,13 +96,7 @@ internal fn Area.strip(self, wiring: Wiring, depth: Depth) -> Strip {
 internal fn Area.stencil(self, wiring: Wiring, weave: Weave) -> Stencil {
   proved require weave.suits(wiring)
 
-  lap = @lap()
-  Stencil(wiring, weave, @window(), @last_offset(), (y, edit dots) => {
-    row = @text.row(y)
-    dots[..row.size].copy_from(row)
-    dots[row.size..lap].fill(0)
-    dots[lap..].copy_from(row[..dots.size - lap])
-  })
+  Stencil(wiring, weave, @window(), @last_offset(), @text, @lap())
 }
 
 // The level of every dot that isn't dark, if they all have the same, as they do with a font's bits.

@@ -80,7 +80,32 @@ pub fn Bitmap.join(glyphs: [Bitmap], spacing: Size) -> Bitmap {
 pub fn Bitmap.row(self, y: Size) -> [u8] {
   require y < @height
 
+  claim result.size == @width and every x, shade in result { shade == @shade(x, y) }
+
   @shades[y * @width..(y + 1) * @width]
+}
+
+// The shade in column x and row y. It's dark all round the bitmap.
+pub spec fn Bitmap.shade(self, x: Int, y: Int) -> u8 {
+  opaque
+
+  claim 0 <= x < @width and 0 <= y < @height or result == 0
+
+  if 0 <= x < @width and 0 <= y < @height { @shades.get(y * @width + x) else 0 } else { 0 }
+}
+
+// The same, where the bitmap begins a second time after `lap` columns.
+pub spec fn Bitmap.looped_shade(self, lap: Int, x: Int, y: Int) -> u8 {
+  @shade(if x < lap { x } else { x - lap }, y)
+}
+
+internal fn Bitmap.copy_looped_row(self, lap: Size, y: Size, edit dots: [u8]) {
+  claim every x, dot in dots { dot == @looped_shade(lap, x, y) }
+
+  row = @row(y)
+  dots[..row.size].copy_from(row)
+  dots[row.size..lap].fill(0)
+  dots[lap..].copy_from(row[..dots.size - lap])
 }
 
 // The faintest and the brightest of the shades that aren't dark, or none if they all are.

@@ -132,5 +132,7 @@ inline fn Slide.shifted_word(self, near: u64, far: u64, backward: u64) -> u64 {
 pub spec fn block_has(block: Block, bit: Int) -> Bool {
   opaque
 
+  claim if result { 0 <= bit < 8 * block_size }
+
   0 <= bit < 8 * block_size and word_has(block[bit / 64], bit % 64)
 }

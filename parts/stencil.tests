@@ -29,7 +29,9 @@ fn check_drawing(wiring: Wiring, window: Rect, last_offset: Size, offsets: [Int]
     window.height,
     _ => List.filled_by(window.width + last_offset, _ => u8(rng.below(2) * rng.below(256))),
   )
-  stencil = Stencil(wiring, weave, window, last_offset, (y, edit dots) => dots.copy_from(rows[y]))
+  text =
+    Bitmap.from_shades(window.width + last_offset, window.height, rows.flat_map(row => copy row))
+  stencil = Stencil(wiring, weave, window, last_offset, text, text.width)
   var canvas = List.filled_by(padded_plane_size(wiring), _ => u8(rng.below(256)))
   for offset in offsets {
     expected = plain_plane(wiring, canvas, window, (x, y) => rows[y][x + offset] != 0)
