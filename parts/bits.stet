@@ -100,3 +100,32 @@ pub proof fn bits_combine(a: u64, b: u64, bit: Int) {
   claim word_has(a & b, bit) == (word_has(a, bit) and word_has(b, bit))
   claim word_has(a & ~b, bit) == (word_has(a, bit) and not word_has(b, bit))
 }
+
+pub proof fn count_of_ones(word: u64) {
+  claim word.count_ones() == range_list(0, 64).count(bit => word_has(word, bit))
+
+  low_ones(word, 64)
+}
+
+spec fn low_bits(word: u64, count: Int) -> u64 {
+  if 0 <= count < 64 { word & ((u64(1) <<% count) -% 1) } else { word }
+}
+
+proof fn low_ones(word: u64, count: Int) {
+  require 0 <= count <= 64
+  decreases count
+
+  claim low_bits(word, count).count_ones() == range_list(0, count).count(bit => word_has(word, bit))
+
+  if count > 0 {
+    low_ones(word, count - 1)
+    one_more_one(word, count - 1)
+  }
+}
+
+proof fn one_more_one(word: u64, bit: Int) {
+  require 0 <= bit < 64
+
+  claim low_bits(word, bit + 1).count_ones()
+    == low_bits(word, bit).count_ones() + Int(word_has(word, bit)) by bits
+}

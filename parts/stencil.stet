@@ -8,9 +8,11 @@ import ./band {
   tile_width, tiles_stand_alone,
 }
 import ./bitmap { Bitmap }
-import ./bits { bits_combine, is_set, loaded_bit, word_has }
+import ./bits { bits_combine, count_of_ones, is_set, loaded_bit, word_has }
 import ./rect { Rect, is_listed }
-import ./slider { Block, Slider, a_slide_follows_the_row, block_has, block_size, block_words }
+import ./slider {
+  Block, Slider, a_shift_stays_near, a_slide_follows_the_row, block_has, block_size, block_words,
+}
 import ./weave { Thread, Weave }
 import ./wiring { Wiring, a_lamp_has_its_own_slot, from_the_end }
 
@@ -270,38 +272,78 @@ inline fn load_block(bytes: [u8]) -> Block {
 pub simd fn Stencil.draw(self, offset: Size, edit plane: [u8]) -> Int {
   require offset <= @last_offset
 
+  spec wiring = @cutout.wiring
+  spec window = @cutout.window
+
+  claim every x in 0..wiring.width() {
+    every y in 0..wiring.height() {
+      slot = wiring.slot(x, y)
+      is_set(plane, slot)
+        == if window.has(x, y) { @cutout.lights(offset, x, y) } else { is_set(old plane, slot) }
+    }
+  } by {
+    a_lamp_has_its_own_slot(wiring, x, y)
+  }
+
+  claim result == window.lamps().sum(((x, y)) => Int(@cutout.lights(offset, x, y)))
+
   var counts = [u64(0); block_words]
-  @rightward.draw(@slider, @bits, offset, edit plane, edit counts)
-  @leftward.draw(@slider, @bits, -offset, edit plane, edit counts)
+  @draw_blocks(@rightward, offset, true, edit plane, edit counts)
+  @draw_blocks(@leftward, offset, false, edit plane, edit counts)
+  proof each_lamp_is_counted_once(self, offset)
   var lit = u64(0)
   for k in 0..block_words { lit +%= counts[k] }
   Int(lit)
 }
 
-inline fn Blocks.draw(
+inline fn Stencil.draw_blocks(
   self,
-  slider: Slider,
-  bits: [u8],
-  columns: Int,
+  blocks: Blocks,
+  offset: Size,
+  is_rightward: Bool,
   edit plane: [u8],
   edit counts: Block,
 ) {
-  require @moves.size == @masks.size
+  require blocks.moves.size == blocks.masks.size
+  proved require blocks.follow(@cutout, @slider, @bits, is_rightward), offset <= @last_offset
+  proved require every k in 0..block_words { counts[k] <= 1 << 56 }
 
-  if @moves.is_empty() { return }
-  slide = slider.slide(columns)
-  for i, Move { from, to } in @moves {
+  claim blocks.are_drawn(blocks.moves.size, @cutout, offset, old plane, plane)
+  claim blocks.are_counted(blocks.moves.size, @cutout, offset, old counts, counts)
+
+  if blocks.moves.is_empty() { return }
+  slide = @slider.slide(if is_rightward { offset } else { -offset })
+  for i, Move { from, to } in blocks.moves {
+    invariant blocks.are_drawn(i, @cutout, offset, old plane, plane)
+    invariant blocks.are_counted(i, @cutout, offset, old counts, counts)
+
+    spec before = plane
     at = from + slide.skip
-    block = slider.shifted(slide, bits[at..at + slider.stride + block_size])
-    edit bytes = plane[to..to + block_size]
-    var words = [u64(0); block_words]
-    for k in 0..block_words { words[k] = bytes.load_le64(8 * k) }
-    for k in 0..block_words {
-      lit = block[k] & @masks[i][k]
-      words[k] = (words[k] & ~@masks[i][k]) | lit
-      counts[k] +%= u64(lit.count_ones())
-    }
-
-    for k in 0..block_words { bytes.store_le64(8 * k, words[k]) }
+    block = @slider.shifted(slide, @bits[at..at + @slider.stride + block_size])
+    store_block(block, blocks.masks[i], edit plane[to..to + block_size], edit counts)
+    proof one_more_block(self, blocks, i, offset, is_rightward, block, old plane, before, plane)
   }
+}
+
+// Stores the bits of a block that are in a mask, and adds how many of them are set to `counts`.
+inline fn store_block(block: Block, mask: Block, edit bytes: [u8], edit counts: Block) {
+  require bytes.size == block_size
+  proved require every k in 0..block_words { counts[k] <= 1 << 57 }
+
+  claim is_merged(block, mask, old bytes, bytes)
+  claim total(counts) == total(old counts) + lit_bits(block, mask, 8 * block_size)
+  claim every k in 0..block_words { counts[k] <= (old counts)[k] + 64 }
+
+  var words = load_block(bytes)
+  spec loaded = words
+  for k in 0..block_words {
+    lit = block[k] & mask[k]
+    words[k] = (words[k] & ~mask[k]) | lit
+    counts[k] +%= u64(lit.count_ones())
+  }
+
+  for k in 0..block_words { bytes.store_le64(8 * k, words[k]) }
+  proof words_have_the_bits(words, bytes)
+  proof words_are_merged(block, mask, loaded, words)
+  proof ones_are_lit_bits(block, mask)
 }

@@ -250,3 +250,14 @@ proof fn moving_back(zigzag: Zigzag, turn: Int, along: Int, columns: Int) {
     divides_into(along - columns, run, zigzags - 1, along.floor_mod(run) - shift + run)
   }
 }
+
+// A shift reads only the block and a stride after it.
+pub proof fn a_shift_stays_near(slider: Slider, bit: Int, columns: Int) {
+  require 0 <= bit < 8 * block_size
+
+  claim 0 <= slider.shifted_bit(bit, slider.steps(columns).1) < 8 * (slider.stride + block_size)
+
+  prove 0 <= slider.steps(columns).1 < slider.field()
+
+  fields_of_a_word(slider.field_log, Size(bit / 64), in_order(bit) % 64)
+}

@@ -367,3 +367,263 @@ proof fn a_bands_slots_are_the_signs(cutout: Cutout, band: Band, slot: Int) {
 
   if band.has_row(wiring, lamp.1) { a_band_has_its_lamps(wiring, band, lamp.0, Size(lamp.1)) }
 }
+
+// Whether the first blocks' lamps have their dots, and the other slots are as they were.
+spec fn Blocks.are_drawn(
+  self,
+  count: Int,
+  cutout: Cutout,
+  offset: Int,
+  before: [u8],
+  after: [u8],
+) -> Bool {
+  every slot in 0..cutout.wiring.slots() {
+    is_set(after, slot)
+      == if @first_owners(count, slot) > 0 {
+        cutout.sets(offset, slot)
+      } else {
+        is_set(before, slot)
+      }
+  }
+}
+
+// Whether their lit lamps have been added to the counts, which are far from wrapping round.
+spec fn Blocks.are_counted(
+  self,
+  count: Int,
+  cutout: Cutout,
+  offset: Int,
+  before: Block,
+  after: Block,
+) -> Bool {
+  total(after) == total(before) + @lit_lamps(count, cutout, offset)
+    and every k in 0..block_words { after[k] <= before[k] + 64 * count }
+}
+
+spec fn Blocks.lit_lamps(self, count: Int, cutout: Cutout, offset: Int) -> Int {
+  opaque
+
+  claim if count == 0 { result == 0 }
+
+  cutout.window.lamps().sum(lamp => @lit_owners(count, cutout, offset, lamp))
+}
+
+spec fn Blocks.lit_owners(self, count: Int, cutout: Cutout, offset: Int, lamp: (Int, Int)) -> Int {
+  (x, y) = lamp
+  if cutout.lights(offset, x, y) { @first_owners(count, cutout.wiring.slot(x, y)) } else { 0 }
+}
+
+spec fn total(counts: Block) -> Int { counts.sum() }
+
+spec fn is_merged(block: Block, mask: Block, before: [u8], after: [u8]) -> Bool {
+  every bit in 0..8 * block_size {
+    is_set(after, bit)
+      == if block_has(mask, bit) { block_has(block, bit) } else { is_set(before, bit) }
+  }
+}
+
+spec fn is_lit(block: Block, mask: Block, bit: Int) -> Bool {
+  block_has(block, bit) and block_has(mask, bit)
+}
+
+spec fn lit_bits(block: Block, mask: Block, count: Int) -> Int {
+  opaque
+
+  range_list(0, count).count(bit => is_lit(block, mask, bit))
+}
+
+proof fn words_are_merged(block: Block, mask: Block, before: Block, after: Block) {
+  require every k in 0..block_words { after[k] == (before[k] & ~mask[k]) | (block[k] & mask[k]) }
+
+  claim every bit in 0..8 * block_size {
+    block_has(after, bit)
+      == if block_has(mask, bit) { block_has(block, bit) } else { block_has(before, bit) }
+  } by {
+    k = bit / 64
+    bits_combine(before[k] & ~mask[k], block[k] & mask[k], bit % 64)
+    bits_combine(before[k], mask[k], bit % 64)
+    bits_combine(block[k], mask[k], bit % 64)
+  }
+}
+
+proof fn ones_are_lit_bits(block: Block, mask: Block) {
+  claim lit_bits(block, mask, 0) == 0
+  claim every k in 0..block_words {
+    lit_bits(block, mask, 64 * k + 64)
+      == lit_bits(block, mask, 64 * k) + (block[k] & mask[k]).count_ones()
+  } by {
+    count_of_ones(block[k] & mask[k])
+    lit_bits_of_a_word(block, mask, k, 64)
+  }
+}
+
+proof fn lit_bits_of_a_word(block: Block, mask: Block, k: Int, count: Int) {
+  require 0 <= k < block_words, 0 <= count <= 64
+  decreases count
+
+  claim lit_bits(block, mask, 64 * k + count)
+    == lit_bits(block, mask, 64 * k)
+      + range_list(0, count).count(bit => word_has(block[k] & mask[k], bit))
+
+  if count > 0 {
+    lit_bits_of_a_word(block, mask, k, count - 1)
+    bits_combine(block[k], mask[k], count - 1)
+    prove is_lit(block, mask, 64 * k + count - 1) == word_has(block[k] & mask[k], count - 1)
+  }
+}
+
+// Each bit of a block's mask is one of the window's lamps, so counting bits is counting lamps.
+proof fn lit_bits_are_lamps(cutout: Cutout, block: Block, mask: Block, to: Int, count: Int) {
+  require cutout.wiring.holds(cutout.window), count >= 0
+  require every bit in 0..8 * block_size {
+    if block_has(mask, bit) { cutout.has(8 * to + bit) }
+  }
+
+  decreases count
+
+  claim lit_bits(block, mask, count)
+    == cutout.window.lamps().sum(lamp => cutout.share(block, mask, to, count, lamp))
+
+  if count == 0 { return }
+  lit_bits_are_lamps(cutout, block, mask, to, count - 1)
+  (lamps, newest) = (cutout.window.lamps(), cutout.wiring.lamp_in(8 * to + count - 1))
+  prove lit_bits(block, mask, count)
+    == lit_bits(block, mask, count - 1) + Int(is_lit(block, mask, count - 1))
+  prove every lamp in lamps {
+    cutout.share(block, mask, to, count, lamp)
+      == cutout.share(block, mask, to, count - 1, lamp)
+        + Int(lamp == newest and is_lit(block, mask, count - 1))
+  } by {
+    a_lamp_has_its_own_slot(cutout.wiring, lamp.0, lamp.1)
+  }
+
+  is_listed(cutout.window, cutout.window.height, newest.0, newest.1)
+  if is_lit(block, mask, count - 1) and lamps.find(newest) is some(at) {
+    sum_differs_at(
+      lamps,
+      at,
+      lamp => cutout.share(block, mask, to, count, lamp),
+      lamp => cutout.share(block, mask, to, count - 1, lamp),
+    )
+  } else {
+    sum_same(
+      lamps,
+      lamp => cutout.share(block, mask, to, count, lamp),
+      lamp => cutout.share(block, mask, to, count - 1, lamp),
+    )
+  }
+}
+
+// 1 if one of a block's first `count` bits lights this lamp.
+spec fn Cutout.share(
+  self,
+  block: Block,
+  mask: Block,
+  to: Int,
+  count: Int,
+  lamp: (Int, Int),
+) -> Int {
+  bit = @wiring.slot(lamp.0, lamp.1) - 8 * to
+  Int(bit < count and is_lit(block, mask, bit))
+}
+
+proof fn one_more_block(
+  stencil: Stencil,
+  blocks: Blocks,
+  i: Size,
+  offset: Size,
+  is_rightward: Bool,
+  block: Block,
+  first: [u8],
+  before: [u8],
+  after: [u8],
+) {
+  spec cutout = stencil.cutout
+  spec slider = stencil.slider
+  spec bits = stencil.bits
+
+  require blocks.follow(cutout, slider, bits, is_rightward),
+    i < blocks.moves.size,
+    offset <= cutout.last_offset
+
+  spec steps = slider.steps(if is_rightward { offset } else { -offset })
+  spec at = blocks.moves[i].from + steps.0
+  spec to = blocks.moves[i].to
+  spec mask = blocks.masks[i]
+
+  require 0 <= at,
+    at + slider.stride + block_size <= bits.size,
+    to + block_size <= before.size,
+    after.size == before.size
+  require every bit in 0..8 * block_size {
+    block_has(block, bit)
+      == is_set(bits[at..at + slider.stride + block_size], slider.shifted_bit(bit, steps.1))
+  }
+
+  require is_merged(block, mask, before[to..to + block_size], after[to..to + block_size])
+  require every other in 0..after.size {
+    to <= other < to + block_size or after[other] == before[other]
+  }
+
+  require blocks.are_drawn(i, cutout, offset, first, before)
+
+  claim blocks.are_drawn(i + 1, cutout, offset, first, after)
+  claim blocks.lit_lamps(i + 1, cutout, offset)
+    == blocks.lit_lamps(i, cutout, offset) + lit_bits(block, mask, 8 * block_size)
+
+  prove every bit in 0..8 * block_size {
+    if block_has(mask, bit) {
+      cutout.has(8 * to + bit) and block_has(block, bit) == cutout.sets(offset, 8 * to + bit)
+    }
+  } by {
+    source = slider.shifted_bit(bit, steps.1)
+    a_shift_stays_near(slider, bit, if is_rightward { offset } else { -offset })
+    prove is_set(bits[at..at + slider.stride + block_size], source) == is_set(bits, 8 * at + source)
+  }
+
+  prove every slot in 0..cutout.wiring.slots() {
+    blocks.first_owners(i + 1, slot)
+      == blocks.first_owners(i, slot) + Int(block_has(mask, slot - 8 * to))
+  }
+
+  prove every slot in 0..cutout.wiring.slots() {
+    is_set(after, slot)
+      == if block_has(mask, slot - 8 * to) {
+        cutout.sets(offset, slot)
+      } else {
+        is_set(before, slot)
+      }
+  } by {
+    if 0 <= slot - 8 * to < 8 * block_size {
+      prove is_set(after, slot) == is_set(after[to..to + block_size], slot - 8 * to)
+      prove is_set(before, slot) == is_set(before[to..to + block_size], slot - 8 * to)
+    }
+  }
+
+  lit_bits_are_lamps(cutout, block, mask, to, 8 * block_size)
+  prove every lamp in cutout.window.lamps() {
+    blocks.lit_owners(i + 1, cutout, offset, lamp)
+      == blocks.lit_owners(i, cutout, offset, lamp)
+        + cutout.share(block, mask, to, 8 * block_size, lamp)
+  } by {
+    a_lamp_has_its_own_slot(cutout.wiring, lamp.0, lamp.1)
+  }
+}
+
+proof fn each_lamp_is_counted_once(stencil: Stencil, offset: Size) {
+  spec cutout = stencil.cutout
+  spec rightward = stencil.rightward
+  spec leftward = stencil.leftward
+
+  claim rightward.lit_lamps(rightward.moves.size, cutout, offset)
+      + leftward.lit_lamps(leftward.moves.size, cutout, offset)
+    == cutout.window.lamps().sum(((x, y)) => Int(cutout.lights(offset, x, y)))
+
+  prove every lamp in cutout.window.lamps() {
+    rightward.lit_owners(rightward.moves.size, cutout, offset, lamp)
+        + leftward.lit_owners(leftward.moves.size, cutout, offset, lamp)
+      == Int(cutout.lights(offset, lamp.0, lamp.1))
+  } by {
+    a_lamp_has_its_own_slot(cutout.wiring, lamp.0, lamp.1)
+  }
+}
