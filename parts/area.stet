@@ -1,6 +1,7 @@
 // A part of the sign and the text that it shows.
 
 import ./bitmap { Bitmap }
+import ./pattern { Pattern, Sheet }
 import ./planes { Depth, top_level }
 import ./rect { Rect }
 import ./scroll { Scroll }
@@ -8,6 +9,8 @@ import ./stencil { Stencil }
 import ./strip { Strip }
 import ./weave { Weave }
 import ./wiring { Wiring }
+
+part proofs/area
 
 pub type Align = left | center | right
 
@@ -21,6 +24,39 @@ pub data Area {
 
   // How the text moves if it's too wide. With none, the area is fixed, and refuses such text.
   scroll: Scroll? = none,
+}
+
+// The shade of text that belongs on one of the area's lamps, some microseconds after `show`. Text
+// that fits stands still, and text that doesn't goes round and round.
+pub spec fn Area.shade_at(self, moment: Int, x: Int, y: Int) -> u8 {
+  opaque
+
+  spare = @rect.width - @text.width
+  column = if spare < 0 and @scroll is some(scroll) {
+    lap = @text.width + scroll.gap
+    (x - @rect.left + scroll.offset_at(lap, moment)) % lap
+  } else {
+    x - @rect.left - match @align {
+      :left => 0
+      :center => spare / 2
+      :right => spare
+    }
+  }
+
+  @text.shade(column, y - @rect.top - (@rect.height - @text.height) / 2)
+}
+
+// Whether each area is on the sign, has room for its text or can scroll it, and overlaps no other.
+pub spec fn can_show(wiring: Wiring, areas: [Area]) -> Bool {
+  every index, area in areas {
+    area.fits(wiring) and every other in 0..index { not areas[other].rect.overlaps(area.rect) }
+  }
+}
+
+pub spec fn Area.fits(self, wiring: Wiring) -> Bool {
+  wiring.holds(@rect)
+    and @text.height <= @rect.height
+    and (@text.width <= @rect.width or (@scroll is not none and @rect.width > 0))
 }
 
 pub type AreaProblem = off_sign | overlaps(Size) | too_tall | too_wide
@@ -40,7 +76,11 @@ BadArea is Shown {
 }
 
 internal fn check_areas(wiring: Wiring, areas: [Area]) fails BadArea {
+  claim succeeds == can_show(wiring, areas)
+
   for index, area in areas {
+    invariant can_show(wiring, areas[..index])
+
     if area.problem(wiring, areas[..index]) is some(problem) { fail BadArea { index, problem } }
   }
 }
@@ -85,6 +125,10 @@ fn Area.window(self) -> Rect {
 // The text's levels. Moving text is followed by the gap and by its own start again, so that no
 // offset has to wrap around.
 internal fn Area.strip(self, wiring: Wiring, depth: Depth) -> Strip {
+  claim if @fits(wiring) {
+    @is_cut_as(result, Sheet { wiring, is_packed: false }, depth)
+  }
+
   lap = @lap()
   Strip(wiring, @window(), @last_offset(), (x, y) => {
     column = if x < lap { x } else { x - lap }
@@ -96,13 +140,24 @@ internal fn Area.strip(self, wiring: Wiring, depth: Depth) -> Strip {
 internal fn Area.stencil(self, wiring: Wiring, weave: Weave) -> Stencil {
   proved require weave.suits(wiring)
 
+  claim every depth: Depth {
+    if @fits(wiring) { @is_cut_as(result, Sheet { wiring, is_packed: true }, depth) }
+  }
+
   Stencil(wiring, weave, @window(), @last_offset(), @text, @lap())
 }
 
 // The level of every dot that isn't dark, if they all have the same, as they do with a font's bits.
 internal fn common_level(areas: [Area], depth: Depth) -> u8? {
+  claim if result is some(level) {
+    level <= top_level(depth) and every area in areas { area.has_level(depth, level) }
+  }
+
   var common: u8? = none
-  for area in areas {
+  for done, area in areas {
+    invariant (common else 0) <= top_level(depth)
+    invariant every at in 0..done { areas[at].has_level(depth, common) }
+
     (faintest, brightest) = area.text.lit_shades() else continue
     level = common else level_of(faintest, area.brightness, depth)
     if level_of(faintest, area.brightness, depth) != level
@@ -110,6 +165,7 @@ internal fn common_level(areas: [Area], depth: Depth) -> u8? {
       return none
     }
 
+    proof levels_keep_their_order(faintest, brightest, area.brightness, depth)
     common = level
   }
 
@@ -120,7 +176,19 @@ internal fn common_level(areas: [Area], depth: Depth) -> u8? {
 fn level_of(shade: u8, brightness: u8, depth: Depth) -> u8 {
   // A level has no digit that the planes would leave out.
   claim result <= top_level(depth)
+  claim result == nearest_level(shade, brightness, depth)
 
   full = 255 * 255
   u8((Int(shade) * brightness * top_level(depth) + full / 2) / full)
+}
+
+pub spec fn nearest_level(shade: u8, brightness: u8, depth: Depth) -> u8 {
+  opaque
+
+  spec exact = Int(shade) * brightness * ((1 << depth) - 1)
+
+  claim 2 * (255 * 255 * result - exact).abs() < 255 * 255
+  claim result < 1 << depth and (shade > 0 or result == 0)
+
+  u8((2 * Int(shade) * brightness * ((1 << depth) - 1) + 255 * 255) / (2 * 255 * 255))
 }

@@ -110,9 +110,19 @@ internal fn Bitmap.copy_looped_row(self, lap: Size, y: Size, edit dots: [u8]) {
 
 // The faintest and the brightest of the shades that aren't dark, or none if they all are.
 internal simd fn Bitmap.lit_shades(self) -> (u8, u8)? {
+  claim every x in 0..@width {
+    every y in 0..@height {
+      @shade(x, y) == 0 or (result is some((low, high)) and low <= @shade(x, y) <= high)
+    }
+  }
+
   // Taking 1 from each shade wraps the dark ones round to the top, out of the minimum's way.
   var below_faintest = u8.max_value(), brightest = u8(0)
-  for shade in @shades {
+  for done, shade in @shades {
+    invariant every at in 0..done {
+      @shades[at] == 0 or below_faintest < @shades[at] <= brightest
+    }
+
     below_faintest = min(below_faintest, shade -% 1)
     brightest = max(brightest, shade)
   }

@@ -9,6 +9,7 @@ import ./band {
 }
 import ./bitmap { Bitmap }
 import ./bits { bits_combine, count_of_ones, is_set, loaded_bit, word_has }
+import ./pattern { Pattern, Sheet }
 import ./rect { Rect, is_listed }
 import ./slider {
   Block, Slider, a_shift_stays_near, a_slide_follows_the_row, block_has, block_size, block_words,
@@ -294,6 +295,13 @@ pub simd fn Stencil.draw(self, offset: Size, edit plane: [u8]) -> Int {
   var lit = u64(0)
   for k in 0..block_words { lit +%= counts[k] }
   Int(lit)
+}
+
+pub Stencil is Pattern {
+  spec fn sheet(self) -> Sheet { Sheet { wiring: @cutout.wiring, is_packed: true } }
+  spec fn window(self) -> Rect { @cutout.window }
+  spec fn value(self, offset: Int, x: Int, y: Int) -> Int { Int(@cutout.lights(offset, x, y)) }
+  fn fill(self, offset: Size, edit canvas: [u8]) -> Int { @draw(offset, edit canvas) }
 }
 
 inline fn Stencil.draw_blocks(

@@ -6,6 +6,7 @@
 // and scrolling only moves where the loads begin.
 
 import ./bits { byte_of }
+import ./pattern { Pattern, Sheet }
 import ./rect { Rect }
 import ./wiring { Wiring, a_lamp_has_its_own_slot }
 
@@ -113,6 +114,17 @@ pub fn Strip.draw(self, offset: Size, edit frame: [u8]) -> Int {
   proof both_ways_fill_the_window(self, offset, old frame, halfway, frame)
   proof the_load_is_the_windows(self, offset, window.height)
   @loads[offset]
+}
+
+pub Strip is Pattern {
+  spec fn sheet(self) -> Sheet { Sheet { wiring: @layout.wiring, is_packed: false } }
+  spec fn window(self) -> Rect { @layout.window }
+
+  spec fn value(self, offset: Int, x: Int, y: Int) -> Int {
+    @dot(x - @layout.window.left + offset, y - @layout.window.top)
+  }
+
+  fn fill(self, offset: Size, edit canvas: [u8]) -> Int { @draw(offset, edit canvas) }
 }
 
 inline fn Pieces.draw(

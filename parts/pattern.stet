@@ -1,0 +1,48 @@
+// What strips and stencils have in common: each draws some text through a window on the sign.
+
+import ./bits { is_set }
+import ./rect { Rect }
+import ./wiring { Wiring }
+
+pub trait Pattern {
+  spec sheet(self) -> Sheet
+  spec window(self) -> Rect
+
+  // What the window's lamp in column x and row y of the sign gets, at this offset.
+  spec value(self, offset: Int, x: Int, y: Int) -> Int
+
+  // Fills the window, leaves every other lamp alone, and returns the window's load.
+  fill(self, offset: Size, edit canvas: [u8]) -> Int
+    claim @sheet().is_filled(@window(), old canvas, canvas, (x, y) => @value(offset, x, y))
+    claim result == @sheet().load(canvas, @window())
+}
+
+// How a canvas holds its lamps in wire order: as a bit for each, or as a byte.
+pub spec data Sheet { wiring: Wiring, is_packed: Bool }
+
+pub spec fn Sheet.value(self, canvas: [u8], x: Int, y: Int) -> Int {
+  opaque
+
+  slot = @wiring.slot(x, y)
+  if @is_packed { Int(is_set(canvas, slot)) } else { canvas.get(slot) else 0 }
+}
+
+pub spec fn Sheet.load(self, canvas: [u8], rect: Rect) -> Int {
+  opaque
+
+  rect.lamps().sum(((x, y)) => @value(canvas, x, y))
+}
+
+pub spec fn Sheet.is_filled(
+  self,
+  window: Rect,
+  before: [u8],
+  after: [u8],
+  value: fn(Int, Int) -> Int,
+) -> Bool {
+  every x in 0..@wiring.width() {
+    every y in 0..@wiring.height() {
+      @value(after, x, y) == if window.has(x, y) { value(x, y) } else { @value(before, x, y) }
+    }
+  }
+}

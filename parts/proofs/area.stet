@@ -1,0 +1,82 @@
+part of area
+
+// Whether every dot that isn't dark has this level.
+internal spec fn Area.has_level(self, depth: Depth, level: u8?) -> Bool {
+  every x in 0..@text.width {
+    every y in 0..@text.height {
+      @text.shade(x, y) == 0 or level == nearest_level(@text.shade(x, y), @brightness, depth)
+    }
+  }
+}
+
+// What a canvas holds for a dot of this shade.
+internal spec fn Area.ink(self, sheet: Sheet, depth: Depth, shade: u8) -> Int {
+  if sheet.is_packed { Int(shade != 0) } else { nearest_level(shade, @brightness, depth) }
+}
+
+// Whether a pattern has the area's window, and its text at each offset.
+internal spec fn Area.is_cut_as<P: Pattern>(self, pattern: P, sheet: Sheet, depth: Depth) -> Bool {
+  if not @fits(sheet.wiring) { return false }
+  (window, lap) = (@window(), @exact_lap())
+  pattern.sheet() == sheet
+    and pattern.window() == window
+    and every offset in 0..(if @is_too_wide() { lap } else { 1 }) {
+      every x in window.left..window.right() {
+        every y in window.top..window.bottom() {
+          shade = @text.looped_shade(lap, x - window.left + offset, y - window.top)
+          pattern.value(offset, x, y) == @ink(sheet, depth, shade)
+        }
+      }
+    }
+}
+
+internal spec fn Area.exact_lap(self) -> Int {
+  if @scroll is some(scroll) and @is_too_wide() { @text.width + scroll.gap } else { @text.width }
+}
+
+internal spec fn Area.offset_at(self, moment: Int) -> Int {
+  if @scroll is some(scroll) and @is_too_wide() {
+    scroll.offset_at(@exact_lap(), moment)
+  } else {
+    0
+  }
+}
+
+// At a moment's offset, a pattern has all of the area's text where it then belongs.
+pub proof fn a_pattern_shows_its_area<P: Pattern>(
+  area: Area,
+  pattern: P,
+  sheet: Sheet,
+  depth: Depth,
+  moment: Int,
+  x: Int,
+  y: Int,
+) {
+  require area.is_cut_as(pattern, sheet, depth)
+
+  spec ink = area.ink(sheet, depth, area.shade_at(moment, x, y))
+
+  claim if pattern.window().has(x, y) {
+    area.rect.has(x, y) and ink == pattern.value(area.offset_at(moment), x, y)
+  } else {
+    not area.rect.has(x, y) or ink == 0
+  }
+
+  if area.is_too_wide() and area.rect.has(x, y) {
+    (column, lap) = (x - area.rect.left + area.offset_at(moment), area.exact_lap())
+    prove column % lap == if column < lap { column } else { column - lap }
+  }
+}
+
+proof fn levels_keep_their_order(low: u8, high: u8, brightness: u8, depth: Depth) {
+  claim every shade: u8 {
+    if low <= shade <= high {
+      nearest_level(low, brightness, depth)
+        <= nearest_level(shade, brightness, depth)
+        <= nearest_level(high, brightness, depth)
+    }
+  } by {
+    factor = brightness * ((1 << depth) - 1)
+    prove low * factor <= shade * factor <= high * factor
+  }
+}
