@@ -59,6 +59,15 @@ pub spec fn Area.fits(self, wiring: Wiring) -> Bool {
     and (@text.width <= @rect.width or (@scroll is not none and @rect.width > 0))
 }
 
+// Which area has the lamp in column x and row y, or -1 if none has.
+pub spec fn area_at(areas: [Area], x: Int, y: Int) -> Int {
+  opaque
+
+  claim -1 <= result < areas.size
+
+  areas.find_where(area => area.rect.has(x, y)) else -1
+}
+
 pub type AreaProblem = off_sign | overlaps(Size) | too_tall | too_wide
 
 // Which area of a list can't be shown, and why.

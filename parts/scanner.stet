@@ -66,8 +66,8 @@ pub type Scanner {
   claim @shown.bytes.size >= @flash_size and @waiting.bytes.size == @shown.bytes.size
   claim every i in 0..@flash_size { @shown.bytes.get(i) == 0 and @waiting.bytes.get(i) == 0 }
 
-  // Once a refresh has begun, nothing changes its frame.
-  claim every method {
+  // Once a refresh has begun, nothing changes its frame. `canvas` only lends one that's open.
+  claim every method except [canvas] {
     if (old self).sent() > 0 { @shown.extends(old @shown) }
   }
 
@@ -105,22 +105,44 @@ fn Frame.grow_to(edit self, size: Size) {
   @bytes.grow_to(size, 0)
 }
 
-// Has `paint` change the newest frame's planes into those that the next refresh will show.
-pub inline fn Scanner.draw(edit self, paint: fn(edit [u8]) -> Planes) {
-  // It changes only the frame that the next refresh will begin with.
-  claim if (old self).sent() == 0 and not old @has_waiting {
-    identical(self, Scanner { ..old self, shown: @shown })
-  } else {
-    identical(self, Scanner { ..old self, waiting: @waiting, has_waiting: true })
-  }
+// Lets the newest frame be changed in place. If a refresh is showing it, that takes a copy.
+pub inline fn Scanner.open_frame(edit self) {
+  claim @is_open() and @newest() == (old self).newest()
+  claim identical(self, Scanner { ..old self, waiting: @waiting, has_waiting: @has_waiting })
 
   if @is_mid_refresh() and not @has_waiting {
     @waiting.bytes.copy_from(@shown.bytes)
+    (@waiting.digits, @waiting.plane_stride) = (@shown.digits, @shown.plane_stride)
     @has_waiting = true
+  }
+}
+
+// The planes of the frame that the next refresh will begin with.
+pub inline fn Scanner.canvas(edit self) -> edit [u8] {
+  require @has_waiting or not @is_mid_refresh()
+
+  if @has_waiting { @waiting.bytes[@flash_size..] } else { @shown.bytes[@flash_size..] }
+}
+
+// Says what the canvas holds.
+pub inline fn Scanner.set_planes(edit self, planes: Planes) {
+  proved require @is_open()
+
+  // A shared plane is sent for just the digits of its level.
+  claim @newest().bytes == (old self).newest().bytes and match planes {
+    :separate => @newest().digits == 0xff and @newest().plane_stride == @row_groups * @flash_size
+    :shared(level) => @newest().digits == level and @newest().plane_stride == 0
+  }
+
+  // It changes only the frame that the next refresh will begin with.
+  claim if @has_waiting {
+    identical(self, Scanner { ..old self, waiting: @waiting })
+  } else {
+    identical(self, Scanner { ..old self, shown: @shown })
   }
 
   edit frame = if @has_waiting { @waiting } else { @shown }
-  (frame.digits, frame.plane_stride) = match paint(edit frame.bytes[@flash_size..]) {
+  (frame.digits, frame.plane_stride) = match planes {
     :separate => (0xff, @row_groups * @flash_size)
     :shared(level) => (level, 0)
   }
@@ -233,6 +255,12 @@ pub spec fn Scanner.sent(self) -> Int { @plane * @row_groups + @group }
 pub spec fn Scanner.newest(self) -> Frame {
   if @has_waiting { @waiting } else { @shown }
 }
+
+// Whether no refresh has begun to show the newest frame.
+pub spec fn Scanner.is_open(self) -> Bool { @has_waiting or @sent() == 0 }
+
+// The bytes that `canvas` lends.
+pub spec fn Scanner.planes(self) -> [u8] { @newest().bytes[@flash_size..] }
 
 // The frame that the next flash comes from.
 pub spec fn Scanner.current(self) -> Frame {

@@ -7,10 +7,9 @@ fn Scanner.next_bytes(edit self, count: Size) -> List<u8> {
 
 fn Scanner.draw_bytes(edit self, bytes: [u8], planes: Planes = :separate) {
   @reserve(bytes.size)
-  @draw((edit frame) => {
-    frame[..bytes.size].copy_from(bytes)
-    planes
-  })
+  @open_frame()
+  @canvas()[..bytes.size].copy_from(bytes)
+  @set_planes(planes)
 }
 
 test "a refresh sends every group of each plane, and each plane for twice as long as the last" {

@@ -1,11 +1,12 @@
 // A whole sign: it takes areas of text, and hands out the flashes that show them.
 
-import ./area { Area, BadArea, check_areas, common_level }
+import ./area { Area, BadArea, can_show, check_areas, common_level }
 import ./bits { from_digits, has_digit }
+import ./pattern { Sheet }
 import ./planes { Depth, dimmed, transpose }
 import ./power { Power }
 import ./scanner { Flash, Scanner, a_flash_has_its_digits, hand_over }
-import ./scene { Scene }
+import ./scene { Plan, Scene }
 import ./scroll { Span, all_time }
 import ./stencil { Stencil, padded_plane_size }
 import ./strip { Strip, frame_size }
@@ -39,10 +40,14 @@ pub type Sign {
   // The newest frame is the right one for all of these moments, since no text moves in them.
   steady: Span = all_time,
   scanner: Scanner,
+
+  // What the last `show` that succeeded was given.
+  pub readonly areas: ProofOnly<List<Area>> = proof_only([]),
 }
   claim @scanner.depth == @depth and @scanner.row_groups == @wiring.row_groups
   claim @scanner.flash_size == @wiring.flash_bytes()
   claim if @weave is some(weave) { weave.suits(@wiring) }
+  claim @content.is_for(@wiring, @depth, @areas, @scanner.planes())
 
   // One refresh never mixes two frames: no call changes a lamp's level while a refresh is under
   // way.
@@ -90,41 +95,59 @@ pub fn Sign.show(edit self, areas: [Area]) fails BadArea {
   // The old content is freed first, so that the new can have its memory.
   @content = :dark
   if @weave is some(weave) and common_level(areas, @depth) is some(level) {
-    @content = :flat(Flat(@wiring, weave, level, areas, edit @scanner))
+    @scanner.reserve(padded_plane_size(@wiring))
+    @scanner.open_frame()
+    @content = :flat(Flat(@wiring, @depth, weave, level, areas, edit @scanner.canvas()))
   } else {
-    @content = :shaded(Shaded(@wiring, @depth, areas, edit @scanner))
+    @scanner.reserve(frame_size(@wiring) / 8 * @depth)
+    @content = :shaded(Shaded(@wiring, @depth, areas))
   }
 
+  @areas = proof_only(areas)
   @redraw(0s)
 }
 
-// The text that stands still goes straight into the scanner's newest frame, and stays there.
-fn Flat.new(wiring: Wiring, weave: Weave, level: u8, areas: [Area], edit scanner: Scanner) -> Flat {
-  proved require weave.suits(wiring)
+// The text that stands still goes straight into the plane, and stays there.
+fn Flat.new(
+  wiring: Wiring,
+  depth: Depth,
+  weave: Weave,
+  level: u8,
+  areas: [Area],
+  edit plane: [u8],
+) -> Flat {
+  proved require weave.suits(wiring), can_show(wiring, areas)
 
-  var scene = Scene<Stencil>.empty()
-  scanner.reserve(padded_plane_size(wiring))
-  scanner.draw((edit plane) => {
-    plane.fill(0)
-    scene = Scene<Stencil>.new(
-      areas,
-      area => area.stencil(wiring, weave),
-      (stencil, offset) => stencil.draw(offset, edit plane),
-    )
-    :shared(level)
-  })
+  spec plan = Plan { sheet: Sheet { wiring, is_packed: true }, depth, areas }
+
+  claim result.level == level and result.scene.is_at(plan, areas.size, plane)
+
+  plane.fill(0)
+  var scene = Scene<Stencil>.new(areas, proof_only(plan), proof_only(plane))
+  for added, area in areas {
+    invariant scene.is_at(plan, added, plane)
+
+    scene.add(area, area.stencil(wiring, weave), edit plane)
+  }
 
   Flat { level, scene }
 }
 
-fn Shaded.new(wiring: Wiring, depth: Depth, areas: [Area], edit scanner: Scanner) -> Shaded {
+fn Shaded.new(wiring: Wiring, depth: Depth, areas: [Area]) -> Shaded {
+  proved require can_show(wiring, areas)
+
+  spec plan = Plan { sheet: Sheet { wiring, is_packed: false }, depth, areas }
+
+  claim result.levels.size == wiring.slots() and result.scene.is_at(plan, areas.size, result.levels)
+
   var levels = List.filled(frame_size(wiring), u8(0))
-  scanner.reserve(levels.size / 8 * depth)
-  scene = Scene<Strip>.new(
-    areas,
-    area => area.strip(wiring, depth),
-    (strip, offset) => strip.draw(offset, edit levels),
-  )
+  var scene = Scene<Strip>.new(areas, proof_only(plan), proof_only(levels))
+  for added, area in areas {
+    invariant scene.is_at(plan, added, levels)
+
+    scene.add(area, area.strip(wiring, depth), edit levels)
+  }
+
   Shaded { levels, scene }
 }
 
@@ -136,23 +159,28 @@ pub inline fn Sign.draw(edit self, elapsed: Duration) {
 }
 
 fn Sign.redraw(edit self, elapsed: Duration) {
+  @scanner.open_frame()
   match edit @content {
     :dark => {}
-    :flat(flat) => @scanner.draw((edit plane) => {
-      (lit, steady) =
-        flat.scene.advance(elapsed, (stencil, offset) => stencil.draw(offset, edit plane))
+    :flat(flat) => {
+      (lit, steady) = flat.scene.advance(elapsed, edit @scanner.canvas())
       gain = @power.gain(lit * flat.level, @wiring.row_groups, @depth)
+      level = if gain is some(share) { dimmed(flat.level, share) } else { flat.level }
+      @scanner.set_planes(:shared(level))
       (@steady, @is_dimmed) = (steady, gain is not none)
-      :shared(if gain is some(share) { dimmed(flat.level, share) } else { flat.level })
-    })
-    :shaded(shaded) => @scanner.draw((edit planes) => {
-      (load, steady) =
-        shaded.scene.advance(elapsed, (strip, offset) => strip.draw(offset, edit shaded.levels))
+    }
+    :shaded(shaded) => {
+      (load, steady) = shaded.scene.advance(elapsed, edit shaded.levels)
       gain = @power.gain(load, @wiring.row_groups, @depth)
+      transpose(
+        shaded.levels,
+        gain,
+        @depth,
+        edit @scanner.canvas()[..shaded.levels.size / 8 * @depth],
+      )
+      @scanner.set_planes(:separate)
       (@steady, @is_dimmed) = (steady, gain is not none)
-      transpose(shaded.levels, gain, @depth, edit planes[..shaded.levels.size / 8 * @depth])
-      :separate
-    })
+    }
   }
 }
 

@@ -6,24 +6,7 @@ pub spec fn has_no_repeats<T: Exact>(items: [T]) -> Bool {
   }
 }
 
-// Two sums are equal if each term of the first has a term of its own in the second, and the
-// second's other terms are 0.
-pub proof fn same_terms<A: Exact, B: Exact>(
-  few: [A],
-  many: [B],
-  partner: fn(A) -> B,
-  f: fn(A) -> Int,
-  g: fn(B) -> Int,
-) {
-  require has_no_repeats(few.map(partner)), has_no_repeats(many)
-  require every a in few { many.has(partner(a)) and g(partner(a)) == f(a) }
-  require every b in many { g(b) == 0 or few.map(partner).has(b) }
-
-  claim few.sum(f) == many.sum(g)
-
-  sum_of_a_part(few.map(partner), many, g)
-}
-
+// A sum can leave out the items whose terms are 0, and take the rest in any order.
 pub proof fn sum_of_a_part<T: Exact>(few: [T], many: [T], f: fn(T) -> Int) {
   require has_no_repeats(few), has_no_repeats(many)
   require every item in few { many.has(item) }

@@ -61,3 +61,16 @@ pub proof fn one_more_flash(sign: Sign, flash: Flash, x: Size, y: Size) {
       == low_digits(level, plane) + if has_digit(level, plane) { 1 << plane } else { 0 }
   }
 }
+
+// Whether it has all of these areas, and knows what's on the canvas that it draws in.
+spec fn Content.is_for(self, wiring: Wiring, depth: Depth, areas: [Area], plane: [u8]) -> Bool {
+  plan = Plan { sheet: Sheet { wiring, is_packed: self is :flat(_) }, depth, areas }
+  match self {
+    :dark => areas.is_empty()
+    :flat(flat) => flat.scene.is_at(plan, areas.size, plane)
+      and flat.level < 1 << depth
+      and every area in areas { area.has_level(depth, flat.level) }
+    :shaded(shaded) =>
+      shaded.scene.is_at(plan, areas.size, shaded.levels) and shaded.levels.size == wiring.slots()
+  }
+}
