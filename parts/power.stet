@@ -3,7 +3,7 @@
 // A refresh lasts `row_groups * top_level` ticks, and each lamp is lit for as many of them as its
 // level. So a frame's mean power goes by its load, which is the sum of its levels.
 
-import ./planes { Depth, Gain, dimmed, top_level }
+import ./planes { Depth, Gain, final_level, top_level }
 import ./wiring { Count }
 
 pub data Power {
@@ -27,14 +27,27 @@ internal fn Power.gain(self, load: Int, row_groups: Count, depth: Depth) -> Gain
         / (@lamp_milliwatts * load)
   }
 
+  claim result == @exact_gain(load, row_groups, depth)
+
   // Both are in milliwatt ticks.
   needed = i128(@lamp_milliwatts) * load
   allowed = i128(@limit_milliwatts) * row_groups * top_level(depth)
   if needed <= allowed { none } else { Gain(allowed * 0x10000 / needed) }
 }
 
+internal spec fn Power.exact_gain(self, load: Int, row_groups: Count, depth: Depth) -> Gain? {
+  opaque
+
+  claim (result is none) == @allows(load, row_groups, depth)
+
+  if @allows(load, row_groups, depth) { return none }
+  Gain(
+    0x10000 * Int(@limit_milliwatts) * row_groups * ((1 << depth) - 1) / (@lamp_milliwatts * load)
+  )
+}
+
 // Whether lamps that are lit for this many ticks in all, in each refresh, keep to the limit.
-spec fn Power.allows(self, lit_ticks: Int, row_groups: Int, depth: Depth) -> Bool {
+pub spec fn Power.allows(self, lit_ticks: Int, row_groups: Int, depth: Depth) -> Bool {
   ticks_per_refresh = row_groups * ((1 << depth) - 1)
   @lamp_milliwatts * lit_ticks <= @limit_milliwatts * ticks_per_refresh
 }
@@ -47,28 +60,26 @@ pub proof fn no_frame_exceeds_the_limit(
   row_groups: Count,
   depth: Depth,
 ) {
-  require load == levels.sum(level => Int(level)), 0 <= load <= Int.max_value()
+  require load == levels.sum(level => Int(level))
 
-  claim if power.gain(load, row_groups, depth) is some(gain) {
-    power.allows(levels.sum(level => Int(dimmed(level, gain))), row_groups, depth)
-  } else {
-    power.allows(load, row_groups, depth)
-  }
+  spec gain = power.exact_gain(load, row_groups, depth)
 
-  if power.gain(load, row_groups, depth) is some(gain) { dimming_keeps_to_its_share(levels, gain) }
+  claim power.allows(levels.sum(level => Int(final_level(level, gain))), row_groups, depth)
+
+  if gain is some(share) { dimming_keeps_to_its_share(levels, share) }
 }
 
 proof fn dimming_keeps_to_its_share(levels: [u8], gain: Gain) {
-  claim 0x10000 * levels.sum(level => Int(dimmed(level, gain)))
+  claim 0x10000 * levels.sum(level => Int(final_level(level, gain)))
     <= gain * levels.sum(level => Int(level))
 
   // Move each side's factor inside its sum, and then compare the sums a lamp at a time.
   sum_scaled(
     levels,
     0x10000,
-    level => Int(dimmed(level, gain)),
-    level => 0x10000 * Int(dimmed(level, gain)),
+    level => Int(final_level(level, gain)),
+    level => 0x10000 * Int(final_level(level, gain)),
   )
   sum_scaled(levels, gain, level => Int(level), level => Int(gain) * level)
-  sum_le(levels, level => 0x10000 * Int(dimmed(level, gain)), level => Int(gain) * level)
+  sum_le(levels, level => 0x10000 * Int(final_level(level, gain)), level => Int(gain) * level)
 }

@@ -1,11 +1,12 @@
 // A whole sign: it takes areas of text, and hands out the flashes that show them.
 
-import ./area { Area, BadArea, can_show, check_areas, common_level }
-import ./bits { from_digits, has_digit }
+import ./area { Area, BadArea, a_dot_has_the_level, area_at, can_show, check_areas, common_level }
+import ./bits { from_digits, has_digit, is_set }
+import ./ideal { Ideal, an_ideal_keeps_to_the_limit }
 import ./pattern { Sheet }
-import ./planes { Depth, dimmed, transpose }
+import ./planes { Depth, Gain, dimmed, final_level, has_digits, transpose }
 import ./power { Power }
-import ./scanner { Flash, Scanner, a_flash_has_its_digits, hand_over }
+import ./scanner { Flash, Frame, Scanner, a_flash_has_its_digits, hand_over, spare_room_is_dark }
 import ./scene { Plan, Scene }
 import ./scroll { Span, all_time }
 import ./stencil { Stencil, padded_plane_size }
@@ -44,10 +45,17 @@ pub type Sign {
   // What the last `show` that succeeded was given.
   pub readonly areas: ProofOnly<List<Area>> = proof_only([]),
 }
-  claim @scanner.depth == @depth and @scanner.row_groups == @wiring.row_groups
-  claim @scanner.flash_size == @wiring.flash_bytes()
+  claim is_for(@scanner, @wiring, @depth)
   claim if @weave is some(weave) { weave.suits(@wiring) }
-  claim @content.is_for(@wiring, @depth, @areas, @scanner.planes())
+  claim @content.is_for(@ideal(), @scanner.planes())
+  claim if @content is :dark { @steady == all_time }
+
+  // The newest frame is right for as long as it's kept.
+  claim every moment in @steady.start..@steady.end { @has_drawn(moment) }
+
+  // Neither it nor the one that's being shown draws more than the limit.
+  claim is_within_limit(@wiring, @depth, @power, @scanner.newest())
+  claim is_within_limit(@wiring, @depth, @power, @scanner.current())
 
   // One refresh never mixes two frames: no call changes a lamp's level while a refresh is under
   // way.
@@ -62,19 +70,61 @@ pub type Sign {
   // Only sending a flash moves a refresh on, or ends it.
   claim every pub method except [send_flash, send_refresh] { @sent() == (old self).sent() }
 
+  // Only `show` changes the text, and nothing changes what the sign was made with.
+  claim every pub method except [show] { @areas == old @areas }
+  claim every pub method {
+    @wiring == old @wiring and @depth == old @depth and @power == old @power
+  }
+
+  // Sending leaves the newest frame as it is.
+  claim every pub method except [show, draw] {
+    @scanner.newest() == (old @scanner).newest() and @is_dimmed == old @is_dimmed
+  }
+
+spec fn Sign.ideal(self) -> Ideal {
+  Ideal { wiring: @wiring, depth: @depth, power: @power, areas: @areas }
+}
+
+// Whether the newest frame gives every lamp its final level for a moment, in microseconds since
+// `show`, and `is_dimmed` is true to it.
+pub spec fn Sign.has_drawn(self, moment: Int) -> Bool {
+  is_ideal(@ideal(), moment, @scanner.newest(), @is_dimmed)
+}
+
+spec fn is_ideal(ideal: Ideal, moment: Int, frame: Frame, is_dimmed: Bool) -> Bool {
+  opaque
+
+  is_dimmed == (ideal.gain(moment) is not none) and every x in 0..ideal.wiring.width() {
+    every y in 0..ideal.wiring.height() {
+      level_in(ideal.wiring, ideal.depth, frame, x, y) == ideal.level(moment, x, y)
+    }
+  }
+}
+
+spec fn is_within_limit(wiring: Wiring, depth: Depth, power: Power, frame: Frame) -> Bool {
+  opaque
+
+  lit_ticks = wiring.face().lamps().sum(((x, y)) => Int(level_in(wiring, depth, frame, x, y)))
+  power.allows(lit_ticks, wiring.row_groups, depth)
+}
+
+spec fn level_in(wiring: Wiring, depth: Depth, frame: Frame, x: Int, y: Int) -> u8 {
+  frame.level(wiring.flash_bytes(), depth, wiring.slot(x, y))
+}
+
 // How many of this refresh's flashes have been sent.
 pub spec fn Sign.sent(self) -> Int { @scanner.sent() }
 
 // A lamp's level in the frame that the next flash comes from.
 pub spec fn Sign.level_shown(self, x: Int, y: Int) -> u8 {
-  @scanner.current().level(@scanner.flash_size, @depth, @wiring.slot(x, y))
+  level_in(@wiring, @depth, @scanner.current(), x, y)
 }
 
 // A lamp's level in the frame that was drawn last.
 pub spec fn Sign.level_drawn(self, x: Int, y: Int) -> u8 {
   claim if @sent() == 0 { result == @level_shown(x, y) }
 
-  @scanner.newest().level(@scanner.flash_size, @depth, @wiring.slot(x, y))
+  level_in(@wiring, @depth, @scanner.newest(), x, y)
 }
 
 // Whether this is the flash that comes after `later` more of this refresh.
@@ -82,13 +132,19 @@ pub spec fn Sign.is_due(self, flash: Flash, later: Int) -> Bool { @scanner.is_du
 
 // The sign is dark until it's given something to show.
 pub fn Sign.new(wiring: Wiring, depth: Depth, power: Power) -> Sign {
+  claim result.wiring == wiring and result.depth == depth and result.power == power
+  claim result.areas.is_empty() and result.has_drawn(0) and result.sent() == 0
+
   scanner = Scanner(depth, wiring.row_groups, wiring.flash_size())
+  proof a_dark_frame_is_ideal(Ideal { wiring, depth, power, areas: [] }, scanner.newest())
   Sign { wiring, depth, power, weave: Weave.of(wiring), scanner }
 }
 
 // Replaces all that the sign shows, and draws its first frame. If it fails, nothing changes.
 pub fn Sign.show(edit self, areas: [Area]) fails BadArea {
   claim if fails { identical(self, old self) }
+  claim succeeds == can_show(@wiring, areas)
+  claim if succeeds { @areas == areas and @has_drawn(0) }
 
   check_areas(@wiring, areas)
 
@@ -104,7 +160,19 @@ pub fn Sign.show(edit self, areas: [Area]) fails BadArea {
   }
 
   @areas = proof_only(areas)
-  @redraw(0s)
+  (@steady, @is_dimmed) = @content.redraw(
+    0s,
+    @power,
+    edit @scanner,
+    proof_only(Ideal { wiring: @wiring, depth: @depth, power: @power, areas }),
+  )
+  proof spare_room_draws_nothing(
+    @wiring,
+    @depth,
+    @power,
+    @scanner.current(),
+    (old @scanner).current(),
+  )
 }
 
 // The text that stands still goes straight into the plane, and stays there.
@@ -153,33 +221,54 @@ fn Shaded.new(wiring: Wiring, depth: Depth, areas: [Area]) -> Shaded {
 
 // Draws the frame for the moment that's `elapsed` after `show`. The next refresh to begin shows it.
 pub inline fn Sign.draw(edit self, elapsed: Duration) {
+  claim @has_drawn(elapsed.micros())
   claim never allocates
 
-  if not @steady.has(elapsed) { @redraw(elapsed) }
+  if not @steady.has(elapsed) {
+    (@steady, @is_dimmed) =
+      @content.redraw(elapsed, @power, edit @scanner, proof_only((old self).ideal()))
+  }
 }
 
-fn Sign.redraw(edit self, elapsed: Duration) {
-  @scanner.open_frame()
-  match edit @content {
-    :dark => {}
+// Returns the moments for which the new frame is right, and whether it had to be dimmed.
+fn Content.redraw(
+  edit self,
+  elapsed: Duration,
+  power: Power,
+  edit scanner: Scanner,
+  ideal: ProofOnly<Ideal>,
+) -> (Span, Bool) {
+  proved require self is not :dark,
+    @is_for(ideal, scanner.planes()),
+    power == ideal.power,
+    is_for(scanner, ideal.wiring, ideal.depth)
+
+  claim self is not :dark
+    and @is_for(ideal, scanner.planes())
+    and is_for(scanner, ideal.wiring, ideal.depth)
+  claim scanner.sent() == (old scanner).sent()
+  claim if scanner.sent() > 0 { scanner.current() == (old scanner).current() }
+  claim result.0.has(elapsed) and is_right(ideal, result.0, scanner.newest(), result.1)
+
+  depth = scanner.depth
+  scanner.open_frame()
+  match edit self {
+    :dark => never
     :flat(flat) => {
-      (lit, steady) = flat.scene.advance(elapsed, edit @scanner.canvas())
-      gain = @power.gain(lit * flat.level, @wiring.row_groups, @depth)
+      (lit, steady) = flat.scene.advance(elapsed, edit scanner.canvas())
+      gain = power.gain(lit * flat.level, scanner.row_groups, depth)
       level = if gain is some(share) { dimmed(flat.level, share) } else { flat.level }
-      @scanner.set_planes(:shared(level))
-      (@steady, @is_dimmed) = (steady, gain is not none)
+      scanner.set_planes(:shared(level))
+      proof a_shared_plane_is_right(ideal, flat, steady, scanner, gain)
+      (steady, gain is not none)
     }
     :shaded(shaded) => {
       (load, steady) = shaded.scene.advance(elapsed, edit shaded.levels)
-      gain = @power.gain(load, @wiring.row_groups, @depth)
-      transpose(
-        shaded.levels,
-        gain,
-        @depth,
-        edit @scanner.canvas()[..shaded.levels.size / 8 * @depth],
-      )
-      @scanner.set_planes(:separate)
-      (@steady, @is_dimmed) = (steady, gain is not none)
+      gain = power.gain(load, scanner.row_groups, depth)
+      transpose(shaded.levels, gain, depth, edit scanner.canvas()[..shaded.levels.size / 8 * depth])
+      scanner.set_planes(:separate)
+      proof separate_planes_are_right(ideal, shaded, steady, scanner, gain)
+      (steady, gain is not none)
     }
   }
 }

@@ -80,3 +80,11 @@ proof fn levels_keep_their_order(low: u8, high: u8, brightness: u8, depth: Depth
     prove low * factor <= shade * factor <= high * factor
   }
 }
+
+pub proof fn a_dot_has_the_level(area: Area, depth: Depth, level: u8, moment: Int, x: Int, y: Int) {
+  require area.has_level(depth, level)
+
+  spec shade = area.shade_at(moment, x, y)
+
+  claim nearest_level(shade, area.brightness, depth) == if shade == 0 { 0 } else { level }
+}

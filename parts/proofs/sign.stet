@@ -62,15 +62,243 @@ pub proof fn one_more_flash(sign: Sign, flash: Flash, x: Size, y: Size) {
   }
 }
 
-// Whether it has all of these areas, and knows what's on the canvas that it draws in.
-spec fn Content.is_for(self, wiring: Wiring, depth: Depth, areas: [Area], plane: [u8]) -> Bool {
-  plan = Plan { sheet: Sheet { wiring, is_packed: self is :flat(_) }, depth, areas }
+spec fn is_for(scanner: Scanner, wiring: Wiring, depth: Depth) -> Bool {
+  scanner.depth == depth
+    and scanner.row_groups == wiring.row_groups
+    and scanner.flash_size == wiring.flash_bytes()
+}
+
+// Whether it has all of the areas, and knows what's on the canvas that it draws in.
+spec fn Content.is_for(self, ideal: Ideal, plane: [u8]) -> Bool {
   match self {
-    :dark => areas.is_empty()
-    :flat(flat) => flat.scene.is_at(plan, areas.size, plane)
-      and flat.level < 1 << depth
-      and every area in areas { area.has_level(depth, flat.level) }
-    :shaded(shaded) =>
-      shaded.scene.is_at(plan, areas.size, shaded.levels) and shaded.levels.size == wiring.slots()
+    :dark => ideal.areas.is_empty()
+    :flat(flat) => flat.is_for(ideal, plane)
+    :shaded(shaded) => shaded.is_for(ideal)
   }
+}
+
+spec fn Flat.is_for(self, ideal: Ideal, plane: [u8]) -> Bool {
+  @scene.is_at(plan_of(ideal, true), ideal.areas.size, plane)
+    and every area in ideal.areas { area.has_level(ideal.depth, @level) }
+}
+
+spec fn Shaded.is_for(self, ideal: Ideal) -> Bool {
+  @scene.is_at(plan_of(ideal, false), ideal.areas.size, @levels)
+    and @levels.size == ideal.wiring.slots()
+}
+
+spec fn plan_of(ideal: Ideal, is_packed: Bool) -> Plan {
+  Plan { sheet: Sheet { wiring: ideal.wiring, is_packed }, depth: ideal.depth, areas: ideal.areas }
+}
+
+spec fn is_right(ideal: Ideal, span: Span, frame: Frame, is_dimmed: Bool) -> Bool {
+  is_within_limit(ideal.wiring, ideal.depth, ideal.power, frame)
+    and every moment in span.start..span.end { is_ideal(ideal, moment, frame, is_dimmed) }
+}
+
+proof fn an_ideal_frame_is_within_limit(ideal: Ideal, moment: Int, frame: Frame, is_dimmed: Bool) {
+  require is_ideal(ideal, moment, frame, is_dimmed)
+
+  claim is_within_limit(ideal.wiring, ideal.depth, ideal.power, frame)
+
+  an_ideal_keeps_to_the_limit(ideal, moment)
+  sum_same(
+    ideal.wiring.face().lamps(),
+    ((x, y)) => Int(level_in(ideal.wiring, ideal.depth, frame, x, y)),
+    ((x, y)) => Int(ideal.level(moment, x, y)),
+  )
+}
+
+proof fn a_dark_frame_is_ideal(ideal: Ideal, frame: Frame) {
+  require ideal.areas.is_empty(), frame.digits == 0
+
+  claim is_right(ideal, all_time, frame, false)
+
+  prove every x in 0..ideal.wiring.width() {
+    every y in 0..ideal.wiring.height() { level_in(ideal.wiring, ideal.depth, frame, x, y) == 0 }
+  }
+
+  prove every moment: Int { is_ideal(ideal, moment, frame, false) } by {
+    sum_bounds(ideal.wiring.face().lamps(), ((x, y)) => Int(ideal.wanted_level(moment, x, y)), 0, 0)
+    prove ideal.load(moment) == 0
+  }
+
+  an_ideal_frame_is_within_limit(ideal, 0, frame, false)
+}
+
+proof fn spare_room_draws_nothing(
+  wiring: Wiring,
+  depth: Depth,
+  power: Power,
+  frame: Frame,
+  other: Frame,
+) {
+  require is_within_limit(wiring, depth, power, other)
+
+  claim if frame.extends(other) { is_within_limit(wiring, depth, power, frame) } by {
+    prove every (x, y) in wiring.face().lamps() {
+      level_in(wiring, depth, frame, x, y) == level_in(wiring, depth, other, x, y)
+    } by {
+      spare_room_is_dark(frame, other, wiring.flash_bytes(), depth, wiring.slot(x, y))
+    }
+
+    sum_same(
+      wiring.face().lamps(),
+      ((x, y)) => Int(level_in(wiring, depth, frame, x, y)),
+      ((x, y)) => Int(level_in(wiring, depth, other, x, y)),
+    )
+  }
+}
+
+proof fn same_digits(a: u8, b: u8, depth: Depth) {
+  require a < 1 << depth,
+    b < 1 << depth,
+    every plane in 0..8 { plane >= depth or has_digit(a, plane) == has_digit(b, plane) }
+
+  claim a == b by bits
+}
+
+proof fn a_shared_plane_is_right(
+  ideal: Ideal,
+  flat: Flat,
+  span: Span,
+  scanner: Scanner,
+  gain: Gain?,
+) {
+  spec plan = plan_of(ideal, true)
+  spec plane = scanner.planes()
+  spec wiring = ideal.wiring
+
+  require is_for(scanner, wiring, ideal.depth), flat.is_for(ideal, plane), span.start < span.end
+  require every moment in span.start..span.end { plan.is_drawn(plane, moment) }
+  require gain
+    == ideal.power.exact_gain(plan.load(plane) * flat.level, wiring.row_groups, ideal.depth)
+  require scanner.newest().digits == final_level(flat.level, gain),
+    scanner.newest().plane_stride == 0
+
+  claim is_right(ideal, span, scanner.newest(), gain is not none)
+
+  prove every moment in span.start..span.end {
+    is_ideal(ideal, moment, scanner.newest(), gain is not none)
+  } by {
+    prove every x in 0..wiring.width() {
+      every y in 0..wiring.height() {
+        ideal.wanted_level(moment, x, y) == flat.level * plan.sheet.value(plane, x, y)
+      }
+    } by {
+      prove plan.sheet.value(plane, x, y) == plan.value(moment, x, y)
+      if ideal.areas.get(area_at(ideal.areas, x, y)) is some(area) {
+        a_dot_has_the_level(area, ideal.depth, flat.level, moment, x, y)
+      }
+    }
+
+    sum_scaled(
+      wiring.face().lamps(),
+      flat.level,
+      ((x, y)) => plan.sheet.value(plane, x, y),
+      ((x, y)) => Int(ideal.wanted_level(moment, x, y)),
+    )
+    prove ideal.load(moment) == plan.load(plane) * flat.level
+    prove every x in 0..wiring.width() {
+      every y in 0..wiring.height() {
+        level_in(wiring, ideal.depth, scanner.newest(), x, y) == ideal.level(moment, x, y)
+      }
+    } by {
+      prove ideal.level(moment, x, y)
+        == if is_set(plane, wiring.slot(x, y)) { scanner.newest().digits } else { 0 }
+      a_lamp_has_its_digits(ideal, scanner, moment, x, y)
+    }
+  }
+
+  an_ideal_frame_is_within_limit(ideal, span.start, scanner.newest(), gain is not none)
+}
+
+proof fn separate_planes_are_right(
+  ideal: Ideal,
+  shaded: Shaded,
+  span: Span,
+  scanner: Scanner,
+  gain: Gain?,
+) {
+  spec plan = plan_of(ideal, false)
+  spec levels = shaded.levels
+  spec wiring = ideal.wiring
+  spec size = levels.size / 8 * ideal.depth
+
+  require is_for(scanner, wiring, ideal.depth), shaded.is_for(ideal), span.start < span.end
+  require every moment in span.start..span.end { plan.is_drawn(levels, moment) }
+  require gain == ideal.power.exact_gain(plan.load(levels), wiring.row_groups, ideal.depth)
+  require scanner.newest().digits == 0xff, 8 * scanner.newest().plane_stride == levels.size
+  require size <= scanner.planes().size
+  require every plane in 0..ideal.depth {
+    has_digits(scanner.planes()[..size], plane, levels, gain, levels.size)
+  }
+
+  claim is_right(ideal, span, scanner.newest(), gain is not none)
+
+  prove every moment in span.start..span.end {
+    is_ideal(ideal, moment, scanner.newest(), gain is not none)
+  } by {
+    prove every x in 0..wiring.width() {
+      every y in 0..wiring.height() {
+        ideal.wanted_level(moment, x, y) == plan.sheet.value(levels, x, y)
+      }
+    } by {
+      prove plan.sheet.value(levels, x, y) == plan.value(moment, x, y)
+    }
+
+    sum_same(
+      wiring.face().lamps(),
+      ((x, y)) => plan.sheet.value(levels, x, y),
+      ((x, y)) => Int(ideal.wanted_level(moment, x, y)),
+    )
+    prove ideal.load(moment) == plan.load(levels)
+    prove every x in 0..wiring.width() {
+      every y in 0..wiring.height() {
+        level_in(wiring, ideal.depth, scanner.newest(), x, y) == ideal.level(moment, x, y)
+      }
+    } by {
+      slot = wiring.slot(x, y)
+      a_lamp_has_its_own_slot(wiring, x, y)
+      prove ideal.wanted_level(moment, x, y) == levels[slot]
+      prove every plane in 0..ideal.depth {
+        is_set(scanner.planes(), 8 * plane * scanner.newest().plane_stride + slot)
+          == has_digit(ideal.level(moment, x, y), plane)
+      } by {
+        bit = plane * levels.size + slot
+        prove bit == 8 * plane * scanner.newest().plane_stride + slot and bit < 8 * size
+        prove is_set(scanner.planes(), bit) == is_set(scanner.planes()[..size], bit)
+      }
+
+      a_lamp_has_its_digits(ideal, scanner, moment, x, y)
+    }
+  }
+
+  an_ideal_frame_is_within_limit(ideal, span.start, scanner.newest(), gain is not none)
+}
+
+proof fn a_lamp_has_its_digits(ideal: Ideal, scanner: Scanner, moment: Int, x: Int, y: Int) {
+  spec frame = scanner.newest()
+  spec slot = ideal.wiring.slot(x, y)
+  spec level = ideal.level(moment, x, y)
+
+  require is_for(scanner, ideal.wiring, ideal.depth), ideal.wiring.face().has(x, y)
+  require every plane in 0..ideal.depth {
+    has_digit(level, plane)
+      == (has_digit(frame.digits, plane)
+        and is_set(scanner.planes(), 8 * plane * frame.plane_stride + slot))
+  }
+
+  claim level_in(ideal.wiring, ideal.depth, frame, x, y) == level
+
+  a_lamp_has_its_own_slot(ideal.wiring, x, y)
+  prove every plane in 0..ideal.depth {
+    frame.lights(scanner.flash_size, plane, slot) == has_digit(level, plane)
+  } by {
+    bit = 8 * plane * frame.plane_stride + slot
+    prove is_set(scanner.planes(), bit) == is_set(frame.bytes, 8 * scanner.flash_size + bit)
+  }
+
+  prove level <= ideal.wanted_level(moment, x, y)
+  same_digits(level_in(ideal.wiring, ideal.depth, frame, x, y), level, ideal.depth)
 }
