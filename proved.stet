@@ -1,8 +1,32 @@
 // Rules about several calls, proved on the calls that a driver really makes.
 
-import ./parts/scanner { Flash }
+import ./parts/area { Area, BadArea }
+import ./parts/ideal { Ideal }
+import ./parts/scanner { Flash, Scanner, hand_over }
 import ./parts/sign { Sign, one_more_flash, ticks_after }
 import ./parts/wiring { Wiring }
+
+// Shows some areas on a sign that's in any state, lets its refresh end, and times a lamp in the
+// next.
+pub fn show_and_time(edit sign: Sign, areas: [Area], elapsed: Duration, x: Size, y: Size) -> Int
+    fails BadArea {
+  require x < sign.wiring.width(), y < sign.wiring.height()
+
+  spec ideal = Ideal {
+    wiring: old sign.wiring,
+    depth: old sign.depth,
+    power: old sign.power,
+    areas,
+  }
+
+  // Its lit time matches its final level exactly.
+  claim if succeeds { result == ideal.level(elapsed.micros(), x, y) }
+
+  sign.show(areas)
+  sign.draw(elapsed)
+  sign.send_refresh(_ => {})
+  lit_ticks(edit sign, x, y)
+}
 
 // Puts a stopwatch on one lamp for a whole refresh.
 pub fn lit_ticks(edit sign: Sign, x: Size, y: Size) -> Int {
@@ -41,3 +65,31 @@ fn is_lit(wiring: Wiring, flash: Flash, x: Size, y: Size) -> Bool {
   byte = flash.bits[flash.bits.size - 1 - place.position / 8]
   flash.group == place.group and (byte >> (place.position % 8)) & 1 == 1
 }
+
+pub data CableFault {}
+
+// Takes the rest of a refresh over a cable that breaks after `lifetime` flashes.
+pub fn take_refresh(edit sign: Sign, lifetime: Size) fails CableFault {
+  // No flash is changed, lost or repeated on its way from the scanner to the driver.
+  claim before receive(flash) { last Scanner.flash_at returned made and made == flash }
+  claim if succeeds { receive.calls.size == hand_over.calls.size }
+
+  var left = lifetime
+  sign.send_refresh(flash => {
+    receive(flash)
+    left = Size.of(left - 1) else fail CableFault {}
+  })
+}
+
+// The same, for a single flash.
+pub fn take_flash(edit sign: Sign, is_broken: Bool) fails CableFault {
+  claim before receive(flash) { (old sign).is_due(flash, 0) }
+  claim receive.calls.size == 1 and fails == is_broken
+
+  sign.send_flash(flash => {
+    receive(flash)
+    if is_broken { fail CableFault {} }
+  })
+}
+
+fn receive(_flash: Flash) {}

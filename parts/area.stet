@@ -4,7 +4,7 @@ import ./bitmap { Bitmap }
 import ./pattern { Pattern, Sheet }
 import ./planes { Depth, top_level }
 import ./rect { Rect }
-import ./scroll { Scroll }
+import ./scroll { Scroll, each_column_has_its_turn }
 import ./stencil { Stencil }
 import ./strip { Strip }
 import ./weave { Weave }
@@ -44,6 +44,28 @@ pub spec fn Area.shade_at(self, moment: Int, x: Int, y: Int) -> u8 {
   }
 
   @text.shade(column, y - @rect.top - (@rect.height - @text.height) / 2)
+}
+
+pub proof fn text_that_fits_stands_still(area: Area, moment: Int, x: Int, y: Int) {
+  require area.text.width <= area.rect.width
+
+  claim area.shade_at(moment, x, y) == area.shade_at(0, x, y)
+}
+
+// Nothing is cropped: each dot of the text is on one of the area's lamps, if not always then in its
+// turn.
+pub proof fn all_text_comes_into_view(wiring: Wiring, area: Area, column: Size, row: Size) {
+  require area.fits(wiring), column < area.text.width, row < area.text.height
+
+  spec x = area.window().left + if area.is_too_wide() { 0 } else { column }
+  spec y = area.window().top + row
+  spec moment = if area.scroll is some(scroll) { scroll.turn_of(column) } else { 0 }
+
+  claim area.rect.has(x, y) and area.shade_at(moment, x, y) == area.text.shade(column, row)
+
+  if area.scroll is some(scroll) {
+    each_column_has_its_turn(scroll, area.text.width + scroll.gap, column)
+  }
 }
 
 // Whether each area is on the sign, has room for its text or can scroll it, and overlaps no other.

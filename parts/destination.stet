@@ -1,6 +1,6 @@
 // Lays out a minibus sign: the route number at the left, and the Chinese above the English.
 
-import ./area { Area }
+import ./area { Area, can_show }
 import ./bitmap { Bitmap }
 import ./rect { Rect }
 import ./scroll { Scroll }
@@ -31,6 +31,15 @@ BadDestination is Shown {
 
 // The areas to pass to `Sign.show`. The route number is fixed, and each line scrolls if it has to.
 pub fn Destination.areas(self, wiring: Wiring) -> List<Area> fails BadDestination {
+  // A sign never refuses them.
+  claim if succeeds { can_show(wiring, result) }
+
+  // A destination is refused just when there's no room for it.
+  claim fails
+    == (@chinese.height + @english.height > wiring.height()
+      or (@route is some(route)
+        and (route.width + 2 >= wiring.width() or route.height > wiring.height())))
+
   (width, height) = (wiring.width(), wiring.height())
   var areas = List<Area>(), left = 0
   if @route is some(text) {

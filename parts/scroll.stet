@@ -31,6 +31,19 @@ spec fn Scroll.step_in_lap(self, columns: Int, moment: Int) -> Int {
   max(moment, 0) / @time_per_column.micros() % (@pause_steps() + columns)
 }
 
+// A moment of the first lap at which this column is at the left edge.
+internal spec fn Scroll.turn_of(self, column: Int) -> Int {
+  (@pause_steps() + column) * @time_per_column.micros()
+}
+
+pub proof fn each_column_has_its_turn(scroll: Scroll, columns: Int, column: Int) {
+  require 0 <= column < columns
+
+  claim scroll.turn_of(column) >= 0 and scroll.offset_at(columns, scroll.turn_of(column)) == column
+
+  prove scroll.turn_of(column) / scroll.time_per_column.micros() == scroll.pause_steps() + column
+}
+
 // Each lap is the same as the one before, so every column keeps coming back into view.
 pub proof fn a_scroll_goes_round_again(scroll: Scroll, columns: Size, moment: Int) {
   require columns > 0, moment >= 0
