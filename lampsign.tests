@@ -128,6 +128,82 @@ test "each refresh is the newest frame that was drawn before it began" (
   }
 }
 
+type Call = show(Quarters) | show_badly | draw(i8) | send_flash(Bool) | send_refresh(u8)
+
+data CableFault {}
+
+// A driver whose cable can fail, and which checks each refresh as it ends.
+data Driver { panels: Panels, newest: Picture, expected: Picture? = none }
+
+fn Driver.receive(edit self, wiring: Wiring, flash: Flash, is_broken: Bool) fails CableFault {
+  if is_broken { fail CableFault {} }
+  if @expected is none { @expected = @newest }
+  @panels.receive(flash)
+  if flash.ends_refresh {
+    expect @expected.take() == replace(edit @panels.lit_ticks, dark_picture(wiring))
+  }
+}
+
+// The proofs say nothing of a call that panics, so this tries all of the calls together.
+test "a sign near its limit survives refused areas, failed sends and a clock that jumps" (
+  small: AnySign,
+  depth: Depth,
+  limit: u8,
+  calls: List<Call>,
+) {
+  wiring = small.wiring()
+  var sign = Sign(wiring, depth, Power { lamp_milliwatts: 1, limit_milliwatts: limit })
+  var driver = Driver { panels: Panels(wiring), newest: dark_picture(wiring) }
+  var areas = List<Area>(), elapsed = 0s
+  for call in calls + List.filled(2, Call.send_refresh(255)) {
+    match call {
+      :show(quarters) => {
+        (areas, elapsed) = (quarters.areas(wiring), 0s)
+        sign.show(areas)
+      }
+      :show_badly => {
+        area = Area { rect: Rect { ..whole_sign, left: wiring.width() }, text: noise(1, 1, 0) }
+        expect sign.show([area]) fails BadArea { index: 0, problem: :off_sign }
+      }
+      :draw(ms) => {
+        elapsed = Duration.from_ms(ms)
+        sign.draw(elapsed)
+      }
+      :send_flash(is_broken) => sign.send_flash(
+        flash => driver.receive(wiring, flash, is_broken)
+      ) catch _ {}
+      :send_refresh(lifetime) => {
+        var sent = 0
+        sign.send_refresh(flash => {
+          driver.receive(wiring, flash, sent == lifetime)
+          sent += 1
+        }) catch _ {}
+      }
+    }
+
+    wanted = plain_picture(wiring, depth, areas, elapsed)
+    (load, allowed) = (wanted.sum(row => row.sum()), wiring.row_groups * (2.pow(depth) - 1) * limit)
+    share = if load > allowed { 65536 * allowed / load } else { 65536 }
+    driver.newest = wanted.map(row => row.map(level => level * share / 65536))
+    expect sign.is_dimmed == (load > allowed)
+  }
+}
+
+test "a scroll with no gap or pause keeps its place at the furthest times" {
+  wiring = Wiring { panel_width: 8, panel_height: 1, row_groups: 1, run: 8 }
+  (rect, art) = (Rect { left: 0, top: 0, width: 8, height: 1 }, each("f..ff...f", "123456789"))
+  scroll = Scroll { time_per_column: 1us, pause: 0s, gap: 0 }
+  var sign = Sign(wiring, 4, ample)
+  sign.show([Area { rect, text: Bitmap.from_art([art]), scroll }])
+
+  forever = Duration.from_seconds(Int.max_value())
+  for elapsed in [forever - 1us, forever, -forever, 8us, 9us] {
+    sign.draw(elapsed)
+    column = max(elapsed.micros(), 0) % 9
+    expect watch_art(edit sign)[0] == art.repeat(2)[column..column + 8]
+  }
+}
+
 test "flat and shaded text can follow each other in the middle of a refresh" {
   wiring = Wiring { panel_width: 8, panel_height: 2, row_groups: 2, run: 8 }
   rect = Rect { left: 0, top: 0, width: 8, height: 2 }

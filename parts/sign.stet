@@ -76,9 +76,11 @@ pub type Sign {
     @wiring == old @wiring and @depth == old @depth and @power == old @power
   }
 
-  // Sending leaves the newest frame as it is.
+  // Sending leaves the newest frame as it is, and keeps to the one that a refresh began with.
   claim every pub method except [show, draw] {
-    @scanner.newest() == (old @scanner).newest() and @is_dimmed == old @is_dimmed
+    @scanner.newest() == (old @scanner).newest()
+      and @is_dimmed == old @is_dimmed
+      and (@sent() == 0 or @scanner.current() == (old @scanner).current())
   }
 
 spec fn Sign.ideal(self) -> Ideal {
