@@ -1,5 +1,9 @@
 // A picture of some text, as a grid of shades from 0 (dark) to 255 (fully lit).
 
+import ./bits { byte_of, has_digit, is_stored }
+
+part proofs/bitmap
+
 pub type BadBitmap = wrong_size | ragged_row(Size) | not_a_shade(Size, Size)
 
 BadBitmap is Shown {
@@ -18,6 +22,9 @@ pub type Bitmap { pub readonly width: Size, pub readonly height: Size, shades: L
 // Takes a byte for each dot, row by row from the top left.
 pub fn Bitmap.from_shades(width: Size, height: Size, shades: [u8]) -> Bitmap fails BadBitmap {
   claim fails == (shades.size != width * height)
+  claim if succeeds {
+    result.has(width, height, (x, y) => shades.get(y * width + x) else 0)
+  }
 
   if width.checked_mul(height) != shades.size { fail :wrong_size }
   Bitmap { width, height, shades }
@@ -26,6 +33,11 @@ pub fn Bitmap.from_shades(width: Size, height: Size, shades: [u8]) -> Bitmap fai
 // Takes a bit for each dot, as bitmap fonts store them. Each row is padded to whole bytes, and the
 // highest bit of a byte is its leftmost dot.
 pub fn Bitmap.from_bits(width: Size, height: Size, bits: [u8]) -> Bitmap fails BadBitmap {
+  claim fails == (bits.size != width.ceil_div(8) * height)
+  claim if succeeds {
+    result.has(width, height, (x, y) => font_shade(bits, width, x, y))
+  }
+
   row_size = width.ceil_div(8)
   if row_size.checked_mul(height) != bits.size { fail :wrong_size }
 
@@ -34,8 +46,14 @@ pub fn Bitmap.from_bits(width: Size, height: Size, bits: [u8]) -> Bitmap fails B
   var shades = List.filled(size + 7, u8(0))
   if width > 0 {
     for y in 0..height {
+      invariant is_unpacked(bits, width, shades, y, 0)
+
       for i, byte in bits.chunk(y, row_size) {
+        invariant is_unpacked(bits, width, shades, y, 8 * i)
+
+        spec before = shades
         shades.store_le64(y * width + 8 * i, shades_of(byte))
+        proof one_more_byte(bits, width, before, shades, y, i, byte)
       }
     }
   }
@@ -44,8 +62,16 @@ pub fn Bitmap.from_bits(width: Size, height: Size, bits: [u8]) -> Bitmap fails B
   Bitmap { width, height, shades }
 }
 
+spec fn font_shade(bits: [u8], width: Int, x: Int, y: Int) -> u8 {
+  if has_digit(bits.get(y * width.ceil_div(8) + x / 8) else 0, 7 - x % 8) { 255 } else { 0 }
+}
+
 // A byte of 0 or 255 for each bit, with the highest bit in the lowest byte.
 inline fn shades_of(byte: u8) -> u64 {
+  claim every k in 0..8 {
+    byte_of(result, k) == if has_digit(byte, 7 - k) { 255 } else { 0 }
+  }
+
   (((u64(byte) *% 0x8040_2010_0804_0201) >> 7) & 0x0101_0101_0101_0101) *% 255
 }
 
@@ -94,7 +120,13 @@ pub spec fn Bitmap.shade(self, x: Int, y: Int) -> u8 {
   if 0 <= x < @width and 0 <= y < @height { @shades.get(y * @width + x) else 0 } else { 0 }
 }
 
-// The same, where the bitmap begins a second time after `lap` columns.
+spec fn Bitmap.has(self, width: Int, height: Int, shade_at: fn(Int, Int) -> u8) -> Bool {
+  @width == width and @height == height and every y in 0..height {
+    every x in 0..width { @shade(x, y) == shade_at(x, y) }
+  }
+}
+
+// The shade in column x and row y, where the bitmap begins a second time after `lap` columns.
 pub spec fn Bitmap.looped_shade(self, lap: Int, x: Int, y: Int) -> u8 {
   @shade(if x < lap { x } else { x - lap }, y)
 }

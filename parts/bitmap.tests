@@ -42,3 +42,22 @@ test "glyphs are joined with their bottom rows level" {
   expect Bitmap.join(glyphs[..1], 2) == glyphs[0]
   expect Bitmap.join([], 2) == Bitmap.from_art([])
 }
+
+test "joined glyphs match rows of art that are joined" (sizes: List<(u8, u8)>, spacing: u8) {
+  height = sizes.map(((_, rows)) => 1 + Int(rows % 5)).max() else 0
+  var glyphs = List<Bitmap>(), cells = List.filled(height, List<Text>())
+  for number, (columns, rows) in sizes {
+    width = Int(columns % 7)
+    art = List.filled_by(
+      1 + rows % 5,
+      y => List.filled_by(width, x => (1 + (number + x + 4 * y) % 15).hex(1)).join(""),
+    )
+    glyphs.push(Bitmap.from_art(art.map(row => row[..])))
+    for y in 0..height {
+      cells[y].push(art.get(y - (height - art.size)) else ".".repeat(width))
+    }
+  }
+
+  lines = cells.map(row => row.join(".".repeat(spacing)))
+  expect Bitmap.join(glyphs, spacing) == Bitmap.from_art(lines.map(line => line[..]))
+}
