@@ -41,7 +41,6 @@ pub fn lit_ticks(edit sign: Sign, x: Size, y: Size) -> Int {
   wiring = sign.wiring
   var ticks = 0
   for sent in 0..sign.depth * wiring.row_groups {
-    invariant sign.wiring == wiring and sign.depth == old sign.depth
     invariant sign.sent() == sent % (sign.depth * wiring.row_groups)
     invariant sign.level_shown(x, y) == level and sign.level_drawn(x, y) == level
     invariant ticks == ticks_after(wiring, level, y, sent)

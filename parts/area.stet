@@ -4,7 +4,7 @@ import ./bitmap { Bitmap }
 import ./pattern { Pattern, Sheet }
 import ./planes { Depth, top_level }
 import ./rect { Rect }
-import ./scroll { Scroll, each_column_has_its_turn }
+import ./scroll { Scroll }
 import ./stencil { Stencil }
 import ./strip { Strip }
 import ./weave { Weave }
@@ -62,10 +62,6 @@ pub proof fn all_text_comes_into_view(wiring: Wiring, area: Area, column: Size, 
   spec moment = if area.scroll is some(scroll) { scroll.turn_of(column) } else { 0 }
 
   claim area.rect.has(x, y) and area.shade_at(moment, x, y) == area.text.shade(column, row)
-
-  if area.scroll is some(scroll) {
-    each_column_has_its_turn(scroll, area.text.width + scroll.gap, column)
-  }
 }
 
 // Whether each area is on the sign, has room for its text or can scroll it, and overlaps no other.
@@ -110,8 +106,6 @@ internal fn check_areas(wiring: Wiring, areas: [Area]) fails BadArea {
   claim succeeds == can_show(wiring, areas)
 
   for index, area in areas {
-    invariant can_show(wiring, areas[..index])
-
     if area.problem(wiring, areas[..index]) is some(problem) { fail BadArea { index, problem } }
   }
 }
@@ -186,7 +180,6 @@ internal fn common_level(areas: [Area], depth: Depth) -> u8? {
 
   var common: u8? = none
   for done, area in areas {
-    invariant (common else 0) <= top_level(depth)
     invariant every at in 0..done { areas[at].has_level(depth, common) }
 
     (faintest, brightest) = area.text.lit_shades() else continue

@@ -48,7 +48,6 @@ pub fn bands_of(wiring: Wiring, window: Rect) -> List<Band> {
 
     bottom = min((first + 1).round_up(wiring.panel_height), window.bottom())
     for top in first..min(first + wiring.row_groups, bottom) {
-      invariant every band in bands { band.is_of(wiring, window) }
       invariant every y in window.top..window.bottom() {
         bands.count(band => band.has_row(wiring, y))
           == Int(y < first or (y < bottom and top_of(wiring, first, y) < top))

@@ -46,8 +46,6 @@ pub fn Bitmap.from_bits(width: Size, height: Size, bits: [u8]) -> Bitmap fails B
   var shades = List.filled(size + 7, u8(0))
   if width > 0 {
     for y in 0..height {
-      invariant is_unpacked(bits, width, shades, y, 0)
-
       for i, byte in bits.chunk(y, row_size) {
         invariant is_unpacked(bits, width, shades, y, 8 * i)
 

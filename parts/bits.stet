@@ -40,21 +40,6 @@ pub spec fn is_stored(before: [u8], after: [u8], at: Int, word: u64, count: Int)
     }
 }
 
-pub proof fn stored_bits(before: [u8], after: [u8], at: Int, word: u64, count: Int) {
-  require is_stored(before, after, at, word, count)
-
-  claim every bit in 0..8 * after.size {
-    is_set(after, bit)
-      == if 0 <= bit - 8 * at < 8 * count {
-        word_has(word, bit - 8 * at)
-      } else {
-        is_set(before, bit)
-      }
-  } by {
-    stored_bit(before, after, at, word, count, bit)
-  }
-}
-
 pub proof fn stored_bit(before: [u8], after: [u8], at: Int, word: u64, count: Int, bit: Int) {
   require is_stored(before, after, at, word, count)
 
@@ -64,8 +49,6 @@ pub proof fn stored_bit(before: [u8], after: [u8], at: Int, word: u64, count: In
     } else {
       is_set(before, bit)
     }
-
-  if 0 <= bit - 8 * at < 8 * count { byte_has_its_bits(word, bit / 8 - at, bit % 8) }
 }
 
 pub spec fn from_digits(has: fn(Int) -> Bool) -> u8 {
@@ -89,8 +72,6 @@ pub proof fn loaded_bit(bytes: [u8], at: Int, bit: Int) {
   require 0 <= at, at + 8 <= bytes.size, 0 <= bit < 64
 
   claim word_has(bytes.load_le64(at), bit) == is_set(bytes, 8 * at + bit)
-
-  prove byte_of(bytes.load_le64(at), bit / 8) == bytes[at + bit / 8]
 
   byte_has_its_bits(bytes.load_le64(at), bit / 8, bit % 8)
 }

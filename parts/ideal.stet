@@ -40,7 +40,6 @@ pub proof fn an_ideal_keeps_to_the_limit(ideal: Ideal, moment: Int) {
   claim ideal.power.allows(lit_ticks, ideal.wiring.row_groups, ideal.depth)
 
   levels = ideal.wiring.face().lamps().map(((x, y)) => ideal.wanted_level(moment, x, y))
-  prove levels.sum(level => Int(level)) == ideal.load(moment)
   prove levels.sum(level => Int(final_level(level, ideal.gain(moment)))) == lit_ticks
   no_frame_exceeds_the_limit(
     ideal.power,

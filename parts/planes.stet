@@ -4,7 +4,7 @@
 // level number 8n + k.
 
 import masks
-import ./bits { has_digit, is_set, is_stored, stored_bit, word_has }
+import ./bits { has_digit, is_set, is_stored, word_has }
 
 part proofs/planes
 
@@ -34,6 +34,7 @@ pub simd fn transpose(levels: [u8], gain: Gain?, depth: Depth, edit planes: [u8]
 
   plane_size = levels.size / 8
   for block in 0..levels.size / block_size {
+    // The earlier blocks are in every plane.
     invariant every plane in 0..depth {
       has_digits(planes, plane, levels, gain, block * block_size)
     }

@@ -73,7 +73,7 @@ proof fn dimming_keeps_to_its_share(levels: [u8], gain: Gain) {
   claim 0x10000 * levels.sum(level => Int(final_level(level, gain)))
     <= gain * levels.sum(level => Int(level))
 
-  // Move each side's factor inside its sum, and then compare the sums a lamp at a time.
+  // Move each side's factor inside its sum.
   sum_scaled(
     levels,
     0x10000,
@@ -81,5 +81,7 @@ proof fn dimming_keeps_to_its_share(levels: [u8], gain: Gain) {
     level => 0x10000 * Int(final_level(level, gain)),
   )
   sum_scaled(levels, gain, level => Int(level), level => Int(gain) * level)
+
+  // Then compare the sums a lamp at a time.
   sum_le(levels, level => 0x10000 * Int(final_level(level, gain)), level => Int(gain) * level)
 }

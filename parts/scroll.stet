@@ -40,8 +40,6 @@ pub proof fn each_column_has_its_turn(scroll: Scroll, columns: Int, column: Int)
   require 0 <= column < columns
 
   claim scroll.turn_of(column) >= 0 and scroll.offset_at(columns, scroll.turn_of(column)) == column
-
-  prove scroll.turn_of(column) / scroll.time_per_column.micros() == scroll.pause_steps() + column
 }
 
 // Each lap is the same as the one before, so every column keeps coming back into view.
@@ -54,7 +52,6 @@ pub proof fn a_scroll_goes_round_again(scroll: Scroll, columns: Size, moment: In
 
   (step_time, lap_steps) = (scroll.time_per_column.micros(), scroll.pause_steps() + columns)
   prove (moment + lap_time) / step_time == moment / step_time + lap_steps
-  prove (moment / step_time + lap_steps) % lap_steps == moment / step_time % lap_steps
 }
 
 fn Scroll.offset(self, columns: Size, elapsed: Duration) -> Size {

@@ -6,7 +6,7 @@ import ./ideal { Ideal, an_ideal_keeps_to_the_limit }
 import ./pattern { Sheet }
 import ./planes { Depth, Gain, dimmed, final_level, has_digits, transpose }
 import ./power { Power }
-import ./scanner { Flash, Frame, Scanner, a_flash_has_its_digits, hand_over, spare_room_is_dark }
+import ./scanner { Flash, Frame, Scanner, a_flash_has_its_digits, hand_over }
 import ./scene { Plan, Scene }
 import ./scroll { Span, all_time }
 import ./stencil { Stencil, padded_plane_size }

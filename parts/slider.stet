@@ -4,7 +4,7 @@
 // are shifted inside fields, each of which is a run, and is filled up from the next zigzag. Runs of
 // one lamp have nothing to shift, so there the whole band moves, with each byte as a field.
 
-import ./bits { byte_has_its_bits, byte_of, in_order, is_set, word_has }
+import ./bits { byte_of, in_order, is_set, word_has }
 import ./wiring { from_the_end }
 import ./zigzag { Zigzag, divides_into }
 

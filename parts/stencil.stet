@@ -87,16 +87,19 @@ pub fn Stencil.new(
   var dots = List.filled(tile_width + width + tile_width, u8(0)), start = margin
   for done, band in bands {
     invariant 0 <= start <= bits.size and every at in start..bits.size { bits[at] == 0 }
-    invariant rightward.follow(cutout, weave.slider, bits[..start], true)
-    invariant leftward.follow(cutout, weave.slider, bits[..start], false)
     invariant every slot in 0..wiring.slots() {
       rightward.owners(slot) + leftward.owners(slot) == cutout.owners(bands[..done], slot)
     }
+
+    // The earlier bands' blocks read only the bytes that are finished.
+    invariant rightward.follow(cutout, weave.slider, bits[..start], true)
+      and leftward.follow(cutout, weave.slider, bits[..start], false)
 
     spec before = bits[..start]
     tiles = band.tiles(wiring, window.left, width)
     edit bytes = bits[start..][..tiles.size]
     for y in band.top..band.bottom by wiring.row_groups {
+      // The band's rows above this one are done.
       invariant (y >= band.bottom or band.has_row(wiring, y))
         and cutout.is_woven(band, tiles, bytes, y)
 
@@ -108,7 +111,6 @@ pub fn Stencil.new(
     }
 
     spec woven = bytes
-    prove cutout.is_woven(band, tiles, woven, band.bottom)
     prove bits[..start + tiles.size] == before + woven
     proof more_bits_do_no_harm(rightward, cutout, weave.slider, before, woven, true)
     proof more_bits_do_no_harm(leftward, cutout, weave.slider, before, woven, false)
@@ -170,7 +172,6 @@ fn Blocks.add_band(edit self, wiring: Wiring, weave: Weave, window: Rect, band: 
   padding = tiles.first_byte.floor_mod(block_size)
   bytes = band_mask(wiring, weave, window, band, tiles, padding)
   for block in 0..bytes.size / block_size {
-    invariant @extend(old self, wiring, window, band, lead)
     invariant every slot in 0..wiring.slots() {
       is_done = slot < 8 * (tiles.first_byte - padding + block * block_size)
       @owners(slot)
@@ -282,8 +283,6 @@ pub simd fn Stencil.draw(self, offset: Size, edit plane: [u8]) -> Int {
       is_set(plane, slot)
         == if window.has(x, y) { @cutout.lights(offset, x, y) } else { is_set(old plane, slot) }
     }
-  } by {
-    a_lamp_has_its_own_slot(wiring, x, y)
   }
 
   claim result == window.lamps().sum(((x, y)) => Int(@cutout.lights(offset, x, y)))

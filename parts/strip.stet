@@ -8,7 +8,7 @@
 import ./bits { byte_of }
 import ./pattern { Pattern, Sheet }
 import ./rect { Rect }
-import ./wiring { Wiring, a_lamp_has_its_own_slot }
+import ./wiring { Wiring }
 
 part proofs/strip
 
@@ -204,11 +204,6 @@ fn weigh_row(levels: [u8], start: Size, window_width: Size, edit loads: [Int]) {
   var load = levels[start..start + window_width].sum(level => Int(level))
   for offset in 0..loads.size {
     invariant load == row_load(levels, start + offset, window_width)
-    invariant every at in 0..loads.size {
-      loads[at]
-        == (old loads)[at]
-          + if at < offset { row_load(levels, start + at, window_width) } else { 0 }
-    }
 
     loads[offset] += load
     load += Int(levels[start + offset + window_width]) - levels[start + offset]
@@ -244,8 +239,9 @@ fn cut_row(
   var x = 0
   while x < slots.size {
     invariant forward.follow(layout, false) and backward.follow(layout, true)
+
+    // Each lamp to the left of x is in a piece.
     invariant layout.is_cut(forward, backward, y, x)
-    invariant forward.include(old forward) and backward.include(old backward)
 
     (word, lane) = (slots[x] / 8, slots[x] % 8)
     step = if lane > 0 and slots.get(x + 1) == slots[x] - 1 { -1 } else { 1 }

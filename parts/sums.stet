@@ -16,7 +16,6 @@ pub proof fn sum_of_a_part<T: Exact>(few: [T], many: [T], f: fn(T) -> Int) {
   claim few.sum(f) == many.sum(f)
 
   if few.last() is some(item) and many.find(item) is some(at) {
-    sum_without(many, at, f)
     sum_of_a_part(few[..few.size - 1], many.without(at), f)
   }
 }

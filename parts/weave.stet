@@ -58,8 +58,6 @@ pub fn Weave.of(wiring: Wiring) -> Weave? {
 
   var columns = List.filled(rows * 64, u8(0)), row_bits = List.filled(rows * rows, u64(0))
   for turn in 0..rows {
-    invariant is_tabled(wiring.zigzag(), columns, row_bits, turn, 0)
-
     for column in 0..tile_width {
       invariant is_tabled(wiring.zigzag(), columns, row_bits, turn, column)
 

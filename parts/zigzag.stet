@@ -57,15 +57,10 @@ pub proof fn position_tells_the_lamp(zigzag: Zigzag, turn: Int, along: Int) {
   zigzags = along.floor_div(zigzag.run)
   runs = zigzags * zigzag.rows + turn
   divides_into(position, zigzag.run, runs, zigzag.in_run(turn, along.floor_mod(zigzag.run)))
-  divides_into(runs, zigzag.rows, zigzags, turn)
 }
 
 pub proof fn every_position_has_a_lamp(zigzag: Zigzag, position: Int) {
   claim zigzag.position(zigzag.turn_at(position), zigzag.along_at(position)) == position
-
-  zigzags = position.floor_div(zigzag.run).floor_div(zigzag.rows)
-  in_run = zigzag.in_run(zigzag.turn_at(position), position.floor_mod(zigzag.run))
-  divides_into(zigzag.along_at(position), zigzag.run, zigzags, in_run)
 }
 
 // Whole zigzags have all of their columns' lamps and no others, and the wire repeats after them.
@@ -102,8 +97,4 @@ pub proof fn tiles_are_whole_zigzags(zigzag: Zigzag, tiles: Int) {
   require zigzag.is_regular()
 
   claim (64 * tiles).floor_mod(zigzag.run) == 0
-
-  prove 64 / zigzag.run * zigzag.run == 64
-
-  divides_into(64 * tiles, zigzag.run, 64 / zigzag.run * tiles, 0)
 }

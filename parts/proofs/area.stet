@@ -75,9 +75,6 @@ proof fn levels_keep_their_order(low: u8, high: u8, brightness: u8, depth: Depth
         <= nearest_level(shade, brightness, depth)
         <= nearest_level(high, brightness, depth)
     }
-  } by {
-    factor = brightness * ((1 << depth) - 1)
-    prove low * factor <= shade * factor <= high * factor
   }
 }
 

@@ -77,15 +77,6 @@ proof fn a_band_is_made(wiring: Wiring, window: Rect, first: Size, band: Band) {
   claim band.is_of(wiring, window)
   claim every y in window.top..window.bottom() {
     band.has_row(wiring, y) == (first <= y < band.bottom and top_of(wiring, first, y) == band.top)
-  } by {
-    groups = wiring.row_groups
-    if band.has_row(wiring, y) {
-      divides_into(y - first, groups, (y - band.top) / groups, band.top - first)
-    }
-
-    if top_of(wiring, first, y) == band.top {
-      divides_into(y - band.top, groups, (y - first).floor_div(groups), 0)
-    }
   }
 
   divides_into(
@@ -95,18 +86,8 @@ proof fn a_band_is_made(wiring: Wiring, window: Rect, first: Size, band: Band) {
     band.top - first / wiring.panel_height * wiring.panel_height,
   )
   runs_divide_the_width(wiring)
-  prove wiring.panels_down * wiring.band_lamps()
-    == 8 * (wiring.panels_down * (wiring.band_lamps() / 8))
   prove 8 * wiring.flash_bytes() == wiring.panels_down * wiring.band_lamps()
-  bands = (course.group + 1) * wiring.panels_down - course.panel_row
-  prove 8 * band.end_byte == bands * wiring.band_lamps()
   prove wiring.band_lamps() == wiring.width() / wiring.run * wiring.run * wiring.rows_per_group()
-  divides_into(
-    8 * band.end_byte,
-    wiring.run * wiring.rows_per_group(),
-    bands * (wiring.width() / wiring.run),
-    0,
-  )
 }
 
 // A band's rows differ only in their turns, and it has none between one and the next of its group.
@@ -120,13 +101,10 @@ pub proof fn rows_share_a_course(wiring: Wiring, band: Band, y: Size) {
     and course.panel_row == first.panel_row
     and course.is_mirrored == band.is_mirrored
   claim y + wiring.row_groups >= band.bottom or band.has_row(wiring, y + wiring.row_groups)
-  claim every other in y + 1..y + wiring.row_groups { not band.has_row(wiring, other) } by {
-    divides_into(other - band.top, wiring.row_groups, (y - band.top) / wiring.row_groups, other - y)
-  }
+  claim every other in y + 1..y + wiring.row_groups { not band.has_row(wiring, other) }
 
   (height, groups) = (wiring.panel_height, wiring.row_groups)
   (row, steps) = (band.top % height, (y - band.top) / groups)
-  divides_into(y + groups - band.top, groups, steps + 1, 0)
   divides_into(y, height, band.top / height, row + y - band.top)
   divides_into(y % height, groups, row / groups + steps, row % groups)
   divides_into(
@@ -148,9 +126,6 @@ pub proof fn a_band_has_its_lamps(wiring: Wiring, band: Band, x: Int, y: Size) {
 
   rows_share_a_course(wiring, band, y)
   position_tells_the_lamp(wiring.zigzag(), wiring.course_of(y).turn, along)
-  prove wiring.position(x, y) == wiring.course_of(y).panel_row * wiring.band_lamps() + position
-  prove wiring.slot(x, y) == from_the_end(band.end_byte, position)
-  prove from_the_end(band.end_byte, wiring.slot(x, y)) == position
 }
 
 pub proof fn a_turn_tells_the_row(wiring: Wiring, band: Band, slot: Int, y: Size) {
@@ -185,7 +160,6 @@ pub proof fn tiles_stand_alone(wiring: Wiring, band: Band, tiles: Tiles, left: I
   nearer = if band.is_mirrored { wiring.width() - left - tiles.width } else { left }
   prove 8 * (band.end_byte - tiles.first_byte - tiles.size) == nearer * zigzag.rows
   tiles_are_whole_zigzags(zigzag, nearer.floor_div(64))
-  tiles_are_whole_zigzags(zigzag, tiles.width / 64)
   the_wire_repeats(zigzag, position, nearer)
   the_wire_repeats(zigzag, position, tiles.width)
 }

@@ -29,21 +29,4 @@ proof fn one_plane_grows(
         or is_set(after, other * levels.size + lamp) == is_set(before, other * levels.size + lamp)
     }
   }
-
-  at = plane * (levels.size / 8) + start / 8
-  prove 8 * at == plane * levels.size + start
-  prove every lamp in 0..start + count {
-    is_set(after, plane * levels.size + lamp) == has_digit(final_level(levels[lamp], gain), plane)
-  } by {
-    stored_bit(before, after, at, digits, count / 8, plane * levels.size + lamp)
-  }
-
-  prove every other in 0..8 {
-    every lamp in 0..levels.size {
-      other == plane
-        or is_set(after, other * levels.size + lamp) == is_set(before, other * levels.size + lamp)
-    }
-  } by {
-    stored_bit(before, after, at, digits, count / 8, other * levels.size + lamp)
-  }
 }

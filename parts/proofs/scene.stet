@@ -98,8 +98,6 @@ proof fn a_blank_canvas_is_staged(plan: Plan, canvas: [u8]) {
   prove every x in 0..plan.sheet.wiring.width() {
     every y in 0..plan.sheet.wiring.height() { plan.sheet.value(canvas, x, y) == 0 }
   }
-
-  a_dark_window_has_no_load(plan.sheet, canvas, plan.sheet.wiring.face())
 }
 
 proof fn a_dark_window_has_no_load(sheet: Sheet, canvas: [u8], window: Rect) {
@@ -108,8 +106,6 @@ proof fn a_dark_window_has_no_load(sheet: Sheet, canvas: [u8], window: Rect) {
   }
 
   claim sheet.load(canvas, window) == 0
-
-  sum_bounds(window.lamps(), ((x, y)) => sheet.value(canvas, x, y), 0, 0)
 }
 
 proof fn the_load_changes_with_the_window(sheet: Sheet, window: Rect, before: [u8], after: [u8]) {
@@ -181,9 +177,6 @@ proof fn a_pattern_follows_the_plan<P: Pattern + Owned>(
   } by {
     a_pattern_shows_its_area(area, pattern, plan.sheet, plan.depth, moment, x, y)
   }
-
-  a_pattern_shows_its_area(area, pattern, plan.sheet, plan.depth, 0, x, y)
-  prove area.rect.has(x, y) == (area_at(plan.areas, x, y) == index)
 }
 
 // The next area's window is still dark, and no marquee draws there.
@@ -203,7 +196,6 @@ proof fn the_next_window_is_free<P: Pattern + Owned>(
   claim plan.sheet.wiring.holds(window) and plan.sheet.load(canvas, window) == 0
   claim every i in 0..marquees.size { not marquees[i].pattern.window().overlaps(window) } by {
     other = marquees[i].pattern.window()
-    prove plan.has_marquee(added, marquees[i])
     a_pattern_follows_the_plan(
       plan,
       added,
@@ -213,7 +205,6 @@ proof fn the_next_window_is_free<P: Pattern + Owned>(
     )
   }
 
-  prove plan.sheet.wiring.holds(window)
   prove every x in window.left..window.right() {
     every y in window.top..window.bottom() { plan.sheet.value(canvas, x, y) == 0 }
   } by {
@@ -257,9 +248,6 @@ proof fn a_marquee_is_added<P: Pattern + Owned>(
   }
 
   prove plan.has_marquee(added + 1, marquee) and plan.shows(marquee, canvas)
-  prove every i in 0..marquees.size {
-    plan.has_marquee(added + 1, marquees[i]) and plan.shows(marquees[i], canvas)
-  }
 
   prove are_apart(more)
   prove every x in 0..plan.sheet.wiring.width() {
@@ -267,9 +255,7 @@ proof fn a_marquee_is_added<P: Pattern + Owned>(
       is_moving(more, x, y) or plan.is_still(added + 1, plan.sheet.value(canvas, x, y), x, y)
     }
   } by {
-    a_pattern_follows_the_plan(plan, added, marquee.pattern, x, y)
     prove not more[marquees.size].pattern.window().has(x, y) and not is_moving(marquees, x, y)
-    prove plan.is_still(added, plan.sheet.value(canvas, x, y), x, y)
   }
 }
 
@@ -299,7 +285,6 @@ proof fn still_text_is_added<P: Pattern + Owned>(
   prove every i in 0..marquees.size {
     plan.has_marquee(added + 1, marquees[i]) and plan.shows(marquees[i], after)
   } by {
-    prove plan.has_marquee(added, marquees[i])
     a_marquee_is_left_alone(plan, marquees[i], window, before, after)
   }
 
@@ -309,7 +294,6 @@ proof fn still_text_is_added<P: Pattern + Owned>(
     }
   } by {
     a_pattern_follows_the_plan(plan, added, pattern, x, y)
-    prove plan.is_still(added, plan.sheet.value(before, x, y), x, y)
   }
 }
 
@@ -339,25 +323,20 @@ proof fn a_marquee_moves<P: Pattern + Owned>(
   now = marquees.with_item_at(index, moved)
   prove plan.has_marquee(added, marquees[index]) and plan.shows(marquees[index], before)
   the_load_changes_with_the_window(plan.sheet, window, before, after)
-  prove plan.has_marquee(added, moved) and plan.shows(moved, after)
   prove every i in 0..now.size {
     plan.has_marquee(added, now[i]) and plan.shows(now[i], after)
   } by {
-    prove plan.has_marquee(added, marquees[i])
     if i != index {
       a_marquee_is_left_alone(plan, marquees[i], window, before, after)
     }
   }
 
-  prove every i in 0..now.size { now[i].pattern.window() == marquees[i].pattern.window() }
-  prove are_apart(now)
   prove every x in 0..plan.sheet.wiring.width() {
     every y in 0..plan.sheet.wiring.height() {
       is_moving(now, x, y) or plan.is_still(added, plan.sheet.value(after, x, y), x, y)
     }
   } by {
     prove not is_moving(marquees, x, y)
-    prove plan.is_still(added, plan.sheet.value(before, x, y), x, y)
   }
 }
 
@@ -378,10 +357,6 @@ proof fn a_steady_scene_is_drawn<P: Pattern + Owned>(
     } by {
       if marquees.find_where(marquee => marquee.pattern.window().has(x, y)) is some(i) {
         prove plan.has_marquee(plan.areas.size, marquees[i]) and plan.shows(marquees[i], canvas)
-        playhead = marquees[i].playhead
-        prove playhead.scroll.offset_at(playhead.columns, moment) == playhead.offset
-      } else {
-        prove plan.is_still(plan.areas.size, plan.sheet.value(canvas, x, y), x, y)
       }
     }
   }

@@ -102,11 +102,6 @@ proof fn an_ideal_frame_is_within_limit(ideal: Ideal, moment: Int, frame: Frame,
   claim is_within_limit(ideal.wiring, ideal.depth, ideal.power, frame)
 
   an_ideal_keeps_to_the_limit(ideal, moment)
-  sum_same(
-    ideal.wiring.face().lamps(),
-    ((x, y)) => Int(level_in(ideal.wiring, ideal.depth, frame, x, y)),
-    ((x, y)) => Int(ideal.level(moment, x, y)),
-  )
 }
 
 proof fn a_dark_frame_is_ideal(ideal: Ideal, frame: Frame) {
@@ -114,13 +109,8 @@ proof fn a_dark_frame_is_ideal(ideal: Ideal, frame: Frame) {
 
   claim is_right(ideal, all_time, frame, false)
 
-  prove every x in 0..ideal.wiring.width() {
-    every y in 0..ideal.wiring.height() { level_in(ideal.wiring, ideal.depth, frame, x, y) == 0 }
-  }
-
   prove every moment: Int { is_ideal(ideal, moment, frame, false) } by {
     sum_bounds(ideal.wiring.face().lamps(), ((x, y)) => Int(ideal.wanted_level(moment, x, y)), 0, 0)
-    prove ideal.load(moment) == 0
   }
 
   an_ideal_frame_is_within_limit(ideal, 0, frame, false)
@@ -138,15 +128,7 @@ proof fn spare_room_draws_nothing(
   claim if frame.extends(other) { is_within_limit(wiring, depth, power, frame) } by {
     prove every (x, y) in wiring.face().lamps() {
       level_in(wiring, depth, frame, x, y) == level_in(wiring, depth, other, x, y)
-    } by {
-      spare_room_is_dark(frame, other, wiring.flash_bytes(), depth, wiring.slot(x, y))
     }
-
-    sum_same(
-      wiring.face().lamps(),
-      ((x, y)) => Int(level_in(wiring, depth, frame, x, y)),
-      ((x, y)) => Int(level_in(wiring, depth, other, x, y)),
-    )
   }
 }
 
@@ -252,21 +234,18 @@ proof fn separate_planes_are_right(
       ((x, y)) => plan.sheet.value(levels, x, y),
       ((x, y)) => Int(ideal.wanted_level(moment, x, y)),
     )
-    prove ideal.load(moment) == plan.load(levels)
     prove every x in 0..wiring.width() {
       every y in 0..wiring.height() {
         level_in(wiring, ideal.depth, scanner.newest(), x, y) == ideal.level(moment, x, y)
       }
     } by {
       slot = wiring.slot(x, y)
-      a_lamp_has_its_own_slot(wiring, x, y)
       prove ideal.wanted_level(moment, x, y) == levels[slot]
       prove every plane in 0..ideal.depth {
         is_set(scanner.planes(), 8 * plane * scanner.newest().plane_stride + slot)
           == has_digit(ideal.level(moment, x, y), plane)
       } by {
         bit = plane * levels.size + slot
-        prove bit == 8 * plane * scanner.newest().plane_stride + slot and bit < 8 * size
         prove is_set(scanner.planes(), bit) == is_set(scanner.planes()[..size], bit)
       }
 
@@ -291,14 +270,5 @@ proof fn a_lamp_has_its_digits(ideal: Ideal, scanner: Scanner, moment: Int, x: I
 
   claim level_in(ideal.wiring, ideal.depth, frame, x, y) == level
 
-  a_lamp_has_its_own_slot(ideal.wiring, x, y)
-  prove every plane in 0..ideal.depth {
-    frame.lights(scanner.flash_size, plane, slot) == has_digit(level, plane)
-  } by {
-    bit = 8 * plane * frame.plane_stride + slot
-    prove is_set(scanner.planes(), bit) == is_set(frame.bytes, 8 * scanner.flash_size + bit)
-  }
-
-  prove level <= ideal.wanted_level(moment, x, y)
   same_digits(level_in(ideal.wiring, ideal.depth, frame, x, y), level, ideal.depth)
 }

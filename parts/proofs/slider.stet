@@ -93,7 +93,6 @@ proof fn a_load_is_in_order(bytes: [u8], at: Int, place: Int) {
     sends(bytes.load_be64(at), place) == is_set(bytes, in_order(8 * at + place))
   } by {
     prove byte_of(bytes.load_be64(at), 7 - place / 8) == bytes[at + place / 8]
-    byte_has_its_bits(bytes.load_be64(at), 7 - place / 8, 7 - place % 8)
   }
 }
 
@@ -110,17 +109,11 @@ proof fn fields_of_a_word(field_log: FieldLog, word: Size, place: Int) {
   spec in_field = place & (field - 1)
 
   claim (64 * word + place).floor_mod(field) == in_field
-      and in_field <= place
-      and place - in_field + field <= 64 by {
-    cases field_log
-  }
+    and in_field <= place
+    and place - in_field + field <= 64
 
   claim sends(even_fields(field_log, word), place)
-      == ((64 * word + place).floor_div(field).floor_mod(2) == 0) by {
-    prove sends(even_fields(field_log, word), place)
-      == (((64 * word + place) >> field_log) & 1 == 0) by bits
-    cases field_log
-  }
+    == ((64 * word + place).floor_div(field).floor_mod(2) == 0)
 }
 
 proof fn words_make_the_block(
@@ -164,6 +157,8 @@ proof fn one_bit_is_shifted(slider: Slider, slide: Slide, bytes: [u8], k: Size, 
   fields_of_a_word(slider.field_log, k, place)
   a_word_is_shifted(slide, slider.field_log, near, far, slider.backward[k], place)
   prove sends(slider.backward[k], place) == slider.is_backward(64 * k + place)
+
+  // Whichever way the run leads, the bit comes from the near word or else from the far one.
   if slider.is_backward(64 * k + place) {
     a_load_is_in_order(bytes, 8 * k, place - shift)
     a_load_is_in_order(bytes, slider.stride + 8 * k, place - shift + field)
@@ -197,11 +192,9 @@ pub proof fn a_slide_follows_the_row(
 
   (run, rows, place) = (zigzag.run, zigzag.rows, in_order(bit))
   (near, far) = (zigzag.position(turn, along), zigzag.position(turn, along - columns))
-  prove place == 8 * (end_byte - to) - 1 - near
   if run == 1 {
     prove near - far == columns * rows
     prove 8 * steps.0 + steps.1 == columns * rows
-    prove slider.shifted_bit(bit, steps.1) == in_order(place + near - far - 8 * steps.0)
   } else {
     (zigzags, in_run, shift) = (along.floor_div(run), along.floor_mod(run), columns.floor_mod(run))
     prove steps.1 == shift and 8 * steps.0 == columns.floor_div(run) * rows * run
@@ -225,12 +218,7 @@ proof fn a_run_is_a_field(zigzag: Zigzag, end_byte: Int, to: Int, turn: Int, alo
 
   zigzags = (8 * end_byte).floor_div(run * zigzag.rows) - along.floor_div(run)
   pairs = to / block_size * (256 / run)
-  prove 256 / run * run == 256
-  prove 8 * to == 2 * pairs * run
   divides_into(place, run, zigzags * zigzag.rows - 2 * pairs - turn - 1, in_field)
-  if zigzag.rows % 2 == 0 {
-    prove zigzags * zigzag.rows == 2 * (zigzags * (zigzag.rows / 2))
-  }
 }
 
 // Going back along a row passes some whole zigzags, and perhaps the start of one more.
@@ -256,8 +244,4 @@ pub proof fn a_shift_stays_near(slider: Slider, bit: Int, columns: Int) {
   require 0 <= bit < 8 * block_size
 
   claim 0 <= slider.shifted_bit(bit, slider.steps(columns).1) < 8 * (slider.stride + block_size)
-
-  prove 0 <= slider.steps(columns).1 < slider.field()
-
-  fields_of_a_word(slider.field_log, Size(bit / 64), in_order(bit) % 64)
 }

@@ -166,11 +166,6 @@ proof fn one_more_row(
 
   claim cutout.is_woven(band, tiles, after, y + wiring.row_groups)
   claim y + wiring.row_groups >= band.bottom or band.has_row(wiring, y + wiring.row_groups)
-
-  rows_share_a_course(wiring, band, y)
-  prove every x in window.left..window.right() + cutout.last_offset {
-    cutout.lights(0, x, y) == ((dots.get(x - (window.left - tiles.indent)) else 0) != 0)
-  }
 }
 
 proof fn padding_has_no_lamps(
@@ -253,9 +248,7 @@ proof fn a_lamp_finds_its_dot(
     (x, y) = (band.lamp_in(wiring, slot).0, Size(band.lamp_in(wiring, slot).1))
     columns = if band.is_mirrored { offset } else { -offset }
     along = wiring.along(band.is_mirrored, x)
-    a_turn_tells_the_row(wiring, band, slot, y)
     a_lamp_has_its_own_slot(wiring, x, y)
-    a_band_has_its_lamps(wiring, band, x, y)
     a_band_has_its_lamps(wiring, band, x + offset, y)
     a_slide_follows_the_row(
       slider,
@@ -271,12 +264,10 @@ proof fn a_lamp_finds_its_dot(
     tiles_stand_alone(wiring, band, tiles, window.left - tiles.indent, in_tiles)
     prove is_set(before + woven, 8 * before.size + in_tiles) == is_set(woven, in_tiles)
     prove is_set(woven, in_tiles) == cutout.lights(0, x + offset, y)
-    prove cutout.lights(0, x + offset, y) == cutout.lights(offset, x, y)
   }
 
   lamp = band.lamp_in(wiring, slot)
   a_turn_tells_the_row(wiring, band, slot, Size(lamp.1))
-  a_lamp_has_its_own_slot(wiring, lamp.0, lamp.1)
 }
 
 // Whether `woven` has all of the text's dots for one of the window's bands.
@@ -362,7 +353,6 @@ proof fn a_bands_slots_are_the_signs(cutout: Cutout, band: Band, slot: Int) {
   if band.has_slot(wiring, cutout.window, slot) {
     (x, y) = band.lamp_in(wiring, slot)
     a_turn_tells_the_row(wiring, band, slot, Size(y))
-    a_lamp_has_its_own_slot(wiring, x, y)
   }
 
   if band.has_row(wiring, lamp.1) { a_band_has_its_lamps(wiring, band, lamp.0, Size(lamp.1)) }
@@ -493,25 +483,9 @@ proof fn lit_bits_are_lamps(cutout: Cutout, block: Block, mask: Block, to: Int, 
     cutout.share(block, mask, to, count, lamp)
       == cutout.share(block, mask, to, count - 1, lamp)
         + Int(lamp == newest and is_lit(block, mask, count - 1))
-  } by {
-    a_lamp_has_its_own_slot(cutout.wiring, lamp.0, lamp.1)
   }
 
   is_listed(cutout.window, cutout.window.height, newest.0, newest.1)
-  if is_lit(block, mask, count - 1) and lamps.find(newest) is some(at) {
-    sum_differs_at(
-      lamps,
-      at,
-      lamp => cutout.share(block, mask, to, count, lamp),
-      lamp => cutout.share(block, mask, to, count - 1, lamp),
-    )
-  } else {
-    sum_same(
-      lamps,
-      lamp => cutout.share(block, mask, to, count, lamp),
-      lamp => cutout.share(block, mask, to, count - 1, lamp),
-    )
-  }
 }
 
 // 1 if one of a block's first `count` bits lights this lamp.
@@ -593,11 +567,6 @@ proof fn one_more_block(
       } else {
         is_set(before, slot)
       }
-  } by {
-    if 0 <= slot - 8 * to < 8 * block_size {
-      prove is_set(after, slot) == is_set(after[to..to + block_size], slot - 8 * to)
-      prove is_set(before, slot) == is_set(before[to..to + block_size], slot - 8 * to)
-    }
   }
 
   lit_bits_are_lamps(cutout, block, mask, to, 8 * block_size)
@@ -623,7 +592,5 @@ proof fn each_lamp_is_counted_once(stencil: Stencil, offset: Size) {
     rightward.lit_owners(rightward.moves.size, cutout, offset, lamp)
         + leftward.lit_owners(leftward.moves.size, cutout, offset, lamp)
       == Int(cutout.lights(offset, lamp.0, lamp.1))
-  } by {
-    a_lamp_has_its_own_slot(cutout.wiring, lamp.0, lamp.1)
   }
 }

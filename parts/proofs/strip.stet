@@ -153,13 +153,8 @@ proof fn both_ways_fill_the_window(
     every y in 0..layout.wiring.height() { strip.has_drawn(offset, before, after, x, y) }
   } by {
     (window, slot) = (layout.window, layout.wiring.slot(x, y))
-    a_lamp_has_its_own_slot(layout.wiring, x, y)
     if window.has(x, y) {
-      prove layout.is_cut(strip.forward, strip.backward, y - window.top, window.width)
       prove strip.forward.cover(slot) or strip.backward.cover(slot)
-      prove layout.source(slot) == layout.row_start(y - window.top) + x - window.left
-    } else {
-      prove layout.source(slot) is none
     }
   }
 }

@@ -75,8 +75,6 @@ proof fn one_more_lamp(
     position = from_the_end(8 * zigzag.rows, other)
     every_position_has_a_lamp(zigzag, position)
     the_wire_repeats(zigzag, position, 64)
-    prove (other == slot)
-      == (64 * zigzag.turn_at(position) + zigzag.along_at(position) == 64 * turn + column)
     prove has_entry(zigzag, columns, row_bits, other, 64 * turn + column)
     one_more_bit(row_bits[at], slot % 64, other % 64)
     prove every row in 0..zigzag.rows {
@@ -164,11 +162,6 @@ proof fn every_tile_is_done(thread: Thread, first: [u8], tiles: [u8], word: Int)
   require thread.fills(tiles), thread.is_woven(first, tiles, word, thread.dots.size / 64)
 
   claim thread.is_woven(first, tiles, word + 1, 0)
-
-  prove tiles.size == 8 * (thread.dots.size / 64) * thread.zigzag.rows
-  prove every bit in 0..8 * tiles.size {
-    0 <= (bit / 64).floor_div(thread.zigzag.rows) < thread.dots.size / 64
-  }
 }
 
 proof fn one_more_word(
@@ -209,9 +202,6 @@ proof fn one_more_word(
       loaded_bit(before, at, bit % 64)
       bits_combine(before.load_le64(at), lit, bit % 64)
       the_tables_find_the_dot(weave, thread, before, bit)
-      prove word_has(lit, bit % 64) == thread.lights(from_the_end(after.size, bit))
-    } else {
-      prove thread.is_earlier(bit, word, tile + 1) == thread.is_earlier(bit, word, tile)
     }
   }
 }

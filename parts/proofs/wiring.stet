@@ -13,7 +13,6 @@ pub proof fn a_lamp_has_its_own_slot(wiring: Wiring, x: Int, y: Int) {
   course = wiring.course_of(y)
   along = wiring.along(course.is_mirrored, x)
   in_band = wiring.zigzag().position(course.turn, along)
-  runs_divide_the_width(wiring)
   whole_zigzags(wiring.zigzag(), course.turn, along, wiring.width())
   position_tells_the_lamp(wiring.zigzag(), course.turn, along)
   divides_into(wiring.position(x, y), wiring.band_lamps(), course.panel_row, in_band)
@@ -22,16 +21,7 @@ pub proof fn a_lamp_has_its_own_slot(wiring: Wiring, x: Int, y: Int) {
   prove from_the_end((course.group + 1) * wiring.flash_bytes(), slot) == wiring.position(x, y)
 }
 
-pub proof fn runs_divide_the_width(wiring: Wiring) {
-  claim wiring.width() % wiring.run == 0
-
-  divides_into(
-    wiring.width(),
-    wiring.run,
-    wiring.panel_width / wiring.run * wiring.panels_across,
-    0,
-  )
-}
+pub proof fn runs_divide_the_width(wiring: Wiring) { claim wiring.width() % wiring.run == 0 }
 
 proof fn position_is_nested(wiring: Wiring, x: Size, y: Size, along: Int, in_run: Int) {
   require x < wiring.width(), y < wiring.height()
@@ -51,8 +41,6 @@ proof fn position_is_nested(wiring: Wiring, x: Size, y: Size, along: Int, in_run
   prove wiring.band_lamps() == wiring.width() / wiring.run * wiring.rows_per_group() * wiring.run
   prove wiring.zigzag().position(course.turn, along)
     == (along / wiring.run * wiring.rows_per_group() + course.turn) * wiring.run + in_run
-  prove wiring.position(x, y)
-    == course.panel_row * wiring.band_lamps() + wiring.zigzag().position(course.turn, along)
 }
 
 pub proof fn a_slot_tells_its_lamp(wiring: Wiring, x: Int, y: Int) {
