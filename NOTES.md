@@ -21,4 +21,4 @@
 - Areas are refused if they overlap or reach beyond the sign. So is text that's too wide for a fixed area, or for a scrolling one with no columns.
 - Where text can't be centered exactly, the odd column or row is left to its right or below it.
 - A destination's route number is fixed at the left, with two dark columns after it. The Chinese goes above the English, and they share the spare rows.
-- If sending a flash fails, the same flash is offered next.
+- If sending a flash fails, the same flash is offered next. If it was a refresh's first, that refresh hasn't begun, so a frame that's drawn meanwhile takes its place.

@@ -65,16 +65,28 @@ These times are for 192 by 32 lamps, on a server processor with AVX-512.
 Most of a refresh is the caller's own reading, and `send_refresh` is about twice as fast for that as `send_flash`. It's fastest for flashes of 64, 128, 192 or 256 bytes. To measure your own machine, build `bench/service.stet` (a sign in service) or `bench/main.stet` (shaded text) as you did the demo.
 
 ## What's proved
-- Every lamp has a place of its own on the wire, for any wiring.
-- Once a refresh has begun, nothing changes its frame. Its flashes go out once each and in order, and each plane's are twice as long as the last's.
-- Given the sum of a frame's levels, the frame is dimmed only if it would exceed the power limit, and the dimmed levels are within the limit. Finding that sum is only tested.
-- A scroll's position stays at the start for the pause, and then comes to each column in turn. A position that's kept from an earlier `draw` is right for as long as it's kept. Drawing from that position, noticing when any line has moved, and going round again are only tested.
-- A `show` that's refused changes nothing, and `draw` never allocates.
+These hold for any wiring, depth, text and order of calls, and for both ways of drawing. [parts/ideal.stet](parts/ideal.stet) and `Area.shade_at` say what each lamp should show, the claims on `Sign` say that it does, and [proved.stet](proved.stet) follows that out to a driver's own calls.
+
+- **Drawing.** After `show` or `draw`, each lamp has the level of the dot that belongs on it at that moment, and every other lamp is dark. That's also true when `draw` keeps an earlier frame or scroll position.
+- **Wiring.** Every lamp has a place of its own on the wire.
+- **Lit time.** In one refresh, each lamp is lit for exactly as many ticks as its final level.
+- **Power.** No frame's mean power is over the limit. A frame is dimmed just when it would be, `is_dimmed` says so, and every lamp's level is then multiplied by the same fraction and rounded down.
+- **Scrolling.** Text that fits stands still. Text that doesn't waits for its pause, brings each column to the left edge in turn, and goes round again. None is cropped.
+- **Refreshes.** A refresh begins with the newest frame, and no call changes that frame or ends the refresh early. `send` is given its flashes once each and in order, with the right bits, group and ticks. If `send` fails, that flash's place in the refresh is still next.
+- **Refusals.** `show` refuses just the areas that overlap, reach beyond the sign or have no room for their text, and then changes nothing. It never refuses those that `Destination.areas` made for its wiring.
+- **Bitmaps** from `from_bits` and `from_shades` have the dots that they were given.
+- `draw` never allocates.
+
+### Where the proofs stop
+- They cover the calls that return. That no call panics is only tested. `show` takes memory for every column of a text and of its scroll's gap, so an enormous gap makes it panic or run out of memory.
+- What `send` is given is proved for the closures in this project, which include ones that fail.
+- They take the panels to be wired as [parts/wiring.stet](parts/wiring.stet) describes. Nothing has been tried on real ones.
 
 ## What's only tested
-The tests send the flashes through a model of the panels, with a stopwatch on every lamp, and compare what they see with a plain drawing. They do so for generated wirings, depths, layouts, limits and orders of calls, with both flat and shaded text. That covers:
-- that the text is drawn on the right lamps, and scrolls only when it doesn't fit;
-- that the planes, whether transposed or shared, give each lamp exactly as many ticks as its final level;
-- that dimming reaches every lamp.
+- That the description of the wiring agrees with a separate model of the panels, which follows the wire a lamp at a time.
+- Which rectangle, text, brightness and scroll `Destination.areas` gives each area.
+- The dots that `Bitmap.from_art` and `Bitmap.join` give.
 
-Nothing has been tried on real panels. A `Wiring` whose sizes don't divide, or a `Scroll` with no time per column or a negative pause, is checked at run time, and panics when it's built.
+The tests also send the flashes through that model, with a stopwatch on every lamp, and compare what they see with a plain drawing. They do so for generated wirings, depths, layouts, limits and orders of calls, with refused areas and failed sends among them.
+
+A `Wiring` whose sizes don't divide, or a `Scroll` with no time per column or a negative pause, is checked at run time, and panics when it's built.
