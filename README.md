@@ -78,7 +78,7 @@ These hold for any wiring, depth, text and order of calls, and for both ways of 
 - `draw` never allocates.
 
 ### Where the proofs stop
-- They cover the calls that return. That no call panics is only tested. `show` takes memory for every column of a text and of its scroll's gap, so an enormous gap makes it panic or run out of memory.
+- They cover the calls that return. That no call panics is only tested. A sign or a text that's too large for memory isn't refused.
 - What `send` is given is proved for the closures in this project, which include ones that fail.
 - They take the panels to be wired as [parts/wiring.stet](parts/wiring.stet) describes. Nothing has been tried on real ones.
 

@@ -204,6 +204,27 @@ test "a scroll with no gap or pause keeps its place at the furthest times" {
   }
 }
 
+test "a gap can be of any length, and the text comes back on time" {
+  wiring = Wiring { panel_width: 8, panel_height: 1, row_groups: 1, run: 8 }
+  (rect, art) = (Rect { left: 0, top: 0, width: 8, height: 1 }, each("f..ff...f", "f2345678f"))
+  gap = each(9, 1_000_000_000, 1 << 56)
+  scroll = Scroll { time_per_column: 1us, pause: 0s, gap }
+  var sign = Sign(wiring, 4, ample)
+  sign.show([Area { rect, text: Bitmap.from_art([art]), scroll }])
+
+  views: List<(Int, Str)> = [
+    (8, "f......."),
+    (9, "........"),
+    (gap + 1, "........"),
+    (gap + 2, ".......f"),
+    (gap + 9, art[..8]),
+  ]
+  for (step, view) in views {
+    sign.draw(step * 1us)
+    expect watch_art(edit sign) == [view]
+  }
+}
+
 test "flat and shaded text can follow each other in the middle of a refresh" {
   wiring = Wiring { panel_width: 8, panel_height: 2, row_groups: 2, run: 8 }
   rect = Rect { left: 0, top: 0, width: 8, height: 2 }

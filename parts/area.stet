@@ -4,7 +4,7 @@ import ./bitmap { Bitmap }
 import ./pattern { Pattern, Sheet }
 import ./planes { Depth, top_level }
 import ./rect { Rect }
-import ./scroll { Scroll }
+import ./scroll { Columns, Scroll, Shortcut }
 import ./stencil { Stencil }
 import ./strip { Strip }
 import ./weave { Weave }
@@ -124,12 +124,19 @@ fn Area.problem(self, wiring: Wiring, earlier: [Area]) -> AreaProblem? {
 pub fn Area.is_too_wide(self) -> Bool { @text.width > @rect.width }
 
 // The columns of the text, and of the gap after it if it moves.
-internal fn Area.lap(self) -> Size {
+internal fn Area.lap(self) -> Columns {
   if @scroll is some(scroll) and @is_too_wide() { @text.width + scroll.gap } else { @text.width }
 }
 
+// A gap looks the same all the while that it fills the area, so only that much of it is stored.
+internal fn Area.shortcut(self) -> Shortcut {
+  Shortcut { start: @text.width, size: max(@lap() - @text.width - @rect.width, 0) }
+}
+
+fn Area.stored_lap(self) -> Int { @lap() - @shortcut().size }
+
 fn Area.last_offset(self) -> Size {
-  if @is_too_wide() { @lap() - 1 } else { 0 }
+  if @is_too_wide() { @stored_lap() - 1 } else { 0 }
 }
 
 // The lamps that the text can light. Text that fits has a window of just its own size.
@@ -154,7 +161,7 @@ internal fn Area.strip(self, wiring: Wiring, depth: Depth) -> Strip {
     @is_cut_as(result, Sheet { wiring, is_packed: false }, depth)
   }
 
-  lap = @lap()
+  lap = @stored_lap()
   Strip(wiring, @window(), @last_offset(), (x, y) => {
     column = if x < lap { x } else { x - lap }
     if column < @text.width { level_of(@text.row(y)[column], @brightness, depth) } else { 0 }
@@ -169,7 +176,7 @@ internal fn Area.stencil(self, wiring: Wiring, weave: Weave) -> Stencil {
     if @fits(wiring) { @is_cut_as(result, Sheet { wiring, is_packed: true }, depth) }
   }
 
-  Stencil(wiring, weave, @window(), @last_offset(), @text, @lap())
+  Stencil(wiring, weave, @window(), @last_offset(), @text, @stored_lap())
 }
 
 // The level of every dot that isn't dark, if they all have the same, as they do with a font's bits.

@@ -4,13 +4,20 @@ import ./area { Area, a_pattern_shows_its_area, area_at, can_show }
 import ./pattern { Pattern, Sheet }
 import ./planes { Depth }
 import ./rect { Rect, is_listed }
-import ./scroll { Playhead, Span, all_time }
+import ./scroll { Columns, Playhead, Shortcut, Span, all_time }
 import ./sums { sum_of_a_part }
 
 part proofs/scene
 
 // An area whose text is moving, and its load where it was last drawn.
-data Marquee<P: Pattern + Owned> { pattern: P, playhead: Playhead, load: Int = 0 }
+data Marquee<P: Pattern + Owned> {
+  pattern: P,
+  playhead: Playhead,
+  shortcut: Shortcut,
+  load: Int = 0,
+}
+
+inline fn Marquee.offset(self) -> Int { @shortcut.stored_offset(@playhead.offset) }
 
 pub type Scene<P: Pattern + Owned> {
   still_load: Int = 0,
@@ -70,7 +77,7 @@ pub fn Scene.add(edit self, area: Area, take pattern: P, edit canvas: [u8]) {
   claim @is_at(old @plan, old @added + 1, canvas)
 
   if area.scroll is some(scroll) and area.is_too_wide() {
-    marquee = Marquee { pattern, playhead: Playhead(scroll, area.lap()) }
+    marquee = Marquee { pattern, playhead: Playhead(scroll, area.lap()), shortcut: area.shortcut() }
     proof a_marquee_is_added(@plan, @added, @marquees, canvas, marquee)
     @marquees.push(marquee)
   } else {
@@ -101,7 +108,7 @@ pub inline fn Scene.advance(edit self, elapsed: Duration, edit canvas: [u8]) -> 
     edit marquee = @marquees[i]
     if not marquee.playhead.steady.has(elapsed) {
       marquee.playhead.seek(elapsed)
-      marquee.load = marquee.pattern.fill(marquee.playhead.offset, edit canvas)
+      marquee.load = marquee.pattern.fill(marquee.offset(), edit canvas)
       proof a_marquee_moves(@plan, @added, before, last_canvas, canvas, i, marquee)
     }
 

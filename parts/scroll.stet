@@ -15,6 +15,16 @@ pub data Scroll {
   where time_per_column > 0s, "time_per_column has to be above zero",
     pause >= 0s, "pause can't be negative"
 
+// This has room for a text's width and a gap together.
+internal type Columns = Int where 0 <= it <= 1 << 57
+
+// The part of a long gap that isn't stored: `size` offsets from `start` on, which are all dark.
+internal data Shortcut { start: Size, size: Size }
+
+internal inline fn Shortcut.stored_offset(self, offset: Columns) -> Int {
+  max(min(offset, @start), offset - @size)
+}
+
 // Which column is at the left edge, some microseconds after `show`. `columns` counts those of both
 // the text and the gap.
 internal spec fn Scroll.offset_at(self, columns: Int, moment: Int) -> Int {
@@ -43,7 +53,7 @@ pub proof fn each_column_has_its_turn(scroll: Scroll, columns: Int, column: Int)
 }
 
 // Each lap is the same as the one before, so every column keeps coming back into view.
-pub proof fn a_scroll_goes_round_again(scroll: Scroll, columns: Size, moment: Int) {
+pub proof fn a_scroll_goes_round_again(scroll: Scroll, columns: Columns, moment: Int) {
   require columns > 0, moment >= 0
 
   spec lap_time = (scroll.pause_steps() + columns) * scroll.time_per_column.micros()
@@ -54,7 +64,7 @@ pub proof fn a_scroll_goes_round_again(scroll: Scroll, columns: Size, moment: In
   prove (moment + lap_time) / step_time == moment / step_time + lap_steps
 }
 
-fn Scroll.offset(self, columns: Size, elapsed: Duration) -> Size {
+fn Scroll.offset(self, columns: Columns, elapsed: Duration) -> Columns {
   require columns > 0
 
   claim result < columns and result == @offset_at(columns, elapsed.micros())
@@ -69,7 +79,7 @@ fn Scroll.offset(self, columns: Size, elapsed: Duration) -> Size {
 
   if elapsed < 0s { return 0 }
   steps = elapsed.micros() / @time_per_column.micros()
-  Size(max(steps % (@pause_steps() + columns) - @pause_steps(), 0))
+  Columns(max(steps % (@pause_steps() + columns) - @pause_steps(), 0))
 }
 
 // The moments from `start` up to `end`, in microseconds since `show`.
@@ -94,8 +104,8 @@ fn Scroll.pause_steps(self) -> Int {
 // Follows a scroll through time, and knows for how long its offset will stay the same.
 internal type Playhead {
   pub readonly scroll: Scroll,
-  pub readonly columns: Size,
-  pub readonly offset: Size = 0,
+  pub readonly columns: Columns,
+  pub readonly offset: Columns = 0,
 
   // Moments that all have that offset. There are none until the first `seek`.
   pub readonly steady: Span = Span { start: 0, end: 0 },
@@ -117,7 +127,7 @@ spec fn Scroll.leaves(self, columns: Int, column: Int, moment: Int) -> Bool {
     and @step_in_lap(columns, moment - 1) == @pause_steps() + column
 }
 
-internal fn Playhead.new(scroll: Scroll, columns: Size) -> Playhead {
+internal fn Playhead.new(scroll: Scroll, columns: Columns) -> Playhead {
   require columns > 0
 
   Playhead { scroll, columns }
@@ -139,7 +149,7 @@ internal inline fn Playhead.seek(edit self, elapsed: Duration) {
 }
 
 // The moments from when the text last moved until it moves again.
-fn Scroll.stay_around(self, columns: Size, elapsed: Duration) -> Span {
+fn Scroll.stay_around(self, columns: Columns, elapsed: Duration) -> Span {
   require columns > 0
 
   spec offset = @offset_at(columns, elapsed.micros())

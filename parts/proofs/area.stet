@@ -17,7 +17,7 @@ internal spec fn Area.ink(self, sheet: Sheet, depth: Depth, shade: u8) -> Int {
 // Whether a pattern has the area's window, and its text at each offset.
 internal spec fn Area.is_cut_as<P: Pattern>(self, pattern: P, sheet: Sheet, depth: Depth) -> Bool {
   if not @fits(sheet.wiring) { return false }
-  (window, lap) = (@window(), @exact_lap())
+  (window, lap) = (@window(), @stored_lap())
   pattern.sheet() == sheet
     and pattern.window() == window
     and every offset in 0..(if @is_too_wide() { lap } else { 1 }) {
@@ -30,16 +30,12 @@ internal spec fn Area.is_cut_as<P: Pattern>(self, pattern: P, sheet: Sheet, dept
     }
 }
 
-internal spec fn Area.exact_lap(self) -> Int {
-  if @scroll is some(scroll) and @is_too_wide() { @text.width + scroll.gap } else { @text.width }
+internal spec fn Area.offset_at(self, moment: Int) -> Int {
+  if @scroll is some(scroll) and @is_too_wide() { scroll.offset_at(@lap(), moment) } else { 0 }
 }
 
-internal spec fn Area.offset_at(self, moment: Int) -> Int {
-  if @scroll is some(scroll) and @is_too_wide() {
-    scroll.offset_at(@exact_lap(), moment)
-  } else {
-    0
-  }
+internal spec fn Area.stored_offset_at(self, moment: Int) -> Int {
+  @shortcut().stored_offset(Columns(@offset_at(moment)))
 }
 
 // At a moment's offset, a pattern has all of the area's text where it then belongs.
@@ -57,13 +53,13 @@ pub proof fn a_pattern_shows_its_area<P: Pattern>(
   spec ink = area.ink(sheet, depth, area.shade_at(moment, x, y))
 
   claim if pattern.window().has(x, y) {
-    area.rect.has(x, y) and ink == pattern.value(area.offset_at(moment), x, y)
+    area.rect.has(x, y) and ink == pattern.value(area.stored_offset_at(moment), x, y)
   } else {
     not area.rect.has(x, y) or ink == 0
   }
 
   if area.is_too_wide() and area.rect.has(x, y) {
-    (column, lap) = (x - area.rect.left + area.offset_at(moment), area.exact_lap())
+    (column, lap) = (x - area.rect.left + area.offset_at(moment), area.lap())
     prove column % lap == if column < lap { column } else { column - lap }
   }
 }

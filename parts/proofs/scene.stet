@@ -29,6 +29,10 @@ spec fn Plan.is_still(self, added: Int, value: Int, x: Int, y: Int) -> Bool {
   }
 }
 
+spec fn Marquee.offset_at(self, moment: Int) -> Int {
+  @shortcut.stored_offset(Columns(@playhead.scroll.offset_at(@playhead.columns, moment)))
+}
+
 spec fn is_moving<P: Pattern + Owned>(marquees: [Marquee<P>], x: Int, y: Int) -> Bool {
   any i in 0..marquees.size { marquees[i].pattern.window().has(x, y) }
 }
@@ -44,14 +48,13 @@ spec fn are_apart<P: Pattern + Owned>(marquees: [Marquee<P>]) -> Bool {
 // Whether a marquee's lamps are in an area that has been added, and get the right text at any
 // moment.
 spec fn Plan.has_marquee<P: Pattern + Owned>(self, added: Int, marquee: Marquee<P>) -> Bool {
-  (pattern, playhead, window) = (marquee.pattern, marquee.playhead, marquee.pattern.window())
+  (pattern, window) = (marquee.pattern, marquee.pattern.window())
   pattern.sheet() == @sheet
     and @sheet.wiring.holds(window)
     and every x in window.left..window.right() {
       every y in window.top..window.bottom() {
         area_at(@areas, x, y) < added and every moment: Int {
-          @value(moment, x, y)
-            == pattern.value(playhead.scroll.offset_at(playhead.columns, moment), x, y)
+          @value(moment, x, y) == pattern.value(marquee.offset_at(moment), x, y)
         }
       }
     }
@@ -65,7 +68,7 @@ spec fn Plan.shows<P: Pattern + Owned>(self, marquee: Marquee<P>, canvas: [u8]) 
   marquee.load == @sheet.load(canvas, window)
     and (playhead.steady.start >= playhead.steady.end or every x in window.left..window.right() {
       every y in window.top..window.bottom() {
-        @sheet.value(canvas, x, y) == marquee.pattern.value(playhead.offset, x, y)
+        @sheet.value(canvas, x, y) == marquee.pattern.value(marquee.offset(), x, y)
       }
     })
 }
@@ -172,7 +175,11 @@ proof fn a_pattern_follows_the_plan<P: Pattern + Owned>(
   claim every moment: Int {
     if area_at(plan.areas, x, y) == index {
       plan.value(moment, x, y)
-        == if pattern.window().has(x, y) { pattern.value(area.offset_at(moment), x, y) } else { 0 }
+        == if pattern.window().has(x, y) {
+          pattern.value(area.stored_offset_at(moment), x, y)
+        } else {
+          0
+        }
     }
   } by {
     a_pattern_shows_its_area(area, pattern, plan.sheet, plan.depth, moment, x, y)
@@ -229,8 +236,10 @@ proof fn a_marquee_is_added<P: Pattern + Owned>(
 
   require plan.is_staged(added, marquees, canvas),
     area.is_cut_as(marquee.pattern, plan.sheet, plan.depth)
-  require area.is_too_wide(), area.scroll == playhead.scroll, playhead.columns == area.exact_lap()
-  require marquee.load == 0, playhead.steady.start >= playhead.steady.end
+  require area.is_too_wide(), area.scroll == playhead.scroll, playhead.columns == area.lap()
+  require marquee.shortcut == area.shortcut(),
+    marquee.load == 0,
+    playhead.steady.start >= playhead.steady.end
 
   claim plan.is_staged(added + 1, marquees + [marquee], canvas)
 
@@ -239,8 +248,7 @@ proof fn a_marquee_is_added<P: Pattern + Owned>(
   prove every x in window.left..window.right() {
     every y in window.top..window.bottom() {
       area_at(plan.areas, x, y) == added and every moment: Int {
-        plan.value(moment, x, y)
-          == marquee.pattern.value(playhead.scroll.offset_at(playhead.columns, moment), x, y)
+        plan.value(moment, x, y) == marquee.pattern.value(marquee.offset_at(moment), x, y)
       }
     }
   } by {
@@ -311,10 +319,11 @@ proof fn a_marquee_moves<P: Pattern + Owned>(
   spec window = moved.pattern.window()
   spec playhead = marquees[index].playhead
 
-  require identical(moved.pattern, marquees[index].pattern)
+  require identical(moved.pattern, marquees[index].pattern),
+    moved.shortcut == marquees[index].shortcut
   require moved.playhead.scroll == playhead.scroll, moved.playhead.columns == playhead.columns
   require moved.pattern.sheet()
-    .is_filled(window, before, after, (x, y) => moved.pattern.value(moved.playhead.offset, x, y))
+    .is_filled(window, before, after, (x, y) => moved.pattern.value(moved.offset(), x, y))
   require moved.load == moved.pattern.sheet().load(after, window)
 
   claim plan.is_staged(added, marquees.with_item_at(index, moved), after)
