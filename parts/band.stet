@@ -42,6 +42,8 @@ pub fn bands_of(wiring: Wiring, window: Rect) -> List<Band> {
   var bands = List<Band>(), first = window.top
   while first < window.bottom() {
     invariant window.top <= first and every band in bands { band.is_of(wiring, window) }
+
+    // The rows above `first` have their bands.
     invariant every y in window.top..window.bottom() {
       bands.count(band => band.has_row(wiring, y)) == Int(y < first)
     }

@@ -73,13 +73,15 @@ proof fn dimming_keeps_to_its_share(levels: [u8], gain: Gain) {
   claim 0x10000 * levels.sum(level => Int(final_level(level, gain)))
     <= gain * levels.sum(level => Int(level))
 
-  // Move each side's factor inside its sum.
+  // Move the left side's factor inside its sum.
   sum_scaled(
     levels,
     0x10000,
     level => Int(final_level(level, gain)),
     level => 0x10000 * Int(final_level(level, gain)),
   )
+
+  // Do the same on the right.
   sum_scaled(levels, gain, level => Int(level), level => Int(gain) * level)
 
   // Then compare the sums a lamp at a time.

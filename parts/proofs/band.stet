@@ -159,7 +159,6 @@ pub proof fn tiles_stand_alone(wiring: Wiring, band: Band, tiles: Tiles, left: I
 
   nearer = if band.is_mirrored { wiring.width() - left - tiles.width } else { left }
   prove 8 * (band.end_byte - tiles.first_byte - tiles.size) == nearer * zigzag.rows
-  tiles_are_whole_zigzags(zigzag, nearer.floor_div(64))
   the_wire_repeats(zigzag, position, nearer)
   the_wire_repeats(zigzag, position, tiles.width)
 }

@@ -257,7 +257,6 @@ proof fn a_marquee_is_added<P: Pattern + Owned>(
 
   prove plan.has_marquee(added + 1, marquee) and plan.shows(marquee, canvas)
 
-  prove are_apart(more)
   prove every x in 0..plan.sheet.wiring.width() {
     every y in 0..plan.sheet.wiring.height() {
       is_moving(more, x, y) or plan.is_still(added + 1, plan.sheet.value(canvas, x, y), x, y)

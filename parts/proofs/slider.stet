@@ -194,7 +194,6 @@ pub proof fn a_slide_follows_the_row(
   (near, far) = (zigzag.position(turn, along), zigzag.position(turn, along - columns))
   if run == 1 {
     prove near - far == columns * rows
-    prove 8 * steps.0 + steps.1 == columns * rows
   } else {
     (zigzags, in_run, shift) = (along.floor_div(run), along.floor_mod(run), columns.floor_mod(run))
     prove steps.1 == shift and 8 * steps.0 == columns.floor_div(run) * rows * run

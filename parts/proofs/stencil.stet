@@ -574,8 +574,6 @@ proof fn one_more_block(
     blocks.lit_owners(i + 1, cutout, offset, lamp)
       == blocks.lit_owners(i, cutout, offset, lamp)
         + cutout.share(block, mask, to, 8 * block_size, lamp)
-  } by {
-    a_lamp_has_its_own_slot(cutout.wiring, lamp.0, lamp.1)
   }
 }
 

@@ -151,10 +151,5 @@ proof fn both_ways_fill_the_window(
 
   claim every x in 0..layout.wiring.width() {
     every y in 0..layout.wiring.height() { strip.has_drawn(offset, before, after, x, y) }
-  } by {
-    (window, slot) = (layout.window, layout.wiring.slot(x, y))
-    if window.has(x, y) {
-      prove strip.forward.cover(slot) or strip.backward.cover(slot)
-    }
   }
 }
