@@ -46,3 +46,15 @@ pub spec fn Sheet.is_filled(
     }
   }
 }
+
+pub proof fn a_filled_window_has_its_load(
+  sheet: Sheet,
+  window: Rect,
+  before: [u8],
+  after: [u8],
+  value: fn(Int, Int) -> Int,
+) {
+  require sheet.wiring.holds(window), sheet.is_filled(window, before, after, value)
+
+  claim sheet.load(after, window) == window.lamps().sum(((x, y)) => value(x, y))
+}

@@ -66,7 +66,12 @@ pub proof fn no_frame_exceeds_the_limit(
 
   claim power.allows(levels.sum(level => Int(final_level(level, gain))), row_groups, depth)
 
-  if gain is some(share) { dimming_keeps_to_its_share(levels, share) }
+  if gain is some(share) {
+    dimming_keeps_to_its_share(levels, share)
+    allowed = power.limit_milliwatts * row_groups * ((1 << depth) - 1)
+    lit_ticks = levels.sum(level => Int(final_level(level, gain)))
+    a_share_stays_within(power.lamp_milliwatts, load, allowed, share, lit_ticks)
+  }
 }
 
 proof fn dimming_keeps_to_its_share(levels: [u8], gain: Gain) {
@@ -86,4 +91,17 @@ proof fn dimming_keeps_to_its_share(levels: [u8], gain: Gain) {
 
   // Then compare the sums a lamp at a time.
   sum_le(levels, level => 0x10000 * Int(final_level(level, gain)), level => Int(gain) * level)
+}
+
+proof fn a_share_stays_within(
+  milliwatts: Int,
+  load: Int,
+  allowed: Int,
+  share: Int,
+  lit_ticks: Int,
+) {
+  require milliwatts >= 0, 0 <= allowed < milliwatts * load
+  require share == 0x10000 * allowed / (milliwatts * load), 0x10000 * lit_ticks <= share * load
+
+  claim milliwatts * lit_ticks <= allowed
 }

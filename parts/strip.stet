@@ -6,7 +6,7 @@
 // and scrolling only moves where the loads begin.
 
 import ./bits { byte_of }
-import ./pattern { Pattern, Sheet }
+import ./pattern { Pattern, Sheet, a_filled_window_has_its_load }
 import ./rect { Rect }
 import ./wiring { Wiring }
 
@@ -124,7 +124,17 @@ pub Strip is Pattern {
     @dot(x - @layout.window.left + offset, y - @layout.window.top)
   }
 
-  fn fill(self, offset: Size, edit canvas: [u8]) -> Int { @draw(offset, edit canvas) }
+  fn fill(self, offset: Size, edit canvas: [u8]) -> Int {
+    load = @draw(offset, edit canvas)
+    proof a_filled_window_has_its_load(
+      @sheet(),
+      @layout.window,
+      old canvas,
+      canvas,
+      (x, y) => @value(offset, x, y),
+    )
+    load
+  }
 }
 
 inline fn Pieces.draw(

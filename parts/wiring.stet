@@ -62,6 +62,7 @@ pub fn Wiring.height(self) -> Size { @panel_height * @panels_down }
 pub fn Wiring.group_size(self) -> Size {
   claim result == @panels_down * @band_lamps()
 
+  proof a_band_is_whole_zigzags(self)
   @panels_down * (@width() / @run) * (@panel_height / @row_groups) * @run
 }
 

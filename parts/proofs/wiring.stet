@@ -52,3 +52,10 @@ pub proof fn a_slot_tells_its_lamp(wiring: Wiring, x: Int, y: Int) {
     a_lamp_has_its_own_slot(wiring, x, y)
   }
 }
+
+proof fn a_band_is_whole_zigzags(wiring: Wiring) {
+  claim wiring.band_lamps()
+    == wiring.width() / wiring.run * (wiring.panel_height / wiring.row_groups) * wiring.run
+
+  runs_divide_the_width(wiring)
+}
