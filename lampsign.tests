@@ -295,6 +295,13 @@ test "what a sign showed before doesn't count against the limit" {
   expect watch_art(edit sign) == [".ffff.", "......", "......", "......"] and not sign.is_dimmed
 }
 
+test "a limit that just pays for the faintest level leaves the text lit" {
+  // With two row groups, six lamps at level 1 of 15 draw a mean of 2 mW.
+  var sign = Sign(small_wiring, 4, Power { lamp_milliwatts: 10, limit_milliwatts: 2 })
+  sign.show([Area { rect: whole_sign, text: Bitmap.from_art(["######"]) }])
+  expect watch_art(edit sign) == ["......", "111111", "......", "......"]
+}
+
 test "a sign with one plane has no dimmer level than dark" {
   var sign = Sign(small_wiring, 1, Power { lamp_milliwatts: 2, limit_milliwatts: 1 })
   sign.show([Area { rect: whole_sign, text: Bitmap.from_art(["##"]) }])
