@@ -28,6 +28,7 @@ internal fn Power.gain(self, load: Int, row_groups: Count, depth: Depth) -> Gain
   }
 
   claim result == @exact_gain(load, row_groups, depth)
+  claim @is_gain_for(result, load, row_groups, depth)
 
   // Both are in milliwatt ticks.
   needed = i128(@lamp_milliwatts) * load
@@ -44,6 +45,31 @@ internal spec fn Power.exact_gain(self, load: Int, row_groups: Count, depth: Dep
   Gain(
     0x10000 * Int(@limit_milliwatts) * row_groups * ((1 << depth) - 1) / (@lamp_milliwatts * load)
   )
+}
+
+// Whether a gain dims just when it has to, and leaves every level its whole share.
+internal spec fn Power.is_gain_for(
+  self,
+  gain: Gain?,
+  load: Int,
+  row_groups: Count,
+  depth: Depth,
+) -> Bool {
+  (gain is none) == @allows(load, row_groups, depth) and every level: u8 {
+    final_level(level, gain) == @share_of(level, load, row_groups, depth)
+  }
+}
+
+// A level times the part of its frame's power that the limit allows, rounded down.
+internal spec fn Power.share_of(
+  self,
+  level: u8,
+  load: Int,
+  row_groups: Count,
+  depth: Depth,
+) -> Int {
+  if @allows(load, row_groups, depth) { return level }
+  Int(level) * @limit_milliwatts * row_groups * ((1 << depth) - 1) / (@lamp_milliwatts * load)
 }
 
 // Whether lamps that are lit for this many ticks in all, in each refresh, keep to the limit.
