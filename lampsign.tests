@@ -1,5 +1,5 @@
 import ./parts/model { AnySign, Few, Panels, Picture, dark_picture }
-import ./parts/plain { Quarters, font_noise, noise, plain_picture }
+import ./parts/plain { Quarters, font_noise, noise, plain_dimming, plain_picture }
 
 const small_wiring = Wiring { panel_width: 6, panel_height: 4, row_groups: 2, run: 3 }
 const whole_sign = Rect { left: 0, top: 0, width: 6, height: 4 }
@@ -183,8 +183,7 @@ test "a sign near its limit survives refused areas, failed sends and a clock tha
 
     wanted = plain_picture(wiring, depth, areas, elapsed)
     (load, allowed) = (wanted.sum(row => row.sum()), wiring.row_groups * (2.pow(depth) - 1) * limit)
-    share = if load > allowed { 65536 * allowed / load } else { 65536 }
-    driver.newest = wanted.map(row => row.map(level => level * share / 65536))
+    driver.newest = plain_dimming(wanted, allowed, load)
     expect sign.is_dimmed == (load > allowed)
   }
 }
@@ -276,7 +275,7 @@ test "a frame at the limit is left alone, and a brighter one is dimmed in every 
   expect watch_art(edit sign)[..2] == ["fa5...", "....ff"] and not sign.is_dimmed
 
   sign.draw(1s)
-  expect watch_art(edit sign)[..2] == ["b73...", "...bbb"] and sign.is_dimmed
+  expect watch_art(edit sign)[..2] == ["c84...", "...ccc"] and sign.is_dimmed
 
   sign.draw(8s)
   expect watch_art(edit sign)[..2] == ["fa5...", "ff...."] and not sign.is_dimmed
@@ -334,8 +333,7 @@ test "the panels keep to the limit, and every lamp gives up the same share" (
 
   expect lamp_milliwatts * panels.lit_ticks.sum(row => row.sum()) <= limit * ticks
   expect sign.is_dimmed == (wanted_energy > limit * ticks)
-  share = if sign.is_dimmed { 65536 * limit * ticks / wanted_energy } else { 65536 }
-  expect panels.lit_ticks == wanted.map(row => row.map(level => level * share / 65536))
+  expect panels.lit_ticks == plain_dimming(wanted, limit * ticks, wanted_energy)
 }
 
 test "a destination's route stays put, and only the line that's too wide scrolls" {
@@ -433,8 +431,8 @@ test "a sign in service, with a font's bits and a limit that dims some of its fr
   for elapsed in [0s, 1530ms, 1560ms, 12s, 29s] {
     sign.draw(elapsed)
     wanted = plain_picture(wiring, depth, areas, elapsed)
-    share = min(65536 * 2700 * (2.pow(depth) - 1) / wanted.sum(row => row.sum()), 65536)
-    expect watch(edit sign) == wanted.map(row => row.map(level => level * share / 65536))
+    (load, allowed) = (wanted.sum(row => row.sum()), 2700 * (2.pow(depth) - 1))
+    expect watch(edit sign) == plain_dimming(wanted, allowed, load)
     dimmed_frames += Int(sign.is_dimmed)
   }
 

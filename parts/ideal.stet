@@ -1,7 +1,7 @@
 // Says what a sign should show, a lamp at a time. The real drawing is proved to give just this.
 
 import ./area { Area, area_at, nearest_level }
-import ./planes { Depth, Gain, final_level }
+import ./planes { Depth }
 import ./power { Power, no_frame_exceeds_the_limit }
 import ./wiring { Wiring }
 
@@ -25,13 +25,17 @@ pub spec fn Ideal.load(self, moment: Int) -> Int {
   @wiring.face().lamps().sum(((x, y)) => Int(@wanted_level(moment, x, y)))
 }
 
-pub spec fn Ideal.gain(self, moment: Int) -> Gain? {
-  @power.exact_gain(@load(moment), @wiring.row_groups, @depth)
+pub spec fn Ideal.is_dimmed(self, moment: Int) -> Bool {
+  not @power.allows(@load(moment), @wiring.row_groups, @depth)
 }
 
-// A lamp's final level. Every lamp has the same gain.
+// A lamp's final level. Every lamp keeps the same share.
 pub spec fn Ideal.level(self, moment: Int, x: Int, y: Int) -> u8 {
-  final_level(@wanted_level(moment, x, y), @gain(moment))
+  @share_of(moment, @wanted_level(moment, x, y))
+}
+
+spec fn Ideal.share_of(self, moment: Int, level: u8) -> u8 {
+  @power.share_of(level, @load(moment), @wiring.row_groups, @depth)
 }
 
 pub proof fn an_ideal_keeps_to_the_limit(ideal: Ideal, moment: Int) {
@@ -40,7 +44,7 @@ pub proof fn an_ideal_keeps_to_the_limit(ideal: Ideal, moment: Int) {
   claim ideal.power.allows(lit_ticks, ideal.wiring.row_groups, ideal.depth)
 
   levels = ideal.wiring.face().lamps().map(((x, y)) => ideal.wanted_level(moment, x, y))
-  prove levels.sum(level => Int(final_level(level, ideal.gain(moment)))) == lit_ticks
+  prove levels.sum(level => Int(ideal.share_of(moment, level))) == lit_ticks
   no_frame_exceeds_the_limit(
     ideal.power,
     levels,

@@ -23,6 +23,11 @@ pub fn plain_picture(wiring: Wiring, depth: Int, areas: [Area], elapsed: Duratio
   picture
 }
 
+pub fn plain_dimming(picture: Picture, allowed: Int, needed: Int) -> Picture {
+  if needed <= allowed { return picture }
+  picture.map(row => row.map(level => level * allowed / needed))
+}
+
 // Which column of the text is in each column of the area. A scroll is played out step by step.
 fn plain_columns(area: Area, elapsed: Duration) -> List<Int> {
   spare = area.rect.width - area.text.width

@@ -3,8 +3,12 @@
 // A refresh lasts `row_groups * top_level` ticks, and each lamp is lit for as many of them as its
 // level. So a frame's mean power goes by its load, which is the sum of its levels.
 
-import ./planes { Depth, Gain, final_level, top_level }
+import masks
+import ./bits { word_has }
+import ./planes { Depth, Gain, dimmed, final_level, top_level }
 import ./wiring { Count }
+
+part proofs/power
 
 pub data Power {
   // What one lamp draws while it's lit.
@@ -18,33 +22,60 @@ pub data Power {
 internal fn Power.gain(self, load: Int, row_groups: Count, depth: Depth) -> Gain? {
   require load >= 0
 
-  claim (result is none) == @allows(load, row_groups, depth)
-
-  // It's the limit's share of what the frame would draw, rounded down.
-  claim if result is some(gain) {
-    gain
-      == 0x10000 * Int(@limit_milliwatts) * row_groups * ((1 << depth) - 1)
-        / (@lamp_milliwatts * load)
-  }
-
-  claim result == @exact_gain(load, row_groups, depth)
   claim @is_gain_for(result, load, row_groups, depth)
 
   // Both are in milliwatt ticks.
   needed = i128(@lamp_milliwatts) * load
   allowed = i128(@limit_milliwatts) * row_groups * top_level(depth)
-  if needed <= allowed { none } else { Gain(allowed * 0x10000 / needed) }
+  if needed <= allowed { none } else { gain_like(allowed, needed) }
 }
 
-internal spec fn Power.exact_gain(self, load: Int, row_groups: Count, depth: Depth) -> Gain? {
-  opaque
+// A gain that dims each level just as the fraction `part / whole` does.
+//
+// It's one of the two gains on either side of that fraction. Where they differ, the lower can cost
+// a lamp a whole level, and the higher can give it one too many. Any such level tells which is
+// right.
+fn gain_like(part: i128, whole: i128) -> Gain {
+  require 0 <= part < whole
 
-  claim (result is none) == @allows(load, row_groups, depth)
+  claim every level: u8 { final_level(level, result) == level * part / whole }
 
-  if @allows(load, row_groups, depth) { return none }
-  Gain(
-    0x10000 * Int(@limit_milliwatts) * row_groups * ((1 << depth) - 1) / (@lamp_milliwatts * load)
-  )
+  below = Gain(part * 0x10000 / whole)
+  telling = telling_level(below)
+  is_short = (Int(dimmed(telling, below)) + 1) * whole <= telling * part
+  prove every level: u8 {
+    level * (below + Int(is_short)) / 0x10000 == level * part / whole
+  } by {
+    one_level_tells_for_all(part, whole, below, telling, level)
+  }
+
+  if is_short { below + 1 } else { below }
+}
+
+// A level that the next gain up would dim differently, or 0 if there's none. Its product with that
+// gain has just passed a multiple of 65,536.
+simd fn telling_level(gain: Gain) -> u8 {
+  claim is_telling(result, gain)
+    or (result == 0 and every level in 0..256 { not is_telling(level, gain) })
+
+  for block in 0..4 {
+    invariant every level in 0..64 * block { not is_telling(level, gain) }
+
+    found = masks.bitmask_x64(k => {
+      level = u16(64 * block + k)
+      level *% (gain +% 1) < level
+    })
+
+    prove every level in 64 * block..64 * block + 64 {
+      word_has(found, level - 64 * block) == is_telling(level, gain)
+    } by {
+      a_telling_level_wraps(u16(level), gain)
+    }
+
+    if found != 0 { return u8(64 * block + found.trailing_zeros()) }
+  }
+
+  0
 }
 
 // Whether a gain dims just when it has to, and leaves every level its whole share.
@@ -61,15 +92,14 @@ internal spec fn Power.is_gain_for(
 }
 
 // A level times the part of its frame's power that the limit allows, rounded down.
-internal spec fn Power.share_of(
-  self,
-  level: u8,
-  load: Int,
-  row_groups: Count,
-  depth: Depth,
-) -> Int {
+internal spec fn Power.share_of(self, level: u8, load: Int, row_groups: Count, depth: Depth) -> u8 {
+  opaque
+
+  claim result <= level
+
   if @allows(load, row_groups, depth) { return level }
-  Int(level) * @limit_milliwatts * row_groups * ((1 << depth) - 1) / (@lamp_milliwatts * load)
+  allowed = @limit_milliwatts * row_groups * ((1 << depth) - 1)
+  u8(level * allowed / (@lamp_milliwatts * load))
 }
 
 // Whether lamps that are lit for this many ticks in all, in each refresh, keep to the limit.
@@ -88,46 +118,19 @@ pub proof fn no_frame_exceeds_the_limit(
 ) {
   require load == levels.sum(level => Int(level))
 
-  spec gain = power.exact_gain(load, row_groups, depth)
+  spec lit_ticks = levels.sum(level => Int(power.share_of(level, load, row_groups, depth)))
 
-  claim power.allows(levels.sum(level => Int(final_level(level, gain))), row_groups, depth)
+  claim power.allows(lit_ticks, row_groups, depth)
 
-  if gain is some(share) {
-    dimming_keeps_to_its_share(levels, share)
+  if not power.allows(load, row_groups, depth) {
+    needed = power.lamp_milliwatts * load
     allowed = power.limit_milliwatts * row_groups * ((1 << depth) - 1)
-    lit_ticks = levels.sum(level => Int(final_level(level, gain)))
-    a_share_stays_within(power.lamp_milliwatts, load, allowed, share, lit_ticks)
+    sum_same(
+      levels,
+      level => Int(power.share_of(level, load, row_groups, depth)),
+      level => level * allowed / needed,
+    )
+    dimming_keeps_to_its_share(levels, allowed, needed)
+    a_share_stays_within(power.lamp_milliwatts, load, allowed, lit_ticks)
   }
-}
-
-proof fn dimming_keeps_to_its_share(levels: [u8], gain: Gain) {
-  claim 0x10000 * levels.sum(level => Int(final_level(level, gain)))
-    <= gain * levels.sum(level => Int(level))
-
-  // Move the left side's factor inside its sum.
-  sum_scaled(
-    levels,
-    0x10000,
-    level => Int(final_level(level, gain)),
-    level => 0x10000 * Int(final_level(level, gain)),
-  )
-
-  // Do the same on the right.
-  sum_scaled(levels, gain, level => Int(level), level => Int(gain) * level)
-
-  // Then compare the sums a lamp at a time.
-  sum_le(levels, level => 0x10000 * Int(final_level(level, gain)), level => Int(gain) * level)
-}
-
-proof fn a_share_stays_within(
-  milliwatts: Int,
-  load: Int,
-  allowed: Int,
-  share: Int,
-  lit_ticks: Int,
-) {
-  require milliwatts >= 0, 0 <= allowed < milliwatts * load
-  require share == 0x10000 * allowed / (milliwatts * load), 0x10000 * lit_ticks <= share * load
-
-  claim milliwatts * lit_ticks <= allowed
 }

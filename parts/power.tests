@@ -12,3 +12,17 @@ test "the ends of each range" {
   expect Power { lamp_milliwatts: most, limit_milliwatts: most }.gain(0xffff * 255 + 1, 0xffff, 8)
     == 0xffff
 }
+
+test "a gain matches its fraction at a whole level, and just either side of one" {
+  fine = 1 << 40
+  for whole in [3, 15, 127, 254, 255] {
+    for part in 1..whole {
+      for nudged in part * fine - 1..=part * fine + 1 {
+        gain = gain_like(nudged, whole * fine)
+        for level in 0..=255 {
+          expect dimmed(u8(level), gain) == level * nudged / (whole * fine)
+        }
+      }
+    }
+  }
+}

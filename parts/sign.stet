@@ -96,7 +96,7 @@ pub spec fn Sign.has_drawn(self, moment: Int) -> Bool {
 spec fn is_ideal(ideal: Ideal, moment: Int, frame: Frame, is_dimmed: Bool) -> Bool {
   opaque
 
-  is_dimmed == (ideal.gain(moment) is not none) and every x in 0..ideal.wiring.width() {
+  is_dimmed == ideal.is_dimmed(moment) and every x in 0..ideal.wiring.width() {
     every y in 0..ideal.wiring.height() {
       level_in(ideal.wiring, ideal.depth, frame, x, y) == ideal.level(moment, x, y)
     }

@@ -153,8 +153,12 @@ proof fn a_shared_plane_is_right(
 
   require is_for(scanner, wiring, ideal.depth), flat.is_for(ideal, plane), span.start < span.end
   require every moment in span.start..span.end { plan.is_drawn(plane, moment) }
-  require gain
-    == ideal.power.exact_gain(plan.load(plane) * flat.level, wiring.row_groups, ideal.depth)
+  require ideal.power.is_gain_for(
+    gain,
+    plan.load(plane) * flat.level,
+    wiring.row_groups,
+    ideal.depth,
+  )
   require scanner.newest().digits == final_level(flat.level, gain),
     scanner.newest().plane_stride == 0
 
@@ -209,7 +213,7 @@ proof fn separate_planes_are_right(
 
   require is_for(scanner, wiring, ideal.depth), shaded.is_for(ideal), span.start < span.end
   require every moment in span.start..span.end { plan.is_drawn(levels, moment) }
-  require gain == ideal.power.exact_gain(plan.load(levels), wiring.row_groups, ideal.depth)
+  require ideal.power.is_gain_for(gain, plan.load(levels), wiring.row_groups, ideal.depth)
   require scanner.newest().digits == 0xff, 8 * scanner.newest().plane_stride == levels.size
   require size <= scanner.planes().size
   require every plane in 0..ideal.depth {
