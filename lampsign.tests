@@ -224,6 +224,17 @@ test "a gap can be of any length, and the text comes back on time" {
   }
 }
 
+test "a line with no rows shows nothing, however wide it is" {
+  destination = Destination {
+    chinese: Bitmap.from_bits(1 << 56, 0, []),
+    english: Bitmap.from_art(["18#"]),
+  }
+
+  var sign = Sign(small_wiring, 4, ample)
+  sign.show(destination.areas(small_wiring))
+  expect watch_art(edit sign) == ["......", "......", ".18f..", "......"]
+}
+
 test "flat and shaded text can follow each other in the middle of a refresh" {
   wiring = Wiring { panel_width: 8, panel_height: 2, row_groups: 2, run: 8 }
   rect = Rect { left: 0, top: 0, width: 8, height: 2 }

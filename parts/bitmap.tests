@@ -43,6 +43,11 @@ test "glyphs are joined with their bottom rows level" {
   expect Bitmap.join([], 2) == Bitmap.from_art([])
 }
 
+test "a glyph with no columns is joined at once, however tall it is" {
+  glyph = Bitmap.from_bits(0, 1 << 56, [])
+  expect Bitmap.join([glyph, glyph], 0) == glyph
+}
+
 test "joined glyphs match rows of art that are joined" (sizes: List<(u8, u8)>, spacing: u8) {
   height = sizes.map(((_, rows)) => 1 + Int(rows % 5)).max() else 0
   var glyphs = List<Bitmap>(), cells = List.filled(height, List<Text>())
