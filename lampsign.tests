@@ -235,6 +235,30 @@ test "a line with no rows shows nothing, however wide it is" {
   expect watch_art(edit sign) == ["......", "......", ".18f..", "......"]
 }
 
+test "a bitmap with no dots can be joined and shown at any size, and lights nothing" {
+  length = each(0, 1, 8, 9, 1 << 40, 1 << 56)
+  (width, height) = if each(true, false) { (length, 0) } else { (0, length) }
+  empty = Bitmap.from_shades(width, height, [])
+  expect Bitmap.join([Bitmap.from_bits(width, height, [])], length) == empty
+
+  wiring = Wiring { panel_width: 8, panel_height: 2, row_groups: 1, run: 8 }
+  rect = Rect { left: 0, top: 0, width: 8, height: 1 }
+  art = each("f..ff..f", "12345678")
+  areas = [
+    Area { rect, text: empty, scroll: Scroll { gap: each(0, 1 << 56) } },
+    Area { rect: Rect { ..rect, top: 1 }, text: Bitmap.from_art([art]) },
+  ]
+
+  var sign = Sign(wiring, 4, ample)
+  if height > 1 {
+    expect sign.show(areas) fails BadArea { index: 0, problem: :too_tall }
+  } else {
+    sign.show(areas)
+    sign.draw(1h)
+    expect watch_art(edit sign) == ["........", art]
+  }
+}
+
 test "flat and shaded text can follow each other in the middle of a refresh" {
   wiring = Wiring { panel_width: 8, panel_height: 2, row_groups: 2, run: 8 }
   rect = Rect { left: 0, top: 0, width: 8, height: 2 }

@@ -139,6 +139,9 @@ fn Area.last_offset(self) -> Size {
   if @is_too_wide() { @stored_lap() - 1 } else { 0 }
 }
 
+// Each offset takes memory, which has to go by the dots and lamps that there really are.
+spec fn Area.most_offsets(self) -> Int { @text.width * @text.height + @rect.width }
+
 // The lamps that the text can light. Text that fits has a window of just its own size.
 fn Area.window(self) -> Rect {
   require @text.height <= @rect.height
@@ -161,6 +164,8 @@ internal fn Area.strip(self, wiring: Wiring, depth: Depth) -> Strip {
     @is_cut_as(result, Sheet { wiring, is_packed: false }, depth)
   }
 
+  claim result.last_offset <= @most_offsets()
+
   lap = @stored_lap()
   Strip(wiring, @window(), @last_offset(), (x, y) => {
     column = if x < lap { x } else { x - lap }
@@ -175,6 +180,8 @@ internal fn Area.stencil(self, wiring: Wiring, weave: Weave) -> Stencil {
   claim every depth: Depth {
     if @fits(wiring) { @is_cut_as(result, Sheet { wiring, is_packed: true }, depth) }
   }
+
+  claim result.last_offset <= @most_offsets()
 
   Stencil(wiring, weave, @window(), @last_offset(), @text, @stored_lap())
 }
