@@ -123,9 +123,12 @@ fn Area.problem(self, wiring: Wiring, earlier: [Area]) -> AreaProblem? {
 
 pub fn Area.is_too_wide(self) -> Bool { @text.width > @rect.width }
 
+// Text with no rows has nothing to move, however wide it is.
+internal fn Area.moves(self) -> Bool { @is_too_wide() and @text.height > 0 }
+
 // The columns of the text, and of the gap after it if it moves.
 internal fn Area.lap(self) -> Columns {
-  if @scroll is some(scroll) and @is_too_wide() { @text.width + scroll.gap } else { @text.width }
+  if @scroll is some(scroll) and @moves() { @text.width + scroll.gap } else { @text.width }
 }
 
 // A gap looks the same all the while that it fills the area, so only that much of it is stored.
@@ -136,7 +139,9 @@ internal fn Area.shortcut(self) -> Shortcut {
 fn Area.stored_lap(self) -> Int { @lap() - @shortcut().size }
 
 fn Area.last_offset(self) -> Size {
-  if @is_too_wide() { @stored_lap() - 1 } else { 0 }
+  claim result <= @most_offsets()
+
+  if @moves() { @stored_lap() - 1 } else { 0 }
 }
 
 // Each offset takes memory, which has to go by the dots and lamps that there really are.

@@ -90,9 +90,12 @@ pub fn Bitmap.join(glyphs: [Bitmap], spacing: Size) -> Bitmap {
   height = glyphs.max_by(glyph => glyph.height)?.height else 0
   var shades = List.filled(width * height, u8(0)), left = 0
   for glyph in glyphs {
-    for y in 0..glyph.height {
-      start = (height - glyph.height + y) * width + left
-      shades[start..start + glyph.width].copy_from(glyph.row(y))
+    // A glyph with no columns can have any number of rows.
+    if glyph.width > 0 {
+      for y in 0..glyph.height {
+        start = (height - glyph.height + y) * width + left
+        shades[start..start + glyph.width].copy_from(glyph.row(y))
+      }
     }
 
     left += glyph.width + spacing

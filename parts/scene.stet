@@ -65,7 +65,7 @@ pub fn Scene.new(areas: [Area], plan: ProofOnly<Plan>, canvas: ProofOnly<List<u8
 
   proof a_blank_canvas_is_staged(plan, canvas)
   var scene = Scene<P> { plan, canvas }
-  scene.marquees.reserve_exact(areas.count(area => area.is_too_wide()))
+  scene.marquees.reserve_exact(areas.count(area => area.moves()))
   scene
 }
 
@@ -76,7 +76,7 @@ pub fn Scene.add(edit self, area: Area, take pattern: P, edit canvas: [u8]) {
 
   claim @is_at(old @plan, old @added + 1, canvas)
 
-  if area.scroll is some(scroll) and area.is_too_wide() {
+  if area.scroll is some(scroll) and area.moves() {
     marquee = Marquee { pattern, playhead: Playhead(scroll, area.lap()), shortcut: area.shortcut() }
     proof a_marquee_is_added(@plan, @added, @marquees, canvas, marquee)
     @marquees.push(marquee)

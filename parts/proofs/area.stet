@@ -20,7 +20,7 @@ internal spec fn Area.is_cut_as<P: Pattern>(self, pattern: P, sheet: Sheet, dept
   (window, lap) = (@window(), @stored_lap())
   pattern.sheet() == sheet
     and pattern.window() == window
-    and every offset in 0..(if @is_too_wide() { lap } else { 1 }) {
+    and every offset in 0..(if @moves() { lap } else { 1 }) {
       every x in window.left..window.right() {
         every y in window.top..window.bottom() {
           shade = @text.looped_shade(lap, x - window.left + offset, y - window.top)
@@ -31,7 +31,7 @@ internal spec fn Area.is_cut_as<P: Pattern>(self, pattern: P, sheet: Sheet, dept
 }
 
 internal spec fn Area.offset_at(self, moment: Int) -> Int {
-  if @scroll is some(scroll) and @is_too_wide() { scroll.offset_at(@lap(), moment) } else { 0 }
+  if @scroll is some(scroll) and @moves() { scroll.offset_at(@lap(), moment) } else { 0 }
 }
 
 internal spec fn Area.stored_offset_at(self, moment: Int) -> Int {
@@ -58,7 +58,7 @@ pub proof fn a_pattern_shows_its_area<P: Pattern>(
     not area.rect.has(x, y) or ink == 0
   }
 
-  if area.is_too_wide() and area.rect.has(x, y) {
+  if area.moves() and area.rect.has(x, y) {
     (column, lap) = (x - area.rect.left + area.offset_at(moment), area.lap())
     prove column % lap == if column < lap { column } else { column - lap }
   }

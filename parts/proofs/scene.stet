@@ -236,7 +236,7 @@ proof fn a_marquee_is_added<P: Pattern + Owned>(
 
   require plan.is_staged(added, marquees, canvas),
     area.is_cut_as(marquee.pattern, plan.sheet, plan.depth)
-  require area.is_too_wide(), area.scroll == playhead.scroll, playhead.columns == area.lap()
+  require area.moves(), area.scroll == playhead.scroll, playhead.columns == area.lap()
   require marquee.shortcut == area.shortcut(),
     marquee.load == 0,
     playhead.steady.start >= playhead.steady.end
@@ -281,7 +281,7 @@ proof fn still_text_is_added<P: Pattern + Owned>(
 
   require plan.is_staged(added, marquees, before),
     area.is_cut_as(pattern, plan.sheet, plan.depth),
-    not area.is_too_wide()
+    not area.moves()
   require plan.sheet.is_filled(window, before, after, (x, y) => pattern.value(0, x, y))
 
   claim plan.is_staged(added + 1, marquees, after)
