@@ -392,6 +392,19 @@ test "a destination's route stays put, and only the line that's too wide scrolls
   expect watch_art(edit sign) == ["....6666....", "....6666....", "............", ".112233445.."]
 }
 
+test "a route number with no glyphs leaves the whole width to the lines" {
+  destination = Destination {
+    route: Bitmap.join([], 1),
+    chinese: Bitmap.from_art(["cccc"]),
+    english: Bitmap.from_art(["123456"]),
+  }
+
+  var sign = Sign(small_wiring, 4, ample)
+  sign.show(destination.areas(small_wiring))
+  sign.draw(2s)
+  expect watch_art(edit sign) == [".cccc.", "......", "123456", "......"]
+}
+
 test "a destination is refused just when there's no room for it, and otherwise can be shown" {
   (route_width, route_height) = (each(0, 3, 4, 7), each(0, 4, 5))
   (chinese_height, english_height, line_width) = (each(0..=5), each(0..=2), each(0, 1, 9))
