@@ -34,6 +34,11 @@ pub fn Destination.areas(self, wiring: Wiring) -> List<Area> fails BadDestinatio
   // A sign never refuses them.
   claim if succeeds { can_show(wiring, result) }
 
+  // Each line has every column that the route number can spare, so it scrolls only if it has to.
+  claim if succeeds {
+    every line in result.last_items(2) { line.rect.width == wiring.width() - @route_columns() }
+  }
+
   // A destination is refused just when there's no room for it.
   claim fails
     == (@chinese.height + @english.height > wiring.height()
@@ -64,4 +69,9 @@ pub fn Destination.areas(self, wiring: Wiring) -> List<Area> fails BadDestinatio
   areas.push(Area { rect: upper, text: @chinese, brightness: @brightness, scroll: @scroll })
   areas.push(Area { rect: lower, text: @english, brightness: @brightness, scroll: @scroll })
   areas
+}
+
+// The columns for the route number, and for the gap after it if there's a number to see.
+spec fn Destination.route_columns(self) -> Int {
+  if @route is some(route) and route.width > 0 { route.width + 2 } else { 0 }
 }
