@@ -20,5 +20,5 @@
 - A scroll goes left, a whole column at a time, and loops after a gap. It pauses each time that its start is at the left edge, and each area keeps its own time. A time before `show` counts as the start.
 - Areas are refused if they overlap or reach beyond the sign. So is text that's too wide for a fixed area, or for a scrolling one with no columns.
 - Where text can't be centered exactly, the odd column or row is left to its right or below it.
-- A destination's route number is fixed at the left, with two dark columns after it. The Chinese goes above the English, and they share the spare rows.
+- A destination's route number is fixed at the left, with two dark columns after it, unless it has no columns of its own. The Chinese goes above the English, and they share the spare rows.
 - If sending a flash fails, the same flash is offered next. If it was a refresh's first, that refresh hasn't begun, so a frame that's drawn meanwhile takes its place.

@@ -42,13 +42,13 @@ pub fn Destination.areas(self, wiring: Wiring) -> List<Area> fails BadDestinatio
   // A destination is refused just when there's no room for it.
   claim fails
     == (@chinese.height + @english.height > wiring.height()
-      or (@route is some(route)
-        and (route.width + 2 >= wiring.width() or route.height > wiring.height())))
+      or @route_columns() >= wiring.width()
+      or (@route is some(route) and route.height > wiring.height()))
 
   (width, height) = (wiring.width(), wiring.height())
   var areas = List<Area>(), left = 0
   if @route is some(text) {
-    left = text.width + route_gap
+    if text.width > 0 { left = text.width + route_gap }
     if left >= width { fail :route_too_wide }
     if text.height > height { fail :route_too_tall }
     rect = Rect { left: 0, top: 0, width: text.width, height }
