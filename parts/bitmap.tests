@@ -36,6 +36,12 @@ test "bad art is refused, with the place" {
   expect Bitmap.from_art(["中"]) fails :not_a_shade(0, 0)
 }
 
+test "a stray character of several bytes is blamed, and not some row's width" {
+  expect Bitmap.from_art(["#█", "##"]) fails :not_a_shade(1, 0)
+  expect Bitmap.from_art(["###", "#·#"]) fails :not_a_shade(1, 1)
+  expect Bitmap.from_art(["###", "中"]) fails :ragged_row(1)
+}
+
 test "glyphs are joined with their bottom rows level" {
   glyphs = [Bitmap.from_art(["#.", "##"]), Bitmap.from_art(["8"])]
   expect Bitmap.join(glyphs, 2) == Bitmap.from_art(["#....", "##..8"])
