@@ -75,8 +75,10 @@ inline fn shades_of(byte: u8) -> u64 {
 
 // Takes a string for each row, with `.` for dark, `#` for fully lit, or a hex digit for a shade.
 pub fn Bitmap.from_art(rows: [Str]) -> Bitmap fails BadBitmap {
-  width = if rows.is_empty() { 0 } else { rows[0].size }
-  if rows.find_where(row => row.size != width) is some(y) { fail :ragged_row(y) }
+  width = if rows.is_empty() { 0 } else { rows[0].char_count() }
+  if rows.find_where(row => row.char_count() != width) is some(y) { fail :ragged_row(y) }
+
+  // Every shade is one byte, so bytes are columns up to the first character that's refused.
   drawn(width, rows.size, (x, y) => match rows[y][x] {
     '.' => 0
     '#' => 255
