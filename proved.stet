@@ -67,17 +67,27 @@ fn is_lit(wiring: Wiring, flash: Flash, x: Size, y: Size) -> Bool {
 
 pub data CableFault {}
 
-// Takes the rest of a refresh over a cable that breaks after `lifetime` flashes.
-pub fn take_refresh(edit sign: Sign, lifetime: Size) fails CableFault {
+// Takes the rest of a refresh over a cable that breaks after `lifetime` flashes. Returns how many
+// it was offered.
+pub fn take_refresh(edit sign: Sign, lifetime: Size) -> Int fails CableFault {
   // No flash is changed, lost or repeated on its way from the scanner to the driver.
   claim before receive(flash) { last Scanner.flash_at returned made and made == flash }
-  claim if succeeds { receive.calls.size == hand_over.calls.size }
+  claim receive.calls.size == hand_over.calls.size
 
-  var left = lifetime
+  // The driver always hears of a break, so by `send_refresh`'s claim the lost flash is still next.
+  claim if succeeds { result <= lifetime }
+
+  var offered = 0
   sign.send_refresh(flash => {
+    // Nothing is offered after a break.
+    invariant offered <= lifetime
+
     receive(flash)
-    left = Size.of(left - 1) else fail CableFault {}
+    offered += 1
+    if offered > lifetime { fail CableFault {} }
   })
+
+  offered
 }
 
 // The same, for a single flash.
