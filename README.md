@@ -74,6 +74,7 @@ These hold for any wiring, depth, text and order of calls, and for both ways of 
 - **Scrolling.** Text that fits stands still. Text that doesn't waits for its pause, brings each column to the left edge in turn, and goes round again. None is cropped.
 - **Refreshes.** A refresh begins with the newest frame, and no call changes that frame or ends the refresh early. `send` is given its flashes once each and in order, with the right bits, group and ticks. If `send` fails, that flash's place in the refresh is still next.
 - **Refusals.** `show` refuses just the areas that overlap, reach beyond the sign or have no room for their text, and then changes nothing. It never refuses those that `Destination.areas` made for its wiring.
+- **Destinations.** `Destination.areas` fixes the route number at the left. The Chinese goes above the English, in all of the columns beyond the route number's gap, with the brightness and scroll that were asked for.
 - **Bitmaps** from `from_bits` and `from_shades` have the dots that they were given.
 - `draw` never allocates.
 
@@ -84,7 +85,6 @@ These hold for any wiring, depth, text and order of calls, and for both ways of 
 
 ## What's only tested
 - That the description of the wiring agrees with a separate model of the panels, which follows the wire a lamp at a time.
-- Which rectangle, text, brightness and scroll `Destination.areas` gives each area.
 - The dots that `Bitmap.from_art` and `Bitmap.join` give.
 
 The tests also send the flashes through that model, with a stopwatch on every lamp, and compare what they see with a plain drawing. They do so for generated wirings, depths, layouts, limits and orders of calls, with refused areas and failed sends among them.

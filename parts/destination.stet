@@ -34,9 +34,33 @@ pub fn Destination.areas(self, wiring: Wiring) -> List<Area> fails BadDestinatio
   // A sign never refuses them.
   claim if succeeds { can_show(wiring, result) }
 
+  // The Chinese is above the English, and they share the spare rows.
+  claim if succeeds {
+    result.last_items(2) is [upper, lower]
+      and upper
+        == Area { rect: upper.rect, text: @chinese, brightness: @brightness, scroll: @scroll }
+      and lower
+        == Area { rect: lower.rect, text: @english, brightness: @brightness, scroll: @scroll }
+      and upper.rect.top == 0
+      and lower.rect.top == upper.rect.bottom()
+      and lower.rect.bottom() == wiring.height()
+      and 0 <= (upper.rect.height - @chinese.height) - (lower.rect.height - @english.height) <= 1
+  }
+
+  // The only other area is the route number's, which is fixed at the left.
+  claim if succeeds {
+    result.size == 2 + Int(@route is not none)
+      and if @route is some(text) {
+        rect = Rect { ..wiring.face(), width: text.width }
+        result[0] == Area { rect, text, brightness: @brightness }
+      }
+  }
+
   // Each line has every column that the route number can spare, so it scrolls only if it has to.
   claim if succeeds {
-    every line in result.last_items(2) { line.rect.width == wiring.width() - @route_columns() }
+    every line in result.last_items(2) {
+      line.rect.left == @route_columns() and line.rect.right() == wiring.width()
+    }
   }
 
   // A destination is refused just when there's no room for it.
