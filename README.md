@@ -73,7 +73,7 @@ These hold for any wiring, depth, text and order of calls, and for both ways of 
 - **Power.** No frame's mean power is over the limit. A frame is dimmed just when it would otherwise be over, and `is_dimmed` says so. Every lamp's level is then multiplied by exactly the fraction of that power which the limit allows, and rounded down.
 - **Scrolling.** Text that fits stands still. Text that doesn't waits for its pause, brings each column to the left edge in turn, and goes round again. None is cropped.
 - **Refreshes.** A refresh begins with the newest frame, and no call changes that frame or ends the refresh early. `send` is given its flashes once each and in order, with the right bits, group and ticks. If `send` fails, that flash's place in the refresh is still next.
-- **Refusals.** `show` refuses just the areas that overlap, reach beyond the sign or have no room for their text, and then changes nothing. It never refuses those that `Destination.areas` made for its wiring.
+- **Refusals.** `show` refuses just the areas that overlap, reach beyond the sign or have no room for their text, and then changes nothing. It names the first such area, and a problem that it has. It never refuses those that `Destination.areas` made for its wiring.
 - **Destinations.** `Destination.areas` fixes the route number at the left. The Chinese goes above the English, in all of the columns beyond the route number's gap, with the brightness and scroll that were asked for.
 - **Bitmaps** from `from_bits` and `from_shades` have the dots that they were given.
 - `draw` never allocates.

@@ -91,6 +91,17 @@ pub type AreaProblem = off_sign | overlaps(Size) | too_tall | too_wide
 // Which area of a list can't be shown, and why.
 pub data BadArea { index: Size, problem: AreaProblem }
 
+// Whether it names the first area that can't be shown, and a problem which that area really has.
+pub spec fn BadArea.is_true_of(self, wiring: Wiring, areas: [Area]) -> Bool {
+  area = areas.get(@index) else return false
+  can_show(wiring, areas[..@index]) and match @problem {
+    :off_sign => not wiring.holds(area.rect)
+    :overlaps(other) => other < @index and areas[other].rect.overlaps(area.rect)
+    :too_tall => area.text.height > area.rect.height
+    :too_wide => area.text.width > area.rect.width and (area.scroll is none or area.rect.width == 0)
+  }
+}
+
 BadArea is Shown {
   fn text(self) -> Text {
     match @problem {
@@ -104,6 +115,7 @@ BadArea is Shown {
 
 internal fn check_areas(wiring: Wiring, areas: [Area]) fails BadArea {
   claim succeeds == can_show(wiring, areas)
+  claim if fails BadArea(bad) { bad.is_true_of(wiring, areas) }
 
   for index, area in areas {
     if area.problem(wiring, areas[..index]) is some(problem) { fail BadArea { index, problem } }

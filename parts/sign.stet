@@ -146,6 +146,7 @@ pub fn Sign.new(wiring: Wiring, depth: Depth, power: Power) -> Sign {
 pub fn Sign.show(edit self, areas: [Area]) fails BadArea {
   claim if fails { identical(self, old self) }
   claim succeeds == can_show(@wiring, areas)
+  claim if fails BadArea(bad) { bad.is_true_of(@wiring, areas) }
   claim if succeeds { @areas == areas and @has_drawn(0) }
 
   check_areas(@wiring, areas)
