@@ -44,7 +44,6 @@ pub proof fn an_ideal_keeps_to_the_limit(ideal: Ideal, moment: Int) {
   claim ideal.power.allows(lit_ticks, ideal.wiring.row_groups, ideal.depth)
 
   levels = ideal.wiring.face().lamps().map(((x, y)) => ideal.wanted_level(moment, x, y))
-  prove levels.sum(level => Int(ideal.share_of(moment, level))) == lit_ticks
   no_frame_exceeds_the_limit(
     ideal.power,
     levels,

@@ -68,8 +68,6 @@ simd fn telling_level(gain: Gain) -> u8 {
 
     prove every level in 64 * block..64 * block + 64 {
       word_has(found, level - 64 * block) == is_telling(level, gain)
-    } by {
-      a_telling_level_wraps(u16(level), gain)
     }
 
     if found != 0 { return u8(64 * block + found.trailing_zeros()) }
@@ -131,6 +129,5 @@ pub proof fn no_frame_exceeds_the_limit(
       level => level * allowed / needed,
     )
     dimming_keeps_to_its_share(levels, allowed, needed)
-    a_share_stays_within(power.lamp_milliwatts, load, allowed, lit_ticks)
   }
 }

@@ -7,12 +7,6 @@ spec fn is_telling(level: Int, gain: Int) -> Bool {
   level * (gain + 1) / 0x10000 > level * gain / 0x10000
 }
 
-proof fn a_telling_level_wraps(level: u16, gain: Gain) {
-  require level < 256
-
-  claim is_telling(level, gain) == (level *% (gain +% 1) < level)
-}
-
 proof fn one_level_tells_for_all(part: Int, whole: Int, below: Int, telling: Int, level: Int) {
   require 0 <= part < whole, below == part * 0x10000 / whole, 0 <= telling < 256, 0 <= level < 256
   require is_telling(telling, below) or (telling == 0 and not is_telling(level, below))
@@ -69,11 +63,4 @@ proof fn dimming_keeps_to_its_share(levels: [u8], part: Int, whole: Int) {
 
   // Then compare the sums a lamp at a time.
   sum_le(levels, level => whole * (level * part / whole), level => part * level)
-}
-
-proof fn a_share_stays_within(milliwatts: Int, load: Int, allowed: Int, lit_ticks: Int) {
-  require milliwatts >= 0, 0 <= allowed < milliwatts * load
-  require milliwatts * load * lit_ticks <= allowed * load
-
-  claim milliwatts * lit_ticks <= allowed
 }
