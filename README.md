@@ -70,7 +70,7 @@ These hold for any wiring, depth, text and order of calls, and for both ways of 
 - **Drawing.** After `show` or `draw`, each lamp has the level of the dot that belongs on it at that moment, and every other lamp is dark. That's also true when `draw` keeps an earlier frame or scroll position.
 - **Wiring.** Every lamp has a place of its own on the wire.
 - **Lit time.** In one refresh, each lamp is lit for exactly as many ticks as its final level.
-- **Power.** No frame's mean power is over the limit. A frame is dimmed just when it would otherwise be over, and `is_dimmed` says so. Every lamp's level is then multiplied by exactly the fraction of that power which the limit allows, and rounded down.
+- **Power.** No frame's mean power is over the limit. A frame is dimmed just when it would otherwise be over, and `is_dimmed` says so. Every lamp's level is then multiplied by exactly the fraction of that power which the limit allows, and rounded down. That can leave a faint frame wholly dark.
 - **Scrolling.** Text that fits stands still. Text that doesn't waits for its pause, brings each column to the left edge in turn, and goes round again. None is cropped.
 - **Refreshes.** A refresh begins with the newest frame, and no call changes that frame or ends the refresh early. `send` is given its flashes once each and in order, with the right bits, group and ticks. If `send` fails, that flash's place in the refresh is still next.
 - **Refusals.** `show` refuses just the areas that overlap, reach beyond the sign or have no room for their text, and then changes nothing. It names the first such area, and a problem that it has. It never refuses those that `Destination.areas` made for its wiring.
@@ -84,7 +84,7 @@ These hold for any wiring, depth, text and order of calls, and for both ways of 
 - They take the panels to be wired as [parts/wiring.stet](parts/wiring.stet) describes. Nothing has been tried on real ones.
 
 ## What's only tested
-- That the description of the wiring agrees with a separate model of the panels, which follows the wire a lamp at a time.
+- That the description of the wiring, including the sign's width and height, agrees with a separate model of the panels, which follows the wire a lamp at a time.
 - The dots that `Bitmap.from_art` and `Bitmap.join` give.
 
 The tests also send the flashes through that model, with a stopwatch on every lamp, and compare what they see with a plain drawing. They do so for generated wirings, depths, layouts, limits and orders of calls, with refused areas and failed sends among them.
