@@ -48,6 +48,11 @@ fn main() {
 - **For a layout of your own,** pass `show` a list of `Area`s. An area with a `Scroll` scrolls when its text is too wide, and one without is fixed. See [parts/area.stet](parts/area.stet).
 - **`Wiring`** also covers runs that turn back, input from the right and serpentine chains. [parts/wiring.stet](parts/wiring.stet) has a drawing.
 
+## Power
+The limit is on the lamps' mean power over one refresh.
+
+**If you're sizing a supply, the peak isn't limited.** Dimming only shortens the time for which lamps are lit. A flash still draws `lamp_milliwatts` for each lamp that it lights, up to a whole row group, and that peak can last for many flashes in a row. Under a limit of 15 W, text that wants 30.7 W draws all of that for nearly half of each refresh.
+
 ## Speed
 There's no picture in rows and columns to convert, and `draw` returns at once if no text has moved. There are two ways to draw, which give the same flashes. `show` chooses between them.
 
