@@ -18,6 +18,9 @@ pub data Power {
   limit_milliwatts: u32,
 }
 
+// The ticks of darkness that end a refresh, which are 0 if it has no rest.
+pub type Rest = u16
+
 // The gain that brings a frame within the limit, or none if it's within it already.
 internal fn Power.gain(self, load: Int, row_groups: Count, depth: Depth) -> Gain? {
   require load >= 0

@@ -3,11 +3,12 @@
 // A refresh flashes every row group with the lowest plane, then every group with the next plane,
 // and so on. A frame's bytes are in just that order, so each flash is the next slice of them. Where
 // all of the lit lamps have one level, each plane is either dark or the same as the others, and
-// only one is stored.
+// only one is stored. If the frame has a rest, that's one more flash, after the last plane.
 
 import cpu/simd512
 import ./bits { from_digits, has_digit, is_set }
 import ./planes { Depth }
+import ./power { Rest }
 import ./wiring { Count, Wiring, from_the_end }
 
 part proofs/scanner
@@ -18,8 +19,8 @@ pub data Flash {
   bits: [u8],
   group: Size,
 
-  // This is 1 for the lowest plane, and doubles with each plane. The caller chooses a tick's
-  // length.
+  // This is 1 for the lowest plane, and doubles with each plane. A rest has from 1 to 65,535. The
+  // caller chooses a tick's length.
   ticks: Size,
   ends_refresh: Bool,
 }
@@ -35,7 +36,8 @@ pub spec fn Flash.lights(self, wiring: Wiring, x: Size, y: Size) -> Bool {
 // level.
 pub type Planes = separate | shared(u8)
 
-type Plane = Int where 0 <= it < 8
+// A rest counts as the plane after the last, and has only group 0.
+type Plane = Int where 0 <= it <= 8
 
 pub data Frame {
   // A dark flash, and then the planes.
@@ -46,6 +48,7 @@ pub data Frame {
 
   // How far apart the planes are, which is 0 if they're shared.
   plane_stride: Size = 0,
+  rest: Rest = 0,
 }
 
 pub type Scanner {
@@ -62,7 +65,7 @@ pub type Scanner {
   plane: Plane = 0,
   group: Size = 0,
 }
-  claim @plane < @depth and @group < @row_groups
+  claim @has_flash(@plane, @group)
   claim @shown.bytes.size >= @flash_size and @waiting.bytes.size == @shown.bytes.size
   claim every i in 0..@flash_size { @shown.bytes.get(i) == 0 and @waiting.bytes.get(i) == 0 }
 
@@ -75,6 +78,7 @@ pub type Scanner {
 pub spec fn Frame.extends(self, other: Frame) -> Bool {
   @digits == other.digits
     and @plane_stride == other.plane_stride
+    and @rest == other.rest
     and @bytes.size >= other.bytes.size
     and @bytes[..other.bytes.size] == other.bytes
     and every i in other.bytes.size..@bytes.size { @bytes[i] == 0 }
@@ -85,7 +89,7 @@ pub fn Scanner.new(depth: Depth, row_groups: Count, flash_size: Size) -> Scanner
   claim result.depth == depth
     and result.row_groups == row_groups
     and result.flash_size == flash_size
-  claim result.sent() == 0 and result.newest().digits == 0
+  claim result.sent() == 0 and result.newest().digits == 0 and result.newest().rest == 0
 
   dark = Frame { bytes: List.filled(flash_size, u8(0)) }
   Scanner { depth, row_groups, flash_size, shown: dark, waiting: dark }
@@ -113,6 +117,7 @@ pub inline fn Scanner.open_frame(edit self) {
   if @is_mid_refresh() and not @has_waiting {
     @waiting.bytes.copy_from(@shown.bytes)
     (@waiting.digits, @waiting.plane_stride) = (@shown.digits, @shown.plane_stride)
+    @waiting.rest = @shown.rest
     @has_waiting = true
   }
 }
@@ -124,8 +129,8 @@ pub inline fn Scanner.canvas(edit self) -> edit [u8] {
   if @has_waiting { @waiting.bytes[@flash_size..] } else { @shown.bytes[@flash_size..] }
 }
 
-// Says what the canvas holds.
-pub inline fn Scanner.set_planes(edit self, planes: Planes) {
+// Says what the canvas holds, and how long a rest follows it.
+pub inline fn Scanner.set_planes(edit self, planes: Planes, rest: Rest) {
   proved require @is_open()
 
   // A shared plane is sent for just the digits of its level.
@@ -133,6 +138,8 @@ pub inline fn Scanner.set_planes(edit self, planes: Planes) {
     :separate => @newest().digits == 0xff and @newest().plane_stride == @row_groups * @flash_size
     :shared(level) => @newest().digits == level and @newest().plane_stride == 0
   }
+
+  claim @newest().rest == rest
 
   // It changes only the frame that the next refresh will begin with.
   claim if @has_waiting {
@@ -146,6 +153,8 @@ pub inline fn Scanner.set_planes(edit self, planes: Planes) {
     :separate => (0xff, @row_groups * @flash_size)
     :shared(level) => (level, 0)
   }
+
+  frame.rest = rest
 }
 
 // Passes the next flash to `send`. If that fails, the flash is still the next one.
@@ -159,18 +168,21 @@ pub fn Scanner.send_flash<E>(edit self, send: fn(Flash) fails E) fails E {
 
   // No flash is skipped or repeated.
   claim @sent()
-    == if fails { (old self).sent() } else { ((old self).sent() + 1) % (@depth * @row_groups) }
+    == if fails { (old self).sent() } else { ((old self).sent() + 1) % (old self).flashes() }
 
   // `send` is given the flash whose turn it is.
   claim before hand_over(flash, _) { (old self).is_due(flash, 0) }
   claim hand_over.calls.size == 1
 
   if not @is_mid_refresh() { @take_waiting() }
-  start = @shown.digit(@plane) * (@plane * @shown.plane_stride + (@group + 1) * @flash_size)
+  start = @digit(@plane) * (@plane * @shown.plane_stride + (@group + 1) * @flash_size)
   hand_over(@flash_at(@plane, @group, start, @flash_size), send)
-  @group += 1
-  if @group == @row_groups {
-    (@plane, @group) = (if @plane + 1 == @depth { 0 } else { @plane + 1 }, 0)
+  (@plane, @group) = if @is_last(@plane, @group) {
+    (0, 0)
+  } else if @group + 1 == @row_groups {
+    (@plane + 1, 0)
+  } else {
+    (@plane, @group + 1)
   }
 }
 
@@ -188,17 +200,22 @@ pub simd fn Scanner.send_refresh<E>(edit self, send: fn(Flash) fails E) fails E 
   // `send` is given each of the refresh's remaining flashes, once and in order.
   claim before hand_over(flash, _) { (old self).is_due(flash, hand_over.calls.size) }
   claim (old self).sent() + hand_over.calls.size
-    == if succeeds { @depth * @row_groups } else { @sent() + 1 }
+    == if succeeds { (old self).flashes() } else { @sent() + 1 }
 
   simd512.enable()
   if @is_mid_refresh() { return @finish_refresh(send) }
   @take_waiting()
   match @flash_size {
-    64 => @send_whole_refresh(64, send)
-    128 => @send_whole_refresh(128, send)
-    192 => @send_whole_refresh(192, send)
-    256 => @send_whole_refresh(256, send)
-    else => @send_whole_refresh(@flash_size, send)
+    64 => @send_planes(64, send)
+    128 => @send_planes(128, send)
+    192 => @send_planes(192, send)
+    256 => @send_planes(256, send)
+    else => @send_planes(@flash_size, send)
+  }
+
+  if @shown.rest > 0 {
+    @plane = @depth
+    @send_flash(send)
   }
 }
 
@@ -207,21 +224,23 @@ fn Scanner.finish_refresh<E>(edit self, send: fn(Flash) fails E) fails E {
 
   claim before hand_over(flash, _) { (old self).is_due(flash, hand_over.calls.size) }
   claim (old self).sent() + hand_over.calls.size
-    == if succeeds { @depth * @row_groups } else { @sent() + 1 }
+    == if succeeds { (old self).flashes() } else { @sent() + 1 }
   claim identical(self, Scanner { ..old self, plane: @plane, group: @group })
   claim if succeeds { @sent() == 0 }
 
   while @is_mid_refresh() {
     invariant identical(self, Scanner { ..old self, plane: @plane, group: @group })
     invariant (old self).sent() + hand_over.calls.size
-      == if @is_mid_refresh() { @sent() } else { @depth * @row_groups }
+      == if @is_mid_refresh() { @sent() } else { (old self).flashes() }
 
     @send_flash(send)
   }
 }
 
+// Sends all of a refresh but its rest.
+//
 // Which planes are dark changes with the dimming, so it's done by masks and not by a branch.
-inline fn Scanner.send_whole_refresh<E>(edit self, size: Size, send: fn(Flash) fails E) fails E {
+inline fn Scanner.send_planes<E>(edit self, size: Size, send: fn(Flash) fails E) fails E {
   require size == @flash_size, not @is_mid_refresh()
   proved require not @has_waiting
 
@@ -231,11 +250,11 @@ inline fn Scanner.send_whole_refresh<E>(edit self, size: Size, send: fn(Flash) f
   for plane in 0..@depth {
     invariant hand_over.calls.size == plane * @row_groups
 
-    lit_mask = -@shown.digit(plane)
+    lit_mask = -@digit(plane)
     step = size & lit_mask
     var start = (plane * @shown.plane_stride) & lit_mask
     for group in 0..@row_groups {
-      invariant start == @shown.digit(plane) * (plane * @shown.plane_stride + group * size)
+      invariant start == @digit(plane) * (plane * @shown.plane_stride + group * size)
 
       start += step
       hand_over(@flash_at(plane, group, start, size), send) catch e {
@@ -246,7 +265,25 @@ inline fn Scanner.send_whole_refresh<E>(edit self, size: Size, send: fn(Flash) f
   }
 }
 
-inline fn Frame.digit(self, plane: Plane) -> Int { Int((@digits >> plane) & 1) }
+// This is 0 for a plane that sends the dark flash, as a rest does.
+inline fn Scanner.digit(self, plane: Plane) -> Int {
+  if plane < @depth { Int((@shown.digits >> plane) & 1) } else { 0 }
+}
+
+spec fn Scanner.has_flash(self, plane: Int, group: Int) -> Bool {
+  if plane < @depth {
+    group < @row_groups
+  } else {
+    plane == @depth and group == 0 and @shown.rest > 0
+  }
+}
+
+inline fn Scanner.is_last(self, plane: Plane, group: Size) -> Bool {
+  if @shown.rest > 0 { plane == @depth } else { plane + 1 == @depth and group + 1 == @row_groups }
+}
+
+// How many flashes this refresh has.
+pub spec fn Scanner.flashes(self) -> Int { @depth * @row_groups + Int(@current().rest > 0) }
 
 // How many of this refresh's flashes have been sent.
 pub spec fn Scanner.sent(self) -> Int { @plane * @row_groups + @group }
@@ -272,16 +309,16 @@ pub spec fn Scanner.is_due(self, flash: Flash, later: Int) -> Bool {
   number = @sent() + later
   (plane, group) = (number / @row_groups, number % @row_groups)
   frame = @current()
-  start = if has_digit(frame.digits, plane) {
+  start = if plane < @depth and has_digit(frame.digits, plane) {
     plane * frame.plane_stride + (group + 1) * @flash_size
   } else {
     0
   }
 
-  0 <= plane < @depth
+  0 <= number < @flashes()
     and flash.group == group
-    and flash.ticks == 1 << plane
-    and flash.ends_refresh == (number + 1 == @depth * @row_groups)
+    and flash.ticks == (if plane < @depth { 1 << plane } else { frame.rest })
+    and flash.ends_refresh == (number + 1 == @flashes())
     and flash.bits.size == @flash_size
     and appears_at(frame.bytes, flash.bits, start)
 }
@@ -322,14 +359,15 @@ inline fn Scanner.take_waiting(edit self) {
 
 // The caller finds where the flash's bytes are, since it can often do that with one addition.
 inline fn Scanner.flash_at(self, plane: Plane, group: Size, start: Int, size: Size) -> Flash {
-  proved require plane < @depth, group < @row_groups, size == @flash_size
-  proved require start == @shown.digit(plane) * (plane * @shown.plane_stride + (group + 1) * size)
+  proved require @has_flash(plane, group), size == @flash_size
+  proved require start == @digit(plane) * (plane * @shown.plane_stride + (group + 1) * size)
 
   // It's one group of one plane of the frame that's shown, lit for what that plane's digit is
-  // worth.
-  claim result.group == group and result.ticks == 1 << plane
+  // worth, or else it's that frame's rest.
+  claim result.group == group
+    and result.ticks == if plane < @depth { 1 << plane } else { @shown.rest }
   claim result.bits
-    == if (@shown.digits >> plane) & 1 == 1 {
+    == if plane < @depth and (@shown.digits >> plane) & 1 == 1 {
       @shown.bytes[@flash_size..][
         plane * @shown.plane_stride + group * @flash_size..
       ][..@flash_size]
@@ -337,12 +375,13 @@ inline fn Scanner.flash_at(self, plane: Plane, group: Size, start: Int, size: Si
       @shown.bytes[..@flash_size]
     }
 
-  claim result.ends_refresh == (plane * @row_groups + group == @depth * @row_groups - 1)
+  claim result.ends_refresh
+    == (plane * @row_groups + group == @depth * @row_groups - Int(@shown.rest == 0))
 
   Flash {
     bits: @shown.bytes[start..start + size],
     group,
-    ticks: 1 << plane,
-    ends_refresh: plane + 1 == @depth and group + 1 == @row_groups,
+    ticks: if plane < @depth { 1 << plane } else { @shown.rest },
+    ends_refresh: @is_last(plane, group),
   }
 }

@@ -5,11 +5,11 @@ fn Scanner.next_bytes(edit self, count: Size) -> List<u8> {
   bytes
 }
 
-fn Scanner.draw_bytes(edit self, bytes: [u8], planes: Planes = :separate) {
+fn Scanner.draw_bytes(edit self, bytes: [u8], planes: Planes = :separate, rest: Rest = 0) {
   @reserve(bytes.size)
   @open_frame()
   @canvas()[..bytes.size].copy_from(bytes)
-  @set_planes(planes)
+  @set_planes(planes, rest)
 }
 
 test "a refresh sends every group of each plane, and each plane for twice as long as the last" {
@@ -74,17 +74,42 @@ fn seen_of(flash: Flash) -> Seen {
   (copy flash.bits, flash.group, flash.ticks, flash.ends_refresh)
 }
 
+test "a rest is one dark flash for group 0, and only it ends its refresh" {
+  (depth, row_groups) = (each(1, 3, 8), each(1, 2))
+  var scanner = Scanner(depth, row_groups, 2), seen = List<Seen>()
+  scanner.draw_bytes(
+    List.filled(depth * row_groups * 2, u8(0xff)),
+    each(:separate, :shared(0xff)),
+    300,
+  )
+  scanner.send_refresh(flash => seen.push(seen_of(flash)))
+
+  expect seen.pop() == ([0, 0], 0, 300, true)
+  expect seen.size == depth * row_groups
+    and seen.all(flash => flash.0 == [0xff, 0xff] and not flash.3)
+}
+
+test "a refresh keeps its own rest, or its lack of one, whatever is drawn during it" {
+  (rest, next_rest) = (each(0, 7), each(0, 9))
+  var scanner = Scanner(1, 2, 1), ticks = List<Int>()
+  scanner.draw_bytes([1, 2], rest: u16(rest))
+  expect scanner.next_bytes(1) == [1]
+  scanner.draw_bytes([3, 4], rest: u16(next_rest))
+  for _ in 0..2 { scanner.send_refresh(flash => ticks.push(flash.ticks)) }
+  expect ticks == [1, rest, 1, 1, next_rest].filter(count => count > 0)
+}
+
 test "a refresh in one call is the same as a flash at a time, wherever it begins or fails" {
   (depth, row_groups, flash_size) = (3, 2, each(1, 64, 65, 128, 192, 256))
   var scanner = Scanner(depth, row_groups, flash_size)
   bytes = List.filled_by(depth * row_groups * flash_size, i => u8(1 + i % 251))
-  scanner.draw_bytes(bytes, each(:separate, :shared(0b101)))
-  _ = scanner.next_bytes(each(0, 1, 2, 5))
-  scanner.draw_bytes([0])
+  scanner.draw_bytes(bytes, each(:separate, :shared(0b101)), each(0, 9))
+  _ = scanner.next_bytes(each(0, 1, 2, 5, 6))
+  scanner.draw_bytes([0], rest: each(0, 5))
 
-  // A refresh has 6 flashes, so a call that would fail at 7 gets to the end.
+  // A refresh has 6 flashes, or 7 with a rest, so a call that would fail at 7 gets to the end.
   var plain = copy scanner
-  for failing_at in [7, 7, 0, 3, 1, 7] {
+  for failing_at in [7, 7, 0, 3, 1, 7, 6, 0, 7] {
     var expected = List<Seen>(), seen = List<Seen>()
     while expected.size < failing_at and not expected.any(flash => flash.3) {
       plain.send_flash(flash => expected.push(seen_of(flash)))

@@ -5,7 +5,7 @@ import ./bits { from_digits, has_digit, is_set }
 import ./ideal { Ideal, an_ideal_keeps_to_the_limit }
 import ./pattern { Sheet }
 import ./planes { Depth, Gain, dimmed, final_level, has_digits, transpose }
-import ./power { Power }
+import ./power { Power, Rest }
 import ./scanner { Flash, Frame, Scanner, a_flash_has_its_digits, hand_over }
 import ./scene { Plan, Scene }
 import ./scroll { Span, all_time }
@@ -57,11 +57,11 @@ pub type Sign {
   claim is_within_limit(@wiring, @depth, @power, @scanner.newest())
   claim is_within_limit(@wiring, @depth, @power, @scanner.current())
 
-  // One refresh never mixes two frames: no call changes a lamp's level while a refresh is under
-  // way.
+  // One refresh never mixes two frames: no call changes a lamp's level, or the rest, while a
+  // refresh is under way.
   claim every pub method {
     if (old self).sent() > 0 and @sent() > 0 {
-      every x in 0..@wiring.width() {
+      @rest_shown() == (old self).rest_shown() and every x in 0..@wiring.width() {
         every y in 0..@wiring.height() { @level_shown(x, y) == (old self).level_shown(x, y) }
       }
     }
@@ -113,6 +113,16 @@ spec fn is_within_limit(wiring: Wiring, depth: Depth, power: Power, frame: Frame
 spec fn level_in(wiring: Wiring, depth: Depth, frame: Frame, x: Int, y: Int) -> u8 {
   frame.level(wiring.flash_bytes(), depth, wiring.slot(x, y))
 }
+
+// How many flashes this refresh has.
+pub spec fn Sign.flashes(self) -> Int {
+  claim result == @depth * @wiring.row_groups + Int(@rest_shown() > 0)
+
+  @scanner.flashes()
+}
+
+// How long this refresh's rest is.
+pub spec fn Sign.rest_shown(self) -> Rest { @scanner.current().rest }
 
 // How many of this refresh's flashes have been sent.
 pub spec fn Sign.sent(self) -> Int { @scanner.sent() }
@@ -261,7 +271,7 @@ fn Content.redraw(
       (lit, steady) = flat.scene.advance(elapsed, edit scanner.canvas())
       gain = power.gain(lit * flat.level, scanner.row_groups, depth)
       level = if gain is some(share) { dimmed(flat.level, share) } else { flat.level }
-      scanner.set_planes(:shared(level))
+      scanner.set_planes(:shared(level), 0)
       proof a_shared_plane_is_right(ideal, flat, steady, scanner, gain)
       (steady, gain is not none)
     }
@@ -269,7 +279,7 @@ fn Content.redraw(
       (load, steady) = shaded.scene.advance(elapsed, edit shaded.levels)
       gain = power.gain(load, scanner.row_groups, depth)
       transpose(shaded.levels, gain, depth, edit scanner.canvas()[..shaded.levels.size / 8 * depth])
-      scanner.set_planes(:separate)
+      scanner.set_planes(:separate, 0)
       proof separate_planes_are_right(ideal, shaded, steady, scanner, gain)
       (steady, gain is not none)
     }
@@ -281,11 +291,7 @@ pub fn Sign.send_flash<E>(edit self, send: fn(Flash) fails E) fails E {
   claim before hand_over(flash, _) { (old self).is_due(flash, 0) }
   claim hand_over.calls.size == 1
   claim @sent()
-    == if fails {
-      (old self).sent()
-    } else {
-      ((old self).sent() + 1) % (@depth * @wiring.row_groups)
-    }
+    == if fails { (old self).sent() } else { ((old self).sent() + 1) % (old self).flashes() }
 
   @scanner.send_flash(send)
 }
@@ -294,7 +300,7 @@ pub fn Sign.send_flash<E>(edit self, send: fn(Flash) fails E) fails E {
 pub fn Sign.send_refresh<E>(edit self, send: fn(Flash) fails E) fails E {
   claim before hand_over(flash, _) { (old self).is_due(flash, hand_over.calls.size) }
   claim (old self).sent() + hand_over.calls.size
-    == if succeeds { @depth * @wiring.row_groups } else { @sent() + 1 }
+    == if succeeds { (old self).flashes() } else { @sent() + 1 }
   claim if succeeds { @sent() == 0 }
 
   @scanner.send_refresh(send)
