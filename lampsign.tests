@@ -342,6 +342,31 @@ test "a sign with one plane has no dimmer level than dark" {
   expect watch(edit sign) == dark_picture(small_wiring) and sign.is_dimmed
 }
 
+const small_panel = Wiring { panel_width: 8, panel_height: 2, row_groups: 2, run: 8 }
+const whole_panel = Rect { left: 0, top: 0, width: 8, height: 2 }
+const all_lit: List<Text> = ["########", "########"]
+
+fn panel_showing(
+  art: [Text],
+  depth: Depth,
+  limit_milliwatts: u32,
+  lamp_milliwatts: u32 = 10,
+) -> Sign {
+  var sign = Sign(small_panel, depth, Power { lamp_milliwatts, limit_milliwatts })
+  sign.show([Area { rect: whole_panel, text: Bitmap.from_art(art) }])
+  sign
+}
+
+test "a sign with one plane that's just over its limit keeps its text" {
+  var sign = panel_showing(all_lit, 1, 79)
+  expect watch_art(edit sign) == ["11111111", "11111111"] and sign.is_dimmed
+}
+
+test "a faint line stays lit beside a bright one" {
+  var sign = panel_showing(["########", "55555555"], 2, 50)
+  expect watch_art(edit sign) == ["22222222", "11111111"] and sign.is_dimmed
+}
+
 test "the panels keep to the limit, and every lamp gives up the same share" (
   small: AnySign,
   depth: Depth,
