@@ -367,6 +367,28 @@ test "a faint line stays lit beside a bright one" {
   expect watch_art(edit sign) == ["22222222", "11111111"] and sign.is_dimmed
 }
 
+// None of these signs has as many as 65,535 lamps, so a limit of one lamp's power is enough.
+test "dimming lights just the lamps that the text does" (
+  small: AnySign,
+  depth: Depth,
+  quarters: Quarters,
+  spare_milliwatts: u8,
+  ms: u8,
+) {
+  wiring = small.wiring()
+  areas = quarters.areas(wiring)
+  power = Power { lamp_milliwatts: 10, limit_milliwatts: 10 + u32(spare_milliwatts) }
+  var sign = Sign(wiring, depth, power)
+  sign.show(areas)
+  sign.draw(Duration.from_ms(ms))
+  expect lit_lamps(watch(edit sign))
+    == lit_lamps(plain_picture(wiring, depth, areas, Duration.from_ms(ms)))
+}
+
+fn lit_lamps(picture: Picture) -> List<List<Bool>> {
+  picture.map(row => row.map(level => level > 0))
+}
+
 test "the panels keep to the limit, and every lamp gives up the same share" (
   small: AnySign,
   depth: Depth,

@@ -22,6 +22,11 @@ pub fn show_and_time(edit sign: Sign, areas: [Area], elapsed: Duration, x: Size,
   // Its lit time matches its final level exactly.
   claim if succeeds { result == ideal.level(elapsed.micros(), x, y) }
 
+  // However it's dimmed, a passenger sees all of the text and nothing else.
+  claim if succeeds and ideal.can_afford_text(elapsed.micros()) {
+    (result > 0) == (ideal.wanted_level(elapsed.micros(), x, y) > 0)
+  }
+
   sign.show(areas)
   sign.draw(elapsed)
   sign.send_refresh(_ => {})

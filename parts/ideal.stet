@@ -25,6 +25,12 @@ pub spec fn Ideal.load(self, moment: Int) -> Int {
   @wiring.face().lamps().sum(((x, y)) => Int(@wanted_level(moment, x, y)))
 }
 
+// Whether the limit, saved up over the longest rest, would pay for one tick of every lit lamp.
+pub spec fn Ideal.can_afford_text(self, moment: Int) -> Bool {
+  lit_lamps = @wiring.face().lamps().sum(((x, y)) => Int(@wanted_level(moment, x, y) > 0))
+  @power.lamp_milliwatts * lit_lamps <= @power.limit_milliwatts * 65_535
+}
+
 pub spec fn Ideal.is_dimmed(self, moment: Int) -> Bool {
   not @power.allows(@load(moment), @wiring.row_groups, @depth)
 }
