@@ -1,18 +1,24 @@
 import ./parts/model { AnySign, Few, Panels, Picture, dark_picture }
-import ./parts/plain { Quarters, font_noise, noise, plain_dimming, plain_picture }
+import ./parts/plain { Quarters, Refresh, energy, font_noise, noise, plain_picture, plain_refresh }
 
 const small_wiring = Wiring { panel_width: 6, panel_height: 4, row_groups: 2, run: 3 }
 const whole_sign = Rect { left: 0, top: 0, width: 6, height: 4 }
 const ample = Power { lamp_milliwatts: 1, limit_milliwatts: 1_000_000 }
 
 // How long each lamp is lit in the next refresh.
-fn watch(edit sign: Sign) -> Picture {
-  var panels = Panels(sign.wiring)
-  sign.send_refresh(flash => panels.receive(flash))
-  panels.lit_ticks
+fn watch(edit sign: Sign) -> Picture { time_refresh(edit sign).lit_ticks }
+
+fn time_refresh(edit sign: Sign) -> Refresh {
+  var panels = Panels(sign.wiring), ticks = 0
+  sign.send_refresh(flash => {
+    panels.receive(flash)
+    ticks += flash.ticks
+  })
+
+  Refresh { lit_ticks: panels.lit_ticks, ticks }
 }
 
-// The same as a hex digit for each lamp, for a depth of up to 4.
+// The lit times as a hex digit for each lamp, for a depth of up to 4.
 fn watch_art(edit sign: Sign) -> List<Text> {
   watch(edit sign).map(row => row.map(ticks => ticks.hex(1)).join("").replace("0", "."))
 }
@@ -133,14 +139,16 @@ type Call = show(Quarters) | show_badly | draw(i8) | send_flash(Bool) | send_ref
 data CableFault {}
 
 // A driver whose cable can fail, and which checks each refresh as it ends.
-data Driver { panels: Panels, newest: Picture, expected: Picture? = none }
+data Driver { panels: Panels, newest: Refresh, expected: Refresh? = none, ticks: Int = 0 }
 
 fn Driver.receive(edit self, wiring: Wiring, flash: Flash, is_broken: Bool) fails CableFault {
   if is_broken { fail CableFault {} }
   if @expected is none { @expected = @newest }
   @panels.receive(flash)
+  @ticks += flash.ticks
   if flash.ends_refresh {
-    expect @expected.take() == replace(edit @panels.lit_ticks, dark_picture(wiring))
+    lit_ticks = replace(edit @panels.lit_ticks, dark_picture(wiring))
+    expect @expected.take() == Refresh { lit_ticks, ticks: replace(edit @ticks, 0) }
   }
 }
 
@@ -152,8 +160,13 @@ test "a sign near its limit survives refused areas, failed sends and a clock tha
   calls: List<Call>,
 ) {
   wiring = small.wiring()
-  var sign = Sign(wiring, depth, Power { lamp_milliwatts: 1, limit_milliwatts: limit })
-  var driver = Driver { panels: Panels(wiring), newest: dark_picture(wiring) }
+  power = Power { lamp_milliwatts: 1, limit_milliwatts: limit }
+  var sign = Sign(wiring, depth, power)
+  var driver = Driver {
+    panels: Panels(wiring),
+    newest: plain_refresh(wiring, depth, power, dark_picture(wiring)),
+  }
+
   var areas = List<Area>(), elapsed = 0s
   for call in calls + List.filled(2, Call.send_refresh(255)) {
     match call {
@@ -183,7 +196,7 @@ test "a sign near its limit survives refused areas, failed sends and a clock tha
 
     wanted = plain_picture(wiring, depth, areas, elapsed)
     (load, allowed) = (wanted.sum(row => row.sum()), wiring.row_groups * (2.pow(depth) - 1) * limit)
-    driver.newest = plain_dimming(wanted, allowed, load)
+    driver.newest = plain_refresh(wiring, depth, power, wanted)
     expect sign.is_dimmed == (load > allowed)
   }
 }
@@ -336,10 +349,11 @@ test "a limit that just pays for the faintest level leaves the text lit" {
   expect watch_art(edit sign) == ["......", "111111", "......", "......"]
 }
 
-test "a sign with one plane has no dimmer level than dark" {
+test "a sign with one plane has no dimmer level, so it rests" {
   var sign = Sign(small_wiring, 1, Power { lamp_milliwatts: 2, limit_milliwatts: 1 })
   sign.show([Area { rect: whole_sign, text: Bitmap.from_art(["##"]) }])
-  expect watch(edit sign) == dark_picture(small_wiring) and sign.is_dimmed
+  expect watch_art(edit sign) == ["......", "..11..", "......", "......"] and sign.is_dimmed
+  expect time_refresh(edit sign).ticks == 2 + 2
 }
 
 const small_panel = Wiring { panel_width: 8, panel_height: 2, row_groups: 2, run: 8 }
@@ -389,7 +403,7 @@ fn lit_lamps(picture: Picture) -> List<List<Bool>> {
   picture.map(row => row.map(level => level > 0))
 }
 
-test "the panels keep to the limit, and every lamp gives up the same share" (
+test "the panels keep to the limit, and every lit lamp gets its share or level 1" (
   small: AnySign,
   depth: Depth,
   quarters: Quarters,
@@ -403,19 +417,17 @@ test "the panels keep to the limit, and every lamp gives up the same share" (
   wanted_energy = lamp_milliwatts * wanted.sum(row => row.sum())
 
   // The limit is some percentage of what this frame wants, so that both outcomes are common.
-  limit = wanted_energy * percent / 100 / (wiring.row_groups * (2.pow(depth) - 1))
-  var sign = Sign(wiring, depth, Power { lamp_milliwatts, limit_milliwatts: u32(limit) })
+  usual_ticks = wiring.row_groups * (2.pow(depth) - 1)
+  limit = wanted_energy * percent / 100 / usual_ticks
+  power = Power { lamp_milliwatts, limit_milliwatts: u32(limit) }
+  var sign = Sign(wiring, depth, power)
   sign.show(areas)
   sign.draw(Duration.from_ms(ms))
-  var panels = Panels(wiring), ticks = 0
-  sign.send_refresh(flash => {
-    panels.receive(flash)
-    ticks += flash.ticks
-  })
 
-  expect lamp_milliwatts * panels.lit_ticks.sum(row => row.sum()) <= limit * ticks
-  expect sign.is_dimmed == (wanted_energy > limit * ticks)
-  expect panels.lit_ticks == plain_dimming(wanted, limit * ticks, wanted_energy)
+  refresh = time_refresh(edit sign)
+  expect energy(power, refresh.lit_ticks) <= limit * refresh.ticks
+  expect sign.is_dimmed == (wanted_energy > limit * usual_ticks)
+  expect refresh == plain_refresh(wiring, depth, power, wanted)
 }
 
 test "a destination's route stays put, and only the line that's too wide scrolls" {
@@ -526,8 +538,7 @@ test "a sign in service, with a font's bits and a limit that dims some of its fr
   for elapsed in [0s, 1530ms, 1560ms, 12s, 29s] {
     sign.draw(elapsed)
     wanted = plain_picture(wiring, depth, areas, elapsed)
-    (load, allowed) = (wanted.sum(row => row.sum()), 2700 * (2.pow(depth) - 1))
-    expect watch(edit sign) == plain_dimming(wanted, allowed, load)
+    expect time_refresh(edit sign) == plain_refresh(wiring, depth, sign.power, wanted)
     dimmed_frames += Int(sign.is_dimmed)
   }
 

@@ -3,6 +3,7 @@ import random
 import ./area { Align, Area }
 import ./bitmap { Bitmap }
 import ./model { Few, Picture, dark_picture }
+import ./power { Power }
 import ./rect { Rect }
 import ./scroll { Scroll }
 import ./wiring { Wiring }
@@ -23,9 +24,33 @@ pub fn plain_picture(wiring: Wiring, depth: Int, areas: [Area], elapsed: Duratio
   picture
 }
 
-pub fn plain_dimming(picture: Picture, allowed: Int, needed: Int) -> Picture {
-  if needed <= allowed { return picture }
-  picture.map(row => row.map(level => level * allowed / needed))
+// How long each lamp is lit in a refresh, and how long the refresh lasts.
+pub data Refresh { lit_ticks: Picture, ticks: Int }
+
+pub fn plain_refresh(wiring: Wiring, depth: Int, power: Power, wanted: Picture) -> Refresh {
+  ticks = wiring.row_groups * (2.pow(depth) - 1)
+  (allowed, needed) = (power.limit_milliwatts * ticks, energy(power, wanted))
+  if needed <= allowed { return Refresh { lit_ticks: wanted, ticks } }
+
+  lit_ticks = wanted.map(row => row.map(level => if level == 0 {
+    0
+  } else {
+    max(level * allowed / needed, 1)
+  }))
+
+  spent = energy(power, lit_ticks)
+  for rest in 0..=65_535 {
+    if spent <= power.limit_milliwatts * (ticks + rest) {
+      return Refresh { lit_ticks, ticks: ticks + rest }
+    }
+  }
+
+  Refresh { lit_ticks: dark_picture(wiring), ticks }
+}
+
+// In milliwatt ticks.
+pub fn energy(power: Power, picture: Picture) -> Int {
+  power.lamp_milliwatts * picture.sum(row => row.sum())
 }
 
 // Which column of the text is in each column of the area. A scroll is played out step by step.

@@ -4,6 +4,7 @@
 // level number 8n + k.
 
 import masks
+import cpu/simd512
 import ./bits { has_digit, is_set, is_stored, word_has }
 
 part proofs/planes
@@ -16,15 +17,38 @@ pub fn top_level(depth: Depth) -> u8 { u8((1 << depth) - 1) }
 // A fraction that's below 1, in 65,536ths.
 pub type Gain = u16
 
-// This rounds down, so that a frame's dimmed levels never add up to more than their share.
-pub inline fn dimmed(level: u8, gain: Gain) -> u8 { u8((u32(level) * u32(gain)) >> 16) }
+// A level times a gain, rounded down.
+pub inline fn scaled(level: u8, gain: Gain) -> u8 { u8((u32(level) * u32(gain)) >> 16) }
+
+// A lit lamp keeps at least level 1, even if that's more than its share.
+pub inline fn dimmed(level: u8, gain: Gain) -> u8 { max(scaled(level, gain), min(level, 1)) }
 
 pub spec fn final_level(level: u8, gain: Gain?) -> u8 {
-  if gain is some(share) { u8(level * share / 0x10000) } else { level }
+  if gain is some(share) { u8(max(level * share / 0x10000, Int(level > 0))) } else { level }
 }
 
 // A block's levels fill one vector of AVX-512, or two of AVX2.
 const block_size = 64
+
+// This many levels can be added up in 32 bits, which is quicker than in 64.
+const batch_size = 0x10000
+
+// The sum of the levels once they're dimmed.
+pub simd fn dimmed_load(levels: [u8], gain: Gain) -> Int {
+  claim result == levels.sum(level => Int(final_level(level, gain)))
+
+  simd512.enable()
+  var load = 0, done = 0
+  while done < levels.size {
+    batch = levels[done..].first_items(batch_size)
+    var sum = u32(0)
+    for level in batch { sum +%= dimmed(level, gain) }
+    load += sum
+    done += batch.size
+  }
+
+  load
+}
 
 pub simd fn transpose(levels: [u8], gain: Gain?, depth: Depth, edit planes: [u8]) {
   require levels.size % 8 == 0, planes.size == levels.size / 8 * depth

@@ -1,11 +1,13 @@
-// Decides how far a frame has to be dimmed to stay within the power limit.
+// Decides how far a frame has to be dimmed, and how long it has to rest, to stay within the power
+// limit.
 //
-// A refresh lasts `row_groups * top_level` ticks, and each lamp is lit for as many of them as its
-// level. So a frame's mean power goes by its load, which is the sum of its levels.
+// A refresh lasts `row_groups * top_level` ticks and then its rest, and each lamp is lit for as
+// many of them as its level. So a frame's mean power goes by its load, which is the sum of its
+// levels.
 
 import masks
 import ./bits { word_has }
-import ./planes { Depth, Gain, dimmed, final_level, top_level }
+import ./planes { Depth, Gain, final_level, scaled, top_level }
 import ./wiring { Count }
 
 part proofs/power
@@ -21,7 +23,7 @@ pub data Power {
 // The ticks of darkness that end a refresh, which are 0 if it has no rest.
 pub type Rest = u16
 
-// The gain that brings a frame within the limit, or none if it's within it already.
+// The gain that gives each lamp its share of the limit, or none if the frame is within it already.
 internal fn Power.gain(self, load: Int, row_groups: Count, depth: Depth) -> Gain? {
   require load >= 0
 
@@ -33,7 +35,18 @@ internal fn Power.gain(self, load: Int, row_groups: Count, depth: Depth) -> Gain
   if needed <= allowed { none } else { gain_like(allowed, needed) }
 }
 
-// A gain that dims each level just as the fraction `part / whole` does.
+// The shortest rest that brings a frame within the limit, or none if no rest is long enough.
+internal fn Power.rest(self, load: Int, row_groups: Count, depth: Depth) -> Rest? {
+  claim @is_rest_for(result, load, row_groups, depth)
+
+  // Each tick of rest pays off the limit's worth of this.
+  excess = i128(@lamp_milliwatts) * load - i128(@limit_milliwatts) * row_groups * top_level(depth)
+  if excess <= 0 { return 0 }
+  if excess > i128(@limit_milliwatts) * Rest.max_value() { return none }
+  Rest(Int(excess).ceil_div(@limit_milliwatts))
+}
+
+// A gain that scales each level just as the fraction `part / whole` does.
 //
 // It's one of the two gains on either side of that fraction. Where they differ, the lower can cost
 // a lamp a whole level, and the higher can give it one too many. Any such level tells which is
@@ -41,11 +54,11 @@ internal fn Power.gain(self, load: Int, row_groups: Count, depth: Depth) -> Gain
 fn gain_like(part: i128, whole: i128) -> Gain {
   require 0 <= part < whole
 
-  claim every level: u8 { final_level(level, result) == level * part / whole }
+  claim every level: u8 { level * result / 0x10000 == level * part / whole }
 
   below = Gain(part * 0x10000 / whole)
   telling = telling_level(below)
-  is_short = (Int(dimmed(telling, below)) + 1) * whole <= telling * part
+  is_short = (Int(scaled(telling, below)) + 1) * whole <= telling * part
   prove every level: u8 {
     level * (below + Int(is_short)) / 0x10000 == level * part / whole
   } by {
@@ -88,8 +101,33 @@ internal spec fn Power.is_gain_for(
   depth: Depth,
 ) -> Bool {
   (gain is none) == @allows(load, row_groups, depth) and every level: u8 {
-    final_level(level, gain) == @share_of(level, load, row_groups, depth)
+    final_level(level, gain) == @dimmed_level(level, load, row_groups, depth)
   }
+}
+
+// Whether a rest has the fewest ticks that keep to the limit, and is none just if 65,535 are too
+// few.
+internal spec fn Power.is_rest_for(
+  self,
+  rest: Rest?,
+  load: Int,
+  row_groups: Int,
+  depth: Depth,
+) -> Bool {
+  ticks = rest else return not @allows_with_rest(load, row_groups, depth, 65_535)
+  @allows_with_rest(load, row_groups, depth, ticks)
+    and (ticks == 0 or not @allows_with_rest(load, row_groups, depth, ticks - 1))
+}
+
+// A lit lamp gets its share, or level 1 if that's more.
+internal spec fn Power.dimmed_level(
+  self,
+  level: u8,
+  load: Int,
+  row_groups: Count,
+  depth: Depth,
+) -> u8 {
+  if level == 0 { 0 } else { max(@share_of(level, load, row_groups, depth), 1) }
 }
 
 // A level times the part of its frame's power that the limit allows, rounded down.
@@ -105,7 +143,18 @@ internal spec fn Power.share_of(self, level: u8, load: Int, row_groups: Count, d
 
 // Whether lamps that are lit for this many ticks in all, in each refresh, keep to the limit.
 pub spec fn Power.allows(self, lit_ticks: Int, row_groups: Int, depth: Depth) -> Bool {
-  ticks_per_refresh = row_groups * ((1 << depth) - 1)
+  @allows_with_rest(lit_ticks, row_groups, depth, 0)
+}
+
+// The same, if each refresh ends with a rest of this many ticks.
+pub spec fn Power.allows_with_rest(
+  self,
+  lit_ticks: Int,
+  row_groups: Int,
+  depth: Depth,
+  rest: Int,
+) -> Bool {
+  ticks_per_refresh = row_groups * ((1 << depth) - 1) + rest
   @lamp_milliwatts * lit_ticks <= @limit_milliwatts * ticks_per_refresh
 }
 

@@ -13,6 +13,16 @@ test "the ends of each range" {
     == 0xffff
 }
 
+test "a rest at the ends of each range" {
+  most = u32.max_value()
+  greatest = Power { lamp_milliwatts: most, limit_milliwatts: most }
+  expect Power { lamp_milliwatts: 0, limit_milliwatts: 0 }.rest(Int.max_value(), 1, 1) == 0
+  expect Power { lamp_milliwatts: 1, limit_milliwatts: 0 }.rest(1, 0xffff, 8) is none
+  expect greatest.rest(Int.max_value(), 1, 1) is none
+  expect greatest.rest(0xffff * 255 + 65_535, 0xffff, 8) == 65_535
+  expect greatest.rest(0xffff * 255 + 65_536, 0xffff, 8) is none
+}
+
 test "a gain matches its fraction at a whole level, and just either side of one" {
   fine = 1 << 40
   for whole in [3, 15, 127, 254, 255] {
@@ -20,7 +30,7 @@ test "a gain matches its fraction at a whole level, and just either side of one"
       for nudged in part * fine - 1..=part * fine + 1 {
         gain = gain_like(nudged, whole * fine)
         for level in 0..=255 {
-          expect dimmed(u8(level), gain) == level * nudged / (whole * fine)
+          expect scaled(u8(level), gain) == level * nudged / (whole * fine)
         }
       }
     }

@@ -4,9 +4,9 @@ import ./area { Area, BadArea, a_dot_has_the_level, area_at, can_show, check_are
 import ./bits { from_digits, has_digit, is_set }
 import ./ideal { Ideal, an_ideal_keeps_to_the_limit }
 import ./pattern { Sheet }
-import ./planes { Depth, Gain, dimmed, final_level, has_digits, transpose }
+import ./planes { Depth, Gain, dimmed, dimmed_load, final_level, has_digits, transpose }
 import ./power { Power, Rest }
-import ./scanner { Flash, Frame, Scanner, a_flash_has_its_digits, hand_over }
+import ./scanner { Flash, Frame, Planes, Scanner, a_flash_has_its_digits, hand_over }
 import ./scene { Plan, Scene }
 import ./scroll { Span, all_time }
 import ./stencil { Stencil, padded_plane_size }
@@ -271,7 +271,8 @@ fn Content.redraw(
       (lit, steady) = flat.scene.advance(elapsed, edit scanner.canvas())
       gain = power.gain(lit * flat.level, scanner.row_groups, depth)
       level = if gain is some(share) { dimmed(flat.level, share) } else { flat.level }
-      scanner.set_planes(:shared(level), 0)
+      rest = if gain is none { 0 } else { power.rest(lit * level, scanner.row_groups, depth) }
+      finish_frame(edit scanner, :shared(level), rest)
       proof a_shared_plane_is_right(ideal, flat, steady, scanner, gain)
       (steady, gain is not none)
     }
@@ -279,10 +280,27 @@ fn Content.redraw(
       (load, steady) = shaded.scene.advance(elapsed, edit shaded.levels)
       gain = power.gain(load, scanner.row_groups, depth)
       transpose(shaded.levels, gain, depth, edit scanner.canvas()[..shaded.levels.size / 8 * depth])
-      scanner.set_planes(:separate, 0)
+      rest = if gain is some(share) {
+        power.rest(dimmed_load(shaded.levels, share), scanner.row_groups, depth)
+      } else {
+        0
+      }
+
+      finish_frame(edit scanner, :separate, rest)
       proof separate_planes_are_right(ideal, shaded, steady, scanner, gain)
       (steady, gain is not none)
     }
+  }
+}
+
+// A frame that no rest can pay for is dark.
+inline fn finish_frame(edit scanner: Scanner, planes: Planes, rest: Rest?) {
+  proved require scanner.is_open()
+
+  if rest is some(ticks) {
+    scanner.set_planes(planes, ticks)
+  } else {
+    scanner.set_planes(:shared(0), 0)
   }
 }
 
