@@ -381,6 +381,132 @@ test "a faint line stays lit beside a bright one" {
   expect watch_art(edit sign) == ["22222222", "11111111"] and sign.is_dimmed
 }
 
+// A flash's bits, group, ticks and whether it ends its refresh.
+type Seen = (List<u8>, Int, Int, Bool)
+
+fn next_flash(edit sign: Sign) -> Seen {
+  var seen = List<Seen>()
+  sign.send_flash(
+    flash => seen.push((copy flash.bits, flash.group, flash.ticks, flash.ends_refresh))
+  )
+  seen[0]
+}
+
+// Expects a refresh of just these flashes, whichever way it's sent.
+fn expect_refresh(edit sign: Sign, flashes: [(u8, Int, Int)]) {
+  var expected = List<Seen>(), seen = List<Seen>()
+  for i, (bits, group, ticks) in flashes {
+    expected.push(([bits], group, ticks, i + 1 == flashes.size))
+  }
+
+  sign.send_refresh(
+    flash => seen.push((copy flash.bits, flash.group, flash.ticks, flash.ends_refresh))
+  )
+  expect seen == expected
+  for flash in expected { expect next_flash(edit sign) == flash }
+}
+
+test "a frame at the limit has no rest, and one that's over has the shortest that pays for it" {
+  var sign = panel_showing(all_lit, 1, 80)
+  expect_refresh(edit sign, [(0xff, 0, 1), (0xff, 1, 1)])
+  expect not sign.is_dimmed
+
+  for (limit, rest) in [(79, 1), (40, 2), (39, 3)] {
+    sign = panel_showing(all_lit, 1, u32(limit))
+    expect_refresh(edit sign, [(0xff, 0, 1), (0xff, 1, 1), (0, 0, rest)])
+    expect sign.is_dimmed
+  }
+}
+
+test "shaded text rests only if its final levels are over the limit" {
+  art: List<Text> = ["########", "55555555"]
+  var sign = panel_showing(art, 2, 50)
+  expect_refresh(edit sign, [(0, 0, 1), (0xff, 1, 1), (0xff, 0, 2), (0, 1, 2)])
+
+  sign = panel_showing(art, 2, 36)
+  expect_refresh(edit sign, [(0, 0, 1), (0xff, 1, 1), (0xff, 0, 2), (0, 1, 2), (0, 0, 1)])
+
+  sign = panel_showing(art, 2, 20)
+  expect_refresh(edit sign, [(0xff, 0, 1), (0xff, 1, 1), (0, 0, 2), (0, 1, 2), (0, 0, 2)])
+}
+
+test "a frame whose lamps all have a share of level 1 or more has no rest" {
+  var sign = panel_showing(all_lit, 4, 40)
+  expect_refresh(edit sign, [
+    (0xff, 0, 1),
+    (0xff, 1, 1),
+    (0xff, 0, 2),
+    (0xff, 1, 2),
+    (0xff, 0, 4),
+    (0xff, 1, 4),
+    (0, 0, 8),
+    (0, 1, 8),
+  ])
+}
+
+test "a rest belongs to its own refresh, and is offered again if it couldn't be sent" {
+  var sign = panel_showing(all_lit, 1, 40)
+  expect next_flash(edit sign) == ([0xff], 0, 1, false)
+  expect next_flash(edit sign) == ([0xff], 1, 1, false)
+  sign.show([])
+  expect sign.send_flash(flash => {
+    expect flash.bits == [0] and flash.group == 0 and flash.ticks == 2 and flash.ends_refresh
+    fail CableFault {}
+  }) fails CableFault {}
+
+  expect next_flash(edit sign) == ([0], 0, 2, true)
+
+  expect next_flash(edit sign) == ([0], 0, 1, false)
+  sign.show([Area { rect: whole_panel, text: Bitmap.from_art(all_lit) }])
+  expect next_flash(edit sign) == ([0], 1, 1, true)
+  expect_refresh(edit sign, [(0xff, 0, 1), (0xff, 1, 1), (0, 0, 2)])
+}
+
+test "each frame of a scroll has its own rest" {
+  var sign = Sign(small_panel, 1, Power { lamp_milliwatts: 10, limit_milliwatts: 20 })
+  text = Bitmap.from_art(["########........", "................"])
+  sign.show([
+    Area { rect: whole_panel, text, scroll: Scroll { time_per_column: 1ms, pause: 0s, gap: 0 } },
+  ])
+  expect_refresh(edit sign, [(0xff, 0, 1), (0, 1, 1), (0, 0, 2)])
+
+  sign.draw(2ms)
+  expect_refresh(edit sign, [(0x3f, 0, 1), (0, 1, 1), (0, 0, 1)])
+
+  sign.draw(4ms)
+  expect_refresh(edit sign, [(0x0f, 0, 1), (0, 1, 1)])
+  expect not sign.is_dimmed
+}
+
+test "a frame that the longest rest can't pay for is dark, and has no rest" {
+  one_lit: List<Text> = ["#.......", "........"]
+  var sign = panel_showing(one_lit, 1, 1, lamp_milliwatts: 65_537)
+  expect_refresh(edit sign, [(1, 0, 1), (0, 1, 1), (0, 0, 65_535)])
+
+  sign = each(panel_showing(one_lit, 1, 1, lamp_milliwatts: 65_538), panel_showing(all_lit, 1, 0))
+  expect_refresh(edit sign, [(0, 0, 1), (0, 1, 1)])
+  expect sign.is_dimmed
+}
+
+test "text that was too costly to light comes back whole when less of it is in view" {
+  // A limit of 1 mW can pay for two of these lamps at level 1, and not for three.
+  var sign = Sign(small_panel, 2, Power { lamp_milliwatts: 30_000, limit_milliwatts: 1 })
+  row = Rect { ..whole_panel, height: 1 }
+  sign.show([
+    Area { rect: row, text: Bitmap.from_art([each("#.......", "5.......")]) },
+    Area {
+      rect: Rect { ..row, top: 1 },
+      text: Bitmap.from_art(["##........"]),
+      scroll: Scroll { time_per_column: 1s, pause: 0s },
+    },
+  ])
+  expect time_refresh(edit sign) == Refresh { lit_ticks: dark_picture(small_panel), ticks: 6 }
+
+  sign.draw(1s)
+  expect watch_art(edit sign) == ["1.......", "1......."]
+  expect time_refresh(edit sign).ticks == 60_000
+}
+
 // None of these signs has as many as 65,535 lamps, so a limit of one lamp's power is enough.
 test "dimming lights just the lamps that the text does" (
   small: AnySign,
@@ -509,6 +635,24 @@ test "a sign of full size, with a long way to scroll" {
   for elapsed in [0s, 13s, 91s] {
     sign.draw(elapsed)
     expect watch(edit sign) == plain_picture(wiring, 8, areas, elapsed)
+  }
+}
+
+test "a sign of full size with one plane shows all of a scroll that's near its limit" {
+  wiring = Wiring { panel_width: 64, panel_height: 32, row_groups: 8, run: 8, panels_across: 3 }
+  areas =
+    Destination { chinese: font_noise(400, 20, 1), english: font_noise(900, 10, 2) }.areas(wiring)
+
+  // The limit is 95% of what the first frame wants.
+  wanted_milliwatts = 40 * plain_picture(wiring, 1, areas, 0s).sum(row => row.sum()) / 8
+  power = Power { lamp_milliwatts: 40, limit_milliwatts: u32(wanted_milliwatts * 95 / 100) }
+  var sign = Sign(wiring, 1, power)
+  sign.show(areas)
+  for second in 0..15 {
+    sign.draw(second * 1s)
+    refresh = time_refresh(edit sign)
+    expect refresh.lit_ticks == plain_picture(wiring, 1, areas, second * 1s)
+    expect energy(power, refresh.lit_ticks) <= power.limit_milliwatts * refresh.ticks
   }
 }
 
