@@ -1,7 +1,7 @@
 // Rules about several calls, proved on the calls that a driver really makes.
 
 import ./parts/area { Area, BadArea }
-import ./parts/ideal { Ideal }
+import ./parts/ideal { Ideal, affordable_text_stays_lit }
 import ./parts/scanner { Flash, Scanner, hand_over }
 import ./parts/sign { Sign, one_more_flash, ticks_after }
 import ./parts/wiring { Wiring }
@@ -27,6 +27,7 @@ pub fn show_and_time(edit sign: Sign, areas: [Area], elapsed: Duration, x: Size,
     (result > 0) == (ideal.wanted_level(elapsed.micros(), x, y) > 0)
   }
 
+  proof affordable_text_stays_lit(ideal, elapsed.micros())
   sign.show(areas)
   sign.draw(elapsed)
   sign.send_refresh(_ => {})
@@ -44,9 +45,12 @@ pub fn lit_ticks(edit sign: Sign, x: Size, y: Size) -> Int {
   claim result == level
 
   wiring = sign.wiring
-  var ticks = 0
-  for sent in 0..sign.depth * wiring.row_groups {
-    invariant sign.sent() == sent % (sign.depth * wiring.row_groups)
+  var ticks = 0, is_over = false
+  spec var sent = 0
+  while not is_over {
+    invariant sign.flashes() == (old sign).flashes()
+      and sign.rest_drawn() == (old sign).rest_drawn()
+    invariant if is_over { sent == sign.flashes() } else { sent == sign.sent() }
     invariant sign.level_shown(x, y) == level and sign.level_drawn(x, y) == level
     invariant ticks == ticks_after(wiring, level, y, sent)
 
@@ -54,7 +58,10 @@ pub fn lit_ticks(edit sign: Sign, x: Size, y: Size) -> Int {
     sign.send_flash(flash => {
       proof one_more_flash(before, flash, x, y)
       if is_lit(wiring, flash, x, y) { ticks += flash.ticks }
+      is_over = flash.ends_refresh
     })
+
+    spec sent += 1
   }
 
   ticks
@@ -72,8 +79,8 @@ fn is_lit(wiring: Wiring, flash: Flash, x: Size, y: Size) -> Bool {
 
 pub data CableFault {}
 
-// Takes the rest of a refresh over a cable that breaks after `lifetime` flashes. Returns how many
-// it was offered.
+// Takes what's left of a refresh over a cable that breaks after `lifetime` flashes. Returns how
+// many it was offered.
 pub fn take_refresh(edit sign: Sign, lifetime: Size) -> Int fails CableFault {
   // No flash is changed, lost or repeated on its way from the scanner to the driver.
   claim before receive(flash) { last Scanner.flash_at returned made and made == flash }

@@ -2,7 +2,7 @@
 
 import ./area { Area, area_at, nearest_level }
 import ./planes { Depth }
-import ./power { Power, no_frame_exceeds_the_limit }
+import ./power { Power, Rest, shares_keep_to_the_limit }
 import ./wiring { Wiring }
 
 pub spec data Ideal { wiring: Wiring, depth: Depth, power: Power, areas: List<Area> }
@@ -35,26 +35,72 @@ pub spec fn Ideal.is_dimmed(self, moment: Int) -> Bool {
   not @power.allows(@load(moment), @wiring.row_groups, @depth)
 }
 
-// A lamp's final level. Every lamp keeps the same share.
+// A lamp's level after any dimming. Every lit lamp keeps the same share, or else level 1.
+pub spec fn Ideal.dimmed_level(self, moment: Int, x: Int, y: Int) -> u8 {
+  @power.dimmed_level(@wanted_level(moment, x, y), @load(moment), @wiring.row_groups, @depth)
+}
+
+pub spec fn Ideal.dimmed_load(self, moment: Int) -> Int {
+  opaque
+
+  @wiring.face().lamps().sum(((x, y)) => Int(@dimmed_level(moment, x, y)))
+}
+
+// Whether even the longest rest would leave the dimmed frame over the limit.
+pub spec fn Ideal.is_too_costly(self, moment: Int) -> Bool {
+  @power.is_rest_for(none, @dimmed_load(moment), @wiring.row_groups, @depth)
+}
+
+// A lamp's final level.
 pub spec fn Ideal.level(self, moment: Int, x: Int, y: Int) -> u8 {
-  @share_of(moment, @wanted_level(moment, x, y))
+  if @is_too_costly(moment) { 0 } else { @dimmed_level(moment, x, y) }
 }
 
-spec fn Ideal.share_of(self, moment: Int, level: u8) -> u8 {
-  @power.share_of(level, @load(moment), @wiring.row_groups, @depth)
+// Whether this is the shortest rest that pays for the final levels.
+pub spec fn Ideal.has_rest(self, moment: Int, rest: Rest) -> Bool {
+  if @is_too_costly(moment) { return rest == 0 }
+  @power.is_rest_for(rest, @dimmed_load(moment), @wiring.row_groups, @depth)
 }
 
-pub proof fn an_ideal_keeps_to_the_limit(ideal: Ideal, moment: Int) {
+pub proof fn an_ideal_keeps_to_the_limit(ideal: Ideal, moment: Int, rest: Rest) {
+  require ideal.has_rest(moment, rest)
+
   spec lit_ticks = ideal.wiring.face().lamps().sum(((x, y)) => Int(ideal.level(moment, x, y)))
 
-  claim ideal.power.allows(lit_ticks, ideal.wiring.row_groups, ideal.depth)
+  claim ideal.power.allows_with_rest(lit_ticks, ideal.wiring.row_groups, ideal.depth, rest)
 
-  levels = ideal.wiring.face().lamps().map(((x, y)) => ideal.wanted_level(moment, x, y))
-  no_frame_exceeds_the_limit(
-    ideal.power,
-    levels,
-    ideal.load(moment),
-    ideal.wiring.row_groups,
-    ideal.depth,
+  prove lit_ticks == if ideal.is_too_costly(moment) { 0 } else { ideal.dimmed_load(moment) }
+}
+
+// A frame that's within the limit keeps its levels, and has no rest.
+pub proof fn an_undimmed_frame_is_left_alone(ideal: Ideal, moment: Int) {
+  require not ideal.is_dimmed(moment)
+
+  claim every x: Int {
+    every y: Int {
+      ideal.level(moment, x, y) == ideal.wanted_level(moment, x, y)
+    }
+  }
+
+  claim every rest: Rest { ideal.has_rest(moment, rest) == (rest == 0) }
+  claim ideal.dimmed_load(moment) == ideal.load(moment)
+
+  sum_same(
+    ideal.wiring.face().lamps(),
+    ((x, y)) => Int(ideal.dimmed_level(moment, x, y)),
+    ((x, y)) => Int(ideal.wanted_level(moment, x, y)),
   )
+}
+
+// The shares alone keep to the limit, so a rest has at most one tick of each lit lamp to pay for.
+pub proof fn affordable_text_stays_lit(ideal: Ideal, moment: Int) {
+  claim if ideal.can_afford_text(moment) { not ideal.is_too_costly(moment) }
+
+  (lamps, groups) = (ideal.wiring.face().lamps(), ideal.wiring.row_groups)
+  load = ideal.load(moment)
+  levels = lamps.map(((x, y)) => ideal.wanted_level(moment, x, y))
+  shares_keep_to_the_limit(ideal.power, levels, load, groups, ideal.depth)
+  shares = levels.sum(level => Int(ideal.power.share_of(level, load, groups, ideal.depth)))
+  lit_lamps = lamps.sum(((x, y)) => Int(ideal.wanted_level(moment, x, y) > 0))
+  prove ideal.dimmed_load(moment) <= shares + lit_lamps
 }

@@ -1,7 +1,8 @@
 // What strips and stencils have in common: each draws some text through a window on the sign.
 
 import ./bits { is_set }
-import ./rect { Rect }
+import ./rect { Rect, is_listed }
+import ./sums { sum_of_a_part }
 import ./wiring { Wiring }
 
 pub trait Pattern {
@@ -15,6 +16,7 @@ pub trait Pattern {
   fill(self, offset: Size, edit canvas: [u8]) -> Int
     claim @sheet().is_filled(@window(), old canvas, canvas, (x, y) => @value(offset, x, y))
     claim result == @sheet().load(canvas, @window())
+    claim if @sheet().has_dark_spares(old canvas) { @sheet().has_dark_spares(canvas) }
 }
 
 // How a canvas holds its lamps in wire order: as a bit for each, or as a byte.
@@ -31,6 +33,16 @@ pub spec fn Sheet.load(self, canvas: [u8], rect: Rect) -> Int {
   opaque
 
   rect.lamps().sum(((x, y)) => @value(canvas, x, y))
+}
+
+// Whether a canvas of levels has 0 in each slot that no lamp has, so that they add nothing to a
+// load.
+pub spec fn Sheet.has_dark_spares(self, canvas: [u8]) -> Bool {
+  opaque
+
+  @is_packed or every slot in 0..@wiring.slots() {
+    @wiring.is_in(@wiring.face(), slot) or (canvas.get(slot) else 0) == 0
+  }
 }
 
 pub spec fn Sheet.is_filled(
@@ -57,4 +69,30 @@ pub proof fn a_filled_window_has_its_load(
   require sheet.wiring.holds(window), sheet.is_filled(window, before, after, value)
 
   claim sheet.load(after, window) == window.lamps().sum(((x, y)) => value(x, y))
+}
+
+// A sum over a canvas of levels is a sum over the lamps.
+pub proof fn a_sum_over_slots(sheet: Sheet, levels: [u8], f: fn(u8) -> Int) {
+  spec wiring = sheet.wiring
+  spec face = wiring.face()
+
+  require not sheet.is_packed,
+    sheet.has_dark_spares(levels),
+    levels.size == wiring.slots(),
+    f(0) == 0
+
+  claim levels.sum(f) == face.lamps().sum(((x, y)) => f(levels.get(wiring.slot(x, y)) else 0))
+
+  used = face.lamps().map(((x, y)) => wiring.slot(x, y))
+  prove every slot in 0..levels.size { not wiring.is_in(face, slot) or used.has(slot) } by {
+    (x, y) = wiring.lamp_in(slot)
+    is_listed(face, face.height, x, y)
+  }
+
+  prove every slot in used { range_list(0, levels.size).has(slot) } by {
+    prove 0 <= slot < levels.size
+    prove range_list(0, levels.size)[slot] == slot
+  }
+
+  sum_of_a_part(used, range_list(0, levels.size), slot => f(levels.get(slot) else 0))
 }

@@ -40,9 +40,18 @@ pub simd fn dimmed_load(levels: [u8], gain: Gain) -> Int {
   simd512.enable()
   var load = 0, done = 0
   while done < levels.size {
+    invariant 0 <= done <= levels.size
+      and load == levels[..done].sum(level => Int(final_level(level, gain)))
+
     batch = levels[done..].first_items(batch_size)
     var sum = u32(0)
-    for level in batch { sum +%= dimmed(level, gain) }
+    for at, level in batch {
+      invariant sum <= 255 * at
+        and sum == batch[..at].sum(earlier => Int(final_level(earlier, gain)))
+
+      sum +%= dimmed(level, gain)
+    }
+
     load += sum
     done += batch.size
   }

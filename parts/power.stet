@@ -158,8 +158,8 @@ pub spec fn Power.allows_with_rest(
   @lamp_milliwatts * lit_ticks <= @limit_milliwatts * ticks_per_refresh
 }
 
-// Whatever a frame's levels are, they keep to the limit once each of them has been dimmed.
-pub proof fn no_frame_exceeds_the_limit(
+// Whatever a frame's levels are, their shares keep to the limit with no rest.
+pub proof fn shares_keep_to_the_limit(
   power: Power,
   levels: [u8],
   load: Int,

@@ -33,6 +33,7 @@ pub type Scene<P: Pattern + Owned> {
   claim can_show(@plan.sheet.wiring, @plan.areas) and 0 <= @added <= @plan.areas.size
   claim @plan.is_staged(@added, @marquees, @canvas)
   claim @still_load + @marquees.sum(marquee => marquee.load) == @plan.load(@canvas)
+  claim @plan.sheet.has_dark_spares(@canvas)
 
 // What a scene has to draw.
 pub spec data Plan { sheet: Sheet, depth: Depth, areas: List<Area> }
@@ -98,7 +99,7 @@ pub inline fn Scene.advance(edit self, elapsed: Duration, edit canvas: [u8]) -> 
 
   var load = @still_load, steady = all_time
   for i in 0..@marquees.size {
-    invariant @plan.is_staged(@added, @marquees, canvas)
+    invariant @plan.is_staged(@added, @marquees, canvas) and @plan.sheet.has_dark_spares(canvas)
     invariant @still_load + @marquees.sum(marquee => marquee.load) == @plan.load(canvas)
     invariant load == @still_load + @marquees[..i].sum(marquee => marquee.load)
     invariant steady.has(elapsed) and are_steady(@marquees, i, steady)

@@ -2,8 +2,8 @@
 
 import ./area { Area, BadArea, a_dot_has_the_level, area_at, can_show, check_areas, common_level }
 import ./bits { from_digits, has_digit, is_set }
-import ./ideal { Ideal, an_ideal_keeps_to_the_limit }
-import ./pattern { Sheet }
+import ./ideal { Ideal, an_ideal_keeps_to_the_limit, an_undimmed_frame_is_left_alone }
+import ./pattern { Sheet, a_sum_over_slots }
 import ./planes { Depth, Gain, dimmed, dimmed_load, final_level, has_digits, transpose }
 import ./power { Power, Rest }
 import ./scanner { Flash, Frame, Planes, Scanner, a_flash_has_its_digits, hand_over }
@@ -88,7 +88,7 @@ spec fn Sign.ideal(self) -> Ideal {
 }
 
 // Whether the newest frame gives every lamp its final level for a moment, in microseconds since
-// `show`, and `is_dimmed` is true to it.
+// `show`, and its rest and `is_dimmed` are true to it.
 pub spec fn Sign.has_drawn(self, moment: Int) -> Bool {
   is_ideal(@ideal(), moment, @scanner.newest(), @is_dimmed)
 }
@@ -96,18 +96,20 @@ pub spec fn Sign.has_drawn(self, moment: Int) -> Bool {
 spec fn is_ideal(ideal: Ideal, moment: Int, frame: Frame, is_dimmed: Bool) -> Bool {
   opaque
 
-  is_dimmed == ideal.is_dimmed(moment) and every x in 0..ideal.wiring.width() {
-    every y in 0..ideal.wiring.height() {
-      level_in(ideal.wiring, ideal.depth, frame, x, y) == ideal.level(moment, x, y)
+  is_dimmed == ideal.is_dimmed(moment)
+    and ideal.has_rest(moment, frame.rest)
+    and every x in 0..ideal.wiring.width() {
+      every y in 0..ideal.wiring.height() {
+        level_in(ideal.wiring, ideal.depth, frame, x, y) == ideal.level(moment, x, y)
+      }
     }
-  }
 }
 
 spec fn is_within_limit(wiring: Wiring, depth: Depth, power: Power, frame: Frame) -> Bool {
   opaque
 
   lit_ticks = wiring.face().lamps().sum(((x, y)) => Int(level_in(wiring, depth, frame, x, y)))
-  power.allows(lit_ticks, wiring.row_groups, depth)
+  power.allows_with_rest(lit_ticks, wiring.row_groups, depth, frame.rest)
 }
 
 spec fn level_in(wiring: Wiring, depth: Depth, frame: Frame, x: Int, y: Int) -> u8 {
@@ -137,6 +139,13 @@ pub spec fn Sign.level_drawn(self, x: Int, y: Int) -> u8 {
   claim if @sent() == 0 { result == @level_shown(x, y) }
 
   level_in(@wiring, @depth, @scanner.newest(), x, y)
+}
+
+// How long a rest the frame that was drawn last has.
+pub spec fn Sign.rest_drawn(self) -> Rest {
+  claim if @sent() == 0 { result == @rest_shown() }
+
+  @scanner.newest().rest
 }
 
 // Whether this is the flash that comes after `later` more of this refresh.
@@ -271,23 +280,19 @@ fn Content.redraw(
       (lit, steady) = flat.scene.advance(elapsed, edit scanner.canvas())
       gain = power.gain(lit * flat.level, scanner.row_groups, depth)
       level = if gain is some(share) { dimmed(flat.level, share) } else { flat.level }
-      rest = if gain is none { 0 } else { power.rest(lit * level, scanner.row_groups, depth) }
+      rest = power.rest(lit * level, scanner.row_groups, depth)
       finish_frame(edit scanner, :shared(level), rest)
-      proof a_shared_plane_is_right(ideal, flat, steady, scanner, gain)
+      proof a_shared_plane_is_right(ideal, flat, steady, scanner, gain, rest)
       (steady, gain is not none)
     }
     :shaded(shaded) => {
       (load, steady) = shaded.scene.advance(elapsed, edit shaded.levels)
       gain = power.gain(load, scanner.row_groups, depth)
       transpose(shaded.levels, gain, depth, edit scanner.canvas()[..shaded.levels.size / 8 * depth])
-      rest = if gain is some(share) {
-        power.rest(dimmed_load(shaded.levels, share), scanner.row_groups, depth)
-      } else {
-        0
-      }
-
+      final_load = if gain is some(share) { dimmed_load(shaded.levels, share) } else { load }
+      rest = power.rest(final_load, scanner.row_groups, depth)
       finish_frame(edit scanner, :separate, rest)
-      proof separate_planes_are_right(ideal, shaded, steady, scanner, gain)
+      proof separate_planes_are_right(ideal, shaded, steady, scanner, gain, final_load, rest)
       (steady, gain is not none)
     }
   }

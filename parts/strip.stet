@@ -106,6 +106,10 @@ pub fn Strip.draw(self, offset: Size, edit frame: [u8]) -> Int {
     every y in 0..wiring.height() { @has_drawn(offset, old frame, frame, x, y) }
   }
 
+  claim every slot in 0..wiring.slots() {
+    wiring.is_in(window, slot) or frame.get(slot) == (old frame).get(slot)
+  }
+
   claim result == window.lamps().sum(((x, y)) => @dot(x - window.left + offset, y - window.top))
 
   @forward.draw(@levels, offset, false, edit frame, @layout)

@@ -6,7 +6,7 @@ pub proof fn a_flash_lights_its_digit(sign: Sign, flash: Flash, later: Int, x: S
 
   spec plane = (sign.sent() + later) / sign.wiring.row_groups
 
-  claim flash.ticks == 1 << plane
+  claim flash.ticks == if plane < sign.depth { 1 << plane } else { sign.rest_shown() }
   claim flash.lights(sign.wiring, x, y)
     == (flash.group == sign.wiring.course_of(y).group and has_digit(sign.level_shown(x, y), plane))
 
@@ -27,7 +27,7 @@ pub spec fn ticks_after(wiring: Wiring, level: u8, y: Size, flashes: Int) -> Int
 
   claim if flashes == 0 { result == 0 }
   claim every depth in 1..=8 {
-    if flashes == depth * wiring.row_groups and level < 1 << depth { result == level }
+    if flashes >= depth * wiring.row_groups and level < 1 << depth { result == level }
   }
 
   groups = wiring.row_groups
@@ -101,16 +101,17 @@ proof fn an_ideal_frame_is_within_limit(ideal: Ideal, moment: Int, frame: Frame,
 
   claim is_within_limit(ideal.wiring, ideal.depth, ideal.power, frame)
 
-  an_ideal_keeps_to_the_limit(ideal, moment)
+  an_ideal_keeps_to_the_limit(ideal, moment, frame.rest)
 }
 
 proof fn a_dark_frame_is_ideal(ideal: Ideal, frame: Frame) {
-  require ideal.areas.is_empty(), frame.digits == 0
+  require ideal.areas.is_empty(), frame.digits == 0, frame.rest == 0
 
   claim is_right(ideal, all_time, frame, false)
 
   prove every moment: Int { is_ideal(ideal, moment, frame, false) } by {
     sum_bounds(ideal.wiring.face().lamps(), ((x, y)) => Int(ideal.wanted_level(moment, x, y)), 0, 0)
+    an_undimmed_frame_is_left_alone(ideal, moment)
   }
 
   an_ideal_frame_is_within_limit(ideal, 0, frame, false)
@@ -146,8 +147,10 @@ proof fn a_shared_plane_is_right(
   span: Span,
   scanner: Scanner,
   gain: Gain?,
+  rest: Rest?,
 ) {
   spec plan = plan_of(ideal, true)
+  spec level = final_level(flat.level, gain)
   spec plane = scanner.planes()
   spec wiring = ideal.wiring
 
@@ -159,8 +162,10 @@ proof fn a_shared_plane_is_right(
     wiring.row_groups,
     ideal.depth,
   )
-  require scanner.newest().digits == final_level(flat.level, gain),
-    scanner.newest().plane_stride == 0
+  require ideal.power.is_rest_for(rest, plan.load(plane) * level, wiring.row_groups, ideal.depth)
+  require scanner.newest().digits == (if rest is none { 0 } else { level }),
+    scanner.newest().plane_stride == 0,
+    scanner.newest().rest == (rest else 0)
 
   claim is_right(ideal, span, scanner.newest(), gain is not none)
 
@@ -185,6 +190,14 @@ proof fn a_shared_plane_is_right(
       ((x, y)) => Int(ideal.wanted_level(moment, x, y)),
     )
     prove ideal.load(moment) == plan.load(plane) * flat.level
+    sum_scaled(
+      wiring.face().lamps(),
+      level,
+      ((x, y)) => plan.sheet.value(plane, x, y),
+      ((x, y)) => Int(ideal.dimmed_level(moment, x, y)),
+    )
+    prove ideal.dimmed_load(moment) == plan.load(plane) * level
+    prove ideal.is_too_costly(moment) == (rest is none)
     prove every x in 0..wiring.width() {
       every y in 0..wiring.height() {
         level_in(wiring, ideal.depth, scanner.newest(), x, y) == ideal.level(moment, x, y)
@@ -205,6 +218,8 @@ proof fn separate_planes_are_right(
   span: Span,
   scanner: Scanner,
   gain: Gain?,
+  final_load: Int,
+  rest: Rest?,
 ) {
   spec plan = plan_of(ideal, false)
   spec levels = shaded.levels
@@ -214,7 +229,21 @@ proof fn separate_planes_are_right(
   require is_for(scanner, wiring, ideal.depth), shaded.is_for(ideal), span.start < span.end
   require every moment in span.start..span.end { plan.is_drawn(levels, moment) }
   require ideal.power.is_gain_for(gain, plan.load(levels), wiring.row_groups, ideal.depth)
-  require scanner.newest().digits == 0xff, 8 * scanner.newest().plane_stride == levels.size
+  require final_load
+    == if gain is none {
+      plan.load(levels)
+    } else {
+      levels.sum(level => Int(final_level(level, gain)))
+    }
+
+  require ideal.power.is_rest_for(rest, final_load, wiring.row_groups, ideal.depth)
+  require scanner.newest().rest == (rest else 0)
+  require if rest is none {
+    scanner.newest().digits == 0
+  } else {
+    scanner.newest().digits == 0xff and 8 * scanner.newest().plane_stride == levels.size
+  }
+
   require size <= scanner.planes().size
   require every plane in 0..ideal.depth {
     has_digits(scanner.planes()[..size], plane, levels, gain, levels.size)
@@ -238,6 +267,20 @@ proof fn separate_planes_are_right(
       ((x, y)) => plan.sheet.value(levels, x, y),
       ((x, y)) => Int(ideal.wanted_level(moment, x, y)),
     )
+    prove ideal.load(moment) == plan.load(levels)
+    if gain is none {
+      an_undimmed_frame_is_left_alone(ideal, moment)
+    } else {
+      a_sum_over_slots(plan.sheet, levels, level => Int(final_level(level, gain)))
+      sum_same(
+        wiring.face().lamps(),
+        ((x, y)) => Int(final_level(levels.get(wiring.slot(x, y)) else 0, gain)),
+        ((x, y)) => Int(ideal.dimmed_level(moment, x, y)),
+      )
+    }
+
+    prove ideal.dimmed_load(moment) == final_load
+    prove ideal.is_too_costly(moment) == (rest is none)
     prove every x in 0..wiring.width() {
       every y in 0..wiring.height() {
         level_in(wiring, ideal.depth, scanner.newest(), x, y) == ideal.level(moment, x, y)
@@ -246,8 +289,9 @@ proof fn separate_planes_are_right(
       slot = wiring.slot(x, y)
       prove ideal.wanted_level(moment, x, y) == levels[slot]
       prove every plane in 0..ideal.depth {
-        is_set(scanner.planes(), 8 * plane * scanner.newest().plane_stride + slot)
-          == has_digit(ideal.level(moment, x, y), plane)
+        rest is none
+          or is_set(scanner.planes(), 8 * plane * scanner.newest().plane_stride + slot)
+            == has_digit(ideal.level(moment, x, y), plane)
       } by {
         bit = plane * levels.size + slot
         prove is_set(scanner.planes(), bit) == is_set(scanner.planes()[..size], bit)
