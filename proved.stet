@@ -3,7 +3,9 @@
 import ./parts/area { Area, BadArea }
 import ./parts/ideal { Ideal, affordable_text_stays_lit }
 import ./parts/scanner { Flash, Scanner, hand_over }
-import ./parts/sign { Sign, one_more_flash, ticks_after }
+import ./parts/sign {
+  Sign, a_flash_takes_its_time, a_refresh_pays_for_its_lamps, one_more_flash, ticks_after,
+}
 import ./parts/wiring { Wiring }
 
 // Shows some areas on a sign that's in any state, lets its refresh end, and times a lamp in the
@@ -67,6 +69,38 @@ pub fn lit_ticks(edit sign: Sign, x: Size, y: Size) -> Int {
   ticks
 }
 
+// Puts a stopwatch on a whole refresh.
+pub fn refresh_ticks(edit sign: Sign) -> Int {
+  proved require sign.sent() == 0
+
+  spec start = old sign
+
+  // It lasts for its planes and its rest, and the lamps' mean power over all of that is within the
+  // limit.
+  claim result == start.wiring.row_groups * ((1 << start.depth) - 1) + start.rest_drawn()
+  claim start.power.lamp_milliwatts * start.load_drawn() <= start.power.limit_milliwatts * result
+
+  var ticks = 0, is_over = false
+  spec var sent = 0
+  while not is_over {
+    invariant sign.rest_shown() == start.rest_drawn() and sign.rest_drawn() == start.rest_drawn()
+    invariant if is_over { sent == sign.flashes() } else { sent == sign.sent() }
+    invariant ticks == start.time_after(sent)
+
+    spec before = sign
+    sign.send_flash(flash => {
+      proof a_flash_takes_its_time(before, flash)
+      ticks += flash.ticks
+      is_over = flash.ends_refresh
+    })
+
+    spec sent += 1
+  }
+
+  proof a_refresh_pays_for_its_lamps(start)
+  ticks
+}
+
 fn is_lit(wiring: Wiring, flash: Flash, x: Size, y: Size) -> Bool {
   require x < wiring.width(), y < wiring.height()
 
@@ -106,6 +140,16 @@ pub fn take_refresh(edit sign: Sign, lifetime: Size) -> Int fails CableFault {
 pub fn take_flash(edit sign: Sign, is_broken: Bool) fails CableFault {
   claim before receive(flash) { (old sign).is_due(flash, 0) }
   claim receive.calls.size == 1 and fails == is_broken
+
+  // A flash that follows the planes is the rest. It's dark, for group 0, and ends the refresh.
+  claim before receive(flash) {
+    if (old sign).sent() >= (old sign).depth * (old sign).wiring.row_groups {
+      flash.group == 0
+        and flash.ticks == (old sign).rest_shown()
+        and flash.ends_refresh
+        and every byte in flash.bits { byte == 0 }
+    }
+  }
 
   sign.send_flash(flash => {
     receive(flash)

@@ -141,6 +141,11 @@ pub spec fn Sign.level_drawn(self, x: Int, y: Int) -> u8 {
   level_in(@wiring, @depth, @scanner.newest(), x, y)
 }
 
+// The sum of those levels.
+pub spec fn Sign.load_drawn(self) -> Int {
+  @wiring.face().lamps().sum(((x, y)) => Int(@level_drawn(x, y)))
+}
+
 // How long a rest the frame that was drawn last has.
 pub spec fn Sign.rest_drawn(self) -> Rest {
   claim if @sent() == 0 { result == @rest_shown() }

@@ -62,6 +62,38 @@ pub proof fn one_more_flash(sign: Sign, flash: Flash, x: Size, y: Size) {
   }
 }
 
+// How long the first flashes of this refresh take.
+pub spec fn Sign.time_after(self, flashes: Int) -> Int {
+  groups = @wiring.row_groups
+  plane = min(max(flashes / groups, 0), @depth)
+  groups * ((1 << plane) - 1)
+    + (flashes - plane * groups) * if plane < @depth { 1 << plane } else { @rest_shown() }
+}
+
+pub proof fn a_flash_takes_its_time(sign: Sign, flash: Flash) {
+  require sign.is_due(flash, 0)
+
+  spec sent = sign.sent()
+
+  claim sign.time_after(sent + 1) == sign.time_after(sent) + flash.ticks
+
+  groups = sign.wiring.row_groups
+  if sent % groups + 1 == groups {
+    divides_into(sent + 1, groups, sent / groups + 1, 0)
+  } else {
+    divides_into(sent + 1, groups, sent / groups, sent % groups + 1)
+  }
+}
+
+pub proof fn a_refresh_pays_for_its_lamps(sign: Sign) {
+  claim sign.power.allows_with_rest(
+    sign.load_drawn(),
+    sign.wiring.row_groups,
+    sign.depth,
+    sign.rest_drawn(),
+  )
+}
+
 spec fn is_for(scanner: Scanner, wiring: Wiring, depth: Depth) -> Bool {
   scanner.depth == depth
     and scanner.row_groups == wiring.row_groups
