@@ -42,16 +42,21 @@ fn main() {
 }
 ```
 
-- **A flash** is one row group of one bit plane. Shift out its `bits` in order, highest bit first, then latch them and light its `group` for its `ticks`. You choose how long a tick is. A refresh has a flash for each group and plane.
+- **A flash** is one row group of one bit plane. Shift out its `bits` in order, highest bit first, then latch them and light its `group` for its `ticks`. You choose how long a tick is. A refresh has a flash for each group and plane, and may end with one more, its [rest](#power). Only its last flash has `ends_refresh`.
 - **`send_flash`** hands out one flash at a time, for a driver that runs on a timer. You can call `draw` or `show` between any two flashes. The new frame waits for the next refresh.
 - **Bitmaps** come from a font's bits (`from_bits`), a byte for each dot (`from_shades`) or strings (`from_art`). `Bitmap.join` sets glyphs in a line.
 - **For a layout of your own,** pass `show` a list of `Area`s. An area with a `Scroll` scrolls when its text is too wide, and one without is fixed. See [parts/area.stet](parts/area.stet).
 - **`Wiring`** also covers runs that turn back, input from the right and serpentine chains. [parts/wiring.stet](parts/wiring.stet) has a drawing.
 
 ## Power
-The limit is on the lamps' mean power over one refresh.
+The limit is on the lamps' mean power over one refresh. A frame that would be over it is dimmed, and `is_dimmed` is set. Each lamp gets its share of the limit, rounded down, but a lit lamp keeps at least level 1.
 
-**If you're sizing a supply, the peak isn't limited.** Dimming only shortens the time for which lamps are lit. A flash still draws `lamp_milliwatts` for each lamp that it lights, up to a whole row group, and that peak can last for many flashes in a row. Under a limit of 15 W, text that wants 30.7 W draws all of that for nearly half of each refresh.
+**A rest** pays for that. If the dimmed frame is still over the limit, each of its refreshes ends with one more flash, of the usual size, for group 0 and with every bit 0. Its `ticks` are the fewest that bring the mean within the limit. Send it like any other flash.
+
+- **A rest is at most 65,535 ticks.** A frame that would need more, or that no rest could pay for, as under a limit of 0, is wholly dark and has no rest.
+- **A long rest slows the refresh, and can make the sign flicker.** A sign with one plane that wants ten times its limit refreshes at about a tenth of its usual rate.
+
+**If you're sizing a supply, the peak isn't limited.** Dimming and rests only lower the part of the time for which lamps are lit. A flash still draws `lamp_milliwatts` for each lamp that it lights, up to a whole row group, and that peak can last for many flashes in a row. Under a limit of 15 W, text that wants 30.7 W draws all of that for nearly half of each refresh.
 
 ## Speed
 There's no picture in rows and columns to convert, and `draw` returns at once if no text has moved. There are two ways to draw, which give the same flashes. `show` chooses between them.
@@ -75,9 +80,10 @@ These hold for any wiring, depth, text and order of calls, and for both ways of 
 - **Drawing.** After `show` or `draw`, each lamp has the level of the dot that belongs on it at that moment, and every other lamp is dark. That's also true when `draw` keeps an earlier frame or scroll position.
 - **Wiring.** Every lamp has a place of its own on the wire.
 - **Lit time.** In one refresh, each lamp is lit for exactly as many ticks as its final level.
-- **Power.** No frame's mean power is over the limit. A frame is dimmed just when it would otherwise be over, and `is_dimmed` says so. Every lamp's level is then multiplied by exactly the fraction of that power which the limit allows, and rounded down. That can leave a faint frame wholly dark.
+- **Power.** No refresh's mean power is over the limit, counting all of its ticks. A frame is dimmed just when it would otherwise be over, and `is_dimmed` says so. Every lamp's level is then multiplied by exactly the fraction of that power which the limit allows, and rounded down, but a lit lamp keeps at least level 1.
+- **Rests.** A frame has a rest just when its final levels would be over the limit without one, and it's the shortest that pays for them. It's a dark flash for group 0, and ends the refresh. Dimming puts a lamp out only if 65,535 ticks are too few, and then the whole frame is dark, with no rest.
 - **Scrolling.** Text that fits stands still. Text that doesn't waits for its pause, brings each column to the left edge in turn, and goes round again. None is cropped.
-- **Refreshes.** A refresh begins with the newest frame, and no call changes that frame or ends the refresh early. `send` is given its flashes once each and in order, with the right bits, group and ticks. If `send` fails, that flash's place in the refresh is still next.
+- **Refreshes.** A refresh begins with the newest frame, and no call changes that frame or its rest, or ends the refresh early. `send` is given its flashes once each and in order, with the right bits, group and ticks. If `send` fails, that flash's place in the refresh is still next.
 - **Refusals.** `show` refuses just the areas that overlap, reach beyond the sign or have no room for their text, and then changes nothing. It names the first such area, and a problem that it has. It never refuses those that `Destination.areas` made for its wiring.
 - **Destinations.** `Destination.areas` fixes the route number at the left. The Chinese goes above the English, in all of the columns beyond the route number's gap, with the brightness and scroll that were asked for.
 - **Bitmaps** from `from_bits` and `from_shades` have the dots that they were given.
