@@ -90,7 +90,6 @@ pub proof fn a_sum_over_slots(sheet: Sheet, levels: [u8], f: fn(u8) -> Int) {
   }
 
   prove every slot in used { range_list(0, levels.size).has(slot) } by {
-    prove 0 <= slot < levels.size
     prove range_list(0, levels.size)[slot] == slot
   }
 

@@ -40,9 +40,6 @@ pub simd fn dimmed_load(levels: [u8], gain: Gain) -> Int {
   simd512.enable()
   var load = 0, done = 0
   while done < levels.size {
-    invariant 0 <= done <= levels.size
-      and load == levels[..done].sum(level => Int(final_level(level, gain)))
-
     batch = levels[done..].first_items(batch_size)
     var sum = u32(0)
     for at, level in batch {

@@ -211,6 +211,7 @@ proof fn a_shared_plane_is_right(
     } by {
       prove plan.sheet.value(plane, x, y) == plan.value(moment, x, y)
       if ideal.areas.get(area_at(ideal.areas, x, y)) is some(area) {
+        // Every lit dot of a flat area has the one level.
         a_dot_has_the_level(area, ideal.depth, flat.level, moment, x, y)
       }
     }
