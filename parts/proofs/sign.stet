@@ -304,12 +304,7 @@ proof fn separate_planes_are_right(
     if gain is none {
       an_undimmed_frame_is_left_alone(ideal, moment)
     } else {
-      a_sum_over_slots(plan.sheet, levels, level => Int(final_level(level, gain)))
-      sum_same(
-        wiring.face().lamps(),
-        ((x, y)) => Int(final_level(levels.get(wiring.slot(x, y)) else 0, gain)),
-        ((x, y)) => Int(ideal.dimmed_level(moment, x, y)),
-      )
+      dimmed_levels_have_the_load(ideal, moment, levels, gain)
     }
 
     prove ideal.dimmed_load(moment) == final_load
@@ -335,6 +330,37 @@ proof fn separate_planes_are_right(
   }
 
   an_ideal_frame_is_within_limit(ideal, span.start, scanner.newest(), gain is not none)
+}
+
+proof fn dimmed_levels_have_the_load(ideal: Ideal, moment: Int, levels: [u8], gain: Gain?) {
+  spec wiring = ideal.wiring
+  spec sheet = Sheet { wiring, is_packed: false }
+
+  require sheet.has_dark_spares(levels), levels.size == wiring.slots()
+  require ideal.power.is_gain_for(gain, ideal.load(moment), wiring.row_groups, ideal.depth)
+  require every x in 0..wiring.width() {
+    every y in 0..wiring.height() {
+      ideal.wanted_level(moment, x, y) == sheet.value(levels, x, y)
+    }
+  }
+
+  claim ideal.dimmed_load(moment) == levels.sum(level => Int(final_level(level, gain)))
+
+  a_sum_over_slots(sheet, levels, level => Int(final_level(level, gain)))
+
+  // This step spares the prover a long search.
+  prove every (x, y) in wiring.face().lamps() {
+    final_level(levels.get(wiring.slot(x, y)) else 0, gain) == ideal.dimmed_level(moment, x, y)
+  } by {
+    prove ideal.wanted_level(moment, x, y) == sheet.value(levels, x, y)
+    prove ideal.wanted_level(moment, x, y) == (levels.get(wiring.slot(x, y)) else 0)
+  }
+
+  sum_same(
+    wiring.face().lamps(),
+    ((x, y)) => Int(final_level(levels.get(wiring.slot(x, y)) else 0, gain)),
+    ((x, y)) => Int(ideal.dimmed_level(moment, x, y)),
+  )
 }
 
 proof fn a_lamp_has_its_digits(ideal: Ideal, scanner: Scanner, moment: Int, x: Int, y: Int) {
