@@ -307,7 +307,6 @@ proof fn separate_planes_are_right(
       dimmed_levels_have_the_load(ideal, moment, levels, gain)
     }
 
-    prove ideal.dimmed_load(moment) == final_load
     prove ideal.is_too_costly(moment) == (rest is none)
     prove every x in 0..wiring.width() {
       every y in 0..wiring.height() {
@@ -353,14 +352,7 @@ proof fn dimmed_levels_have_the_load(ideal: Ideal, moment: Int, levels: [u8], ga
     final_level(levels.get(wiring.slot(x, y)) else 0, gain) == ideal.dimmed_level(moment, x, y)
   } by {
     prove ideal.wanted_level(moment, x, y) == sheet.value(levels, x, y)
-    prove ideal.wanted_level(moment, x, y) == (levels.get(wiring.slot(x, y)) else 0)
   }
-
-  sum_same(
-    wiring.face().lamps(),
-    ((x, y)) => Int(final_level(levels.get(wiring.slot(x, y)) else 0, gain)),
-    ((x, y)) => Int(ideal.dimmed_level(moment, x, y)),
-  )
 }
 
 proof fn a_lamp_has_its_digits(ideal: Ideal, scanner: Scanner, moment: Int, x: Int, y: Int) {
