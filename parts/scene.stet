@@ -78,7 +78,12 @@ pub fn Scene.add(edit self, area: Area, take pattern: P, edit canvas: [u8]) {
   claim @is_at(old @plan, old @added + 1, canvas)
 
   if area.scroll is some(scroll) and area.moves() {
-    marquee = Marquee { pattern, playhead: Playhead(scroll, area.lap()), shortcut: area.shortcut() }
+    marquee = Marquee {
+      pattern,
+      playhead: Playhead(scroll, area.lap(), :looping),
+      shortcut: area.shortcut(),
+    }
+
     proof a_marquee_is_added(@plan, @added, @marquees, canvas, marquee)
     @marquees.push(marquee)
   } else {

@@ -2,6 +2,7 @@
 //
 // The text waits with its start in view, and then moves left a column at a time. After a gap, its
 // start comes in again from the right. When that reaches the left edge, it all repeats.
+// On a page, it stops for good as soon as its end is in view.
 
 pub data Scroll {
   time_per_column: Duration = 30ms,
@@ -14,6 +15,9 @@ pub data Scroll {
 }
   where time_per_column > 0s, "time_per_column has to be above zero",
     pause >= 0s, "pause can't be negative"
+
+// Text loops in a plain area, and scrolls once on a page.
+pub type Motion = looping | once
 
 // This has room for a text's width and a gap together.
 internal type Columns = Int where 0 <= it <= 1 << 57
@@ -39,6 +43,17 @@ spec fn Scroll.step_in_lap(self, columns: Int, moment: Int) -> Int {
   require columns > 0
 
   max(moment, 0) / @time_per_column.micros() % (@pause_steps() + columns)
+}
+
+// The same, for either motion. Text that scrolls once stays at the last of its `columns` offsets.
+internal spec fn Motion.offset_at(self, scroll: Scroll, columns: Int, moment: Int) -> Int {
+  require columns > 0
+
+  claim 0 <= result < columns
+
+  if self is :looping { return scroll.offset_at(columns, moment) }
+  steps = max(moment, 0) / scroll.time_per_column.micros()
+  min(max(steps - scroll.pause_steps(), 0), columns - 1)
 }
 
 // A moment of the first lap at which this column is at the left edge.
@@ -87,6 +102,9 @@ internal data Span { start: Int, end: Int }
 
 internal const all_time = Span { start: Int.min_value(), end: Int.max_value() }
 
+// The clock counts no further than this, since no Duration is longer.
+internal const last_moment = 1 << 60
+
 internal fn Span.has(self, elapsed: Duration) -> Bool { @start <= elapsed.micros() < @end }
 
 internal fn Span.overlap(self, other: Span) -> Span {
@@ -105,6 +123,7 @@ fn Scroll.pause_steps(self) -> Int {
 internal type Playhead {
   pub readonly scroll: Scroll,
   pub readonly columns: Columns,
+  pub readonly motion: Motion,
   pub readonly offset: Columns = 0,
 
   // Moments that all have that offset. There are none until the first `seek`.
@@ -112,11 +131,13 @@ internal type Playhead {
 } where columns > 0
   // The offset is right for as long as it's kept.
   claim every moment in @steady.start..@steady.end {
-    @scroll.offset_at(@columns, moment) == @offset
+    @motion.offset_at(@scroll, @columns, moment) == @offset
   }
 
-  // It's kept up to the very end of its last step.
-  claim @steady.end == 0 or @scroll.leaves(@columns, @offset, @steady.end)
+  // It's kept up to the very end of its last step, or for good if the text has stopped.
+  claim @steady.end == 0
+    or @scroll.leaves(@columns, @offset, @steady.end)
+    or (@motion is :once and @offset + 1 == @columns and @steady.end > last_moment)
 
 // Whether a column's turn at the left edge ends at just this moment.
 spec fn Scroll.leaves(self, columns: Int, column: Int, moment: Int) -> Bool {
@@ -127,25 +148,34 @@ spec fn Scroll.leaves(self, columns: Int, column: Int, moment: Int) -> Bool {
     and @step_in_lap(columns, moment - 1) == @pause_steps() + column
 }
 
-internal fn Playhead.new(scroll: Scroll, columns: Columns) -> Playhead {
+internal fn Playhead.new(scroll: Scroll, columns: Columns, motion: Motion) -> Playhead {
   require columns > 0
 
-  Playhead { scroll, columns }
+  Playhead { scroll, columns, motion }
 }
 
 internal inline fn Playhead.seek(edit self, elapsed: Duration) {
-  claim @steady.has(elapsed) and @offset == @scroll.offset_at(@columns, elapsed.micros())
-  claim @scroll == old @scroll and @columns == old @columns
+  claim @steady.has(elapsed) and @offset == @motion.offset_at(@scroll, @columns, elapsed.micros())
+  claim @scroll == old @scroll and @columns == old @columns and @motion == old @motion
 
   // Most often the time has just come for the next column, and that takes no division.
   next = Span { start: @steady.end, end: @steady.end + @scroll.time_per_column.micros() }
   if @steady.end > 0 and next.has(elapsed) and @offset + 1 < @columns {
     @offset += 1
     @steady = next
+  } else if @motion is :once and @scroll.arrival_of(@columns - 1, elapsed) is some(start) {
+    @offset = @columns - 1
+    @steady = Span { start, end: last_moment + 1 }
   } else {
     @offset = @scroll.offset(@columns, elapsed)
     @steady = @scroll.stay_around(@columns, elapsed)
   }
+}
+
+// The moment at which a column first came to the left edge, or none if that's still to come.
+fn Scroll.arrival_of(self, column: Columns, elapsed: Duration) -> Int? {
+  moment = i128(@pause_steps() + column) * @time_per_column.micros()
+  if moment <= elapsed.micros() { Int(moment) } else { none }
 }
 
 // The moments from when the text last moved until it moves again.
