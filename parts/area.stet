@@ -103,13 +103,15 @@ pub spec fn BadArea.is_true_of(self, wiring: Wiring, areas: [Area]) -> Bool {
 }
 
 BadArea is Shown {
-  fn text(self) -> Text {
-    match @problem {
-      :off_sign => "area {@index} reaches beyond the sign"
-      :overlaps(other) => "area {@index} overlaps area {other}"
-      :too_tall => "the text of area {@index} is too tall for it"
-      :too_wide => "the text of area {@index} is too wide for it"
-    }
+  fn text(self) -> Text { @describe("area {@index}") }
+}
+
+internal fn BadArea.describe(self, name: Str) -> Text {
+  match @problem {
+    :off_sign => "{name} reaches beyond the sign"
+    :overlaps(other) => "{name} overlaps area {other}"
+    :too_tall => "the text of {name} is too tall for it"
+    :too_wide => "the text of {name} is too wide for it"
   }
 }
 
@@ -137,6 +139,31 @@ pub fn Area.is_too_wide(self) -> Bool { @text.width > @rect.width }
 
 // Text with no rows has nothing to move, however wide it is.
 internal fn Area.moves(self) -> Bool { @is_too_wide() and @text.height > 0 }
+
+// How many microseconds its text needs on a page: a pause, a step for each column that it's too
+// wide by, and as long again for its end to stand as its start did.
+pub spec fn Area.time_needed(self) -> Int {
+  opaque
+
+  claim result >= 0
+
+  scroll = @scroll else return 0
+  if @text.width <= @rect.width or @text.height == 0 { return 0 }
+  step_time = scroll.time_per_column.micros()
+  (2 * scroll.pause.micros().ceil_div(step_time) + @text.width - @rect.width + 1) * step_time
+}
+
+// This can be far more than a Duration holds.
+internal fn Area.need(self) -> i128 {
+  claim result == @time_needed()
+
+  if @scroll is some(scroll) and @moves() {
+    steps = 2 * scroll.pause_steps() + (@text.width - @rect.width) + 1
+    i128(steps) * scroll.time_per_column.micros()
+  } else {
+    0
+  }
+}
 
 // The columns of the text, and of the gap after it if it moves.
 internal fn Area.lap(self) -> Columns {

@@ -111,7 +111,7 @@ internal fn Span.overlap(self, other: Span) -> Span {
   Span { start: max(@start, other.start), end: min(@end, other.end) }
 }
 
-fn Scroll.pause_steps(self) -> Int {
+internal fn Scroll.pause_steps(self) -> Int {
   // The pause is rounded up by less than one step.
   claim result >= 0
   claim 0 <= result * @time_per_column.micros() - @pause.micros() < @time_per_column.micros()

@@ -1,0 +1,192 @@
+// Pages that take turns: how long each turn lasts, and whose turn it is at each moment.
+
+import ./area { Area, BadArea, can_show, check_areas }
+import ./scroll { Span, all_time, last_moment }
+import ./wiring { Wiring }
+
+pub const usual_hold = 3s
+
+pub data Page {
+  // With none, the page is dark.
+  areas: List<Area> = [],
+
+  // Its turn lasts this long, or longer if its text needs that to scroll.
+  hold: Duration = usual_hold,
+}
+
+// How many microseconds its turn lasts.
+pub spec fn Page.turn_time(self) -> Int {
+  opaque
+
+  claim result >= 0 and result >= @hold.micros()
+
+  max(@hold.micros(), longest_need(@areas))
+}
+
+spec fn longest_need(areas: [Area]) -> Int {
+  claim result >= 0 and every area in areas { area.time_needed() <= result }
+  claim result == 0 or any area in areas { area.time_needed() == result }
+
+  last = areas.last() else return 0
+  max(longest_need(areas[..areas.size - 1]), last.time_needed())
+}
+
+fn Page.length(self) -> i128 {
+  claim result == @turn_time()
+
+  var length = i128(max(@hold.micros(), 0))
+  for done, area in @areas {
+    invariant length == max(@hold.micros(), longest_need(@areas[..done]))
+
+    length = max(length, area.need())
+  }
+
+  length
+}
+
+// How long the turns of the first `count` pages last together.
+pub spec fn time_of_turns(pages: [Page], count: Int) -> Int {
+  decreases count
+
+  claim result >= 0
+
+  if count <= 0 or count > pages.size { return 0 }
+  time_of_turns(pages, count - 1) + pages[count - 1].turn_time()
+}
+
+pub spec fn time_of_round(pages: [Page]) -> Int { time_of_turns(pages, pages.size) }
+
+// How far into its round a moment is. Moments are microseconds since the pages were shown.
+spec fn time_in_round(pages: [Page], moment: Int) -> Int {
+  max(moment, 0) % max(time_of_round(pages), 1)
+}
+
+// Whose turn it is at a moment.
+pub spec fn page_at(pages: [Page], moment: Int) -> Int {
+  opaque
+
+  claim pages.is_empty() or 0 <= result < pages.size
+
+  last_begun(pages, pages.size - 1, time_in_round(pages, moment))
+}
+
+// The last page, up to `index`, whose turn has begun by this time in a round.
+spec fn last_begun(pages: [Page], index: Int, time: Int) -> Int {
+  decreases index
+
+  claim 0 <= result <= max(index, 0)
+
+  if index <= 0 { return 0 }
+  if time_of_turns(pages, index) <= time { index } else { last_begun(pages, index - 1, time) }
+}
+
+// How long ago that turn began.
+pub spec fn time_in_turn(pages: [Page], moment: Int) -> Int {
+  opaque
+
+  time_in_round(pages, moment) - time_of_turns(pages, page_at(pages, moment))
+}
+
+pub spec fn can_show_pages(wiring: Wiring, pages: [Page]) -> Bool {
+  pages.size > 0 and are_sound(wiring, pages, pages.size) and time_of_round(pages) <= 1 << 60
+}
+
+// Whether each of the first `count` pages has a hold, and areas that can be shown.
+spec fn are_sound(wiring: Wiring, pages: [Page], count: Int) -> Bool {
+  every index, page in pages {
+    index >= count or (page.hold > 0s and can_show(wiring, page.areas))
+  }
+}
+
+// Why a list of pages can't be shown. Pages count from 0.
+pub type BadPages = empty | bad_hold(Size) | bad_area(Size, BadArea) | round_too_long
+
+// Whether it names the first bad page and its first fault, or else a fault of the whole list.
+pub spec fn BadPages.is_true_of(self, wiring: Wiring, pages: [Page]) -> Bool {
+  match self {
+    :empty => pages.is_empty()
+    :bad_hold(index) =>
+      index < pages.size and are_sound(wiring, pages, index) and pages[index].hold <= 0s
+    :bad_area(index, bad) => index < pages.size
+      and are_sound(wiring, pages, index)
+      and pages[index].hold > 0s
+      and bad.is_true_of(wiring, pages[index].areas)
+    :round_too_long => are_sound(wiring, pages, pages.size) and time_of_round(pages) > 1 << 60
+  }
+}
+
+BadPages is Shown {
+  fn text(self) -> Text {
+    match self {
+      :empty => "there are no pages to show"
+      :bad_hold(index) => "the hold of page {index} has to be above zero"
+      :bad_area(index, bad) => bad.describe("area {bad.index} of page {index}")
+      :round_too_long => "a round of these pages is longer than the clock can count"
+    }
+  }
+}
+
+fn check_pages(wiring: Wiring, pages: [Page]) fails BadPages {
+  claim succeeds == (pages.size > 0 and are_sound(wiring, pages, pages.size))
+  claim if fails BadPages(bad) { bad.is_true_of(wiring, pages) }
+
+  if pages.is_empty() { fail :empty }
+  for index, page in pages {
+    invariant are_sound(wiring, pages, index)
+
+    if page.hold <= 0s { fail :bad_hold(index) }
+    check_areas(wiring, page.areas) catch bad { fail :bad_area(index, bad) }
+  }
+}
+
+// The times of one turn of each page.
+internal type Round {
+  // When each turn begins, in microseconds since the round did.
+  starts: List<Int>,
+  pub readonly length: Duration,
+  pub readonly pages: ProofOnly<List<Page>>,
+}
+  claim @length.micros() == time_of_round(@pages) and @length > 0s
+  claim @starts.size == @pages.size and @starts.size > 0
+  claim every index, start in @starts { start == time_of_turns(@pages, index) }
+
+internal fn Round.new(wiring: Wiring, pages: [Page]) -> Round fails BadPages {
+  claim succeeds == can_show_pages(wiring, pages)
+  claim if fails BadPages(bad) { bad.is_true_of(wiring, pages) }
+  claim if succeeds { result.pages == pages }
+
+  check_pages(wiring, pages)
+  var starts = List<Int>(), start = 0
+  for done, page in pages {
+    invariant starts.size == done
+      and start == time_of_turns(pages, done)
+      and done <= start <= last_moment
+    invariant every index, earlier in starts { earlier == time_of_turns(pages, index) }
+
+    starts.push(start)
+    end = start + page.length()
+    if end > last_moment { fail :round_too_long }
+    start = Int(end)
+  }
+
+  Round { starts, length: start * 1us, pages: proof_only(pages) }
+}
+
+// One page's turn, in microseconds since the pages were shown.
+internal data Turn { page: Size, start: Int, end: Int }
+
+internal fn Round.turn_at(self, elapsed: Duration) -> Turn {
+  claim 0 <= result.start <= max(elapsed.micros(), 0) < result.end and result.page < @pages.size
+  claim every moment: Int {
+    if result.start <= max(moment, 0) < result.end {
+      page_at(@pages, moment) == result.page
+        and time_in_turn(@pages, moment) == max(moment, 0) - result.start
+    }
+  }
+
+  now = max(elapsed.micros(), 0)
+  into_round = now % @length.micros()
+  page = @starts.partition_point(start => start <= into_round) - 1
+  end = if page + 1 < @starts.size { @starts[page + 1] } else { @length.micros() }
+  Turn { page, start: now - into_round + @starts[page], end: now - into_round + end }
+}

@@ -1,0 +1,71 @@
+import ./bitmap { Bitmap }
+import ./rect { Rect }
+import ./scroll { Scroll }
+
+const panel = Wiring { panel_width: 8, panel_height: 2, row_groups: 2, run: 8 }
+const forever = Duration.from_seconds(Int.max_value())
+
+fn line(top: Size, width: Size, scroll: Scroll) -> Area {
+  text = Bitmap.from_art(["#".repeat(width)])
+  Area { rect: Rect { left: 0, top, width: 8, height: 1 }, text, scroll }
+}
+
+test "a turn lasts for the hold, or for the longest need if that's more" {
+  quick = line(0, 11, Scroll { time_per_column: 1ms, pause: 1.5ms, gap: each(0, 1 << 56) })
+  slow = line(1, 9, Scroll { time_per_column: 5ms, pause: 0s })
+  expect Round(panel, [Page {}]).length == 3s
+  expect Round(panel, [Page { areas: [quick], hold: each(1us, 8ms) }]).length == 8ms
+  expect Round(panel, [Page { areas: [quick], hold: 8001us }]).length == 8001us
+  expect Round(panel, [Page { areas: [quick, slow], hold: 1ms }]).length == 10ms
+  expect Round(panel, [Page { areas: [slow, quick], hold: 1ms }]).length == 10ms
+}
+
+test "text that fits, or has no rows, needs no time" {
+  no_rows = Area { ..line(1, 9, Scroll {}), text: Bitmap.from_bits(1 << 56, 0, []) }
+  expect Round(panel, [Page { areas: [line(0, 8, Scroll {}), no_rows], hold: 1us }]).length == 1us
+}
+
+test "each turn begins as the last ends, round and round" (first: u8, others: List<u8>) {
+  pages = ([first] + others).map(hold => Page { hold: (1 + Int(hold)) * 1us })
+  round = Round(panel, pages)
+  expect round.turn_at(-forever) == round.turn_at(0s)
+
+  var start = 0
+  for number in 0..3 * pages.size {
+    page = number % pages.size
+    turn = Turn { page, start, end: start + pages[page].hold.micros() }
+    expect round.turn_at(turn.start * 1us) == turn and round.turn_at((turn.end - 1) * 1us) == turn
+    start = turn.end
+  }
+}
+
+test "a round can be as long as the clock can count, and no longer" {
+  round = Round(panel, [Page { hold: forever - 1us }, Page { hold: 1us }])
+  expect round.length == forever
+  expect round.turn_at(forever - 1us).page == 1 and round.turn_at(forever).page == 0
+  expect Round(panel, [Page { hold: forever }, Page { hold: 1us }]) fails :round_too_long
+  expect Round(panel, List.filled(20, Page { hold: forever })) fails :round_too_long
+
+  scroll = Scroll { time_per_column: each(1us, forever), pause: each(forever / 2, forever) }
+  expect Round(panel, [Page { areas: [line(0, 1000, scroll)] }]) fails :round_too_long
+}
+
+test "a page's hold is refused before its areas, and a round's length last of all" {
+  off_sign = line(2, 1, Scroll {})
+  long = Page { hold: forever }
+  expect Round(panel, [
+    long,
+    long,
+    Page { areas: [off_sign], hold: each(0s, -1us) },
+  ]) fails :bad_hold(2)
+  expect Round(panel, [long, long, Page { areas: [off_sign] }, Page { hold: 0s }]) fails :bad_area(
+    2,
+    BadArea { index: 0, problem: :off_sign },
+  )
+}
+
+test "a refusal names its page" {
+  bad = BadPages.bad_area(2, BadArea { index: 1, problem: :overlaps(0) })
+  expect "{bad}" == "area 1 of page 2 overlaps area 0"
+  expect "{BadPages.bad_hold(2)}" == "the hold of page 2 has to be above zero"
+}
