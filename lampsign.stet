@@ -5,6 +5,7 @@ pub module
 import ./parts/area
 import ./parts/bitmap
 import ./parts/destination
+import ./parts/page
 import ./parts/planes
 import ./parts/power
 import ./parts/rect
@@ -12,6 +13,8 @@ import ./parts/scanner
 import ./parts/scroll
 import ./parts/sign
 import ./parts/wiring
+
+pub type Motion = scroll.Motion
 
 pub type Sign = sign.Sign
 pub type Depth = planes.Depth
@@ -31,6 +34,9 @@ pub type BadBitmap = bitmap.BadBitmap
 
 pub type Destination = destination.Destination
 pub type BadDestination = destination.BadDestination
+
+pub type Page = page.Page
+pub type BadPages = page.BadPages
 
 pub type Area = area.Area
 pub type Rect = rect.Rect

@@ -26,6 +26,7 @@ fn watch_art(edit sign: Sign) -> List<Text> {
 test "a new sign is dark" {
   var sign = Sign(small_wiring, 4, ample)
   expect watch_art(edit sign) == ["......", "......", "......", "......"]
+  expect sign.page() is none and sign.round_time() is none
 }
 
 test "text is aligned in its area, and lit by its shade and the area's brightness" {
@@ -687,4 +688,118 @@ test "a sign in service, with a font's bits and a limit that dims some of its fr
   }
 
   expect 0 < dimmed_frames < 5
+}
+
+const top_row = Rect { ..whole_panel, height: 1 }
+const bottom_row = Rect { ..top_row, top: 1 }
+
+fn fixed(rect: Rect, art: [Text]) -> Area { Area { rect, text: Bitmap.from_art(art) } }
+fn top_page() -> Page { Page { areas: [fixed(top_row, ["########"])], hold: 5ms } }
+fn bottom_page() -> Page { Page { areas: [fixed(bottom_row, ["########"])], hold: 3ms } }
+
+fn long_line() -> Area {
+  scroll = Scroll { time_per_column: 1ms, pause: 1.5ms, gap: 4 }
+  Area { ..fixed(top_row, ["##.......##"]), scroll }
+}
+
+fn panel_paging(pages: [Page], limit_milliwatts: u32 = 1000) -> Sign {
+  var sign = Sign(small_panel, 1, Power { lamp_milliwatts: 10, limit_milliwatts })
+  sign.show_pages(pages)
+  sign
+}
+
+// Expects the page, and the bits of the top and bottom rows, at each of these times.
+fn expect_frames(edit sign: Sign, times: [Duration], page: Size?, top: u8, bottom: u8) {
+  for elapsed in times {
+    sign.draw(elapsed)
+    expect sign.page() == page
+    expect_refresh(edit sign, [(top, 0, 1), (bottom, 1, 1)])
+  }
+}
+
+test "pages take turns by the time, however the clock jumps" {
+  var sign = panel_paging([top_page(), bottom_page()])
+  expect sign.round_time() == 8ms and sign.page() == 0
+  expect_refresh(edit sign, [(0xff, 0, 1), (0, 1, 1)])
+  expect_frames(edit sign, [-1ms, 4999us], 0, 0xff, 0)
+  expect_frames(edit sign, [5ms, 7999us], 1, 0, 0xff)
+  expect_frames(edit sign, [8ms], 0, 0xff, 0)
+  expect_frames(edit sign, [8_000_005ms], 1, 0, 0xff)
+  expect_frames(edit sign, [2ms], 0, 0xff, 0)
+}
+
+test "a page's text scrolls once in each turn, and the page waits for it" {
+  var sign = panel_paging([top_page(), Page { areas: [long_line()], hold: 1ms }])
+  expect sign.round_time() == 13ms
+  expect_frames(edit sign, [5ms, 7999us], 1, 0x03, 0)
+  expect_frames(edit sign, [8ms], 1, 0x01, 0)
+  expect_frames(edit sign, [9ms], 1, 0x80, 0)
+  expect_frames(edit sign, [10ms, 12_999us], 1, 0xc0, 0)
+  expect_frames(edit sign, [13ms], 0, 0xff, 0)
+  expect_frames(edit sign, [18ms], 1, 0x03, 0)
+}
+
+test "the end of a page's text stands for the rest of a long hold" {
+  var sign = panel_paging([top_page(), Page { areas: [long_line()], hold: 20ms }])
+  expect_frames(edit sign, [24_999us], 1, 0xc0, 0)
+  expect_frames(edit sign, [25ms], 0, 0xff, 0)
+}
+
+test "a lone page waits for its slowest area, and then begins again" {
+  slow = Area {
+    ..fixed(bottom_row, ["#.......#"]),
+    scroll: Scroll { time_per_column: 5ms, pause: 0s },
+  }
+
+  var sign = panel_paging([Page { areas: [long_line(), slow], hold: 1ms }])
+  expect sign.round_time() == 10ms
+  expect_frames(edit sign, [4ms], 0, 0x80, 0x01)
+  expect_frames(edit sign, [5ms, 9999us], 0, 0xc0, 0x80)
+  expect_frames(edit sign, [10ms], 0, 0x03, 0x01)
+}
+
+test "a page that turns in the middle of a refresh keeps its flashes and its rest" {
+  var sign = panel_paging(
+    [
+      Page { areas: [fixed(whole_panel, all_lit)], hold: 5ms },
+      Page { areas: [fixed(top_row, ["#......."])], hold: 5ms },
+    ],
+    40,
+  )
+  expect next_flash(edit sign) == ([0xff], 0, 1, false) and sign.is_dimmed
+  sign.draw(5ms)
+  expect sign.page() == 1 and not sign.is_dimmed
+  expect next_flash(edit sign) == ([0xff], 1, 1, false)
+  expect next_flash(edit sign) == ([0], 0, 2, true)
+  expect_refresh(edit sign, [(0x01, 0, 1), (0, 1, 1)])
+}
+
+test "pages that can't be shown are refused, and the sign keeps what it had" {
+  var sign = panel_paging([top_page(), bottom_page()])
+  sign.draw(5ms)
+
+  overlapping = Page { areas: bottom_page().areas + [fixed(whole_panel, all_lit)] }
+  cases: List<(List<Page>, BadPages)> = [
+    ([], :empty),
+    (
+      [top_page(), overlapping, Page { hold: 0s }],
+      :bad_area(1, BadArea { index: 1, problem: :overlaps(0) }),
+    ),
+    ([top_page(), bottom_page(), Page { hold: 0s }], :bad_hold(2)),
+    (List.filled(2, Page { hold: (1 << 60) * 1us }), :round_too_long),
+  ]
+  for (pages, expected) in cases {
+    var refusal: BadPages? = none
+    sign.show_pages(pages) catch bad { refusal = bad }
+    expect refusal == expected and sign.page() == 1 and sign.round_time() == 8ms
+    expect_refresh(edit sign, [(0, 0, 1), (0xff, 1, 1)])
+  }
+}
+
+test "plain areas replace pages, and loop" {
+  var sign = panel_paging([top_page(), Page { areas: [long_line()], hold: 1ms }])
+  sign.show([long_line()])
+  expect sign.page() is none and sign.round_time() is none
+  expect_frames(edit sign, [5ms], none, 0xc0, 0)
+  expect_frames(edit sign, [6ms], none, 0x60, 0)
 }

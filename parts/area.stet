@@ -4,7 +4,7 @@ import ./bitmap { Bitmap }
 import ./pattern { Pattern, Sheet }
 import ./planes { Depth, top_level }
 import ./rect { Rect }
-import ./scroll { Columns, Scroll, Shortcut }
+import ./scroll { Columns, Motion, Scroll, Shortcut }
 import ./stencil { Stencil }
 import ./strip { Strip }
 import ./weave { Weave }
@@ -26,15 +26,19 @@ pub data Area {
   scroll: Scroll? = none,
 }
 
-// The shade of text that belongs on one of the area's lamps, some microseconds after `show`. Text
-// that fits stands still, and text that doesn't goes round and round.
-pub spec fn Area.shade_at(self, moment: Int, x: Int, y: Int) -> u8 {
+// The shade of text that belongs on one of the area's lamps, some microseconds after `show` or into
+// its page's turn. Text that fits stands still. Text that doesn't goes round and round, or else
+// stops with its last column at the right edge.
+pub spec fn Area.shade_at(self, moment: Int, x: Int, y: Int, motion: Motion) -> u8 {
   opaque
 
   spare = @rect.width - @text.width
   column = if spare < 0 and @scroll is some(scroll) {
     lap = @text.width + scroll.gap
-    (x - @rect.left + scroll.offset_at(lap, moment)) % lap
+    match motion {
+      :looping => (x - @rect.left + scroll.offset_at(lap, moment)) % lap
+      :once => x - @rect.left + motion.offset_at(scroll, 1 - spare, moment)
+    }
   } else {
     x - @rect.left - match @align {
       :left => 0
@@ -46,10 +50,10 @@ pub spec fn Area.shade_at(self, moment: Int, x: Int, y: Int) -> u8 {
   @text.shade(column, y - @rect.top - (@rect.height - @text.height) / 2)
 }
 
-pub proof fn text_that_fits_stands_still(area: Area, moment: Int, x: Int, y: Int) {
+pub proof fn text_that_fits_stands_still(area: Area, motion: Motion, moment: Int, x: Int, y: Int) {
   require area.text.width <= area.rect.width
 
-  claim area.shade_at(moment, x, y) == area.shade_at(0, x, y)
+  claim area.shade_at(moment, x, y, motion) == area.shade_at(0, x, y, motion)
 }
 
 // Nothing is cropped: each dot of the text is on one of the area's lamps, if not always then in its
@@ -61,7 +65,8 @@ pub proof fn all_text_comes_into_view(wiring: Wiring, area: Area, column: Size, 
   spec y = area.window().top + row
   spec moment = if area.scroll is some(scroll) { scroll.turn_of(column) } else { 0 }
 
-  claim area.rect.has(x, y) and area.shade_at(moment, x, y) == area.text.shade(column, row)
+  claim area.rect.has(x, y)
+    and area.shade_at(moment, x, y, :looping) == area.text.shade(column, row)
 }
 
 // Whether each area is on the sign, has room for its text or can scroll it, and overlaps no other.
@@ -168,6 +173,11 @@ internal fn Area.need(self) -> i128 {
 // The columns of the text, and of the gap after it if it moves.
 internal fn Area.lap(self) -> Columns {
   if @scroll is some(scroll) and @moves() { @text.width + scroll.gap } else { @text.width }
+}
+
+// How many of those come to the left edge, if the text moves.
+internal fn Area.offsets(self, motion: Motion) -> Columns {
+  if motion is :once and @moves() { @text.width - @rect.width + 1 } else { @lap() }
 }
 
 // A gap looks the same all the while that it fills the area, so only that much of it is stored.

@@ -1,20 +1,33 @@
 // Says what a sign should show, a lamp at a time. The real drawing is proved to give just this.
 
 import ./area { Area, area_at, nearest_level }
+import ./page { Page }
 import ./planes { Depth }
 import ./power { Power, Rest, shares_keep_to_the_limit }
+import ./scroll { Motion }
 import ./wiring { Wiring }
 
-pub spec data Ideal { wiring: Wiring, depth: Depth, power: Power, areas: List<Area> }
+pub spec data Ideal {
+  wiring: Wiring,
+  depth: Depth,
+  power: Power,
+  areas: List<Area>,
+  motion: Motion = :looping,
+}
 
-// A lamp's level before any dimming, some microseconds after `show`.
+// What the same sign should show in each of a page's turns.
+pub spec fn Ideal.of_page(self, page: Page) -> Ideal {
+  Ideal { ..self, areas: page.areas, motion: :once }
+}
+
+// A lamp's level before any dimming, some microseconds after `show` or into a page's turn.
 pub spec fn Ideal.wanted_level(self, moment: Int, x: Int, y: Int) -> u8 {
   opaque
 
   claim result < 1 << @depth
 
   area = @areas.get(area_at(@areas, x, y)) else return 0
-  nearest_level(area.shade_at(moment, x, y), area.brightness, @depth)
+  nearest_level(area.shade_at(moment, x, y, @motion), area.brightness, @depth)
 }
 
 pub spec fn Ideal.load(self, moment: Int) -> Int {

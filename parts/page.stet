@@ -175,6 +175,18 @@ internal fn Round.new(wiring: Wiring, pages: [Page]) -> Round fails BadPages {
 // One page's turn, in microseconds since the pages were shown.
 internal data Turn { page: Size, start: Int, end: Int }
 
+// The moments of this turn that are in a span, which is timed from the turn's start. The very first
+// turn also has every moment before the pages were shown.
+internal fn Turn.moments_in(self, span: Span) -> Span {
+  require 0 <= @start < @end
+
+  start = @start + max(span.start, 0)
+  Span {
+    start: if start == 0 { all_time.start } else { start },
+    end: @start + min(span.end, @end - @start),
+  }
+}
+
 internal fn Round.turn_at(self, elapsed: Duration) -> Turn {
   claim 0 <= result.start <= max(elapsed.micros(), 0) < result.end and result.page < @pages.size
   claim every moment: Int {

@@ -4,7 +4,7 @@ import ./area { Area, a_pattern_shows_its_area, area_at, can_show }
 import ./pattern { Pattern, Sheet }
 import ./planes { Depth }
 import ./rect { Rect, is_listed }
-import ./scroll { Columns, Playhead, Shortcut, Span, all_time }
+import ./scroll { Columns, Motion, Playhead, Shortcut, Span, all_time }
 import ./sums { sum_of_a_part }
 
 part proofs/scene
@@ -36,14 +36,14 @@ pub type Scene<P: Pattern + Owned> {
   claim @plan.sheet.has_dark_spares(@canvas)
 
 // What a scene has to draw.
-pub spec data Plan { sheet: Sheet, depth: Depth, areas: List<Area> }
+pub spec data Plan { sheet: Sheet, depth: Depth, areas: List<Area>, motion: Motion }
 
 // What belongs on a lamp at some moment.
 pub spec fn Plan.value(self, moment: Int, x: Int, y: Int) -> Int {
   opaque
 
   area = @areas.get(area_at(@areas, x, y)) else return 0
-  area.ink(@sheet, @depth, area.shade_at(moment, x, y))
+  area.ink(@sheet, @depth, area.shade_at(moment, x, y, @motion))
 }
 
 pub spec fn Plan.is_drawn(self, canvas: [u8], moment: Int) -> Bool {
@@ -71,16 +71,16 @@ pub fn Scene.new(areas: [Area], plan: ProofOnly<Plan>, canvas: ProofOnly<List<u8
 }
 
 // Adds the plan's next area. Text that stands still is drawn now, and never again.
-pub fn Scene.add(edit self, area: Area, take pattern: P, edit canvas: [u8]) {
+pub fn Scene.add(edit self, area: Area, motion: Motion, take pattern: P, edit canvas: [u8]) {
   proved require canvas == @canvas, @plan.areas.get(@added) == area, @added < Int.max_value()
-  proved require area.is_cut_as(pattern, @plan.sheet, @plan.depth)
+  proved require area.is_cut_as(pattern, @plan.sheet, @plan.depth), motion == @plan.motion
 
   claim @is_at(old @plan, old @added + 1, canvas)
 
   if area.scroll is some(scroll) and area.moves() {
     marquee = Marquee {
       pattern,
-      playhead: Playhead(scroll, area.lap(), :looping),
+      playhead: Playhead(scroll, area.offsets(motion), motion),
       shortcut: area.shortcut(),
     }
 

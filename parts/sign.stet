@@ -1,14 +1,15 @@
-// A whole sign: it takes areas of text, and hands out the flashes that show them.
+// A whole sign: it takes areas of text, or pages of them, and hands out the flashes that show them.
 
 import ./area { Area, BadArea, a_dot_has_the_level, area_at, can_show, check_areas, common_level }
 import ./bits { from_digits, has_digit, is_set }
 import ./ideal { Ideal, an_ideal_keeps_to_the_limit, an_undimmed_frame_is_left_alone }
+import ./page { BadPages, Page, Round, can_show_pages, page_at, time_in_turn, time_of_round }
 import ./pattern { Sheet, a_sum_over_slots }
 import ./planes { Depth, Gain, dimmed, dimmed_load, final_level, has_digits, transpose }
 import ./power { Power, Rest }
 import ./scanner { Flash, Frame, Planes, Scanner, a_flash_has_its_digits, hand_over }
 import ./scene { Plan, Scene }
-import ./scroll { Span, all_time }
+import ./scroll { Motion, Span, all_time }
 import ./stencil { Stencil, padded_plane_size }
 import ./strip { Strip, frame_size }
 import ./weave { Weave }
@@ -26,6 +27,17 @@ data Shaded { levels: List<u8>, scene: Scene<Strip> }
 
 type Content = dark | flat(Flat) | shaded(Shaded)
 
+// Every page's content is made beforehand, so that turning to it takes no memory.
+data Pager {
+  round: Round,
+  contents: List<Content>,
+
+  // Which page was drawn last.
+  page: Size = 0,
+}
+
+type Showing = plain(Content) | paged(Pager)
+
 pub type Sign {
   pub readonly wiring: Wiring,
   pub readonly depth: Depth,
@@ -36,19 +48,23 @@ pub type Sign {
 
   // Content can't be flat without this.
   weave: Weave?,
-  content: Content = :dark,
+  showing: Showing = :plain(:dark),
 
-  // The newest frame is the right one for all of these moments, since no text moves in them.
+  // The newest frame is right for all of these moments, in which no text moves and no page turns.
   steady: Span = all_time,
   scanner: Scanner,
 
-  // What the last `show` that succeeded was given.
+  // What the last `show` or `show_pages` that succeeded was given. The other list is empty.
   pub readonly areas: ProofOnly<List<Area>> = proof_only([]),
+  pub readonly pages: ProofOnly<List<Page>> = proof_only([]),
 }
   claim is_for(@scanner, @wiring, @depth)
   claim if @weave is some(weave) { weave.suits(@wiring) }
-  claim @content.is_for(@ideal(), @scanner.planes())
-  claim if @content is :dark { @steady == all_time }
+  claim match @showing {
+    :plain(content) => @pages.is_empty() and content.is_for(@ideal(), @scanner.planes())
+    :paged(pager) => @areas.is_empty() and pager.round.pages == @pages and pager.is_for(@ideal())
+  }
+  claim if @showing is :plain(:dark) { @steady == all_time }
 
   // The newest frame is right for as long as it's kept.
   claim every moment in @steady.start..@steady.end { @has_drawn(moment) }
@@ -70,16 +86,17 @@ pub type Sign {
   // Only sending a flash moves a refresh on, or ends it.
   claim every pub method except [send_flash, send_refresh] { @sent() == (old self).sent() }
 
-  // Only `show` changes the text, and nothing changes what the sign was made with.
-  claim every pub method except [show] { @areas == old @areas }
+  // Only showing changes the text, and nothing changes what the sign was made with.
+  claim every pub method except [show, show_pages] { @areas == old @areas and @pages == old @pages }
   claim every pub method {
     @wiring == old @wiring and @depth == old @depth and @power == old @power
   }
 
   // Sending leaves the newest frame as it is, and keeps to the one that a refresh began with.
-  claim every pub method except [show, draw] {
+  claim every pub method except [show, show_pages, draw] {
     @scanner.newest() == (old @scanner).newest()
       and @is_dimmed == old @is_dimmed
+      and @page() == (old self).page()
       and (@sent() == 0 or @scanner.current() == (old @scanner).current())
   }
 
@@ -88,9 +105,27 @@ spec fn Sign.ideal(self) -> Ideal {
 }
 
 // Whether the newest frame gives every lamp its final level for a moment, in microseconds since
-// `show`, and its rest and `is_dimmed` are true to it.
+// `show` or `show_pages`, and its rest, `is_dimmed` and `page` are true to it.
 pub spec fn Sign.has_drawn(self, moment: Int) -> Bool {
-  is_ideal(@ideal(), moment, @scanner.newest(), @is_dimmed)
+  match @showing {
+    :plain(_) => is_ideal(@ideal(), moment, @scanner.newest(), @is_dimmed)
+    :paged(pager) => is_of_page(@ideal(), @pages, pager.page, moment, @scanner.newest(), @is_dimmed)
+  }
+}
+
+// Whether it's this page's turn at a moment, and a frame shows just that page, as far into its
+// turn.
+spec fn is_of_page(
+  ideal: Ideal,
+  pages: [Page],
+  page: Size,
+  moment: Int,
+  frame: Frame,
+  is_dimmed: Bool,
+) -> Bool {
+  page < pages.size
+    and page == page_at(pages, moment)
+    and is_ideal(ideal.of_page(pages[page]), time_in_turn(pages, moment), frame, is_dimmed)
 }
 
 spec fn is_ideal(ideal: Ideal, moment: Int, frame: Frame, is_dimmed: Bool) -> Bool {
@@ -159,7 +194,10 @@ pub spec fn Sign.is_due(self, flash: Flash, later: Int) -> Bool { @scanner.is_du
 // The sign is dark until it's given something to show.
 pub fn Sign.new(wiring: Wiring, depth: Depth, power: Power) -> Sign {
   claim result.wiring == wiring and result.depth == depth and result.power == power
-  claim result.areas.is_empty() and result.has_drawn(0) and result.sent() == 0
+  claim result.areas.is_empty()
+    and result.pages.is_empty()
+    and result.has_drawn(0)
+    and result.sent() == 0
 
   scanner = Scanner(depth, wiring.row_groups, wiring.flash_size())
   proof a_dark_frame_is_ideal(Ideal { wiring, depth, power, areas: [] }, scanner.newest())
@@ -171,28 +209,29 @@ pub fn Sign.show(edit self, areas: [Area]) fails BadArea {
   claim if fails { identical(self, old self) }
   claim succeeds == can_show(@wiring, areas)
   claim if fails BadArea(bad) { bad.is_true_of(@wiring, areas) }
-  claim if succeeds { @areas == areas and @has_drawn(0) }
+  claim if succeeds { @areas == areas and @pages.is_empty() and @has_drawn(0) }
 
   check_areas(@wiring, areas)
 
   // The old content is freed first, so that the new can have its memory.
-  @content = :dark
-  if @weave is some(weave) and common_level(areas, @depth) is some(level) {
+  @showing = :plain(:dark)
+  var content: Content = if @weave is some(weave) and common_level(areas, @depth) is some(level) {
     @scanner.reserve(padded_plane_size(@wiring))
     @scanner.open_frame()
-    @content = :flat(Flat(@wiring, @depth, weave, level, areas, edit @scanner.canvas()))
+    :flat(Flat(@wiring, @depth, weave, level, areas, :looping, edit @scanner.canvas()))
   } else {
     @scanner.reserve(frame_size(@wiring) / 8 * @depth)
-    @content = :shaded(Shaded(@wiring, @depth, areas))
+    :shaded(Shaded(@wiring, @depth, areas, :looping))
   }
 
-  @areas = proof_only(areas)
-  (@steady, @is_dimmed) = @content.redraw(
+  (@areas, @pages) = (proof_only(areas), proof_only([]))
+  (@steady, @is_dimmed) = content.redraw(
     0s,
     @power,
     edit @scanner,
     proof_only(Ideal { wiring: @wiring, depth: @depth, power: @power, areas }),
   )
+  @showing = :plain(content)
   proof spare_room_draws_nothing(
     @wiring,
     @depth,
@@ -202,6 +241,55 @@ pub fn Sign.show(edit self, areas: [Area]) fails BadArea {
   )
 }
 
+// Replaces all that the sign shows with pages that take turns, and draws the first one's first
+// frame. If it fails, nothing changes.
+pub fn Sign.show_pages(edit self, pages: [Page]) fails BadPages {
+  claim if fails { identical(self, old self) }
+  claim succeeds == can_show_pages(@wiring, pages)
+  claim if fails BadPages(bad) { bad.is_true_of(@wiring, pages) }
+  claim if succeeds { @pages == pages and @areas.is_empty() and @has_drawn(0) }
+
+  spec ideal = Ideal { wiring: @wiring, depth: @depth, power: @power, areas: [] }
+  round = Round(@wiring, pages)
+
+  @showing = :plain(:dark)
+  var contents = List<Content>()
+  for page in pages {
+    @scanner.reserve(frame_size(@wiring) / 8 * @depth)
+    contents.push(:shaded(Shaded(@wiring, @depth, page.areas, :once)))
+  }
+
+  var pager = Pager { round, contents }
+  (@areas, @pages) = (proof_only([]), proof_only(pages))
+  (@steady, @is_dimmed) = pager.redraw(0s, @power, edit @scanner, proof_only(ideal))
+  @showing = :paged(pager)
+  proof spare_room_draws_nothing(
+    @wiring,
+    @depth,
+    @power,
+    @scanner.current(),
+    (old @scanner).current(),
+  )
+}
+
+// Which page the newest frame is of, counting from 0, or none unless pages are showing.
+pub fn Sign.page(self) -> Size? {
+  claim (result is none) == @pages.is_empty()
+  claim every moment: Int {
+    if result is some(page) and @has_drawn(moment) { page == page_at(@pages, moment) }
+  }
+
+  if @showing is :paged(pager) { pager.page } else { none }
+}
+
+// How long it takes for every page to have a turn, or none unless pages are showing.
+pub fn Sign.round_time(self) -> Duration? {
+  claim (result is none) == @pages.is_empty()
+  claim if result is some(time) { time.micros() == time_of_round(@pages) }
+
+  if @showing is :paged(pager) { pager.round.length } else { none }
+}
+
 // The text that stands still goes straight into the plane, and stays there.
 fn Flat.new(
   wiring: Wiring,
@@ -209,11 +297,12 @@ fn Flat.new(
   weave: Weave,
   level: u8,
   areas: [Area],
+  motion: Motion,
   edit plane: [u8],
 ) -> Flat {
   proved require weave.suits(wiring), can_show(wiring, areas)
 
-  spec plan = Plan { sheet: Sheet { wiring, is_packed: true }, depth, areas }
+  spec plan = Plan { sheet: Sheet { wiring, is_packed: true }, depth, areas, motion }
 
   claim result.level == level and result.scene.is_at(plan, areas.size, plane)
 
@@ -222,16 +311,16 @@ fn Flat.new(
   for added, area in areas {
     invariant scene.is_at(plan, added, plane)
 
-    scene.add(area, area.stencil(wiring, weave), edit plane)
+    scene.add(area, motion, area.stencil(wiring, weave), edit plane)
   }
 
   Flat { level, scene }
 }
 
-fn Shaded.new(wiring: Wiring, depth: Depth, areas: [Area]) -> Shaded {
+fn Shaded.new(wiring: Wiring, depth: Depth, areas: [Area], motion: Motion) -> Shaded {
   proved require can_show(wiring, areas)
 
-  spec plan = Plan { sheet: Sheet { wiring, is_packed: false }, depth, areas }
+  spec plan = Plan { sheet: Sheet { wiring, is_packed: false }, depth, areas, motion }
 
   claim result.levels.size == wiring.slots() and result.scene.is_at(plan, areas.size, result.levels)
 
@@ -240,21 +329,57 @@ fn Shaded.new(wiring: Wiring, depth: Depth, areas: [Area]) -> Shaded {
   for added, area in areas {
     invariant scene.is_at(plan, added, levels)
 
-    scene.add(area, area.strip(wiring, depth), edit levels)
+    scene.add(area, motion, area.strip(wiring, depth), edit levels)
   }
 
   Shaded { levels, scene }
 }
 
-// Draws the frame for the moment that's `elapsed` after `show`. The next refresh to begin shows it.
+// Draws the frame for the moment that's `elapsed` after `show` or `show_pages`. The next refresh to
+// begin shows it.
 pub inline fn Sign.draw(edit self, elapsed: Duration) {
   claim @has_drawn(elapsed.micros())
   claim never allocates
 
   if not @steady.has(elapsed) {
-    (@steady, @is_dimmed) =
-      @content.redraw(elapsed, @power, edit @scanner, proof_only((old self).ideal()))
+    spec ideal = @ideal()
+    (@steady, @is_dimmed) = match edit @showing {
+      :plain(content) => content.redraw(elapsed, @power, edit @scanner, proof_only(ideal))
+      :paged(pager) => pager.redraw(elapsed, @power, edit @scanner, proof_only(ideal))
+    }
   }
+}
+
+// Draws the page whose turn it is. Returns what `Content.redraw` does.
+fn Pager.redraw(
+  edit self,
+  elapsed: Duration,
+  power: Power,
+  edit scanner: Scanner,
+  ideal: ProofOnly<Ideal>,
+) -> (Span, Bool) {
+  proved require @is_for(ideal), power == ideal.power, is_for(scanner, ideal.wiring, ideal.depth)
+
+  claim @is_for(ideal)
+    and @round.pages == old @round.pages
+    and is_for(scanner, ideal.wiring, ideal.depth)
+  claim scanner.sent() == (old scanner).sent()
+  claim if scanner.sent() > 0 { scanner.current() == (old scanner).current() }
+  claim result.0.has(elapsed)
+    and is_within_limit(ideal.wiring, ideal.depth, power, scanner.newest())
+  claim every moment in result.0.start..result.0.end {
+    is_of_page(ideal, @round.pages, @page, moment, scanner.newest(), result.1)
+  }
+
+  turn = @round.turn_at(elapsed)
+  @page = turn.page
+  (steady, is_dimmed) = @contents[turn.page].redraw(
+    max(elapsed, 0s) - turn.start * 1us,
+    power,
+    edit scanner,
+    proof_only(ideal.of_page(@round.pages[turn.page])),
+  )
+  (turn.moments_in(steady), is_dimmed)
 }
 
 // Returns the moments for which the new frame is right, and whether it had to be dimmed.

@@ -30,12 +30,16 @@ internal spec fn Area.is_cut_as<P: Pattern>(self, pattern: P, sheet: Sheet, dept
     }
 }
 
-internal spec fn Area.offset_at(self, moment: Int) -> Int {
-  if @scroll is some(scroll) and @moves() { scroll.offset_at(@lap(), moment) } else { 0 }
+internal spec fn Area.offset_at(self, motion: Motion, moment: Int) -> Int {
+  if @scroll is some(scroll) and @moves() {
+    motion.offset_at(scroll, @offsets(motion), moment)
+  } else {
+    0
+  }
 }
 
-internal spec fn Area.stored_offset_at(self, moment: Int) -> Int {
-  @shortcut().stored_offset(Columns(@offset_at(moment)))
+internal spec fn Area.stored_offset_at(self, motion: Motion, moment: Int) -> Int {
+  @shortcut().stored_offset(Columns(@offset_at(motion, moment)))
 }
 
 // At a moment's offset, a pattern has all of the area's text where it then belongs.
@@ -44,22 +48,23 @@ pub proof fn a_pattern_shows_its_area<P: Pattern>(
   pattern: P,
   sheet: Sheet,
   depth: Depth,
+  motion: Motion,
   moment: Int,
   x: Int,
   y: Int,
 ) {
   require area.is_cut_as(pattern, sheet, depth)
 
-  spec ink = area.ink(sheet, depth, area.shade_at(moment, x, y))
+  spec ink = area.ink(sheet, depth, area.shade_at(moment, x, y, motion))
 
   claim if pattern.window().has(x, y) {
-    area.rect.has(x, y) and ink == pattern.value(area.stored_offset_at(moment), x, y)
+    area.rect.has(x, y) and ink == pattern.value(area.stored_offset_at(motion, moment), x, y)
   } else {
     not area.rect.has(x, y) or ink == 0
   }
 
   if area.moves() and area.rect.has(x, y) {
-    (column, lap) = (x - area.rect.left + area.offset_at(moment), area.lap())
+    (column, lap) = (x - area.rect.left + area.offset_at(motion, moment), area.lap())
     prove column % lap == if column < lap { column } else { column - lap }
   }
 }
@@ -74,10 +79,18 @@ proof fn levels_keep_their_order(low: u8, high: u8, brightness: u8, depth: Depth
   }
 }
 
-pub proof fn a_dot_has_the_level(area: Area, depth: Depth, level: u8, moment: Int, x: Int, y: Int) {
+pub proof fn a_dot_has_the_level(
+  area: Area,
+  depth: Depth,
+  level: u8,
+  motion: Motion,
+  moment: Int,
+  x: Int,
+  y: Int,
+) {
   require area.has_level(depth, level)
 
-  spec shade = area.shade_at(moment, x, y)
+  spec shade = area.shade_at(moment, x, y, motion)
 
   claim nearest_level(shade, area.brightness, depth) == if shade == 0 { 0 } else { level }
 }

@@ -30,7 +30,9 @@ spec fn Plan.is_still(self, added: Int, value: Int, x: Int, y: Int) -> Bool {
 }
 
 spec fn Marquee.offset_at(self, moment: Int) -> Int {
-  @shortcut.stored_offset(Columns(@playhead.scroll.offset_at(@playhead.columns, moment)))
+  @shortcut.stored_offset(
+    Columns(@playhead.motion.offset_at(@playhead.scroll, @playhead.columns, moment))
+  )
 }
 
 spec fn is_moving<P: Pattern + Owned>(marquees: [Marquee<P>], x: Int, y: Int) -> Bool {
@@ -176,13 +178,13 @@ proof fn a_pattern_follows_the_plan<P: Pattern + Owned>(
     if area_at(plan.areas, x, y) == index {
       plan.value(moment, x, y)
         == if pattern.window().has(x, y) {
-          pattern.value(area.stored_offset_at(moment), x, y)
+          pattern.value(area.stored_offset_at(plan.motion, moment), x, y)
         } else {
           0
         }
     }
   } by {
-    a_pattern_shows_its_area(area, pattern, plan.sheet, plan.depth, moment, x, y)
+    a_pattern_shows_its_area(area, pattern, plan.sheet, plan.depth, plan.motion, moment, x, y)
   }
 }
 
@@ -236,7 +238,10 @@ proof fn a_marquee_is_added<P: Pattern + Owned>(
 
   require plan.is_staged(added, marquees, canvas),
     area.is_cut_as(marquee.pattern, plan.sheet, plan.depth)
-  require area.moves(), area.scroll == playhead.scroll, playhead.columns == area.lap()
+  require area.moves(),
+    area.scroll == playhead.scroll,
+    playhead.motion == plan.motion,
+    playhead.columns == area.offsets(plan.motion)
   require marquee.shortcut == area.shortcut(),
     marquee.load == 0,
     playhead.steady.start >= playhead.steady.end
@@ -320,7 +325,9 @@ proof fn a_marquee_moves<P: Pattern + Owned>(
 
   require identical(moved.pattern, marquees[index].pattern),
     moved.shortcut == marquees[index].shortcut
-  require moved.playhead.scroll == playhead.scroll, moved.playhead.columns == playhead.columns
+  require moved.playhead.scroll == playhead.scroll,
+    moved.playhead.columns == playhead.columns,
+    moved.playhead.motion == playhead.motion
   require moved.pattern.sheet()
     .is_filled(window, before, after, (x, y) => moved.pattern.value(moved.offset(), x, y))
   require moved.load == moved.pattern.sheet().load(after, window)

@@ -109,6 +109,18 @@ spec fn Content.is_for(self, ideal: Ideal, plane: [u8]) -> Bool {
   }
 }
 
+// Whether it has the content of each of its round's pages.
+spec fn Pager.is_for(self, ideal: Ideal) -> Bool {
+  @contents.size == @round.pages.size and every index, content in @contents {
+    content.is_for_page(ideal.of_page(@round.pages[index]))
+  }
+}
+
+// A page's content can't rely on what's in the scanner, since other pages draw there.
+spec fn Content.is_for_page(self, ideal: Ideal) -> Bool {
+  self is :shaded(shaded) and shaded.is_for(ideal)
+}
+
 spec fn Flat.is_for(self, ideal: Ideal, plane: [u8]) -> Bool {
   @scene.is_at(plan_of(ideal, true), ideal.areas.size, plane)
     and every area in ideal.areas { area.has_level(ideal.depth, @level) }
@@ -120,7 +132,12 @@ spec fn Shaded.is_for(self, ideal: Ideal) -> Bool {
 }
 
 spec fn plan_of(ideal: Ideal, is_packed: Bool) -> Plan {
-  Plan { sheet: Sheet { wiring: ideal.wiring, is_packed }, depth: ideal.depth, areas: ideal.areas }
+  Plan {
+    sheet: Sheet { wiring: ideal.wiring, is_packed },
+    depth: ideal.depth,
+    areas: ideal.areas,
+    motion: ideal.motion,
+  }
 }
 
 spec fn is_right(ideal: Ideal, span: Span, frame: Frame, is_dimmed: Bool) -> Bool {
@@ -212,7 +229,7 @@ proof fn a_shared_plane_is_right(
       prove plan.sheet.value(plane, x, y) == plan.value(moment, x, y)
       if ideal.areas.get(area_at(ideal.areas, x, y)) is some(area) {
         // Every lit dot of a flat area has the one level.
-        a_dot_has_the_level(area, ideal.depth, flat.level, moment, x, y)
+        a_dot_has_the_level(area, ideal.depth, flat.level, ideal.motion, moment, x, y)
       }
     }
 
