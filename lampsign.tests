@@ -1,5 +1,8 @@
 import ./parts/model { AnySign, Few, Panels, Picture, dark_picture }
-import ./parts/plain { Quarters, Refresh, energy, font_noise, noise, plain_picture, plain_refresh }
+import ./parts/plain {
+  PageSample, Quarters, Refresh, energy, font_noise, noise, plain_picture, plain_refresh,
+  plain_turn, plain_turn_time,
+}
 
 const small_wiring = Wiring { panel_width: 6, panel_height: 4, row_groups: 2, run: 3 }
 const whole_sign = Rect { left: 0, top: 0, width: 6, height: 4 }
@@ -802,4 +805,130 @@ test "plain areas replace pages, and loop" {
   expect sign.page() is none and sign.round_time() is none
   expect_frames(edit sign, [5ms], none, 0xc0, 0)
   expect_frames(edit sign, [6ms], none, 0x60, 0)
+}
+
+fn plain_page(sign: Sign, pages: [Page], elapsed: Duration) -> Refresh {
+  (page, into_turn) = plain_turn(pages, elapsed)
+  wanted = plain_picture(sign.wiring, sign.depth, pages[page].areas, into_turn, :once)
+  plain_refresh(sign.wiring, sign.depth, sign.power, wanted)
+}
+
+test "in every round, each page begins with its text's start and ends with its end" (
+  small: AnySign,
+  depth: Depth,
+  samples: [PageSample; 3],
+  count: Few,
+) {
+  wiring = small.wiring()
+  pages = samples[..count].map(sample => sample.page(wiring))
+  var sign = Sign(wiring, depth, ample), elapsed = 0s
+  sign.show_pages(pages)
+  for round in 1..=2 {
+    for index, page in pages {
+      sign.draw(elapsed)
+      expect sign.page() == index
+        and watch(edit sign) == plain_picture(wiring, depth, page.areas, 0s)
+
+      elapsed += plain_turn_time(page)
+      sign.draw(elapsed - 1us)
+      expect sign.page() == index
+        and watch(edit sign) == plain_picture(wiring, depth, page.areas, 1h, :once)
+    }
+
+    expect sign.round_time() == elapsed / round
+  }
+}
+
+type PageCall = show_pages(Few) | show_areas | show_badly | jump(i8) | creep(i8) | send(Few, Bool)
+
+test "each refresh is of one page, whatever calls come in the middle of it" (
+  small: AnySign,
+  depth: Depth,
+  limit: u8,
+  samples: [PageSample; 3],
+  calls: List<PageCall>,
+) {
+  wiring = small.wiring()
+  power = Power { lamp_milliwatts: 1, limit_milliwatts: limit }
+  all_pages = samples.map(sample => sample.page(wiring))
+  areas = all_pages[0].areas
+  var sign = Sign(wiring, depth, power), count = 3, elapsed = 0s
+  sign.show_pages(all_pages)
+  var driver = Driver { panels: Panels(wiring), newest: plain_page(sign, all_pages, 0s) }
+  for call in calls {
+    match call {
+      :show_pages(few) => {
+        (count, elapsed) = (few, 0s)
+        sign.show_pages(all_pages[..count])
+      }
+      :show_areas => {
+        (count, elapsed) = (0, 0s)
+        sign.show(areas)
+      }
+      :show_badly => {
+        expect sign.show_pages(all_pages + [Page { hold: 0s }]) fails :bad_hold(3)
+        expect sign.show([fixed(Rect { ..top_row, left: wiring.width() }, [])]) fails BadArea { .. }
+      }
+      :jump(stride) => {
+        elapsed = Int(stride) * 20ms
+        sign.draw(elapsed)
+      }
+      :creep(stride) => {
+        elapsed += Int(stride) * 250us
+        sign.draw(elapsed)
+      }
+      :send(flashes, is_broken) => {
+        sign.send_refresh(flash => driver.receive(wiring, flash, is_broken)) catch _ {}
+        for _ in 0..flashes {
+          sign.send_flash(flash => driver.receive(wiring, flash, false))
+        }
+      }
+    }
+
+    if count == 0 {
+      driver.newest =
+        plain_refresh(wiring, depth, power, plain_picture(wiring, depth, areas, elapsed))
+      expect sign.page() is none
+    } else {
+      driver.newest = plain_page(sign, all_pages[..count], elapsed)
+      expect sign.page() == plain_turn(all_pages[..count], elapsed).0
+    }
+  }
+
+  for _ in 0..2 {
+    sign.send_refresh(flash => driver.receive(wiring, flash, false))
+  }
+}
+
+test "flat, shaded and dark pages leave nothing behind for each other" {
+  pages = [
+    Page { areas: [long_line(), fixed(bottom_row, ["#.#"])], hold: 1ms },
+    Page { areas: [fixed(whole_panel, ["12345678", "fedcba98"])], hold: 1ms },
+    Page { areas: [Area { ..fixed(whole_panel, all_lit), brightness: 100 }], hold: 1ms },
+    Page { hold: 1ms },
+  ]
+
+  var sign = Sign(small_panel, 4, ample)
+  sign.show_pages(pages)
+  for from in 0..11 {
+    for to in 0..22 {
+      for elapsed in [from * 1ms, to * 1ms] {
+        sign.draw(elapsed)
+        expect time_refresh(edit sign) == plain_page(sign, pages, elapsed)
+      }
+    }
+  }
+}
+
+test "pages keep their turns at the furthest times, and a gap plays no part" {
+  forever = Duration.from_seconds(Int.max_value())
+  scroll = Scroll { time_per_column: 1us, pause: 0s, gap: each(0, 1 << 56) }
+  var sign = panel_paging([
+    Page { ..bottom_page(), hold: forever - 4us },
+    Page { areas: [Area { ..long_line(), scroll }], hold: 1us },
+  ])
+  expect sign.round_time() == forever
+  expect_frames(edit sign, [forever - 4us], 1, 0x03, 0)
+  expect_frames(edit sign, [forever - 1us], 1, 0xc0, 0)
+  expect_frames(edit sign, [forever, -forever, forever - 5us], 0, 0, 0xff)
 }

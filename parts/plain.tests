@@ -3,15 +3,22 @@ import random
 import ./area { Align, Area }
 import ./bitmap { Bitmap }
 import ./model { Few, Picture, dark_picture }
+import ./page { Page }
 import ./power { Power }
 import ./rect { Rect }
-import ./scroll { Scroll }
+import ./scroll { Motion, Scroll }
 import ./wiring { Wiring }
 
-pub fn plain_picture(wiring: Wiring, depth: Int, areas: [Area], elapsed: Duration) -> Picture {
+pub fn plain_picture(
+  wiring: Wiring,
+  depth: Int,
+  areas: [Area],
+  elapsed: Duration,
+  motion: Motion = :looping,
+) -> Picture {
   var picture = dark_picture(wiring)
   for area in areas {
-    columns = plain_columns(area, elapsed)
+    columns = plain_columns(area, elapsed, motion)
     for y in 0..area.rect.height {
       for x in 0..area.rect.width {
         fraction = F64(plain_shade(area, columns[x], y)) / 255.0 * F64(area.brightness) / 255.0
@@ -22,6 +29,30 @@ pub fn plain_picture(wiring: Wiring, depth: Int, areas: [Area], elapsed: Duratio
   }
 
   picture
+}
+
+// Whose turn it is, and for how long it has been. The turns are played out one by one.
+pub fn plain_turn(pages: [Page], elapsed: Duration) -> (Size, Duration) {
+  var page = 0, left = max(elapsed, 0s)
+  while left >= plain_turn_time(pages[page]) {
+    left -= plain_turn_time(pages[page])
+    page = (page + 1) % pages.size
+  }
+
+  (page, left)
+}
+
+pub fn plain_turn_time(page: Page) -> Duration {
+  var time = page.hold
+  for area in page.areas {
+    excess = area.text.width - area.rect.width
+    if area.scroll is some(scroll) and excess > 0 and area.text.height > 0 {
+      pause = scroll.pause.round_up(scroll.time_per_column)
+      time = max(time, pause + (excess + 1) * scroll.time_per_column + pause)
+    }
+  }
+
+  time
 }
 
 // How long each lamp is lit in a refresh, and how long the refresh lasts.
@@ -54,7 +85,7 @@ pub fn energy(power: Power, picture: Picture) -> Int {
 }
 
 // Which column of the text is in each column of the area. A scroll is played out step by step.
-fn plain_columns(area: Area, elapsed: Duration) -> List<Int> {
+fn plain_columns(area: Area, elapsed: Duration, motion: Motion) -> List<Int> {
   spare = area.rect.width - area.text.width
   if spare >= 0 {
     indent = match area.align {
@@ -69,6 +100,7 @@ fn plain_columns(area: Area, elapsed: Duration) -> List<Int> {
   scroll = area.scroll else panic("only a scrolling area takes text that's too wide")
   var belt = List.filled_by(area.text.width + scroll.gap, column => Int(column)), waited = 0s
   for _ in 0..elapsed / scroll.time_per_column {
+    if motion is :once and belt[area.rect.width - 1] == area.text.width - 1 { break }
     if belt[0] == 0 and waited < scroll.pause {
       waited += scroll.time_per_column
     } else {
@@ -125,6 +157,13 @@ fn Quarters.area(self, number: Size, rect: Rect) -> Area {
     :own_levels => Area { ..area, text }
     :shades => area
   }
+}
+
+// Every value of this gives a page that a sign can show, with up to four areas.
+pub data PageSample { quarters: Quarters, left_out: u8, hold: u8 }
+
+pub fn PageSample.page(self, wiring: Wiring) -> Page {
+  Page { areas: @quarters.areas(wiring)[@left_out % 5..], hold: 1us + Int(@hold) * 500us }
 }
 
 // Small numbers give bright text that nearly fills its area.
