@@ -20,7 +20,13 @@ part proofs/sign
 
 // Every lit lamp has the same level, so the areas are drawn straight into one plane that all of the
 // digits share, and dimming changes only that level. Loads count the lamps that are lit.
-data Flat { level: u8, scene: Scene<Stencil> }
+data Flat {
+  level: u8,
+  scene: Scene<Stencil>,
+
+  // A page is drawn here and then copied, since the other pages overwrite the scanner's plane.
+  own_plane: List<u8>? = none,
+}
 
 // The areas are drawn as levels in wire order, which are then dimmed and transposed into planes.
 data Shaded { levels: List<u8>, scene: Scene<Strip> }
@@ -255,8 +261,12 @@ pub fn Sign.show_pages(edit self, pages: [Page]) fails BadPages {
   @showing = :plain(:dark)
   var contents = List<Content>()
   for page in pages {
+    contents.push(Content.of_page(@wiring, @depth, @weave, page))
+  }
+
+  if contents.any(content => content is :flat(_)) { @scanner.reserve(padded_plane_size(@wiring)) }
+  if contents.any(content => content is :shaded(_)) {
     @scanner.reserve(frame_size(@wiring) / 8 * @depth)
-    contents.push(:shaded(Shaded(@wiring, @depth, page.areas, :once)))
   }
 
   var pager = Pager { round, contents }
@@ -288,6 +298,23 @@ pub fn Sign.round_time(self) -> Duration? {
   claim if result is some(time) { time.micros() == time_of_round(@pages) }
 
   if @showing is :paged(pager) { pager.round.length } else { none }
+}
+
+fn Content.of_page(wiring: Wiring, depth: Depth, weave: Weave?, page: Page) -> Content {
+  proved require can_show(wiring, page.areas), if weave is some(known) { known.suits(wiring) }
+
+  claim every power: Power {
+    result.is_for_page(Ideal { wiring, depth, power, areas: page.areas, motion: :once })
+  }
+
+  if weave is some(known) and common_level(page.areas, depth) is some(level) {
+    var plane = List.filled(padded_plane_size(wiring), u8(0))
+    var flat = Flat(wiring, depth, known, level, page.areas, :once, edit plane)
+    flat.own_plane = plane
+    :flat(flat)
+  } else {
+    :shaded(Shaded(wiring, depth, page.areas, :once))
+  }
 }
 
 // The text that stands still goes straight into the plane, and stays there.
@@ -407,7 +434,7 @@ fn Content.redraw(
   match edit self {
     :dark => never
     :flat(flat) => {
-      (lit, steady) = flat.scene.advance(elapsed, edit scanner.canvas())
+      (lit, steady) = flat.advance(elapsed, edit scanner.canvas())
       gain = power.gain(lit * flat.level, scanner.row_groups, depth)
       level = if gain is some(share) { dimmed(flat.level, share) } else { flat.level }
       rest = power.rest(lit * level, scanner.row_groups, depth)
@@ -426,6 +453,22 @@ fn Content.redraw(
       (steady, gain is not none)
     }
   }
+}
+
+// Leaves the plane for a moment in the canvas. Returns what `Scene.advance` does.
+inline fn Flat.advance(edit self, elapsed: Duration, edit canvas: [u8]) -> (Int, Span) {
+  spec plan = old @scene.plan
+
+  proved require @has_plan(@scene.plan, canvas)
+
+  claim @has_plan(plan, canvas) and (@own_plane is none) == (old @own_plane is none)
+  claim result.0 == plan.load(canvas) and result.1.has(elapsed)
+  claim every moment in result.1.start..result.1.end { plan.is_drawn(canvas, moment) }
+
+  edit plane = @own_plane else return @scene.advance(elapsed, edit canvas)
+  (lit, steady) = @scene.advance(elapsed, edit plane)
+  canvas[..plane.size].copy_from(plane)
+  (lit, steady)
 }
 
 // A frame that no rest can pay for is dark.

@@ -118,12 +118,23 @@ spec fn Pager.is_for(self, ideal: Ideal) -> Bool {
 
 // A page's content can't rely on what's in the scanner, since other pages draw there.
 spec fn Content.is_for_page(self, ideal: Ideal) -> Bool {
-  self is :shaded(shaded) and shaded.is_for(ideal)
+  match self {
+    :dark => false
+    :flat(flat) => flat.own_plane is some(plane) and flat.is_for(ideal, plane)
+    :shaded(shaded) => shaded.is_for(ideal)
+  }
 }
 
 spec fn Flat.is_for(self, ideal: Ideal, plane: [u8]) -> Bool {
-  @scene.is_at(plan_of(ideal, true), ideal.areas.size, plane)
+  @has_plan(plan_of(ideal, true), plane)
     and every area in ideal.areas { area.has_level(ideal.depth, @level) }
+}
+
+spec fn Flat.has_plan(self, plan: Plan, canvas: [u8]) -> Bool {
+  plane = @own_plane else return @scene.is_at(plan, plan.areas.size, canvas)
+  @scene.is_at(plan, plan.areas.size, plane)
+    and plan.sheet.is_packed
+    and plan.sheet.wiring.slots() <= 8 * plane.size
 }
 
 spec fn Shaded.is_for(self, ideal: Ideal) -> Bool {
