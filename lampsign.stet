@@ -34,6 +34,8 @@ pub type BadBitmap = bitmap.BadBitmap
 
 pub type Destination = destination.Destination
 pub type BadDestination = destination.BadDestination
+pub type Stop = destination.Stop
+pub type BadStop = destination.BadStop
 
 pub type Page = page.Page
 pub type BadPages = page.BadPages

@@ -932,3 +932,88 @@ test "pages keep their turns at the furthest times, and a gap plays no part" {
   expect_frames(edit sign, [forever - 1us], 1, 0xc0, 0)
   expect_frames(edit sign, [forever, -forever, forever - 5us], 0, 0, 0xff)
 }
+
+fn block(width: Size, height: Size) -> Bitmap {
+  Bitmap.from_shades(width, height, List.filled(width * height, u8(255)))
+}
+
+fn tall_destination() -> Destination {
+  Destination { route: block(1, 2), chinese: block(5, 2), english: block(3, 1) }
+}
+
+test "a stop has a page for each line, unless they fit one above the other" {
+  via = Stop { chinese: block(1, 1), english: block(5, 1) }
+  pages = tall_destination().pages(small_panel, [via], 3s)
+  var sign = panel_paging(pages)
+  expect pages.size == 3 and sign.round_time() == 9s
+  expect_frames(edit sign, [0s], 0, 0xf9, 0xf9)
+  expect_frames(edit sign, [3s], 1, 0x71, 0x01)
+  expect_frames(edit sign, [6s], 2, 0x21, 0xf9)
+  expect tall_destination().pages(small_panel) == pages[..2]
+}
+
+test "pages are refused for the route number, and then for the first stop that's too tall" {
+  destination = tall_destination()
+  tall = Stop { chinese: block(1, 1), english: block(1, 3) }
+  expect destination.pages(small_panel, [tall], 3s) fails BadStop { number: 1 }
+  expect destination.areas(small_panel) fails :lines_too_tall
+
+  sound = Stop { ..tall, english: block(1, 2) }
+  expect destination.pages(small_panel, [sound, tall, tall]) fails BadStop { number: 2 }
+
+  taller = Destination { ..destination, chinese: block(1, 3) }
+  expect taller.pages(small_panel, [tall]) fails BadStop { number: 0 }
+  expect Destination { ..taller, route: block(1, 3) }.pages(small_panel) fails BadDestination(
+    :route_too_tall
+  )
+  expect Destination { ..taller, route: block(6, 3) }.pages(small_panel) fails BadDestination(
+    :route_too_wide
+  )
+}
+
+test "every page has the destination's route number, brightness and scroll, and the one hold" {
+  via = Stop { chinese: noise(9, each(0..=4), 1), english: noise(each(0, 1), each(0..=4), 2) }
+  destination = Destination {
+    route: if each(true, false) { noise(each(0, 3), 3, 0) } else { none },
+    chinese: noise(1, 1, 3),
+    english: noise(1, 1, 4),
+    brightness: 99,
+    scroll: Scroll { time_per_column: 7ms },
+  }
+
+  plain = destination.areas(small_wiring)
+  var layouts: List<List<Area>> = [plain]
+  if via.chinese.height + via.english.height <= 4 {
+    layouts.push(
+      Destination { ..destination, chinese: via.chinese, english: via.english }.areas(small_wiring)
+    )
+  } else {
+    (route, upper) = (plain[..plain.size - 2], plain[plain.size - 2])
+    for text in [via.chinese, via.english] {
+      layouts.push(route + [Area { ..upper, rect: Rect { ..upper.rect, height: 4 }, text }])
+    }
+  }
+
+  pages = destination.pages(small_wiring, [via], 2s)
+  expect pages == layouts.map(areas => Page { areas, hold: 2s })
+
+  var sign = Sign(small_wiring, 4, ample)
+  sign.show_pages(pages)
+}
+
+test "a sign that's 16 lamps high shows 16-dot Chinese, its English and a via stop" {
+  wiring = Wiring { panel_width: 64, panel_height: 16, row_groups: 4, run: 8, panels_across: 3 }
+  destination = Destination {
+    route: font_noise(24, 16, 0),
+    chinese: font_noise(240, 16, 1),
+    english: font_noise(400, 10, 2),
+  }
+
+  pages = destination.pages(wiring, [Stop { chinese: noise(60, 8, 3), english: noise(300, 7, 4) }])
+  var sign = Sign(wiring, 8, Power { lamp_milliwatts: 4, limit_milliwatts: 1200 })
+  sign.show_pages(pages)
+  for second in 0..30 {
+    sign.draw(second * 1s)
+    expect time_refresh(edit sign) == plain_page(sign, pages, second * 1s)
+  }
+}

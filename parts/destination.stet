@@ -1,7 +1,9 @@
-// Lays out a minibus sign: the route number at the left, and the Chinese above the English.
+// Lays out a minibus sign: the route number at the left, and the Chinese above the English, or on
+// the page before it.
 
 import ./area { Area, can_show }
 import ./bitmap { Bitmap }
+import ./page { Page, usual_hold }
 import ./rect { Rect }
 import ./scroll { Scroll }
 import ./wiring { Wiring }
@@ -27,6 +29,16 @@ BadDestination is Shown {
       :lines_too_tall => "the Chinese and the English together are taller than the sign"
     }
   }
+}
+
+// A place that the minibus goes through, or to.
+pub data Stop { chinese: Bitmap, english: Bitmap }
+
+// Which stop has a line that's taller than the sign. The destination is stop 0.
+pub data BadStop { number: Size }
+
+BadStop is Shown {
+  fn text(self) -> Text { "stop {@number} has a line that's taller than the sign" }
 }
 
 // The areas to pass to `Sign.show`. The route number is fixed, and each line scrolls if it has to.
@@ -69,8 +81,66 @@ pub fn Destination.areas(self, wiring: Wiring) -> List<Area> fails BadDestinatio
       or @route_columns() >= wiring.width()
       or (@route is some(route) and route.height > wiring.height()))
 
+  var areas = List<Area>()
+  room = @add_route(wiring, edit areas)
+  if @chinese.height + @english.height > room.height { fail :lines_too_tall }
+  @add_lines(room, @chinese, @english, edit areas)
+  areas
+}
+
+// The pages to pass to `Sign.show_pages`: the destination's, and then each via stop's. A stop whose
+// lines don't fit one above the other has a page for each. A `BadDestination` is about the route
+// number.
+pub fn Destination.pages(
+  self,
+  wiring: Wiring,
+  vias: [Stop] = [],
+  hold: Duration = usual_hold,
+) -> List<Page> fails BadDestination | BadStop {
+  spec all = [Stop { chinese: @chinese, english: @english }] + vias
+
+  // A sign never refuses their areas.
+  claim if succeeds {
+    every page in result { page.hold == hold and can_show(wiring, page.areas) }
+  }
+
+  claim if succeeds { @has_stops(wiring, all, all.size, result) }
+
+  // They're refused just when there's no room for the route number, or else for a line.
+  claim succeeds == (@route_problem(wiring) is none and every stop in all { stop.fits(wiring) })
+  claim if fails BadDestination(bad) { @route_problem(wiring) == bad }
+  claim if fails BadStop(bad) {
+    @route_problem(wiring) is none and all.find_where(stop => not stop.fits(wiring)) == bad.number
+  }
+
+  var route = List<Area>(), pages = List<Page>()
+  room = @add_route(wiring, edit route)
+  var stops: List<Stop> = [Stop { chinese: @chinese, english: @english }]
+  stops.extend(vias)
+  for number, stop in stops {
+    invariant every earlier in 0..number { stops[earlier].fits(wiring) }
+    invariant every page in pages { page.hold == hold and can_show(wiring, page.areas) }
+    invariant @has_stops(wiring, all, number, pages)
+
+    if max(stop.chinese.height, stop.english.height) > room.height { fail BadStop { number } }
+    if stop.chinese.height + stop.english.height <= room.height {
+      var areas = route
+      @add_lines(room, stop.chinese, stop.english, edit areas)
+      pages.push(Page { areas, hold })
+    } else {
+      pages.push(Page { areas: route + [@line(room, stop.chinese)], hold })
+      pages.push(Page { areas: route + [@line(room, stop.english)], hold })
+    }
+  }
+
+  pages
+}
+
+// Adds any route number's area, and returns the room that's left for the lines.
+fn Destination.add_route(self, wiring: Wiring, edit areas: List<Area>) -> Rect
+    fails BadDestination {
   (width, height) = (wiring.width(), wiring.height())
-  var areas = List<Area>(), left = 0
+  var left = 0
   if @route is some(text) {
     if text.width > 0 { left = text.width + route_gap }
     if left >= width { fail :route_too_wide }
@@ -79,23 +149,100 @@ pub fn Destination.areas(self, wiring: Wiring) -> List<Area> fails BadDestinatio
     areas.push(Area { rect, text, brightness: @brightness })
   }
 
-  // The lines share the spare rows. An odd one goes to the Chinese, which puts it between them.
-  spare_rows = height - @chinese.height - @english.height
-  if spare_rows < 0 { fail :lines_too_tall }
-  upper = Rect {
-    left,
-    top: 0,
-    width: width - left,
-    height: @chinese.height + spare_rows.ceil_div(2),
-  }
+  Rect { left, top: 0, width: width - left, height }
+}
 
-  lower = Rect { ..upper, top: upper.height, height: height - upper.height }
-  areas.push(Area { rect: upper, text: @chinese, brightness: @brightness, scroll: @scroll })
-  areas.push(Area { rect: lower, text: @english, brightness: @brightness, scroll: @scroll })
-  areas
+// The lines share the spare rows. An odd one goes to the Chinese, which puts it between them.
+fn Destination.add_lines(
+  self,
+  room: Rect,
+  chinese: Bitmap,
+  english: Bitmap,
+  edit areas: List<Area>,
+) {
+  spare_rows = room.height - chinese.height - english.height
+  upper = Rect { ..room, height: chinese.height + spare_rows.ceil_div(2) }
+  areas.push(@line(upper, chinese))
+  areas.push(@line(Rect { ..room, top: upper.height, height: room.height - upper.height }, english))
+}
+
+fn Destination.line(self, rect: Rect, text: Bitmap) -> Area {
+  Area { rect, text, brightness: @brightness, scroll: @scroll }
 }
 
 // The columns for the route number, and for the gap after it if there's a number to see.
 spec fn Destination.route_columns(self) -> Int {
   if @route is some(route) and route.width > 0 { route.width + 2 } else { 0 }
+}
+
+spec fn Destination.route_problem(self, wiring: Wiring) -> BadDestination? {
+  if @route_columns() >= wiring.width() { return :route_too_wide }
+  if @route is some(route) and route.height > wiring.height() { :route_too_tall } else { none }
+}
+
+spec fn Stop.fits(self, wiring: Wiring) -> Bool {
+  @chinese.height <= wiring.height() and @english.height <= wiring.height()
+}
+
+// Whether these are the pages of the first `count` stops, in order, and no others.
+spec fn Destination.has_stops(
+  self,
+  wiring: Wiring,
+  stops: [Stop],
+  count: Int,
+  pages: [Page],
+) -> Bool {
+  decreases count
+
+  if count <= 0 { return pages.is_empty() }
+  stop = stops.get(count - 1) else return false
+  start = pages.size
+    - if stop.chinese.height + stop.english.height <= wiring.height() { 1 } else { 2 }
+  start >= 0
+    and @has_stops(wiring, stops, count - 1, pages[..start])
+    and @has_stop(wiring, stop, pages[start..])
+}
+
+// Whether it's one page whose lines share the spare rows, or else a whole page for each line.
+spec fn Destination.has_stop(self, wiring: Wiring, stop: Stop, pages: [Page]) -> Bool {
+  opaque
+
+  (chinese, english, height) = (stop.chinese, stop.english, wiring.height())
+  middle = chinese.height + (height - chinese.height - english.height + 1) / 2
+  match pages {
+    [both] => @has_route(wiring, both, 2)
+      and @is_line(wiring, both.areas[both.areas.size - 2], chinese, 0, middle)
+      and @is_line(wiring, both.areas[both.areas.size - 1], english, middle, height)
+    [first, second] => @has_only(wiring, first, chinese) and @has_only(wiring, second, english)
+    else => false
+  }
+}
+
+spec fn Destination.has_only(self, wiring: Wiring, page: Page, text: Bitmap) -> Bool {
+  @has_route(wiring, page, 1)
+    and @is_line(wiring, page.areas[page.areas.size - 1], text, 0, wiring.height())
+}
+
+// Whether a page has any route number fixed at the left, and then just this many areas.
+spec fn Destination.has_route(self, wiring: Wiring, page: Page, lines: Size) -> Bool {
+  text = @route else return page.areas.size == lines
+  rect = Rect { ..wiring.face(), width: text.width }
+  page.areas.size == 1 + lines and page.areas[0] == Area { rect, text, brightness: @brightness }
+}
+
+// Whether an area has a text in these rows, and in every column that the route number can spare.
+spec fn Destination.is_line(
+  self,
+  wiring: Wiring,
+  area: Area,
+  text: Bitmap,
+  top: Int,
+  bottom: Int,
+) -> Bool {
+  rect = area.rect
+  area == Area { rect, text, brightness: @brightness, scroll: @scroll }
+    and rect.left == @route_columns()
+    and rect.right() == wiring.width()
+    and rect.top == top
+    and rect.bottom() == bottom
 }
