@@ -23,34 +23,37 @@ const route_sheet: List<Text> = [
 ]
 
 const chinese_sheet: List<Text> = [
-  ".....#....... ......#...... ..#.....#....",
-  ".....#....... ......#...... ..#.....#....",
-  ".....#....... ......#....#. ........#####",
-  ".....#....... ......##..#.. #####...#....",
-  ".....#....... #####.##.#... ........#....",
-  ".....######.. ....#.#.#.... .#..#...#....",
-  ".....#....... ....#.#.#.... .#..#.#######",
-  ".....#....... ...#..#..#... .#..#.#.....#",
-  ".....#....... ...#..#..#... .#.#..#.....#",
-  ".....#....... ..#...#...#.. ...#..#.....#",
-  ".....#....... .#....#....#. ...##.#.....#",
-  ".....#....... #.....#.....# ###...#######",
-  "############# ....###...... ......#.....#",
+  ".....#....... ......#...... ..#.....#.... ......#...... ....##.......",
+  ".....#....... ......#...... ..#.....#.... ......#...... .###.........",
+  ".....#....... ......#....#. ........##### ......#...... ...#....#####",
+  ".....#....... ......##..#.. #####...#.... ############# ...#....#...#",
+  ".....#....... #####.##.#... ........#.... ......#...... #######.#...#",
+  ".....######.. ....#.#.#.... .#..#...#.... ......#...... ...#....#...#",
+  ".....#....... ....#.#.#.... .#..#.####### .....#.#..... ..###...#...#",
+  ".....#....... ...#..#..#... .#..#.#.....# .....#.#..... ..##.#..#...#",
+  ".....#....... ...#..#..#... .#.#..#.....# ....#...#.... .#.#..#.#...#",
+  ".....#....... ..#...#...#.. ...#..#.....# ...#.#...#... #..#....#...#",
+  ".....#....... .#....#....#. ...##.#.....# ..#...#...#.. ...#....#####",
+  ".....#....... #.....#.....# ###...####### .#.....#...#. ...#....#...#",
+  "############# ....###...... ......#.....# #...........# ...#.........",
 ]
 
 const english_sheet: List<Text> = [
-  "6###6 ##### 6###6 #...# ### #...# 6###6 6###6 ##### #...# ..",
-  "#...# #.... #...# #...# .#. ##..# #...# #...# ..#.. #...# ..",
-  "#...# #.... #.... #...# .#. #6#.# #...# #.... ..#.. #...# ..",
-  "##### ####. #.### ##### .#. #.#6# #...# 6###6 ..#.. #...# ..",
-  "#...# #.... #...# #...# .#. #..## #...# ....# ..#.. #...# ..",
-  "#...# #.... #...# #...# .#. #...# #...# #...# ..#.. #...# ..",
-  "#...# ##### 6###6 #...# ### #...# 6###6 6###6 ..#.. 6###6 ..",
+  "6###6 ##### 6###6 #...# ### #...# 6###6 6###6 ##### #...# #...# #...# ..",
+  "#...# #.... #...# #...# .#. ##..# #...# #...# ..#.. #...# #...# #...# ..",
+  "#...# #.... #.... #...# .#. #6#.# #...# #.... ..#.. #...# #...# #...# ..",
+  "##### ####. #.### ##### .#. #.#6# #...# 6###6 ..#.. #...# #...# #.#.# ..",
+  "#...# #.... #...# #...# .#. #..## #...# ....# ..#.. #...# #...# #.#.# ..",
+  "#...# #.... #...# #...# .#. #...# #...# #...# ..#.. #...# .#.#. ##.## ..",
+  "#...# ##### 6###6 #...# ### #...# 6###6 6###6 ..#.. 6###6 ..#.. #...# ..",
 ]
 
 pub fn route(text: Str) -> Bitmap fails BadBitmap { line_of(text, "59A", route_sheet) }
-pub fn chinese(text: Str) -> Bitmap fails BadBitmap { line_of(text, "上水站", chinese_sheet) }
-pub fn english(text: Str) -> Bitmap fails BadBitmap { line_of(text, "AEGHINOSTU ", english_sheet) }
+pub fn chinese(text: Str) -> Bitmap fails BadBitmap { line_of(text, "上水站太和", chinese_sheet) }
+
+pub fn english(text: Str) -> Bitmap fails BadBitmap {
+  line_of(text, "AEGHINOSTUVW ", english_sheet)
+}
 
 fn line_of(text: Str, names: Str, sheet: [Text]) -> Bitmap fails BadBitmap {
   glyphs = text.char_list().map(char => {

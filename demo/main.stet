@@ -1,7 +1,7 @@
 // Plays a minibus sign in the terminal, which stands in for the panels. The picture is made only
 // from the flashes that real panels would be sent.
 
-import lampsign { Destination, Flash, Power, Sign, Wiring }
+import lampsign { Destination, Flash, Power, Sign, Stop, Wiring }
 import ./font
 
 // Four panels make a sign of 80 by 24 lamps.
@@ -17,7 +17,7 @@ const wiring = Wiring {
 }
 
 const lamp_milliwatts = 40
-const play_time = 7s
+const play_time = 10s
 
 fn main() -> u8 {
   limit_milliwatts = limit_from(Env.args()) else {
@@ -54,8 +54,9 @@ fn sheung_shui(limit_milliwatts: u32) -> Sign {
     english: font.english("SHEUNG SHUI STATION"),
   }
 
+  via = Stop { chinese: font.chinese("太和"), english: font.english("VIA TAI WO") }
   var sign = Sign(wiring, 8, Power { lamp_milliwatts, limit_milliwatts })
-  sign.show(destination.areas(wiring))
+  sign.show_pages(destination.pages(wiring, [via]))
   sign
 }
 

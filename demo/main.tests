@@ -9,6 +9,21 @@ test "the route and the Chinese stand still while the English scrolls" {
   expect before[17][28..].has(255) and after[17][28..75] == before[17][33..]
 }
 
+test "the via stop has its turn beside the same route, before the demo ends" {
+  var sign = sheung_shui(10_000)
+  first = watch(edit sign).lit_ticks
+  round = sign.round_time() else panic("the demo shows pages")
+  sign.draw(round - 3s)
+  via = watch(edit sign).lit_ticks
+
+  expect round < play_time and sign.page() == 1
+  expect via[4][40..53] == List.filled(13, 255)
+  for y, row in via { expect row[..28] == first[y][..28] }
+
+  sign.draw(round)
+  expect watch(edit sign).lit_ticks == first
+}
+
 test "a low limit dims the sign to just below it" {
   var sign = sheung_shui(1500)
   expect 1480 <= watch(edit sign).milliwatts() <= 1500 and sign.is_dimmed
