@@ -134,6 +134,8 @@ internal type Playhead {
     @motion.offset_at(@scroll, @columns, moment) == @offset
   }
 
+  claim @steady.end == 0 or @steady.start < @steady.end
+
   // It's kept up to the very end of its last step, or for good if the text has stopped.
   claim @steady.end == 0
     or @scroll.leaves(@columns, @offset, @steady.end)
@@ -161,6 +163,7 @@ internal inline fn Playhead.seek(edit self, elapsed: Duration) {
   // Most often the time has just come for the next column, and that takes no division.
   next = Span { start: @steady.end, end: @steady.end + @scroll.time_per_column.micros() }
   if @steady.end > 0 and next.has(elapsed) and @offset + 1 < @columns {
+    proof the_next_step_has_the_next_column(self)
     @offset += 1
     @steady = next
   } else if @motion is :once and @scroll.arrival_of(@columns - 1, elapsed) is some(start) {
@@ -169,6 +172,21 @@ internal inline fn Playhead.seek(edit self, elapsed: Duration) {
   } else {
     @offset = @scroll.offset(@columns, elapsed)
     @steady = @scroll.stay_around(@columns, elapsed)
+  }
+}
+
+proof fn the_next_step_has_the_next_column(playhead: Playhead) {
+  spec scroll = playhead.scroll
+  spec end = playhead.steady.end
+  spec step_time = scroll.time_per_column.micros()
+
+  require end > 0, playhead.offset + 1 < playhead.columns
+
+  claim every moment in end..end + step_time {
+    playhead.motion.offset_at(scroll, playhead.columns, moment) == playhead.offset + 1
+  } by {
+    prove playhead.motion.offset_at(scroll, playhead.columns, end - 1) == playhead.offset
+    prove moment / step_time == (end - 1) / step_time + 1
   }
 }
 

@@ -331,6 +331,7 @@ fn Flat.new(
 
   spec plan = Plan { sheet: Sheet { wiring, is_packed: true }, depth, areas, motion }
 
+  claim result.own_plane is none
   claim result.level == level and result.scene.is_at(plan, areas.size, plane)
 
   plane.fill(0)
