@@ -2,6 +2,7 @@
 
 import ./parts/area { Area, BadArea }
 import ./parts/ideal { Ideal, affordable_text_stays_lit }
+import ./parts/page { BadPages, Page, page_at, time_in_turn }
 import ./parts/scanner { Flash, Scanner, hand_over }
 import ./parts/sign {
   Sign, a_flash_takes_its_time, a_refresh_pays_for_its_lamps, one_more_flash, ticks_after,
@@ -31,6 +32,42 @@ pub fn show_and_time(edit sign: Sign, areas: [Area], elapsed: Duration, x: Size,
 
   proof affordable_text_stays_lit(ideal, elapsed.micros())
   sign.show(areas)
+  sign.draw(elapsed)
+  sign.send_refresh(_ => {})
+  lit_ticks(edit sign, x, y)
+}
+
+// The same for pages, where the lamp goes by the page whose turn it is, and by no other.
+pub fn show_pages_and_time(
+  edit sign: Sign,
+  pages: [Page],
+  elapsed: Duration,
+  x: Size,
+  y: Size,
+) -> Int fails BadPages {
+  require x < sign.wiring.width(), y < sign.wiring.height(), not pages.is_empty()
+
+  spec page = page_at(pages, elapsed.micros())
+  spec moment = time_in_turn(pages, elapsed.micros())
+  spec ideal = Ideal {
+    wiring: old sign.wiring,
+    depth: old sign.depth,
+    power: old sign.power,
+    areas: pages[page].areas,
+    motion: :once,
+  }
+
+  claim if succeeds { result == ideal.level(moment, x, y) }
+  claim if succeeds {
+    sign.page() is some(shown) and shown == page and sign.is_dimmed == ideal.is_dimmed(moment)
+  }
+
+  claim if succeeds and ideal.can_afford_text(moment) {
+    (result > 0) == (ideal.wanted_level(moment, x, y) > 0)
+  }
+
+  proof affordable_text_stays_lit(ideal, moment)
+  sign.show_pages(pages)
   sign.draw(elapsed)
   sign.send_refresh(_ => {})
   lit_ticks(edit sign, x, y)

@@ -69,6 +69,28 @@ pub proof fn all_text_comes_into_view(wiring: Wiring, area: Area, column: Size, 
     and area.shade_at(moment, x, y, :looping) == area.text.shade(column, row)
 }
 
+// When a column of the text is first in view, in microseconds since its page's turn began.
+pub spec fn Area.debut_of(self, column: Int) -> Int {
+  if @scroll is some(scroll) and column >= @rect.width {
+    scroll.turn_of(column - @rect.width + 1)
+  } else {
+    0
+  }
+}
+
+// On a page, each dot is in view from the start, or else comes in at the right edge within the time
+// that the text needs.
+pub proof fn all_text_comes_into_view_once(wiring: Wiring, area: Area, column: Size, row: Size) {
+  require area.fits(wiring), column < area.text.width, row < area.text.height
+
+  spec x = area.window().left + min(column, area.rect.width - 1)
+  spec y = area.window().top + row
+  spec moment = area.debut_of(column)
+
+  claim moment == 0 or 0 < moment < area.time_needed()
+  claim area.rect.has(x, y) and area.shade_at(moment, x, y, :once) == area.text.shade(column, row)
+}
+
 // Whether each area is on the sign, has room for its text or can scroll it, and overlaps no other.
 pub spec fn can_show(wiring: Wiring, areas: [Area]) -> Bool {
   every index, area in areas {
@@ -197,7 +219,7 @@ fn Area.last_offset(self) -> Size {
 spec fn Area.most_offsets(self) -> Int { @text.width * @text.height + @rect.width }
 
 // The lamps that the text can light. Text that fits has a window of just its own size.
-fn Area.window(self) -> Rect {
+internal fn Area.window(self) -> Rect {
   require @text.height <= @rect.height
 
   width = min(@text.width, @rect.width)

@@ -1,8 +1,11 @@
 // Pages that take turns: how long each turn lasts, and whose turn it is at each moment.
 
-import ./area { Area, BadArea, can_show, check_areas }
+import ./area { Area, BadArea, all_text_comes_into_view_once, can_show, check_areas }
 import ./scroll { Span, all_time, last_moment }
 import ./wiring { Wiring }
+import ./zigzag { divides_into }
+
+part proofs/page
 
 pub const usual_hold = 3s
 
@@ -85,6 +88,53 @@ pub spec fn time_in_turn(pages: [Page], moment: Int) -> Int {
   opaque
 
   time_in_round(pages, moment) - time_of_turns(pages, page_at(pages, moment))
+}
+
+// When a page's turn begins, after some whole rounds.
+spec fn start_of_turn(pages: [Page], rounds: Int, index: Int) -> Int {
+  rounds * time_of_round(pages) + time_of_turns(pages, index)
+}
+
+// In every round, every page has the whole of its turn.
+pub proof fn every_page_has_its_turn(pages: [Page], rounds: Int, index: Size, time: Int) {
+  require rounds >= 0, index < pages.size, 0 <= time < pages[index].turn_time()
+
+  spec moment = start_of_turn(pages, rounds, index) + time
+
+  claim page_at(pages, moment) == index and time_in_turn(pages, moment) == time
+
+  turns_are_in_order(pages, index + 1, pages.size)
+  divides_into(moment, time_of_round(pages), rounds, time_of_turns(pages, index) + time)
+  no_later_turn_has_begun(pages, index, pages.size - 1, time_of_turns(pages, index) + time)
+}
+
+// In every round, each dot of a page's text is on one of its area's lamps while it's that page's
+// turn.
+pub proof fn no_page_is_turned_too_soon(
+  wiring: Wiring,
+  pages: [Page],
+  rounds: Int,
+  index: Size,
+  area: Area,
+  column: Size,
+  row: Size,
+) {
+  require can_show_pages(wiring, pages),
+    rounds >= 0,
+    index < pages.size,
+    pages[index].areas.has(area)
+  require column < area.text.width, row < area.text.height
+
+  spec x = area.window().left + min(column, area.rect.width - 1)
+  spec y = area.window().top + row
+  spec moment = start_of_turn(pages, rounds, index) + area.debut_of(column)
+
+  claim area.debut_of(column) < pages[index].turn_time() and page_at(pages, moment) == index
+  claim area.rect.has(x, y)
+    and area.shade_at(time_in_turn(pages, moment), x, y, :once) == area.text.shade(column, row)
+
+  all_text_comes_into_view_once(wiring, area, column, row)
+  every_page_has_its_turn(pages, rounds, index, area.debut_of(column))
 }
 
 pub spec fn can_show_pages(wiring: Wiring, pages: [Page]) -> Bool {
