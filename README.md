@@ -5,7 +5,7 @@ Draws a minibus's route number and its Chinese and English destination straight 
 ## Try it
 ```sh
 stet build demo/main.stet -o out/demo
-out/demo         # Plays a sign for 7 seconds, in a true-color terminal of 80 columns.
+out/demo         # Plays a destination and a via stop for 10 seconds, in a true-color terminal of 80 columns.
 out/demo 1500    # The same, with a limit of 1,500 mW, so that it's dimmed.
 ```
 
@@ -43,10 +43,45 @@ fn main() {
 ```
 
 - **A flash** is one row group of one bit plane. Shift out its `bits` in order, highest bit first, then latch them and light its `group` for its `ticks`. You choose how long a tick is. A refresh has a flash for each group and plane, and may end with one more, its [rest](#power). Only its last flash has `ends_refresh`.
-- **`send_flash`** hands out one flash at a time, for a driver that runs on a timer. You can call `draw` or `show` between any two flashes. The new frame waits for the next refresh.
+- **`send_flash`** hands out one flash at a time, for a driver that runs on a timer. You can call `draw`, `show` or `show_pages` between any two flashes. The new frame waits for the next refresh.
 - **Bitmaps** come from a font's bits (`from_bits`), a byte for each dot (`from_shades`) or strings (`from_art`). `Bitmap.join` sets glyphs in a line.
 - **For a layout of your own,** pass `show` a list of `Area`s. An area with a `Scroll` scrolls when its text is too wide, and one without is fixed. See [parts/area.stet](parts/area.stet).
 - **`Wiring`** also covers runs that turn back, input from the right and serpentine chains. [parts/wiring.stet](parts/wiring.stet) has a drawing.
+
+## Pages
+In place of areas, a sign can show pages that take turns, round and round. Use them where the Chinese and the English don't fit one above the other, or to say which way the minibus goes.
+
+```stet
+import minibus/lampsign { Bitmap, Destination, Power, Sign, Stop, Wiring }
+
+fn main() {
+  wiring = Wiring { panel_width: 8, panel_height: 2, row_groups: 2, run: 8 }
+  var sign = Sign(wiring, 1, Power { lamp_milliwatts: 10, limit_milliwatts: 1000 })
+  destination = Destination {
+    route: Bitmap.from_art(["#", "#"]),
+    chinese: Bitmap.from_art(["#####", "#.#.#"]),
+    english: Bitmap.from_art(["###"]),
+  }
+
+  // The destination's lines need a page each, and the via stop's share one. Each is held for 2 s.
+  via = Stop { chinese: Bitmap.from_art(["#"]), english: Bitmap.from_art(["##.##"]) }
+  sign.show_pages(destination.pages(wiring, [via], 2s))
+
+  // Draw and send as before, with the time since `show_pages`.
+  sign.draw(5s)
+  if sign.page() is some(page) and sign.round_time() is some(round) {
+    Console.print("page {page}, in a round of {round}")  // page 2, in a round of 6s
+  }
+}
+```
+
+- **A `Page`** has `areas`, or none if it's dark, and a `hold`, which is 3 seconds unless given. For a layout of your own, pass `show_pages` a list of them. `show` and `show_pages` each replace whatever was there.
+- **Text that's too wide scrolls once** in each turn, and stops with its last column at the area's right edge. Its gap plays no part.
+- **A turn lasts for the hold, or for as long as its slowest text needs.** That's 2 × P + E + 1 times its `time_per_column`, where P is its pause in such steps, rounded up, and E is how many columns too wide it is. So its end stands as long as its start did.
+- **The frame depends only on the time that you pass to `draw`.** A clock that jumps, or a caller that seldom draws, can pass over a page.
+- **`page()`** is the page that the newest frame is of, counting from 0, and **`round_time()`** is how long a whole round lasts. Both are none unless pages are showing.
+- **`show_pages` checks every page first.** It fails with `BadPages` for an empty list, for the first page with a hold of 0 or less or a bad area, or for a round that's longer than a `Duration` can be. Then nothing changes.
+- **`Destination.pages`** lays out the destination, which is stop 0, and then each via stop. A stop gets one page if its lines fit one above the other, and otherwise two, Chinese and then English. All have the destination's route number, brightness and scroll. It fails with `BadDestination` for the route number, or else with `BadStop` for the first stop that has a line taller than the sign.
 
 ## Power
 The limit is on the lamps' mean power over one refresh. A frame that would be over it is dimmed, and `is_dimmed` is set. Each lamp gets its share of the limit, rounded down, but a lit lamp keeps at least level 1.
@@ -59,7 +94,7 @@ The limit is on the lamps' mean power over one refresh. A frame that would be ov
 **If you're sizing a supply, the peak isn't limited.** Dimming and rests only lower the part of the time for which lamps are lit. A flash still draws `lamp_milliwatts` for each lamp that it lights, up to a whole row group, and that peak can last for many flashes in a row. Under a limit of 15 W, text that wants 30.7 W draws all of that for nearly half of each refresh.
 
 ## Speed
-There's no picture in rows and columns to convert, and `draw` returns at once if no text has moved. There are two ways to draw, which give the same flashes. `show` chooses between them.
+There's no picture in rows and columns to convert, and `draw` returns at once if no text has moved. There are two ways to draw, which give the same flashes. `show` chooses between them, and `show_pages` does so for each page. It prepares every page at once, so memory goes by all of them together.
 
 - **Flat text** has one level for all of its lit dots, as a font's bits do at one brightness. `show` transposes it into bits in wire order, and `draw` shifts those 512 lamps at a time into a single plane, which every lit digit shares. This needs a regular wiring, as real panels have: runs that divide 64, up to 8 rows to a group, and the rest of `Weave.of` in [parts/weave.stet](parts/weave.stet).
 - **Anything else** is kept as a level for each lamp. `draw` copies the runs that have moved, and then dims and transposes 64 lamps at a time.
@@ -75,19 +110,20 @@ These times are for 192 by 32 lamps, on a server processor with AVX-512.
 Most of a refresh is the caller's own reading, and `send_refresh` is about twice as fast for that as `send_flash`. It's fastest for flashes of 64, 128, 192 or 256 bytes. To measure your own machine, build `bench/service.stet` (a sign in service) or `bench/main.stet` (shaded text) as you did the demo.
 
 ## What's proved
-These hold for any wiring, depth, text and order of calls, and for both ways of drawing. [parts/ideal.stet](parts/ideal.stet) and `Area.shade_at` say what each lamp should show, the claims on `Sign` say that it does, and [proved.stet](proved.stet) follows that out to a driver's own calls.
+These hold for any wiring, depth, text and order of calls, and for both ways of drawing, with plain areas or with pages. [parts/ideal.stet](parts/ideal.stet) and `Area.shade_at` say what each lamp should show, the claims on `Sign` say that it does, and [proved.stet](proved.stet) follows that out to a driver's own calls.
 
-- **Drawing.** After `show` or `draw`, each lamp has the level of the dot that belongs on it at that moment, and every other lamp is dark. That's also true when `draw` keeps an earlier frame or scroll position.
+- **Drawing.** After `show`, `show_pages` or `draw`, each lamp has the level of the dot that belongs on it at that moment, and every other lamp is dark. That's also true when `draw` keeps an earlier frame or scroll position.
 - **Wiring.** Every lamp has a place of its own on the wire.
 - **Lit time.** In one refresh, each lamp is lit for exactly as many ticks as its final level.
 - **Power.** No refresh's mean power is over the limit, counting all of its ticks. A frame is dimmed just when it would otherwise be over, and `is_dimmed` says so. Every lamp's level is then multiplied by exactly the fraction of that power which the limit allows, and rounded down, but a lit lamp keeps at least level 1.
 - **Rests.** A frame has a rest just when its final levels would be over the limit without one, and it's the shortest that pays for them. It's a dark flash for group 0, and ends the refresh. Dimming puts a lamp out only if 65,535 ticks are too few, and then the whole frame is dark, with no rest.
-- **Scrolling.** Text that fits stands still. Text that doesn't waits for its pause, brings each column to the left edge in turn, and goes round again. None is cropped.
+- **Scrolling.** Text that fits stands still. Text that doesn't waits for its pause. In a plain area it then brings each column to the left edge in turn, and goes round again. On a page it moves until its last column is at the right edge, and stays. None is cropped.
+- **Pages.** A frame shows just the page whose turn it is, timed from that turn's start, and `page` says which. In every round, every page has the whole of its turn, and each dot of its text is in view at some moment of it. A turn lasts for its hold or its longest need, and `round_time` is the sum of the turns.
 - **Refreshes.** A refresh begins with the newest frame, and no call changes that frame or its rest, or ends the refresh early. `send` is given its flashes once each and in order, with the right bits, group and ticks. If `send` fails, that flash's place in the refresh is still next.
-- **Refusals.** `show` refuses just the areas that overlap, reach beyond the sign or have no room for their text, and then changes nothing. It names the first such area, and a problem that it has. It never refuses those that `Destination.areas` made for its wiring.
-- **Destinations.** `Destination.areas` fixes the route number at the left. The Chinese goes above the English, in all of the columns beyond the route number's gap, with the brightness and scroll that were asked for.
+- **Refusals.** `show` refuses just the areas that overlap, reach beyond the sign or have no room for their text, and then changes nothing. It names the first such area, and a problem that it has. It never refuses those that `Destination.areas` made for its wiring. `show_pages` refuses just the lists that [Pages](#pages) says, names the first bad page, and then changes nothing. It never refuses the areas that `Destination.pages` made for its wiring.
+- **Destinations.** `Destination.areas` fixes the route number at the left. The Chinese goes above the English, in all of the columns beyond the route number's gap, with the brightness and scroll that were asked for. `Destination.pages` gives each stop, in order, one such page or a whole page for each line, with the hold that was asked for. It refuses just a route number that has no room, or else the first stop that's too tall.
 - **Bitmaps** from `from_bits` and `from_shades` have the dots that they were given.
-- `draw` never allocates.
+- `draw` never allocates, even when a page turns.
 
 ### Where the proofs stop
 - They cover the calls that return. That no call panics is only tested. A sign or a text that's too large for memory isn't refused.
@@ -98,6 +134,6 @@ These hold for any wiring, depth, text and order of calls, and for both ways of 
 - That the description of the wiring, including the sign's width and height, agrees with a separate model of the panels, which follows the wire a lamp at a time.
 - The dots that `Bitmap.from_art` and `Bitmap.join` give.
 
-The tests also send the flashes through that model, with a stopwatch on every lamp, and compare what they see with a plain drawing. They do so for generated wirings, depths, layouts, limits and orders of calls, with refused areas and failed sends among them.
+The tests also send the flashes through that model, with a stopwatch on every lamp, and compare what they see with a plain drawing. They do so for generated wirings, depths, layouts, pages, limits and orders of calls, with refusals and failed sends among them.
 
 A `Wiring` whose sizes don't divide, or a `Scroll` with no time per column or a negative pause, is checked at run time, and panics when it's built.
