@@ -118,8 +118,6 @@ pub fn Destination.pages(
   var stops: List<Stop> = [Stop { chinese: @chinese, english: @english }]
   stops.extend(vias)
   for number, stop in stops {
-    invariant every earlier in 0..number { stops[earlier].fits(wiring) }
-    invariant every page in pages { page.hold == hold and can_show(wiring, page.areas) }
     invariant @has_stops(wiring, all, number, pages)
 
     if max(stop.chinese.height, stop.english.height) > room.height { fail BadStop { number } }

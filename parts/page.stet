@@ -38,11 +38,7 @@ fn Page.length(self) -> i128 {
   claim result == @turn_time()
 
   var length = i128(max(@hold.micros(), 0))
-  for done, area in @areas {
-    invariant length == max(@hold.micros(), longest_need(@areas[..done]))
-
-    length = max(length, area.need())
-  }
+  for area in @areas { length = max(length, area.need()) }
 
   length
 }
@@ -103,7 +99,6 @@ pub proof fn every_page_has_its_turn(pages: [Page], rounds: Int, index: Size, ti
 
   claim page_at(pages, moment) == index and time_in_turn(pages, moment) == time
 
-  turns_are_in_order(pages, index + 1, pages.size)
   divides_into(moment, time_of_round(pages), rounds, time_of_turns(pages, index) + time)
   no_later_turn_has_begun(pages, index, pages.size - 1, time_of_turns(pages, index) + time)
 }
@@ -182,8 +177,6 @@ fn check_pages(wiring: Wiring, pages: [Page]) fails BadPages {
 
   if pages.is_empty() { fail :empty }
   for index, page in pages {
-    invariant are_sound(wiring, pages, index)
-
     if page.hold <= 0s { fail :bad_hold(index) }
     check_areas(wiring, page.areas) catch bad { fail :bad_area(index, bad) }
   }
@@ -211,7 +204,6 @@ internal fn Round.new(wiring: Wiring, pages: [Page]) -> Round fails BadPages {
     invariant starts.size == done
       and start == time_of_turns(pages, done)
       and done <= start <= last_moment
-    invariant every index, earlier in starts { earlier == time_of_turns(pages, index) }
 
     starts.push(start)
     end = start + page.length()

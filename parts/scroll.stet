@@ -184,9 +184,6 @@ proof fn the_next_step_has_the_next_column(playhead: Playhead) {
 
   claim every moment in end..end + step_time {
     playhead.motion.offset_at(scroll, playhead.columns, moment) == playhead.offset + 1
-  } by {
-    prove playhead.motion.offset_at(scroll, playhead.columns, end - 1) == playhead.offset
-    prove moment / step_time == (end - 1) / step_time + 1
   }
 }
 
