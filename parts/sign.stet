@@ -469,6 +469,9 @@ inline fn Flat.advance(edit self, elapsed: Duration, edit canvas: [u8]) -> (Int,
   edit plane = @own_plane else return @scene.advance(elapsed, edit canvas)
   (lit, steady) = @scene.advance(elapsed, edit plane)
   canvas[..plane.size].copy_from(plane)
+
+  // This spares the prover a long search, which would fail in a project that imports this one.
+  proof a_copy_has_the_same_lamps(plan, plane, canvas)
   (lit, steady)
 }
 

@@ -193,6 +193,19 @@ proof fn spare_room_draws_nothing(
   }
 }
 
+proof fn a_copy_has_the_same_lamps(plan: Plan, plane: [u8], canvas: [u8]) {
+  spec sheet = plan.sheet
+
+  require sheet.is_packed, sheet.wiring.slots() <= 8 * plane.size
+  require plane.size <= canvas.size, canvas[..plane.size] == plane
+
+  claim every x in 0..sheet.wiring.width() {
+    every y in 0..sheet.wiring.height() { sheet.value(canvas, x, y) == sheet.value(plane, x, y) }
+  }
+
+  claim plan.load(canvas) == plan.load(plane)
+}
+
 proof fn same_digits(a: u8, b: u8, depth: Depth) {
   require a < 1 << depth,
     b < 1 << depth,
