@@ -1,7 +1,7 @@
 # Notes
 
 ## Open questions
-None.
+- **How little time is too little for a page whose text scrolls, under a longest round?** The ticket's only example is a turn of 0. Rule 8 below still holds, so a turn that would end before its text's last column is in view is refused too. Any longer turn is accepted, though the text's end then stands for less time than its start did, and perhaps for too little to be read, or even drawn. Should the end have a least time? Asking for the text's whole need would refuse to shorten any round with a page that scrolls, at the usual hold and pause.
 
 ## What must always hold
 1. Every dot of the text shows on the lamp where it belongs, however the panels are wired, and no other lamp lights.
@@ -13,6 +13,7 @@ None.
 7. Dimming never puts out a lit lamp, unless no rest of up to 65,535 ticks can pay for the frame. Then the whole frame is dark.
 8. No page is turned until all of its text has come into view, and every page has its turn in every round.
 9. A frame shows the page whose turn it is, with nothing left over from another, and one refresh never mixes two pages. Rules 1 to 7 hold on every page.
+10. A round never lasts longer than the longest round that was given.
 
 ## Other rules
 - A lamp's level is its dot's shade times its area's brightness, to the nearest level that the depth has.
@@ -34,9 +35,11 @@ None.
 - A sign shows either plain areas or a list of pages, and showing one replaces whichever was there. A page has areas, or none if it's dark, and a hold, which is 3 seconds unless given.
 - Pages take turns in order, round and round, by the time since they were shown. Each turn begins at the microsecond that the last ends, and a negative time counts as 0. A frame depends only on the time asked for, so a clock that jumps can pass over a page.
 - On a page, text that's too wide scrolls once in each turn, timed from the turn's start. It stops with its last column at the area's right edge, so its gap plays no part.
-- Such text needs 2 × P + E + 1 steps of its time per column, where P is its pause in steps, rounded up, and E is how many columns too wide it is. Text that fits, or has no rows, needs no time. A turn lasts for the hold, or for the longest need if that's more.
+- Such text needs 2 × P + E + 1 steps of its time per column, where P is its pause in steps, rounded up, and E is how many columns too wide it is. Text that fits, or has no rows, needs no time. A turn lasts for the hold, or for the longest need if that's more, unless a longest round shortens it.
 - A sign tells which page its newest frame is of, counting from 0, and how long a round lasts. Both are absent unless pages are showing.
 - An empty list of pages is refused. Otherwise a refusal names the first bad page, and its hold if that's 0 or less, or else its first bad area. Last, a round of more than 2^60 microseconds, the longest Duration, is refused. A refusal changes nothing.
+- Pages may be shown with a longest round, which is forgotten when anything else is shown. Pages that are within it keep their turns. Otherwise each turn is multiplied by the longest round, divided by the full round, and rounded down to a microsecond. The round is the sum of those turns. Text pauses and moves at its own pace all the same.
+- With a longest round, the refusals above come first. Next, a longest round of 0 or less is refused. Last, a refusal names the first page whose turn would be 0, or would end before all of its text has come into view, which is a turn of P + E steps or less.
 - Drawing never allocates, even when a page turns.
 - A destination's pages are for the destination, which is stop 0, and then each via stop in order. A stop whose lines fit one above the other gets one page, laid out as plain areas are. Any other gets two, Chinese and then English, each with the sign's whole height. All have the same hold, route number, brightness and scroll.
 - Laying out pages refuses a route number as laying out areas does, and then the first stop that has a line taller than the sign. The hold and the round's length are checked only when the pages are shown.
