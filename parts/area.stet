@@ -192,6 +192,13 @@ internal fn Area.need(self) -> i128 {
   }
 }
 
+// Whether a turn of this many microseconds ends before the text's last column has come in.
+internal fn Area.is_cut_short_by(self, turn: Int) -> Bool {
+  scroll = @scroll else return false
+  steps = scroll.pause_steps() + (@text.width - @rect.width)
+  @moves() and turn <= i128(steps) * scroll.time_per_column.micros()
+}
+
 // The columns of the text, and of the gap after it if it moves.
 internal fn Area.lap(self) -> Columns {
   if @scroll is some(scroll) and @moves() { @text.width + scroll.gap } else { @text.width }

@@ -171,6 +171,18 @@ BadPages is Shown {
   }
 }
 
+// Why pages that could otherwise be shown can't be kept within a longest round.
+pub type BadLongestRound = not_above_zero | too_little_time(Size)
+
+BadLongestRound is Shown {
+  fn text(self) -> Text {
+    match self {
+      :not_above_zero => "the longest round has to be above zero"
+      :too_little_time(index) => "the longest round leaves page {index} too little time"
+    }
+  }
+}
+
 fn check_pages(wiring: Wiring, pages: [Page]) fails BadPages {
   claim succeeds == (pages.size > 0 and are_sound(wiring, pages, pages.size))
   claim if fails BadPages(bad) { bad.is_true_of(wiring, pages) }
@@ -209,6 +221,27 @@ internal fn Round.new(wiring: Wiring, pages: [Page]) -> Round fails BadPages {
     end = start + page.length()
     if end > last_moment { fail :round_too_long }
     start = Int(end)
+  }
+
+  Round { starts, length: start * 1us, pages: proof_only(pages) }
+}
+
+// The same, but if the round would be longer than `longest`, its turns are shortened in proportion.
+internal fn Round.within(wiring: Wiring, pages: [Page], longest: Duration) -> Round
+    fails BadPages | BadLongestRound {
+  full = Round(wiring, pages)
+  if longest <= 0s { fail BadLongestRound.not_above_zero }
+  if full.length <= longest { return full }
+
+  var starts = List<Int>(), start = 0
+  for index, page in pages {
+    turn = Int(page.length() * longest.micros() / full.length.micros())
+    if turn == 0 or page.areas.any(area => area.is_cut_short_by(turn)) {
+      fail BadLongestRound.too_little_time(index)
+    }
+
+    starts.push(start)
+    start += turn
   }
 
   Round { starts, length: start * 1us, pages: proof_only(pages) }

@@ -64,8 +64,43 @@ test "a page's hold is refused before its areas, and a round's length last of al
   )
 }
 
+test "a longest round shortens each turn in proportion, rounded down, and stretches none" {
+  pages = [Page { hold: 5ms }, Page { hold: 3ms }]
+  round = Round.within(panel, pages, 7999us)
+  expect round.starts == [0, 4999] and round.length == 7998us
+
+  full = Round.within(panel, pages, each(8ms, 8001us, forever))
+  expect full.starts == [0, 5000] and full.length == 8ms
+}
+
+test "a shortened turn has to outlast the arrival of each text's last column" {
+  // These need 8 and 10 ms, and their last columns come in at 5 and 8 ms.
+  quick = line(0, 11, Scroll { time_per_column: 1ms, pause: 1.5ms })
+  slow = line(1, 12, Scroll { time_per_column: 2ms, pause: 0s })
+  cases: List<(List<Area>, Duration)> = [([quick], 5ms), ([quick, slow], 8ms), ([slow, quick], 8ms)]
+  hold = each(1ms, 20ms)
+  for (areas, arrival) in cases {
+    expect Round.within(panel, [Page { areas, hold }], arrival) fails :too_little_time(0)
+    expect Round.within(panel, [Page { areas, hold }], arrival + 1us).length == arrival + 1us
+  }
+}
+
+test "text that fits, or has no rows, can have the shortest turn" {
+  scroll = Scroll { time_per_column: each(1us, forever), pause: forever }
+  no_rows = Area { ..line(1, 9, scroll), text: Bitmap.from_bits(1 << 56, 0, []) }
+  page = Page { areas: [line(0, each(0, 8), scroll), no_rows] }
+  expect Round.within(panel, [page], 1us).length == 1us
+}
+
+test "the first page with too little time is named, whether its text is cut or its turn is 0" {
+  (cut, brief) = (Page { areas: [line(0, 9, Scroll {})] }, Page { hold: 1us })
+  expect Round.within(panel, [Page {}, cut, brief], 1s) fails :too_little_time(1)
+  expect Round.within(panel, [Page {}, brief, cut], 1s) fails :too_little_time(1)
+}
+
 test "a refusal names its page" {
   bad = BadPages.bad_area(2, BadArea { index: 1, problem: :overlaps(0) })
   expect "{bad}" == "area 1 of page 2 overlaps area 0"
   expect "{BadPages.bad_hold(2)}" == "the hold of page 2 has to be above zero"
+  expect "{BadLongestRound.too_little_time(2)}" == "the longest round leaves page 2 too little time"
 }
