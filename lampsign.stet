@@ -39,6 +39,7 @@ pub type BadStop = destination.BadStop
 
 pub type Page = page.Page
 pub type BadPages = page.BadPages
+pub type BadLongestRound = page.BadLongestRound
 
 pub type Area = area.Area
 pub type Rect = rect.Rect

@@ -1017,3 +1017,104 @@ test "a sign that's 16 lamps high shows 16-dot Chinese, its English and a via st
     expect time_refresh(edit sign) == plain_page(sign, pages, second * 1s)
   }
 }
+
+fn panel_paging_within(pages: [Page], longest_round: Duration) -> Sign {
+  var sign = Sign(small_panel, 1, Power { lamp_milliwatts: 10, limit_milliwatts: 1000 })
+  sign.show_pages_within(pages, longest_round)
+  sign
+}
+
+test "a longest round shortens the turns in proportion" {
+  var sign = panel_paging_within([top_page(), bottom_page()], 4ms)
+  expect sign.round_time() == 4ms
+  expect_frames(edit sign, [-1ms, 0s, 2499us], 0, 0xff, 0)
+  expect_frames(edit sign, [2500us, 3999us], 1, 0, 0xff)
+  expect_frames(edit sign, [4ms], 0, 0xff, 0)
+  expect_frames(edit sign, [4_000_002_500us], 1, 0, 0xff)
+}
+
+test "a longest round stretches no page, and is forgotten when others are shown" {
+  pages = [top_page(), bottom_page()]
+  var sign = panel_paging_within(pages, 4ms)
+  if each(true, false) {
+    sign.show_pages_within(pages, each(8ms, 1h))
+  } else {
+    sign.show_pages(pages)
+  }
+
+  expect sign.round_time() == 8ms
+  expect_frames(edit sign, [4999us], 0, 0xff, 0)
+  expect_frames(edit sign, [5ms], 1, 0, 0xff)
+}
+
+test "shortened turns are rounded down, so a round can be a little under its longest" {
+  var sign = panel_paging_within([top_page(), bottom_page()], 7999us)
+  expect sign.round_time() == 7998us
+  expect_frames(edit sign, [4998us], 0, 0xff, 0)
+  expect_frames(edit sign, [4999us, 7997us], 1, 0, 0xff)
+  expect_frames(edit sign, [7998us], 0, 0xff, 0)
+}
+
+test "a turn can be shortened to a microsecond, but not to nothing" {
+  pages = [top_page(), bottom_page()]
+  var sign = panel_paging_within(pages, 3us)
+  expect sign.round_time() == 2us
+  expect_frames(edit sign, [0us, 2us], 0, 0xff, 0)
+  expect_frames(edit sign, [1us, 3us], 1, 0, 0xff)
+  expect sign.show_pages_within(pages, 2us) fails :too_little_time(1)
+  expect sign.show_pages_within(pages, 1us) fails :too_little_time(0)
+}
+
+test "a longest round is refused after the pages are, and the sign keeps what it had" {
+  pages = [top_page(), bottom_page()]
+  var sign = panel_paging_within(pages, 4ms)
+  sign.draw(2500us)
+
+  longest_round = each(0s, -1ms, 2us)
+  if each(true, false) {
+    unheld = [top_page(), Page { ..bottom_page(), hold: 0s }]
+    expect sign.show_pages_within(unheld, longest_round) fails :bad_hold(1)
+    expect sign.show_pages_within([], longest_round) fails :empty
+  } else if longest_round == 2us {
+    expect sign.show_pages_within(pages, longest_round) fails :too_little_time(1)
+  } else {
+    expect sign.show_pages_within(pages, longest_round) fails :not_above_zero
+  }
+
+  expect sign.page() == 1 and sign.round_time() == 4ms
+  expect_refresh(edit sign, [(0, 0, 1), (0xff, 1, 1)])
+}
+
+test "the longest holds are shortened exactly, if the clock can count their full round" {
+  (quarter, half) = ((1 << 58) * 1us, (1 << 59) * 1us)
+  pages = [top_page(), bottom_page()].map(each_page => Page { ..each_page, hold: half })
+  var sign = panel_paging_within(pages, half + 1us)
+  expect sign.round_time() == half
+  expect_frames(edit sign, [quarter - 1us], 0, 0xff, 0)
+  expect_frames(edit sign, [quarter], 1, 0, 0xff)
+
+  too_long = pages.map(each_page => Page { ..each_page, hold: 2 * half })
+  expect sign.show_pages_within(too_long, each(half + 1us, 0s)) fails :round_too_long
+}
+
+test "a destination and its via stop come round within a longest round" {
+  via = Stop { chinese: block(1, 1), english: block(5, 1) }
+  var sign = panel_paging_within(tall_destination().pages(small_panel, [via], 3s), 6s)
+  expect_frames(edit sign, [1999ms], 0, 0xf9, 0xf9)
+  expect_frames(edit sign, [2s], 1, 0x71, 0x01)
+  expect_frames(edit sign, [4s], 2, 0x21, 0xf9)
+  expect_frames(edit sign, [6s], 0, 0xf9, 0xf9)
+}
+
+test "in a shortened turn, text keeps its pace, and its last column has to come in" {
+  // The line needs 8 ms, and its last column comes in after 5.
+  pages = [Page { ..bottom_page(), hold: 8ms }, Page { areas: [long_line()], hold: 1ms }]
+  var sign = panel_paging_within(pages, 10_002us)
+  expect_frames(edit sign, [5001us, 8ms], 1, 0x03, 0)
+  expect_frames(edit sign, [8001us], 1, 0x01, 0)
+  expect_frames(edit sign, [10ms], 1, 0x80, 0)
+  expect_frames(edit sign, [10_001us], 1, 0xc0, 0)
+  expect_frames(edit sign, [10_002us], 0, 0, 0xff)
+  expect_frames(edit sign, [15_003us], 1, 0x03, 0)
+  expect sign.show_pages_within(pages, 10_001us) fails :too_little_time(1)
+}

@@ -3,7 +3,9 @@
 import ./area { Area, BadArea, a_dot_has_the_level, area_at, can_show, check_areas, common_level }
 import ./bits { from_digits, has_digit, is_set }
 import ./ideal { Ideal, an_ideal_keeps_to_the_limit, an_undimmed_frame_is_left_alone }
-import ./page { BadPages, Page, Round, can_show_pages, page_at, time_in_turn, time_of_round }
+import ./page {
+  BadLongestRound, BadPages, Page, Round, can_show_pages, page_at, time_in_turn, time_of_round,
+}
 import ./pattern { Sheet, a_sum_over_slots }
 import ./planes { Depth, Gain, dimmed, dimmed_load, final_level, has_digits, transpose }
 import ./power { Power, Rest }
@@ -93,13 +95,15 @@ pub type Sign {
   claim every pub method except [send_flash, send_refresh] { @sent() == (old self).sent() }
 
   // Only showing changes the text, and nothing changes what the sign was made with.
-  claim every pub method except [show, show_pages] { @areas == old @areas and @pages == old @pages }
+  claim every pub method except [show, show_pages, show_pages_within] {
+    @areas == old @areas and @pages == old @pages
+  }
   claim every pub method {
     @wiring == old @wiring and @depth == old @depth and @power == old @power
   }
 
   // Sending leaves the newest frame as it is, and keeps to the one that a refresh began with.
-  claim every pub method except [show, show_pages, draw] {
+  claim every pub method except [show, show_pages, show_pages_within, draw] {
     @scanner.newest() == (old @scanner).newest()
       and @is_dimmed == old @is_dimmed
       and @page() == (old self).page()
@@ -255,8 +259,17 @@ pub fn Sign.show_pages(edit self, pages: [Page]) fails BadPages {
   claim if fails BadPages(bad) { bad.is_true_of(@wiring, pages) }
   claim if succeeds { @pages == pages and @areas.is_empty() and @has_drawn(0) }
 
+  @begin_round(Round(@wiring, pages), pages)
+}
+
+// The same, but the turns are shortened in proportion if a round would outlast `longest_round`.
+pub fn Sign.show_pages_within(edit self, pages: [Page], longest_round: Duration)
+    fails BadPages | BadLongestRound {
+  @begin_round(Round.within(@wiring, pages, longest_round), pages)
+}
+
+fn Sign.begin_round(edit self, take round: Round, pages: [Page]) {
   spec ideal = Ideal { wiring: @wiring, depth: @depth, power: @power, areas: [] }
-  round = Round(@wiring, pages)
 
   @showing = :plain(:dark)
   var contents = List<Content>()
