@@ -1,7 +1,7 @@
 import ./parts/model { AnySign, Few, Panels, Picture, dark_picture }
 import ./parts/plain {
   PageSample, Quarters, Refresh, energy, font_noise, noise, plain_picture, plain_refresh,
-  plain_turn, plain_turn_time,
+  plain_rushed_page, plain_turn, plain_turn_time, plain_turn_times,
 }
 
 const small_wiring = Wiring { panel_width: 6, panel_height: 4, row_groups: 2, run: 3 }
@@ -807,8 +807,13 @@ test "plain areas replace pages, and loop" {
   expect_frames(edit sign, [6ms], none, 0x60, 0)
 }
 
-fn plain_page(sign: Sign, pages: [Page], elapsed: Duration) -> Refresh {
-  (page, into_turn) = plain_turn(pages, elapsed)
+fn plain_page(
+  sign: Sign,
+  pages: [Page],
+  elapsed: Duration,
+  longest_round: Duration? = none,
+) -> Refresh {
+  (page, into_turn) = plain_turn(pages, elapsed, longest_round)
   wanted = plain_picture(sign.wiring, sign.depth, pages[page].areas, into_turn, :once)
   plain_refresh(sign.wiring, sign.depth, sign.power, wanted)
 }
@@ -839,7 +844,19 @@ test "in every round, each page begins with its text's start and ends with its e
   }
 }
 
-type PageCall = show_pages(Few) | show_areas | show_badly | jump(i8) | creep(i8) | send(Few, Bool)
+// From a little over the pages' full round, for the smallest squeeze, down to a microsecond.
+fn squeezed_round(pages: [Page], squeeze: u8) -> Duration {
+  1us + pages.sum(each_page => plain_turn_time(each_page).micros()) * (255 - squeeze) / 254 * 1us
+}
+
+type PageCall =
+  | show_pages(Few)
+  | show_pages_within(Few, u8)
+  | show_areas
+  | show_badly
+  | jump(i8)
+  | creep(i8)
+  | send(Few, Bool)
 
 test "each refresh is of one page, whatever calls come in the middle of it" (
   small: AnySign,
@@ -853,13 +870,23 @@ test "each refresh is of one page, whatever calls come in the middle of it" (
   all_pages = samples.map(sample => sample.page(wiring))
   areas = all_pages[0].areas
   var sign = Sign(wiring, depth, power), count = 3, elapsed = 0s
+  var longest_round: Duration? = none
   sign.show_pages(all_pages)
   var driver = Driver { panels: Panels(wiring), newest: plain_page(sign, all_pages, 0s) }
   for call in calls {
     match call {
       :show_pages(few) => {
-        (count, elapsed) = (few, 0s)
+        (count, elapsed, longest_round) = (few, 0s, none)
         sign.show_pages(all_pages[..count])
+      }
+      :show_pages_within(few, squeeze) => {
+        longest = squeezed_round(all_pages[..few], squeeze)
+        if plain_rushed_page(all_pages[..few], longest) is some(rushed) {
+          expect sign.show_pages_within(all_pages[..few], longest) fails :too_little_time(rushed)
+        } else {
+          (count, elapsed, longest_round) = (few, 0s, longest)
+          sign.show_pages_within(all_pages[..count], longest)
+        }
       }
       :show_areas => {
         (count, elapsed) = (0, 0s)
@@ -890,8 +917,8 @@ test "each refresh is of one page, whatever calls come in the middle of it" (
         plain_refresh(wiring, depth, power, plain_picture(wiring, depth, areas, elapsed))
       expect sign.page() is none
     } else {
-      driver.newest = plain_page(sign, all_pages[..count], elapsed)
-      expect sign.page() == plain_turn(all_pages[..count], elapsed).0
+      driver.newest = plain_page(sign, all_pages[..count], elapsed, longest_round)
+      expect sign.page() == plain_turn(all_pages[..count], elapsed, longest_round).0
     }
   }
 
@@ -1117,4 +1144,53 @@ test "in a shortened turn, text keeps its pace, and its last column has to come 
   expect_frames(edit sign, [10_002us], 0, 0, 0xff)
   expect_frames(edit sign, [15_003us], 1, 0x03, 0)
   expect sign.show_pages_within(pages, 10_001us) fails :too_little_time(1)
+}
+
+test "pages keep within their longest round and show all of their text, or else are refused" (
+  small: AnySign,
+  samples: [PageSample; 3],
+  count: Few,
+  squeeze: u8,
+) {
+  wiring = small.wiring()
+  pages = samples[..count].map(sample => sample.page(wiring))
+  longest_round = squeezed_round(pages, squeeze)
+  var sign = Sign(wiring, 4, ample), elapsed = 0s
+  if plain_rushed_page(pages, longest_round) is some(rushed) {
+    expect sign.show_pages_within(pages, longest_round) fails :too_little_time(rushed)
+    return
+  }
+
+  sign.show_pages_within(pages, longest_round)
+  for round in 1..=2 {
+    for index, turn in plain_turn_times(pages, longest_round) {
+      sign.draw(elapsed)
+      expect sign.page() == index
+        and watch(edit sign) == plain_picture(wiring, 4, pages[index].areas, 0s)
+
+      elapsed += turn
+      sign.draw(elapsed - 1us)
+      expect sign.page() == index
+        and watch(edit sign) == plain_picture(wiring, 4, pages[index].areas, 1h, :once)
+    }
+
+    expect sign.round_time() == elapsed / round and elapsed <= round * longest_round
+  }
+}
+
+test "a round of 31 s, with four via stops, is shortened as far as its scrolling English allows" {
+  wiring = Wiring { panel_width: 64, panel_height: 16, row_groups: 4, run: 8, panels_across: 2 }
+  via = Stop { chinese: font_noise(64, 16, 0), english: font_noise(100, 10, 1) }
+  destination = Destination { chinese: font_noise(96, 16, 2), english: font_noise(160, 10, 3) }
+  pages = destination.pages(wiring, List.filled(4, via))
+  var sign = Sign(wiring, 4, Power { lamp_milliwatts: 4, limit_milliwatts: 600 })
+  sign.show_pages(pages)
+  expect sign.round_time() == 30_990ms
+
+  sign.show_pages_within(pages, 20s)
+  expect sign.show_pages_within(pages, 19s) fails :too_little_time(1)
+  for elapsed in List.filled_by(50, step => step * 500ms) {
+    sign.draw(elapsed)
+    expect time_refresh(edit sign) == plain_page(sign, pages, elapsed, 20s)
+  }
 }

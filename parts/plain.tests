@@ -32,14 +32,37 @@ pub fn plain_picture(
 }
 
 // Whose turn it is, and for how long it has been. The turns are played out one by one.
-pub fn plain_turn(pages: [Page], elapsed: Duration) -> (Size, Duration) {
+pub fn plain_turn(pages: [Page], elapsed: Duration, longest_round: Duration?) -> (Size, Duration) {
+  turns = plain_turn_times(pages, longest_round)
   var page = 0, left = max(elapsed, 0s)
-  while left >= plain_turn_time(pages[page]) {
-    left -= plain_turn_time(pages[page])
+  while left >= turns[page] {
+    left -= turns[page]
     page = (page + 1) % pages.size
   }
 
   (page, left)
+}
+
+pub fn plain_turn_times(pages: [Page], longest_round: Duration?) -> List<Duration> {
+  turns = pages.map(plain_turn_time)
+  longest = longest_round?.micros() else return turns
+  round = turns.sum(turn => turn.micros())
+  if round <= longest { turns } else { turns.map(turn => turn.micros() * longest / round * 1us) }
+}
+
+// The first page that would have no turn, or would be turned with some of its text still to come.
+pub fn plain_rushed_page(pages: [Page], longest_round: Duration) -> Size? {
+  for index, turn in plain_turn_times(pages, longest_round) {
+    if turn == 0s { return index }
+    for area in pages[index].areas {
+      in_view = plain_columns(area, turn - 1us, :once)
+      if area.text.width * area.text.height > 0 and not in_view.has(area.text.width - 1) {
+        return index
+      }
+    }
+  }
+
+  none
 }
 
 pub fn plain_turn_time(page: Page) -> Duration {
