@@ -2,7 +2,7 @@
 
 import ./parts/area { Area, BadArea }
 import ./parts/ideal { Ideal, affordable_text_stays_lit }
-import ./parts/page { BadPages, Page, page_at, time_in_turn }
+import ./parts/page { BadLongestRound, BadPages, Page, page_at, time_in_turn }
 import ./parts/scanner { Flash, Scanner, hand_over }
 import ./parts/sign {
   Sign, a_flash_takes_its_time, a_refresh_pays_for_its_lamps, one_more_flash, ticks_after,
@@ -37,18 +37,20 @@ pub fn show_and_time(edit sign: Sign, areas: [Area], elapsed: Duration, x: Size,
   lit_ticks(edit sign, x, y)
 }
 
-// The same for pages, where the lamp goes by the page whose turn it is, and by no other.
+// The same for pages, with or without a longest round. The lamp goes by the page whose turn it is,
+// and by no other.
 pub fn show_pages_and_time(
   edit sign: Sign,
   pages: [Page],
+  longest_round: Duration?,
   elapsed: Duration,
   x: Size,
   y: Size,
-) -> Int fails BadPages {
+) -> Int fails BadPages | BadLongestRound {
   require x < sign.wiring.width(), y < sign.wiring.height(), not pages.is_empty()
 
-  spec page = page_at(pages, elapsed.micros())
-  spec moment = time_in_turn(pages, elapsed.micros())
+  spec page = page_at(pages, longest_round, elapsed.micros())
+  spec moment = time_in_turn(pages, longest_round, elapsed.micros())
   spec ideal = Ideal {
     wiring: old sign.wiring,
     depth: old sign.depth,
@@ -66,8 +68,18 @@ pub fn show_pages_and_time(
     (result > 0) == (ideal.wanted_level(moment, x, y) > 0)
   }
 
+  // Nobody waits longer than the longest round for the pages to come round.
+  claim if succeeds and longest_round is some(longest) {
+    sign.round_time() is some(round) and 0s < round <= longest
+  }
+
   proof affordable_text_stays_lit(ideal, moment)
-  sign.show_pages(pages)
+  if longest_round is some(longest) {
+    sign.show_pages_within(pages, longest)
+  } else {
+    sign.show_pages(pages)
+  }
+
   sign.draw(elapsed)
   sign.send_refresh(_ => {})
   lit_ticks(edit sign, x, y)

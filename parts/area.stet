@@ -78,6 +78,11 @@ pub spec fn Area.debut_of(self, column: Int) -> Int {
   }
 }
 
+// Whether every dot of the text comes into view in a turn of this many microseconds.
+pub spec fn Area.is_all_seen_in(self, turn: Int) -> Bool {
+  turn > 0 and (@text.height == 0 or @debut_of(@text.width - 1) < turn)
+}
+
 // On a page, each dot is in view from the start, or else comes in at the right edge within the time
 // that the text needs.
 pub proof fn all_text_comes_into_view_once(wiring: Wiring, area: Area, column: Size, row: Size) {
@@ -88,7 +93,15 @@ pub proof fn all_text_comes_into_view_once(wiring: Wiring, area: Area, column: S
   spec moment = area.debut_of(column)
 
   claim moment == 0 or 0 < moment < area.time_needed()
+  claim moment <= area.debut_of(area.text.width - 1)
   claim area.rect.has(x, y) and area.shade_at(moment, x, y, :once) == area.text.shade(column, row)
+}
+
+// Until then it's beyond the right edge, so a turn that ended sooner really would lose it.
+pub proof fn no_column_comes_in_sooner(wiring: Wiring, area: Area, column: Size, moment: Int) {
+  require area.fits(wiring), column < area.text.width, 0 <= moment < area.debut_of(column)
+
+  claim area.offset_at(:once, moment) + area.rect.width <= column
 }
 
 // Whether each area is on the sign, has room for its text or can scroll it, and overlaps no other.
@@ -194,6 +207,8 @@ internal fn Area.need(self) -> i128 {
 
 // Whether a turn of this many microseconds ends before the text's last column has come in.
 internal fn Area.is_cut_short_by(self, turn: Int) -> Bool {
+  claim if turn > 0 { result != @is_all_seen_in(turn) }
+
   scroll = @scroll else return false
   steps = scroll.pause_steps() + (@text.width - @rect.width)
   @moves() and turn <= i128(steps) * scroll.time_per_column.micros()

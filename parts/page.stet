@@ -13,11 +13,11 @@ pub data Page {
   // With none, the page is dark.
   areas: List<Area> = [],
 
-  // Its turn lasts this long, or longer if its text needs that to scroll.
+  // Its full turn lasts this long, or longer if its text needs that to scroll.
   hold: Duration = usual_hold,
 }
 
-// How many microseconds its turn lasts.
+// How many microseconds its turn lasts, unless a longest round shortens it.
 pub spec fn Page.turn_time(self) -> Int {
   opaque
 
@@ -43,64 +43,135 @@ fn Page.length(self) -> i128 {
   length
 }
 
-// How long the turns of the first `count` pages last together.
-pub spec fn time_of_turns(pages: [Page], count: Int) -> Int {
+spec fn Page.is_all_seen_in(self, turn: Int) -> Bool {
+  opaque
+
+  turn > 0 and every area in @areas { area.is_all_seen_in(turn) }
+}
+
+fn Page.is_cut_short_by(self, turn: Int) -> Bool {
+  claim result != @is_all_seen_in(turn)
+
+  turn <= 0 or @areas.any(area => area.is_cut_short_by(turn))
+}
+
+// How long the turns of the first `count` pages last together, if none is shortened.
+spec fn full_time(pages: [Page], count: Int) -> Int {
   decreases count
 
   claim result >= 0
 
   if count <= 0 or count > pages.size { return 0 }
-  time_of_turns(pages, count - 1) + pages[count - 1].turn_time()
+  full_time(pages, count - 1) + pages[count - 1].turn_time()
 }
 
-pub spec fn time_of_round(pages: [Page]) -> Int { time_of_turns(pages, pages.size) }
+pub spec fn full_round(pages: [Page]) -> Int { full_time(pages, pages.size) }
+
+// How long a page's turn really lasts, where `longest` is the longest round, if one was given.
+pub spec fn time_of_turn(pages: [Page], longest: Duration?, index: Int) -> Int {
+  opaque
+
+  claim result >= 0
+
+  page = pages.get(index) else return 0
+  if longest is some(limit) and 0 < limit.micros() < full_round(pages) {
+    page.turn_time() * limit.micros() / full_round(pages)
+  } else {
+    page.turn_time()
+  }
+}
+
+// How long the turns of the first `count` pages last together.
+pub spec fn time_of_turns(pages: [Page], longest: Duration?, count: Int) -> Int {
+  decreases count
+
+  claim result >= 0
+
+  if count <= 0 or count > pages.size { return 0 }
+  time_of_turns(pages, longest, count - 1) + time_of_turn(pages, longest, count - 1)
+}
+
+pub spec fn time_of_round(pages: [Page], longest: Duration?) -> Int {
+  time_of_turns(pages, longest, pages.size)
+}
 
 // How far into its round a moment is. Moments are microseconds since the pages were shown.
-spec fn time_in_round(pages: [Page], moment: Int) -> Int {
-  max(moment, 0) % max(time_of_round(pages), 1)
+spec fn time_in_round(pages: [Page], longest: Duration?, moment: Int) -> Int {
+  max(moment, 0) % max(time_of_round(pages, longest), 1)
 }
 
 // Whose turn it is at a moment.
-pub spec fn page_at(pages: [Page], moment: Int) -> Int {
+pub spec fn page_at(pages: [Page], longest: Duration?, moment: Int) -> Int {
   opaque
 
   claim pages.is_empty() or 0 <= result < pages.size
 
-  last_begun(pages, pages.size - 1, time_in_round(pages, moment))
+  last_begun(pages, longest, pages.size - 1, time_in_round(pages, longest, moment))
 }
 
 // The last page, up to `index`, whose turn has begun by this time in a round.
-spec fn last_begun(pages: [Page], index: Int, time: Int) -> Int {
+spec fn last_begun(pages: [Page], longest: Duration?, index: Int, time: Int) -> Int {
   decreases index
 
   claim 0 <= result <= max(index, 0)
 
   if index <= 0 { return 0 }
-  if time_of_turns(pages, index) <= time { index } else { last_begun(pages, index - 1, time) }
+  if time_of_turns(pages, longest, index) <= time {
+    index
+  } else {
+    last_begun(pages, longest, index - 1, time)
+  }
 }
 
 // How long ago that turn began.
-pub spec fn time_in_turn(pages: [Page], moment: Int) -> Int {
+pub spec fn time_in_turn(pages: [Page], longest: Duration?, moment: Int) -> Int {
   opaque
 
-  time_in_round(pages, moment) - time_of_turns(pages, page_at(pages, moment))
+  time_in_round(pages, longest, moment)
+    - time_of_turns(pages, longest, page_at(pages, longest, moment))
 }
 
 // When a page's turn begins, after some whole rounds.
-spec fn start_of_turn(pages: [Page], rounds: Int, index: Int) -> Int {
-  rounds * time_of_round(pages) + time_of_turns(pages, index)
+spec fn start_of_turn(pages: [Page], longest: Duration?, rounds: Int, index: Int) -> Int {
+  rounds * time_of_round(pages, longest) + time_of_turns(pages, longest, index)
+}
+
+// A longest round that the pages are already within changes nothing.
+pub proof fn pages_within_it_keep_their_turns(pages: [Page], longest: Duration) {
+  require full_round(pages) <= longest.micros()
+
+  claim every count in 0..=pages.size {
+    time_of_turns(pages, longest, count) == time_of_turns(pages, none, count)
+  }
 }
 
 // In every round, every page has the whole of its turn.
-pub proof fn every_page_has_its_turn(pages: [Page], rounds: Int, index: Size, time: Int) {
-  require rounds >= 0, index < pages.size, 0 <= time < pages[index].turn_time()
+pub proof fn every_page_has_its_turn(
+  pages: [Page],
+  longest: Duration?,
+  rounds: Int,
+  index: Size,
+  time: Int,
+) {
+  require rounds >= 0, index < pages.size, 0 <= time < time_of_turn(pages, longest, index)
 
-  spec moment = start_of_turn(pages, rounds, index) + time
+  spec moment = start_of_turn(pages, longest, rounds, index) + time
 
-  claim page_at(pages, moment) == index and time_in_turn(pages, moment) == time
+  claim page_at(pages, longest, moment) == index and time_in_turn(pages, longest, moment) == time
 
-  divides_into(moment, time_of_round(pages), rounds, time_of_turns(pages, index) + time)
-  no_later_turn_has_begun(pages, index, pages.size - 1, time_of_turns(pages, index) + time)
+  divides_into(
+    moment,
+    time_of_round(pages, longest),
+    rounds,
+    time_of_turns(pages, longest, index) + time,
+  )
+  no_later_turn_has_begun(
+    pages,
+    longest,
+    index,
+    pages.size - 1,
+    time_of_turns(pages, longest, index) + time,
+  )
 }
 
 // In every round, each dot of a page's text is on one of its area's lamps while it's that page's
@@ -108,6 +179,7 @@ pub proof fn every_page_has_its_turn(pages: [Page], rounds: Int, index: Size, ti
 pub proof fn no_page_is_turned_too_soon(
   wiring: Wiring,
   pages: [Page],
+  longest: Duration?,
   rounds: Int,
   index: Size,
   area: Area,
@@ -118,22 +190,25 @@ pub proof fn no_page_is_turned_too_soon(
     rounds >= 0,
     index < pages.size,
     pages[index].areas.has(area)
+  require if longest is some(limit) { can_fit(pages, limit) }
   require column < area.text.width, row < area.text.height
 
   spec x = area.window().left + min(column, area.rect.width - 1)
   spec y = area.window().top + row
-  spec moment = start_of_turn(pages, rounds, index) + area.debut_of(column)
+  spec moment = start_of_turn(pages, longest, rounds, index) + area.debut_of(column)
 
-  claim area.debut_of(column) < pages[index].turn_time() and page_at(pages, moment) == index
+  claim area.debut_of(column) < time_of_turn(pages, longest, index)
+    and page_at(pages, longest, moment) == index
   claim area.rect.has(x, y)
-    and area.shade_at(time_in_turn(pages, moment), x, y, :once) == area.text.shade(column, row)
+    and area.shade_at(time_in_turn(pages, longest, moment), x, y, :once)
+      == area.text.shade(column, row)
 
   all_text_comes_into_view_once(wiring, area, column, row)
-  every_page_has_its_turn(pages, rounds, index, area.debut_of(column))
+  every_page_has_its_turn(pages, longest, rounds, index, area.debut_of(column))
 }
 
 pub spec fn can_show_pages(wiring: Wiring, pages: [Page]) -> Bool {
-  pages.size > 0 and are_sound(wiring, pages, pages.size) and time_of_round(pages) <= 1 << 60
+  pages.size > 0 and are_sound(wiring, pages, pages.size) and full_round(pages) <= 1 << 60
 }
 
 // Whether each of the first `count` pages has a hold, and areas that can be shown.
@@ -156,7 +231,7 @@ pub spec fn BadPages.is_true_of(self, wiring: Wiring, pages: [Page]) -> Bool {
       and are_sound(wiring, pages, index)
       and pages[index].hold > 0s
       and bad.is_true_of(wiring, pages[index].areas)
-    :round_too_long => are_sound(wiring, pages, pages.size) and time_of_round(pages) > 1 << 60
+    :round_too_long => are_sound(wiring, pages, pages.size) and full_round(pages) > 1 << 60
   }
 }
 
@@ -171,8 +246,28 @@ BadPages is Shown {
   }
 }
 
+pub spec fn can_fit(pages: [Page], longest: Duration) -> Bool {
+  longest > 0s and (full_round(pages) <= longest.micros() or have_time(pages, longest, pages.size))
+}
+
+// Whether each of the first `count` pages has a turn, in which all of its text comes into view.
+spec fn have_time(pages: [Page], longest: Duration, count: Int) -> Bool {
+  every index, page in pages {
+    index >= count or page.is_all_seen_in(time_of_turn(pages, longest, index))
+  }
+}
+
 // Why pages that could otherwise be shown can't be kept within a longest round.
 pub type BadLongestRound = not_above_zero | too_little_time(Size)
+
+// Whether it names the longest round's own fault, or else the first page that has too little time.
+pub spec fn BadLongestRound.is_true_of(self, pages: [Page], longest: Duration) -> Bool {
+  match self {
+    :not_above_zero => longest <= 0s
+    :too_little_time(index) =>
+      longest > 0s and have_time(pages, longest, index) and not have_time(pages, longest, index + 1)
+  }
+}
 
 BadLongestRound is Shown {
   fn text(self) -> Text {
@@ -200,21 +295,25 @@ internal type Round {
   starts: List<Int>,
   pub readonly length: Duration,
   pub readonly pages: ProofOnly<List<Page>>,
+  pub readonly longest: ProofOnly<Duration?> = proof_only(none),
 }
-  claim @length.micros() == time_of_round(@pages) and @length > 0s
+  claim if @longest is some(longest) { @length <= longest }
+  claim @length.micros() == time_of_round(@pages, @longest) and @length > 0s
   claim @starts.size == @pages.size and @starts.size > 0
-  claim every index, start in @starts { start == time_of_turns(@pages, index) }
+  claim every index, start in @starts { start == time_of_turns(@pages, @longest, index) }
 
 internal fn Round.new(wiring: Wiring, pages: [Page]) -> Round fails BadPages {
   claim succeeds == can_show_pages(wiring, pages)
   claim if fails BadPages(bad) { bad.is_true_of(wiring, pages) }
-  claim if succeeds { result.pages == pages }
+  claim if succeeds { result.pages == pages and result.longest is none }
+  claim if succeeds { result.length.micros() == full_round(pages) }
 
   check_pages(wiring, pages)
   var starts = List<Int>(), start = 0
   for done, page in pages {
     invariant starts.size == done
-      and start == time_of_turns(pages, done)
+      and start == time_of_turns(pages, none, done)
+      and start == full_time(pages, done)
       and done <= start <= last_moment
 
     starts.push(start)
@@ -229,22 +328,38 @@ internal fn Round.new(wiring: Wiring, pages: [Page]) -> Round fails BadPages {
 // The same, but if the round would be longer than `longest`, its turns are shortened in proportion.
 internal fn Round.within(wiring: Wiring, pages: [Page], longest: Duration) -> Round
     fails BadPages | BadLongestRound {
+  claim succeeds == (can_show_pages(wiring, pages) and can_fit(pages, longest))
+  claim if fails BadPages(bad) { bad.is_true_of(wiring, pages) }
+  claim if fails BadLongestRound(bad) {
+    can_show_pages(wiring, pages) and bad.is_true_of(pages, longest)
+  }
+
+  claim if succeeds { result.pages == pages and result.longest == longest }
+
   full = Round(wiring, pages)
   if longest <= 0s { fail BadLongestRound.not_above_zero }
-  if full.length <= longest { return full }
+  if full.length <= longest {
+    proof pages_within_it_keep_their_turns(pages, longest)
+    return Round { ..full, longest: proof_only(longest) }
+  }
 
   var starts = List<Int>(), start = 0
   for index, page in pages {
-    turn = Int(page.length() * longest.micros() / full.length.micros())
-    if turn == 0 or page.areas.any(area => area.is_cut_short_by(turn)) {
-      fail BadLongestRound.too_little_time(index)
-    }
+    invariant starts.size == index
+      and start == time_of_turns(pages, longest, index)
+      and index <= start
+    invariant have_time(pages, longest, index)
 
+    // Each turn is rounded down, so together they never have more than their share.
+    invariant start * full_round(pages) <= full_time(pages, index) * longest.micros()
+
+    turn = Int(page.length() * longest.micros() / full.length.micros())
+    if page.is_cut_short_by(turn) { fail BadLongestRound.too_little_time(index) }
     starts.push(start)
     start += turn
   }
 
-  Round { starts, length: start * 1us, pages: proof_only(pages) }
+  Round { starts, length: start * 1us, pages: proof_only(pages), longest: proof_only(longest) }
 }
 
 // One page's turn, in microseconds since the pages were shown.
@@ -266,8 +381,8 @@ internal fn Round.turn_at(self, elapsed: Duration) -> Turn {
   claim 0 <= result.start <= max(elapsed.micros(), 0) < result.end and result.page < @pages.size
   claim every moment: Int {
     if result.start <= max(moment, 0) < result.end {
-      page_at(@pages, moment) == result.page
-        and time_in_turn(@pages, moment) == max(moment, 0) - result.start
+      page_at(@pages, @longest, moment) == result.page
+        and time_in_turn(@pages, @longest, moment) == max(moment, 0) - result.start
     }
   }
 

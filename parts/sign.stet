@@ -4,7 +4,8 @@ import ./area { Area, BadArea, a_dot_has_the_level, area_at, can_show, check_are
 import ./bits { from_digits, has_digit, is_set }
 import ./ideal { Ideal, an_ideal_keeps_to_the_limit, an_undimmed_frame_is_left_alone }
 import ./page {
-  BadLongestRound, BadPages, Page, Round, can_show_pages, page_at, time_in_turn, time_of_round,
+  BadLongestRound, BadPages, Page, Round, can_fit, can_show_pages, page_at, time_in_turn,
+  time_of_round,
 }
 import ./pattern { Sheet, a_sum_over_slots }
 import ./planes { Depth, Gain, dimmed, dimmed_load, final_level, has_digits, transpose }
@@ -62,9 +63,10 @@ pub type Sign {
   steady: Span = all_time,
   scanner: Scanner,
 
-  // What the last `show` or `show_pages` that succeeded was given. The other list is empty.
+  // What was last shown. One of the lists is empty.
   pub readonly areas: ProofOnly<List<Area>> = proof_only([]),
   pub readonly pages: ProofOnly<List<Page>> = proof_only([]),
+  pub readonly longest_round: ProofOnly<Duration?> = proof_only(none),
 }
   claim is_for(@scanner, @wiring, @depth)
   claim if @weave is some(weave) { weave.suits(@wiring) }
@@ -72,6 +74,7 @@ pub type Sign {
     :plain(content) => @pages.is_empty() and content.is_for(@ideal(), @scanner.planes())
     :paged(pager) => @areas.is_empty() and pager.round.pages == @pages and pager.is_for(@ideal())
   }
+  claim @longest_round == if @showing is :paged(pager) { pager.round.longest } else { none }
   claim if @showing is :plain(:dark) { @steady == all_time }
 
   // The newest frame is right for as long as it's kept.
@@ -96,7 +99,7 @@ pub type Sign {
 
   // Only showing changes the text, and nothing changes what the sign was made with.
   claim every pub method except [show, show_pages, show_pages_within] {
-    @areas == old @areas and @pages == old @pages
+    @areas == old @areas and @pages == old @pages and @longest_round == old @longest_round
   }
   claim every pub method {
     @wiring == old @wiring and @depth == old @depth and @power == old @power
@@ -119,7 +122,15 @@ spec fn Sign.ideal(self) -> Ideal {
 pub spec fn Sign.has_drawn(self, moment: Int) -> Bool {
   match @showing {
     :plain(_) => is_ideal(@ideal(), moment, @scanner.newest(), @is_dimmed)
-    :paged(pager) => is_of_page(@ideal(), @pages, pager.page, moment, @scanner.newest(), @is_dimmed)
+    :paged(pager) => is_of_page(
+      @ideal(),
+      @pages,
+      @longest_round,
+      pager.page,
+      moment,
+      @scanner.newest(),
+      @is_dimmed,
+    )
   }
 }
 
@@ -128,14 +139,15 @@ pub spec fn Sign.has_drawn(self, moment: Int) -> Bool {
 spec fn is_of_page(
   ideal: Ideal,
   pages: [Page],
+  longest: Duration?,
   page: Size,
   moment: Int,
   frame: Frame,
   is_dimmed: Bool,
 ) -> Bool {
   page < pages.size
-    and page == page_at(pages, moment)
-    and is_ideal(ideal.of_page(pages[page]), time_in_turn(pages, moment), frame, is_dimmed)
+    and page == page_at(pages, longest, moment)
+    and is_ideal(ideal.of_page(pages[page]), time_in_turn(pages, longest, moment), frame, is_dimmed)
 }
 
 spec fn is_ideal(ideal: Ideal, moment: Int, frame: Frame, is_dimmed: Bool) -> Bool {
@@ -234,7 +246,7 @@ pub fn Sign.show(edit self, areas: [Area]) fails BadArea {
     :shaded(Shaded(@wiring, @depth, areas, :looping))
   }
 
-  (@areas, @pages) = (proof_only(areas), proof_only([]))
+  (@areas, @pages, @longest_round) = (proof_only(areas), proof_only([]), proof_only(none))
   (@steady, @is_dimmed) = content.redraw(
     0s,
     @power,
@@ -258,6 +270,7 @@ pub fn Sign.show_pages(edit self, pages: [Page]) fails BadPages {
   claim succeeds == can_show_pages(@wiring, pages)
   claim if fails BadPages(bad) { bad.is_true_of(@wiring, pages) }
   claim if succeeds { @pages == pages and @areas.is_empty() and @has_drawn(0) }
+  claim if succeeds { @longest_round is none }
 
   @begin_round(Round(@wiring, pages), pages)
 }
@@ -265,10 +278,22 @@ pub fn Sign.show_pages(edit self, pages: [Page]) fails BadPages {
 // The same, but the turns are shortened in proportion if a round would outlast `longest_round`.
 pub fn Sign.show_pages_within(edit self, pages: [Page], longest_round: Duration)
     fails BadPages | BadLongestRound {
+  claim if fails { identical(self, old self) }
+  claim succeeds == (can_show_pages(@wiring, pages) and can_fit(pages, longest_round))
+  claim if fails BadPages(bad) { bad.is_true_of(@wiring, pages) }
+  claim if fails BadLongestRound(bad) {
+    can_show_pages(@wiring, pages) and bad.is_true_of(pages, longest_round)
+  }
+
+  claim if succeeds { @pages == pages and @areas.is_empty() and @has_drawn(0) }
+  claim if succeeds { @longest_round == longest_round }
+
   @begin_round(Round.within(@wiring, pages, longest_round), pages)
 }
 
 fn Sign.begin_round(edit self, take round: Round, pages: [Page]) {
+  proved require round.pages == pages, can_show_pages(@wiring, pages)
+
   spec ideal = Ideal { wiring: @wiring, depth: @depth, power: @power, areas: [] }
 
   @showing = :plain(:dark)
@@ -283,7 +308,7 @@ fn Sign.begin_round(edit self, take round: Round, pages: [Page]) {
   }
 
   var pager = Pager { round, contents }
-  (@areas, @pages) = (proof_only([]), proof_only(pages))
+  (@areas, @pages, @longest_round) = (proof_only([]), proof_only(pages), pager.round.longest)
   (@steady, @is_dimmed) = pager.redraw(0s, @power, edit @scanner, proof_only(ideal))
   @showing = :paged(pager)
   proof spare_room_draws_nothing(
@@ -299,7 +324,9 @@ fn Sign.begin_round(edit self, take round: Round, pages: [Page]) {
 pub fn Sign.page(self) -> Size? {
   claim (result is none) == @pages.is_empty()
   claim every moment: Int {
-    if result is some(page) and @has_drawn(moment) { page == page_at(@pages, moment) }
+    if result is some(page) and @has_drawn(moment) {
+      page == page_at(@pages, @longest_round, moment)
+    }
   }
 
   if @showing is :paged(pager) { pager.page } else { none }
@@ -308,7 +335,8 @@ pub fn Sign.page(self) -> Size? {
 // How long it takes for every page to have a turn, or none unless pages are showing.
 pub fn Sign.round_time(self) -> Duration? {
   claim (result is none) == @pages.is_empty()
-  claim if result is some(time) { time.micros() == time_of_round(@pages) }
+  claim if result is some(time) { time.micros() == time_of_round(@pages, @longest_round) }
+  claim if result is some(time) and @longest_round is some(longest) { time <= longest }
 
   if @showing is :paged(pager) { pager.round.length } else { none }
 }
@@ -403,13 +431,14 @@ fn Pager.redraw(
 
   claim @is_for(ideal)
     and @round.pages == old @round.pages
+    and @round.longest == old @round.longest
     and is_for(scanner, ideal.wiring, ideal.depth)
   claim scanner.sent() == (old scanner).sent()
   claim if scanner.sent() > 0 { scanner.current() == (old scanner).current() }
   claim result.0.has(elapsed)
     and is_within_limit(ideal.wiring, ideal.depth, power, scanner.newest())
   claim every moment in result.0.start..result.0.end {
-    is_of_page(ideal, @round.pages, @page, moment, scanner.newest(), result.1)
+    is_of_page(ideal, @round.pages, @round.longest, @page, moment, scanner.newest(), result.1)
   }
 
   turn = @round.turn_at(elapsed)

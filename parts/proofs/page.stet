@@ -1,11 +1,19 @@
 part of page
 
-proof fn no_later_turn_has_begun(pages: [Page], index: Int, last: Int, time: Int) {
+proof fn no_later_turn_has_begun(
+  pages: [Page],
+  longest: Duration?,
+  index: Int,
+  last: Int,
+  time: Int,
+) {
   require 0 <= index <= last < pages.size
-  require time_of_turns(pages, index) <= time < time_of_turns(pages, index + 1)
+  require time_of_turns(pages, longest, index) <= time < time_of_turns(pages, longest, index + 1)
   decreases last
 
-  claim last_begun(pages, last, time) == index
+  claim last_begun(pages, longest, last, time) == index
 
-  if index < last { no_later_turn_has_begun(pages, index, last - 1, time) }
+  if index < last {
+    no_later_turn_has_begun(pages, longest, index, last - 1, time)
+  }
 }
