@@ -83,6 +83,21 @@ fn main() {
 - **`show_pages` checks every page first.** It fails with `BadPages` for an empty list, for the first page with a hold of 0 or less or a bad area, or for a round that's longer than a `Duration` can be. Then nothing changes.
 - **`Destination.pages`** lays out the destination, which is stop 0, and then each via stop. A stop gets one page if its lines fit one above the other, and otherwise two, Chinese and then English. All have the destination's route number, brightness and scroll. It fails with `BadDestination` for the route number, or else with `BadStop` for the first stop that has a line taller than the sign.
 
+### A longest round
+With many via stops, the destination can be slow to come round. To say how long a round may last, call `show_pages_within` in place of `show_pages`. In the example above:
+
+```stet
+sign.show_pages_within(destination.pages(wiring, [via], 2s), 4.5s)  // Each turn is now 1.5 s.
+```
+
+- **Pages that are already within it** are shown just as `show_pages` shows them. They're never stretched.
+- **Otherwise every turn is shortened in proportion.** It's multiplied by the longest round, divided by the full round, and rounded down to a microsecond. `round_time()` is the sum of those turns, so it can be a little under.
+- **Text keeps its pause and its pace,** so what a scrolling page loses is time for which its end stands. Its turn has to be longer than P + E steps, or its last column would never come into view. Near that limit the end is gone too soon to be read, so leave some room, or give the text a shorter pause or a quicker scroll.
+- **It fails with `BadPages` first,** just when `show_pages` would. Then it fails with `BadLongestRound`: `not_above_zero` for a longest round of 0 or less, or else `too_little_time` for the first page whose turn would be 0, or too short for its text. Then nothing changes.
+- **It's for those pages only,** and is forgotten when anything else is shown.
+
+All else that's said here of `show_pages` is true of `show_pages_within` too.
+
 ## Power
 The limit is on the lamps' mean power over one refresh. A frame that would be over it is dimmed, and `is_dimmed` is set. Each lamp gets its share of the limit, rounded down, but a lit lamp keeps at least level 1.
 
@@ -118,7 +133,8 @@ These hold for any wiring, depth, text and order of calls, and for both ways of 
 - **Power.** No refresh's mean power is over the limit, counting all of its ticks. A frame is dimmed just when it would otherwise be over, and `is_dimmed` says so. Every lamp's level is then multiplied by exactly the fraction of that power which the limit allows, and rounded down, but a lit lamp keeps at least level 1.
 - **Rests.** A frame has a rest just when its final levels would be over the limit without one, and it's the shortest that pays for them. It's a dark flash for group 0, and ends the refresh. Dimming puts a lamp out only if 65,535 ticks are too few, and then the whole frame is dark, with no rest.
 - **Scrolling.** Text that fits stands still. Text that doesn't waits for its pause. In a plain area it then brings each column to the left edge in turn, and goes round again. On a page it moves until its last column is at the right edge, and stays. None is cropped.
-- **Pages.** A frame shows just the page whose turn it is, timed from that turn's start, and `page` says which. In every round, every page has the whole of its turn, and each dot of its text is in view at some moment of it. A turn lasts for its hold or its longest need, and `round_time` is the sum of the turns.
+- **Pages.** A frame shows just the page whose turn it is, timed from that turn's start, and `page` says which. In every round, every page has the whole of its turn, and each dot of its text is in view at some moment of it. A turn lasts for its hold or its longest need, unless it's shortened, and `round_time` is the sum of the turns.
+- **A longest round.** No round lasts longer than the one that was given. Pages that are within it keep their turns, and others are shortened in proportion, with every dot still coming into view. `show_pages_within` refuses just what [A longest round](#a-longest-round) says, in that order, names the first page with too little time, and then changes nothing.
 - **Refreshes.** A refresh begins with the newest frame, and no call changes that frame or its rest, or ends the refresh early. `send` is given its flashes once each and in order, with the right bits, group and ticks. If `send` fails, that flash's place in the refresh is still next.
 - **Refusals.** `show` refuses just the areas that overlap, reach beyond the sign or have no room for their text, and then changes nothing. It names the first such area, and a problem that it has. It never refuses those that `Destination.areas` made for its wiring. `show_pages` refuses just the lists that [Pages](#pages) says, names the first bad page, and then changes nothing. It never refuses the areas that `Destination.pages` made for its wiring.
 - **Destinations.** `Destination.areas` fixes the route number at the left. The Chinese goes above the English, in all of the columns beyond the route number's gap, with the brightness and scroll that were asked for. `Destination.pages` gives each stop, in order, one such page or a whole page for each line, with the hold that was asked for. It refuses just a route number that has no room, or else the first stop that's too tall.
