@@ -125,30 +125,34 @@ These times are for 192 by 32 lamps, on a server processor with AVX-512.
 Most of a refresh is the caller's own reading, and `send_refresh` is about twice as fast for that as `send_flash`. It's fastest for flashes of 64, 128, 192 or 256 bytes. To measure your own machine, build `bench/service.stet` (a sign in service) or `bench/main.stet` (shaded text) as you did the demo.
 
 ## What's proved
-These hold for any wiring, depth, text and order of calls, and for both ways of drawing, with plain areas or with pages. [parts/ideal.stet](parts/ideal.stet) and `Area.shade_at` say what each lamp should show, the claims on `Sign` say that it does, and [proved.stet](proved.stet) follows that out to a driver's own calls.
+These hold for any wiring, depth, text and order of calls, with plain areas or with pages, as far as [the proofs go](#where-the-proofs-stop). [parts/ideal.stet](parts/ideal.stet) and `Area.shade_at` say what each lamp should show. The claims on `Sign` say that it's drawn, and those in [proved.stet](proved.stet) say that a driver is sent it.
 
-- **Drawing.** After `show`, `show_pages` or `draw`, each lamp has the level of the dot that belongs on it at that moment, and every other lamp is dark. That's also true when `draw` keeps an earlier frame or scroll position.
+- **Drawing.** After `show`, `show_pages` or `draw`, each lamp shows the dot that belongs on it at that moment, and every other lamp is dark. Before any dimming, its level is the dot's shade times its area's brightness, rounded to the nearest level that the planes can show.
 - **Wiring.** Every lamp has a place of its own on the wire.
-- **Lit time.** In one refresh, each lamp is lit for exactly as many ticks as its final level.
-- **Power.** No refresh's mean power is over the limit, counting all of its ticks. A frame is dimmed just when it would otherwise be over, and `is_dimmed` says so. Every lamp's level is then multiplied by exactly the fraction of that power which the limit allows, and rounded down, but a lit lamp keeps at least level 1.
-- **Rests.** A frame has a rest just when its final levels would be over the limit without one, and it's the shortest that pays for them. It's a dark flash for group 0, and ends the refresh. Dimming puts a lamp out only if 65,535 ticks are too few, and then the whole frame is dark, with no rest.
+- **Lit time.** In one refresh, each lamp is lit for exactly as many ticks as its level, after any dimming.
+- **Power.** No refresh's mean power is over the limit, counting all of its ticks. A frame is dimmed just when it would otherwise be over, and `is_dimmed` says so. Each level is then multiplied by the limit, divided by the power that the frame wanted, and rounded down, but a lit lamp keeps at least level 1.
+- **Rests.** A frame has a rest only if it's still over the limit once it's dimmed. The rest is a dark flash for group 0 that ends the refresh, and is the shortest that brings it within the limit. If 65,535 ticks are too few, the whole frame is dark instead, with no rest. That's the only time that dimming puts a lamp out.
 - **Scrolling.** Text that fits stands still. Text that doesn't waits for its pause. In a plain area it then brings each column to the left edge in turn, and goes round again. On a page it moves until its last column is at the right edge, and stays. None is cropped.
-- **Pages.** A frame shows just the page whose turn it is, timed from that turn's start, and `page` says which. In every round, every page has the whole of its turn, and each dot of its text is in view at some moment of it. A turn lasts for its hold or its longest need, unless it's shortened, and `round_time` is the sum of the turns.
+- **Pages.** A frame shows just the page whose turn it is, timed from that turn's start, and `page` says which. In every round, every page has the whole of its turn, and each dot of its text is in view at some moment of it. Unless it's shortened, a turn lasts for its hold, or for as long as its slowest text needs if that's more. `round_time` is the sum of the turns.
 - **A longest round.** No round lasts longer than the one that was given. Pages that are within it keep their turns, and others are shortened in proportion, with every dot still coming into view. `show_pages_within` refuses just what [A longest round](#a-longest-round) says, in that order, names the first page with too little time, and then changes nothing.
-- **Refreshes.** A refresh begins with the newest frame, and no call changes that frame or its rest, or ends the refresh early. `send` is given its flashes once each and in order, with the right bits, group and ticks. If `send` fails, that flash's place in the refresh is still next.
-- **Refusals.** `show` refuses just the areas that overlap, reach beyond the sign or have no room for their text, and then changes nothing. It names the first such area, and a problem that it has. It never refuses those that `Destination.areas` made for its wiring. `show_pages` refuses just the lists that [Pages](#pages) says, names the first bad page, and then changes nothing. It never refuses the areas that `Destination.pages` made for its wiring.
-- **Destinations.** `Destination.areas` fixes the route number at the left. The Chinese goes above the English, in all of the columns beyond the route number's gap, with the brightness and scroll that were asked for. `Destination.pages` gives each stop, in order, one such page or a whole page for each line, with the hold that was asked for. It refuses just a route number that has no room, or else the first stop that's too tall.
+- **Refreshes.** A refresh begins with the newest frame, and no call changes that frame or its rest, or ends the refresh early. `send` is given its flashes once each and in order, with the right bits, group and ticks. If `send` fails, the refresh doesn't move on past that flash.
+- **Refusals.** `show` refuses just the areas that overlap, reach beyond the sign or have no room for their text, and then changes nothing. It names the first such area, and a problem that it has. `show_pages` refuses just the lists that [Pages](#pages) says, names the first bad page, and then changes nothing. Neither refuses the areas that a `Destination` laid out for the sign's wiring.
+- **Destinations.** `Destination.areas` fixes the route number at the left. The Chinese goes above the English, in all of the columns beyond the route number's gap. `Destination.pages` gives each stop, in order, one such page if its lines fit, and otherwise a page for each line. It refuses just a route number that has no room, or else the first stop that's too tall. The brightness, scroll and hold are those that were asked for.
 - **Bitmaps** from `from_bits` and `from_shades` have the dots that they were given.
 - `draw` never allocates, even when a page turns.
 
 ### Where the proofs stop
-- They cover the calls that return. That no call panics is only tested. A sign or a text that's too large for memory isn't refused.
-- What `send` is given is proved for the closures in this project, which include ones that fail.
-- They take the panels to be wired as [parts/wiring.stet](parts/wiring.stet) describes. Nothing has been tried on real ones.
+- **Being in view doesn't mean being seen.** A page or a dot is proved to have a moment at which `draw` would show it, but not to stay until your next `draw` and refresh. A longest round can leave a page, or the end of a text, just one microsecond, so it can be missed in every round.
+- **A faint dot can round to level 0,** with no dimming at all. With one plane, a brightness of 127 or less leaves all of the text dark.
+- **Lit time and power count each flash once, for just its ticks.** They don't cover a driver that leaves the lamps on for longer, or that lights a flash, fails, and then lights it again.
+- The proofs cover the calls that return. That no call panics is only tested. A sign or a text that's too large for memory isn't refused.
+- Sending is proved for the sample drivers in this project, including ones that fail, and not for every `send` that you could write.
+- The proofs take the panels to be wired as [parts/wiring.stet](parts/wiring.stet) describes. Nothing has been tried on real ones.
 
 ## What's only tested
 - That the description of the wiring, including the sign's width and height, agrees with a separate model of the panels, which follows the wire a lamp at a time.
 - The dots that `Bitmap.from_art` and `Bitmap.join` give.
+- Which reason `Destination.areas` gives when it refuses a destination.
 
 The tests also send the flashes through that model, with a stopwatch on every lamp, and compare what they see with a plain drawing. They do so for generated wirings, depths, layouts, pages, limits and orders of calls, with refusals and failed sends among them.
 
