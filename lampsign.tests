@@ -1194,3 +1194,37 @@ test "a round of 31 s, with four via stops, is shortened as far as its scrolling
     expect time_refresh(edit sign) == plain_page(sign, pages, elapsed, 20s)
   }
 }
+
+const low_sign = Wiring {
+  panel_width: 64,
+  panel_height: 16,
+  row_groups: 4,
+  run: 8,
+  panels_across: 2,
+}
+
+const whole_low_sign = Rect { left: 0, top: 0, width: 128, height: 16 }
+
+test "turning the sign down at night doesn't turn it off" {
+  (depth, brightness) = each((1, 127), (2, 42), (4, 8))
+  var sign = Sign(low_sign, depth, Power { ..ample, lamp_milliwatts: 40 })
+  sign.show([Area { rect: whole_low_sign, text: block(128, 16), brightness: u8(brightness) }])
+  expect watch_art(edit sign) == List.filled(16, "1".repeat(128))
+}
+
+test "at a low brightness, shades of 128 or more keep level 1, and fainter ones are rounded" {
+  text = Bitmap.from_shades(8, 2, [255, 200, 128, 127, 1, 0, 0, 0, 0, 0, 0, 0, 0, 0, 0, 0])
+  cases: List<(Depth, u8, Str)> = [
+    (1, 255, "111....."),
+    (1, 127, "111....."),
+    (1, 1, "111....."),
+    (1, 0, "........"),
+    (4, 8, "111....."),
+    (4, 51, "3221...."),
+  ]
+  for (depth, brightness, top) in cases {
+    var sign = Sign(small_panel, depth, Power { lamp_milliwatts: 10, limit_milliwatts: 1000 })
+    sign.show([Area { rect: whole_panel, text, brightness }])
+    expect watch_art(edit sign) == [top, "........"]
+  }
+}
