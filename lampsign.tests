@@ -1228,3 +1228,19 @@ test "at a low brightness, shades of 128 or more keep level 1, and fainter ones 
     expect watch_art(edit sign) == [top, "........"]
   }
 }
+
+test "at every brightness and depth, every shade has its level" {
+  wiring = Wiring { ..small_panel, panels_across: 16 }
+  rect = Rect { ..whole_panel, width: 128 }
+  text = Bitmap.from_shades(128, 2, List.filled_by(256, shade => u8(shade)))
+  var sign = Sign(wiring, each(1..=8), ample)
+  for brightness in 0..=255 {
+    areas = [Area { rect, text, brightness: u8(brightness) }]
+    sign.show(areas)
+    seen = watch(edit sign)
+
+    // The bottom row has the shades from 128 up.
+    expect seen[1].all(level => (level > 0) == (brightness > 0))
+    expect seen == plain_picture(wiring, sign.depth, areas, 0s)
+  }
+}

@@ -30,6 +30,11 @@ pub fn show_and_time(edit sign: Sign, areas: [Area], elapsed: Duration, x: Size,
     (result > 0) == (ideal.wanted_level(elapsed.micros(), x, y) > 0)
   }
 
+  // Turning the sign down doesn't turn it off.
+  claim if succeeds and ideal.can_afford_text(elapsed.micros()) {
+    if ideal.has_strong_dot(elapsed.micros(), x, y) { result > 0 }
+  }
+
   proof affordable_text_stays_lit(ideal, elapsed.micros())
   sign.show(areas)
   sign.draw(elapsed)
@@ -66,6 +71,10 @@ pub fn show_pages_and_time(
 
   claim if succeeds and ideal.can_afford_text(moment) {
     (result > 0) == (ideal.wanted_level(moment, x, y) > 0)
+  }
+
+  claim if succeeds and ideal.can_afford_text(moment) {
+    if ideal.has_strong_dot(moment, x, y) { result > 0 }
   }
 
   // Nobody waits longer than the longest round for the pages to come round.

@@ -30,6 +30,12 @@ pub spec fn Ideal.wanted_level(self, moment: Int, x: Int, y: Int) -> u8 {
   nearest_level(area.shade_at(moment, x, y, @motion), area.brightness, @depth)
 }
 
+// Whether a lamp has a dot of shade 128 or more, in an area whose brightness is above 0.
+pub spec fn Ideal.has_strong_dot(self, moment: Int, x: Int, y: Int) -> Bool {
+  area = @areas.get(area_at(@areas, x, y)) else return false
+  area.shade_at(moment, x, y, @motion) >= 128 and area.brightness > 0
+}
+
 pub spec fn Ideal.load(self, moment: Int) -> Int {
   opaque
 
