@@ -14,9 +14,10 @@
 8. No page is turned until all of its text has come into view, and every page has its turn in every round.
 9. A frame shows the page whose turn it is, with nothing left over from another, and one refresh never mixes two pages. Rules 1 to 7 hold on every page.
 10. A round never lasts longer than the longest round that was given.
+11. No brightness above 0 puts out a dot of shade 128 or more.
 
 ## Other rules
-- A lamp's level is its dot's shade times its area's brightness, to the nearest level that the depth has.
+- A lamp's level is its dot's shade times its area's brightness, to the nearest level that the depth has. But at any brightness above 0, a shade of 128 or more has at least level 1, before any dimming.
 - Dimming multiplies every level by the limit's exact share of the frame's power, and rounds down. But a lit lamp keeps at least level 1, and a dark one stays dark.
 - If those levels are still over the limit, each refresh of the frame ends with the shortest rest that brings it within. No other frame has a rest, and that includes one that dimming left wholly dark.
 - Each frame is dimmed by its own load, so a sign that's near its limit can vary in brightness, and in the length of its refreshes, as the text scrolls.

@@ -127,7 +127,7 @@ Most of a refresh is the caller's own reading, and `send_refresh` is about twice
 ## What's proved
 These hold for any wiring, depth, text and order of calls, with plain areas or with pages, as far as [the proofs go](#where-the-proofs-stop). [parts/ideal.stet](parts/ideal.stet) and `Area.shade_at` say what each lamp should show. The claims on `Sign` say that it's drawn, and those in [proved.stet](proved.stet) say that a driver is sent it.
 
-- **Drawing.** After `show`, `show_pages` or `draw`, each lamp shows the dot that belongs on it at that moment, and every other lamp is dark. Before any dimming, its level is the dot's shade times its area's brightness, rounded to the nearest level that the planes can show.
+- **Drawing.** After `show`, `show_pages` or `draw`, each lamp shows the dot that belongs on it at that moment, and every other lamp is dark. Before any dimming, its level is the dot's shade times its area's brightness, rounded to the nearest level that the planes can show. But a shade of 128 or more has at least level 1 at any brightness above 0, so turning the sign down doesn't turn it off.
 - **Wiring.** Every lamp has a place of its own on the wire.
 - **Lit time.** In one refresh, each lamp is lit for exactly as many ticks as its level, after any dimming.
 - **Power.** No refresh's mean power is over the limit, counting all of its ticks. A frame is dimmed just when it would otherwise be over, and `is_dimmed` says so. Each level is then multiplied by the limit, divided by the power that the frame wanted, and rounded down, but a lit lamp keeps at least level 1.
@@ -143,7 +143,7 @@ These hold for any wiring, depth, text and order of calls, with plain areas or w
 
 ### Where the proofs stop
 - **Being in view doesn't mean being seen.** A page or a dot is proved to have a moment at which `draw` would show it, but not to stay until your next `draw` and refresh. A longest round can leave a page, or the end of a text, just one microsecond, so it can be missed in every round.
-- **A faint dot can round to level 0,** with no dimming at all. With one plane, a brightness of 127 or less leaves all of the text dark.
+- **A dot with a shade below 128 can round to level 0,** with no dimming at all. With one plane, it always does.
 - **Lit time and power count each flash once, for just its ticks.** They don't cover a driver that leaves the lamps on for longer, or that lights a flash, fails, and then lights it again.
 - The proofs cover the calls that return. That no call panics is only tested. A sign or a text that's too large for memory isn't refused.
 - Sending is proved for the sample drivers in this project, including ones that fail, and not for every `send` that you could write.

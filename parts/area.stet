@@ -308,17 +308,29 @@ internal fn common_level(areas: [Area], depth: Depth) -> u8? {
   common else 0
 }
 
-// Shade and brightness are both fractions of 255. Their product goes to the nearest level.
+// Shade and brightness are both fractions of 255. Their product goes to the nearest level, but only
+// a brightness of 0 puts out a dot that's more than half lit.
 fn level_of(shade: u8, brightness: u8, depth: Depth) -> u8 {
   // A level has no digit that the planes would leave out.
   claim result <= top_level(depth)
-  claim result == nearest_level(shade, brightness, depth)
+  claim result == dot_level(shade, brightness, depth)
 
   full = 255 * 255
-  u8((Int(shade) * brightness * top_level(depth) + full / 2) / full)
+  nearest = u8((Int(shade) * brightness * top_level(depth) + full / 2) / full)
+  max(nearest, u8(shade >= 128 and brightness > 0))
 }
 
-pub spec fn nearest_level(shade: u8, brightness: u8, depth: Depth) -> u8 {
+// A dot's level before any dimming.
+pub spec fn dot_level(shade: u8, brightness: u8, depth: Depth) -> u8 {
+  opaque
+
+  claim result < 1 << depth and (shade > 0 or result == 0)
+
+  nearest = nearest_level(shade, brightness, depth)
+  if nearest == 0 and shade >= 128 and brightness > 0 { 1 } else { nearest }
+}
+
+spec fn nearest_level(shade: u8, brightness: u8, depth: Depth) -> u8 {
   opaque
 
   spec exact = Int(shade) * brightness * ((1 << depth) - 1)

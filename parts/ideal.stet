@@ -1,6 +1,6 @@
 // Says what a sign should show, a lamp at a time. The real drawing is proved to give just this.
 
-import ./area { Area, area_at, nearest_level }
+import ./area { Area, area_at, dot_level }
 import ./page { Page }
 import ./planes { Depth }
 import ./power { Power, Rest, shares_keep_to_the_limit }
@@ -27,7 +27,7 @@ pub spec fn Ideal.wanted_level(self, moment: Int, x: Int, y: Int) -> u8 {
   claim result < 1 << @depth
 
   area = @areas.get(area_at(@areas, x, y)) else return 0
-  nearest_level(area.shade_at(moment, x, y, @motion), area.brightness, @depth)
+  dot_level(area.shade_at(moment, x, y, @motion), area.brightness, @depth)
 }
 
 // Whether a lamp has a dot of shade 128 or more, in an area whose brightness is above 0.

@@ -21,8 +21,10 @@ pub fn plain_picture(
     columns = plain_columns(area, elapsed, motion)
     for y in 0..area.rect.height {
       for x in 0..area.rect.width {
-        fraction = F64(plain_shade(area, columns[x], y)) / 255.0 * F64(area.brightness) / 255.0
-        level = (fraction * F64(2.pow(depth) - 1)).round().to_int() else panic("it's finite")
+        shade = plain_shade(area, columns[x], y)
+        fraction = F64(shade) / 255.0 * F64(area.brightness) / 255.0
+        var level = (fraction * F64(2.pow(depth) - 1)).round().to_int() else panic("it's finite")
+        if shade >= 128 and area.brightness > 0 { level = max(level, 1) }
         picture[area.rect.top + y][area.rect.left + x] += level
       }
     }

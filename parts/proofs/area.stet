@@ -4,14 +4,14 @@ part of area
 internal spec fn Area.has_level(self, depth: Depth, level: u8?) -> Bool {
   every x in 0..@text.width {
     every y in 0..@text.height {
-      @text.shade(x, y) == 0 or level == nearest_level(@text.shade(x, y), @brightness, depth)
+      @text.shade(x, y) == 0 or level == dot_level(@text.shade(x, y), @brightness, depth)
     }
   }
 }
 
 // What a canvas holds for a dot of this shade.
 internal spec fn Area.ink(self, sheet: Sheet, depth: Depth, shade: u8) -> Int {
-  if sheet.is_packed { Int(shade != 0) } else { nearest_level(shade, @brightness, depth) }
+  if sheet.is_packed { Int(shade != 0) } else { dot_level(shade, @brightness, depth) }
 }
 
 // Whether a pattern has the area's window, and its text at each offset.
@@ -72,9 +72,9 @@ pub proof fn a_pattern_shows_its_area<P: Pattern>(
 proof fn levels_keep_their_order(low: u8, high: u8, brightness: u8, depth: Depth) {
   claim every shade: u8 {
     if low <= shade <= high {
-      nearest_level(low, brightness, depth)
-        <= nearest_level(shade, brightness, depth)
-        <= nearest_level(high, brightness, depth)
+      dot_level(low, brightness, depth)
+        <= dot_level(shade, brightness, depth)
+        <= dot_level(high, brightness, depth)
     }
   }
 }
@@ -92,5 +92,5 @@ pub proof fn a_dot_has_the_level(
 
   spec shade = area.shade_at(moment, x, y, motion)
 
-  claim nearest_level(shade, area.brightness, depth) == if shade == 0 { 0 } else { level }
+  claim dot_level(shade, area.brightness, depth) == if shade == 0 { 0 } else { level }
 }
