@@ -1244,3 +1244,35 @@ test "at every brightness and depth, every shade has its level" {
     expect seen == plain_picture(wiring, sign.depth, areas, 0s)
   }
 }
+
+fn blank(width: Size, height: Size) -> Bitmap {
+  Bitmap.from_shades(width, height, List.filled(width * height, u8(0)))
+}
+
+test "English that's empty, or just a space, doesn't leave the sign dark half of the time" {
+  destination = Destination { chinese: block(48, 16), english: blank(each(0, 4), 7) }
+  expect destination.pages(low_sign).size == 1
+}
+
+test "a blank line has no page, but a faint one has, and a blank one can still be too tall" {
+  destination = Destination { chinese: block(8, 2), english: each(blank(0, 1), blank(20, 1)) }
+  pages = destination.pages(small_panel)
+  var sign = panel_paging(pages)
+  expect pages.size == 1 and sign.round_time() == 3s
+  expect_frames(edit sign, [0s, 3s], 0, 0xff, 0xff)
+
+  faint = Destination { ..destination, english: Bitmap.from_shades(1, 1, [1]) }
+  expect faint.pages(small_panel).size == 2
+
+  tall = Destination { ..destination, english: blank(3, 3) }
+  expect tall.pages(small_panel) fails BadStop { number: 0 }
+}
+
+test "blank Chinese has a page only if the English is blank too" {
+  via = Stop { chinese: blank(8, 2), english: blank(8, 1) }
+  pages = Destination { chinese: blank(8, 2), english: block(8, 1) }.pages(small_panel, [via])
+  var sign = panel_paging(pages)
+  expect pages.size == 2
+  expect_frames(edit sign, [0s], 0, 0xff, 0)
+  expect_frames(edit sign, [3s], 1, 0, 0)
+}
