@@ -1276,3 +1276,38 @@ test "blank Chinese has a page only if the English is blank too" {
   expect_frames(edit sign, [0s], 0, 0xff, 0)
   expect_frames(edit sign, [3s], 1, 0, 0)
 }
+
+// Every value of this gives a line that's blank, or has just one lit dot.
+data SparseLine { width: u8, height: Few, lit_dot: u8?, shade: u8 }
+
+fn SparseLine.bitmap(self) -> Bitmap {
+  var shades = List.filled(Int(@width) * @height, u8(0))
+  if @lit_dot is some(dot) and @is_lit() { shades[dot % shades.size] = @shade }
+  Bitmap.from_shades(@width, @height, shades)
+}
+
+fn SparseLine.is_lit(self) -> Bool { @width > 0 and @lit_dot is not none and @shade > 0 }
+
+test "at any brightness, no lit line is lost, and no page is blank unless its whole stop is" (
+  first: (SparseLine, SparseLine),
+  others: List<(SparseLine, SparseLine)>,
+  brightness: u8,
+) {
+  var stops = List<Stop>(), expected = List<List<Bitmap>>()
+  route = block(1, 1)
+  for (upper, lower) in [first] + others {
+    (chinese, english) = (upper.bitmap(), lower.bitmap())
+    stops.push(Stop { chinese, english })
+    if upper.height + lower.height <= 4 {
+      expected.push([route, chinese, english])
+    } else {
+      lit_lines = [upper, lower].filter(line => line.is_lit())
+      for line in lit_lines { expected.push([route, line.bitmap()]) }
+      if lit_lines.is_empty() { expected.push([route, chinese]) }
+    }
+  }
+
+  Stop { chinese, english } = stops[0]
+  pages = Destination { route, chinese, english, brightness }.pages(small_wiring, stops[1..])
+  expect pages.map(each_page => each_page.areas.map(each_area => each_area.text)) == expected
+}

@@ -123,6 +123,11 @@ pub spec fn Bitmap.shade(self, x: Int, y: Int) -> u8 {
   if 0 <= x < @width and 0 <= y < @height { @shades.get(y * @width + x) else 0 } else { 0 }
 }
 
+// Whether any dot has a shade above 0.
+internal spec fn Bitmap.has_lit_dot(self) -> Bool {
+  any shade in @shades { shade > 0 }
+}
+
 spec fn Bitmap.has(self, width: Int, height: Int, shade_at: fn(Int, Int) -> u8) -> Bool {
   @width == width and @height == height and every y in 0..height {
     every x in 0..width { @shade(x, y) == shade_at(x, y) }

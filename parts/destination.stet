@@ -182,6 +182,19 @@ spec fn Stop.fits(self, wiring: Wiring) -> Bool {
   @chinese.height <= wiring.height() and @english.height <= wiring.height()
 }
 
+// A stop has a second page only if both of its lines have something to show.
+spec fn Stop.page_count(self, wiring: Wiring) -> Int {
+  if not @fits_one_page(wiring) and @chinese.has_lit_dot() and @english.has_lit_dot() {
+    2
+  } else {
+    1
+  }
+}
+
+spec fn Stop.fits_one_page(self, wiring: Wiring) -> Bool {
+  @chinese.height + @english.height <= wiring.height()
+}
+
 // Whether these are the pages of the first `count` stops, in order, and no others.
 spec fn Destination.has_stops(
   self,
@@ -194,23 +207,24 @@ spec fn Destination.has_stops(
 
   if count <= 0 { return pages.is_empty() }
   stop = stops.get(count - 1) else return false
-  start = pages.size
-    - if stop.chinese.height + stop.english.height <= wiring.height() { 1 } else { 2 }
+  start = pages.size - stop.page_count(wiring)
   start >= 0
     and @has_stops(wiring, stops, count - 1, pages[..start])
     and @has_stop(wiring, stop, pages[start..])
 }
 
-// Whether it's one page whose lines share the spare rows, or else a whole page for each line.
+// Whether it's one page whose lines share the spare rows, or else a whole page for each line that
+// isn't blank. If both are, it's the Chinese's.
 spec fn Destination.has_stop(self, wiring: Wiring, stop: Stop, pages: [Page]) -> Bool {
   opaque
 
   (chinese, english, height) = (stop.chinese, stop.english, wiring.height())
   middle = chinese.height + (height - chinese.height - english.height + 1) / 2
   match pages {
-    [both] => @has_route(wiring, both, 2)
+    [both] if stop.fits_one_page(wiring) => @has_route(wiring, both, 2)
       and @is_line(wiring, both.areas[both.areas.size - 2], chinese, 0, middle)
       and @is_line(wiring, both.areas[both.areas.size - 1], english, middle, height)
+    [only] => @has_only(wiring, only, if english.has_lit_dot() { english } else { chinese })
     [first, second] => @has_only(wiring, first, chinese) and @has_only(wiring, second, english)
     else => false
   }
