@@ -42,5 +42,5 @@
 - Pages may be shown with a longest round, which is forgotten when anything else is shown. Pages that are within it keep their turns. Otherwise each turn is multiplied by the longest round, divided by the full round, and rounded down to a microsecond. The round is the sum of those turns. Text pauses and moves at its own pace all the same.
 - With a longest round, the refusals above come first. Next, a longest round of 0 or less is refused. Last, a refusal names the first page whose turn would be 0, or would end before all of its text has come into view, which is a turn of P + E steps or less.
 - Drawing never allocates, even when a page turns.
-- A destination's pages are for the destination, which is stop 0, and then each via stop in order. A stop whose lines fit one above the other gets one page, laid out as plain areas are. Any other gets two, Chinese and then English, each with the sign's whole height. All have the same hold, route number, brightness and scroll.
+- A destination's pages are for the destination, which is stop 0, and then each via stop in order. A stop whose lines fit one above the other gets one page, laid out as plain areas are. Any other gets two, Chinese and then English, each with the sign's whole height, but a blank line's page is left out. A line is blank if it has no shade above 0, whatever the brightness. If both are blank, the Chinese's page stays. All have the same hold, route number, brightness and scroll.
 - Laying out pages refuses a route number as laying out areas does, and then the first stop that has a line taller than the sign. The hold and the round's length are checked only when the pages are shown.

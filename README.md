@@ -81,7 +81,7 @@ fn main() {
 - **The frame depends only on the time that you pass to `draw`.** A clock that jumps, or a caller that seldom draws, can pass over a page.
 - **`page()`** is the page that the newest frame is of, counting from 0, and **`round_time()`** is how long a whole round lasts. Both are none unless pages are showing.
 - **`show_pages` checks every page first.** It fails with `BadPages` for an empty list, for the first page with a hold of 0 or less or a bad area, or for a round that's longer than a `Duration` can be. Then nothing changes.
-- **`Destination.pages`** lays out the destination, which is stop 0, and then each via stop. A stop gets one page if its lines fit one above the other, and otherwise two, Chinese and then English. All have the destination's route number, brightness and scroll. It fails with `BadDestination` for the route number, or else with `BadStop` for the first stop that has a line taller than the sign.
+- **`Destination.pages`** lays out the destination, which is stop 0, and then each via stop. A stop gets one page if its lines fit one above the other, and otherwise two, Chinese and then English. Of those two, the page of a blank line is left out, but the Chinese's stays if both are blank. A line is blank if it has no shade above 0, whatever the brightness. All pages have the destination's route number, brightness and scroll. It fails with `BadDestination` for the route number, or else with `BadStop` for the first stop that has a line taller than the sign.
 
 ### A longest round
 With many via stops, the destination can be slow to come round. To say how long a round may last, call `show_pages_within` in place of `show_pages`. In the example above:
@@ -137,7 +137,7 @@ These hold for any wiring, depth, text and order of calls, with plain areas or w
 - **A longest round.** No round lasts longer than the one that was given. Pages that are within it keep their turns, and others are shortened in proportion, with every dot still coming into view. `show_pages_within` refuses just what [A longest round](#a-longest-round) says, in that order, names the first page with too little time, and then changes nothing.
 - **Refreshes.** A refresh begins with the newest frame, and no call changes that frame or its rest, or ends the refresh early. `send` is given its flashes once each and in order, with the right bits, group and ticks. If `send` fails, the refresh doesn't move on past that flash.
 - **Refusals.** `show` refuses just the areas that overlap, reach beyond the sign or have no room for their text, and then changes nothing. It names the first such area, and a problem that it has. `show_pages` refuses just the lists that [Pages](#pages) says, names the first bad page, and then changes nothing. Neither refuses the areas that a `Destination` laid out for the sign's wiring.
-- **Destinations.** `Destination.areas` fixes the route number at the left. The Chinese goes above the English, in all of the columns beyond the route number's gap. `Destination.pages` gives each stop, in order, one such page if its lines fit, and otherwise a page for each line. It refuses just a route number that has no room, or else the first stop that's too tall. The brightness, scroll and hold are those that were asked for.
+- **Destinations.** `Destination.areas` fixes the route number at the left. The Chinese goes above the English, in all of the columns beyond the route number's gap. `Destination.pages` gives each stop, in order, one such page if its lines fit, and otherwise a page for each line that isn't blank, or just the Chinese's if both are. It refuses just a route number that has no room, or else the first stop that's too tall. The brightness, scroll and hold are those that were asked for.
 - **Bitmaps** from `from_bits` and `from_shades` have the dots that they were given.
 - `draw` never allocates, even when a page turns.
 

@@ -1016,7 +1016,7 @@ test "every page has the destination's route number, brightness and scroll, and 
     )
   } else {
     (route, upper) = (plain[..plain.size - 2], plain[plain.size - 2])
-    for text in [via.chinese, via.english] {
+    for text in [via.chinese, via.english].filter(line => line.width > 0) {
       layouts.push(route + [Area { ..upper, rect: Rect { ..upper.rect, height: 4 }, text }])
     }
   }

@@ -128,6 +128,12 @@ internal spec fn Bitmap.has_lit_dot(self) -> Bool {
   any shade in @shades { shade > 0 }
 }
 
+internal fn Bitmap.is_blank(self) -> Bool {
+  claim result != @has_lit_dot()
+
+  @shades.all(shade => shade == 0)
+}
+
 spec fn Bitmap.has(self, width: Int, height: Int, shade_at: fn(Int, Int) -> u8) -> Bool {
   @width == width and @height == height and every y in 0..height {
     every x in 0..width { @shade(x, y) == shade_at(x, y) }

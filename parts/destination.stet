@@ -89,8 +89,8 @@ pub fn Destination.areas(self, wiring: Wiring) -> List<Area> fails BadDestinatio
 }
 
 // The pages to pass to `Sign.show_pages`: the destination's, and then each via stop's. A stop whose
-// lines don't fit one above the other has a page for each. A `BadDestination` is about the route
-// number.
+// lines don't fit one above the other has a page for each that isn't blank, or for the Chinese if
+// both are. A `BadDestination` is about the route number.
 pub fn Destination.pages(
   self,
   wiring: Wiring,
@@ -126,8 +126,14 @@ pub fn Destination.pages(
       @add_lines(room, stop.chinese, stop.english, edit areas)
       pages.push(Page { areas, hold })
     } else {
-      pages.push(Page { areas: route + [@line(room, stop.chinese)], hold })
-      pages.push(Page { areas: route + [@line(room, stop.english)], hold })
+      has_english = not stop.english.is_blank()
+      if not stop.chinese.is_blank() or not has_english {
+        pages.push(Page { areas: route + [@line(room, stop.chinese)], hold })
+      }
+
+      if has_english {
+        pages.push(Page { areas: route + [@line(room, stop.english)], hold })
+      }
     }
   }
 
