@@ -1311,3 +1311,33 @@ test "at any brightness, no lit line is lost, and no page is blank unless its wh
   pages = Destination { route, chinese, english, brightness }.pages(small_wiring, stops[1..])
   expect pages.map(each_page => each_page.areas.map(each_area => each_area.text)) == expected
 }
+
+test "dimming doesn't make text on a lit background one even block" {
+  var sign = Sign(low_sign, 2, Power { lamp_milliwatts: 40, limit_milliwatts: each(6827, 6826) })
+  sign.show([fixed(whole_low_sign, List.filled(16, "#555".repeat(32)))])
+  expect watch_art(edit sign) == List.filled(16, "2111".repeat(32))
+}
+
+const on_lit_background: List<Text> = ["#555#555", "#555#555"]
+
+test "a rest pays for keeping text above its background, and an even frame needs no more" {
+  var sign = panel_showing(on_lit_background, 2, each(26, 27))
+  expect_refresh(edit sign, [(0xee, 0, 1), (0xee, 1, 1), (0x11, 0, 2), (0x11, 1, 2), (0, 0, 2)])
+  expect sign.is_dimmed
+
+  sign = panel_showing(all_lit, 2, 26)
+  expect_refresh(edit sign, [(0xff, 0, 1), (0xff, 1, 1), (0, 0, 2), (0, 1, 2), (0, 0, 1)])
+}
+
+test "text joins its background only if no rest can pay for level 2" {
+  cases: List<(u32, Str, Int)> = [
+    (3000, "21112111", 59_994),
+    (4000, "11111111", 63_994),
+    (5000, "........", 0),
+  ]
+  for (lamp_milliwatts, row, rest) in cases {
+    var sign = panel_showing(on_lit_background, 2, 1, lamp_milliwatts)
+    expect watch_art(edit sign) == [row, row] and sign.is_dimmed
+    expect time_refresh(edit sign).ticks == 6 + rest
+  }
+}
