@@ -1341,3 +1341,42 @@ test "text joins its background only if no rest can pay for level 2" {
     expect time_refresh(edit sign).ticks == 6 + rest
   }
 }
+
+// Each level that a lit lamp has.
+fn lit_levels(picture: Picture) -> Set<Int> {
+  Set.of(picture.flat_map(row => row.filter(level => level > 0)))
+}
+
+test "lamps that want different levels are never all dimmed to level 1, if a rest can pay" (
+  small: AnySign,
+  depth: Depth,
+  sample: PageSample,
+  percent: u8,
+  times: [u8; 3],
+) {
+  wiring = small.wiring()
+  pages = [sample.page(wiring)]
+
+  // In the first frame, the highest level's share is about this percentage of level 1.
+  first = plain_picture(wiring, depth, pages[0].areas, 0s)
+  highest = lit_levels(first).keys().max() else 1
+  usual_ticks = wiring.row_groups * (2.pow(depth) - 1)
+  limit = first.sum(row => row.sum()) * percent / highest / usual_ticks
+  power = Power { lamp_milliwatts: 100, limit_milliwatts: u32(limit) }
+  var sign = Sign(wiring, depth, power)
+  sign.show_pages(pages)
+  for ms in times {
+    elapsed = Duration.from_ms(ms)
+    sign.draw(elapsed)
+    refresh = time_refresh(edit sign)
+    wanted = plain_picture(wiring, depth, pages[0].areas, plain_turn(pages, elapsed, none).1, :once)
+    at_level_2 = wanted.map(row => row.map(level => if level > 0 { 2 } else { 0 }))
+    if lit_levels(wanted).size > 1 and energy(power, at_level_2) <= limit * 65_535 {
+      expect lit_levels(refresh.lit_ticks).any(level => level > 1)
+    }
+
+    expect energy(power, refresh.lit_ticks) <= limit * refresh.ticks
+    expect sign.is_dimmed == (energy(power, wanted) > limit * usual_ticks)
+    expect refresh == plain_refresh(wiring, depth, power, wanted)
+  }
+}

@@ -35,6 +35,11 @@ pub fn show_and_time(edit sign: Sign, areas: [Area], elapsed: Duration, x: Size,
     if ideal.has_strong_dot(elapsed.micros(), x, y) { result > 0 }
   }
 
+  // Dimming doesn't bring text down to level 1 with its background.
+  claim if succeeds and ideal.can_afford_level(elapsed.micros(), 2) {
+    if ideal.stands_out(elapsed.micros(), x, y) { result > 1 }
+  }
+
   proof affordable_text_stays_lit(ideal, elapsed.micros())
   sign.show(areas)
   sign.draw(elapsed)
@@ -75,6 +80,10 @@ pub fn show_pages_and_time(
 
   claim if succeeds and ideal.can_afford_text(moment) {
     if ideal.has_strong_dot(moment, x, y) { result > 0 }
+  }
+
+  claim if succeeds and ideal.can_afford_level(moment, 2) {
+    if ideal.stands_out(moment, x, y) { result > 1 }
   }
 
   // Nobody waits longer than the longest round for the pages to come round.

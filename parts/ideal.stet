@@ -2,7 +2,7 @@
 
 import ./area { Area, area_at, dot_level }
 import ./page { Page }
-import ./planes { Depth }
+import ./planes { Depth, highest_of }
 import ./power { Power, Rest, shares_keep_to_the_limit }
 import ./scroll { Motion }
 import ./wiring { Wiring }
@@ -36,6 +36,29 @@ pub spec fn Ideal.has_strong_dot(self, moment: Int, x: Int, y: Int) -> Bool {
   area.shade_at(moment, x, y, @motion) >= 128 and area.brightness > 0
 }
 
+pub spec fn Ideal.highest_level(self, moment: Int) -> u8 {
+  opaque
+
+  spec lamps = @wiring.face().lamps()
+
+  claim every (x, y) in lamps { @wanted_level(moment, x, y) <= result }
+  claim result == 0 or any (x, y) in lamps { @wanted_level(moment, x, y) == result }
+
+  highest_of(@wiring.face().lamps().map(((x, y)) => @wanted_level(moment, x, y)))
+}
+
+// Whether the lit lamps don't all want the same level.
+pub spec fn Ideal.has_contrast(self, moment: Int) -> Bool {
+  opaque
+
+  any (x, y) in @wiring.face().lamps() { 0 < @wanted_level(moment, x, y) < @highest_level(moment) }
+}
+
+// Whether a lamp wants the frame's highest level, and some other lit lamp wants less.
+pub spec fn Ideal.stands_out(self, moment: Int, x: Int, y: Int) -> Bool {
+  @has_contrast(moment) and @wanted_level(moment, x, y) == @highest_level(moment)
+}
+
 pub spec fn Ideal.load(self, moment: Int) -> Int {
   opaque
 
@@ -44,11 +67,13 @@ pub spec fn Ideal.load(self, moment: Int) -> Int {
   @wiring.face().lamps().sum(((x, y)) => Int(@wanted_level(moment, x, y)))
 }
 
-// Whether the limit, saved up over the longest rest, would pay for one tick of every lit lamp.
-pub spec fn Ideal.can_afford_text(self, moment: Int) -> Bool {
+// Whether the limit, saved up over the longest rest, would pay for every lit lamp at this level.
+pub spec fn Ideal.can_afford_level(self, moment: Int, level: u8) -> Bool {
   lit_lamps = @wiring.face().lamps().sum(((x, y)) => Int(@wanted_level(moment, x, y) > 0))
-  @power.lamp_milliwatts * lit_lamps <= @power.limit_milliwatts * 65_535
+  @power.lamp_milliwatts * lit_lamps * level <= @power.limit_milliwatts * 65_535
 }
+
+pub spec fn Ideal.can_afford_text(self, moment: Int) -> Bool { @can_afford_level(moment, 1) }
 
 pub spec fn Ideal.is_dimmed(self, moment: Int) -> Bool {
   not @power.allows(@load(moment), @wiring.row_groups, @depth)

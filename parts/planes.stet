@@ -14,6 +14,16 @@ pub type Depth = Int where 1 <= it <= 8
 
 pub fn top_level(depth: Depth) -> u8 { u8((1 << depth) - 1) }
 
+pub spec fn highest_of(levels: [u8]) -> u8 {
+  opaque
+
+  claim every level in levels { level <= result }
+  claim result == 0 or levels.has(result)
+
+  last = levels.last() else return 0
+  max(highest_of(levels[..levels.size - 1]), last)
+}
+
 // A fraction that's below 1, in 65,536ths.
 pub type Gain = u16
 
