@@ -19,6 +19,7 @@
 ## Other rules
 - A lamp's level is its dot's shade times its area's brightness, to the nearest level that the depth has. But at any brightness above 0, a shade of 128 or more has at least level 1, before any dimming.
 - Dimming multiplies every level by the limit's exact share of the frame's power, and rounds down. But a lit lamp keeps at least level 1, and a dark one stays dark.
+- If that would bring every lit lamp to level 1, though they didn't all want the same level, those that wanted the frame's highest level get level 2, unless no rest can pay for that. Other shades can still merge.
 - If those levels are still over the limit, each refresh of the frame ends with the shortest rest that brings it within. No other frame has a rest, and that includes one that dimming left wholly dark.
 - Each frame is dimmed by its own load, so a sign that's near its limit can vary in brightness, and in the length of its refreshes, as the text scrolls.
 - The power limit is on the mean over one refresh. The peak isn't limited.

@@ -101,7 +101,9 @@ All else that's said here of `show_pages` is true of `show_pages_within` too.
 ## Power
 The limit is on the lamps' mean power over one refresh. A frame that would be over it is dimmed, and `is_dimmed` is set. Each lamp gets its share of the limit, rounded down, but a lit lamp keeps at least level 1.
 
-**A rest** pays for that. If the dimmed frame is still over the limit, each of its refreshes ends with one more flash, of the usual size, for group 0 and with every bit 0. Its `ticks` are the fewest that bring the mean within the limit. Send it like any other flash.
+**Text stays above a lit background.** If dimming would bring every lit lamp to level 1, though they didn't all want the same level, those that wanted the frame's highest level get level 2. If no rest can pay for that, they stay at level 1. Other shades can still merge: all of the lower ones are then at level 1, and milder dimming can give two close shades the same level.
+
+**A rest** pays for the lamps that get more than their share. If the dimmed frame is still over the limit, each of its refreshes ends with one more flash, of the usual size, for group 0 and with every bit 0. Its `ticks` are the fewest that bring the mean within the limit. Send it like any other flash.
 
 - **A rest is at most 65,535 ticks.** A frame that would need more, or that no rest could pay for, as under a limit of 0, is wholly dark and has no rest.
 - **A long rest slows the refresh, and can make the sign flicker.** A sign with one plane that wants ten times its limit refreshes at about a tenth of its usual rate.
@@ -130,7 +132,7 @@ These hold for any wiring, depth, text and order of calls, with plain areas or w
 - **Drawing.** After `show`, `show_pages` or `draw`, each lamp shows the dot that belongs on it at that moment, and every other lamp is dark. Before any dimming, its level is the dot's shade times its area's brightness, rounded to the nearest level that the planes can show. But a shade of 128 or more has at least level 1 at any brightness above 0, so turning the sign down doesn't turn it off.
 - **Wiring.** Every lamp has a place of its own on the wire.
 - **Lit time.** In one refresh, each lamp is lit for exactly as many ticks as its level, after any dimming.
-- **Power.** No refresh's mean power is over the limit, counting all of its ticks. A frame is dimmed just when it would otherwise be over, and `is_dimmed` says so. Each level is then multiplied by the limit, divided by the power that the frame wanted, and rounded down, but a lit lamp keeps at least level 1.
+- **Power.** No refresh's mean power is over the limit, counting all of its ticks. A frame is dimmed just when it would otherwise be over, and `is_dimmed` says so. Each level is then multiplied by the limit, divided by the power that the frame wanted, and rounded down, but a lit lamp keeps at least level 1. If that would leave lamps that wanted different levels all at level 1, those that wanted the highest get level 2, just when a rest can pay for it.
 - **Rests.** A frame has a rest only if it's still over the limit once it's dimmed. The rest is a dark flash for group 0 that ends the refresh, and is the shortest that brings it within the limit. If 65,535 ticks are too few, the whole frame is dark instead, with no rest. That's the only time that dimming puts a lamp out.
 - **Scrolling.** Text that fits stands still. Text that doesn't waits for its pause. In a plain area it then brings each column to the left edge in turn, and goes round again. On a page it moves until its last column is at the right edge, and stays. None is cropped.
 - **Pages.** A frame shows just the page whose turn it is, timed from that turn's start, and `page` says which. In every round, every page has the whole of its turn, and each dot of its text is in view at some moment of it. Unless it's shortened, a turn lasts for its hold, or for as long as its slowest text needs if that's more. `round_time` is the sum of the turns.

@@ -1,7 +1,7 @@
 import ./parts/model { AnySign, Few, Panels, Picture, dark_picture }
 import ./parts/plain {
-  PageSample, Quarters, Refresh, energy, font_noise, noise, plain_picture, plain_refresh,
-  plain_rushed_page, plain_turn, plain_turn_time, plain_turn_times,
+  PageSample, Quarters, Refresh, energy, font_noise, lit_levels, noise, plain_picture,
+  plain_refresh, plain_rushed_page, plain_turn, plain_turn_time, plain_turn_times,
 }
 
 const small_wiring = Wiring { panel_width: 6, panel_height: 4, row_groups: 2, run: 3 }
@@ -431,7 +431,7 @@ test "shaded text rests only if its final levels are over the limit" {
   expect_refresh(edit sign, [(0, 0, 1), (0xff, 1, 1), (0xff, 0, 2), (0, 1, 2), (0, 0, 1)])
 
   sign = panel_showing(art, 2, 20)
-  expect_refresh(edit sign, [(0xff, 0, 1), (0xff, 1, 1), (0, 0, 2), (0, 1, 2), (0, 0, 2)])
+  expect_refresh(edit sign, [(0, 0, 1), (0xff, 1, 1), (0xff, 0, 2), (0, 1, 2), (0, 0, 6)])
 }
 
 test "a frame whose lamps all have a share of level 1 or more has no rest" {
@@ -1342,11 +1342,6 @@ test "text joins its background only if no rest can pay for level 2" {
   }
 }
 
-// Each level that a lit lamp has.
-fn lit_levels(picture: Picture) -> Set<Int> {
-  Set.of(picture.flat_map(row => row.filter(level => level > 0)))
-}
-
 test "lamps that want different levels are never all dimmed to level 1, if a rest can pay" (
   small: AnySign,
   depth: Depth,
@@ -1379,4 +1374,13 @@ test "lamps that want different levels are never all dimmed to level 1, if a res
     expect sign.is_dimmed == (energy(power, wanted) > limit * usual_ticks)
     expect refresh == plain_refresh(wiring, depth, power, wanted)
   }
+}
+
+test "whatever the highest level is, it alone is kept at level 2" {
+  highest = u8(each(2..=255))
+  text = Bitmap.from_shades(4, 1, [highest, highest - 1, 1, 0])
+  var sign = Sign(small_panel, 8, Power { lamp_milliwatts: 1000, limit_milliwatts: 1 })
+  sign.show([Area { rect: top_row, text }])
+  expect watch_art(edit sign) == ["..211...", "........"] and sign.is_dimmed
+  expect time_refresh(edit sign).ticks == 4000
 }

@@ -1,7 +1,7 @@
 // Rules about several calls, proved on the calls that a driver really makes.
 
 import ./parts/area { Area, BadArea }
-import ./parts/ideal { Ideal, affordable_text_stays_lit }
+import ./parts/ideal { Ideal, affordable_text_stays_above_level_1, affordable_text_stays_lit }
 import ./parts/page { BadLongestRound, BadPages, Page, page_at, time_in_turn }
 import ./parts/scanner { Flash, Scanner, hand_over }
 import ./parts/sign {
@@ -41,6 +41,7 @@ pub fn show_and_time(edit sign: Sign, areas: [Area], elapsed: Duration, x: Size,
   }
 
   proof affordable_text_stays_lit(ideal, elapsed.micros())
+  proof affordable_text_stays_above_level_1(ideal, elapsed.micros(), x, y)
   sign.show(areas)
   sign.draw(elapsed)
   sign.send_refresh(_ => {})
@@ -92,6 +93,7 @@ pub fn show_pages_and_time(
   }
 
   proof affordable_text_stays_lit(ideal, moment)
+  proof affordable_text_stays_above_level_1(ideal, moment, x, y)
   if longest_round is some(longest) {
     sign.show_pages_within(pages, longest)
   } else {

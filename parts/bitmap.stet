@@ -1,6 +1,7 @@
 // A picture of some text, as a grid of shades from 0 (dark) to 255 (fully lit).
 
 import ./bits { byte_of, has_digit, is_stored }
+import ./planes { lit_range }
 
 part proofs/bitmap
 
@@ -155,25 +156,14 @@ internal fn Bitmap.copy_looped_row(self, lap: Size, y: Size, edit dots: [u8]) {
 }
 
 // The faintest and the brightest of the shades that aren't dark, or none if they all are.
-internal simd fn Bitmap.lit_shades(self) -> (u8, u8)? {
+internal fn Bitmap.lit_shades(self) -> (u8, u8)? {
   claim every x in 0..@width {
     every y in 0..@height {
       @shade(x, y) == 0 or (result is some((low, high)) and low <= @shade(x, y) <= high)
     }
   }
 
-  // Taking 1 from each shade wraps the dark ones round to the top, out of the minimum's way.
-  var below_faintest = u8.max_value(), brightest = u8(0)
-  for done, shade in @shades {
-    invariant every at in 0..done {
-      @shades[at] == 0 or below_faintest < @shades[at] <= brightest
-    }
-
-    below_faintest = min(below_faintest, shade -% 1)
-    brightest = max(brightest, shade)
-  }
-
-  if brightest == 0 { none } else { (below_faintest + 1, brightest) }
+  lit_range(@shades)
 }
 
 fn drawn<E>(width: Size, height: Size, shade_at: fn(Size, Size) -> u8 fails E) -> Bitmap fails E {

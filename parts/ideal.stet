@@ -3,7 +3,7 @@
 import ./area { Area, area_at, dot_level }
 import ./page { Page }
 import ./planes { Depth, highest_of }
-import ./power { Power, Rest, shares_keep_to_the_limit }
+import ./power { Power, Rest, lifted, shares_keep_to_the_limit }
 import ./scroll { Motion }
 import ./wiring { Wiring }
 
@@ -79,9 +79,34 @@ pub spec fn Ideal.is_dimmed(self, moment: Int) -> Bool {
   not @power.allows(@load(moment), @wiring.row_groups, @depth)
 }
 
-// A lamp's level after any dimming. Every lit lamp keeps the same share, or else level 1.
-pub spec fn Ideal.dimmed_level(self, moment: Int, x: Int, y: Int) -> u8 {
+// A lamp's level, if every lit lamp keeps the same share, or else level 1.
+pub spec fn Ideal.scaled_level(self, moment: Int, x: Int, y: Int) -> u8 {
   @power.dimmed_level(@wanted_level(moment, x, y), @load(moment), @wiring.row_groups, @depth)
+}
+
+pub spec fn Ideal.lifted_level(self, moment: Int, x: Int, y: Int) -> u8 {
+  lifted(@wanted_level(moment, x, y), @highest_level(moment))
+}
+
+pub spec fn Ideal.lifted_load(self, moment: Int) -> Int {
+  opaque
+
+  @wiring.face().lamps().sum(((x, y)) => Int(@lifted_level(moment, x, y)))
+}
+
+// A frame is lifted if scaling would bring every lit lamp to level 1, though they don't all want
+// the same level, and a rest can pay for lifting it.
+pub spec fn Ideal.is_lifted(self, moment: Int) -> Bool {
+  opaque
+
+  @has_contrast(moment)
+    and @power.allows_with_rest(@lifted_load(moment), @wiring.row_groups, @depth, 65_535)
+    and every (x, y) in @wiring.face().lamps() { @scaled_level(moment, x, y) <= 1 }
+}
+
+// A lamp's level after any dimming.
+pub spec fn Ideal.dimmed_level(self, moment: Int, x: Int, y: Int) -> u8 {
+  if @is_lifted(moment) { @lifted_level(moment, x, y) } else { @scaled_level(moment, x, y) }
 }
 
 pub spec fn Ideal.dimmed_load(self, moment: Int) -> Int {
@@ -146,5 +171,29 @@ pub proof fn affordable_text_stays_lit(ideal: Ideal, moment: Int) {
   shares_keep_to_the_limit(ideal.power, levels, load, groups, ideal.depth)
   shares = levels.sum(level => Int(ideal.power.share_of(level, load, groups, ideal.depth)))
   lit_lamps = lamps.sum(((x, y)) => Int(ideal.wanted_level(moment, x, y) > 0))
-  prove ideal.dimmed_load(moment) <= shares + lit_lamps
+  if ideal.is_lifted(moment) {
+    prove ideal.dimmed_load(moment) == ideal.lifted_load(moment)
+  } else {
+    prove ideal.dimmed_load(moment) <= shares + lit_lamps
+  }
+}
+
+// Either some lamp's share is above level 1, and then so is that of the highest, or it's lifted.
+pub proof fn affordable_text_stays_above_level_1(ideal: Ideal, moment: Int, x: Int, y: Int) {
+  require ideal.wiring.face().has(x, y)
+
+  claim if ideal.can_afford_level(moment, 2) and ideal.stands_out(moment, x, y) {
+    ideal.level(moment, x, y) > 1
+  }
+
+  if ideal.can_afford_level(moment, 2) and ideal.stands_out(moment, x, y) {
+    (lamps, groups) = (ideal.wiring.face().lamps(), ideal.wiring.row_groups)
+    lit_lamps = lamps.sum(((column, row)) => Int(ideal.wanted_level(moment, column, row) > 0))
+    affordable_text_stays_lit(ideal, moment)
+    prove ideal.lifted_load(moment) <= 2 * lit_lamps
+    prove ideal.power.allows_with_rest(ideal.lifted_load(moment), groups, ideal.depth, 65_535)
+    prove every (column, row) in lamps {
+      ideal.scaled_level(moment, column, row) <= ideal.scaled_level(moment, x, y)
+    }
+  }
 }

@@ -94,6 +94,18 @@ pub fn plain_refresh(wiring: Wiring, depth: Int, power: Power, wanted: Picture) 
     max(level * allowed / needed, 1)
   }))
 
+  levels = lit_levels(wanted)
+  if levels.size > 1 and lit_levels(lit_ticks) == Set.of([1]) {
+    highest = levels.keys().max()
+    lifted = wanted.map(row => row.map(level => if level == highest { 2 } else { min(level, 1) }))
+    if with_rest(power, lifted, ticks) is some(refresh) { return refresh }
+  }
+
+  with_rest(power, lit_ticks, ticks) else Refresh { lit_ticks: dark_picture(wiring), ticks }
+}
+
+// Adds the shortest rest that pays for the lamps, if any does.
+fn with_rest(power: Power, lit_ticks: Picture, ticks: Int) -> Refresh? {
   spent = energy(power, lit_ticks)
   for rest in 0..=65_535 {
     if spent <= power.limit_milliwatts * (ticks + rest) {
@@ -101,7 +113,12 @@ pub fn plain_refresh(wiring: Wiring, depth: Int, power: Power, wanted: Picture) 
     }
   }
 
-  Refresh { lit_ticks: dark_picture(wiring), ticks }
+  none
+}
+
+// Each level that a lit lamp has.
+pub fn lit_levels(picture: Picture) -> Set<Int> {
+  Set.of(picture.flat_map(row => row.filter(level => level > 0)))
 }
 
 // In milliwatt ticks.

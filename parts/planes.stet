@@ -24,6 +24,33 @@ pub spec fn highest_of(levels: [u8]) -> u8 {
   max(highest_of(levels[..levels.size - 1]), last)
 }
 
+// The lowest and the highest of the levels or shades that aren't dark, or none if they all are.
+pub simd fn lit_range(levels: [u8]) -> (u8, u8)? {
+  claim every level in levels {
+    level == 0 or (result is some((low, high)) and low <= level <= high)
+  }
+
+  claim if result is some((low, high)) { low > 0 and levels.has(low) and levels.has(high) }
+
+  simd512.enable()
+
+  // Taking 1 from each level wraps the dark ones round to the top, out of the minimum's way.
+  var below_lowest = u8.max_value(), highest = u8(0)
+  for done, level in levels {
+    invariant every at in 0..done { levels[at] == 0 or below_lowest < levels[at] <= highest }
+    invariant if highest == 0 {
+      below_lowest == 255
+    } else {
+      below_lowest < 255 and levels.has(below_lowest +% 1) and levels.has(highest)
+    }
+
+    below_lowest = min(below_lowest, level -% 1)
+    highest = max(highest, level)
+  }
+
+  if highest == 0 { none } else { (below_lowest + 1, highest) }
+}
+
 // A fraction that's below 1, in 65,536ths.
 pub type Gain = u16
 
@@ -64,6 +91,18 @@ pub simd fn dimmed_load(levels: [u8], gain: Gain) -> Int {
   }
 
   load
+}
+
+// Whether a gain leaves no level above 1. In most frames, the first bright lamp settles that.
+pub simd fn all_dim_to_level_1(levels: [u8], gain: Gain) -> Bool {
+  claim result == (final_level(highest_of(levels), gain) <= 1)
+
+  simd512.enable()
+  for level in levels {
+    if scaled(level, gain) > 1 { return false }
+  }
+
+  true
 }
 
 pub simd fn transpose(levels: [u8], gain: Gain?, depth: Depth, edit planes: [u8]) {

@@ -7,7 +7,10 @@
 
 import masks
 import ./bits { word_has }
-import ./planes { Depth, Gain, final_level, scaled, top_level }
+import ./planes {
+  Depth, Gain, all_dim_to_level_1, dimmed_load, final_level, highest_of, lit_range, scaled,
+  top_level,
+}
 import ./wiring { Count }
 
 part proofs/power
@@ -44,6 +47,51 @@ internal fn Power.rest(self, load: Int, row_groups: Count, depth: Depth) -> Rest
   if excess <= 0 { return 0 }
   if excess > i128(@limit_milliwatts) * Rest.max_value() { return none }
   Rest(Int(excess).ceil_div(@limit_milliwatts))
+}
+
+// A frame's final gain, and its rest. That's the `share` that `gain` gave, unless it would merge
+// different levels, all at level 1. Then the highest is lifted to level 2, if a rest can pay for
+// it.
+internal fn Power.dim(
+  self,
+  levels: [u8],
+  share: Gain?,
+  row_groups: Count,
+  depth: Depth,
+) -> (Gain?, Rest?) {
+  claim @is_dimming_for(result.0, result.1, levels, share, row_groups, depth)
+
+  usual = share else return (none, 0)
+  if all_dim_to_level_1(levels, usual)
+      and lit_range(levels) is some((lowest, highest))
+      and lowest < highest {
+    gain = lifting_gain(highest)
+    load = if gain is some(lift) {
+      dimmed_load(levels, lift)
+    } else {
+      levels.sum(level => Int(level))
+    }
+
+    if @rest(load, row_groups, depth) is some(rest) { return (gain, rest) }
+  }
+
+  (usual, @rest(dimmed_load(levels, usual), row_groups, depth))
+}
+
+// A gain that takes the highest level to exactly 2, and so every lower one that's lit to 1.
+fn lifting_gain(highest: u8) -> Gain? {
+  require highest >= 2
+
+  claim every level: u8 {
+    if level <= highest { final_level(level, result) == lifted(level, highest) }
+  }
+
+  if highest == 2 { none } else { gain_like(2, highest) }
+}
+
+// A lamp's level, if just those that want the highest level are kept above level 1.
+internal spec fn lifted(level: u8, highest: u8) -> u8 {
+  if level == 0 { 0 } else if level == highest { 2 } else { 1 }
 }
 
 // A gain that scales each level just as the fraction `part / whole` does.
@@ -117,6 +165,47 @@ internal spec fn Power.is_rest_for(
   ticks = rest else return not @allows_with_rest(load, row_groups, depth, 65_535)
   @allows_with_rest(load, row_groups, depth, ticks)
     and (ticks == 0 or not @allows_with_rest(load, row_groups, depth, ticks - 1))
+}
+
+// Whether a gain leaves each of a frame's levels its share, or else lifts them, and a rest pays for
+// what that gives.
+internal spec fn Power.is_dimming_for(
+  self,
+  gain: Gain?,
+  rest: Rest?,
+  levels: [u8],
+  share: Gain?,
+  row_groups: Count,
+  depth: Depth,
+) -> Bool {
+  if share is none { return gain is none and rest == 0 }
+  @is_rest_for(rest, levels.sum(level => Int(final_level(level, gain))), row_groups, depth)
+    and if @lifts(levels, share, row_groups, depth) {
+      every level in levels {
+        final_level(level, gain) == lifted(level, highest_of(levels))
+      }
+    } else {
+      gain == share
+    }
+}
+
+// Whether their shares would leave different levels all at 1, and a rest can pay for lifting them.
+internal spec fn Power.lifts(
+  self,
+  levels: [u8],
+  share: Gain?,
+  row_groups: Count,
+  depth: Depth,
+) -> Bool {
+  highest = highest_of(levels)
+  levels.any(level => 0 < level < highest)
+    and final_level(highest, share) == 1
+    and @allows_with_rest(
+      levels.sum(level => Int(lifted(level, highest))),
+      row_groups,
+      depth,
+      65_535,
+    )
 }
 
 // A lit lamp gets its share, or level 1 if that's more.

@@ -8,8 +8,9 @@ import ./page {
   time_of_round,
 }
 import ./pattern { Sheet, a_sum_over_slots }
-import ./planes { Depth, Gain, dimmed, dimmed_load, final_level, has_digits, transpose }
-import ./power { Power, Rest }
+import ./planes { Depth, Gain, dimmed, final_level, has_digits, highest_of, transpose }
+import ./power { Power, Rest, lifted }
+import ./rect { is_listed }
 import ./scanner { Flash, Frame, Planes, Scanner, a_flash_has_its_digits, hand_over }
 import ./scene { Plan, Scene }
 import ./scroll { Motion, Span, all_time }
@@ -487,13 +488,12 @@ fn Content.redraw(
     }
     :shaded(shaded) => {
       (load, steady) = shaded.scene.advance(elapsed, edit shaded.levels)
-      gain = power.gain(load, scanner.row_groups, depth)
+      share = power.gain(load, scanner.row_groups, depth)
+      (gain, rest) = power.dim(shaded.levels, share, scanner.row_groups, depth)
       transpose(shaded.levels, gain, depth, edit scanner.canvas()[..shaded.levels.size / 8 * depth])
-      final_load = if gain is some(share) { dimmed_load(shaded.levels, share) } else { load }
-      rest = power.rest(final_load, scanner.row_groups, depth)
       finish_frame(edit scanner, :separate, rest)
-      proof separate_planes_are_right(ideal, shaded, steady, scanner, gain, final_load, rest)
-      (steady, gain is not none)
+      proof separate_planes_are_right(ideal, shaded, steady, scanner, share, gain, rest)
+      (steady, share is not none)
     }
   }
 }

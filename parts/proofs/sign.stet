@@ -264,6 +264,7 @@ proof fn a_shared_plane_is_right(
       ((x, y)) => Int(ideal.wanted_level(moment, x, y)),
     )
     prove ideal.load(moment) == plan.load(plane) * flat.level
+    flat_text_is_never_lifted(ideal, moment, flat.level)
     sum_scaled(
       wiring.face().lamps(),
       level,
@@ -286,13 +287,25 @@ proof fn a_shared_plane_is_right(
   an_ideal_frame_is_within_limit(ideal, span.start, scanner.newest(), gain is not none)
 }
 
+proof fn flat_text_is_never_lifted(ideal: Ideal, moment: Int, level: u8) {
+  require every x in 0..ideal.wiring.width() {
+    every y in 0..ideal.wiring.height() {
+      ideal.wanted_level(moment, x, y) == 0 or ideal.wanted_level(moment, x, y) == level
+    }
+  }
+
+  claim not ideal.is_lifted(moment)
+
+  prove not ideal.has_contrast(moment)
+}
+
 proof fn separate_planes_are_right(
   ideal: Ideal,
   shaded: Shaded,
   span: Span,
   scanner: Scanner,
+  share: Gain?,
   gain: Gain?,
-  final_load: Int,
   rest: Rest?,
 ) {
   spec plan = plan_of(ideal, false)
@@ -302,15 +315,8 @@ proof fn separate_planes_are_right(
 
   require is_for(scanner, wiring, ideal.depth), shaded.is_for(ideal), span.start < span.end
   require every moment in span.start..span.end { plan.is_drawn(levels, moment) }
-  require ideal.power.is_gain_for(gain, plan.load(levels), wiring.row_groups, ideal.depth)
-  require final_load
-    == if gain is none {
-      plan.load(levels)
-    } else {
-      levels.sum(level => Int(final_level(level, gain)))
-    }
-
-  require ideal.power.is_rest_for(rest, final_load, wiring.row_groups, ideal.depth)
+  require ideal.power.is_gain_for(share, plan.load(levels), wiring.row_groups, ideal.depth)
+  require ideal.power.is_dimming_for(gain, rest, levels, share, wiring.row_groups, ideal.depth)
   require scanner.newest().rest == (rest else 0)
   require if rest is none {
     scanner.newest().digits == 0
@@ -323,10 +329,10 @@ proof fn separate_planes_are_right(
     has_digits(scanner.planes()[..size], plane, levels, gain, levels.size)
   }
 
-  claim is_right(ideal, span, scanner.newest(), gain is not none)
+  claim is_right(ideal, span, scanner.newest(), share is not none)
 
   prove every moment in span.start..span.end {
-    is_ideal(ideal, moment, scanner.newest(), gain is not none)
+    is_ideal(ideal, moment, scanner.newest(), share is not none)
   } by {
     prove every x in 0..wiring.width() {
       every y in 0..wiring.height() {
@@ -342,10 +348,10 @@ proof fn separate_planes_are_right(
       ((x, y)) => Int(ideal.wanted_level(moment, x, y)),
     )
     prove ideal.load(moment) == plan.load(levels)
-    if gain is none {
+    if share is none {
       an_undimmed_frame_is_left_alone(ideal, moment)
     } else {
-      dimmed_levels_have_the_load(ideal, moment, levels, gain)
+      dimmed_levels_are_ideal(ideal, moment, levels, share, gain, rest)
     }
 
     prove ideal.is_too_costly(moment) == (rest is none)
@@ -369,28 +375,117 @@ proof fn separate_planes_are_right(
     }
   }
 
-  an_ideal_frame_is_within_limit(ideal, span.start, scanner.newest(), gain is not none)
+  an_ideal_frame_is_within_limit(ideal, span.start, scanner.newest(), share is not none)
 }
 
-proof fn dimmed_levels_have_the_load(ideal: Ideal, moment: Int, levels: [u8], gain: Gain?) {
-  spec wiring = ideal.wiring
-  spec sheet = Sheet { wiring, is_packed: false }
+// Whether a canvas has the level that each lamp wants, and is dark in every other slot.
+spec fn are_wanted(ideal: Ideal, moment: Int, levels: [u8]) -> Bool {
+  sheet = Sheet { wiring: ideal.wiring, is_packed: false }
+  sheet.has_dark_spares(levels)
+    and levels.size == ideal.wiring.slots()
+    and every x in 0..ideal.wiring.width() {
+      every y in 0..ideal.wiring.height() {
+        ideal.wanted_level(moment, x, y) == sheet.value(levels, x, y)
+      }
+    }
+}
 
-  require sheet.has_dark_spares(levels), levels.size == wiring.slots()
-  require ideal.power.is_gain_for(gain, ideal.load(moment), wiring.row_groups, ideal.depth)
-  require every x in 0..wiring.width() {
+proof fn dimmed_levels_are_ideal(
+  ideal: Ideal,
+  moment: Int,
+  levels: [u8],
+  share: Gain?,
+  gain: Gain?,
+  rest: Rest?,
+) {
+  spec wiring = ideal.wiring
+
+  require are_wanted(ideal, moment, levels), share is not none
+  require ideal.power.is_gain_for(share, ideal.load(moment), wiring.row_groups, ideal.depth)
+  require ideal.power.is_dimming_for(gain, rest, levels, share, wiring.row_groups, ideal.depth)
+
+  claim ideal.power.is_rest_for(rest, ideal.dimmed_load(moment), wiring.row_groups, ideal.depth)
+  claim every x in 0..wiring.width() {
     every y in 0..wiring.height() {
-      ideal.wanted_level(moment, x, y) == sheet.value(levels, x, y)
+      ideal.dimmed_level(moment, x, y) == final_level(ideal.wanted_level(moment, x, y), gain)
     }
   }
 
-  claim ideal.dimmed_load(moment) == levels.sum(level => Int(final_level(level, gain)))
+  levels_are_lifted_with_their_frame(ideal, moment, levels, share)
+  prove every x in 0..wiring.width() {
+    every y in 0..wiring.height() {
+      ideal.dimmed_level(moment, x, y) == final_level(ideal.wanted_level(moment, x, y), gain)
+    }
+  } by {
+    prove ideal.wanted_level(moment, x, y) == levels[wiring.slot(x, y)]
+  }
 
-  a_sum_over_slots(sheet, levels, level => Int(final_level(level, gain)))
+  a_sum_over_wanted_levels(ideal, moment, levels, level => Int(final_level(level, gain)))
+  sum_same(
+    wiring.face().lamps(),
+    ((x, y)) => Int(ideal.dimmed_level(moment, x, y)),
+    ((x, y)) => Int(final_level(ideal.wanted_level(moment, x, y), gain)),
+  )
+  prove ideal.dimmed_load(moment) == levels.sum(level => Int(final_level(level, gain)))
+}
+
+proof fn levels_are_lifted_with_their_frame(ideal: Ideal, moment: Int, levels: [u8], share: Gain?) {
+  spec wiring = ideal.wiring
+
+  require are_wanted(ideal, moment, levels)
+  require ideal.power.is_gain_for(share, ideal.load(moment), wiring.row_groups, ideal.depth)
+
+  claim ideal.highest_level(moment) == highest_of(levels)
+  claim ideal.is_lifted(moment) == ideal.power.lifts(levels, share, wiring.row_groups, ideal.depth)
+
+  (lamps, highest) = (wiring.face().lamps(), highest_of(levels))
+  lamps_and_slots_have_the_same_levels(ideal, moment, levels)
+  a_sum_over_wanted_levels(ideal, moment, levels, level => Int(lifted(level, highest)))
+  prove ideal.lifted_load(moment) == levels.sum(level => Int(lifted(level, highest)))
+  prove every (x, y) in lamps {
+    ideal.scaled_level(moment, x, y) == final_level(ideal.wanted_level(moment, x, y), share)
+  }
+
+  prove every (x, y) in lamps {
+    ideal.scaled_level(moment, x, y) <= final_level(highest, share)
+  }
+}
+
+proof fn lamps_and_slots_have_the_same_levels(ideal: Ideal, moment: Int, levels: [u8]) {
+  require are_wanted(ideal, moment, levels)
+
+  claim ideal.highest_level(moment) == highest_of(levels)
+  claim ideal.has_contrast(moment) == levels.any(level => 0 < level < highest_of(levels))
+
+  (wiring, face) = (ideal.wiring, ideal.wiring.face())
+  prove every (x, y) in face.lamps() { levels.has(ideal.wanted_level(moment, x, y)) } by {
+    prove ideal.wanted_level(moment, x, y) == levels[wiring.slot(x, y)]
+  }
+
+  prove every slot, level in levels {
+    level == 0 or any (x, y) in face.lamps() { ideal.wanted_level(moment, x, y) == level }
+  } by {
+    (x, y) = wiring.lamp_in(slot)
+    is_listed(face, face.height, x, y)
+    prove level == 0 or (face.lamps().has((x, y)) and ideal.wanted_level(moment, x, y) == level)
+  }
+
+  prove ideal.highest_level(moment) == highest_of(levels)
+}
+
+proof fn a_sum_over_wanted_levels(ideal: Ideal, moment: Int, levels: [u8], f: fn(u8) -> Int) {
+  spec wiring = ideal.wiring
+  spec sheet = Sheet { wiring, is_packed: false }
+
+  require are_wanted(ideal, moment, levels), f(0) == 0
+
+  claim levels.sum(f) == wiring.face().lamps().sum(((x, y)) => f(ideal.wanted_level(moment, x, y)))
+
+  a_sum_over_slots(sheet, levels, f)
 
   // This step spares the prover a long search.
   prove every (x, y) in wiring.face().lamps() {
-    final_level(levels.get(wiring.slot(x, y)) else 0, gain) == ideal.dimmed_level(moment, x, y)
+    (levels.get(wiring.slot(x, y)) else 0) == ideal.wanted_level(moment, x, y)
   } by {
     prove ideal.wanted_level(moment, x, y) == sheet.value(levels, x, y)
   }
