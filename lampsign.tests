@@ -1384,3 +1384,21 @@ test "whatever the highest level is, it alone is kept at level 2" {
   expect watch_art(edit sign) == ["..211...", "........"] and sign.is_dimmed
   expect time_refresh(edit sign).ticks == 4000
 }
+
+test "a longest round that would leave the English's last column 232 µs is refused" {
+  via = Stop { chinese: block(48, 16), english: block(100, 7) }
+  destination = Destination { chinese: block(48, 16), english: block(159, 7) }
+  pages = destination.pages(low_sign, List.filled(4, via))
+  var sign = Sign(low_sign, 1, ample)
+  expect pages.size == 10
+  expect sign.show_pages_within(pages, 19s) fails :too_little_time(1)
+}
+
+test "the end of a scrolling text has to stand for a whole step, and no longer" {
+  scroll = Scroll { time_per_column: 1ms, pause: 2ms }
+  pages = [Page { areas: [Area { ..fixed(whole_panel, ["#........#", ".........#"]), scroll }] }]
+  var sign = panel_paging_within(pages, 5ms)
+  expect sign.show_pages_within(pages, each(4001us, 4999us)) fails :too_little_time(0)
+  expect_frames(edit sign, [3999us], 0, 0, 0)
+  expect_frames(edit sign, [4ms, 4999us], 0, 0x80, 0x80)
+}
