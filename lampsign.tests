@@ -1402,3 +1402,39 @@ test "the end of a scrolling text has to stand for a whole step, and no longer" 
   expect_frames(edit sign, [3999us], 0, 0, 0)
   expect_frames(edit sign, [4ms, 4999us], 0, 0x80, 0x80)
 }
+
+test "draws at most a step apart show every column, in every round that's accepted" (
+  excess: Few,
+  slowness: Few,
+  pause: u8,
+  holds: [u8; 2],
+  haste: u8,
+) {
+  // Each column has a level of its own.
+  art = "123456789ab"[..8 + excess]
+  step = 2 * slowness
+  scroll = Scroll { time_per_column: step * 1us, pause: Int(pause % 16) * 1us }
+  pages = [
+    Page { hold: (1 + Int(holds[0] % 32)) * 1us },
+    Page {
+      areas: [Area { ..fixed(top_row, [art]), scroll }],
+      hold: (1 + Int(holds[1] % 64)) * 1us,
+    },
+  ]
+
+  var sign = Sign(small_panel, 4, ample), accepted = 0
+  for longest in 1..=pages.sum(each_page => plain_turn_time(each_page).micros()) {
+    sign.show_pages_within(pages, longest * 1us) catch BadLongestRound(_) { continue }
+    accepted += 1
+    length = sign.round_time()?.micros() else panic("pages are showing")
+    var seen = List.filled(3, Set<Int>())
+    for moment in 0..seen.size * length by step - haste % step {
+      sign.draw(moment * 1us)
+      seen[moment / length].add_all(lit_levels(watch(edit sign)))
+    }
+
+    expect seen.all(levels => levels.size == art.size)
+  }
+
+  expect accepted > 0
+}

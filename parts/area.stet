@@ -78,22 +78,39 @@ pub spec fn Area.debut_of(self, column: Int) -> Int {
   }
 }
 
+// For how many microseconds a page has to keep each dot in view. Text that scrolls needs a whole
+// step, or draws that are a step apart could miss a column.
+pub spec fn Area.least_stay(self) -> Int {
+  if @scroll is some(scroll) and @text.width > @rect.width {
+    scroll.time_per_column.micros()
+  } else {
+    1
+  }
+}
+
 // Whether every dot of the text comes into view in a turn of this many microseconds.
 pub spec fn Area.is_all_seen_in(self, turn: Int) -> Bool {
   turn > 0 and (@text.height == 0 or @debut_of(@text.width - 1) < turn)
 }
 
-// On a page, each dot is in view from the start, or else comes in at the right edge within the time
-// that the text needs.
-pub proof fn all_text_comes_into_view_once(wiring: Wiring, area: Area, column: Size, row: Size) {
+// On a page, each dot is in view from the start, or else comes in at the right edge. It stays there
+// for its least stay, within the time that the text needs.
+pub proof fn all_text_comes_into_view_once(
+  wiring: Wiring,
+  area: Area,
+  column: Size,
+  row: Size,
+  delay: Int,
+) {
   require area.fits(wiring), column < area.text.width, row < area.text.height
+  require 0 <= delay < area.least_stay()
 
   spec x = area.window().left + min(column, area.rect.width - 1)
   spec y = area.window().top + row
-  spec moment = area.debut_of(column)
+  spec moment = area.debut_of(column) + delay
 
   claim moment == 0 or 0 < moment < area.time_needed()
-  claim moment <= area.debut_of(area.text.width - 1)
+  claim moment <= area.debut_of(area.text.width - 1) + delay
   claim area.rect.has(x, y) and area.shade_at(moment, x, y, :once) == area.text.shade(column, row)
 }
 

@@ -174,8 +174,9 @@ pub proof fn every_page_has_its_turn(
   )
 }
 
-// In every round, each dot of a page's text is on one of its area's lamps while it's that page's
-// turn.
+// In every round, each dot of a page's text is on one of its area's lamps for the whole of its
+// least stay, while it's that page's turn. So draws at most a step apart show every column that
+// scrolls.
 pub proof fn no_page_is_turned_too_soon(
   wiring: Wiring,
   pages: [Page],
@@ -185,26 +186,27 @@ pub proof fn no_page_is_turned_too_soon(
   area: Area,
   column: Size,
   row: Size,
+  delay: Int,
 ) {
   require can_show_pages(wiring, pages),
     rounds >= 0,
     index < pages.size,
     pages[index].areas.has(area)
   require if longest is some(limit) { can_fit(pages, limit) }
-  require column < area.text.width, row < area.text.height
+  require column < area.text.width, row < area.text.height, 0 <= delay < area.least_stay()
 
   spec x = area.window().left + min(column, area.rect.width - 1)
   spec y = area.window().top + row
-  spec moment = start_of_turn(pages, longest, rounds, index) + area.debut_of(column)
+  spec moment = start_of_turn(pages, longest, rounds, index) + area.debut_of(column) + delay
 
-  claim area.debut_of(column) < time_of_turn(pages, longest, index)
+  claim area.debut_of(column) + delay < time_of_turn(pages, longest, index)
     and page_at(pages, longest, moment) == index
   claim area.rect.has(x, y)
     and area.shade_at(time_in_turn(pages, longest, moment), x, y, :once)
       == area.text.shade(column, row)
 
-  all_text_comes_into_view_once(wiring, area, column, row)
-  every_page_has_its_turn(pages, longest, rounds, index, area.debut_of(column))
+  all_text_comes_into_view_once(wiring, area, column, row, delay)
+  every_page_has_its_turn(pages, longest, rounds, index, area.debut_of(column) + delay)
 }
 
 pub spec fn can_show_pages(wiring: Wiring, pages: [Page]) -> Bool {
