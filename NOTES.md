@@ -1,7 +1,7 @@
 # Notes
 
 ## Open questions
-- **How little time is too little for a page whose text scrolls, under a longest round?** The ticket's only example is a turn of 0. Rule 8 below still holds, so a turn that would end before its text's last column is in view is refused too. Any longer turn is accepted, though the text's end then stands for less time than its start did, and perhaps for too little to be read, or even drawn. Should the end have a least time? Asking for the text's whole need would refuse to shorten any round with a page that scrolls, at the usual hold and pause.
+None.
 
 ## What must always hold
 1. Every dot of the text shows on the lamp where it belongs, however the panels are wired, and no other lamp lights.
@@ -15,6 +15,7 @@
 9. A frame shows the page whose turn it is, with nothing left over from another, and one refresh never mixes two pages. Rules 1 to 7 hold on every page.
 10. A round never lasts longer than the longest round that was given.
 11. No brightness above 0 puts out a dot of shade 128 or more.
+12. Draws at most a step apart show every column of a page's scrolling text, in every round.
 
 ## Other rules
 - A lamp's level is its dot's shade times its area's brightness, to the nearest level that the depth has. But at any brightness above 0, a shade of 128 or more has at least level 1, before any dimming.
@@ -41,7 +42,7 @@
 - A sign tells which page its newest frame is of, counting from 0, and how long a round lasts. Both are absent unless pages are showing.
 - An empty list of pages is refused. Otherwise a refusal names the first bad page, and its hold if that's 0 or less, or else its first bad area. Last, a round of more than 2^60 microseconds, the longest Duration, is refused. A refusal changes nothing.
 - Pages may be shown with a longest round, which is forgotten when anything else is shown. Pages that are within it keep their turns. Otherwise each turn is multiplied by the longest round, divided by the full round, and rounded down to a microsecond. The round is the sum of those turns. Text pauses and moves at its own pace all the same.
-- With a longest round, the refusals above come first. Next, a longest round of 0 or less is refused. Last, a refusal names the first page whose turn would be 0, or would end before all of its text has come into view, which is a turn of P + E steps or less.
+- With a longest round, the refusals above come first. Next, a longest round of 0 or less is refused. Last, a refusal names the first page whose turn would be 0, or would end before a scrolling text's end has stood for one whole step of its own, which is a turn of less than P + E + 1 steps. A page that stands still only needs a turn above 0.
 - Drawing never allocates, even when a page turns.
 - A destination's pages are for the destination, which is stop 0, and then each via stop in order. A stop whose lines fit one above the other gets one page, laid out as plain areas are. Any other gets two, Chinese and then English, each with the sign's whole height, but a blank line's page is left out. A line is blank if it has no shade above 0, whatever the brightness. If both are blank, the Chinese's page stays. All have the same hold, route number, brightness and scroll.
 - Laying out pages refuses a route number as laying out areas does, and then the first stop that has a line taller than the sign. The hold and the round's length are checked only when the pages are shown.

@@ -92,7 +92,7 @@ sign.show_pages_within(destination.pages(wiring, [via], 2s), 4.5s)  // Each turn
 
 - **Pages that are already within it** are shown just as `show_pages` shows them. They're never stretched.
 - **Otherwise every turn is shortened in proportion.** It's multiplied by the longest round, divided by the full round, and rounded down to a microsecond. `round_time()` is the sum of those turns, so it can be a little under.
-- **Text keeps its pause and its pace,** so what a scrolling page loses is time for which its end stands. Its turn has to be longer than P + E steps, or its last column would never come into view. Near that limit the end is gone too soon to be read, so leave some room, or give the text a shorter pause or a quicker scroll.
+- **Text keeps its pause and its pace,** so what a scrolling page loses is time for which its end stands. Its turn has to last at least P + E + 1 steps, so that the end stands for one whole step. Near that limit the end is gone too soon to be read, so leave some room, or give the text a shorter pause or a quicker scroll. A page that stands still only needs a turn above 0.
 - **It fails with `BadPages` first,** just when `show_pages` would. Then it fails with `BadLongestRound`: `not_above_zero` for a longest round of 0 or less, or else `too_little_time` for the first page whose turn would be 0, or too short for its text. Then nothing changes.
 - **It's for those pages only,** and is forgotten when anything else is shown.
 
@@ -135,7 +135,7 @@ These hold for any wiring, depth, text and order of calls, with plain areas or w
 - **Power.** No refresh's mean power is over the limit, counting all of its ticks. A frame is dimmed just when it would otherwise be over, and `is_dimmed` says so. Each level is then multiplied by the limit, divided by the power that the frame wanted, and rounded down, but a lit lamp keeps at least level 1. If that would leave lamps that wanted different levels all at level 1, those that wanted the highest get level 2, just when a rest can pay for it.
 - **Rests.** A frame has a rest only if it's still over the limit once it's dimmed. The rest is a dark flash for group 0 that ends the refresh, and is the shortest that brings it within the limit. If 65,535 ticks are too few, the whole frame is dark instead, with no rest. That's the only time that dimming puts a lamp out.
 - **Scrolling.** Text that fits stands still. Text that doesn't waits for its pause. In a plain area it then brings each column to the left edge in turn, and goes round again. On a page it moves until its last column is at the right edge, and stays. None is cropped.
-- **Pages.** A frame shows just the page whose turn it is, timed from that turn's start, and `page` says which. In every round, every page has the whole of its turn, and each dot of its text is in view at some moment of it. Unless it's shortened, a turn lasts for its hold, or for as long as its slowest text needs if that's more. `round_time` is the sum of the turns.
+- **Pages.** A frame shows just the page whose turn it is, timed from that turn's start, and `page` says which. In every round, every page has the whole of its turn, and each dot of its text is in view at some moment of it. If the text scrolls, each dot stays for at least one whole step, so draws at most a step apart show every column. Unless it's shortened, a turn lasts for its hold, or for as long as its slowest text needs if that's more. `round_time` is the sum of the turns.
 - **A longest round.** No round lasts longer than the one that was given. Pages that are within it keep their turns, and others are shortened in proportion, with every dot still coming into view. `show_pages_within` refuses just what [A longest round](#a-longest-round) says, in that order, names the first page with too little time, and then changes nothing.
 - **Refreshes.** A refresh begins with the newest frame, and no call changes that frame or its rest, or ends the refresh early. `send` is given its flashes once each and in order, with the right bits, group and ticks. If `send` fails, the refresh doesn't move on past that flash.
 - **Refusals.** `show` refuses just the areas that overlap, reach beyond the sign or have no room for their text, and then changes nothing. It names the first such area, and a problem that it has. `show_pages` refuses just the lists that [Pages](#pages) says, names the first bad page, and then changes nothing. Neither refuses the areas that a `Destination` laid out for the sign's wiring.
@@ -144,7 +144,7 @@ These hold for any wiring, depth, text and order of calls, with plain areas or w
 - `draw` never allocates, even when a page turns.
 
 ### Where the proofs stop
-- **Being in view doesn't mean being seen.** A page or a dot is proved to have a moment at which `draw` would show it, but not to stay until your next `draw` and refresh. A longest round can leave a page, or the end of a text, just one microsecond, so it can be missed in every round.
+- **Being in view doesn't mean being seen.** The proofs say what `draw` would show, and it's up to you to draw and refresh at least once a step. A longest round can leave a page that stands still just one microsecond, so it can be missed in every round.
 - **A dot with a shade below 128 can round to level 0,** with no dimming at all. With one plane, it always does.
 - **Lit time and power count each flash once, for just its ticks.** They don't cover a driver that leaves the lamps on for longer, or that lights a flash, fails, and then lights it again.
 - The proofs cover the calls that return. That no call panics is only tested. A sign or a text that's too large for memory isn't refused.

@@ -1133,17 +1133,17 @@ test "a destination and its via stop come round within a longest round" {
   expect_frames(edit sign, [6s], 0, 0xf9, 0xf9)
 }
 
-test "in a shortened turn, text keeps its pace, and its last column has to come in" {
+test "in a shortened turn, text keeps its pace, and its last column has to stand for a step" {
   // The line needs 8 ms, and its last column comes in after 5.
   pages = [Page { ..bottom_page(), hold: 8ms }, Page { areas: [long_line()], hold: 1ms }]
-  var sign = panel_paging_within(pages, 10_002us)
-  expect_frames(edit sign, [5001us, 8ms], 1, 0x03, 0)
-  expect_frames(edit sign, [8001us], 1, 0x01, 0)
-  expect_frames(edit sign, [10ms], 1, 0x80, 0)
-  expect_frames(edit sign, [10_001us], 1, 0xc0, 0)
-  expect_frames(edit sign, [10_002us], 0, 0, 0xff)
-  expect_frames(edit sign, [15_003us], 1, 0x03, 0)
-  expect sign.show_pages_within(pages, 10_001us) fails :too_little_time(1)
+  var sign = panel_paging_within(pages, 12ms)
+  expect_frames(edit sign, [6ms, 8999us], 1, 0x03, 0)
+  expect_frames(edit sign, [9ms], 1, 0x01, 0)
+  expect_frames(edit sign, [10_999us], 1, 0x80, 0)
+  expect_frames(edit sign, [11ms, 11_999us], 1, 0xc0, 0)
+  expect_frames(edit sign, [12ms], 0, 0, 0xff)
+  expect_frames(edit sign, [18ms], 1, 0x03, 0)
+  expect sign.show_pages_within(pages, each(10_001us, 10_002us, 11_999us)) fails :too_little_time(1)
 }
 
 test "pages keep within their longest round and show all of their text, or else are refused" (

@@ -88,9 +88,9 @@ pub spec fn Area.least_stay(self) -> Int {
   }
 }
 
-// Whether every dot of the text comes into view in a turn of this many microseconds.
+// Whether every dot of the text has its least stay in a turn of this many microseconds.
 pub spec fn Area.is_all_seen_in(self, turn: Int) -> Bool {
-  turn > 0 and (@text.height == 0 or @debut_of(@text.width - 1) < turn)
+  turn > 0 and (@text.height == 0 or @debut_of(@text.width - 1) + @least_stay() <= turn)
 }
 
 // On a page, each dot is in view from the start, or else comes in at the right edge. It stays there
@@ -222,13 +222,13 @@ internal fn Area.need(self) -> i128 {
   }
 }
 
-// Whether a turn of this many microseconds ends before the text's last column has come in.
+// Whether a turn of this many microseconds is over before the text's end has stood for a step.
 internal fn Area.is_cut_short_by(self, turn: Int) -> Bool {
   claim if turn > 0 { result != @is_all_seen_in(turn) }
 
   scroll = @scroll else return false
-  steps = scroll.pause_steps() + (@text.width - @rect.width)
-  @moves() and turn <= i128(steps) * scroll.time_per_column.micros()
+  steps = scroll.pause_steps() + (@text.width - @rect.width) + 1
+  @moves() and turn < i128(steps) * scroll.time_per_column.micros()
 }
 
 // The columns of the text, and of the gap after it if it moves.

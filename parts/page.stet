@@ -252,7 +252,7 @@ pub spec fn can_fit(pages: [Page], longest: Duration) -> Bool {
   longest > 0s and (full_round(pages) <= longest.micros() or have_time(pages, longest, pages.size))
 }
 
-// Whether each of the first `count` pages has a turn, in which all of its text comes into view.
+// Whether each of the first `count` pages has a turn, in which every dot has its least stay.
 spec fn have_time(pages: [Page], longest: Duration, count: Int) -> Bool {
   every index, page in pages {
     index >= count or page.is_all_seen_in(time_of_turn(pages, longest, index))

@@ -73,15 +73,22 @@ test "a longest round shortens each turn in proportion, rounded down, and stretc
   expect full.starts == [0, 5000] and full.length == 8ms
 }
 
-test "a shortened turn has to outlast the arrival of each text's last column" {
+test "a shortened turn has to outlast the arrival of each text's last column by a step of its own" {
   // These need 8 and 10 ms, and their last columns come in at 5 and 8 ms.
   quick = line(0, 11, Scroll { time_per_column: 1ms, pause: 1.5ms })
   slow = line(1, 12, Scroll { time_per_column: 2ms, pause: 0s })
-  cases: List<(List<Area>, Duration)> = [([quick], 5ms), ([quick, slow], 8ms), ([slow, quick], 8ms)]
+  cases: List<(List<Area>, Duration, Duration)> = [
+    ([quick], 5ms, 6ms),
+    ([quick, slow], 8ms, 10ms),
+    ([slow, quick], 8ms, 10ms),
+  ]
   hold = each(1ms, 20ms)
-  for (areas, arrival) in cases {
-    expect Round.within(panel, [Page { areas, hold }], arrival) fails :too_little_time(0)
-    expect Round.within(panel, [Page { areas, hold }], arrival + 1us).length == arrival + 1us
+  for (areas, arrival, least) in cases {
+    for too_short in [arrival, arrival + 1us, least - 1us] {
+      expect Round.within(panel, [Page { areas, hold }], too_short) fails :too_little_time(0)
+    }
+
+    expect Round.within(panel, [Page { areas, hold }], least).length == least
   }
 }
 

@@ -52,12 +52,12 @@ pub fn plain_turn_times(pages: [Page], longest_round: Duration?) -> List<Duratio
   if round <= longest { turns } else { turns.map(turn => turn.micros() * longest / round * 1us) }
 }
 
-// The first page that would have no turn, or would be turned with some of its text still to come.
+// The first page that would have no turn, or be turned before a text's end has stood for a step.
 pub fn plain_rushed_page(pages: [Page], longest_round: Duration) -> Size? {
   for index, turn in plain_turn_times(pages, longest_round) {
     if turn == 0s { return index }
     for area in pages[index].areas {
-      in_view = plain_columns(area, turn - 1us, :once)
+      in_view = plain_columns(area, turn - (area.scroll?.time_per_column else 1us), :once)
       if area.text.width * area.text.height > 0 and not in_view.has(area.text.width - 1) {
         return index
       }
