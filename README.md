@@ -98,6 +98,18 @@ sign.show_pages_within(destination.pages(wiring, [via], 2s), 4.5s)  // Each turn
 
 All else that's said here of `show_pages` is true of `show_pages_within` too.
 
+### Changing the brightness
+To follow a light sensor, show the same pages again at the new brightness, and **keep the earlier clock**. The frame depends only on the time that you pass to `draw`, so the sign keeps its page, and its place in any scroll. In the first example of pages:
+
+```stet
+sign.show_pages(Destination { ..destination, brightness: 128 }.pages(wiring, [via], 2s))
+sign.draw(5.5s)  // This is the time since the first `show_pages`, so it's still page 2.
+```
+
+- **Draw before you send again.** `show_pages` itself draws the start of page 0, which a refresh that began before your `draw` would show.
+- **If you gave a longest round,** give the same one again.
+- **Count from 0 again when the text changes,** so that a new destination begins with its first page.
+
 ## Power
 The limit is on the lamps' mean power over one refresh. A frame that would be over it is dimmed, and `is_dimmed` is set. Each lamp gets its share of the limit, rounded down, but a lit lamp keeps at least level 1.
 
@@ -154,6 +166,7 @@ These hold for any wiring, depth, text and order of calls, with plain areas or w
 ## What's only tested
 - That the description of the wiring, including the sign's width and height, agrees with a separate model of the panels, which follows the wire a lamp at a time.
 - The dots that `Bitmap.from_art` and `Bitmap.join` give.
+- That pages keep their place when they're shown again at another brightness.
 - Which reason `Destination.areas` gives when it refuses a destination.
 
 The tests also send the flashes through that model, with a stopwatch on every lamp, and compare what they see with a plain drawing. They do so for generated wirings, depths, layouts, pages, limits and orders of calls, with refusals and failed sends among them.

@@ -1438,3 +1438,31 @@ test "draws at most a step apart show every column, in every round that's accept
 
   expect accepted > 0
 }
+
+test "pages that are shown again at another brightness keep their place by the earlier clock" {
+  var pages = [top_page(), bottom_page()]
+  var sign = panel_paging(pages)
+  expect_frames(edit sign, [6ms], 1, 0, 0xff)
+
+  for edit each_page in pages { each_page.areas[0].brightness = 128 }
+  sign.show_pages(pages)
+  expect sign.page() == 0
+  expect_frames(edit sign, [7ms], 1, 0, 0xff)
+  expect_frames(edit sign, [8ms], 0, 0xff, 0)
+}
+
+test "a sign that follows a light sensor shows what it would have at that brightness all along" {
+  destination = Destination { chinese: noise(12, 2, 0), english: font_noise(20, 1, 1) }
+  vias = [Stop { chinese: block(5, 2), english: blank(3, 1) }]
+  longest_round = each(8s, 1h)
+  first_pages = destination.pages(small_panel, vias)
+  var sign = Sign(small_panel, 4, ample)
+  for reading in 0..=255 {
+    elapsed = reading * 70ms
+    pages = Destination { ..destination, brightness: u8(reading) }.pages(small_panel, vias)
+    sign.show_pages_within(pages, longest_round)
+    sign.draw(elapsed)
+    expect sign.page() == plain_turn(first_pages, elapsed, longest_round).0
+    expect time_refresh(edit sign) == plain_page(sign, pages, elapsed, longest_round)
+  }
+}

@@ -406,7 +406,7 @@ fn Shaded.new(wiring: Wiring, depth: Depth, areas: [Area], motion: Motion) -> Sh
 }
 
 // Draws the frame for the moment that's `elapsed` after `show` or `show_pages`. The next refresh to
-// begin shows it.
+// begin shows it. To keep its place when the same text is shown again, keep the earlier clock.
 pub inline fn Sign.draw(edit self, elapsed: Duration) {
   claim @has_drawn(elapsed.micros())
   claim never allocates
