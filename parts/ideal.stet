@@ -138,6 +138,7 @@ pub proof fn an_ideal_keeps_to_the_limit(ideal: Ideal, moment: Int, rest: Rest) 
 
   claim ideal.power.allows_with_rest(lit_ticks, ideal.wiring.row_groups, ideal.depth, rest)
 
+  // The frame is either dark, or just what its rest was chosen for.
   prove lit_ticks == if ideal.is_too_costly(moment) { 0 } else { ideal.dimmed_load(moment) }
 }
 

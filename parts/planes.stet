@@ -36,8 +36,7 @@ pub simd fn lit_range(levels: [u8]) -> (u8, u8)? {
 
   // Taking 1 from each level wraps the dark ones round to the top, out of the minimum's way.
   var below_lowest = u8.max_value(), highest = u8(0)
-  for done, level in levels {
-    invariant every at in 0..done { levels[at] == 0 or below_lowest < levels[at] <= highest }
+  for level in levels {
     invariant if highest == 0 {
       below_lowest == 255
     } else {

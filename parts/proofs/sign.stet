@@ -295,8 +295,6 @@ proof fn flat_text_is_never_lifted(ideal: Ideal, moment: Int, level: u8) {
   }
 
   claim not ideal.is_lifted(moment)
-
-  prove not ideal.has_contrast(moment)
 }
 
 proof fn separate_planes_are_right(
@@ -421,12 +419,6 @@ proof fn dimmed_levels_are_ideal(
   }
 
   a_sum_over_wanted_levels(ideal, moment, levels, level => Int(final_level(level, gain)))
-  sum_same(
-    wiring.face().lamps(),
-    ((x, y)) => Int(ideal.dimmed_level(moment, x, y)),
-    ((x, y)) => Int(final_level(ideal.wanted_level(moment, x, y), gain)),
-  )
-  prove ideal.dimmed_load(moment) == levels.sum(level => Int(final_level(level, gain)))
 }
 
 proof fn levels_are_lifted_with_their_frame(ideal: Ideal, moment: Int, levels: [u8], share: Gain?) {
