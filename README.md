@@ -46,6 +46,7 @@ fn main() {
 - **`send_flash`** hands out one flash at a time, for a driver that runs on a timer. You can call `draw`, `show` or `show_pages` between any two flashes. The new frame waits for the next refresh.
 - **Bitmaps** come from a font's bits (`from_bits`), a byte for each dot (`from_shades`) or strings (`from_art`). `Bitmap.join` sets glyphs in a line.
 - **For a layout of your own,** pass `show` a list of `Area`s. An area with a `Scroll` scrolls when its text is too wide, and one without is fixed. See [parts/area.stet](parts/area.stet).
+- **A brightness** goes from 0 to 255. Only 0 puts out a dot whose shade is 128 or more, so a sign with one plane can't be turned down, only off.
 - **`Wiring`** also covers runs that turn back, input from the right and serpentine chains. [parts/wiring.stet](parts/wiring.stet) has a drawing.
 
 ## Pages

@@ -49,9 +49,9 @@ internal fn Power.rest(self, load: Int, row_groups: Count, depth: Depth) -> Rest
   Rest(Int(excess).ceil_div(@limit_milliwatts))
 }
 
-// A frame's final gain, and its rest. That's the `share` that `gain` gave, unless it would merge
-// different levels, all at level 1. Then the highest is lifted to level 2, if a rest can pay for
-// it.
+// A frame's final gain, and its rest. `share` is what `Power.gain` gave for its load. That's kept,
+// unless it would bring different levels all to level 1. Then the highest is lifted to level 2, if
+// a rest can pay for it.
 internal fn Power.dim(
   self,
   levels: [u8],
