@@ -155,6 +155,16 @@ pub proof fn an_undimmed_frame_is_left_alone(ideal: Ideal, moment: Int) {
   claim every rest: Rest { ideal.has_rest(moment, rest) == (rest == 0) }
   claim ideal.dimmed_load(moment) == ideal.load(moment)
 
+  // Any contrast needs a level above 1, and scaling leaves that as it is.
+  prove not ideal.is_lifted(moment)
+
+  // So no lamp is changed.
+  prove every x: Int {
+    every y: Int {
+      ideal.dimmed_level(moment, x, y) == ideal.wanted_level(moment, x, y)
+    }
+  }
+
   sum_same(
     ideal.wiring.face().lamps(),
     ((x, y)) => Int(ideal.dimmed_level(moment, x, y)),
@@ -175,6 +185,12 @@ pub proof fn affordable_text_stays_lit(ideal: Ideal, moment: Int) {
   if ideal.is_lifted(moment) {
     prove ideal.dimmed_load(moment) == ideal.lifted_load(moment)
   } else {
+    // This step spares the prover a long search.
+    sum_same(
+      lamps,
+      ((x, y)) => Int(ideal.dimmed_level(moment, x, y)),
+      ((x, y)) => Int(ideal.scaled_level(moment, x, y)),
+    )
     prove ideal.dimmed_load(moment) <= shares + lit_lamps
   }
 }

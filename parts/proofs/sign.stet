@@ -257,21 +257,7 @@ proof fn a_shared_plane_is_right(
       }
     }
 
-    sum_scaled(
-      wiring.face().lamps(),
-      flat.level,
-      ((x, y)) => plan.sheet.value(plane, x, y),
-      ((x, y)) => Int(ideal.wanted_level(moment, x, y)),
-    )
-    prove ideal.load(moment) == plan.load(plane) * flat.level
-    flat_text_is_never_lifted(ideal, moment, flat.level)
-    sum_scaled(
-      wiring.face().lamps(),
-      level,
-      ((x, y)) => plan.sheet.value(plane, x, y),
-      ((x, y)) => Int(ideal.dimmed_level(moment, x, y)),
-    )
-    prove ideal.dimmed_load(moment) == plan.load(plane) * level
+    flat_levels_are_ideal(ideal, moment, plane, flat.level, gain)
     prove ideal.is_too_costly(moment) == (rest is none)
     prove every x in 0..wiring.width() {
       every y in 0..wiring.height() {
@@ -285,6 +271,42 @@ proof fn a_shared_plane_is_right(
   }
 
   an_ideal_frame_is_within_limit(ideal, span.start, scanner.newest(), gain is not none)
+}
+
+proof fn flat_levels_are_ideal(ideal: Ideal, moment: Int, plane: [u8], wanted: u8, gain: Gain?) {
+  spec plan = plan_of(ideal, true)
+  spec level = final_level(wanted, gain)
+  spec wiring = ideal.wiring
+
+  require ideal.power.is_gain_for(gain, plan.load(plane) * wanted, wiring.row_groups, ideal.depth)
+  require every x in 0..wiring.width() {
+    every y in 0..wiring.height() {
+      ideal.wanted_level(moment, x, y) == wanted * plan.sheet.value(plane, x, y)
+    }
+  }
+
+  claim ideal.load(moment) == plan.load(plane) * wanted
+  claim ideal.dimmed_load(moment) == plan.load(plane) * level
+  claim every x in 0..wiring.width() {
+    every y in 0..wiring.height() {
+      ideal.dimmed_level(moment, x, y) == if is_set(plane, wiring.slot(x, y)) { level } else { 0 }
+    }
+  }
+
+  sum_scaled(
+    wiring.face().lamps(),
+    wanted,
+    ((x, y)) => plan.sheet.value(plane, x, y),
+    ((x, y)) => Int(ideal.wanted_level(moment, x, y)),
+  )
+  prove ideal.load(moment) == plan.load(plane) * wanted
+  flat_text_is_never_lifted(ideal, moment, wanted)
+  sum_scaled(
+    wiring.face().lamps(),
+    level,
+    ((x, y)) => plan.sheet.value(plane, x, y),
+    ((x, y)) => Int(ideal.dimmed_level(moment, x, y)),
+  )
 }
 
 proof fn flat_text_is_never_lifted(ideal: Ideal, moment: Int, level: u8) {
