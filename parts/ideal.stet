@@ -164,12 +164,6 @@ pub proof fn an_undimmed_frame_is_left_alone(ideal: Ideal, moment: Int) {
       ideal.dimmed_level(moment, x, y) == ideal.wanted_level(moment, x, y)
     }
   }
-
-  sum_same(
-    ideal.wiring.face().lamps(),
-    ((x, y)) => Int(ideal.dimmed_level(moment, x, y)),
-    ((x, y)) => Int(ideal.wanted_level(moment, x, y)),
-  )
 }
 
 // The shares alone keep to the limit, so a rest has at most one tick of each lit lamp to pay for.

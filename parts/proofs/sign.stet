@@ -264,8 +264,6 @@ proof fn a_shared_plane_is_right(
         level_in(wiring, ideal.depth, scanner.newest(), x, y) == ideal.level(moment, x, y)
       }
     } by {
-      prove ideal.level(moment, x, y)
-        == if is_set(plane, wiring.slot(x, y)) { scanner.newest().digits } else { 0 }
       a_lamp_has_its_digits(ideal, scanner, moment, x, y)
     }
   }
@@ -299,7 +297,6 @@ proof fn flat_levels_are_ideal(ideal: Ideal, moment: Int, plane: [u8], wanted: u
     ((x, y)) => plan.sheet.value(plane, x, y),
     ((x, y)) => Int(ideal.wanted_level(moment, x, y)),
   )
-  prove ideal.load(moment) == plan.load(plane) * wanted
   flat_text_is_never_lifted(ideal, moment, wanted)
   sum_scaled(
     wiring.face().lamps(),
