@@ -1466,3 +1466,98 @@ test "a sign that follows a light sensor shows what it would have at that bright
     expect time_refresh(edit sign) == plain_page(sign, pages, elapsed, longest_round)
   }
 }
+
+test "a line that's turned down to level 1 stays below a bright one when they're dimmed" {
+  var sign = Sign(small_panel, 2, Power { lamp_milliwatts: 10, limit_milliwatts: 26 })
+  sign.show([
+    fixed(top_row, ["########"]),
+    Area { ..fixed(bottom_row, ["########"]), brightness: 1 },
+  ])
+  expect watch_art(edit sign) == ["22222222", "11111111"] and sign.is_dimmed
+  expect_refresh(edit sign, [(0, 0, 1), (0xff, 1, 1), (0xff, 0, 2), (0, 1, 2), (0, 0, 4)])
+}
+
+test "a page is lifted only while its brightest column is in view" {
+  scroll = Scroll { time_per_column: 1ms, pause: 0s }
+  var sign = Sign(small_panel, 2, Power { lamp_milliwatts: 10, limit_milliwatts: 20 })
+  line = Area { ..fixed(whole_panel, ["#5555555555", "#5555555555"]), scroll }
+  sign.show_pages([Page { areas: [line] }])
+  expect watch_art(edit sign) == ["21111111", "21111111"]
+  expect time_refresh(edit sign).ticks == 6 + 3
+
+  sign.draw(1ms)
+  expect watch_art(edit sign) == ["11111111", "11111111"]
+  expect time_refresh(edit sign).ticks == 6 + 2
+}
+
+test "a longest round outlasts areas that are refused, but not ones that are shown" {
+  pages = [top_page(), bottom_page()]
+  var sign = panel_paging_within(pages, 4ms)
+  sign.draw(2.5ms)
+  too_tall = fixed(Rect { ..whole_panel, height: 3 }, all_lit)
+  expect sign.show([too_tall]) fails BadArea { index: 0, problem: :off_sign }
+  expect sign.page() == 1 and sign.round_time() == 4ms
+  expect_refresh(edit sign, [(0, 0, 1), (0xff, 1, 1)])
+
+  sign.show([])
+  expect sign.page() is none and sign.round_time() is none
+
+  sign.show_pages(pages)
+  expect sign.round_time() == 8ms
+}
+
+test "lit lines keep their pages at a brightness of 0" {
+  destination = Destination { chinese: block(8, 2), english: block(3, 1), brightness: 0 }
+  pages = destination.pages(small_panel)
+  var sign = panel_paging(pages)
+  expect pages.size == 2 and sign.round_time() == 6s
+  expect_frames(edit sign, [0s], 0, 0, 0)
+  expect_frames(edit sign, [3s], 1, 0, 0)
+}
+
+test "a blank line that shares a page still takes its time to scroll" {
+  pages = Destination { chinese: block(8, 1), english: blank(20, 1) }.pages(small_panel)
+  var sign = panel_paging(pages)
+  expect pages.size == 1 and sign.round_time() == 3.39s
+  expect_frames(edit sign, [0s, 3.38s], 0, 0xff, 0)
+}
+
+// What a call's failure says, or none if it succeeds.
+fn refusal<E: Shown>(call: fn() fails E) -> Text? {
+  call() catch bad { return "{bad}" }
+  none
+}
+
+test "a destination's refusal says what has no room" {
+  dots = Destination { chinese: block(1, 1), english: block(1, 1) }
+  cases: List<(Destination, Text)> = [
+    (
+      Destination { ..dots, route: block(6, 1) },
+      "the route number leaves no room for the destination",
+    ),
+    (Destination { ..dots, route: block(1, 3) }, "the route number is taller than the sign"),
+    (
+      Destination { ..dots, chinese: block(1, 2) },
+      "the Chinese and the English together are taller than the sign",
+    ),
+  ]
+  for (bad, message) in cases {
+    expect refusal(() => { _ = bad.areas(small_panel) }) == message
+  }
+
+  var message = ""
+  _ = dots.pages(small_panel, [Stop { chinese: block(1, 3), english: block(1, 1) }]) catch bad {
+    message = "{bad}"
+  }
+
+  expect message == "stop 1 has a line that's taller than the sign"
+}
+
+test "a refusal of pages says what's wrong with the whole list" {
+  var sign = Sign(small_panel, 1, Power { lamp_milliwatts: 10, limit_milliwatts: 1000 })
+  expect refusal(() => sign.show_pages([])) == "there are no pages to show"
+  expect refusal(() => sign.show_pages([Page { hold: (1 << 60) * 1us }, Page { hold: 1us }]))
+    == "a round of these pages is longer than the clock can count"
+  expect refusal(() => sign.show_pages_within([top_page()], 0s))
+    == "the longest round has to be above zero"
+}
