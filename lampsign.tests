@@ -1,3 +1,4 @@
+import ./parts/common { CableFault, Seen, forever, seen_of }
 import ./parts/model { AnySign, Few, Panels, Picture, dark_picture }
 import ./parts/plain {
   PageSample, Quarters, Refresh, energy, font_noise, lit_levels, noise, plain_picture,
@@ -140,8 +141,6 @@ test "each refresh is the newest frame that was drawn before it began" (
 
 type Call = show(Quarters) | show_badly | draw(i8) | send_flash(Bool) | send_refresh(u8)
 
-data CableFault {}
-
 // A driver whose cable can fail, and which checks each refresh as it ends.
 data Driver { panels: Panels, newest: Refresh, expected: Refresh? = none, ticks: Int = 0 }
 
@@ -212,7 +211,6 @@ test "a scroll with no gap or pause keeps its place at the furthest times" {
   var sign = Sign(wiring, 4, ample)
   sign.show([Area { rect, text: Bitmap.from_art([art]), scroll }])
 
-  forever = Duration.from_seconds(Int.max_value())
   for elapsed in [forever - 1us, forever, -forever, 8us, 9us] {
     sign.draw(elapsed)
     column = max(elapsed.micros(), 0) % 9
@@ -364,35 +362,26 @@ const small_panel = Wiring { panel_width: 8, panel_height: 2, row_groups: 2, run
 const whole_panel = Rect { left: 0, top: 0, width: 8, height: 2 }
 const all_lit: List<Text> = ["########", "########"]
 
-fn panel_showing(
-  art: [Text],
-  depth: Depth,
-  limit_milliwatts: u32,
-  lamp_milliwatts: u32 = 10,
-) -> Sign {
-  var sign = Sign(small_panel, depth, Power { lamp_milliwatts, limit_milliwatts })
-  sign.show([Area { rect: whole_panel, text: Bitmap.from_art(art) }])
-  sign
+// Unless they're given, it has one plane, and a limit that no frame reaches.
+fn panel_sign(depth: Depth = 1, limit_milliwatts: u32 = 1000, lamp_milliwatts: u32 = 10) -> Sign {
+  Sign(small_panel, depth, Power { lamp_milliwatts, limit_milliwatts })
 }
 
 test "a sign with one plane that's just over its limit keeps its text" {
-  var sign = panel_showing(all_lit, 1, 79)
+  var sign = panel_sign(limit_milliwatts: 79)
+  sign.show([fixed(whole_panel, all_lit)])
   expect watch_art(edit sign) == ["11111111", "11111111"] and sign.is_dimmed
 }
 
 test "a faint line stays lit beside a bright one" {
-  var sign = panel_showing(["########", "55555555"], 2, 50)
+  var sign = panel_sign(depth: 2, limit_milliwatts: 50)
+  sign.show([fixed(whole_panel, ["########", "55555555"])])
   expect watch_art(edit sign) == ["22222222", "11111111"] and sign.is_dimmed
 }
 
-// A flash's bits, group, ticks and whether it ends its refresh.
-type Seen = (List<u8>, Int, Int, Bool)
-
 fn next_flash(edit sign: Sign) -> Seen {
   var seen = List<Seen>()
-  sign.send_flash(
-    flash => seen.push((copy flash.bits, flash.group, flash.ticks, flash.ends_refresh))
-  )
+  sign.send_flash(flash => seen.push(seen_of(flash)))
   seen[0]
 }
 
@@ -403,20 +392,20 @@ fn expect_refresh(edit sign: Sign, flashes: [(u8, Int, Int)]) {
     expected.push(([bits], group, ticks, i + 1 == flashes.size))
   }
 
-  sign.send_refresh(
-    flash => seen.push((copy flash.bits, flash.group, flash.ticks, flash.ends_refresh))
-  )
+  sign.send_refresh(flash => seen.push(seen_of(flash)))
   expect seen == expected
   for flash in expected { expect next_flash(edit sign) == flash }
 }
 
 test "a frame at the limit has no rest, and one that's over has the shortest that pays for it" {
-  var sign = panel_showing(all_lit, 1, 80)
+  var sign = panel_sign(limit_milliwatts: 80)
+  sign.show([fixed(whole_panel, all_lit)])
   expect_refresh(edit sign, [(0xff, 0, 1), (0xff, 1, 1)])
   expect not sign.is_dimmed
 
   for (limit, rest) in [(79, 1), (40, 2), (39, 3)] {
-    sign = panel_showing(all_lit, 1, u32(limit))
+    sign = panel_sign(limit_milliwatts: u32(limit))
+    sign.show([fixed(whole_panel, all_lit)])
     expect_refresh(edit sign, [(0xff, 0, 1), (0xff, 1, 1), (0, 0, rest)])
     expect sign.is_dimmed
   }
@@ -424,18 +413,22 @@ test "a frame at the limit has no rest, and one that's over has the shortest tha
 
 test "shaded text rests only if its final levels are over the limit" {
   art: List<Text> = ["########", "55555555"]
-  var sign = panel_showing(art, 2, 50)
+  var sign = panel_sign(depth: 2, limit_milliwatts: 50)
+  sign.show([fixed(whole_panel, art)])
   expect_refresh(edit sign, [(0, 0, 1), (0xff, 1, 1), (0xff, 0, 2), (0, 1, 2)])
 
-  sign = panel_showing(art, 2, 36)
+  sign = panel_sign(depth: 2, limit_milliwatts: 36)
+  sign.show([fixed(whole_panel, art)])
   expect_refresh(edit sign, [(0, 0, 1), (0xff, 1, 1), (0xff, 0, 2), (0, 1, 2), (0, 0, 1)])
 
-  sign = panel_showing(art, 2, 20)
+  sign = panel_sign(depth: 2, limit_milliwatts: 20)
+  sign.show([fixed(whole_panel, art)])
   expect_refresh(edit sign, [(0, 0, 1), (0xff, 1, 1), (0xff, 0, 2), (0, 1, 2), (0, 0, 6)])
 }
 
 test "a frame whose lamps all have a share of level 1 or more has no rest" {
-  var sign = panel_showing(all_lit, 4, 40)
+  var sign = panel_sign(depth: 4, limit_milliwatts: 40)
+  sign.show([fixed(whole_panel, all_lit)])
   expect_refresh(edit sign, [
     (0xff, 0, 1),
     (0xff, 1, 1),
@@ -449,7 +442,8 @@ test "a frame whose lamps all have a share of level 1 or more has no rest" {
 }
 
 test "a rest belongs to its own refresh, and is offered again if it couldn't be sent" {
-  var sign = panel_showing(all_lit, 1, 40)
+  var sign = panel_sign(limit_milliwatts: 40)
+  sign.show([fixed(whole_panel, all_lit)])
   expect next_flash(edit sign) == ([0xff], 0, 1, false)
   expect next_flash(edit sign) == ([0xff], 1, 1, false)
   sign.show([])
@@ -467,7 +461,7 @@ test "a rest belongs to its own refresh, and is offered again if it couldn't be 
 }
 
 test "each frame of a scroll has its own rest" {
-  var sign = Sign(small_panel, 1, Power { lamp_milliwatts: 10, limit_milliwatts: 20 })
+  var sign = panel_sign(limit_milliwatts: 20)
   text = Bitmap.from_art(["########........", "................"])
   sign.show([
     Area { rect: whole_panel, text, scroll: Scroll { time_per_column: 1ms, pause: 0s, gap: 0 } },
@@ -483,18 +477,26 @@ test "each frame of a scroll has its own rest" {
 }
 
 test "a frame that the longest rest can't pay for is dark, and has no rest" {
-  one_lit: List<Text> = ["#.......", "........"]
-  var sign = panel_showing(one_lit, 1, 1, lamp_milliwatts: 65_537)
+  one_lit = fixed(whole_panel, ["#.......", "........"])
+  var sign = panel_sign(limit_milliwatts: 1, lamp_milliwatts: 65_537)
+  sign.show([one_lit])
   expect_refresh(edit sign, [(1, 0, 1), (0, 1, 1), (0, 0, 65_535)])
 
-  sign = each(panel_showing(one_lit, 1, 1, lamp_milliwatts: 65_538), panel_showing(all_lit, 1, 0))
+  if each(true, false) {
+    sign = panel_sign(limit_milliwatts: 1, lamp_milliwatts: 65_538)
+    sign.show([one_lit])
+  } else {
+    sign = panel_sign(limit_milliwatts: 0)
+    sign.show([fixed(whole_panel, all_lit)])
+  }
+
   expect_refresh(edit sign, [(0, 0, 1), (0, 1, 1)])
   expect sign.is_dimmed
 }
 
 test "text that was too costly to light comes back whole when less of it is in view" {
   // A limit of 1 mW can pay for two of these lamps at level 1, and not for three.
-  var sign = Sign(small_panel, 2, Power { lamp_milliwatts: 30_000, limit_milliwatts: 1 })
+  var sign = panel_sign(depth: 2, limit_milliwatts: 1, lamp_milliwatts: 30_000)
   row = Rect { ..whole_panel, height: 1 }
   sign.show([
     Area { rect: row, text: Bitmap.from_art([each("#.......", "5.......")]) },
@@ -705,12 +707,6 @@ fn long_line() -> Area {
   Area { ..fixed(top_row, ["##.......##"]), scroll }
 }
 
-fn panel_paging(pages: [Page], limit_milliwatts: u32 = 1000) -> Sign {
-  var sign = Sign(small_panel, 1, Power { lamp_milliwatts: 10, limit_milliwatts })
-  sign.show_pages(pages)
-  sign
-}
-
 // Expects the page, and the bits of the top and bottom rows, at each of these times.
 fn expect_frames(edit sign: Sign, times: [Duration], page: Size?, top: u8, bottom: u8) {
   for elapsed in times {
@@ -721,7 +717,8 @@ fn expect_frames(edit sign: Sign, times: [Duration], page: Size?, top: u8, botto
 }
 
 test "pages take turns by the time, however the clock jumps" {
-  var sign = panel_paging([top_page(), bottom_page()])
+  var sign = panel_sign()
+  sign.show_pages([top_page(), bottom_page()])
   expect sign.round_time() == 8ms and sign.page() == 0
   expect_refresh(edit sign, [(0xff, 0, 1), (0, 1, 1)])
   expect_frames(edit sign, [-1ms, 4999us], 0, 0xff, 0)
@@ -732,7 +729,8 @@ test "pages take turns by the time, however the clock jumps" {
 }
 
 test "a page's text scrolls once in each turn, and the page waits for it" {
-  var sign = panel_paging([top_page(), Page { areas: [long_line()], hold: 1ms }])
+  var sign = panel_sign()
+  sign.show_pages([top_page(), Page { areas: [long_line()], hold: 1ms }])
   expect sign.round_time() == 13ms
   expect_frames(edit sign, [5ms, 7999us], 1, 0x03, 0)
   expect_frames(edit sign, [8ms], 1, 0x01, 0)
@@ -743,7 +741,8 @@ test "a page's text scrolls once in each turn, and the page waits for it" {
 }
 
 test "the end of a page's text stands for the rest of a long hold" {
-  var sign = panel_paging([top_page(), Page { areas: [long_line()], hold: 20ms }])
+  var sign = panel_sign()
+  sign.show_pages([top_page(), Page { areas: [long_line()], hold: 20ms }])
   expect_frames(edit sign, [24_999us], 1, 0xc0, 0)
   expect_frames(edit sign, [25ms], 0, 0xff, 0)
 }
@@ -754,7 +753,8 @@ test "a lone page waits for its slowest area, and then begins again" {
     scroll: Scroll { time_per_column: 5ms, pause: 0s },
   }
 
-  var sign = panel_paging([Page { areas: [long_line(), slow], hold: 1ms }])
+  var sign = panel_sign()
+  sign.show_pages([Page { areas: [long_line(), slow], hold: 1ms }])
   expect sign.round_time() == 10ms
   expect_frames(edit sign, [4ms], 0, 0x80, 0x01)
   expect_frames(edit sign, [5ms, 9999us], 0, 0xc0, 0x80)
@@ -762,13 +762,11 @@ test "a lone page waits for its slowest area, and then begins again" {
 }
 
 test "a page that turns in the middle of a refresh keeps its flashes and its rest" {
-  var sign = panel_paging(
-    [
-      Page { areas: [fixed(whole_panel, all_lit)], hold: 5ms },
-      Page { areas: [fixed(top_row, ["#......."])], hold: 5ms },
-    ],
-    40,
-  )
+  var sign = panel_sign(limit_milliwatts: 40)
+  sign.show_pages([
+    Page { areas: [fixed(whole_panel, all_lit)], hold: 5ms },
+    Page { areas: [fixed(top_row, ["#......."])], hold: 5ms },
+  ])
   expect next_flash(edit sign) == ([0xff], 0, 1, false) and sign.is_dimmed
   sign.draw(5ms)
   expect sign.page() == 1 and not sign.is_dimmed
@@ -778,7 +776,8 @@ test "a page that turns in the middle of a refresh keeps its flashes and its res
 }
 
 test "pages that can't be shown are refused, and the sign keeps what it had" {
-  var sign = panel_paging([top_page(), bottom_page()])
+  var sign = panel_sign()
+  sign.show_pages([top_page(), bottom_page()])
   sign.draw(5ms)
 
   overlapping = Page { areas: bottom_page().areas + [fixed(whole_panel, all_lit)] }
@@ -800,7 +799,8 @@ test "pages that can't be shown are refused, and the sign keeps what it had" {
 }
 
 test "plain areas replace pages, and loop" {
-  var sign = panel_paging([top_page(), Page { areas: [long_line()], hold: 1ms }])
+  var sign = panel_sign()
+  sign.show_pages([top_page(), Page { areas: [long_line()], hold: 1ms }])
   sign.show([long_line()])
   expect sign.page() is none and sign.round_time() is none
   expect_frames(edit sign, [5ms], none, 0xc0, 0)
@@ -948,9 +948,9 @@ test "flat, shaded and dark pages leave nothing behind for each other" {
 }
 
 test "pages keep their turns at the furthest times, and a gap plays no part" {
-  forever = Duration.from_seconds(Int.max_value())
   scroll = Scroll { time_per_column: 1us, pause: 0s, gap: each(0, 1 << 56) }
-  var sign = panel_paging([
+  var sign = panel_sign()
+  sign.show_pages([
     Page { ..bottom_page(), hold: forever - 4us },
     Page { areas: [Area { ..long_line(), scroll }], hold: 1us },
   ])
@@ -960,8 +960,9 @@ test "pages keep their turns at the furthest times, and a gap plays no part" {
   expect_frames(edit sign, [forever, -forever, forever - 5us], 0, 0, 0xff)
 }
 
-fn block(width: Size, height: Size) -> Bitmap {
-  Bitmap.from_shades(width, height, List.filled(width * height, u8(255)))
+// Every dot has the same shade.
+fn block(width: Size, height: Size, shade: u8 = 255) -> Bitmap {
+  Bitmap.from_shades(width, height, List.filled(width * height, shade))
 }
 
 fn tall_destination() -> Destination {
@@ -971,7 +972,8 @@ fn tall_destination() -> Destination {
 test "a stop has a page for each line, unless they fit one above the other" {
   via = Stop { chinese: block(1, 1), english: block(5, 1) }
   pages = tall_destination().pages(small_panel, [via], 3s)
-  var sign = panel_paging(pages)
+  var sign = panel_sign()
+  sign.show_pages(pages)
   expect pages.size == 3 and sign.round_time() == 9s
   expect_frames(edit sign, [0s], 0, 0xf9, 0xf9)
   expect_frames(edit sign, [3s], 1, 0x71, 0x01)
@@ -1029,7 +1031,7 @@ test "every page has the destination's route number, brightness and scroll, and 
 }
 
 test "a sign that's 16 lamps high shows 16-dot Chinese, its English and a via stop" {
-  wiring = Wiring { panel_width: 64, panel_height: 16, row_groups: 4, run: 8, panels_across: 3 }
+  wiring = Wiring { ..low_sign, panels_across: 3 }
   destination = Destination {
     route: font_noise(24, 16, 0),
     chinese: font_noise(240, 16, 1),
@@ -1045,14 +1047,9 @@ test "a sign that's 16 lamps high shows 16-dot Chinese, its English and a via st
   }
 }
 
-fn panel_paging_within(pages: [Page], longest_round: Duration) -> Sign {
-  var sign = Sign(small_panel, 1, Power { lamp_milliwatts: 10, limit_milliwatts: 1000 })
-  sign.show_pages_within(pages, longest_round)
-  sign
-}
-
 test "a longest round shortens the turns in proportion" {
-  var sign = panel_paging_within([top_page(), bottom_page()], 4ms)
+  var sign = panel_sign()
+  sign.show_pages_within([top_page(), bottom_page()], 4ms)
   expect sign.round_time() == 4ms
   expect_frames(edit sign, [-1ms, 0s, 2499us], 0, 0xff, 0)
   expect_frames(edit sign, [2500us, 3999us], 1, 0, 0xff)
@@ -1062,7 +1059,8 @@ test "a longest round shortens the turns in proportion" {
 
 test "a longest round stretches no page, and is forgotten when others are shown" {
   pages = [top_page(), bottom_page()]
-  var sign = panel_paging_within(pages, 4ms)
+  var sign = panel_sign()
+  sign.show_pages_within(pages, 4ms)
   if each(true, false) {
     sign.show_pages_within(pages, each(8ms, 1h))
   } else {
@@ -1075,7 +1073,8 @@ test "a longest round stretches no page, and is forgotten when others are shown"
 }
 
 test "shortened turns are rounded down, so a round can be a little under its longest" {
-  var sign = panel_paging_within([top_page(), bottom_page()], 7999us)
+  var sign = panel_sign()
+  sign.show_pages_within([top_page(), bottom_page()], 7999us)
   expect sign.round_time() == 7998us
   expect_frames(edit sign, [4998us], 0, 0xff, 0)
   expect_frames(edit sign, [4999us, 7997us], 1, 0, 0xff)
@@ -1084,7 +1083,8 @@ test "shortened turns are rounded down, so a round can be a little under its lon
 
 test "a turn can be shortened to a microsecond, but not to nothing" {
   pages = [top_page(), bottom_page()]
-  var sign = panel_paging_within(pages, 3us)
+  var sign = panel_sign()
+  sign.show_pages_within(pages, 3us)
   expect sign.round_time() == 2us
   expect_frames(edit sign, [0us, 2us], 0, 0xff, 0)
   expect_frames(edit sign, [1us, 3us], 1, 0, 0xff)
@@ -1094,7 +1094,8 @@ test "a turn can be shortened to a microsecond, but not to nothing" {
 
 test "a longest round is refused after the pages are, and the sign keeps what it had" {
   pages = [top_page(), bottom_page()]
-  var sign = panel_paging_within(pages, 4ms)
+  var sign = panel_sign()
+  sign.show_pages_within(pages, 4ms)
   sign.draw(2500us)
 
   longest_round = each(0s, -1ms, 2us)
@@ -1115,7 +1116,8 @@ test "a longest round is refused after the pages are, and the sign keeps what it
 test "the longest holds are shortened exactly, if the clock can count their full round" {
   (quarter, half) = ((1 << 58) * 1us, (1 << 59) * 1us)
   pages = [top_page(), bottom_page()].map(each_page => Page { ..each_page, hold: half })
-  var sign = panel_paging_within(pages, half + 1us)
+  var sign = panel_sign()
+  sign.show_pages_within(pages, half + 1us)
   expect sign.round_time() == half
   expect_frames(edit sign, [quarter - 1us], 0, 0xff, 0)
   expect_frames(edit sign, [quarter], 1, 0, 0xff)
@@ -1126,7 +1128,8 @@ test "the longest holds are shortened exactly, if the clock can count their full
 
 test "a destination and its via stop come round within a longest round" {
   via = Stop { chinese: block(1, 1), english: block(5, 1) }
-  var sign = panel_paging_within(tall_destination().pages(small_panel, [via], 3s), 6s)
+  var sign = panel_sign()
+  sign.show_pages_within(tall_destination().pages(small_panel, [via], 3s), 6s)
   expect_frames(edit sign, [1999ms], 0, 0xf9, 0xf9)
   expect_frames(edit sign, [2s], 1, 0x71, 0x01)
   expect_frames(edit sign, [4s], 2, 0x21, 0xf9)
@@ -1136,7 +1139,8 @@ test "a destination and its via stop come round within a longest round" {
 test "in a shortened turn, text keeps its pace, and its last column has to stand for a step" {
   // The line needs 8 ms, and its last column comes in after 5.
   pages = [Page { ..bottom_page(), hold: 8ms }, Page { areas: [long_line()], hold: 1ms }]
-  var sign = panel_paging_within(pages, 12ms)
+  var sign = panel_sign()
+  sign.show_pages_within(pages, 12ms)
   expect_frames(edit sign, [6ms, 8999us], 1, 0x03, 0)
   expect_frames(edit sign, [9ms], 1, 0x01, 0)
   expect_frames(edit sign, [10_999us], 1, 0x80, 0)
@@ -1179,11 +1183,10 @@ test "pages keep within their longest round and show all of their text, or else 
 }
 
 test "a round of 31 s, with four via stops, is shortened as far as its scrolling English allows" {
-  wiring = Wiring { panel_width: 64, panel_height: 16, row_groups: 4, run: 8, panels_across: 2 }
   via = Stop { chinese: font_noise(64, 16, 0), english: font_noise(100, 10, 1) }
   destination = Destination { chinese: font_noise(96, 16, 2), english: font_noise(160, 10, 3) }
-  pages = destination.pages(wiring, List.filled(4, via))
-  var sign = Sign(wiring, 4, Power { lamp_milliwatts: 4, limit_milliwatts: 600 })
+  pages = destination.pages(low_sign, List.filled(4, via))
+  var sign = Sign(low_sign, 4, Power { lamp_milliwatts: 4, limit_milliwatts: 600 })
   sign.show_pages(pages)
   expect sign.round_time() == 30_990ms
 
@@ -1223,7 +1226,7 @@ test "at a low brightness, shades of 128 or more keep level 1, and fainter ones 
     (4, 51, "3221...."),
   ]
   for (depth, brightness, top) in cases {
-    var sign = Sign(small_panel, depth, Power { lamp_milliwatts: 10, limit_milliwatts: 1000 })
+    var sign = panel_sign(depth)
     sign.show([Area { rect: whole_panel, text, brightness }])
     expect watch_art(edit sign) == [top, "........"]
   }
@@ -1245,33 +1248,36 @@ test "at every brightness and depth, every shade has its level" {
   }
 }
 
-fn blank(width: Size, height: Size) -> Bitmap {
-  Bitmap.from_shades(width, height, List.filled(width * height, u8(0)))
-}
-
 test "English that's empty, or just a space, doesn't leave the sign dark half of the time" {
-  destination = Destination { chinese: block(48, 16), english: blank(each(0, 4), 7) }
+  destination = Destination { chinese: block(48, 16), english: block(each(0, 4), 7, shade: 0) }
   expect destination.pages(low_sign).size == 1
 }
 
 test "a blank line has no page, but a faint one has, and a blank one can still be too tall" {
-  destination = Destination { chinese: block(8, 2), english: each(blank(0, 1), blank(20, 1)) }
+  destination = Destination {
+    chinese: block(8, 2),
+    english: each(block(0, 1, shade: 0), block(20, 1, shade: 0)),
+  }
+
   pages = destination.pages(small_panel)
-  var sign = panel_paging(pages)
+  var sign = panel_sign()
+  sign.show_pages(pages)
   expect pages.size == 1 and sign.round_time() == 3s
   expect_frames(edit sign, [0s, 3s], 0, 0xff, 0xff)
 
   faint = Destination { ..destination, english: Bitmap.from_shades(1, 1, [1]) }
   expect faint.pages(small_panel).size == 2
 
-  tall = Destination { ..destination, english: blank(3, 3) }
+  tall = Destination { ..destination, english: block(3, 3, shade: 0) }
   expect tall.pages(small_panel) fails BadStop { number: 0 }
 }
 
 test "blank Chinese has a page only if the English is blank too" {
-  via = Stop { chinese: blank(8, 2), english: blank(8, 1) }
-  pages = Destination { chinese: blank(8, 2), english: block(8, 1) }.pages(small_panel, [via])
-  var sign = panel_paging(pages)
+  via = Stop { chinese: block(8, 2, shade: 0), english: block(8, 1, shade: 0) }
+  pages =
+    Destination { chinese: block(8, 2, shade: 0), english: block(8, 1) }.pages(small_panel, [via])
+  var sign = panel_sign()
+  sign.show_pages(pages)
   expect pages.size == 2
   expect_frames(edit sign, [0s], 0, 0xff, 0)
   expect_frames(edit sign, [3s], 1, 0, 0)
@@ -1321,11 +1327,13 @@ test "dimming doesn't make text on a lit background one even block" {
 const on_lit_background: List<Text> = ["#555#555", "#555#555"]
 
 test "a rest pays for keeping text above its background, and an even frame needs no more" {
-  var sign = panel_showing(on_lit_background, 2, each(26, 27))
+  var sign = panel_sign(depth: 2, limit_milliwatts: each(26, 27))
+  sign.show([fixed(whole_panel, on_lit_background)])
   expect_refresh(edit sign, [(0xee, 0, 1), (0xee, 1, 1), (0x11, 0, 2), (0x11, 1, 2), (0, 0, 2)])
   expect sign.is_dimmed
 
-  sign = panel_showing(all_lit, 2, 26)
+  sign = panel_sign(depth: 2, limit_milliwatts: 26)
+  sign.show([fixed(whole_panel, all_lit)])
   expect_refresh(edit sign, [(0xff, 0, 1), (0xff, 1, 1), (0, 0, 2), (0, 1, 2), (0, 0, 1)])
 }
 
@@ -1336,7 +1344,8 @@ test "text joins its background only if no rest can pay for level 2" {
     (5000, "........", 0),
   ]
   for (lamp_milliwatts, row, rest) in cases {
-    var sign = panel_showing(on_lit_background, 2, 1, lamp_milliwatts)
+    var sign = panel_sign(depth: 2, limit_milliwatts: 1, lamp_milliwatts: lamp_milliwatts)
+    sign.show([fixed(whole_panel, on_lit_background)])
     expect watch_art(edit sign) == [row, row] and sign.is_dimmed
     expect time_refresh(edit sign).ticks == 6 + rest
   }
@@ -1379,7 +1388,7 @@ test "lamps that want different levels are never all dimmed to level 1, if a res
 test "whatever the highest level is, it alone is kept at level 2" {
   highest = u8(each(2..=255))
   text = Bitmap.from_shades(4, 1, [highest, highest - 1, 1, 0])
-  var sign = Sign(small_panel, 8, Power { lamp_milliwatts: 1000, limit_milliwatts: 1 })
+  var sign = panel_sign(depth: 8, limit_milliwatts: 1, lamp_milliwatts: 1000)
   sign.show([Area { rect: top_row, text }])
   expect watch_art(edit sign) == ["..211...", "........"] and sign.is_dimmed
   expect time_refresh(edit sign).ticks == 4000
@@ -1397,7 +1406,8 @@ test "a longest round that would leave the English's last column 232 µs is refu
 test "the end of a scrolling text has to stand for a whole step, and no longer" {
   scroll = Scroll { time_per_column: 1ms, pause: 2ms }
   pages = [Page { areas: [Area { ..fixed(whole_panel, ["#........#", ".........#"]), scroll }] }]
-  var sign = panel_paging_within(pages, 5ms)
+  var sign = panel_sign()
+  sign.show_pages_within(pages, 5ms)
   expect sign.show_pages_within(pages, each(4001us, 4999us)) fails :too_little_time(0)
   expect_frames(edit sign, [3999us], 0, 0, 0)
   expect_frames(edit sign, [4ms, 4999us], 0, 0x80, 0x80)
@@ -1441,7 +1451,8 @@ test "draws at most a step apart show every column, in every round that's accept
 
 test "pages that are shown again at another brightness keep their place by the earlier clock" {
   var pages = [top_page(), bottom_page()]
-  var sign = panel_paging(pages)
+  var sign = panel_sign()
+  sign.show_pages(pages)
   expect_frames(edit sign, [6ms], 1, 0, 0xff)
 
   for edit each_page in pages { each_page.areas[0].brightness = 128 }
@@ -1453,7 +1464,7 @@ test "pages that are shown again at another brightness keep their place by the e
 
 test "a sign that follows a light sensor shows what it would have at that brightness all along" {
   destination = Destination { chinese: noise(12, 2, 0), english: font_noise(20, 1, 1) }
-  vias = [Stop { chinese: block(5, 2), english: blank(3, 1) }]
+  vias = [Stop { chinese: block(5, 2), english: block(3, 1, shade: 0) }]
   longest_round = each(8s, 1h)
   first_pages = destination.pages(small_panel, vias)
   var sign = Sign(small_panel, 4, ample)
@@ -1468,7 +1479,7 @@ test "a sign that follows a light sensor shows what it would have at that bright
 }
 
 test "a line that's turned down to level 1 stays below a bright one when they're dimmed" {
-  var sign = Sign(small_panel, 2, Power { lamp_milliwatts: 10, limit_milliwatts: 26 })
+  var sign = panel_sign(depth: 2, limit_milliwatts: 26)
   sign.show([
     fixed(top_row, ["########"]),
     Area { ..fixed(bottom_row, ["########"]), brightness: 1 },
@@ -1479,7 +1490,7 @@ test "a line that's turned down to level 1 stays below a bright one when they're
 
 test "a page is lifted only while its brightest column is in view" {
   scroll = Scroll { time_per_column: 1ms, pause: 0s }
-  var sign = Sign(small_panel, 2, Power { lamp_milliwatts: 10, limit_milliwatts: 20 })
+  var sign = panel_sign(depth: 2, limit_milliwatts: 20)
   line = Area { ..fixed(whole_panel, ["#5555555555", "#5555555555"]), scroll }
   sign.show_pages([Page { areas: [line] }])
   expect watch_art(edit sign) == ["21111111", "21111111"]
@@ -1492,7 +1503,8 @@ test "a page is lifted only while its brightest column is in view" {
 
 test "a longest round outlasts areas that are refused, but not ones that are shown" {
   pages = [top_page(), bottom_page()]
-  var sign = panel_paging_within(pages, 4ms)
+  var sign = panel_sign()
+  sign.show_pages_within(pages, 4ms)
   sign.draw(2.5ms)
   too_tall = fixed(Rect { ..whole_panel, height: 3 }, all_lit)
   expect sign.show([too_tall]) fails BadArea { index: 0, problem: :off_sign }
@@ -1509,15 +1521,17 @@ test "a longest round outlasts areas that are refused, but not ones that are sho
 test "lit lines keep their pages at a brightness of 0" {
   destination = Destination { chinese: block(8, 2), english: block(3, 1), brightness: 0 }
   pages = destination.pages(small_panel)
-  var sign = panel_paging(pages)
+  var sign = panel_sign()
+  sign.show_pages(pages)
   expect pages.size == 2 and sign.round_time() == 6s
   expect_frames(edit sign, [0s], 0, 0, 0)
   expect_frames(edit sign, [3s], 1, 0, 0)
 }
 
 test "a blank line that shares a page still takes its time to scroll" {
-  pages = Destination { chinese: block(8, 1), english: blank(20, 1) }.pages(small_panel)
-  var sign = panel_paging(pages)
+  pages = Destination { chinese: block(8, 1), english: block(20, 1, shade: 0) }.pages(small_panel)
+  var sign = panel_sign()
+  sign.show_pages(pages)
   expect pages.size == 1 and sign.round_time() == 3.39s
   expect_frames(edit sign, [0s, 3.38s], 0, 0xff, 0)
 }
@@ -1554,7 +1568,7 @@ test "a destination's refusal says what has no room" {
 }
 
 test "a refusal of pages says what's wrong with the whole list" {
-  var sign = Sign(small_panel, 1, Power { lamp_milliwatts: 10, limit_milliwatts: 1000 })
+  var sign = panel_sign()
   expect refusal(() => sign.show_pages([])) == "there are no pages to show"
   expect refusal(() => sign.show_pages([Page { hold: (1 << 60) * 1us }, Page { hold: 1us }]))
     == "a round of these pages is longer than the clock can count"

@@ -1,9 +1,9 @@
 import ./bitmap { Bitmap }
+import ./common { forever }
 import ./rect { Rect }
 import ./scroll { Scroll }
 
 const panel = Wiring { panel_width: 8, panel_height: 2, row_groups: 2, run: 8 }
-const forever = Duration.from_seconds(Int.max_value())
 
 fn line(top: Size, width: Size, scroll: Scroll) -> Area {
   text = Bitmap.from_art(["#".repeat(width)])

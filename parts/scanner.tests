@@ -1,3 +1,5 @@
+import ./common { CableFault, Seen, seen_of }
+
 // Each flash of these scanners is one byte.
 fn Scanner.next_bytes(edit self, count: Size) -> List<u8> {
   var bytes = List<u8>()
@@ -58,20 +60,12 @@ test "a drawing changes the newest frame, whether that's being shown or is waiti
   expect scanner.next_bytes(3) == [7, 5, 3]
 }
 
-data CableFault {}
-
 test "a flash that couldn't be sent is offered again" {
   var scanner = Scanner(2, 1, 1)
   scanner.draw_bytes([1, 2])
   expect scanner.next_bytes(1) == [1]
   expect scanner.send_flash(_ => { fail CableFault {} }) fails CableFault {}
   expect scanner.next_bytes(2) == [2, 1]
-}
-
-type Seen = (List<u8>, Int, Int, Bool)
-
-fn seen_of(flash: Flash) -> Seen {
-  (copy flash.bits, flash.group, flash.ticks, flash.ends_refresh)
 }
 
 test "a rest is one dark flash for group 0, and only it ends its refresh" {

@@ -1,3 +1,5 @@
+import ./common { forever }
+
 const brisk = Scroll { time_per_column: 10ms, pause: 15ms }
 
 test "the text waits, moves a column at a time, and then waits again" {
@@ -7,7 +9,6 @@ test "the text waits, moves a column at a time, and then waits again" {
 }
 
 test "times that are negative or far off" {
-  forever = Duration.from_seconds(Int.max_value())
   expect brisk.offset(4, -forever) == 0
   expect brisk.offset(4, 100 * 365 * 24h + 40ms) == 2
   expect Scroll { time_per_column: 1us, pause: forever }.offset(1 << 56, forever) == 0
@@ -40,7 +41,6 @@ test "a playhead has the scroll's offset, wherever it has been before" (
 }
 
 test "a playhead takes the longest and shortest times" {
-  forever = Duration.from_seconds(Int.max_value())
   scroll = Scroll { time_per_column: each(1us, forever - 1us, forever), pause: each(0s, forever) }
   var playhead = Playhead(scroll, each(1, 2, 1 << 56), :looping)
   for elapsed in [0s, forever - 1us, forever, forever, -forever] {
@@ -80,7 +80,6 @@ test "a playhead that scrolls once has the right offset, wherever it has been be
 }
 
 test "a playhead that scrolls once takes the longest and shortest times" {
-  forever = Duration.from_seconds(Int.max_value())
   scroll = Scroll { time_per_column: each(1us, forever - 1us, forever), pause: each(0s, forever) }
   var playhead = Playhead(scroll, each(1, 2, 1 << 56), :once)
   for elapsed in [0s, forever - 1us, forever, forever, -forever] {
