@@ -102,45 +102,6 @@ test "a frame depends on its own moment, and not on those that were drawn before
   }
 }
 
-type Step = show(Quarters) | draw(u8) | send(Few)
-
-// Changing the text, drawing and sending take turns in any order.
-test "each refresh is the newest frame that was drawn before it began" (
-  small: AnySign,
-  depth: Depth,
-  steps: List<Step>,
-) {
-  wiring = small.wiring()
-  var sign = Sign(wiring, depth, ample), panels = Panels(wiring), areas = List<Area>()
-  var newest = dark_picture(wiring), expected = newest, is_between_refreshes = true
-  for step in steps + List.filled(depth * wiring.row_groups, Step.send(1)) {
-    match step {
-      :show(quarters) => {
-        areas = quarters.areas(wiring)
-        sign.show(areas)
-        newest = plain_picture(wiring, depth, areas, 0s)
-      }
-      :draw(ms) => {
-        sign.draw(Duration.from_ms(ms))
-        newest = plain_picture(wiring, depth, areas, Duration.from_ms(ms))
-      }
-      :send(flashes) => for _ in 0..flashes {
-        if is_between_refreshes { expected = newest }
-        sign.send_flash(flash => {
-          panels.receive(flash)
-          is_between_refreshes = flash.ends_refresh
-        })
-
-        if is_between_refreshes {
-          expect replace(edit panels.lit_ticks, dark_picture(wiring)) == expected
-        }
-      }
-    }
-  }
-}
-
-type Call = show(Quarters) | show_badly | draw(i8) | send_flash(Bool) | send_refresh(u8)
-
 // A driver whose cable can fail, and which checks each refresh as it ends.
 data Driver { panels: Panels, newest: Refresh, expected: Refresh? = none, ticks: Int = 0 }
 
@@ -155,53 +116,157 @@ fn Driver.receive(edit self, wiring: Wiring, flash: Flash, is_broken: Bool) fail
   }
 }
 
+fn Driver.take_flashes(edit self, edit sign: Sign, count: Size, is_broken: Bool) {
+  wiring = sign.wiring
+  for _ in 0..count {
+    sign.send_flash(flash => @receive(wiring, flash, is_broken)) catch _ {}
+  }
+}
+
+// Takes what's left of a refresh, over a cable that breaks after `lifetime` flashes.
+fn Driver.take_refresh(edit self, edit sign: Sign, lifetime: Size) {
+  wiring = sign.wiring
+  var sent = 0
+  sign.send_refresh(flash => {
+    @receive(wiring, flash, sent == lifetime)
+    sent += 1
+  }) catch _ {}
+}
+
+// What a sign was last given to show: plain areas, or pages and any longest round.
+type Given = areas(List<Area>) | pages(List<Page>, Duration?)
+
+// The page whose turn it is, and the levels that the lamps want.
+fn Given.wanted(self, sign: Sign, elapsed: Duration) -> (Size?, Picture) {
+  match self {
+    :areas(areas) => (none, plain_picture(sign.wiring, sign.depth, areas, elapsed))
+    :pages(pages, longest_round) => {
+      (index, into_turn) = plain_turn(pages, elapsed, longest_round)
+      (index, plain_picture(sign.wiring, sign.depth, pages[index].areas, into_turn, :once))
+    }
+  }
+}
+
+type Milliseconds = Int where -128 <= it <= 255
+
+type Call =
+  | show(Quarters)
+  | show_first_page_as_areas
+  | show_pages(Few)
+  | show_pages_within(Few, u8)
+  | show_badly
+  | draw(Milliseconds)
+  | jump(i8)
+  | creep(i8)
+  | send_flashes(Few, Bool)
+  | send_refresh(u8)
+  | send_into_next_refresh(Few, Bool)
+
+// Makes the calls on a new sign, and expects each refresh to be the newest frame that was drawn
+// before it began. The calls that show pages take the first few of the samples.
+fn expect_whole_frames(take sign: Sign, samples: [PageSample; 3], calls: [Call]) {
+  (wiring, depth, power) = (sign.wiring, sign.depth, sign.power)
+  pages = samples.map(sample => sample.page(wiring))
+  dark = plain_refresh(wiring, depth, power, dark_picture(wiring))
+  var driver = Driver { panels: Panels(wiring), newest: dark }
+  var given = Given.areas([]), elapsed = 0s
+  for call in calls + List.filled(2, Call.send_refresh(255)) {
+    match call {
+      :show(quarters) => {
+        areas = quarters.areas(wiring)
+        sign.show(areas)
+        (given, elapsed) = (:areas(areas), 0s)
+      }
+      :show_first_page_as_areas => {
+        sign.show(pages[0].areas)
+        (given, elapsed) = (:areas(pages[0].areas), 0s)
+      }
+      :show_pages(count) => {
+        sign.show_pages(pages[..count])
+        (given, elapsed) = (:pages(pages[..count], none), 0s)
+      }
+      :show_pages_within(count, squeeze) => {
+        longest = squeezed_round(pages[..count], squeeze)
+        if plain_rushed_page(pages[..count], longest) is some(rushed) {
+          expect sign.show_pages_within(pages[..count], longest) fails :too_little_time(rushed)
+        } else {
+          sign.show_pages_within(pages[..count], longest)
+          (given, elapsed) = (:pages(pages[..count], longest), 0s)
+        }
+      }
+      :show_badly => expect_refusals(edit sign, pages)
+      :draw(ms) => {
+        elapsed = ms * 1ms
+        sign.draw(elapsed)
+      }
+      :jump(stride) => {
+        elapsed = Int(stride) * 20ms
+        sign.draw(elapsed)
+      }
+      :creep(stride) => {
+        elapsed += Int(stride) * 250us
+        sign.draw(elapsed)
+      }
+      :send_flashes(count, is_broken) => driver.take_flashes(edit sign, count, is_broken)
+      :send_refresh(lifetime) => driver.take_refresh(edit sign, lifetime)
+      :send_into_next_refresh(count, is_broken) => {
+        driver.take_refresh(edit sign, if is_broken { 0 } else { 255 })
+        driver.take_flashes(edit sign, count, false)
+      }
+    }
+
+    (index, wanted) = given.wanted(sign, elapsed)
+    driver.newest = plain_refresh(wiring, depth, power, wanted)
+    expect sign.page() == index
+    expect sign.is_dimmed == (energy(power, wanted) > power.limit_milliwatts * dark.ticks)
+  }
+}
+
+fn expect_refusals(edit sign: Sign, pages: [Page]) {
+  left = sign.wiring.width()
+  for bad in [
+    Area { rect: Rect { ..whole_sign, left }, text: noise(1, 1, 0) },
+    fixed(Rect { ..top_row, left }, []),
+  ] {
+    expect sign.show([bad]) fails BadArea { index: 0, problem: :off_sign }
+  }
+
+  expect sign.show_pages(pages + [Page { hold: 0s }]) fails :bad_hold(3)
+}
+
+// Changing the text, drawing and sending take turns in any order.
+test "each refresh is the newest frame that was drawn before it began" (
+  small: AnySign,
+  depth: Depth,
+  samples: [PageSample; 3],
+  calls: List<Call>,
+) {
+  wiring = small.wiring()
+  last_flashes = List.filled(depth * wiring.row_groups, Call.send_flashes(1, false))
+  expect_whole_frames(Sign(wiring, depth, ample), samples, calls + last_flashes)
+}
+
 // The proofs say nothing of a call that panics, so this tries all of the calls together.
 test "a sign near its limit survives refused areas, failed sends and a clock that jumps" (
   small: AnySign,
   depth: Depth,
   limit: u8,
+  samples: [PageSample; 3],
   calls: List<Call>,
 ) {
-  wiring = small.wiring()
   power = Power { lamp_milliwatts: 1, limit_milliwatts: limit }
-  var sign = Sign(wiring, depth, power)
-  var driver = Driver {
-    panels: Panels(wiring),
-    newest: plain_refresh(wiring, depth, power, dark_picture(wiring)),
-  }
+  expect_whole_frames(Sign(small.wiring(), depth, power), samples, calls)
+}
 
-  var areas = List<Area>(), elapsed = 0s
-  for call in calls + List.filled(2, Call.send_refresh(255)) {
-    match call {
-      :show(quarters) => {
-        (areas, elapsed) = (quarters.areas(wiring), 0s)
-        sign.show(areas)
-      }
-      :show_badly => {
-        area = Area { rect: Rect { ..whole_sign, left: wiring.width() }, text: noise(1, 1, 0) }
-        expect sign.show([area]) fails BadArea { index: 0, problem: :off_sign }
-      }
-      :draw(ms) => {
-        elapsed = Duration.from_ms(ms)
-        sign.draw(elapsed)
-      }
-      :send_flash(is_broken) => sign.send_flash(
-        flash => driver.receive(wiring, flash, is_broken)
-      ) catch _ {}
-      :send_refresh(lifetime) => {
-        var sent = 0
-        sign.send_refresh(flash => {
-          driver.receive(wiring, flash, sent == lifetime)
-          sent += 1
-        }) catch _ {}
-      }
-    }
-
-    wanted = plain_picture(wiring, depth, areas, elapsed)
-    (load, allowed) = (wanted.sum(row => row.sum()), wiring.row_groups * (2.pow(depth) - 1) * limit)
-    driver.newest = plain_refresh(wiring, depth, power, wanted)
-    expect sign.is_dimmed == (load > allowed)
-  }
+test "each refresh is of one page, whatever calls come in the middle of it" (
+  small: AnySign,
+  depth: Depth,
+  limit: u8,
+  samples: [PageSample; 3],
+  calls: List<Call>,
+) {
+  power = Power { lamp_milliwatts: 1, limit_milliwatts: limit }
+  expect_whole_frames(Sign(small.wiring(), depth, power), samples, [Call.show_pages(3)] + calls)
 }
 
 test "a scroll with no gap or pause keeps its place at the furthest times" {
@@ -818,6 +883,26 @@ fn plain_page(
   plain_refresh(sign.wiring, sign.depth, sign.power, wanted)
 }
 
+// Expects every turn of two rounds to begin with its text's start, and to end with its end.
+fn expect_two_rounds(edit sign: Sign, pages: [Page], longest_round: Duration?) {
+  (wiring, depth) = (sign.wiring, sign.depth)
+  var elapsed = 0s
+  for round in 1..=2 {
+    for index, turn in plain_turn_times(pages, longest_round) {
+      sign.draw(elapsed)
+      expect sign.page() == index
+      expect watch(edit sign) == plain_picture(wiring, depth, pages[index].areas, 0s)
+
+      elapsed += turn
+      sign.draw(elapsed - 1us)
+      expect sign.page() == index
+      expect watch(edit sign) == plain_picture(wiring, depth, pages[index].areas, 1h, :once)
+    }
+
+    expect sign.round_time() == elapsed / round
+  }
+}
+
 test "in every round, each page begins with its text's start and ends with its end" (
   small: AnySign,
   depth: Depth,
@@ -826,105 +911,14 @@ test "in every round, each page begins with its text's start and ends with its e
 ) {
   wiring = small.wiring()
   pages = samples[..count].map(sample => sample.page(wiring))
-  var sign = Sign(wiring, depth, ample), elapsed = 0s
+  var sign = Sign(wiring, depth, ample)
   sign.show_pages(pages)
-  for round in 1..=2 {
-    for index, page in pages {
-      sign.draw(elapsed)
-      expect sign.page() == index
-        and watch(edit sign) == plain_picture(wiring, depth, page.areas, 0s)
-
-      elapsed += plain_turn_time(page)
-      sign.draw(elapsed - 1us)
-      expect sign.page() == index
-        and watch(edit sign) == plain_picture(wiring, depth, page.areas, 1h, :once)
-    }
-
-    expect sign.round_time() == elapsed / round
-  }
+  expect_two_rounds(edit sign, pages, none)
 }
 
 // From a little over the pages' full round, for the smallest squeeze, down to a microsecond.
 fn squeezed_round(pages: [Page], squeeze: u8) -> Duration {
   1us + pages.sum(each_page => plain_turn_time(each_page).micros()) * (255 - squeeze) / 254 * 1us
-}
-
-type PageCall =
-  | show_pages(Few)
-  | show_pages_within(Few, u8)
-  | show_areas
-  | show_badly
-  | jump(i8)
-  | creep(i8)
-  | send(Few, Bool)
-
-test "each refresh is of one page, whatever calls come in the middle of it" (
-  small: AnySign,
-  depth: Depth,
-  limit: u8,
-  samples: [PageSample; 3],
-  calls: List<PageCall>,
-) {
-  wiring = small.wiring()
-  power = Power { lamp_milliwatts: 1, limit_milliwatts: limit }
-  all_pages = samples.map(sample => sample.page(wiring))
-  areas = all_pages[0].areas
-  var sign = Sign(wiring, depth, power), count = 3, elapsed = 0s
-  var longest_round: Duration? = none
-  sign.show_pages(all_pages)
-  var driver = Driver { panels: Panels(wiring), newest: plain_page(sign, all_pages, 0s) }
-  for call in calls {
-    match call {
-      :show_pages(few) => {
-        (count, elapsed, longest_round) = (few, 0s, none)
-        sign.show_pages(all_pages[..count])
-      }
-      :show_pages_within(few, squeeze) => {
-        longest = squeezed_round(all_pages[..few], squeeze)
-        if plain_rushed_page(all_pages[..few], longest) is some(rushed) {
-          expect sign.show_pages_within(all_pages[..few], longest) fails :too_little_time(rushed)
-        } else {
-          (count, elapsed, longest_round) = (few, 0s, longest)
-          sign.show_pages_within(all_pages[..count], longest)
-        }
-      }
-      :show_areas => {
-        (count, elapsed) = (0, 0s)
-        sign.show(areas)
-      }
-      :show_badly => {
-        expect sign.show_pages(all_pages + [Page { hold: 0s }]) fails :bad_hold(3)
-        expect sign.show([fixed(Rect { ..top_row, left: wiring.width() }, [])]) fails BadArea { .. }
-      }
-      :jump(stride) => {
-        elapsed = Int(stride) * 20ms
-        sign.draw(elapsed)
-      }
-      :creep(stride) => {
-        elapsed += Int(stride) * 250us
-        sign.draw(elapsed)
-      }
-      :send(flashes, is_broken) => {
-        sign.send_refresh(flash => driver.receive(wiring, flash, is_broken)) catch _ {}
-        for _ in 0..flashes {
-          sign.send_flash(flash => driver.receive(wiring, flash, false))
-        }
-      }
-    }
-
-    if count == 0 {
-      driver.newest =
-        plain_refresh(wiring, depth, power, plain_picture(wiring, depth, areas, elapsed))
-      expect sign.page() is none
-    } else {
-      driver.newest = plain_page(sign, all_pages[..count], elapsed, longest_round)
-      expect sign.page() == plain_turn(all_pages[..count], elapsed, longest_round).0
-    }
-  }
-
-  for _ in 0..2 {
-    sign.send_refresh(flash => driver.receive(wiring, flash, false))
-  }
 }
 
 test "flat, shaded and dark pages leave nothing behind for each other" {
@@ -1159,27 +1153,15 @@ test "pages keep within their longest round and show all of their text, or else 
   wiring = small.wiring()
   pages = samples[..count].map(sample => sample.page(wiring))
   longest_round = squeezed_round(pages, squeeze)
-  var sign = Sign(wiring, 4, ample), elapsed = 0s
+  var sign = Sign(wiring, 4, ample)
   if plain_rushed_page(pages, longest_round) is some(rushed) {
     expect sign.show_pages_within(pages, longest_round) fails :too_little_time(rushed)
     return
   }
 
   sign.show_pages_within(pages, longest_round)
-  for round in 1..=2 {
-    for index, turn in plain_turn_times(pages, longest_round) {
-      sign.draw(elapsed)
-      expect sign.page() == index
-        and watch(edit sign) == plain_picture(wiring, 4, pages[index].areas, 0s)
-
-      elapsed += turn
-      sign.draw(elapsed - 1us)
-      expect sign.page() == index
-        and watch(edit sign) == plain_picture(wiring, 4, pages[index].areas, 1h, :once)
-    }
-
-    expect sign.round_time() == elapsed / round and elapsed <= round * longest_round
-  }
+  expect_two_rounds(edit sign, pages, longest_round)
+  expect sign.round_time() is some(round) and round <= longest_round
 }
 
 test "a round of 31 s, with four via stops, is shortened as far as its scrolling English allows" {
