@@ -70,19 +70,25 @@ pub fn show_pages_and_time(
     motion: :once,
   }
 
+  // Its lit time matches its final level exactly.
   claim if succeeds { result == ideal.level(moment, x, y) }
+
+  // The sign says which page that is, and whether it's dimmed.
   claim if succeeds {
     sign.page() is some(shown) and shown == page and sign.is_dimmed == ideal.is_dimmed(moment)
   }
 
+  // However it's dimmed, a passenger sees all of the text and nothing else.
   claim if succeeds and ideal.can_afford_text(moment) {
     (result > 0) == (ideal.wanted_level(moment, x, y) > 0)
   }
 
+  // Turning the sign down doesn't turn it off.
   claim if succeeds and ideal.can_afford_text(moment) {
     if ideal.has_strong_dot(moment, x, y) { result > 0 }
   }
 
+  // Dimming doesn't bring text down to level 1 with its background.
   claim if succeeds and ideal.can_afford_level(moment, 2) {
     if ideal.stands_out(moment, x, y) { result > 1 }
   }

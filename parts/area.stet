@@ -56,14 +56,14 @@ pub proof fn text_that_fits_stands_still(area: Area, motion: Motion, moment: Int
   claim area.shade_at(moment, x, y, motion) == area.shade_at(0, x, y, motion)
 }
 
-// Nothing is cropped: each dot of the text is on one of the area's lamps, if not always then in its
-// turn.
+// Nothing is cropped: each dot of the text is on one of the area's lamps, if not always then at
+// some moment of the first lap.
 pub proof fn all_text_comes_into_view(wiring: Wiring, area: Area, column: Size, row: Size) {
   require area.fits(wiring), column < area.text.width, row < area.text.height
 
   spec x = area.window().left + if area.is_too_wide() { 0 } else { column }
   spec y = area.window().top + row
-  spec moment = if area.scroll is some(scroll) { scroll.turn_of(column) } else { 0 }
+  spec moment = if area.scroll is some(scroll) { scroll.time_at_left_edge(column) } else { 0 }
 
   claim area.rect.has(x, y)
     and area.shade_at(moment, x, y, :looping) == area.text.shade(column, row)
@@ -72,7 +72,7 @@ pub proof fn all_text_comes_into_view(wiring: Wiring, area: Area, column: Size, 
 // When a column of the text is first in view, in microseconds since its page's turn began.
 pub spec fn Area.debut_of(self, column: Int) -> Int {
   if @scroll is some(scroll) and column >= @rect.width {
-    scroll.turn_of(column - @rect.width + 1)
+    scroll.time_at_left_edge(column - @rect.width + 1)
   } else {
     0
   }

@@ -131,11 +131,11 @@ pub simd fn transpose(levels: [u8], gain: Gain?, depth: Depth, edit planes: [u8]
   }
 
   // A last block that's short is padded, and only the bytes that it really has are stored.
-  rest = levels.last_items(levels.size % block_size)
-  if rest.is_empty() { return }
-  spec done = levels.size - rest.size
+  leftover = levels.last_items(levels.size % block_size)
+  if leftover.is_empty() { return }
+  spec done = levels.size - leftover.size
   var padded = [u8(0); block_size]
-  padded[..rest.size].copy_from(rest)
+  padded[..leftover.size].copy_from(leftover)
   transpose_block(padded, gain, depth, (plane, digits) => {
     invariant every other in 0..depth {
       has_digits(planes, other, levels, gain, if other > plane { levels.size } else { done })
@@ -143,8 +143,8 @@ pub simd fn transpose(levels: [u8], gain: Gain?, depth: Depth, edit planes: [u8]
 
     spec before = planes
     end = (plane + 1) * plane_size
-    planes[end - rest.size / 8..end].copy_from(digits.le_bytes()[..rest.size / 8])
-    proof one_plane_grows(before, planes, levels, gain, plane, done, rest.size, digits)
+    planes[end - leftover.size / 8..end].copy_from(digits.le_bytes()[..leftover.size / 8])
+    proof one_plane_grows(before, planes, levels, gain, plane, done, leftover.size, digits)
   })
 }
 

@@ -24,11 +24,11 @@ test "a playhead keeps the start in view from before `show` until the pause is o
 test "a playhead has the scroll's offset, wherever it has been before" (
   step_time: u8,
   pause: u8,
-  columns: u8,
+  offsets: u8,
   strides: List<i8>,
 ) {
   scroll = Scroll { time_per_column: (1 + Int(step_time % 16)) * 1us, pause: pause * 1us }
-  count = 1 + Int(columns)
+  count = 1 + Int(offsets)
   var playhead = Playhead(scroll, count, :looping), elapsed = 0s
   for stride in strides {
     elapsed += stride * 1us
@@ -45,7 +45,7 @@ test "a playhead takes the longest and shortest times" {
   var playhead = Playhead(scroll, each(1, 2, 1 << 56), :looping)
   for elapsed in [0s, forever - 1us, forever, forever, -forever] {
     playhead.seek(elapsed)
-    expect playhead.offset == scroll.offset(playhead.columns, elapsed)
+    expect playhead.offset == scroll.offset(playhead.offsets, elapsed)
     expect playhead.steady.has(elapsed)
   }
 }
@@ -65,10 +65,10 @@ test "text that scrolls once waits, moves a column at a time, and then stays for
 test "a playhead that scrolls once has the right offset, wherever it has been before" (
   step_time: u8,
   pause: u8,
-  columns: u8,
+  offsets: u8,
   strides: List<i8>,
 ) {
-  (step, last) = (1 + Int(step_time % 16), Int(columns % 16))
+  (step, last) = (1 + Int(step_time % 16), Int(offsets % 16))
   scroll = Scroll { time_per_column: step * 1us, pause: pause * 1us }
   var playhead = Playhead(scroll, last + 1, :once), moment = 0
   for stride in strides {
@@ -85,6 +85,6 @@ test "a playhead that scrolls once takes the longest and shortest times" {
   for elapsed in [0s, forever - 1us, forever, forever, -forever] {
     playhead.seek(elapsed)
     moves = elapsed / scroll.time_per_column - scroll.pause_steps()
-    expect playhead.offset == moves.clamp(0, playhead.columns - 1) and playhead.steady.has(elapsed)
+    expect playhead.offset == moves.clamp(0, playhead.offsets - 1) and playhead.steady.has(elapsed)
   }
 }

@@ -82,9 +82,9 @@ pub type Slide {
   // The bytes to skip for the whole fields.
   pub readonly skip: Int,
 
-  // The bits to shift by inside each field, and the rest of the field's width.
+  // The bits to shift by inside each field, and what remains of the field's width.
   shift: Int where 0 <= it < 64,
-  rest: Int where 0 <= it < 64,
+  remainder: Int where 0 <= it < 64,
 
   // The bits that come from the next field, in a run that leads on and in one that turns back.
   low: u64,
@@ -97,9 +97,9 @@ pub inline fn Slider.slide(self, columns: Int) -> Slide {
 
   distance = columns * @bits_per_column
   in_field = (1 << @field_log) - 1
-  (shift, rest) = (distance & in_field, -distance & in_field)
+  (shift, remainder) = (distance & in_field, -distance & in_field)
   low = (@field_ends <<% shift) -% @field_ends
-  Slide { skip: (distance >> @field_log) * @stride, shift, rest, low, high: low <<% rest }
+  Slide { skip: (distance >> @field_log) * @stride, shift, remainder, low, high: low <<% remainder }
 }
 
 // The block at the start of `bytes`, shifted inside its fields. Its words are little-endian.
@@ -124,8 +124,8 @@ pub inline fn Slider.shifted(self, slide: Slide, bytes: [u8]) -> Block {
 }
 
 inline fn Slide.shifted_word(self, near: u64, far: u64, backward: u64) -> u64 {
-  onward = ((near <<% @shift) & ~@low) | ((far >> @rest) & @low)
-  back = ((near >> @shift) & ~@high) | ((far <<% @rest) & @high)
+  onward = ((near <<% @shift) & ~@low) | ((far >> @remainder) & @low)
+  back = ((near >> @shift) & ~@high) | ((far <<% @remainder) & @high)
   (onward & ~backward) | (back & backward)
 }
 

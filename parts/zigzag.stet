@@ -41,10 +41,10 @@ pub spec fn Zigzag.is_regular(self) -> Bool {
     and (not @alternates() or @rows % 2 == 0)
 }
 
-pub proof fn divides_into(number: Int, divisor: Int, quotient: Int, rest: Int) {
-  require 0 <= rest < divisor, number == quotient * divisor + rest
+pub proof fn divides_into(number: Int, divisor: Int, quotient: Int, remainder: Int) {
+  require 0 <= remainder < divisor, number == quotient * divisor + remainder
 
-  claim number.floor_div(divisor) == quotient and number.floor_mod(divisor) == rest
+  claim number.floor_div(divisor) == quotient and number.floor_mod(divisor) == remainder
 }
 
 pub proof fn position_tells_the_lamp(zigzag: Zigzag, turn: Int, along: Int) {

@@ -31,7 +31,7 @@ spec fn Plan.is_still(self, added: Int, value: Int, x: Int, y: Int) -> Bool {
 
 spec fn Marquee.offset_at(self, moment: Int) -> Int {
   @shortcut.stored_offset(
-    Columns(@playhead.motion.offset_at(@playhead.scroll, @playhead.columns, moment))
+    Columns(@playhead.motion.offset_at(@playhead.scroll, @playhead.offsets, moment))
   )
 }
 
@@ -241,7 +241,7 @@ proof fn a_marquee_is_added<P: Pattern + Owned>(
   require area.moves(),
     area.scroll == playhead.scroll,
     playhead.motion == plan.motion,
-    playhead.columns == area.offsets(plan.motion)
+    playhead.offsets == area.offsets(plan.motion)
   require marquee.shortcut == area.shortcut(),
     marquee.load == 0,
     playhead.steady.start >= playhead.steady.end
@@ -326,7 +326,7 @@ proof fn a_marquee_moves<P: Pattern + Owned>(
   require identical(moved.pattern, marquees[index].pattern),
     moved.shortcut == marquees[index].shortcut
   require moved.playhead.scroll == playhead.scroll,
-    moved.playhead.columns == playhead.columns,
+    moved.playhead.offsets == playhead.offsets,
     moved.playhead.motion == playhead.motion
   require moved.pattern.sheet()
     .is_filled(window, before, after, (x, y) => moved.pattern.value(moved.offset(), x, y))

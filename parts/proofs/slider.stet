@@ -34,9 +34,9 @@ spec fn Slide.suits(self, field_log: FieldLog) -> Bool {
 
   (field, ends) = (1 << field_log, field_ends_of(field_log))
   @shift < field
-    and @rest == (if @shift == 0 { 0 } else { field - @shift })
+    and @remainder == (if @shift == 0 { 0 } else { field - @shift })
     and @low == (ends <<% @shift) -% ends
-    and @high == @low <<% @rest
+    and @high == @low <<% @remainder
 }
 
 // Which bit a shift inside the fields brings to this one.
