@@ -210,25 +210,31 @@ pub spec fn Area.time_needed(self) -> Int {
   (2 * scroll.pause.micros().ceil_div(step_time) + @text.width - @rect.width + 1) * step_time
 }
 
-// This can be far more than a Duration holds.
-internal fn Area.need(self) -> i128 {
+internal fn Area.compute_time_needed(self) -> i128 {
   claim result == @time_needed()
 
+  @time_to_scroll_once(pauses: 2)
+}
+
+// Whether a turn of this many microseconds is over before the text's end has stood for a step. So
+// the pause at its end is all that a shortened turn can do without.
+internal fn Area.is_cut_short_by(self, turn: Int) -> Bool {
+  claim if turn > 0 { result != @is_all_seen_in(turn) }
+
+  turn < @time_to_scroll_once(pauses: 1)
+}
+
+// The microseconds for a step at each offset, and for some pauses, or 0 if the text doesn't move.
+// This can be far more than a Duration holds.
+fn Area.time_to_scroll_once(self, pauses: Int) -> i128 {
+  require 1 <= pauses <= 2
+
   if @scroll is some(scroll) and @moves() {
-    steps = 2 * scroll.pause_steps() + (@text.width - @rect.width) + 1
+    steps = pauses * scroll.pause_steps() + @offsets(:once)
     i128(steps) * scroll.time_per_column.micros()
   } else {
     0
   }
-}
-
-// Whether a turn of this many microseconds is over before the text's end has stood for a step.
-internal fn Area.is_cut_short_by(self, turn: Int) -> Bool {
-  claim if turn > 0 { result != @is_all_seen_in(turn) }
-
-  scroll = @scroll else return false
-  steps = scroll.pause_steps() + (@text.width - @rect.width) + 1
-  @moves() and turn < i128(steps) * scroll.time_per_column.micros()
 }
 
 // The columns of the text, and of the gap after it if it moves.
@@ -236,9 +242,11 @@ internal fn Area.lap(self) -> Columns {
   if @scroll is some(scroll) and @moves() { @text.width + scroll.gap } else { @text.width }
 }
 
-// How many of those come to the left edge, if the text moves.
+// How many of those come to the left edge, if the text moves. Text that scrolls once begins at
+// offset 0 and stops at its overhang, and both of those count.
 internal fn Area.offsets(self, motion: Motion) -> Columns {
-  if motion is :once and @moves() { @text.width - @rect.width + 1 } else { @lap() }
+  overhang = @text.width - @rect.width
+  if motion is :once and @moves() { overhang + 1 } else { @lap() }
 }
 
 // A gap looks the same all the while that it fills the area, so only that much of it is stored.

@@ -1,4 +1,8 @@
 // Pages that take turns: how long each turn lasts, and whose turn it is at each moment.
+//
+// A page's full turn is the time that it asks for. Its fitted turn is the time that it gets, which
+// is less if a longest round shortens it. Spec functions define these times, and `compute_x` is the
+// code that's proved to give the spec's `x`.
 
 import ./area { Area, BadArea, all_text_comes_into_view_once, can_show, check_areas }
 import ./scroll { Span, all_time, last_moment }
@@ -18,7 +22,7 @@ pub data Page {
 }
 
 // How many microseconds its turn lasts, unless a longest round shortens it.
-pub spec fn Page.turn_time(self) -> Int {
+pub spec fn Page.full_turn(self) -> Int {
   opaque
 
   claim result >= 0 and result >= @hold.micros()
@@ -34,13 +38,13 @@ spec fn longest_need(areas: [Area]) -> Int {
   max(longest_need(areas[..areas.size - 1]), last.time_needed())
 }
 
-fn Page.length(self) -> i128 {
-  claim result == @turn_time()
+fn Page.compute_full_turn(self) -> i128 {
+  claim result == @full_turn()
 
-  var length = i128(max(@hold.micros(), 0))
-  for area in @areas { length = max(length, area.need()) }
+  var turn = i128(max(@hold.micros(), 0))
+  for area in @areas { turn = max(turn, area.compute_time_needed()) }
 
-  length
+  turn
 }
 
 spec fn Page.is_all_seen_in(self, turn: Int) -> Bool {
@@ -56,48 +60,48 @@ fn Page.is_cut_short_by(self, turn: Int) -> Bool {
 }
 
 // How long the turns of the first `count` pages last together, if none is shortened.
-spec fn full_time(pages: [Page], count: Int) -> Int {
+spec fn full_turns(pages: [Page], count: Int) -> Int {
   decreases count
 
   claim result >= 0
 
   if count <= 0 or count > pages.size { return 0 }
-  full_time(pages, count - 1) + pages[count - 1].turn_time()
+  full_turns(pages, count - 1) + pages[count - 1].full_turn()
 }
 
-pub spec fn full_round(pages: [Page]) -> Int { full_time(pages, pages.size) }
+pub spec fn full_round(pages: [Page]) -> Int { full_turns(pages, pages.size) }
 
 // How long a page's turn really lasts, where `longest` is the longest round, if one was given.
-pub spec fn time_of_turn(pages: [Page], longest: Duration?, index: Int) -> Int {
+pub spec fn fitted_turn(pages: [Page], longest: Duration?, index: Int) -> Int {
   opaque
 
   claim result >= 0
 
   page = pages.get(index) else return 0
   if longest is some(limit) and 0 < limit.micros() < full_round(pages) {
-    page.turn_time() * limit.micros() / full_round(pages)
+    page.full_turn() * limit.micros() / full_round(pages)
   } else {
-    page.turn_time()
+    page.full_turn()
   }
 }
 
-// How long the turns of the first `count` pages last together.
-pub spec fn time_of_turns(pages: [Page], longest: Duration?, count: Int) -> Int {
+// How long the turns of the first `count` pages really last together.
+pub spec fn fitted_turns(pages: [Page], longest: Duration?, count: Int) -> Int {
   decreases count
 
   claim result >= 0
 
   if count <= 0 or count > pages.size { return 0 }
-  time_of_turns(pages, longest, count - 1) + time_of_turn(pages, longest, count - 1)
+  fitted_turns(pages, longest, count - 1) + fitted_turn(pages, longest, count - 1)
 }
 
-pub spec fn time_of_round(pages: [Page], longest: Duration?) -> Int {
-  time_of_turns(pages, longest, pages.size)
+pub spec fn fitted_round(pages: [Page], longest: Duration?) -> Int {
+  fitted_turns(pages, longest, pages.size)
 }
 
 // How far into its round a moment is. Moments are microseconds since the pages were shown.
 spec fn time_in_round(pages: [Page], longest: Duration?, moment: Int) -> Int {
-  max(moment, 0) % max(time_of_round(pages, longest), 1)
+  max(moment, 0) % max(fitted_round(pages, longest), 1)
 }
 
 // Whose turn it is at a moment.
@@ -116,7 +120,7 @@ spec fn last_begun(pages: [Page], longest: Duration?, index: Int, time: Int) -> 
   claim 0 <= result <= max(index, 0)
 
   if index <= 0 { return 0 }
-  if time_of_turns(pages, longest, index) <= time {
+  if fitted_turns(pages, longest, index) <= time {
     index
   } else {
     last_begun(pages, longest, index - 1, time)
@@ -128,12 +132,12 @@ pub spec fn time_in_turn(pages: [Page], longest: Duration?, moment: Int) -> Int 
   opaque
 
   time_in_round(pages, longest, moment)
-    - time_of_turns(pages, longest, page_at(pages, longest, moment))
+    - fitted_turns(pages, longest, page_at(pages, longest, moment))
 }
 
 // When a page's turn begins, after some whole rounds.
 spec fn start_of_turn(pages: [Page], longest: Duration?, rounds: Int, index: Int) -> Int {
-  rounds * time_of_round(pages, longest) + time_of_turns(pages, longest, index)
+  rounds * fitted_round(pages, longest) + fitted_turns(pages, longest, index)
 }
 
 // A longest round that the pages are already within changes nothing.
@@ -141,7 +145,7 @@ pub proof fn pages_within_it_keep_their_turns(pages: [Page], longest: Duration) 
   require full_round(pages) <= longest.micros()
 
   claim every count in 0..=pages.size {
-    time_of_turns(pages, longest, count) == time_of_turns(pages, none, count)
+    fitted_turns(pages, longest, count) == fitted_turns(pages, none, count)
   }
 }
 
@@ -153,7 +157,7 @@ pub proof fn every_page_has_its_turn(
   index: Size,
   time: Int,
 ) {
-  require rounds >= 0, index < pages.size, 0 <= time < time_of_turn(pages, longest, index)
+  require rounds >= 0, index < pages.size, 0 <= time < fitted_turn(pages, longest, index)
 
   spec moment = start_of_turn(pages, longest, rounds, index) + time
 
@@ -161,16 +165,16 @@ pub proof fn every_page_has_its_turn(
 
   divides_into(
     moment,
-    time_of_round(pages, longest),
+    fitted_round(pages, longest),
     rounds,
-    time_of_turns(pages, longest, index) + time,
+    fitted_turns(pages, longest, index) + time,
   )
   no_later_turn_has_begun(
     pages,
     longest,
     index,
     pages.size - 1,
-    time_of_turns(pages, longest, index) + time,
+    fitted_turns(pages, longest, index) + time,
   )
 }
 
@@ -199,7 +203,7 @@ pub proof fn no_page_is_turned_too_soon(
   spec y = area.window().top + row
   spec moment = start_of_turn(pages, longest, rounds, index) + area.debut_of(column) + delay
 
-  claim area.debut_of(column) + delay < time_of_turn(pages, longest, index)
+  claim area.debut_of(column) + delay < fitted_turn(pages, longest, index)
     and page_at(pages, longest, moment) == index
   claim area.rect.has(x, y)
     and area.shade_at(time_in_turn(pages, longest, moment), x, y, :once)
@@ -255,7 +259,7 @@ pub spec fn can_fit(pages: [Page], longest: Duration) -> Bool {
 // Whether each of the first `count` pages has a turn, in which every dot has its least stay.
 spec fn have_time(pages: [Page], longest: Duration, count: Int) -> Bool {
   every index, page in pages {
-    index >= count or page.is_all_seen_in(time_of_turn(pages, longest, index))
+    index >= count or page.is_all_seen_in(fitted_turn(pages, longest, index))
   }
 }
 
@@ -291,18 +295,48 @@ fn check_pages(wiring: Wiring, pages: [Page]) fails BadPages {
   }
 }
 
+// Returns each page's full turn, and their sum, if the pages can be shown.
+fn measure_pages(wiring: Wiring, pages: [Page]) -> (List<Int>, Int) fails BadPages {
+  claim succeeds == can_show_pages(wiring, pages)
+  claim if fails BadPages(bad) { bad.is_true_of(wiring, pages) }
+  claim if succeeds { are_turns_of(result.0, pages, none) }
+  claim if succeeds {
+    result.1 == full_round(pages) and result.1 == fitted_round(pages, none)
+  }
+
+  check_pages(wiring, pages)
+  var turns = List<Int>(), sum = 0
+  for done, page in pages {
+    invariant turns.size == done and done <= sum <= last_moment
+    invariant sum == full_turns(pages, done) and sum == fitted_turns(pages, none, done)
+
+    turn = page.compute_full_turn()
+    if sum + turn > last_moment { fail :round_too_long }
+    turns.push(Int(turn))
+    sum += Int(turn)
+  }
+
+  (turns, sum)
+}
+
+// Whether these are the pages' fitted turns, and none is 0.
+spec fn are_turns_of(turns: [Int], pages: [Page], longest: Duration?) -> Bool {
+  turns.size == pages.size
+    and every index, turn in turns { turn > 0 and turn == fitted_turn(pages, longest, index) }
+}
+
 // The times of one turn of each page.
 internal type Round {
   // When each turn begins, in microseconds since the round did.
   starts: List<Int>,
   pub readonly length: Duration,
   pub readonly pages: ProofOnly<List<Page>>,
-  pub readonly longest: ProofOnly<Duration?> = proof_only(none),
+  pub readonly longest: ProofOnly<Duration?>,
 }
   claim if @longest is some(longest) { @length <= longest }
-  claim @length.micros() == time_of_round(@pages, @longest) and @length > 0s
+  claim @length.micros() == fitted_round(@pages, @longest) and @length > 0s
   claim @starts.size == @pages.size and @starts.size > 0
-  claim every index, start in @starts { start == time_of_turns(@pages, @longest, index) }
+  claim every index, start in @starts { start == fitted_turns(@pages, @longest, index) }
 
 internal fn Round.new(wiring: Wiring, pages: [Page]) -> Round fails BadPages {
   claim succeeds == can_show_pages(wiring, pages)
@@ -310,21 +344,8 @@ internal fn Round.new(wiring: Wiring, pages: [Page]) -> Round fails BadPages {
   claim if succeeds { result.pages == pages and result.longest is none }
   claim if succeeds { result.length.micros() == full_round(pages) }
 
-  check_pages(wiring, pages)
-  var starts = List<Int>(), start = 0
-  for done, page in pages {
-    invariant starts.size == done
-      and start == time_of_turns(pages, none, done)
-      and start == full_time(pages, done)
-      and done <= start <= last_moment
-
-    starts.push(start)
-    end = start + page.length()
-    if end > last_moment { fail :round_too_long }
-    start = Int(end)
-  }
-
-  Round { starts, length: start * 1us, pages: proof_only(pages) }
+  (turns, _) = measure_pages(wiring, pages)
+  Round.of_turns(turns, proof_only(pages), proof_only(none))
 }
 
 // The same, but if the round would be longer than `longest`, its turns are shortened in proportion.
@@ -338,30 +359,52 @@ internal fn Round.within(wiring: Wiring, pages: [Page], longest: Duration) -> Ro
 
   claim if succeeds { result.pages == pages and result.longest == longest }
 
-  full = Round(wiring, pages)
+  var (turns, full) = measure_pages(wiring, pages)
   if longest <= 0s { fail BadLongestRound.not_above_zero }
-  if full.length <= longest {
+  if full <= longest.micros() {
     proof pages_within_it_keep_their_turns(pages, longest)
-    return Round { ..full, longest: proof_only(longest) }
+  } else {
+    for index, page in pages {
+      invariant turns.size == pages.size and every at, turn in turns {
+        turn > 0
+          and turn
+            == if at < index { fitted_turn(pages, longest, at) } else { pages[at].full_turn() }
+      }
+
+      invariant have_time(pages, longest, index)
+
+      // Each turn is rounded down, so together they never have more than their share.
+      invariant fitted_turns(pages, longest, index) * full
+        <= full_turns(pages, index) * longest.micros()
+
+      turns[index] = Int(i128(turns[index]) * longest.micros() / full)
+      if page.is_cut_short_by(turns[index]) { fail BadLongestRound.too_little_time(index) }
+    }
   }
 
-  var starts = List<Int>(), start = 0
-  for index, page in pages {
-    invariant starts.size == index
-      and start == time_of_turns(pages, longest, index)
-      and index <= start
-    invariant have_time(pages, longest, index)
+  Round.of_turns(turns, proof_only(pages), proof_only(longest))
+}
 
-    // Each turn is rounded down, so together they never have more than their share.
-    invariant start * full_round(pages) <= full_time(pages, index) * longest.micros()
+// Each turn begins as the last ends.
+fn Round.of_turns(
+  turns: [Int],
+  pages: ProofOnly<List<Page>>,
+  longest: ProofOnly<Duration?>,
+) -> Round {
+  proved require pages.size > 0, are_turns_of(turns, pages, longest)
+  proved require fitted_round(pages, longest) <= (longest?.micros() else last_moment)
 
-    turn = Int(page.length() * longest.micros() / full.length.micros())
-    if page.is_cut_short_by(turn) { fail BadLongestRound.too_little_time(index) }
-    starts.push(start)
-    start += turn
+  claim result.pages == pages and result.longest == longest
+
+  var starts = List.filled(turns.size, 0), end = 0
+  for index, turn in turns {
+    invariant end == fitted_turns(pages, longest, index) and index <= end
+
+    starts[index] = end
+    end += turn
   }
 
-  Round { starts, length: start * 1us, pages: proof_only(pages), longest: proof_only(longest) }
+  Round { starts, length: end * 1us, pages, longest }
 }
 
 // One page's turn, in microseconds since the pages were shown.

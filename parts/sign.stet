@@ -5,7 +5,7 @@ import ./bits { from_digits, has_digit, is_set }
 import ./ideal { Ideal, an_ideal_keeps_to_the_limit, an_undimmed_frame_is_left_alone }
 import ./page {
   BadLongestRound, BadPages, Page, Round, can_fit, can_show_pages, page_at, time_in_turn,
-  time_of_round,
+  fitted_round,
 }
 import ./pattern { Sheet, a_sum_over_slots }
 import ./planes { Depth, Gain, dimmed, final_level, has_digits, highest_of, transpose }
@@ -336,7 +336,7 @@ pub fn Sign.page(self) -> Size? {
 // How long it takes for every page to have a turn, or none unless pages are showing.
 pub fn Sign.round_time(self) -> Duration? {
   claim (result is none) == @pages.is_empty()
-  claim if result is some(time) { time.micros() == time_of_round(@pages, @longest_round) }
+  claim if result is some(time) { time.micros() == fitted_round(@pages, @longest_round) }
   claim if result is some(time) and @longest_round is some(longest) { time <= longest }
 
   if @showing is :paged(pager) { pager.round.length } else { none }

@@ -8,7 +8,7 @@ proof fn no_later_turn_has_begun(
   time: Int,
 ) {
   require 0 <= index <= last < pages.size
-  require time_of_turns(pages, longest, index) <= time < time_of_turns(pages, longest, index + 1)
+  require fitted_turns(pages, longest, index) <= time < fitted_turns(pages, longest, index + 1)
   decreases last
 
   claim last_begun(pages, longest, last, time) == index
