@@ -43,43 +43,16 @@ BadStop is Shown {
 
 // The areas to pass to `Sign.show`. The route number is fixed, and each line scrolls if it has to.
 pub fn Destination.areas(self, wiring: Wiring) -> List<Area> fails BadDestination {
+  spec stop = Stop { chinese: @chinese, english: @english }
+
   // A sign never refuses them.
   claim if succeeds { can_show(wiring, result) }
 
-  // The Chinese is above the English, and they share the spare rows.
-  claim if succeeds {
-    result.last_items(2) is [upper, lower]
-      and upper
-        == Area { rect: upper.rect, text: @chinese, brightness: @brightness, scroll: @scroll }
-      and lower
-        == Area { rect: lower.rect, text: @english, brightness: @brightness, scroll: @scroll }
-      and upper.rect.top == 0
-      and lower.rect.top == upper.rect.bottom()
-      and lower.rect.bottom() == wiring.height()
-      and 0 <= (upper.rect.height - @chinese.height) - (lower.rect.height - @english.height) <= 1
-  }
-
-  // The only other area is the route number's, which is fixed at the left.
-  claim if succeeds {
-    result.size == 2 + Int(@route is not none)
-      and if @route is some(text) {
-        rect = Rect { ..wiring.face(), width: text.width }
-        result[0] == Area { rect, text, brightness: @brightness }
-      }
-  }
-
-  // Each line has every column that the route number can spare, so it scrolls only if it has to.
-  claim if succeeds {
-    every line in result.last_items(2) {
-      line.rect.left == @route_columns() and line.rect.right() == wiring.width()
-    }
-  }
+  // They're laid out just as a page with both of a stop's lines is.
+  claim if succeeds { @has_both(wiring, result, stop) }
 
   // A destination is refused just when there's no room for it.
-  claim fails
-    == (@chinese.height + @english.height > wiring.height()
-      or @route_columns() >= wiring.width()
-      or (@route is some(route) and route.height > wiring.height()))
+  claim succeeds == (@route_problem(wiring) is none and stop.fits_one_page(wiring))
 
   var areas = List<Area>()
   room = @add_route(wiring, edit areas)
@@ -121,23 +94,37 @@ pub fn Destination.pages(
     invariant @has_stops(wiring, all, number, pages)
 
     if max(stop.chinese.height, stop.english.height) > room.height { fail BadStop { number } }
-    if stop.chinese.height + stop.english.height <= room.height {
-      var areas = route
-      @add_lines(room, stop.chinese, stop.english, edit areas)
-      pages.push(Page { areas, hold })
-    } else {
-      has_english = not stop.english.is_blank()
-      if not stop.chinese.is_blank() or not has_english {
-        pages.push(Page { areas: route + [@line(room, stop.chinese)], hold })
+    match stop.layout(room) {
+      :together => {
+        var areas = route
+        @add_lines(room, stop.chinese, stop.english, edit areas)
+        pages.push(Page { areas, hold })
       }
-
-      if has_english {
-        pages.push(Page { areas: route + [@line(room, stop.english)], hold })
+      :chinese_only => pages.push(@page_of_line(route, room, stop.chinese, hold))
+      :english_only => pages.push(@page_of_line(route, room, stop.english, hold))
+      :chinese_then_english => {
+        pages.push(@page_of_line(route, room, stop.chinese, hold))
+        pages.push(@page_of_line(route, room, stop.english, hold))
       }
     }
   }
 
   pages
+}
+
+// Which pages a stop gets.
+type Layout = together | chinese_only | english_only | chinese_then_english
+
+// The English is looked at first, so that a stop with two blank lines keeps the Chinese's page.
+fn Stop.layout(self, room: Rect) -> Layout {
+  if @chinese.height + @english.height <= room.height { return :together }
+  if @english.is_blank() { return :chinese_only }
+  if @chinese.is_blank() { return :english_only }
+  :chinese_then_english
+}
+
+fn Destination.page_of_line(self, route: [Area], room: Rect, text: Bitmap, hold: Duration) -> Page {
+  Page { areas: route + [@line(room, text)], hold }
 }
 
 // Adds any route number's area, and returns the room that's left for the lines.
@@ -219,33 +206,41 @@ spec fn Destination.has_stops(
     and @has_stop(wiring, stop, pages[start..])
 }
 
-// Whether it's one page whose lines share the spare rows, or else a whole page for each line that
-// isn't blank. If both are, it's the Chinese's.
+// Whether it's one page with both lines, or else a whole page for each line that isn't blank. If
+// both are, it's the Chinese's.
 spec fn Destination.has_stop(self, wiring: Wiring, stop: Stop, pages: [Page]) -> Bool {
   opaque
 
-  (chinese, english, height) = (stop.chinese, stop.english, wiring.height())
-  middle = chinese.height + (height - chinese.height - english.height + 1) / 2
+  (chinese, english) = (stop.chinese, stop.english)
   match pages {
-    [both] if stop.fits_one_page(wiring) => @has_route(wiring, both, 2)
-      and @is_line(wiring, both.areas[both.areas.size - 2], chinese, 0, middle)
-      and @is_line(wiring, both.areas[both.areas.size - 1], english, middle, height)
-    [only] => @has_only(wiring, only, if english.has_lit_dot() { english } else { chinese })
-    [first, second] => @has_only(wiring, first, chinese) and @has_only(wiring, second, english)
+    [both] if stop.fits_one_page(wiring) => @has_both(wiring, both.areas, stop)
+    [only] => @has_only(wiring, only.areas, if english.has_lit_dot() { english } else { chinese })
+    [first, second] =>
+      @has_only(wiring, first.areas, chinese) and @has_only(wiring, second.areas, english)
     else => false
   }
 }
 
-spec fn Destination.has_only(self, wiring: Wiring, page: Page, text: Bitmap) -> Bool {
-  @has_route(wiring, page, 1)
-    and @is_line(wiring, page.areas[page.areas.size - 1], text, 0, wiring.height())
+// Whether the areas are any route number, and then the Chinese above the English. The lines share
+// the spare rows, and an odd one goes to the Chinese.
+spec fn Destination.has_both(self, wiring: Wiring, areas: [Area], stop: Stop) -> Bool {
+  (chinese, english, height) = (stop.chinese, stop.english, wiring.height())
+  middle = chinese.height + (height - chinese.height - english.height + 1) / 2
+  @has_route(wiring, areas, 2)
+    and @is_line(wiring, areas[areas.size - 2], chinese, 0, middle)
+    and @is_line(wiring, areas[areas.size - 1], english, middle, height)
 }
 
-// Whether a page has any route number fixed at the left, and then just this many areas.
-spec fn Destination.has_route(self, wiring: Wiring, page: Page, lines: Size) -> Bool {
-  text = @route else return page.areas.size == lines
+// Whether they're any route number, and then one line that has the sign's whole height.
+spec fn Destination.has_only(self, wiring: Wiring, areas: [Area], text: Bitmap) -> Bool {
+  @has_route(wiring, areas, 1) and @is_line(wiring, areas[areas.size - 1], text, 0, wiring.height())
+}
+
+// Whether they're any route number, fixed at the left, and then just this many lines.
+spec fn Destination.has_route(self, wiring: Wiring, areas: [Area], lines: Size) -> Bool {
+  text = @route else return areas.size == lines
   rect = Rect { ..wiring.face(), width: text.width }
-  page.areas.size == 1 + lines and page.areas[0] == Area { rect, text, brightness: @brightness }
+  areas.size == 1 + lines and areas[0] == Area { rect, text, brightness: @brightness }
 }
 
 // Whether an area has a text in these rows, and in every column that the route number can spare.
