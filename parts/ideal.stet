@@ -4,8 +4,11 @@ import ./area { Area, area_at, dot_level }
 import ./page { Page }
 import ./planes { Depth, highest_of }
 import ./power { Power, Rest, lifted, shares_keep_to_the_limit }
-import ./scroll { Motion }
+import ./scanner { Frame }
+import ./scroll { Motion, Span, all_time }
 import ./wiring { Wiring }
+
+part proofs/ideal
 
 pub spec data Ideal {
   wiring: Wiring,
@@ -129,6 +132,36 @@ pub spec fn Ideal.level(self, moment: Int, x: Int, y: Int) -> u8 {
 pub spec fn Ideal.has_rest(self, moment: Int, rest: Rest) -> Bool {
   if @is_too_costly(moment) { return rest == 0 }
   @power.is_rest_for(rest, @dimmed_load(moment), @wiring.row_groups, @depth)
+}
+
+// Whether a real frame has the final levels and the rest for a moment, and is rightly said to be
+// dimmed or not.
+internal spec fn is_ideal(ideal: Ideal, moment: Int, frame: Frame, is_dimmed: Bool) -> Bool {
+  opaque
+
+  is_dimmed == ideal.is_dimmed(moment)
+    and ideal.has_rest(moment, frame.rest)
+    and every x in 0..ideal.wiring.width() {
+      every y in 0..ideal.wiring.height() {
+        level_in(ideal.wiring, ideal.depth, frame, x, y) == ideal.level(moment, x, y)
+      }
+    }
+}
+
+internal spec fn is_within_limit(wiring: Wiring, depth: Depth, power: Power, frame: Frame) -> Bool {
+  opaque
+
+  lit_ticks = wiring.face().lamps().sum(((x, y)) => Int(level_in(wiring, depth, frame, x, y)))
+  power.allows_with_rest(lit_ticks, wiring.row_groups, depth, frame.rest)
+}
+
+internal spec fn level_in(wiring: Wiring, depth: Depth, frame: Frame, x: Int, y: Int) -> u8 {
+  frame.level(wiring.flash_bytes(), depth, wiring.slot(x, y))
+}
+
+internal spec fn is_right(ideal: Ideal, span: Span, frame: Frame, is_dimmed: Bool) -> Bool {
+  is_within_limit(ideal.wiring, ideal.depth, ideal.power, frame)
+    and every moment in span.start..span.end { is_ideal(ideal, moment, frame, is_dimmed) }
 }
 
 pub proof fn an_ideal_keeps_to_the_limit(ideal: Ideal, moment: Int, rest: Rest) {

@@ -282,6 +282,10 @@ inline fn Scanner.is_last(self, plane: Plane, group: Size) -> Bool {
   if @shown.rest > 0 { plane == @depth } else { plane + 1 == @depth and group + 1 == @row_groups }
 }
 
+pub spec fn Scanner.is_for(self, wiring: Wiring, depth: Depth) -> Bool {
+  @depth == depth and @row_groups == wiring.row_groups and @flash_size == wiring.flash_bytes()
+}
+
 // How many flashes this refresh has.
 pub spec fn Scanner.flashes(self) -> Int { @depth * @row_groups + Int(@current().rest > 0) }
 

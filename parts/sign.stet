@@ -1,50 +1,26 @@
 // A whole sign: it takes areas of text, or pages of them, and hands out the flashes that show them.
 
-import ./area { Area, BadArea, a_dot_has_the_level, area_at, can_show, check_areas, common_level }
-import ./bits { from_digits, has_digit, is_set }
-import ./ideal { Ideal, an_ideal_keeps_to_the_limit, an_undimmed_frame_is_left_alone }
-import ./page {
-  BadLongestRound, BadPages, Page, Round, can_fit, can_show_pages, page_at, time_in_turn,
-  fitted_round,
+import ./area { Area, BadArea, can_show, check_areas, common_level }
+import ./bits { from_digits, has_digit }
+import ./content { Content, Flat, Shaded }
+import ./ideal {
+  Ideal, a_dark_frame_is_ideal, is_ideal, is_within_limit, level_in, spare_room_draws_nothing,
 }
-import ./pattern { Sheet, a_sum_over_slots }
-import ./planes { Depth, Gain, dimmed, final_level, has_digits, highest_of, transpose }
-import ./power { Power, Rest, lifted }
-import ./rect { is_listed }
-import ./scanner { Flash, Frame, Planes, Scanner, a_flash_has_its_digits, hand_over }
-import ./scene { Plan, Scene }
-import ./scroll { Motion, Span, all_time }
-import ./stencil { Stencil, padded_plane_size }
-import ./strip { Strip, frame_size }
+import ./page {
+  BadLongestRound, BadPages, Page, Round, can_fit, can_show_pages, fitted_round, page_at,
+}
+import ./pager { Pager, is_of_page }
+import ./planes { Depth }
+import ./power { Power, Rest }
+import ./scanner { Flash, Scanner, a_flash_has_its_digits, hand_over }
+import ./scroll { Span, all_time }
+import ./stencil { padded_plane_size }
+import ./strip { frame_size }
 import ./weave { Weave }
 import ./wiring { Wiring, a_lamp_has_its_own_slot, from_the_end }
 import ./zigzag { divides_into }
 
 part proofs/sign
-
-// Every lit lamp has the same level, so the areas are drawn straight into one plane that all of the
-// digits share, and dimming changes only that level. Loads count the lamps that are lit.
-data Flat {
-  level: u8,
-  scene: Scene<Stencil>,
-
-  // A page is drawn here and then copied, since the other pages overwrite the scanner's plane.
-  own_plane: List<u8>? = none,
-}
-
-// The areas are drawn as levels in wire order, which are then dimmed and transposed into planes.
-data Shaded { levels: List<u8>, scene: Scene<Strip> }
-
-type Content = dark | flat(Flat) | shaded(Shaded)
-
-// Every page's content is made beforehand, so that turning to it takes no memory.
-data Pager {
-  round: Round,
-  contents: List<Content>,
-
-  // Which page was drawn last.
-  page: Size = 0,
-}
 
 type Showing = plain(Content) | paged(Pager)
 
@@ -69,7 +45,7 @@ pub type Sign {
   pub readonly pages: ProofOnly<List<Page>> = proof_only([]),
   pub readonly longest_round: ProofOnly<Duration?> = proof_only(none),
 }
-  claim is_for(@scanner, @wiring, @depth)
+  claim @scanner.is_for(@wiring, @depth)
   claim if @weave is some(weave) { weave.suits(@wiring) }
   claim match @showing {
     :plain(content) => @pages.is_empty() and content.is_for(@ideal(), @scanner.planes())
@@ -133,45 +109,6 @@ pub spec fn Sign.has_drawn(self, moment: Int) -> Bool {
       @is_dimmed,
     )
   }
-}
-
-// Whether it's this page's turn at a moment, and a frame shows just that page, as far into its
-// turn.
-spec fn is_of_page(
-  ideal: Ideal,
-  pages: [Page],
-  longest: Duration?,
-  page: Size,
-  moment: Int,
-  frame: Frame,
-  is_dimmed: Bool,
-) -> Bool {
-  page < pages.size
-    and page == page_at(pages, longest, moment)
-    and is_ideal(ideal.of_page(pages[page]), time_in_turn(pages, longest, moment), frame, is_dimmed)
-}
-
-spec fn is_ideal(ideal: Ideal, moment: Int, frame: Frame, is_dimmed: Bool) -> Bool {
-  opaque
-
-  is_dimmed == ideal.is_dimmed(moment)
-    and ideal.has_rest(moment, frame.rest)
-    and every x in 0..ideal.wiring.width() {
-      every y in 0..ideal.wiring.height() {
-        level_in(ideal.wiring, ideal.depth, frame, x, y) == ideal.level(moment, x, y)
-      }
-    }
-}
-
-spec fn is_within_limit(wiring: Wiring, depth: Depth, power: Power, frame: Frame) -> Bool {
-  opaque
-
-  lit_ticks = wiring.face().lamps().sum(((x, y)) => Int(level_in(wiring, depth, frame, x, y)))
-  power.allows_with_rest(lit_ticks, wiring.row_groups, depth, frame.rest)
-}
-
-spec fn level_in(wiring: Wiring, depth: Depth, frame: Frame, x: Int, y: Int) -> u8 {
-  frame.level(wiring.flash_bytes(), depth, wiring.slot(x, y))
 }
 
 // How many flashes this refresh has.
@@ -342,69 +279,6 @@ pub fn Sign.round_time(self) -> Duration? {
   if @showing is :paged(pager) { pager.round.length } else { none }
 }
 
-fn Content.of_page(wiring: Wiring, depth: Depth, weave: Weave?, page: Page) -> Content {
-  proved require can_show(wiring, page.areas), if weave is some(known) { known.suits(wiring) }
-
-  claim every power: Power {
-    result.is_for_page(Ideal { wiring, depth, power, areas: page.areas, motion: :once })
-  }
-
-  if weave is some(known) and common_level(page.areas, depth) is some(level) {
-    var plane = List.filled(padded_plane_size(wiring), u8(0))
-    var flat = Flat(wiring, depth, known, level, page.areas, :once, edit plane)
-    flat.own_plane = plane
-    :flat(flat)
-  } else {
-    :shaded(Shaded(wiring, depth, page.areas, :once))
-  }
-}
-
-// The text that stands still goes straight into the plane, and stays there.
-fn Flat.new(
-  wiring: Wiring,
-  depth: Depth,
-  weave: Weave,
-  level: u8,
-  areas: [Area],
-  motion: Motion,
-  edit plane: [u8],
-) -> Flat {
-  proved require weave.suits(wiring), can_show(wiring, areas)
-
-  spec plan = Plan { sheet: Sheet { wiring, is_packed: true }, depth, areas, motion }
-
-  claim result.own_plane is none
-  claim result.level == level and result.scene.is_at(plan, areas.size, plane)
-
-  plane.fill(0)
-  var scene = Scene<Stencil>.new(areas, proof_only(plan), proof_only(plane))
-  for added, area in areas {
-    invariant scene.is_at(plan, added, plane)
-
-    scene.add(area, motion, area.stencil(wiring, weave), edit plane)
-  }
-
-  Flat { level, scene }
-}
-
-fn Shaded.new(wiring: Wiring, depth: Depth, areas: [Area], motion: Motion) -> Shaded {
-  proved require can_show(wiring, areas)
-
-  spec plan = Plan { sheet: Sheet { wiring, is_packed: false }, depth, areas, motion }
-
-  claim result.levels.size == wiring.slots() and result.scene.is_at(plan, areas.size, result.levels)
-
-  var levels = List.filled(frame_size(wiring), u8(0))
-  var scene = Scene<Strip>.new(areas, proof_only(plan), proof_only(levels))
-  for added, area in areas {
-    invariant scene.is_at(plan, added, levels)
-
-    scene.add(area, motion, area.strip(wiring, depth), edit levels)
-  }
-
-  Shaded { levels, scene }
-}
-
 // Draws the frame for the moment that's `elapsed` after `show` or `show_pages`. The next refresh to
 // begin shows it. To keep its place when the same text is shown again, keep the earlier clock.
 pub inline fn Sign.draw(edit self, elapsed: Duration) {
@@ -417,114 +291,6 @@ pub inline fn Sign.draw(edit self, elapsed: Duration) {
       :plain(content) => content.redraw(elapsed, @power, edit @scanner, proof_only(ideal))
       :paged(pager) => pager.redraw(elapsed, @power, edit @scanner, proof_only(ideal))
     }
-  }
-}
-
-// Draws the page whose turn it is. Returns what `Content.redraw` does.
-fn Pager.redraw(
-  edit self,
-  elapsed: Duration,
-  power: Power,
-  edit scanner: Scanner,
-  ideal: ProofOnly<Ideal>,
-) -> (Span, Bool) {
-  proved require @is_for(ideal), power == ideal.power, is_for(scanner, ideal.wiring, ideal.depth)
-
-  claim @is_for(ideal)
-    and @round.pages == old @round.pages
-    and @round.longest == old @round.longest
-    and is_for(scanner, ideal.wiring, ideal.depth)
-  claim scanner.sent() == (old scanner).sent()
-  claim if scanner.sent() > 0 { scanner.current() == (old scanner).current() }
-  claim result.0.has(elapsed)
-    and is_within_limit(ideal.wiring, ideal.depth, power, scanner.newest())
-  claim every moment in result.0.start..result.0.end {
-    is_of_page(ideal, @round.pages, @round.longest, @page, moment, scanner.newest(), result.1)
-  }
-
-  turn = @round.turn_at(elapsed)
-  @page = turn.page
-  (steady, is_dimmed) = @contents[turn.page].redraw(
-    max(elapsed, 0s) - turn.start * 1us,
-    power,
-    edit scanner,
-    proof_only(ideal.of_page(@round.pages[turn.page])),
-  )
-  (turn.moments_in(steady), is_dimmed)
-}
-
-// Returns the moments for which the new frame is right, and whether it had to be dimmed.
-fn Content.redraw(
-  edit self,
-  elapsed: Duration,
-  power: Power,
-  edit scanner: Scanner,
-  ideal: ProofOnly<Ideal>,
-) -> (Span, Bool) {
-  proved require self is not :dark,
-    @is_for(ideal, scanner.planes()),
-    power == ideal.power,
-    is_for(scanner, ideal.wiring, ideal.depth)
-
-  claim self is not :dark
-    and @is_for(ideal, scanner.planes())
-    and is_for(scanner, ideal.wiring, ideal.depth)
-  claim scanner.sent() == (old scanner).sent()
-  claim if scanner.sent() > 0 { scanner.current() == (old scanner).current() }
-  claim result.0.has(elapsed) and is_right(ideal, result.0, scanner.newest(), result.1)
-
-  depth = scanner.depth
-  scanner.open_frame()
-  match edit self {
-    :dark => never
-    :flat(flat) => {
-      (lit, steady) = flat.advance(elapsed, edit scanner.canvas())
-      gain = power.gain(lit * flat.level, scanner.row_groups, depth)
-      level = if gain is some(share) { dimmed(flat.level, share) } else { flat.level }
-      rest = power.rest(lit * level, scanner.row_groups, depth)
-      finish_frame(edit scanner, :shared(level), rest)
-      proof a_shared_plane_is_right(ideal, flat, steady, scanner, gain, rest)
-      (steady, gain is not none)
-    }
-    :shaded(shaded) => {
-      (load, steady) = shaded.scene.advance(elapsed, edit shaded.levels)
-      share = power.gain(load, scanner.row_groups, depth)
-      (gain, rest) = power.dim(shaded.levels, share, scanner.row_groups, depth)
-      transpose(shaded.levels, gain, depth, edit scanner.canvas()[..shaded.levels.size / 8 * depth])
-      finish_frame(edit scanner, :separate, rest)
-      proof separate_planes_are_right(ideal, shaded, steady, scanner, share, gain, rest)
-      (steady, share is not none)
-    }
-  }
-}
-
-// Leaves the plane for a moment in the canvas. Returns what `Scene.advance` does.
-inline fn Flat.advance(edit self, elapsed: Duration, edit canvas: [u8]) -> (Int, Span) {
-  spec plan = old @scene.plan
-
-  proved require @has_plan(@scene.plan, canvas)
-
-  claim @has_plan(plan, canvas) and (@own_plane is none) == (old @own_plane is none)
-  claim result.0 == plan.load(canvas) and result.1.has(elapsed)
-  claim every moment in result.1.start..result.1.end { plan.is_drawn(canvas, moment) }
-
-  edit plane = @own_plane else return @scene.advance(elapsed, edit canvas)
-  (lit, steady) = @scene.advance(elapsed, edit plane)
-  canvas[..plane.size].copy_from(plane)
-
-  // This spares the prover a long search, which would fail in a project that imports this one.
-  proof a_copy_has_the_same_lamps(plan, plane, canvas)
-  (lit, steady)
-}
-
-// A frame that no rest can pay for is dark.
-inline fn finish_frame(edit scanner: Scanner, planes: Planes, rest: Rest?) {
-  proved require scanner.is_open()
-
-  if rest is some(ticks) {
-    scanner.set_planes(planes, ticks)
-  } else {
-    scanner.set_planes(:shared(0), 0)
   }
 }
 
