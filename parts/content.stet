@@ -6,7 +6,6 @@ import ./ideal {
   Ideal, an_ideal_frame_is_within_limit, an_undimmed_frame_is_left_alone, is_ideal, is_right,
   level_in,
 }
-import ./page { Page }
 import ./pattern { Sheet, a_sum_over_slots }
 import ./planes { Depth, Gain, dimmed, final_level, has_digits, highest_of, transpose }
 import ./power { Power, Rest, lifted }
@@ -23,52 +22,91 @@ part proofs/content
 
 // Every lit lamp has the same level, so the areas are drawn straight into one plane that all of the
 // digits share, and dimming changes only that level. Loads count the lamps that are lit.
-internal data Flat {
+data Flat {
   level: u8,
   scene: Scene<Stencil>,
 
   // A page is drawn here and then copied, since the other pages overwrite the scanner's plane.
-  own_plane: List<u8>? = none,
+  // Plain areas have none.
+  own_plane: List<u8>?,
 }
 
 // The areas are drawn as levels in wire order, which are then dimmed and transposed into planes.
-internal data Shaded { levels: List<u8>, scene: Scene<Strip> }
+data Shaded { levels: List<u8>, scene: Scene<Strip> }
 
 internal type Content = dark | flat(Flat) | shaded(Shaded)
 
-internal fn Content.of_page(wiring: Wiring, depth: Depth, weave: Weave?, page: Page) -> Content {
-  proved require can_show(wiring, page.areas), if weave is some(known) { known.suits(wiring) }
+// Makes the areas ready to draw, and room for their frames in the scanner. The motion is `:once` if
+// they're a page's.
+internal fn Content.new(
+  wiring: Wiring,
+  depth: Depth,
+  weave: Weave?,
+  areas: [Area],
+  motion: Motion,
+  edit scanner: Scanner,
+) -> Content {
+  proved require can_show(wiring, areas)
+  proved require scanner.is_for(wiring, depth), if weave is some(known) { known.suits(wiring) }
 
+  claim result is not :dark
   claim every power: Power {
-    result.is_for_page(Ideal { wiring, depth, power, areas: page.areas, motion: :once })
+    match motion {
+      :looping => result.is_for(Ideal { wiring, depth, power, areas, motion }, scanner.planes())
+      :once => result.is_for_page(Ideal { wiring, depth, power, areas, motion })
+    }
   }
 
-  if weave is some(known) and common_level(page.areas, depth) is some(level) {
-    var plane = List.filled(padded_plane_size(wiring), u8(0))
-    var flat = Flat(wiring, depth, known, level, page.areas, :once, edit plane)
-    flat.own_plane = plane
-    :flat(flat)
+  claim scanner.is_for(wiring, depth) and scanner.keeps_refresh_of(old scanner)
+
+  if weave is some(known) and common_level(areas, depth) is some(level) {
+    scanner.reserve(padded_plane_size(wiring))
+    :flat(Flat(wiring, depth, known, level, areas, motion, edit scanner))
   } else {
-    :shaded(Shaded(wiring, depth, page.areas, :once))
+    scanner.reserve(frame_size(wiring) / 8 * depth)
+    :shaded(Shaded(wiring, depth, areas, motion))
   }
 }
 
-// The text that stands still goes straight into the plane, and stays there.
-internal fn Flat.new(
+fn Flat.new(
   wiring: Wiring,
   depth: Depth,
   weave: Weave,
   level: u8,
   areas: [Area],
   motion: Motion,
-  edit plane: [u8],
+  edit scanner: Scanner,
 ) -> Flat {
+  proved require weave.suits(wiring), can_show(wiring, areas)
+
+  match motion {
+    :looping => {
+      scanner.open_frame()
+      scene = stencil_scene(wiring, depth, weave, areas, motion, edit scanner.canvas())
+      Flat { level, scene, own_plane: none }
+    }
+    :once => {
+      var plane = List.filled(padded_plane_size(wiring), u8(0))
+      scene = stencil_scene(wiring, depth, weave, areas, motion, edit plane)
+      Flat { level, scene, own_plane: plane }
+    }
+  }
+}
+
+// The text that stands still goes straight into the plane, and stays there.
+fn stencil_scene(
+  wiring: Wiring,
+  depth: Depth,
+  weave: Weave,
+  areas: [Area],
+  motion: Motion,
+  edit plane: [u8],
+) -> Scene<Stencil> {
   proved require weave.suits(wiring), can_show(wiring, areas)
 
   spec plan = Plan { sheet: Sheet { wiring, is_packed: true }, depth, areas, motion }
 
-  claim result.own_plane is none
-  claim result.level == level and result.scene.is_at(plan, areas.size, plane)
+  claim result.is_at(plan, areas.size, plane)
 
   plane.fill(0)
   var scene = Scene<Stencil>.new(areas, proof_only(plan), proof_only(plane))
@@ -78,10 +116,10 @@ internal fn Flat.new(
     scene.add(area, motion, area.stencil(wiring, weave), edit plane)
   }
 
-  Flat { level, scene }
+  scene
 }
 
-internal fn Shaded.new(wiring: Wiring, depth: Depth, areas: [Area], motion: Motion) -> Shaded {
+fn Shaded.new(wiring: Wiring, depth: Depth, areas: [Area], motion: Motion) -> Shaded {
   proved require can_show(wiring, areas)
 
   spec plan = Plan { sheet: Sheet { wiring, is_packed: false }, depth, areas, motion }

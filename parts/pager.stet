@@ -2,10 +2,13 @@
 
 import ./content { Content }
 import ./ideal { Ideal, is_ideal, is_within_limit }
-import ./page { Page, Round, page_at, time_in_turn }
+import ./page { Page, Round, can_show_pages, page_at, time_in_turn }
+import ./planes { Depth }
 import ./power { Power }
 import ./scanner { Frame, Scanner }
 import ./scroll { Span }
+import ./weave { Weave }
+import ./wiring { Wiring }
 
 // Every page's content is made beforehand, so that turning to it takes no memory.
 internal data Pager {
@@ -14,6 +17,32 @@ internal data Pager {
 
   // Which page was drawn last.
   page: Size = 0,
+}
+
+// Makes every page's content, and room for each in the scanner.
+internal fn Pager.new(
+  wiring: Wiring,
+  depth: Depth,
+  weave: Weave?,
+  take round: Round,
+  pages: [Page],
+  edit scanner: Scanner,
+) -> Pager {
+  proved require round.pages == pages, can_show_pages(wiring, pages)
+  proved require scanner.is_for(wiring, depth), if weave is some(known) { known.suits(wiring) }
+
+  claim result.round.pages == pages and result.round.longest == (old round).longest
+  claim every power: Power { result.is_for(Ideal { wiring, depth, power, areas: [] }) }
+  claim scanner.is_for(wiring, depth) and scanner.keeps_refresh_of(old scanner)
+
+  var contents = List<Content>()
+  for page in pages {
+    invariant scanner.is_for(wiring, depth) and scanner.keeps_refresh_of(old scanner)
+
+    contents.push(Content(wiring, depth, weave, page.areas, :once, edit scanner))
+  }
+
+  Pager { round, contents }
 }
 
 // Draws the page whose turn it is. Returns what `Content.redraw` does.

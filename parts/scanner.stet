@@ -308,6 +308,12 @@ pub spec fn Scanner.current(self) -> Frame {
   if @sent() == 0 { @newest() } else { @shown }
 }
 
+// Whether it has come just as far as an earlier scanner, and any refresh that's under way still has
+// the same frame.
+pub spec fn Scanner.keeps_refresh_of(self, earlier: Scanner) -> Bool {
+  @sent() == earlier.sent() and (@sent() == 0 or @current().extends(earlier.current()))
+}
+
 // Whether this is the flash that comes after `later` more of this refresh.
 pub spec fn Scanner.is_due(self, flash: Flash, later: Int) -> Bool {
   number = @sent() + later

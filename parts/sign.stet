@@ -1,8 +1,8 @@
 // A whole sign: it takes areas of text, or pages of them, and hands out the flashes that show them.
 
-import ./area { Area, BadArea, can_show, check_areas, common_level }
+import ./area { Area, BadArea, can_show, check_areas }
 import ./bits { from_digits, has_digit }
-import ./content { Content, Flat, Shaded }
+import ./content { Content }
 import ./ideal {
   Ideal, a_dark_frame_is_ideal, is_ideal, is_within_limit, level_in, spare_room_draws_nothing,
 }
@@ -14,8 +14,6 @@ import ./planes { Depth }
 import ./power { Power, Rest }
 import ./scanner { Flash, Scanner, a_flash_has_its_digits, hand_over }
 import ./scroll { Span, all_time }
-import ./stencil { padded_plane_size }
-import ./strip { frame_size }
 import ./weave { Weave }
 import ./wiring { Wiring, a_lamp_has_its_own_slot, from_the_end }
 import ./zigzag { divides_into }
@@ -23,6 +21,10 @@ import ./zigzag { divides_into }
 part proofs/sign
 
 type Showing = plain(Content) | paged(Pager)
+
+// The old content is freed before the new is made, so that the new can have its memory. This draws
+// nothing, so the lamps don't go dark.
+fn Showing.free(edit self) { self = :plain(:dark) }
 
 pub type Sign {
   pub readonly wiring: Wiring,
@@ -172,18 +174,8 @@ pub fn Sign.show(edit self, areas: [Area]) fails BadArea {
   claim if succeeds { @areas == areas and @pages.is_empty() and @has_drawn(0) }
 
   check_areas(@wiring, areas)
-
-  // The old content is freed first, so that the new can have its memory.
-  @showing = :plain(:dark)
-  var content: Content = if @weave is some(weave) and common_level(areas, @depth) is some(level) {
-    @scanner.reserve(padded_plane_size(@wiring))
-    @scanner.open_frame()
-    :flat(Flat(@wiring, @depth, weave, level, areas, :looping, edit @scanner.canvas()))
-  } else {
-    @scanner.reserve(frame_size(@wiring) / 8 * @depth)
-    :shaded(Shaded(@wiring, @depth, areas, :looping))
-  }
-
+  @showing.free()
+  var content = Content(@wiring, @depth, @weave, areas, :looping, edit @scanner)
   (@areas, @pages, @longest_round) = (proof_only(areas), proof_only([]), proof_only(none))
   (@steady, @is_dimmed) = content.redraw(
     0s,
@@ -234,18 +226,8 @@ fn Sign.begin_round(edit self, take round: Round, pages: [Page]) {
 
   spec ideal = Ideal { wiring: @wiring, depth: @depth, power: @power, areas: [] }
 
-  @showing = :plain(:dark)
-  var contents = List<Content>()
-  for page in pages {
-    contents.push(Content.of_page(@wiring, @depth, @weave, page))
-  }
-
-  if contents.any(content => content is :flat(_)) { @scanner.reserve(padded_plane_size(@wiring)) }
-  if contents.any(content => content is :shaded(_)) {
-    @scanner.reserve(frame_size(@wiring) / 8 * @depth)
-  }
-
-  var pager = Pager { round, contents }
+  @showing.free()
+  var pager = Pager(@wiring, @depth, @weave, round, pages, edit @scanner)
   (@areas, @pages, @longest_round) = (proof_only([]), proof_only(pages), pager.round.longest)
   (@steady, @is_dimmed) = pager.redraw(0s, @power, edit @scanner, proof_only(ideal))
   @showing = :paged(pager)
