@@ -7,7 +7,7 @@ import ./ideal {
   level_in,
 }
 import ./pattern { Sheet, a_sum_over_slots }
-import ./planes { Depth, Gain, dimmed, final_level, has_digits, highest_of, transpose }
+import ./planes { Depth, Gain, has_digits, highest_of, scaled, scaled_level, transpose }
 import ./power { Power, Rest, lifted }
 import ./rect { is_listed }
 import ./scanner { Planes, Scanner }
@@ -164,7 +164,7 @@ internal fn Content.redraw(
     :flat(flat) => {
       (lit, steady) = flat.advance(elapsed, edit scanner.canvas())
       gain = power.gain(lit * flat.level, scanner.row_groups, depth)
-      level = if gain is some(share) { dimmed(flat.level, share) } else { flat.level }
+      level = if gain is some(scaling) { scaled(flat.level, scaling) } else { flat.level }
       rest = power.rest(lit * level, scanner.row_groups, depth)
       finish_frame(edit scanner, :shared(level), rest)
       proof a_shared_plane_is_right(ideal, flat, steady, scanner, gain, rest)
@@ -172,12 +172,12 @@ internal fn Content.redraw(
     }
     :shaded(shaded) => {
       (load, steady) = shaded.scene.advance(elapsed, edit shaded.levels)
-      share = power.gain(load, scanner.row_groups, depth)
-      (gain, rest) = power.dim(shaded.levels, share, scanner.row_groups, depth)
+      scaling = power.gain(load, scanner.row_groups, depth)
+      (gain, rest) = power.dim(shaded.levels, scaling, scanner.row_groups, depth)
       transpose(shaded.levels, gain, depth, edit scanner.canvas()[..shaded.levels.size / 8 * depth])
       finish_frame(edit scanner, :separate, rest)
-      proof separate_planes_are_right(ideal, shaded, steady, scanner, share, gain, rest)
-      (steady, share is not none)
+      proof separate_planes_are_right(ideal, shaded, steady, scanner, scaling, gain, rest)
+      (steady, scaling is not none)
     }
   }
 }

@@ -84,7 +84,7 @@ pub spec fn Ideal.is_dimmed(self, moment: Int) -> Bool {
 
 // A lamp's level, if every lit lamp keeps the same share, or else level 1.
 pub spec fn Ideal.scaled_level(self, moment: Int, x: Int, y: Int) -> u8 {
-  @power.dimmed_level(@wanted_level(moment, x, y), @load(moment), @wiring.row_groups, @depth)
+  @power.scaled_level(@wanted_level(moment, x, y), @load(moment), @wiring.row_groups, @depth)
 }
 
 pub spec fn Ideal.lifted_level(self, moment: Int, x: Int, y: Int) -> u8 {

@@ -1,4 +1,4 @@
-// Splits brightness levels into bit planes, one for each binary digit, and dims them on the way.
+// Splits brightness levels into bit planes, one for each binary digit, and scales them on the way.
 //
 // The planes lie one after another, lowest digit first. Bit k of a plane's byte n is that digit of
 // level number 8n + k.
@@ -54,13 +54,14 @@ pub simd fn lit_range(levels: [u8]) -> (u8, u8)? {
 pub type Gain = u16
 
 // A level times a gain, rounded down.
-pub inline fn scaled(level: u8, gain: Gain) -> u8 { u8((u32(level) * u32(gain)) >> 16) }
+pub inline fn share_at(level: u8, gain: Gain) -> u8 { u8((u32(level) * u32(gain)) >> 16) }
 
 // A lit lamp keeps at least level 1, even if that's more than its share.
-pub inline fn dimmed(level: u8, gain: Gain) -> u8 { max(scaled(level, gain), min(level, 1)) }
+pub inline fn scaled(level: u8, gain: Gain) -> u8 { max(share_at(level, gain), min(level, 1)) }
 
-pub spec fn final_level(level: u8, gain: Gain?) -> u8 {
-  if gain is some(share) { u8(max(level * share / 0x10000, Int(level > 0))) } else { level }
+// The spec of that. With no gain, a level stays as it is.
+pub spec fn scaled_level(level: u8, gain: Gain?) -> u8 {
+  if gain is some(fraction) { u8(max(level * fraction / 0x10000, Int(level > 0))) } else { level }
 }
 
 // A block's levels fill one vector of AVX-512, or two of AVX2.
@@ -69,9 +70,9 @@ const block_size = 64
 // This many levels can be added up in 32 bits, which is quicker than in 64.
 const batch_size = 0x10000
 
-// The sum of the levels once they're dimmed.
-pub simd fn dimmed_load(levels: [u8], gain: Gain) -> Int {
-  claim result == levels.sum(level => Int(final_level(level, gain)))
+// The sum of the levels once they're scaled.
+pub simd fn scaled_load(levels: [u8], gain: Gain) -> Int {
+  claim result == levels.sum(level => Int(scaled_level(level, gain)))
 
   simd512.enable()
   var load = 0, done = 0
@@ -80,9 +81,9 @@ pub simd fn dimmed_load(levels: [u8], gain: Gain) -> Int {
     var sum = u32(0)
     for at, level in batch {
       invariant sum <= 255 * at
-        and sum == batch[..at].sum(earlier => Int(final_level(earlier, gain)))
+        and sum == batch[..at].sum(earlier => Int(scaled_level(earlier, gain)))
 
-      sum +%= dimmed(level, gain)
+      sum +%= scaled(level, gain)
     }
 
     load += sum
@@ -93,12 +94,12 @@ pub simd fn dimmed_load(levels: [u8], gain: Gain) -> Int {
 }
 
 // Whether a gain leaves no level above 1. In most frames, the first bright lamp settles that.
-pub simd fn all_dim_to_level_1(levels: [u8], gain: Gain) -> Bool {
-  claim result == (final_level(highest_of(levels), gain) <= 1)
+pub simd fn all_scale_to_level_1(levels: [u8], gain: Gain) -> Bool {
+  claim result == (scaled_level(highest_of(levels), gain) <= 1)
 
   simd512.enable()
   for level in levels {
-    if scaled(level, gain) > 1 { return false }
+    if share_at(level, gain) > 1 { return false }
   }
 
   true
@@ -107,7 +108,7 @@ pub simd fn all_dim_to_level_1(levels: [u8], gain: Gain) -> Bool {
 pub simd fn transpose(levels: [u8], gain: Gain?, depth: Depth, edit planes: [u8]) {
   require levels.size % 8 == 0, planes.size == levels.size / 8 * depth
 
-  // Each plane has its own digit of every lamp's final level.
+  // Each plane has its own digit of every lamp's scaled level.
   claim every plane in 0..depth { has_digits(planes, plane, levels, gain, levels.size) }
 
   plane_size = levels.size / 8
@@ -148,10 +149,10 @@ pub simd fn transpose(levels: [u8], gain: Gain?, depth: Depth, edit planes: [u8]
   })
 }
 
-// Whether a plane has its digit of the first `count` lamps' final levels.
+// Whether a plane has its digit of the first `count` lamps' scaled levels.
 pub spec fn has_digits(planes: [u8], plane: Int, levels: [u8], gain: Gain?, count: Int) -> Bool {
   every lamp in 0..min(count, levels.size) {
-    is_set(planes, plane * levels.size + lamp) == has_digit(final_level(levels[lamp], gain), plane)
+    is_set(planes, plane * levels.size + lamp) == has_digit(scaled_level(levels[lamp], gain), plane)
   }
 }
 
@@ -162,13 +163,13 @@ inline fn transpose_block(levels: [u8], gain: Gain?, depth: Depth, store: fn(Int
 
   var lanes = [u8(0); block_size]
   for k in 0..block_size { lanes[k] = levels[k] }
-  if gain is some(share) {
-    for k in 0..block_size { lanes[k] = dimmed(lanes[k], share) }
+  if gain is some(fraction) {
+    for k in 0..block_size { lanes[k] = scaled(lanes[k], fraction) }
   }
 
   for plane in reverse 0..8 {
     invariant every k in 0..block_size {
-      lanes[k] == u8.wrap(u32(final_level(levels[k], gain)) << (8 - plane))
+      lanes[k] == u8.wrap(u32(scaled_level(levels[k], gain)) << (8 - plane))
     }
 
     if plane < depth { store(plane, masks.bitmask_x64(k => lanes[k] >= 0x80)) }

@@ -11,7 +11,7 @@ fn plain_planes(levels: [u8], depth: Depth) -> List<u8> {
   planes
 }
 
-fn plain_dimmed(levels: [u8], gain: Gain) -> List<u8> {
+fn plain_scaled(levels: [u8], gain: Gain) -> List<u8> {
   levels.map(level => if level == 0 { 0 } else { u8(max(Int(level) * gain / 65536, 1)) })
 }
 
@@ -33,13 +33,13 @@ test "the planes match a plain version" (words: List<[u8; 8]>, depth: Depth) {
 
 test "dimmed planes match a plain version" (gain: Gain, depth: Depth) {
   levels = List.filled_by(256 + 8, i => u8.wrap(i))
-  expect fast_planes(levels, depth, gain) == plain_planes(plain_dimmed(levels, gain), depth)
+  expect fast_planes(levels, depth, gain) == plain_planes(plain_scaled(levels, gain), depth)
 }
 
 test "a dimmed load matches a plain sum, in any number of batches" {
   (size, gain) = (each(0, 8, batch_size, 2 * batch_size + 8), each(0, 300, 0xffff))
   levels = List.filled_by(size, i => u8.wrap(i * 37))
-  expect dimmed_load(levels, u16(gain)) == plain_dimmed(levels, u16(gain)).sum(level => Int(level))
+  expect scaled_load(levels, u16(gain)) == plain_scaled(levels, u16(gain)).sum(level => Int(level))
 }
 
 test "every depth, with every size of last block" {

@@ -8,7 +8,7 @@
 import masks
 import ./bits { word_has }
 import ./planes {
-  Depth, Gain, all_dim_to_level_1, dimmed_load, final_level, highest_of, lit_range, scaled,
+  Depth, Gain, all_scale_to_level_1, highest_of, lit_range, scaled_level, scaled_load, share_at,
   top_level,
 }
 import ./wiring { Count }
@@ -49,25 +49,25 @@ internal fn Power.rest(self, load: Int, row_groups: Count, depth: Depth) -> Rest
   Rest(Int(excess).ceil_div(@limit_milliwatts))
 }
 
-// A frame's final gain, and its rest. `share` is what `Power.gain` gave for its load. That's kept,
-// unless it would bring different levels all to level 1. Then the highest is lifted to level 2, if
-// a rest can pay for it.
+// A frame's final gain, and its rest. `scaling` is what `Power.gain` gave for its load. That's
+// kept, unless it would bring different levels all to level 1. Then the highest is lifted to level
+// 2, if a rest can pay for it.
 internal fn Power.dim(
   self,
   levels: [u8],
-  share: Gain?,
+  scaling: Gain?,
   row_groups: Count,
   depth: Depth,
 ) -> (Gain?, Rest?) {
-  claim @is_dimming_for(result.0, result.1, levels, share, row_groups, depth)
+  claim @is_dimming_for(result.0, result.1, levels, scaling, row_groups, depth)
 
-  usual = share else return (none, 0)
-  if all_dim_to_level_1(levels, usual)
+  usual = scaling else return (none, 0)
+  if all_scale_to_level_1(levels, usual)
       and lit_range(levels) is some((lowest, highest))
       and lowest < highest {
     gain = lifting_gain(highest)
     load = if gain is some(lift) {
-      dimmed_load(levels, lift)
+      scaled_load(levels, lift)
     } else {
       levels.sum(level => Int(level))
     }
@@ -75,7 +75,7 @@ internal fn Power.dim(
     if @rest(load, row_groups, depth) is some(rest) { return (gain, rest) }
   }
 
-  (usual, @rest(dimmed_load(levels, usual), row_groups, depth))
+  (usual, @rest(scaled_load(levels, usual), row_groups, depth))
 }
 
 // A gain that takes the highest level to exactly 2, and so every lower one that's lit to 1.
@@ -83,7 +83,7 @@ fn lifting_gain(highest: u8) -> Gain? {
   require highest >= 2
 
   claim every level: u8 {
-    if level <= highest { final_level(level, result) == lifted(level, highest) }
+    if level <= highest { scaled_level(level, result) == lifted(level, highest) }
   }
 
   if highest == 2 { none } else { gain_like(2, highest) }
@@ -106,7 +106,7 @@ fn gain_like(part: i128, whole: i128) -> Gain {
 
   below = Gain(part * 0x10000 / whole)
   telling = telling_level(below)
-  is_short = (Int(scaled(telling, below)) + 1) * whole <= telling * part
+  is_short = (Int(share_at(telling, below)) + 1) * whole <= telling * part
   prove every level: u8 {
     level * (below + Int(is_short)) / 0x10000 == level * part / whole
   } by {
@@ -149,7 +149,7 @@ internal spec fn Power.is_gain_for(
   depth: Depth,
 ) -> Bool {
   (gain is none) == @allows(load, row_groups, depth) and every level: u8 {
-    final_level(level, gain) == @dimmed_level(level, load, row_groups, depth)
+    scaled_level(level, gain) == @scaled_level(level, load, row_groups, depth)
   }
 }
 
@@ -174,18 +174,18 @@ internal spec fn Power.is_dimming_for(
   gain: Gain?,
   rest: Rest?,
   levels: [u8],
-  share: Gain?,
+  scaling: Gain?,
   row_groups: Count,
   depth: Depth,
 ) -> Bool {
-  if share is none { return gain is none and rest == 0 }
-  @is_rest_for(rest, levels.sum(level => Int(final_level(level, gain))), row_groups, depth)
-    and if @lifts(levels, share, row_groups, depth) {
+  if scaling is none { return gain is none and rest == 0 }
+  @is_rest_for(rest, levels.sum(level => Int(scaled_level(level, gain))), row_groups, depth)
+    and if @lifts(levels, scaling, row_groups, depth) {
       every level in levels {
-        final_level(level, gain) == lifted(level, highest_of(levels))
+        scaled_level(level, gain) == lifted(level, highest_of(levels))
       }
     } else {
-      gain == share
+      gain == scaling
     }
 }
 
@@ -193,13 +193,13 @@ internal spec fn Power.is_dimming_for(
 internal spec fn Power.lifts(
   self,
   levels: [u8],
-  share: Gain?,
+  scaling: Gain?,
   row_groups: Count,
   depth: Depth,
 ) -> Bool {
   highest = highest_of(levels)
   levels.any(level => 0 < level < highest)
-    and final_level(highest, share) == 1
+    and scaled_level(highest, scaling) == 1
     and @allows_with_rest(
       levels.sum(level => Int(lifted(level, highest))),
       row_groups,
@@ -209,7 +209,7 @@ internal spec fn Power.lifts(
 }
 
 // A lit lamp gets its share, or level 1 if that's more.
-internal spec fn Power.dimmed_level(
+internal spec fn Power.scaled_level(
   self,
   level: u8,
   load: Int,

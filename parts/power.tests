@@ -30,7 +30,7 @@ test "a gain matches its fraction at a whole level, and just either side of one"
       for nudged in part * fine - 1..=part * fine + 1 {
         gain = gain_like(nudged, whole * fine)
         for level in 0..=255 {
-          expect scaled(u8(level), gain) == level * nudged / (whole * fine)
+          expect share_at(u8(level), gain) == level * nudged / (whole * fine)
         }
       }
     }

@@ -74,7 +74,7 @@ proof fn a_shared_plane_is_right(
   rest: Rest?,
 ) {
   spec plan = plan_of(ideal, true)
-  spec level = final_level(flat.level, gain)
+  spec level = scaled_level(flat.level, gain)
   spec plane = scanner.planes()
   spec wiring = ideal.wiring
 
@@ -124,7 +124,7 @@ proof fn a_shared_plane_is_right(
 
 proof fn flat_levels_are_ideal(ideal: Ideal, moment: Int, plane: [u8], wanted: u8, gain: Gain?) {
   spec plan = plan_of(ideal, true)
-  spec level = final_level(wanted, gain)
+  spec level = scaled_level(wanted, gain)
   spec wiring = ideal.wiring
 
   require ideal.power.is_gain_for(gain, plan.load(plane) * wanted, wiring.row_groups, ideal.depth)
@@ -172,7 +172,7 @@ proof fn separate_planes_are_right(
   shaded: Shaded,
   span: Span,
   scanner: Scanner,
-  share: Gain?,
+  scaling: Gain?,
   gain: Gain?,
   rest: Rest?,
 ) {
@@ -183,8 +183,8 @@ proof fn separate_planes_are_right(
 
   require scanner.is_for(wiring, ideal.depth), shaded.is_for(ideal), span.start < span.end
   require every moment in span.start..span.end { plan.is_drawn(levels, moment) }
-  require ideal.power.is_gain_for(share, plan.load(levels), wiring.row_groups, ideal.depth)
-  require ideal.power.is_dimming_for(gain, rest, levels, share, wiring.row_groups, ideal.depth)
+  require ideal.power.is_gain_for(scaling, plan.load(levels), wiring.row_groups, ideal.depth)
+  require ideal.power.is_dimming_for(gain, rest, levels, scaling, wiring.row_groups, ideal.depth)
   require scanner.newest().rest == (rest else 0)
   require if rest is none {
     scanner.newest().digits == 0
@@ -197,10 +197,10 @@ proof fn separate_planes_are_right(
     has_digits(scanner.planes()[..size], plane, levels, gain, levels.size)
   }
 
-  claim is_right(ideal, span, scanner.newest(), share is not none)
+  claim is_right(ideal, span, scanner.newest(), scaling is not none)
 
   prove every moment in span.start..span.end {
-    is_ideal(ideal, moment, scanner.newest(), share is not none)
+    is_ideal(ideal, moment, scanner.newest(), scaling is not none)
   } by {
     prove every x in 0..wiring.width() {
       every y in 0..wiring.height() {
@@ -216,10 +216,10 @@ proof fn separate_planes_are_right(
       ((x, y)) => Int(ideal.wanted_level(moment, x, y)),
     )
     prove ideal.load(moment) == plan.load(levels)
-    if share is none {
+    if scaling is none {
       an_undimmed_frame_is_left_alone(ideal, moment)
     } else {
-      dimmed_levels_are_ideal(ideal, moment, levels, share, gain, rest)
+      dimmed_levels_are_ideal(ideal, moment, levels, scaling, gain, rest)
     }
 
     prove ideal.is_too_costly(moment) == (rest is none)
@@ -243,7 +243,7 @@ proof fn separate_planes_are_right(
     }
   }
 
-  an_ideal_frame_is_within_limit(ideal, span.start, scanner.newest(), share is not none)
+  an_ideal_frame_is_within_limit(ideal, span.start, scanner.newest(), scaling is not none)
 }
 
 // Whether a canvas has the level that each lamp wants, and is dark in every other slot.
@@ -262,54 +262,60 @@ proof fn dimmed_levels_are_ideal(
   ideal: Ideal,
   moment: Int,
   levels: [u8],
-  share: Gain?,
+  scaling: Gain?,
   gain: Gain?,
   rest: Rest?,
 ) {
   spec wiring = ideal.wiring
 
-  require are_wanted(ideal, moment, levels), share is not none
-  require ideal.power.is_gain_for(share, ideal.load(moment), wiring.row_groups, ideal.depth)
-  require ideal.power.is_dimming_for(gain, rest, levels, share, wiring.row_groups, ideal.depth)
+  require are_wanted(ideal, moment, levels), scaling is not none
+  require ideal.power.is_gain_for(scaling, ideal.load(moment), wiring.row_groups, ideal.depth)
+  require ideal.power.is_dimming_for(gain, rest, levels, scaling, wiring.row_groups, ideal.depth)
 
   claim ideal.power.is_rest_for(rest, ideal.dimmed_load(moment), wiring.row_groups, ideal.depth)
   claim every x in 0..wiring.width() {
     every y in 0..wiring.height() {
-      ideal.dimmed_level(moment, x, y) == final_level(ideal.wanted_level(moment, x, y), gain)
+      ideal.dimmed_level(moment, x, y) == scaled_level(ideal.wanted_level(moment, x, y), gain)
     }
   }
 
-  levels_are_lifted_with_their_frame(ideal, moment, levels, share)
+  levels_are_lifted_with_their_frame(ideal, moment, levels, scaling)
   prove every x in 0..wiring.width() {
     every y in 0..wiring.height() {
-      ideal.dimmed_level(moment, x, y) == final_level(ideal.wanted_level(moment, x, y), gain)
+      ideal.dimmed_level(moment, x, y) == scaled_level(ideal.wanted_level(moment, x, y), gain)
     }
   } by {
     prove ideal.wanted_level(moment, x, y) == levels[wiring.slot(x, y)]
   }
 
-  a_sum_over_wanted_levels(ideal, moment, levels, level => Int(final_level(level, gain)))
+  a_sum_over_wanted_levels(ideal, moment, levels, level => Int(scaled_level(level, gain)))
 }
 
-proof fn levels_are_lifted_with_their_frame(ideal: Ideal, moment: Int, levels: [u8], share: Gain?) {
+proof fn levels_are_lifted_with_their_frame(
+  ideal: Ideal,
+  moment: Int,
+  levels: [u8],
+  scaling: Gain?,
+) {
   spec wiring = ideal.wiring
 
   require are_wanted(ideal, moment, levels)
-  require ideal.power.is_gain_for(share, ideal.load(moment), wiring.row_groups, ideal.depth)
+  require ideal.power.is_gain_for(scaling, ideal.load(moment), wiring.row_groups, ideal.depth)
 
   claim ideal.highest_level(moment) == highest_of(levels)
-  claim ideal.is_lifted(moment) == ideal.power.lifts(levels, share, wiring.row_groups, ideal.depth)
+  claim ideal.is_lifted(moment)
+    == ideal.power.lifts(levels, scaling, wiring.row_groups, ideal.depth)
 
   (lamps, highest) = (wiring.face().lamps(), highest_of(levels))
   lamps_and_slots_have_the_same_levels(ideal, moment, levels)
   a_sum_over_wanted_levels(ideal, moment, levels, level => Int(lifted(level, highest)))
   prove ideal.lifted_load(moment) == levels.sum(level => Int(lifted(level, highest)))
   prove every (x, y) in lamps {
-    ideal.scaled_level(moment, x, y) == final_level(ideal.wanted_level(moment, x, y), share)
+    ideal.scaled_level(moment, x, y) == scaled_level(ideal.wanted_level(moment, x, y), scaling)
   }
 
   prove every (x, y) in lamps {
-    ideal.scaled_level(moment, x, y) <= final_level(highest, share)
+    ideal.scaled_level(moment, x, y) <= scaled_level(highest, scaling)
   }
 }
 

@@ -17,7 +17,7 @@ proof fn one_plane_grows(
     0 <= start <= start + count <= levels.size
   require is_stored(before, after, plane * (levels.size / 8) + start / 8, digits, count / 8)
   require every k in 0..count {
-    word_has(digits, k) == has_digit(final_level(levels[start + k], gain), plane)
+    word_has(digits, k) == has_digit(scaled_level(levels[start + k], gain), plane)
   }
 
   require has_digits(before, plane, levels, gain, start)
