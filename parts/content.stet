@@ -7,8 +7,8 @@ import ./ideal {
   level_in,
 }
 import ./pattern { Sheet, a_sum_over_slots }
-import ./planes { Depth, Gain, has_digits, highest_of, scaled, scaled_level, transpose }
-import ./power { Power, Rest, lifted }
+import ./planes { Depth, has_digits, highest_of, scaled, scaled_level, transpose }
+import ./power { Dimming, Power, Rest, lifted }
 import ./rect { is_listed }
 import ./scanner { Planes, Scanner }
 import ./scene { Plan, Scene }
@@ -163,21 +163,20 @@ internal fn Content.redraw(
     :dark => never
     :flat(flat) => {
       (lit, steady) = flat.advance(elapsed, edit scanner.canvas())
-      gain = power.gain(lit * flat.level, scanner.row_groups, depth)
-      level = if gain is some(scaling) { scaled(flat.level, scaling) } else { flat.level }
-      rest = power.rest(lit * level, scanner.row_groups, depth)
-      finish_frame(edit scanner, :shared(level), rest)
-      proof a_shared_plane_is_right(ideal, flat, steady, scanner, gain, rest)
-      (steady, gain is not none)
+      dimming = power.dim(:flat(flat.level, lit), lit * flat.level, scanner.row_groups, depth)
+      level = if dimming.gain() is some(gain) { scaled(flat.level, gain) } else { flat.level }
+      finish_frame(edit scanner, :shared(level), dimming.rest())
+      proof a_shared_plane_is_right(ideal, flat, lit, steady, scanner, dimming)
+      (steady, dimming is not :undimmed)
     }
     :shaded(shaded) => {
       (load, steady) = shaded.scene.advance(elapsed, edit shaded.levels)
-      scaling = power.gain(load, scanner.row_groups, depth)
-      (gain, rest) = power.dim(shaded.levels, scaling, scanner.row_groups, depth)
-      transpose(shaded.levels, gain, depth, edit scanner.canvas()[..shaded.levels.size / 8 * depth])
-      finish_frame(edit scanner, :separate, rest)
-      proof separate_planes_are_right(ideal, shaded, steady, scanner, scaling, gain, rest)
-      (steady, scaling is not none)
+      dimming = power.dim(:shaded(shaded.levels), load, scanner.row_groups, depth)
+      size = shaded.levels.size / 8 * depth
+      transpose(shaded.levels, dimming.gain(), depth, edit scanner.canvas()[..size])
+      finish_frame(edit scanner, :separate, dimming.rest())
+      proof separate_planes_are_right(ideal, shaded, steady, scanner, dimming)
+      (steady, dimming is not :undimmed)
     }
   }
 }

@@ -1,5 +1,5 @@
-// Decides how far a frame has to be dimmed, and how long it has to rest, to stay within the power
-// limit.
+// The arithmetic of the power limit: the gain, or the rest, that brings a load within it.
+// dimming.stet says which of those a frame gets.
 //
 // A refresh lasts `row_groups * top_level` ticks and then its rest, and each lamp is lit for as
 // many of them as its level. So a frame's mean power goes by its load, which is the sum of its
@@ -8,12 +8,12 @@
 import masks
 import ./bits { word_has }
 import ./planes {
-  Depth, Gain, all_scale_to_level_1, highest_of, lit_range, scaled_level, scaled_load, share_at,
-  top_level,
+  Depth, Gain, all_scale_to_level_1, highest_of, lit_range, scaled, scaled_level, scaled_load,
+  share_at, top_level,
 }
 import ./wiring { Count }
 
-part proofs/power
+part dimming, proofs/power
 
 pub data Power {
   // What one lamp draws while it's lit.
@@ -47,51 +47,6 @@ internal fn Power.rest(self, load: Int, row_groups: Count, depth: Depth) -> Rest
   if excess <= 0 { return 0 }
   if excess > i128(@limit_milliwatts) * Rest.max_value() { return none }
   Rest(Int(excess).ceil_div(@limit_milliwatts))
-}
-
-// A frame's final gain, and its rest. `scaling` is what `Power.gain` gave for its load. That's
-// kept, unless it would bring different levels all to level 1. Then the highest is lifted to level
-// 2, if a rest can pay for it.
-internal fn Power.dim(
-  self,
-  levels: [u8],
-  scaling: Gain?,
-  row_groups: Count,
-  depth: Depth,
-) -> (Gain?, Rest?) {
-  claim @is_dimming_for(result.0, result.1, levels, scaling, row_groups, depth)
-
-  usual = scaling else return (none, 0)
-  if all_scale_to_level_1(levels, usual)
-      and lit_range(levels) is some((lowest, highest))
-      and lowest < highest {
-    gain = lifting_gain(highest)
-    load = if gain is some(lift) {
-      scaled_load(levels, lift)
-    } else {
-      levels.sum(level => Int(level))
-    }
-
-    if @rest(load, row_groups, depth) is some(rest) { return (gain, rest) }
-  }
-
-  (usual, @rest(scaled_load(levels, usual), row_groups, depth))
-}
-
-// A gain that takes the highest level to exactly 2, and so every lower one that's lit to 1.
-fn lifting_gain(highest: u8) -> Gain? {
-  require highest >= 2
-
-  claim every level: u8 {
-    if level <= highest { scaled_level(level, result) == lifted(level, highest) }
-  }
-
-  if highest == 2 { none } else { gain_like(2, highest) }
-}
-
-// A lamp's level, if just those that want the highest level are kept above level 1.
-internal spec fn lifted(level: u8, highest: u8) -> u8 {
-  if level == 0 { 0 } else if level == highest { 2 } else { 1 }
 }
 
 // A gain that scales each level just as the fraction `part / whole` does.
@@ -165,47 +120,6 @@ internal spec fn Power.is_rest_for(
   ticks = rest else return not @allows_with_rest(load, row_groups, depth, 65_535)
   @allows_with_rest(load, row_groups, depth, ticks)
     and (ticks == 0 or not @allows_with_rest(load, row_groups, depth, ticks - 1))
-}
-
-// Whether a gain leaves each of a frame's levels its share, or else lifts them, and a rest pays for
-// what that gives.
-internal spec fn Power.is_dimming_for(
-  self,
-  gain: Gain?,
-  rest: Rest?,
-  levels: [u8],
-  scaling: Gain?,
-  row_groups: Count,
-  depth: Depth,
-) -> Bool {
-  if scaling is none { return gain is none and rest == 0 }
-  @is_rest_for(rest, levels.sum(level => Int(scaled_level(level, gain))), row_groups, depth)
-    and if @lifts(levels, scaling, row_groups, depth) {
-      every level in levels {
-        scaled_level(level, gain) == lifted(level, highest_of(levels))
-      }
-    } else {
-      gain == scaling
-    }
-}
-
-// Whether their shares would leave different levels all at 1, and a rest can pay for lifting them.
-internal spec fn Power.lifts(
-  self,
-  levels: [u8],
-  scaling: Gain?,
-  row_groups: Count,
-  depth: Depth,
-) -> Bool {
-  highest = highest_of(levels)
-  levels.any(level => 0 < level < highest)
-    and scaled_level(highest, scaling) == 1
-    and @allows_with_rest(
-      levels.sum(level => Int(lifted(level, highest))),
-      row_groups,
-      depth,
-      65_535,
-    )
 }
 
 // A lit lamp gets its share, or level 1 if that's more.

@@ -68,11 +68,13 @@ proof fn same_digits(a: u8, b: u8, depth: Depth) {
 proof fn a_shared_plane_is_right(
   ideal: Ideal,
   flat: Flat,
+  lit: Int,
   span: Span,
   scanner: Scanner,
-  gain: Gain?,
-  rest: Rest?,
+  dimming: Dimming,
 ) {
+  spec gain = dimming.gain()
+  spec rest = dimming.rest()
   spec plan = plan_of(ideal, true)
   spec level = scaled_level(flat.level, gain)
   spec plane = scanner.planes()
@@ -80,21 +82,22 @@ proof fn a_shared_plane_is_right(
 
   require scanner.is_for(wiring, ideal.depth), flat.is_for(ideal, plane), span.start < span.end
   require every moment in span.start..span.end { plan.is_drawn(plane, moment) }
-  require ideal.power.is_gain_for(
-    gain,
-    plan.load(plane) * flat.level,
+  require ideal.power.is_dimming_for(
+    dimming,
+    :flat(flat.level, lit),
+    lit * flat.level,
     wiring.row_groups,
     ideal.depth,
   )
-  require ideal.power.is_rest_for(rest, plan.load(plane) * level, wiring.row_groups, ideal.depth)
+  require lit == plan.load(plane)
   require scanner.newest().digits == (if rest is none { 0 } else { level }),
     scanner.newest().plane_stride == 0,
     scanner.newest().rest == (rest else 0)
 
-  claim is_right(ideal, span, scanner.newest(), gain is not none)
+  claim is_right(ideal, span, scanner.newest(), dimming is not :undimmed)
 
   prove every moment in span.start..span.end {
-    is_ideal(ideal, moment, scanner.newest(), gain is not none)
+    is_ideal(ideal, moment, scanner.newest(), dimming is not :undimmed)
   } by {
     prove every x in 0..wiring.width() {
       every y in 0..wiring.height() {
@@ -108,7 +111,7 @@ proof fn a_shared_plane_is_right(
       }
     }
 
-    flat_levels_are_ideal(ideal, moment, plane, flat.level, gain)
+    flat_levels_are_ideal(ideal, moment, plane, flat.level)
     prove ideal.is_too_costly(moment) == (rest is none)
     prove every x in 0..wiring.width() {
       every y in 0..wiring.height() {
@@ -119,15 +122,15 @@ proof fn a_shared_plane_is_right(
     }
   }
 
-  an_ideal_frame_is_within_limit(ideal, span.start, scanner.newest(), gain is not none)
+  an_ideal_frame_is_within_limit(ideal, span.start, scanner.newest(), dimming is not :undimmed)
 }
 
-proof fn flat_levels_are_ideal(ideal: Ideal, moment: Int, plane: [u8], wanted: u8, gain: Gain?) {
+proof fn flat_levels_are_ideal(ideal: Ideal, moment: Int, plane: [u8], wanted: u8) {
   spec plan = plan_of(ideal, true)
-  spec level = scaled_level(wanted, gain)
   spec wiring = ideal.wiring
+  spec level =
+    ideal.power.scaled_level(wanted, plan.load(plane) * wanted, wiring.row_groups, ideal.depth)
 
-  require ideal.power.is_gain_for(gain, plan.load(plane) * wanted, wiring.row_groups, ideal.depth)
   require every x in 0..wiring.width() {
     every y in 0..wiring.height() {
       ideal.wanted_level(moment, x, y) == wanted * plan.sheet.value(plane, x, y)
@@ -172,10 +175,10 @@ proof fn separate_planes_are_right(
   shaded: Shaded,
   span: Span,
   scanner: Scanner,
-  scaling: Gain?,
-  gain: Gain?,
-  rest: Rest?,
+  dimming: Dimming,
 ) {
+  spec gain = dimming.gain()
+  spec rest = dimming.rest()
   spec plan = plan_of(ideal, false)
   spec levels = shaded.levels
   spec wiring = ideal.wiring
@@ -183,8 +186,13 @@ proof fn separate_planes_are_right(
 
   require scanner.is_for(wiring, ideal.depth), shaded.is_for(ideal), span.start < span.end
   require every moment in span.start..span.end { plan.is_drawn(levels, moment) }
-  require ideal.power.is_gain_for(scaling, plan.load(levels), wiring.row_groups, ideal.depth)
-  require ideal.power.is_dimming_for(gain, rest, levels, scaling, wiring.row_groups, ideal.depth)
+  require ideal.power.is_dimming_for(
+    dimming,
+    :shaded(levels),
+    plan.load(levels),
+    wiring.row_groups,
+    ideal.depth,
+  )
   require scanner.newest().rest == (rest else 0)
   require if rest is none {
     scanner.newest().digits == 0
@@ -197,10 +205,10 @@ proof fn separate_planes_are_right(
     has_digits(scanner.planes()[..size], plane, levels, gain, levels.size)
   }
 
-  claim is_right(ideal, span, scanner.newest(), scaling is not none)
+  claim is_right(ideal, span, scanner.newest(), dimming is not :undimmed)
 
   prove every moment in span.start..span.end {
-    is_ideal(ideal, moment, scanner.newest(), scaling is not none)
+    is_ideal(ideal, moment, scanner.newest(), dimming is not :undimmed)
   } by {
     prove every x in 0..wiring.width() {
       every y in 0..wiring.height() {
@@ -216,10 +224,10 @@ proof fn separate_planes_are_right(
       ((x, y)) => Int(ideal.wanted_level(moment, x, y)),
     )
     prove ideal.load(moment) == plan.load(levels)
-    if scaling is none {
+    if dimming is :undimmed {
       an_undimmed_frame_is_left_alone(ideal, moment)
     } else {
-      dimmed_levels_are_ideal(ideal, moment, levels, scaling, gain, rest)
+      dimmed_levels_are_ideal(ideal, moment, levels, dimming)
     }
 
     prove ideal.is_too_costly(moment) == (rest is none)
@@ -243,7 +251,7 @@ proof fn separate_planes_are_right(
     }
   }
 
-  an_ideal_frame_is_within_limit(ideal, span.start, scanner.newest(), scaling is not none)
+  an_ideal_frame_is_within_limit(ideal, span.start, scanner.newest(), dimming is not :undimmed)
 }
 
 // Whether a canvas has the level that each lamp wants, and is dark in every other slot.
@@ -258,65 +266,70 @@ spec fn are_wanted(ideal: Ideal, moment: Int, levels: [u8]) -> Bool {
     }
 }
 
-proof fn dimmed_levels_are_ideal(
-  ideal: Ideal,
-  moment: Int,
-  levels: [u8],
-  scaling: Gain?,
-  gain: Gain?,
-  rest: Rest?,
-) {
+proof fn dimmed_levels_are_ideal(ideal: Ideal, moment: Int, levels: [u8], dimming: Dimming) {
+  spec gain = dimming.gain()
+  spec rest = dimming.rest()
   spec wiring = ideal.wiring
 
-  require are_wanted(ideal, moment, levels), scaling is not none
-  require ideal.power.is_gain_for(scaling, ideal.load(moment), wiring.row_groups, ideal.depth)
-  require ideal.power.is_dimming_for(gain, rest, levels, scaling, wiring.row_groups, ideal.depth)
+  require are_wanted(ideal, moment, levels), dimming is not :undimmed
+  require ideal.power.is_dimming_for(
+    dimming,
+    :shaded(levels),
+    ideal.load(moment),
+    wiring.row_groups,
+    ideal.depth,
+  )
 
   claim ideal.power.is_rest_for(rest, ideal.dimmed_load(moment), wiring.row_groups, ideal.depth)
-  claim every x in 0..wiring.width() {
+  claim dimming is :to_darkness or every x in 0..wiring.width() {
     every y in 0..wiring.height() {
       ideal.dimmed_level(moment, x, y) == scaled_level(ideal.wanted_level(moment, x, y), gain)
     }
   }
 
-  levels_are_lifted_with_their_frame(ideal, moment, levels, scaling)
+  levels_are_lifted_with_their_frame(ideal, moment, levels)
   prove every x in 0..wiring.width() {
     every y in 0..wiring.height() {
-      ideal.dimmed_level(moment, x, y) == scaled_level(ideal.wanted_level(moment, x, y), gain)
+      dimming is :to_darkness
+        or ideal.dimmed_level(moment, x, y) == scaled_level(ideal.wanted_level(moment, x, y), gain)
     }
   } by {
     prove ideal.wanted_level(moment, x, y) == levels[wiring.slot(x, y)]
   }
 
-  a_sum_over_wanted_levels(ideal, moment, levels, level => Int(scaled_level(level, gain)))
+  (load, highest) = (ideal.load(moment), highest_of(levels))
+  if ideal.is_lifted(moment) {
+    a_sum_over_wanted_levels(ideal, moment, levels, level => Int(lifted(level, highest)))
+    prove ideal.dimmed_load(moment) == levels.sum(level => Int(lifted(level, highest)))
+  } else {
+    a_sum_over_wanted_levels(
+      ideal,
+      moment,
+      levels,
+      level => Int(ideal.power.scaled_level(level, load, wiring.row_groups, ideal.depth)),
+    )
+    prove ideal.dimmed_load(moment) == levels.sum(
+      level => Int(ideal.power.scaled_level(level, load, wiring.row_groups, ideal.depth))
+    )
+  }
 }
 
-proof fn levels_are_lifted_with_their_frame(
-  ideal: Ideal,
-  moment: Int,
-  levels: [u8],
-  scaling: Gain?,
-) {
+proof fn levels_are_lifted_with_their_frame(ideal: Ideal, moment: Int, levels: [u8]) {
   spec wiring = ideal.wiring
+  spec scaled_highest =
+    ideal.power.scaled_level(highest_of(levels), ideal.load(moment), wiring.row_groups, ideal.depth)
 
   require are_wanted(ideal, moment, levels)
-  require ideal.power.is_gain_for(scaling, ideal.load(moment), wiring.row_groups, ideal.depth)
 
   claim ideal.highest_level(moment) == highest_of(levels)
   claim ideal.is_lifted(moment)
-    == ideal.power.lifts(levels, scaling, wiring.row_groups, ideal.depth)
+    == ideal.power.lifts(levels, scaled_highest, wiring.row_groups, ideal.depth)
 
   (lamps, highest) = (wiring.face().lamps(), highest_of(levels))
   lamps_and_slots_have_the_same_levels(ideal, moment, levels)
   a_sum_over_wanted_levels(ideal, moment, levels, level => Int(lifted(level, highest)))
   prove ideal.lifted_load(moment) == levels.sum(level => Int(lifted(level, highest)))
-  prove every (x, y) in lamps {
-    ideal.scaled_level(moment, x, y) == scaled_level(ideal.wanted_level(moment, x, y), scaling)
-  }
-
-  prove every (x, y) in lamps {
-    ideal.scaled_level(moment, x, y) <= scaled_level(highest, scaling)
-  }
+  prove every (x, y) in lamps { ideal.scaled_level(moment, x, y) <= scaled_highest }
 }
 
 proof fn lamps_and_slots_have_the_same_levels(ideal: Ideal, moment: Int, levels: [u8]) {
