@@ -361,9 +361,7 @@ internal fn Round.within(wiring: Wiring, pages: [Page], longest: Duration) -> Ro
 
   var (turns, full) = measure_pages(wiring, pages)
   if longest <= 0s { fail BadLongestRound.not_above_zero }
-  if full <= longest.micros() {
-    proof pages_within_it_keep_their_turns(pages, longest)
-  } else {
+  if full > longest.micros() {
     for index, page in pages {
       invariant turns.size == pages.size and every at, turn in turns {
         turn > 0

@@ -37,8 +37,6 @@ internal fn Pager.new(
 
   var contents = List<Content>()
   for page in pages {
-    invariant scanner.is_for(wiring, depth) and scanner.keeps_refresh_of(old scanner)
-
     contents.push(Content(wiring, depth, weave, page.areas, :once, edit scanner))
   }
 

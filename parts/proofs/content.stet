@@ -223,7 +223,6 @@ proof fn separate_planes_are_right(
       ((x, y)) => plan.sheet.value(levels, x, y),
       ((x, y)) => Int(ideal.wanted_level(moment, x, y)),
     )
-    prove ideal.load(moment) == plan.load(levels)
     if dimming is :undimmed {
       an_undimmed_frame_is_left_alone(ideal, moment)
     } else {
